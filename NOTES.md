@@ -1,0 +1,36 @@
+# Notes
+
+## Open questions
+- **Can a teacher take back a mark?** The brief doesn't say, and a slip of the finger shouldn't be for ever. So a class's own teacher can, and the class's logbook keeps both the mark and its undoing.
+- **Can an edit be flagged as a correction afterwards?** No, since past revisions never change. So that it isn't forgotten, the editor makes the author say which it is.
+- **Does a correction still need going over once a restore has undone it?** Yes. Nothing clears a correction but the class's teacher.
+- **Who is in charge?** The brief names nobody, but someone has to let teachers in and pass on a leaver's classes. That's the head of department, who may be one of the three.
+
+## Rules that must always hold
+Who may see and do what:
+- A visitor sees nothing but the sign-in form. Nobody joins without an invitation.
+- Every teacher can read every plan, its history and every class's record, and can add, revise and restore plans.
+- Only a class's own teacher can mark it taught or caught up, or take either back. The head of department can't do it for them.
+- A teacher adds, renames and archives their own classes. The head of department can do so for anyone, and only they can hand a class to another teacher.
+- Only the head of department invites and disables people, sees their email addresses, and loads the sample.
+
+Plans:
+- A past revision is never changed or removed.
+- Each revision records who saved it and when. Nobody can save anything in a colleague's name.
+- A lesson's revisions are numbered from 1 with no gaps, so the wording before each edit is always there.
+- Restoring a revision adds a new one, with exactly the old wording.
+- An edit made from an outdated copy is refused. What was typed is kept, and the colleague's change is shown.
+
+Classes:
+- Marking a lesson taught pins the class to the revision that it received, and no later edit moves the pin.
+- Every correction after that revision appears against the class until its teacher records going over it. Nothing else appears.
+- Going over one correction never clears another.
+- Whatever is marked or taken back adds a line to the class's logbook, and no line is ever changed or removed.
+
+The sample:
+- It loads only into a register that has no lessons and no classes. It's the one change that may write a history in other people's names, and only in those of the accounts that it creates.
+
+## Other rules
+- A new lesson takes the next number and keeps it. Lessons aren't deleted or renumbered.
+- Every edit needs a note that says why, and has to change some wording.
+- A class has one mark for each lesson. Its teacher says which revision it received, which needn't be the newest.

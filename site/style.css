@@ -28,6 +28,9 @@ main { overflow-wrap: break-word }
 .shell > header { background: var(--card); border-top: 5px solid var(--cloth) }
 .brand { font: 700 1.1rem var(--font-heading); letter-spacing: .04em; text-transform: uppercase }
 
+.with-aside { display: grid; gap: 1.5rem; grid-template-columns: minmax(0, 1fr); align-items: start }
+@media screen and (width >= 60rem) { .with-aside { grid-template-columns: minmax(0, 1fr) var(--aside, 19rem) } }
+
 /* ## The manual's type */
 
 .paper { background: var(--card); border: 1px solid var(--border); border-radius: var(--radius); box-shadow: 0 1px 2px #0000000f }
@@ -66,4 +69,4 @@ main { overflow-wrap: break-word }
 .sign-in-again[open] { display: grid; gap: 1rem }
 .sign-in-again > .row { order: -1 }
 .sign-in-again::backdrop { background: var(--background) }
-fieldset[name=code] { display: contents }
+.account-forms { max-width: 50rem; align-items: start }

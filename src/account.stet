@@ -1,9 +1,8 @@
-// Joining, signing in, and a user's own account.
-import calls
+// Signing in, and a user's own account.
+import calls { Edit }
+import unicode
 import server/backend { Password, Session, User }
-import ../share/joining { anyone_may_join }
-import ./account_mail
-import ./roles { Role }
+import ./access
 import ./state { database, Stamp, State }
 
 pub type UserName = state.UserName
@@ -17,29 +16,27 @@ pub fn signature(db: State, stamp: Stamp) -> Signature {
   Signature { name: name_of(db, stamp.user_id), at: stamp.at }
 }
 
-export query my_name(user: User, db: State) -> Text { name_of(db, user.id) }
+pub data Me { id: Text, name: UserName, is_head: Bool }
 
-export query is_staff(user: User) -> Bool { user.role >= Role.staff.rank() }
-export query is_admin(user: User) -> Bool { user.role >= Role.admin.rank() }
+export query me(user: User, db: State) -> Me {
+  Me { id: user.id, name: own_name(db, user), is_head: access.is_head(user) }
+}
 
-// The page calls this twice: the first call mails a code, and the second brings it. Without that, a
-// stranger could take someone's address, and be given their records by staff who go by it. The
-// function that's passed last runs in the transaction that adds the user. It can refuse them or
-// save rows.
-export mutation join(
-  edit session: Session,
-  name: UserName,
-  email: Text,
-  password: Password,
-  code: Text?,
-) by anyone {
-  safe to repeat
+fn own_name(db: State, user: User) -> UserName {
+  db.names.get(user.id) else panic("an account is given a name when it's made")
+}
 
-  if not anyone_may_join { fail calls.forbidden("You need an invitation to join.") }
-  account_mail.check_can_send()
-  backend.sign_up_with_code(edit session, email, password, code, database, (draft, user) => {
-    draft.state.names.insert(user.id, name)
-  })
+// Taking a colleague's name would make the history seem to be theirs.
+export mutation rename(user: User, edit db: State, change: Edit<UserName>) -> UserName {
+  name = change.over(own_name(db, user))
+  for row in db.names.all() {
+    if row.key() != user.id and unicode.name_key(row.value()) == unicode.name_key(name) {
+      fail calls.invalid("A colleague already has that name.")
+    }
+  }
+
+  db.names.put(user.id, name)
+  name
 }
 
 export mutation sign_in(edit session: Session, email: Text, password: Password) by anyone {

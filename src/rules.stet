@@ -5,37 +5,31 @@ part of state
 pub State is saved_state.Stored {
   keeps_members = true
   keeps_jobs = true
-  staff_role = Role.staff.rank()  // The lowest rank for an export that takes `Staff`.
+  staff_role = Role.head.rank()  // The lowest rank for an export that takes `Staff`.
 
   fn rules(before: State, after: State, edit tx: saved_state.Tx) {
     // A new table won't compile until it's listed here.
-    State { names, revisions: _ } = after
+    State { names, revisions } = after
 
     only_own_name = names.all_changes(before.names, (member_id, _, _) => member_id == tx.user_id)
     tx.guard_rule(
-      "only staff can set someone else's name",
-      only_own_name or tx.role >= Role.staff.rank(),
+      "only the head can set someone else's name",
+      only_own_name or tx.role >= Role.head.rank(),
     )
 
-    revision_rules(before, after, edit tx)
+    is_past_fixed = revisions.all_old_rows(before.revisions, _ => false)
+    kept_past = tx.keeps_rule("a past revision is never changed or removed", is_past_fixed)
+    proved require kept_past
+
+    is_signed = revisions.all_new_values(before.revisions, it => it.saved, it => it == Stamp(tx))
+    kept_signed = tx.keeps_rule("a revision records who saved it and when", is_signed)
+    proved require kept_signed
+
+    has_no_gaps = revisions.all_changes(before.revisions, ((lesson, number), _, _) => {
+      number == 1 or (number > 1 and revisions.has((lesson, number - 1)))
+    })
+
+    kept_no_gaps = tx.keeps_rule("revisions are numbered from 1 with no gaps", has_no_gaps)
+    proved require kept_no_gaps
   }
-}
-
-fn revision_rules(before: State, after: State, edit tx: saved_state.Tx) {
-  revisions = after.revisions
-
-  is_past_fixed = revisions.all_old_rows(before.revisions, _ => false)
-  kept_past = tx.keeps_rule("a past revision is never changed or removed", is_past_fixed)
-  proved require kept_past
-
-  is_signed = revisions.all_new_values(before.revisions, it => it.saved, it => it == Stamp(tx))
-  kept_signed = tx.keeps_rule("a revision records who saved it and when", is_signed)
-  proved require kept_signed
-
-  has_no_gaps = revisions.all_changes(before.revisions, ((lesson, number), _, _) => {
-    number == 1 or (number > 1 and revisions.has((lesson, number - 1)))
-  })
-
-  kept_no_gaps = tx.keeps_rule("revisions are numbered from 1 with no gaps", has_no_gaps)
-  proved require kept_no_gaps
 }

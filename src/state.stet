@@ -42,7 +42,7 @@ pub const store_options: saved_state.Options = saved_state.Options {
   members: members.Options {
     token_transport: :cookie,
     names: :confirmed_emails,
-    top_role: Role.admin.rank(),  // So that one who leaves can be disabled by another.
+    top_role: Role.head.rank(),  // So that a head who leaves can be disabled by another.
   },
 }
 

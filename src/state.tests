@@ -21,7 +21,7 @@ fn starting_state() -> State {
 // Returns the name of the rule that stops `user_id` from making this edit, or "" if none does.
 fn broken_by(
   user_id: Str,
-  role: Role = :member,
+  role: Role = :teacher,
   before: State = starting_state(),
   make_edit: fn(edit State),
 ) -> Text {
@@ -31,14 +31,14 @@ fn broken_by(
   if tx.broken_rule is some(rule) { "{rule.text()}" } else { "" }
 }
 
-test "only staff can set someone else's name" {
+test "only the head can set someone else's name" {
   expect broken_by("ann", db => db.names.put("ann", "Ann")) == ""
   expect broken_by("bo", db => db.names.put("ann", "Ann")).contains("someone else's name")
-  expect broken_by("bo", :staff, db => db.names.put("ann", "Ann")) == ""
+  expect broken_by("bo", :head, db => db.names.put("ann", "Ann")) == ""
 }
 
 test "a past revision is never changed or removed, even by its author or the head" {
-  role = each(Role.member, Role.admin)
+  role = each(Role.teacher, Role.head)
   rule = "a past revision is never changed or removed"
   expect broken_by("bo", role, db => db.revisions.put((1, 3), revision_by("bo"))) == rule
   expect broken_by("bo", role, db => db.revisions.remove((1, 3))) == rule

@@ -3,6 +3,7 @@ import avatar { Avatar }
 import icons { Icon }
 import router
 import widgets/menus
+import widgets/toasts
 import ../../src/account
 import ./sign_in { SignInAgain }
 
@@ -20,8 +21,7 @@ pub view Layout(children: view()) {
 
 // Goes around the screens that need an account.
 pub view Shell(children: view()) in Layout {
-  live name = await Server.account.my_name()
-  live is_staff = await Server.account.is_staff()
+  live me = await Server.account.me()
 
   task live { await Server.follow_changes() }
 
@@ -34,16 +34,17 @@ pub view Shell(children: view()) in Layout {
       <div class="row">
         <menus.Menu class="ghost" aria-label="Account">
           view label() {
-            <Avatar name={@name}/> <span class="wide-only">{@name}</span>
+            <Avatar name={@me.name}/> <span class="wide-only">{@me.name}</span>
           }
           <menus.MenuLink href="/account">"Your account"</menus.MenuLink>
-          if @is_staff { <menus.MenuLink href="/people">"People"</menus.MenuLink> }
+          if @me.is_head { <menus.MenuLink href="/people">"People"</menus.MenuLink> }
           <menus.MenuItem on.click={Server.sign_out("/")}>"Sign out"</menus.MenuItem>
         </menus.Menu>
       </div>
     </header>
     <main class="flow">children()</main>
   </div>
+  <toasts.ToastList/>
 }
 
 // `section` is the first part of the addresses that the link stands for.

@@ -23,3 +23,12 @@ pub data Plan { title: Title, aim: Passage, tools: Passage, safety: Passage, ste
 fn have_own_ids(steps: [Step]) -> Bool {
   steps.all(step => steps.count(other => other.id == step.id) == 1)
 }
+
+// Whether a reader would find no difference. Steps' ids and spaces at either end don't count.
+pub fn Plan.reads_like(self, other: Plan) -> Bool { @wording() == other.wording() }
+
+fn Plan.wording(self) -> List<Text> {
+  var passages: List<Text> = [@title, @aim, @tools, @safety]
+  passages.append(@steps.map(step => Text(step.text)))
+  passages.map(passage => Text(passage.trim()))
+}

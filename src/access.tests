@@ -1,9 +1,11 @@
 import server/access_test { Customer }
-import server/scenarios { anonymous }
+import server/scenarios { TestClient, anonymous }
 import server/two_worlds
 import ./account { joined, signed_in }
+import ./lessons { plan_of }
 import ./main { play }
 import ./people { invited }
+import ./revisions { rewrite }
 
 // This fails if a user can see or change what's another's, or use what's only for staff. It finds
 // each export by itself, so keep it when you replace the example. If the app is meant to share
@@ -13,6 +15,7 @@ test "each route keeps users apart" with scenarios {
   access_test.run(play, set_up_users, [
     :shared("/_calls/reset/*"),
     :shared("/_calls/lessons/*"),
+    :shared("/_calls/revisions/*"),
   ])
 }
 
@@ -28,7 +31,15 @@ test "only the head can tell what a teacher's email address is" with scenarios {
       () => admin.post_call(Server.people.invite("Ann", "ann@example.com", :teacher)),
       () => admin.post_call(Server.people.invite("Ann", "amy@example.com", :teacher)),
     )
+
+    use_every_mutation(bo)
   })
+}
+
+// Makes the calls whose arguments the tests above can't find by themselves.
+fn use_every_mutation(teacher: TestClient) {
+  lesson = teacher.send(Server.lessons.add(plan_of(["Saw."])))
+  rewrite(teacher, ["Plane."], :correction, lesson)
 }
 
 // This is called for each of two users, on one server. If the test can't make an export work, it

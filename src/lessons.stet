@@ -3,7 +3,7 @@ import server/backend { Tx, User }
 import ../share/plans { Plan }
 import ./access
 import ./account { Signature }
-import ./state { Revision, Stamp, State }
+import ./state { Stamp, State }
 
 // A line of the manual's contents, which describes a lesson's newest revision.
 pub data Listing { key number: Int, title: Text, aim: Text, revision: Int, revised: Signature }
@@ -23,10 +23,32 @@ fn listing(db: State, user: User, number: Int) -> Listing {
   }
 }
 
+pub data Revision { key number: Int, plan: Plan, note: Text, is_correction: Bool, saved: Signature }
+
+// The oldest revision comes first.
+pub data Lesson { number: Int, revisions: List<Revision> } where revisions.size >= 1
+
+export query get(user: User, db: State, number: Int) -> Lesson {
+  var revisions: List<Revision> = [revision(db, user, number, 1)]
+  for later in 2..=db.latest_number(number) { revisions.push(revision(db, user, number, later)) }
+  Lesson { number, revisions }
+}
+
+pub fn revision(db: State, user: User, lesson: Int, number: Int) -> Revision {
+  row = access.revision(db, user, lesson, number)
+  Revision {
+    number,
+    plan: row.plan,
+    note: row.note,
+    is_correction: row.is_correction,
+    saved: account.signature(db, row.saved),
+  }
+}
+
 // Returns the new lesson's number.
 export mutation add(_user: User, edit db: State, edit tx: Tx, plan: Plan) -> Int {
   number = db.lesson_numbers().size + 1
-  first = Revision { plan, note: "First issue.", is_correction: false, saved: Stamp(tx) }
+  first = state.Revision { plan, note: "First issue.", is_correction: false, saved: Stamp(tx) }
   db.revisions.insert((number, 1), first)
   number
 }

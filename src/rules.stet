@@ -26,7 +26,7 @@ pub State is saved_state.Stored {
     proved require kept_signed
 
     has_no_gaps = revisions.all_changes(before.revisions, ((lesson, number), _, _) => {
-      number == 1 or (number > 1 and revisions.has((lesson, number - 1)))
+      number == 1 or revisions.has((lesson, number - 1))
     })
 
     kept_no_gaps = tx.keeps_rule("revisions are numbered from 1 with no gaps", has_no_gaps)

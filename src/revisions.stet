@@ -1,0 +1,52 @@
+// Revising a lesson's plan.
+import calls { Edit }
+import server/backend { Tx, User }
+import ../share/plans { Plan }
+import ./access
+import ./state { Revision, Stamp, State }
+
+pub type Note = state.Note
+pub type EditKind = improvement | correction
+
+// What the editor works on. With the revision's number in it, a copy is out of date even if the
+// wording has been changed and then changed back.
+pub data WorkingCopy { revision: Int, plan: Plan }
+
+const outdated = "Nothing was saved, because this lesson has been revised since you opened it."
+
+export mutation revise(
+  user: User,
+  edit db: State,
+  edit tx: Tx,
+  lesson: Int,
+  change: Edit<WorkingCopy>,
+  note: Note,
+  kind: EditKind,
+) -> WorkingCopy {
+  latest = access.latest_revision(db, user, lesson)
+  current = WorkingCopy { revision: db.latest_number(lesson), plan: latest.plan }
+  WorkingCopy { revision: based_on, plan } = change.over(current, message: outdated)
+  revision = Revision { plan, note, is_correction: kind == :correction, saved: Stamp(tx) }
+  append(edit db, lesson, based_on, revision)
+  WorkingCopy { revision: based_on + 1, plan }
+}
+
+// Saves the revision that follows `based_on`, which is the one that its author was looking at.
+pub fn append(edit db: State, lesson: Int, based_on: Int, revision: Revision) {
+  // An edit is saved exactly when it was made from the newest revision and changes its wording.
+  claim succeeds
+    == ((old db).revisions.row((lesson, based_on)) is some(base)
+      and based_on < Int.max_value()
+      and (old db).revisions.row((lesson, based_on + 1)) is none
+      and not base.plan.reads_like(revision.plan))
+  claim if succeeds { db.revisions.row((lesson, based_on + 1)) == revision }
+
+  previous = db.revisions.get((lesson, based_on)) else fail calls.invalid(outdated)
+  number = based_on.checked_add(1) else fail calls.invalid(outdated)
+  if db.revisions.has((lesson, number)) { fail calls.invalid(outdated) }
+  if previous.plan.reads_like(revision.plan) {
+    fail calls.invalid("That's how the plan already reads, so there's nothing to save.")
+  }
+
+  db.revisions.insert((lesson, number), revision)
+}

@@ -1,0 +1,114 @@
+import tasks
+import server/scenarios { TestClient, kill, start, wait }
+import ../share/plans { Step }
+import ./account { joined }
+import ./lessons { plan_of }
+import ./main { play }
+
+with scenarios
+
+pub fn working_copy(teacher: TestClient, lesson: Int = 1) -> WorkingCopy {
+  latest = copy (teacher.send(Server.lessons.get(lesson)).revisions.last() else panic("none"))
+  WorkingCopy { revision: latest.number, plan: latest.plan }
+}
+
+// The call that gives a copy these steps. Its note is the first step.
+fn revising(
+  from: WorkingCopy,
+  steps: [Str],
+  kind: EditKind = :improvement,
+  lesson: Int = 1,
+) -> calls.ExportCall<WorkingCopy> {
+  typed = WorkingCopy { revision: from.revision, plan: plan_of(steps, from.plan.title) }
+  Server.revisions.revise(lesson, Edit.of(from, typed), "Now: {steps[0]}", kind)
+}
+
+pub fn rewrite(teacher: TestClient, steps: [Str], kind: EditKind = :improvement, lesson: Int = 1) {
+  _ = teacher.send(revising(working_copy(teacher, lesson), steps, kind, lesson))
+}
+
+// Returns Ann and Bo, once Ann has written lesson 1.
+pub fn department() -> (TestClient, TestClient) {
+  ann = joined("ann")
+  _ = ann.send(Server.lessons.add(plan_of(["Measure.", "Saw."])))
+  (ann, joined("bo"))
+}
+
+test "each edit records its author, its time and its flag, and all survive a restart" {
+  play(() => {
+    (ann, bo) = department()
+    first = copy ann.send(Server.lessons.get(1)).revisions[0]
+    wait(2h)
+    rewrite(bo, ["Measure twice.", "Saw."], :correction)
+    rewrite(ann, ["Measure twice.", "Saw once."])
+    kill()
+    start([])
+
+    history = ann.send(Server.lessons.get(1)).revisions
+    expect history.map(it => "{it.number} {it.saved.name} {it.is_correction}")
+      == ["1 ann false", "2 bo true", "3 ann false"]
+    expect history[0] == first and history[1].plan == plan_of(["Measure twice.", "Saw."])
+    expect 2h <= history[1].saved.at - first.saved.at < 2h + 1m
+  })
+}
+
+test "an edit from an outdated copy is refused, even if the wording has been changed back" {
+  play(() => {
+    (ann, bo) = department()
+    anns_edit = revising(working_copy(ann), ["Guess."])
+    rewrite(bo, ["Measure twice.", "Saw."])
+    expect ann.send(anns_edit) fails e and e.message == outdated
+    rewrite(bo, ["Measure.", "Saw."])
+    expect ann.send(anns_edit) fails e and e.message == outdated
+    expect working_copy(ann).revision == 3
+  })
+}
+
+test "of three teachers who save from the same copy at once, exactly one succeeds" {
+  play(() => {
+    (ann, bo) = department()
+    (from, teachers) = (working_copy(ann), [copy ann, bo, joined("cy")])
+    simulate(only: [], () => {
+      replies = tasks.map_index(3, i => teachers[i].post_call(revising(from, ["Way {i}."])))
+      winner = replies.find_where(reply => reply.status() == 200) else panic("nobody saved")
+      expect replies.count(reply => reply.status() == 200) == 1
+      expect working_copy(ann) == WorkingCopy { revision: 2, plan: plan_of(["Way {winner}."]) }
+    })
+  })
+}
+
+test "an edit is saved once, even if the server crashes or its disk fails" {
+  play(() => {
+    (ann, _) = department()
+    (same_call, call) =
+      (ann.with_header("idempotency-key", "k1"), revising(working_copy(ann), ["Plane."]))
+    _ = simulate(() => same_call.post_call(call))
+    _ = same_call.send(call)
+    expect working_copy(ann) == WorkingCopy { revision: 2, plan: plan_of(["Plane."]) }
+  })
+}
+
+test "an edit that changes no wording is refused, and so is one to a missing lesson" {
+  play(() => {
+    (ann, _) = department()
+    from = working_copy(ann)
+    expect ann.send(revising(from, ["Measure. ", "Saw."], :correction)) fails e
+      and e.message.contains("already reads")
+    expect ann.send(revising(from, ["Plane."], lesson: 2)) fails e
+      and e.message == "There's no lesson 2."
+  })
+}
+
+test "a change to any part of a plan counts, but a step's id doesn't" {
+  plan = plan_of(["Saw."])
+  expect plan.reads_like(Plan { ..plan, steps: [Step { id: 9, text: "Saw." }] })
+  expect not plan.reads_like(
+    each(
+      Plan { ..plan, title: "New" },
+      Plan { ..plan, aim: "New" },
+      Plan { ..plan, tools: "New" },
+      Plan { ..plan, safety: "New" },
+      plan_of(["Saw.", "Saw."]),
+    )
+  )
+}

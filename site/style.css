@@ -28,6 +28,11 @@ main { overflow-wrap: break-word }
 .shell > header { background: var(--card); border-top: 5px solid var(--cloth) }
 .brand { font: 700 1.1rem var(--font-heading); letter-spacing: .04em; text-transform: uppercase }
 
+.back { display: inline-flex; gap: .4rem; align-items: center; color: var(--muted-foreground); font-weight: 500; text-decoration: none }
+.back:hover { color: var(--foreground) }
+.toolbar > .back { margin-inline-end: auto }
+@media print { .toolbar, aside { display: none } }
+
 .with-aside { display: grid; gap: 1.5rem; grid-template-columns: minmax(0, 1fr); align-items: start }
 @media screen and (width >= 60rem) { .with-aside { grid-template-columns: minmax(0, 1fr) var(--aside, 19rem) } }
 
@@ -47,6 +52,8 @@ main { overflow-wrap: break-word }
   text-transform: uppercase;
   white-space: nowrap;
 }
+
+.red { color: var(--red) }
 
 /* ## Signing in */
 

@@ -1,8 +1,9 @@
 import test_tabs { css }
-import server/scenarios { anonymous, kill, start }
+import server/scenarios { anonymous, becomes_true, kill, start, wait }
 import ../share/plans { Step, StepText, Steps, Title }
 import ./account { joined }
 import ./main { play }
+import ./revisions { department, rewrite }
 
 // The steps' ids are their positions.
 pub fn plan_of(texts: [Str], title: Title = "Marking out") -> Plan {
@@ -36,5 +37,43 @@ test "the contents list the lessons by number" with scenarios, test_tabs {
     tab.reload()
     expect tab.texts(css(".contents .numeral")) == ["1", "2"]
     expect tab.texts(css(".contents a")) == ["Sawing", "Planing"]
+  })
+}
+
+test "a lesson's page has each part of its plan, and numbers the steps" with scenarios, test_tabs {
+  play(() => {
+    (ann, _) = department()
+    plan = plan_of(["Sight.", "Shave."], "Planing")
+    _ = ann.send(Server.lessons.add(Plan {
+      ..plan,
+      aim: "Flat.",
+      tools: "Plane\n\nVice",
+      safety: "Sharp.",
+    }))
+
+    tab = ann.open_tab("/lessons/1")
+    tab.click("2. Planing")
+    expect tab.texts(css(".step b")) == ["2.1", "2.2"]
+    expect tab.texts(css(".step span")) == ["Sight.", "Shave."]
+    expect tab.texts(css(".aim, .tools li, .caution p")) == ["Flat.", "Plane", "Vice", "Sharp."]
+    tab.visit("/lessons/3")
+    expect tab.is_visible("There's no lesson 3.")
+  })
+}
+
+test "a colleague's edit is announced, and doesn't change a page that's being read"
+    with scenarios, test_tabs {
+  play(() => {
+    (ann, bo) = department()
+    tab = ann.open_tab("/lessons/1")
+    rewrite(bo, ["Gauge."])
+    expect becomes_true(5s, () => tab.is_visible("Read the newest"))
+    expect tab.has_text(css(".superseded"), "superseded by revision 2 (bo, Mar 1, 2027)")
+    expect tab.texts(css(".step span")) == ["Measure.", "Saw."]
+    wait(1s)
+    tab.click("Read the newest")
+    expect tab.texts(css(".step span")) == ["Gauge."] and tab.count(css(".superseded")) == 0
+    tab.visit("/lessons/1?revision=1")
+    expect tab.texts(css(".step span")) == ["Measure.", "Saw."]
   })
 }

@@ -13,7 +13,7 @@ li {
 li + li { border-top: 1px dotted var(--input) }
 li:hover { background: var(--muted) }
 .numeral { grid-row: span 2; align-self: start; font-size: 2.1rem }
-.rev, small { justify-self: end }
+a + span, small { justify-self: end }
 a { font: 700 1.25rem var(--font-heading); color: inherit; text-decoration: none }
 a::after { content: ""; position: absolute; inset: 0 }
 

@@ -1,7 +1,7 @@
 // The manual's table of contents.
-import locale
 import ../../src/lessons { Listing }
 import ./layout { Shell }
+import ./parts { RevisionStamp }
 
 view ContentsScreen() at "/" in Shell {
   live contents = await Server.lessons.contents()
@@ -23,8 +23,8 @@ view ContentsLine(lesson: Listing) {
   <li>
     <span class="numeral">"{lesson.number}"</span>
     <a href="/lessons/{lesson.number}">{lesson.title}</a>
-    <span class="rev">"Rev {lesson.revision}"</span>
+    <span><RevisionStamp number={lesson.revision}/></span>
     <p class="muted">{lesson.aim}</p>
-    <small class="muted">"{lesson.revised.name}, {locale.moment_date(lesson.revised.at)}"</small>
+    <small class="muted">{parts.signed(lesson.revised)}</small>
   </li>
 }

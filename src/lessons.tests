@@ -77,3 +77,25 @@ test "a colleague's edit is announced, and doesn't change a page that's being re
     expect tab.texts(css(".step span")) == ["Measure.", "Saw."]
   })
 }
+
+test "a teacher writes a lesson, adding, moving and removing steps" with scenarios, test_tabs {
+  play(() => {
+    tab = joined("ann").open_tab("/")
+    tab.click("New lesson")
+    tab.type("Title", "Gluing up")
+    for i, step in ["Clamp.", "Glue.", " "] {
+      if i > 0 { tab.click("Add a step") }
+      tab.type("Step {i + 1}", step)
+    }
+
+    tab.click("Add to the manual")
+    expect tab.is_visible("Write the step in up to 1,000 characters, or remove it.")
+    tab.click("Remove step 3")
+    tab.click("Move step 2")
+    tab.press("arrowup")
+    tab.press("enter")
+    tab.reload()
+    tab.click("Add to the manual")
+    expect tab.address() == "/lessons/1" and tab.texts(css(".step span")) == ["Glue.", "Clamp."]
+  })
+}

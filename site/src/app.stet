@@ -6,6 +6,7 @@ import ./layout { VisitorLayout }
 import ./account_screen
 import ./contents_screen
 import ./lesson_screen
+import ./new_lesson_screen
 import ./people_screen
 import ./reset_screens
 import ./sign_in { SignInForm }

@@ -1,4 +1,5 @@
 // The manual's table of contents.
+import icons { Icon }
 import ../../src/lessons { Listing }
 import ./layout { Shell }
 import ./parts { RevisionStamp }
@@ -9,6 +10,7 @@ view ContentsScreen() at "/" in Shell {
   <title>"Manual"</title>
   <header>
     <hgroup><p class="eyebrow">"Workshop manual"</p><h1>"Contents"</h1></hgroup>
+    <a class="button primary" href="/lessons/new"><Icon name={icons.plus}/>"New lesson"</a>
   </header>
   if @contents.is_empty() {
     <p class="empty">"The manual has no lessons yet."</p>

@@ -55,6 +55,14 @@ main { overflow-wrap: break-word }
 
 .red { color: var(--red) }
 
+/* ## Revisions and corrections, each with a bar down its edge */
+
+.entries { display: grid; grid-template-columns: minmax(0, 1fr); gap: 1rem; padding: 0; list-style: none }
+.entry { display: grid; grid-template-columns: minmax(0, 1fr); gap: .7rem; align-content: start; margin: 0; padding: 1.1rem 1.4rem; border-inline-start: 5px solid var(--foreground) }
+.entry.is-correction { border-inline-start-color: var(--red) }
+.note { font: 1.1rem/1.45 var(--font-book) }
+.changes { font: 1rem/1.55 var(--font-book) }
+
 /* ## Signing in */
 
 .cover { display: grid; grid-template-columns: repeat(auto-fit, minmax(min(100%, 24rem), 1fr)); min-height: 100dvh }

@@ -1,4 +1,5 @@
 import tasks
+import test_tabs { css }
 import server/scenarios { TestClient, kill, start, wait }
 import ../share/plans { Step }
 import ./account { joined }
@@ -111,4 +112,21 @@ test "a change to any part of a plan counts, but a step's id doesn't" {
       plan_of(["Saw.", "Saw."]),
     )
   )
+}
+
+// ## Through the page
+
+test "the history shows each edit's author, flag, and wording before and after" with test_tabs {
+  play(() => {
+    (ann, bo) = department()
+    rewrite(bo, ["Measure twice.", "Saw."], :correction)
+    rewrite(ann, ["Measure thrice.", "Saw."])
+    tab = ann.open_tab("/lessons/1")
+    tab.click("History")
+    expect tab.texts(css(".entry .rev")) == ["Rev 3", "Rev 2 · Correction", "Rev 1"]
+    expect tab.texts(css(".author")) == ["ann", "bo", "ann"]
+    expect tab.texts(css(".note"))
+      == ["Now: Measure thrice.", "Now: Measure twice.", "First issue."]
+    expect tab.texts(css("ins")) == ["thrice", "twice"] and tab.texts(css("del")) == ["twice"]
+  })
 }

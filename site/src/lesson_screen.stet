@@ -17,6 +17,7 @@ view LessonScreen(number: Int, revision: Int? = none) at "/lessons/{number}" in 
   <title>"{number}. {@shown.plan.title}"</title>
   <header class="toolbar">
     <a class="back" href="/"><Icon name={icons.arrow_left}/>"Contents"</a>
+    <a class="button" href="/lessons/{number}/history"><Icon name={icons.history}/>"History"</a>
   </header>
   if @shown.number != @latest.number {
     <div class="alert warning superseded" role="status">

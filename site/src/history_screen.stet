@@ -1,0 +1,43 @@
+// A lesson's record of revisions, newest first.
+import icons { Icon }
+import locale
+import ../../src/lessons { Lesson, Revision }
+import ./changes { Changes }
+import ./layout { Shell }
+import ./parts { RevisionStamp }
+
+view HistoryScreen(number: Int) at "/lessons/{number}/history" in Shell {
+  live lesson = await Server.lessons.get(number)
+  live title = parts.latest(@lesson).plan.title
+
+  <title>"History of {number}. {@title}"</title>
+  <a class="back" href="/lessons/{number}"><Icon name={icons.arrow_left}/>"Back to the lesson"</a>
+  <header>
+    <hgroup><p class="eyebrow">"Record of revisions"</p><h1>"{number}. {@title}"</h1></hgroup>
+  </header>
+  <ol class="entries">
+    for revision in @lesson.revisions.reversed() {
+      <li class="entry paper" class.is-correction={revision.is_correction}>
+        <RevisionEntry lesson={@lesson} revision={revision}/>
+        <div class="row">
+          <a class="button small" href="/lessons/{number}?revision={revision.number}">
+            "Read revision {revision.number}"
+          </a>
+        </div>
+      </li>
+    }
+  </ol>
+}
+
+// Who made an edit, why, and what it did to the wording.
+pub view RevisionEntry(lesson: Lesson, revision: Revision) {
+  <div class="row">
+    <RevisionStamp number={revision.number} is_correction={revision.is_correction}/>
+    <strong class="author">{revision.saved.name}</strong>
+    <span class="muted">{locale.date_time(revision.saved.at)}</span>
+  </div>
+  <p class="note">{revision.note}</p>
+  if parts.find_revision(lesson, revision.number - 1) is some(previous) {
+    <Changes before={previous.plan} after={revision.plan}/>
+  }
+}

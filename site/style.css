@@ -63,6 +63,20 @@ main { overflow-wrap: break-word }
 .note { font: 1.1rem/1.45 var(--font-book) }
 .changes { font: 1rem/1.55 var(--font-book) }
 
+/* ## Forms */
+
+form.with-aside { --aside: 24rem; max-width: none; grid-template-rows: auto 1fr }
+
+/* This leaves room for a refusal just under the button that was pressed. */
+form.with-aside > :first-child { grid-row: span 2 }
+
+.overtaken { --gap: .7rem; padding: 1.25rem; border: 2px solid var(--brass); background: color-mix(in srgb, var(--brass) 18%, var(--card)) }
+.choices { display: grid; gap: .4rem; padding: 0; border: 0 }
+.choices label { display: flex; gap: .7rem; align-items: center; width: 100%; padding: .55rem .75rem; border: 1px solid var(--border); border-radius: var(--radius); font-weight: 500 }
+.choices label:has(:checked) { border-color: var(--primary); background: var(--muted) }
+.choices label:has([value=correction]:checked) { border-color: var(--red); background: var(--red-wash) }
+.choices small { display: block; color: var(--muted-foreground); font-weight: 400 }
+
 /* ## Signing in */
 
 .cover { display: grid; grid-template-columns: repeat(auto-fit, minmax(min(100%, 24rem), 1fr)); min-height: 100dvh }

@@ -1,5 +1,5 @@
 import tasks
-import test_tabs { css }
+import test_tabs { BrowserTab, css }
 import server/scenarios { TestClient, kill, start, wait }
 import ../share/plans { Step }
 import ./account { joined }
@@ -128,5 +128,74 @@ test "the history shows each edit's author, flag, and wording before and after" 
     expect tab.texts(css(".note"))
       == ["Now: Measure thrice.", "Now: Measure twice.", "First issue."]
     expect tab.texts(css("ins")) == ["thrice", "twice"] and tab.texts(css("del")) == ["twice"]
+  })
+}
+
+// Returns a tab in which step 1 has been reworded, and is ready to be issued.
+fn editing_tab(teacher: TestClient) -> BrowserTab {
+  tab = teacher.open_tab("/lessons/1")
+  tab.click("Revise")
+  tab.type("Step 1", "Measure carefully.")
+  tab.type("What changed, and why", "They rush.")
+  tab.click("Correction")
+  tab
+}
+
+test "an edit is previewed, and is issued once whatever the network does" with test_tabs {
+  play(() => {
+    (ann, _) = department()
+    tab = editing_tab(ann)
+    expect tab.texts(css("ins")) == ["carefully"]
+    tab.set_network(each(:ok, :lost_request(1), :lost_reply(1)))
+    tab.click("Issue revision")
+    wait(45s)
+    expect tab.texts(css(".step span")) == ["Measure carefully.", "Saw."]
+    expect ann.send(Server.lessons.get(1)).revisions.map(it => it.is_correction) == [false, true]
+  })
+}
+
+test "an edit isn't issued until its author says whether it's a correction" with test_tabs {
+  play(() => {
+    (ann, _) = department()
+    tab = ann.open_tab("/lessons/1/revise")
+    tab.type("Step 1", "Measure carefully.")
+    tab.type("What changed, and why", "They rush.")
+    tab.click("Issue revision")
+    expect tab.count(css(".field-error")) == 1 and working_copy(ann).revision == 1
+    tab.click("Improvement")
+    tab.click("Issue revision")
+    expect not ann.send(Server.lessons.get(1)).revisions[1].is_correction
+  })
+}
+
+type Overtaking = while_typing | while_sending | before_a_reload
+
+test "an outdated edit is refused, with the typing kept and the colleague's change shown"
+    with test_tabs {
+  play(() => {
+    (ann, bo) = department()
+    (tab, when) =
+      (editing_tab(ann), each(Overtaking.while_typing, :while_sending, :before_a_reload))
+    if when == :while_sending {
+      tab.set_network(:late_request(2s))
+      tab.click("Issue revision")
+    }
+
+    rewrite(bo, ["Measure twice.", "Saw gently."], :correction)
+    wait(10s)
+    tab.set_network(:ok)
+    if when == :before_a_reload { tab.reload() }
+    if when != :while_sending { tab.click("Issue revision") }
+
+    expect working_copy(ann).revision == 2 and tab.count(css(".form-error")) == 1
+    expect tab.value("Step 1") == "Measure carefully."
+    expect tab.value("What changed, and why") == "They rush."
+    expect tab.texts(css(".overtaken .author")) == ["bo"]
+    expect tab.texts(css(".overtaken ins")) == ["twice", "gently"]
+
+    // Keeping her own step doesn't undo Bo's change to the other.
+    tab.click("Keep mine")
+    tab.click("Issue revision")
+    expect working_copy(ann).plan == plan_of(["Measure carefully.", "Saw gently."])
   })
 }

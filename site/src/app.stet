@@ -10,6 +10,7 @@ import ./lesson_screen
 import ./new_lesson_screen
 import ./people_screen
 import ./reset_screens
+import ./revise_screen
 import ./sign_in { SignInForm }
 
 // The page's settings, which an ordinary app leaves as they are.

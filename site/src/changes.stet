@@ -29,9 +29,7 @@ fn paragraphs(plan: Plan) -> List<Paragraph> {
 }
 
 fn labeled(label: Str, text: Str) -> List<Paragraph> {
-  text.lines().filter(line => not line.is_blank()).map(line => Paragraph {
-    kind: :numbered(1),
-    spans: [Span { text: line }],
-    label: Text(label),
-  })
+  text.lines()
+    .filter(line => not line.is_blank())
+    .map(line => Paragraph { kind: :numbered(1), spans: [Span { text: line }], label: Text(label) })
 }

@@ -18,6 +18,9 @@ view LessonScreen(number: Int, revision: Int? = none) at "/lessons/{number}" in 
   <header class="toolbar">
     <a class="back" href="/"><Icon name={icons.arrow_left}/>"Contents"</a>
     <a class="button" href="/lessons/{number}/history"><Icon name={icons.history}/>"History"</a>
+    <a class="button primary" href="/lessons/{number}/revise?from={@latest.number}">
+      <Icon name={icons.pencil}/>"Revise"
+    </a>
   </header>
   if @shown.number != @latest.number {
     <div class="alert warning superseded" role="status">

@@ -25,11 +25,21 @@ view NewLessonScreen() at "/lessons/new" in Shell {
     <div class="card stack"><PlanFields plan={edit @draft}/></div>
     <aside class="card stack">
       <h2>"Issue revision 1"</h2>
-      <p class="muted">"The lesson takes the next number in the manual. Anyone can revise it later, but nobody can delete it."</p>
+      <p class="muted">
+        "The lesson takes the next number in the manual. Anyone can revise it later, but nobody can delete it."
+      </p>
       <drafts.Autosave name="new lesson"/>
       <div class="row">
         <button class="primary">"Add to the manual"</button>
-        <button type="button" on.click={form.reset(); router.push("/")}>"Cancel"</button>
+        <button
+          type="button"
+          on.click={
+            form.reset()
+            router.push("/")
+          }
+        >
+          "Cancel"
+        </button>
       </div>
     </aside>
   </form>

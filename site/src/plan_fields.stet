@@ -52,7 +52,11 @@ view StepFields(edit steps: Draft<Steps>) {
           <div class="step-field">
             <b class="numeral">"{i + 1}"</b>
             <div>
-              <textarea id="step-{id}" aria-label="Step {i + 1}" value={edit @steps[i].text}></textarea>
+              <textarea
+                id="step-{id}"
+                aria-label="Step {i + 1}"
+                value={edit @steps[i].text}
+              ></textarea>
             </div>
             <button
               type="button"

@@ -1,0 +1,20 @@
+// The fields that say why a revision is being issued.
+
+// Neither kind is chosen to begin with, since a forgotten flag can't be added later.
+pub view ReasonFields() {
+  <div><label>"What changed, and why" <textarea name="note" required></textarea></label></div>
+  <fieldset name="kind" class="choices">
+    <legend>"Was the old wording wrong?"</legend>
+    <label>
+      <input type="radio" name="kind" value="improvement" aria-label="Improvement" required/>
+      <span>"No, this is an improvement"<small>"Nobody needs to go over it."</small></span>
+    </label>
+    <label>
+      <input type="radio" name="kind" value="correction" aria-label="Correction" required/>
+      <span>
+        "Yes, this is a correction"
+        <small>"It will appear against every class that has had this lesson."</small>
+      </span>
+    </label>
+  </fieldset>
+}

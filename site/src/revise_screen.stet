@@ -1,0 +1,75 @@
+// Revising a lesson's plan.
+import drafts
+import editing { Draft }
+import router
+import widgets/toasts
+import ../../src/lessons { Lesson }
+import ../../src/revisions { WorkingCopy }
+import ./changes { Changes }
+import ./history_screen { RevisionEntry }
+import ./layout { Shell }
+import ./parts
+import ./plan_fields { PlanFields }
+import ./reason_fields { ReasonFields }
+
+// If a colleague saves meanwhile, Stet stops the next save, keeps what was typed, brings in the
+// parts that only the colleague changed, and asks about each part that both did.
+// `from` is the revision that the edit began from. It's in the address so as to last through a reload.
+view ReviseScreen(number: Int, from: Int? = none) at "/lessons/{number}/revise" in Shell {
+  live lesson = await Server.lessons.get(number)
+  live latest = parts.latest(@lesson)
+  live current = WorkingCopy { revision: @latest.number, plan: @latest.plan }
+  var draft = Draft.of(@current)
+  var began_from = from else @latest.number
+
+  <title>"Revise lesson {number}"</title>
+  <header>
+    <hgroup><p class="eyebrow">"Revising lesson {number}"</p><h1>{@latest.plan.title}</h1></hgroup>
+  </header>
+  if @latest.number > @began_from { <Overtaken lesson={@lesson} began_from={@began_from}/> }
+  <form
+    class="with-aside"
+    edits={edit @draft}
+    key={number}
+    on.submit={
+      await Server.revisions.revise(number, form)
+      @began_from = @latest.number
+      toasts.show("Your revision has been issued.", kind: :success)
+      router.replace("/lessons/{number}")
+    }
+  >
+    <div class="card stack"><PlanFields plan={edit @draft.plan}/></div>
+    <aside class="card stack">
+      <h2>"Revision {@latest.number + 1}"</h2>
+      if @draft.plan.value() is some(typed) { <Changes before={@latest.plan} after={typed}/> }
+      <ReasonFields/>
+      <drafts.Autosave name="revision"/>
+      <div class="row">
+        <button class="primary">"Issue revision"</button>
+        <button
+          type="button"
+          on.click={
+            form.reset()
+            router.replace("/lessons/{number}")
+          }
+        >
+          "Cancel"
+        </button>
+      </div>
+    </aside>
+  </form>
+}
+
+view Overtaken(lesson: Lesson, began_from: Int) {
+  <div class="overtaken stack" role="alert">
+    <h2>"This lesson was revised while you were editing"</h2>
+    <p>
+      "Your typing is kept below, and hasn't been saved. Read what changed, check that your edit still fits, and then issue it."
+    </p>
+    for revision in lesson.revisions if revision.number > began_from {
+      <div class="entry paper" class.is-correction={revision.is_correction}>
+        <RevisionEntry lesson={lesson} revision={revision}/>
+      </div>
+    }
+  </div>
+}

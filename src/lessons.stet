@@ -23,7 +23,14 @@ fn listing(db: State, user: User, number: Int) -> Listing {
   }
 }
 
-pub data Revision { key number: Int, plan: Plan, note: Text, is_correction: Bool, saved: Signature }
+pub data Revision {
+  key number: Int,
+  plan: Plan,
+  note: Text,
+  is_correction: Bool,
+  restored_from: Int?,
+  saved: Signature,
+}
 
 // The oldest revision comes first.
 pub data Lesson { number: Int, revisions: List<Revision> } where revisions.size >= 1
@@ -41,6 +48,7 @@ pub fn revision(db: State, user: User, lesson: Int, number: Int) -> Revision {
     plan: row.plan,
     note: row.note,
     is_correction: row.is_correction,
+    restored_from: row.restored_from,
     saved: account.signature(db, row.saved),
   }
 }

@@ -1,5 +1,5 @@
 // Revising a lesson's plan.
-import calls { Edit }
+import calls { Edit, Seen }
 import server/backend { Tx, User }
 import ../share/plans { Plan }
 import ./access
@@ -29,6 +29,29 @@ export mutation revise(
   revision = Revision { plan, note, is_correction: kind == :correction, saved: Stamp(tx) }
   append(edit db, lesson, based_on, revision)
   WorkingCopy { revision: based_on + 1, plan }
+}
+
+// `seen` is the number of the newest revision that the teacher was shown.
+export mutation restore(
+  user: User,
+  edit db: State,
+  edit tx: Tx,
+  lesson: Int,
+  source: Int,
+  seen: Seen<Int>,
+  note: Note,
+  kind: EditKind,
+) {
+  revision = Revision {
+    plan: access.revision(db, user, lesson, source).plan,
+    note,
+    is_correction: kind == :correction,
+    restored_from: source,
+    saved: Stamp(tx),
+  }
+
+  seen.check_unchanged(db.latest_number(lesson), message: outdated)
+  append(edit db, lesson, seen.value, revision)
 }
 
 // Saves the revision that follows `based_on`, which is the one that its author was looking at.

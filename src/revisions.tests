@@ -114,6 +114,20 @@ test "a change to any part of a plan counts, but a step's id doesn't" {
   )
 }
 
+test "a restore is refused from an outdated history, or if it would change nothing" {
+  play(() => {
+    (ann, bo) = department()
+    rewrite(bo, ["Gauge."])
+    rewrite(bo, ["Knife."], :correction)
+    (source, seen, refusal) =
+      each((1, 2, outdated), (3, 3, "already reads"), (4, 3, "no revision 4"))
+    expect ann.send(
+      Server.revisions.restore(1, source, Seen.of(seen), "Back.", :improvement)
+    ) fails e and e.message.contains(refusal)
+    expect working_copy(ann).revision == 3
+  })
+}
+
 // ## Through the page
 
 test "the history shows each edit's author, flag, and wording before and after" with test_tabs {
@@ -197,5 +211,27 @@ test "an outdated edit is refused, with the typing kept and the colleague's chan
     tab.click("Keep mine")
     tab.click("Issue revision")
     expect working_copy(ann).plan == plan_of(["Measure carefully.", "Saw gently."])
+  })
+}
+
+test "restoring adds an entry, and warns that it undoes a correction" with test_tabs {
+  play(() => {
+    (ann, bo) = department()
+    rewrite(bo, ["Gauge."], :correction)
+    rewrite(bo, ["Knife."])
+    (tab, before) = (ann.open_tab("/lessons/1/history"), ann.send(Server.lessons.get(1)).revisions)
+    expect not tab.is_visible("Restore revision 3")
+    tab.click("Restore revision 1")
+    expect tab.texts(css("dialog .alert"))
+      == ["This wording is from before the correction in revision 2: Now: Gauge."]
+    tab.type("What changed, and why", "It was right the first time.")
+    tab.click("Correction")
+    tab.click("Restore")
+
+    expect tab.texts(css(".entry .rev"))
+      == ["Rev 4 · Correction", "Rev 3", "Rev 2 · Correction", "Rev 1"]
+    expect tab.is_visible("Restores revision 1")
+    after = ann.send(Server.lessons.get(1)).revisions
+    expect after[..3] == before and after[3].plan == before[0].plan and after[3].saved.name == "ann"
   })
 }

@@ -31,5 +31,13 @@ pub State is saved_state.Stored {
 
     kept_no_gaps = tx.keeps_rule("revisions are numbered from 1 with no gaps", has_no_gaps)
     proved require kept_no_gaps
+
+    is_faithful = revisions.all_changes(before.revisions, ((lesson, _), _, added) => {
+      source = added?.restored_from else return true
+      revisions.get((lesson, source))?.plan == added?.plan
+    })
+
+    kept_faithful = tx.keeps_rule("a restored revision has exactly the old wording", is_faithful)
+    proved require kept_faithful
   }
 }

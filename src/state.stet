@@ -22,7 +22,13 @@ pub data Stamp { user_id: Text, at: Moment }
 pub fn Stamp.new(tx: saved_state.Tx) -> Stamp { Stamp { user_id: tx.user_id, at: tx.now } }
 
 // A revision holds the whole plan, so the wording before an edit is that of the revision before.
-pub data Revision { plan: Plan, note: Note, is_correction: Bool, saved: Stamp }
+pub data Revision {
+  plan: Plan,
+  note: Note,
+  is_correction: Bool,
+  restored_from: Int? = none,
+  saved: Stamp,
+}
 
 // Every teacher may read all of these rows, so none is private.
 pub type State {

@@ -60,3 +60,10 @@ test "revisions are numbered from 1 with no gaps" {
   key = each((1, 5), (1, 0), (2, 2))
   expect broken_by("bo", db => db.revisions.put(key, revision_by("bo"))).contains("no gaps")
 }
+
+test "a restored revision has exactly the old wording" {
+  restored = Revision { ..revision_by("bo", "First."), restored_from: 1 }
+  expect broken_by("bo", db => db.revisions.put((1, 4), restored)) == ""
+  mislabeled = Revision { ..restored, restored_from: each(2, 9) }
+  expect broken_by("bo", db => db.revisions.put((1, 4), mislabeled)).contains("the old wording")
+}

@@ -5,15 +5,19 @@ import ../../src/lessons { Lesson, Revision }
 import ./changes { Changes }
 import ./layout { Shell }
 import ./parts { RevisionStamp }
+import ./restore_dialog { RestoreDialog }
 
 view HistoryScreen(number: Int) at "/lessons/{number}/history" in Shell {
   live lesson = await Server.lessons.get(number)
-  live title = parts.latest(@lesson).plan.title
+  live current = parts.latest(@lesson).plan
+  var restoring: Revision? = none
 
-  <title>"History of {number}. {@title}"</title>
+  <title>"History of {number}. {@current.title}"</title>
   <a class="back" href="/lessons/{number}"><Icon name={icons.arrow_left}/>"Back to the lesson"</a>
   <header>
-    <hgroup><p class="eyebrow">"Record of revisions"</p><h1>"{number}. {@title}"</h1></hgroup>
+    <hgroup>
+      <p class="eyebrow">"Record of revisions"</p><h1>"{number}. {@current.title}"</h1>
+    </hgroup>
   </header>
   <ol class="entries">
     for revision in @lesson.revisions.reversed() {
@@ -23,10 +27,22 @@ view HistoryScreen(number: Int) at "/lessons/{number}/history" in Shell {
           <a class="button small" href="/lessons/{number}?revision={revision.number}">
             "Read revision {revision.number}"
           </a>
+          if not revision.plan.reads_like(@current) {
+            <button
+              class="small"
+              aria-label="Restore revision {revision.number}"
+              on.click={@restoring = revision}
+            >
+              <Icon name={icons.rotate_ccw}/>"Restore…"
+            </button>
+          }
         </div>
       </li>
     }
   </ol>
+  if @restoring is some(source) {
+    <RestoreDialog lesson={@lesson} source={source} on.close={@restoring = none}/>
+  }
 }
 
 // Who made an edit, why, and what it did to the wording.
@@ -35,6 +51,9 @@ pub view RevisionEntry(lesson: Lesson, revision: Revision) {
     <RevisionStamp number={revision.number} is_correction={revision.is_correction}/>
     <strong class="author">{revision.saved.name}</strong>
     <span class="muted">{locale.date_time(revision.saved.at)}</span>
+    if revision.restored_from is some(source) {
+      <span class="badge">"Restores revision {source}"</span>
+    }
   </div>
   <p class="note">{revision.note}</p>
   if parts.find_revision(lesson, revision.number - 1) is some(previous) {

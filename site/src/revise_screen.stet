@@ -14,7 +14,8 @@ import ./reason_fields { ReasonFields }
 
 // If a colleague saves meanwhile, Stet stops the next save, keeps what was typed, brings in the
 // parts that only the colleague changed, and asks about each part that both did.
-// `from` is the revision that the edit began from. It's in the address so as to last through a reload.
+// `from` is the revision that the edit began from. It's in the address so as to last through a
+// reload.
 view ReviseScreen(number: Int, from: Int? = none) at "/lessons/{number}/revise" in Shell {
   live lesson = await Server.lessons.get(number)
   live latest = parts.latest(@lesson)

@@ -34,7 +34,7 @@ main { overflow-wrap: break-word }
 @media print { .toolbar, aside { display: none } }
 
 .with-aside { display: grid; gap: 1.5rem; grid-template-columns: minmax(0, 1fr); align-items: start }
-@media screen and (width >= 60rem) { .with-aside { grid-template-columns: minmax(0, 1fr) var(--aside, 19rem) } }
+@media screen and (width >= 60rem) { .with-aside { grid-template-columns: minmax(0, 1fr) var(--aside, 21rem) } }
 
 /* ## The manual's type */
 
@@ -62,6 +62,7 @@ main { overflow-wrap: break-word }
 .entry.is-correction { border-inline-start-color: var(--red) }
 .note { font: 1.1rem/1.45 var(--font-book) }
 .changes { font: 1rem/1.55 var(--font-book) }
+.changes .prose-toolbar { display: none }
 
 /* ## Forms */
 

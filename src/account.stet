@@ -2,15 +2,13 @@
 import calls { Edit }
 import unicode
 import server/backend { Password, Session, User }
+import ../share/history { Signature }
 import ./access
 import ./state { database, Stamp, State }
 
 pub type UserName = state.UserName
 
 pub fn name_of(db: State, user_id: Str) -> Text { db.names.get(user_id) else "" }
-
-// A Stamp as the page shows it.
-pub data Signature { name: Text, at: Moment }
 
 pub fn signature(db: State, stamp: Stamp) -> Signature {
   Signature { name: name_of(db, stamp.user_id), at: stamp.at }

@@ -1,8 +1,9 @@
 // The manual's lessons.
 import server/backend { Tx, User }
+import ../share/history { Lesson, Revision, Signature }
 import ../share/plans { Plan }
 import ./access
-import ./account { Signature }
+import ./account
 import ./state { Stamp, State }
 
 // A line of the manual's contents, which describes a lesson's newest revision.
@@ -22,18 +23,6 @@ fn listing(db: State, user: User, number: Int) -> Listing {
     revised: account.signature(db, latest.saved),
   }
 }
-
-pub data Revision {
-  key number: Int,
-  plan: Plan,
-  note: Text,
-  is_correction: Bool,
-  restored_from: Int?,
-  saved: Signature,
-}
-
-// The oldest revision comes first.
-pub data Lesson { number: Int, revisions: List<Revision> } where revisions.size >= 1
 
 export query get(user: User, db: State, number: Int) -> Lesson {
   var revisions: List<Revision> = [revision(db, user, number, 1)]

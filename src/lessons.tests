@@ -1,9 +1,10 @@
+import calls { Edit }
 import test_tabs { css }
 import server/scenarios { anonymous, becomes_true, kill, start, wait }
 import ../share/plans { Step, StepText, Steps, Title }
 import ./account { joined }
 import ./main { play }
-import ./revisions { department, rewrite }
+import ./revisions { WorkingCopy, department, rewrite, working_copy }
 
 // The steps' ids are their positions.
 pub fn plan_of(texts: [Str], title: Title = "Marking out") -> Plan {
@@ -97,5 +98,22 @@ test "a teacher writes a lesson, adding, moving and removing steps" with scenari
     tab.reload()
     tab.click("Add to the manual")
     expect tab.address() == "/lessons/1" and tab.texts(css(".step span")) == ["Glue.", "Clamp."]
+  })
+}
+
+test "the margin has a bar for each change since the chosen revision" with scenarios, test_tabs {
+  play(() => {
+    (ann, bo) = department()
+    rewrite(bo, ["Gauge.", "Saw."], :correction)
+    from = working_copy(ann)
+    cautious = WorkingCopy { ..from, plan: Plan { ..from.plan, safety: "Sharp." } }
+    _ = ann.send(Server.revisions.revise(1, Edit.of(from, cautious), "Care.", :improvement))
+    tab = ann.open_tab("/lessons/1")
+    expect tab.texts(css(".bar")) == ["3"] and tab.texts(css(".bar + .caution p")) == ["Sharp."]
+    tab.type("Compare with", "1")
+    expect tab.texts(css(".bar")) == ["3", "2"]
+      and tab.texts(css(".bar.red + p span")) == ["Gauge."]
+    tab.visit("/lessons/1?revision=1&since=3")
+    expect tab.count(css(".bar")) == 0
   })
 }

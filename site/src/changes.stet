@@ -4,7 +4,8 @@ import extra/prose_diff { Paragraph, Row, Span }
 import ../../share/plans { Plan }
 
 pub view Changes(before: Plan, after: Plan) {
-  live rows = prose_diff.compare(paragraphs(before), paragraphs(after)).filter(is_changed)
+  live rows = prose_diff.compare(paragraphs(before), paragraphs(after))
+    .filter(row => row.change != :unchanged)
 
   if @rows.is_empty() {
     <p class="muted">"No wording differs."</p>
@@ -13,23 +14,20 @@ pub view Changes(before: Plan, after: Plan) {
   }
 }
 
-// A step that has only been renumbered doesn't count, but one that has become a caution does.
-fn is_changed(row: Row) -> Bool {
-  row.change != :unchanged
-    or (row.old_label is some(old_label) and old_label.cut(' ').0 != row.label.cut(' ').0)
-}
-
 fn paragraphs(plan: Plan) -> List<Paragraph> {
   var all = labeled("Title", plan.title)
   all.append(labeled("Aim", plan.aim))
-  all.append(labeled("Tools", plan.tools))
+  all.append(labeled("Tool", plan.tools))
   all.append(labeled("Caution", plan.safety))
-  for i, step in plan.steps { all.append(labeled("Step {i + 1}", step.text)) }
+  for i, step in plan.steps { all.append(labeled("Step", step.text, suffix: " {i + 1}")) }
   all
 }
 
-fn labeled(label: Str, text: Str) -> List<Paragraph> {
-  text.lines()
-    .filter(line => not line.is_blank())
-    .map(line => Paragraph { kind: :numbered(1), spans: [Span { text: line }], label: Text(label) })
+fn labeled(kind: Str, text: Str, suffix: Str = "") -> List<Paragraph> {
+  lines = text.lines().filter(line => not line.is_blank())
+  lines.map(line => Paragraph {
+    kind: :other(kind),
+    spans: [Span { text: line }],
+    label: "{kind}{suffix}",
+  })
 }

@@ -1,7 +1,8 @@
 // A lesson's record of revisions, newest first.
 import icons { Icon }
 import locale
-import ../../src/lessons { Lesson, Revision }
+import ../../share/history { Lesson, Revision }
+import ../../src/lessons
 import ./changes { Changes }
 import ./layout { Shell }
 import ./parts { RevisionStamp }
@@ -9,7 +10,7 @@ import ./restore_dialog { RestoreDialog }
 
 view HistoryScreen(number: Int) at "/lessons/{number}/history" in Shell {
   live lesson = await Server.lessons.get(number)
-  live current = parts.latest(@lesson).plan
+  live current = @lesson.latest().plan
   var restoring: Revision? = none
 
   <title>"History of {number}. {@current.title}"</title>
@@ -56,7 +57,7 @@ pub view RevisionEntry(lesson: Lesson, revision: Revision) {
     }
   </div>
   <p class="note">{revision.note}</p>
-  if parts.find_revision(lesson, revision.number - 1) is some(previous) {
+  if lesson.find(revision.number - 1) is some(previous) {
     <Changes before={previous.plan} after={revision.plan}/>
   }
 }

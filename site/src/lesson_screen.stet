@@ -1,18 +1,27 @@
 // A lesson's page of the manual.
 import icons { Icon }
+import ../../share/history { Revision }
 import ../../src/lessons { Listing }
+import ./changes { Changes }
 import ./layout { Shell }
 import ./parts
 import ./sheet { Sheet }
 
-view LessonScreen(number: Int, revision: Int? = none) at "/lessons/{number}" in Shell {
+// `revision` is the one to show, and `since` is the earlier one that its bars compare it with.
+view LessonScreen(
+  number: Int,
+  revision: Int? = none,
+  edit since: Int? = none,
+) at "/lessons/{number}" in Shell {
   live lesson = await Server.lessons.get(number)
   live contents = await Server.lessons.contents()
-  live latest = parts.latest(@lesson)
+  live latest = @lesson.latest()
 
   // Someone may be teaching from this page, so a colleague's edit doesn't replace its wording.
   var opened = @latest
-  live shown = parts.find_revision(@lesson, revision) else @opened
+  live shown = @lesson.find(revision) else @opened
+  live earlier = @lesson.revisions.filter(it => it.number < @shown.number)
+  live base = @earlier.first_where(it => it.number == @since) else @earlier.last() else @shown
 
   <title>"{number}. {@shown.plan.title}"</title>
   <header class="toolbar">
@@ -32,9 +41,26 @@ view LessonScreen(number: Int, revision: Int? = none) at "/lessons/{number}" in 
   }
   <div class="with-aside">
     <div class="stack">
-      <Sheet lesson={@lesson} revision={@shown}/>
+      <Sheet lesson={@lesson} revision={@shown} since={@base.number}/>
       <PageTurner number={number} contents={@contents}/>
     </div>
+    <aside class="stack">
+      if not @earlier.is_empty() {
+        <Comparison earlier={@earlier} base={@base} shown={@shown} on.choose={@since = value}/>
+      }
+    </aside>
+  </div>
+}
+
+view Comparison(earlier: [Revision], base: Revision, shown: Revision, on.choose: Int) {
+  <div class="card stack">
+    <h2>"What the bars mark"</h2>
+    <select aria-label="Compare with" value={base.number} on.change={on.choose(value)}>
+      for revision in earlier {
+        <option value={revision.number}>"Changes since revision {revision.number}"</option>
+      }
+    </select>
+    <Changes before={base.plan} after={shown.plan}/>
   </div>
 }
 

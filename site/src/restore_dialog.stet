@@ -2,14 +2,13 @@
 import calls
 import widgets/dialog
 import widgets/toasts
-import ../../src/lessons { Lesson, Revision }
+import ../../share/history { Lesson, Revision }
 import ../../src/revisions
 import ./changes { Changes }
-import ./parts
 import ./reason_fields { ReasonFields }
 
 pub view RestoreDialog(lesson: Lesson, source: Revision, on.close) {
-  live latest = parts.latest(lesson)
+  live latest = lesson.latest()
   live decision = calls.deciding_on(@latest.number)
 
   <dialog.Dialog class="roomy" aria-label="Restoring a revision" on.close={on.close()}>

@@ -3,12 +3,12 @@ import drafts
 import editing { Draft }
 import router
 import widgets/toasts
-import ../../src/lessons { Lesson }
+import ../../share/history { Lesson }
+import ../../src/lessons
 import ../../src/revisions { WorkingCopy }
 import ./changes { Changes }
 import ./history_screen { RevisionEntry }
 import ./layout { Shell }
-import ./parts
 import ./plan_fields { PlanFields }
 import ./reason_fields { ReasonFields }
 
@@ -18,7 +18,7 @@ import ./reason_fields { ReasonFields }
 // reload.
 view ReviseScreen(number: Int, from: Int? = none) at "/lessons/{number}/revise" in Shell {
   live lesson = await Server.lessons.get(number)
-  live latest = parts.latest(@lesson)
+  live latest = @lesson.latest()
   live current = WorkingCopy { revision: @latest.number, plan: @latest.plan }
   var draft = Draft.of(@current)
   var began_from = from else @latest.number

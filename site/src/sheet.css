@@ -15,13 +15,29 @@ h2 { margin-top: 1.6rem; font-size: 1.05rem; letter-spacing: .1em; text-transfor
 .step { display: grid; grid-template-columns: 2.9rem minmax(0, 1fr); align-items: baseline }
 .step b { font-family: var(--font-heading) }
 
+.removed { padding-inline-start: 2.9rem; color: var(--muted-foreground); font-size: .95rem }
+.key { margin-top: .3rem }
+
+.bar {
+  position: absolute;
+  inset-block: .1rem;
+  inset-inline-end: calc(100% + var(--margin) / 5);
+  display: flex;
+  gap: .2rem;
+  padding-inline-end: .4rem;
+  border-inline-end: 4px solid;
+  font: 700 .9rem/1.5rem var(--font-heading);
+}
+
+.bar :global(svg) { width: .8rem; height: 1.5rem; fill: currentColor }
+
 .passage:has(.caution) { margin-top: 1.5rem }
 .caution { border: 2px solid var(--foreground) }
 .caution strong { display: flex; gap: .5rem; align-items: center; padding: .2rem .9rem; background: var(--brass); color: #1c1917; font: 700 1rem/1.5 var(--font-heading); letter-spacing: .12em; text-transform: uppercase }
 .caution p { padding: .6rem .9rem }
 
 @media (width < 40rem) {
-  .sheet { --margin: 2.75rem; padding-inline-end: 1rem; font-size: 1.05rem }
+  .sheet { --margin: 3.1rem; padding-inline-end: 1rem; font-size: 1.05rem }
   h1 { font-size: 1.7rem }
 }
 

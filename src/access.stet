@@ -3,7 +3,7 @@
 import calls
 import server/backend { User }
 import ./roles
-import ./state { Revision, State }
+import ./state { Class, Revision, State }
 
 pub fn is_head(user: User) -> Bool { roles.with_rank(user.role) == :head }
 
@@ -15,4 +15,33 @@ pub fn revision(db: State, _user: User, lesson: Int, number: Int) -> Revision {
 
 pub fn latest_revision(db: State, user: User, lesson: Int) -> Revision {
   revision(db, user, lesson, db.latest_number(lesson))
+}
+
+// `:mark` covers marking a class taught or caught up and taking either back, and `:manage` covers
+// renaming and archiving it.
+pub type ClassAction = read | mark | manage | hand_over
+
+// Returns the class if `user` may do `action` to it. Otherwise the page shows why they may not.
+pub fn class(db: State, user: User, id: Str, action: ClassAction) -> Class {
+  saved = db.classes.get(id) else fail calls.not_found("There's no such class.")
+  if class_refusal(user, saved, action) is some(reason) { fail calls.forbidden(reason) }
+  saved
+}
+
+// Returns why `user` may not do `action` to this class, or none if they may. Queries ask this too,
+// so the page offers only what the server would allow.
+pub fn class_refusal(user: User, saved: Class, action: ClassAction) -> Str? {
+  claim if action is :mark { (result is none) == (saved.teacher_id == user.id) }
+
+  class_rules(action, is_own: saved.teacher_id == user.id, by_head: is_head(user))
+}
+
+// The first row that matches wins.
+table class_rules(action: ClassAction, is_own: Bool, by_head: Bool) -> Str? {
+  :read                 | _    | _    => none
+  :mark or :manage      | true | _    => none
+  :manage or :hand_over | _    | true => none
+  :mark                 | _    | _    => "Only this class's own teacher can mark it taught or caught up."
+  :manage               | _    | _    => "Only this class's teacher or the head of department can change it."
+  :hand_over            | _    | _    => "Only the head of department can hand a class over."
 }

@@ -9,13 +9,11 @@ pub State is saved_state.Stored {
 
   fn rules(before: State, after: State, edit tx: saved_state.Tx) {
     // A new table won't compile until it's listed here.
-    State { names, revisions } = after
+    State { names, revisions, classes, logbook } = after
+    is_head = tx.role >= Role.head.rank()
 
     only_own_name = names.all_changes(before.names, (member_id, _, _) => member_id == tx.user_id)
-    tx.guard_rule(
-      "only the head can set someone else's name",
-      only_own_name or tx.role >= Role.head.rank(),
-    )
+    tx.guard_rule("only the head can set someone else's name", only_own_name or is_head)
 
     is_past_fixed = revisions.all_old_rows(before.revisions, _ => false)
     kept_past = tx.keeps_rule("a past revision is never changed or removed", is_past_fixed)
@@ -39,5 +37,18 @@ pub State is saved_state.Stored {
 
     kept_faithful = tx.keeps_rule("a restored revision has exactly the old wording", is_faithful)
     proved require kept_faithful
+
+    only_own_classes = classes.all_old_rows(before.classes, it => it.teacher_id == tx.user_id)
+      and classes.all_new_values(before.classes, it => it.teacher_id, id => id == tx.user_id)
+    kept_classes = tx.keeps_rule(
+      "only the head can change a colleague's class, or hand one over",
+      only_own_classes or is_head,
+    )
+    proved require kept_classes
+
+    is_log_sound = logbook.all_old_rows(before.logbook, _ => false)
+      and logbook.all_new_values(before.logbook, it => it.made, it => it == Stamp(tx))
+    kept_log = tx.keeps_rule("a logbook's entries are signed, and never change", is_log_sound)
+    proved require kept_log
   }
 }

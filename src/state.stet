@@ -12,6 +12,9 @@ import ./roles { Role }
 pub type UserName = Text
   where not it.is_blank() and it.char_count() <= 100, "Enter a name of up to 100 characters."
 
+pub type ClassName = Text
+  where not it.is_blank() and it.char_count() <= 24, "Enter a name of up to 24 characters."
+
 pub type Note = Text
   where not it.is_blank() and it.char_count() <= 500,
     "Say what changed and why, in up to 500 characters."
@@ -30,6 +33,12 @@ pub data Revision {
   saved: Stamp,
 }
 
+pub data Class { name: ClassName, teacher_id: Text, is_archived: Bool = false }
+
+pub type Event = | handed_over(teacher_id: Text)
+
+pub data LogEntry { event: Event, made: Stamp }
+
 // Every teacher may read all of these rows, so none is private.
 pub type State {
   // By user id. Show these to others, and not email addresses.
@@ -37,6 +46,10 @@ pub type State {
 
   // By the lesson's number and then the revision's. A lesson is nothing but its revisions.
   pub revisions: store.Table<(Int, Int), Revision> = store.Table(),
+  pub classes: store.Table<Text, Class> = store.Table(),  // by id
+
+  // By the class's id and then the entry's, which puts each class's entries in order of time.
+  pub logbook: store.Table<(Text, Text), LogEntry> = store.Table(),
 }
 
 pub State is store.Tables
@@ -58,3 +71,7 @@ pub fn State.lesson_numbers(self) -> List<Int> {
 
 // Revisions are numbered from 1 with no gaps, so the newest one's number is their count.
 pub fn State.latest_number(self, lesson: Int) -> Int { @revisions.count_under(lesson) }
+
+pub fn State.log(edit self, edit tx: saved_state.Tx, class_id: Str, take event: Event) {
+  @logbook.insert((class_id, tx.new_id()), LogEntry { event, made: Stamp(tx) })
+}

@@ -8,13 +8,19 @@ fn revision_by(user_id: Str, step: Str = "Saw.") -> Revision {
   Revision { plan: plan_of([step]), note: "Why.", is_correction: false, saved: stamp(user_id) }
 }
 
-// Lesson 1 has three revisions, and the second is a correction.
+fn entry_by(user_id: Str) -> LogEntry {
+  LogEntry { event: :handed_over("ann"), made: stamp(user_id) }
+}
+
+// Lesson 1 has three revisions, and the second is a correction. Ann teaches 7A.
 fn starting_state() -> State {
   var db = State {}
   for id in ["ann", "bo"] { db.names.put(id, "Someone") }
   db.revisions.put((1, 1), revision_by("ann", "First."))
   db.revisions.put((1, 2), Revision { ..revision_by("bo", "Second."), is_correction: true })
   db.revisions.put((1, 3), revision_by("bo", "Third."))
+  db.classes.put("7a", Class { name: "7A", teacher_id: "ann" })
+  db.logbook.put(("7a", "1"), entry_by("ann"))
   db
 }
 
@@ -66,4 +72,20 @@ test "a restored revision has exactly the old wording" {
   expect broken_by("bo", db => db.revisions.put((1, 4), restored)) == ""
   mislabeled = Revision { ..restored, restored_from: each(2, 9) }
   expect broken_by("bo", db => db.revisions.put((1, 4), mislabeled)).contains("the old wording")
+}
+
+test "only the head can change a colleague's class, or hand one over" {
+  (renamed, handed) =
+    (Class { name: "7Z", teacher_id: "ann" }, Class { name: "7A", teacher_id: "bo" })
+  expect broken_by("ann", db => db.classes.put("7a", renamed)) == ""
+  expect broken_by("bo", db => db.classes.put("7a", renamed)).contains("a colleague's class")
+  expect broken_by(each("ann", "bo"), db => db.classes.put("7a", handed)).contains("hand one over")
+  expect broken_by("bo", :head, db => db.classes.put("7a", handed)) == ""
+}
+
+test "a logbook's entries are signed, and never change" {
+  rule = "a logbook's entries are signed, and never change"
+  expect broken_by("ann", db => db.logbook.put(("7a", "2"), entry_by("ann"))) == ""
+  expect broken_by("bo", db => db.logbook.put(("7a", "2"), entry_by("ann"))) == rule
+  expect broken_by("ann", :head, db => db.logbook.remove(("7a", "1"))) == rule
 }

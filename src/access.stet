@@ -3,7 +3,7 @@
 import calls
 import server/backend { User }
 import ./roles
-import ./state { Class, Revision, State }
+import ./state { Class, Revision, State, Teaching }
 
 pub fn is_head(user: User) -> Bool { roles.with_rank(user.role) == :head }
 
@@ -26,6 +26,18 @@ pub fn class(db: State, user: User, id: Str, action: ClassAction) -> Class {
   saved = db.classes.get(id) else fail calls.not_found("There's no such class.")
   if class_refusal(user, saved, action) is some(reason) { fail calls.forbidden(reason) }
   saved
+}
+
+// The same for a class's mark, which is none if it hasn't had the lesson.
+pub fn teaching(
+  db: State,
+  user: User,
+  class_id: Str,
+  lesson: Int,
+  action: ClassAction,
+) -> Teaching? {
+  _ = class(db, user, class_id, action)
+  db.teachings.get((class_id, lesson))
 }
 
 // Returns why `user` may not do `action` to this class, or none if they may. Queries ask this too,

@@ -5,6 +5,7 @@ import server/two_worlds
 import ./account { joined, signed_in }
 import ./lessons { plan_of }
 import ./main { play }
+import ./marks { marks_of, teach }
 import ./people { id_of, invited }
 import ./revisions { rewrite }
 import ./classes
@@ -19,6 +20,7 @@ test "each route keeps users apart" with scenarios {
     :shared("/_calls/lessons/*"),
     :shared("/_calls/revisions/*"),
     :shared("/_calls/classes/list"),
+    :shared("/_calls/progress/*"),
   ])
 }
 
@@ -35,18 +37,18 @@ test "only the head can tell what a teacher's email address is" with scenarios {
       () => admin.post_call(Server.people.invite("Ann", "amy@example.com", :teacher)),
     )
 
-    _ = use_every_mutation(bo, "bo")
+    use_every_mutation(bo, "bo")
   })
 }
 
-// Makes the calls whose arguments the tests above can't find by themselves. Returns the id of a new
-// class.
-fn use_every_mutation(teacher: TestClient, name: Str) -> Text {
+// Makes the calls whose arguments the tests above can't find by themselves.
+fn use_every_mutation(teacher: TestClient, name: Str) {
   lesson = teacher.send(Server.lessons.add(plan_of(["Saw."])))
   rewrite(teacher, ["Plane."], :correction, lesson)
   class_id = teacher.send(Server.classes.add("New"))
   _ = teacher.send(Server.classes.rename(class_id, Edit.of("New", name)))
-  class_id
+  teach(teacher, class_id, 1, lesson)
+  teacher.send(Server.marks.take_back(class_id, Seen.of(marks_of(teacher, class_id)[0])))
 }
 
 // This is called for each of two users, on one server. If the test can't make an export work, it
@@ -55,7 +57,7 @@ fn set_up_users(name: Str) -> Customer {
   (teacher, signed_out, head) = (joined(name), joined("old-{name}"), signed_in("admin"))
   expect signed_out.post("/_calls/sign_out", "").status() == 204
   (leaver, leaver_id) = invited("left-{name}")
-  _ = use_every_mutation(teacher, name)
+  use_every_mutation(teacher, name)
   spare_class = teacher.send(Server.classes.add("spare {name}"))
   head.send(Server.classes.hand_over(spare_class, Seen.of(id_of(head, name)), leaver_id))
   Customer {

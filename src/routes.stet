@@ -5,7 +5,9 @@ import ./account
 import ./account_mail
 import ./classes
 import ./lessons
+import ./marks
 import ./people
+import ./progress
 import ./reset
 import ./revisions
 import ./state { database }
@@ -22,7 +24,9 @@ pub fn add(edit router: backend.Router) {
   account.add_routes(edit router)
   classes.add_routes(edit router)
   lessons.add_routes(edit router)
+  marks.add_routes(edit router)
   people.add_routes(edit router)
+  progress.add_routes(edit router)
   reset.add_routes(edit router)
   revisions.add_routes(edit router)
   backend.add_sign_out(edit router, database)

@@ -9,7 +9,7 @@ pub State is saved_state.Stored {
 
   fn rules(before: State, after: State, edit tx: saved_state.Tx) {
     // A new table won't compile until it's listed here.
-    State { names, revisions, classes, logbook } = after
+    State { names, revisions, classes, teachings, logbook } = after
     is_head = tx.role >= Role.head.rank()
 
     only_own_name = names.all_changes(before.names, (member_id, _, _) => member_id == tx.user_id)
@@ -46,9 +46,39 @@ pub State is saved_state.Stored {
     )
     proved require kept_classes
 
+    only_own_marks = teachings.all_changes(before.teachings, ((class_id, _), _, _) => {
+      before.classes.get(class_id)?.teacher_id == tx.user_id
+    })
+
+    kept_marks = tx.keeps_rule("only a class's own teacher can mark it", only_own_marks)
+    proved require kept_marks
+
+    are_pins_fixed = teachings.all_changes(before.teachings, ((_, lesson), old_row, new_row) => {
+      teaching = new_row else return true
+      match old_row {
+        none => revisions.has((lesson, teaching.revision)) and teaching.marked == Stamp(tx)
+        some(earlier) => has_same_pin(earlier, teaching)
+      }
+    })
+
+    kept_pins =
+      tx.keeps_rule("a mark is signed, pins a real revision and never moves", are_pins_fixed)
+    proved require kept_pins
+
+    is_logged = teachings.all_changes(before.teachings, ((class_id, _), _, _) => {
+      logbook.count_under(class_id) > before.logbook.count_under(class_id)
+    })
+
+    kept_logged = tx.keeps_rule("each change to a mark goes in the class's logbook", is_logged)
+    proved require kept_logged
+
     is_log_sound = logbook.all_old_rows(before.logbook, _ => false)
       and logbook.all_new_values(before.logbook, it => it.made, it => it == Stamp(tx))
     kept_log = tx.keeps_rule("a logbook's entries are signed, and never change", is_log_sound)
     proved require kept_log
   }
+}
+
+fn has_same_pin(a: Teaching, b: Teaching) -> Bool {
+  a.revision == b.revision and a.taught_on == b.taught_on and a.marked == b.marked
 }

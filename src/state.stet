@@ -2,6 +2,7 @@
 // the reply is sent. rules.stet has the rules that every change must pass.
 part rules
 
+import time
 import server/members
 import server/saved_state
 import server/store
@@ -35,7 +36,13 @@ pub data Revision {
 
 pub data Class { name: ClassName, teacher_id: Text, is_archived: Bool = false }
 
-pub type Event = | handed_over(teacher_id: Text)
+// A class has had a lesson. `revision` is the pin, which is the one that it received.
+pub data Teaching { revision: Int, taught_on: time.Date, marked: Stamp }
+
+pub type Event =
+  | taught(lesson: Int, revision: Int, day: time.Date)
+  | mark_taken_back(lesson: Int, revision: Int)
+  | handed_over(teacher_id: Text)
 
 pub data LogEntry { event: Event, made: Stamp }
 
@@ -47,6 +54,9 @@ pub type State {
   // By the lesson's number and then the revision's. A lesson is nothing but its revisions.
   pub revisions: store.Table<(Int, Int), Revision> = store.Table(),
   pub classes: store.Table<Text, Class> = store.Table(),  // by id
+
+  // By the class's id and then the lesson's number.
+  pub teachings: store.Table<(Text, Int), Teaching> = store.Table(),
 
   // By the class's id and then the entry's, which puts each class's entries in order of time.
   pub logbook: store.Table<(Text, Text), LogEntry> = store.Table(),

@@ -12,7 +12,12 @@ fn entry_by(user_id: Str) -> LogEntry {
   LogEntry { event: :handed_over("ann"), made: stamp(user_id) }
 }
 
-// Lesson 1 has three revisions, and the second is a correction. Ann teaches 7A.
+fn teaching_by(user_id: Str, revision: Int) -> Teaching {
+  Teaching { revision, taught_on: time.date(Moment.epoch()), marked: stamp(user_id) }
+}
+
+// Lesson 1 has three revisions, and the second is a correction. Ann has taught the first to 7A, and
+// nothing to 7B.
 fn starting_state() -> State {
   var db = State {}
   for id in ["ann", "bo"] { db.names.put(id, "Someone") }
@@ -20,6 +25,8 @@ fn starting_state() -> State {
   db.revisions.put((1, 2), Revision { ..revision_by("bo", "Second."), is_correction: true })
   db.revisions.put((1, 3), revision_by("bo", "Third."))
   db.classes.put("7a", Class { name: "7A", teacher_id: "ann" })
+  db.classes.put("7b", Class { name: "7B", teacher_id: "ann" })
+  db.teachings.put(("7a", 1), teaching_by("ann", 1))
   db.logbook.put(("7a", "1"), entry_by("ann"))
   db
 }
@@ -88,4 +95,32 @@ test "a logbook's entries are signed, and never change" {
   expect broken_by("ann", db => db.logbook.put(("7a", "2"), entry_by("ann"))) == ""
   expect broken_by("bo", db => db.logbook.put(("7a", "2"), entry_by("ann"))) == rule
   expect broken_by("ann", :head, db => db.logbook.remove(("7a", "1"))) == rule
+}
+
+// Sets or removes a class's mark for lesson 1, with an entry in its logbook.
+fn broken_by_mark(user_id: Str, class_id: Str, teaching: Teaching?, role: Role = :teacher) -> Text {
+  broken_by(user_id, role, db => {
+    db.teachings.remove((class_id, 1))
+    if teaching is some(row) { db.teachings.put((class_id, 1), row) }
+    db.logbook.put((class_id, "2"), entry_by(user_id))
+  })
+}
+
+test "only a class's own teacher can mark it" {
+  (rule, role) = ("only a class's own teacher can mark it", each(Role.teacher, Role.head))
+  expect broken_by_mark("ann", "7b", teaching_by("ann", 2)) == ""
+  expect broken_by_mark("ann", "7a", none) == ""
+  expect broken_by_mark("bo", "7b", teaching_by("bo", 2), role) == rule
+  expect broken_by_mark("bo", "7a", none, role) == rule
+}
+
+test "a mark is signed, pins a real revision and never moves" {
+  rule = "a mark is signed, pins a real revision and never moves"
+  expect broken_by_mark("ann", "7b", teaching_by("bo", 1)) == rule
+  expect broken_by_mark("ann", "7b", teaching_by("ann", 4)) == rule
+  expect broken_by_mark("ann", "7a", teaching_by("ann", 3)) == rule
+}
+
+test "each change to a mark goes in the class's logbook" {
+  expect broken_by("ann", db => db.teachings.remove(("7a", 1))).contains("class's logbook")
 }

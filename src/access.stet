@@ -19,7 +19,7 @@ pub fn latest_revision(db: State, user: User, lesson: Int) -> Revision {
 
 // `:mark` covers marking a class taught or caught up and taking either back, and `:manage` covers
 // renaming and archiving it.
-pub type ClassAction = read | mark | manage | hand_over
+pub type ClassAction = read | mark | manage
 
 // Returns the class if `user` may do `action` to it. Otherwise the page shows why they may not.
 pub fn class(db: State, user: User, id: Str, action: ClassAction) -> Class {
@@ -50,10 +50,9 @@ pub fn class_refusal(user: User, saved: Class, action: ClassAction) -> Str? {
 
 // The first row that matches wins.
 table class_rules(action: ClassAction, is_own: Bool, by_head: Bool) -> Str? {
-  :read                 | _    | _    => none
-  :mark or :manage      | true | _    => none
-  :manage or :hand_over | _    | true => none
-  :mark                 | _    | _    => "Only this class's own teacher can mark it taught or caught up."
-  :manage               | _    | _    => "Only this class's teacher or the head of department can change it."
-  :hand_over            | _    | _    => "Only the head of department can hand a class over."
+  :read            | _    | _    => none
+  :mark or :manage | true | _    => none
+  :manage          | _    | true => none
+  :mark            | _    | _    => "Only this class's own teacher can mark it taught or caught up."
+  :manage          | _    | _    => "Only this class's teacher or the head of department can change it."
 }

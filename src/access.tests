@@ -21,6 +21,7 @@ test "each route keeps users apart" with scenarios {
     :shared("/_calls/revisions/*"),
     :shared("/_calls/classes/list"),
     :shared("/_calls/progress/*"),
+    :shared_input("/_calls/marks/mark_taught", "lesson"),
   ])
 }
 
@@ -63,7 +64,7 @@ fn set_up_users(name: Str) -> Customer {
   Customer {
     people: [teacher],
     staff: [copy head],
-    staff_only: ["/_calls/people/*"],
+    staff_only: ["/_calls/people/*", "/_calls/classes/hand_over"],
     refused: [(signed_out, "/_calls/account/me")],
     leavers: [(leaver, head.new_call(Server.people.set_disabled(leaver_id, true)))],
   }

@@ -1,8 +1,7 @@
 // The classes, and who teaches each.
 import calls { Edit, Seen }
-import unicode
 import extra/text_order
-import server/backend { Tx, User }
+import server/backend { Staff, Tx, User }
 import ./access
 import ./account
 import ./state { State }
@@ -45,7 +44,6 @@ export query list(user: User, db: State) -> List<Class> { all(db, user) }
 // Adds a class that the user teaches, and returns its id.
 export mutation add(user: User, edit db: State, edit tx: Tx, name: ClassName) -> Text {
   id = tx.new_id()
-  check_name_is_free(db, id, name)
   db.classes.insert(id, state.Class { name, teacher_id: user.id })
   id
 }
@@ -53,27 +51,25 @@ export mutation add(user: User, edit db: State, edit tx: Tx, name: ClassName) ->
 export mutation rename(user: User, edit db: State, id: Text, change: Edit<ClassName>) -> ClassName {
   class = access.class(db, user, id, :manage)
   name = change.over(class.name)
-  check_name_is_free(db, id, name)
   db.classes.put(id, state.Class { ..class, name })
   name
 }
 
 export mutation set_archived(user: User, edit db: State, id: Text, is_archived: Bool) {
   class = access.class(db, user, id, :manage)
-  if not is_archived { check_name_is_free(db, id, class.name) }
   db.classes.put(id, state.Class { ..class, is_archived })
 }
 
 // `seen` is the id of the teacher that the class had on the head's screen.
 export mutation hand_over(
-  user: User,
+  head: Staff,
   edit db: State,
   edit tx: Tx,
   id: Text,
   seen: Seen<Text>,
   teacher_id: Text,
 ) {
-  class = access.class(db, user, id, :hand_over)
+  class = access.class(db, User.of_staff(head), id, :manage)
   seen.check_unchanged(
     class.teacher_id,
     message: "This class has just been handed to someone else.",
@@ -84,15 +80,4 @@ export mutation hand_over(
   if teacher_id == class.teacher_id { fail calls.invalid("They already teach this class.") }
   db.classes.put(id, state.Class { ..class, teacher_id })
   db.log(edit tx, id, :handed_over(teacher_id))
-}
-
-// An archived class's name is free, since next year has a 7A too.
-fn check_name_is_free(db: State, id: Str, name: Str) {
-  for row in db.classes.all() {
-    other = row.value()
-    is_rival = row.key() != id and not other.is_archived
-    if is_rival and unicode.name_key(other.name) == unicode.name_key(name) {
-      fail calls.invalid("There's already a class called {other.name} in the register.")
-    }
-  }
 }

@@ -9,20 +9,12 @@ fn names(teacher: TestClient) -> List<Text> {
   teacher.send(Server.classes.list()).map(class => Text(class.name))
 }
 
-test "classes are listed by name, and no two in the register share one" {
+test "classes are listed by name, with their numbers in order" {
   play(() => {
     ann = joined("ann")
-    last_year = ann.send(Server.classes.add("7A"))
-    _ = (ann.send(Server.classes.add("10C")), ann.send(Server.classes.add("8B")))
-    expect names(ann) == ["7A", "8B", "10C"]
-    expect ann.send(Server.classes.add("7a")) fails e and e.message.contains("already a class")
-    expect ann.send(Server.classes.rename(last_year, Edit.of("7A", "8B"))) fails e
-      and e.message.contains("already a class")
-
-    ann.send(Server.classes.set_archived(last_year, true))
+    _ = (ann.send(Server.classes.add("8B")), ann.send(Server.classes.add("10C")))
     _ = ann.send(Server.classes.add("7A"))
-    expect ann.send(Server.classes.set_archived(last_year, false)) fails e
-      and e.message.contains("already a class")
+    expect names(ann) == ["7A", "8B", "10C"]
   })
 }
 

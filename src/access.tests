@@ -9,6 +9,7 @@ import ./marks { marks_of, teach }
 import ./people { id_of, invited }
 import ./revisions { rewrite }
 import ./classes
+import ./corrections
 
 // This fails if a user can see or change what's another's, or use what's only for staff. It finds
 // each export by itself, so keep it when you replace the example. If the app is meant to share
@@ -21,7 +22,8 @@ test "each route keeps users apart" with scenarios {
     :shared("/_calls/revisions/*"),
     :shared("/_calls/classes/list"),
     :shared("/_calls/progress/*"),
-    :shared_input("/_calls/marks/mark_taught", "lesson"),
+    :shared("/_calls/corrections/list"),
+    :shared_input("/_calls/marks/mark_taught /_calls/corrections/*", "lesson"),
   ])
 }
 
@@ -49,6 +51,8 @@ fn use_every_mutation(teacher: TestClient, name: Str) {
   class_id = teacher.send(Server.classes.add("New"))
   _ = teacher.send(Server.classes.rename(class_id, Edit.of("New", name)))
   teach(teacher, class_id, 1, lesson)
+  teacher.send(Server.corrections.go_over(class_id, lesson, 2))
+  teacher.send(Server.corrections.take_back(class_id, lesson, 2))
   teacher.send(Server.marks.take_back(class_id, Seen.of(marks_of(teacher, class_id)[0])))
 }
 

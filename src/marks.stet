@@ -7,7 +7,16 @@ import ./access
 import ./account
 import ./state { Stamp, State, Teaching }
 
-pub data Mark { key lesson: Int, revision: Int, taught_on: time.Date, marked: Signature }
+// `outstanding` and `caught_up` are the numbers of the later corrections that haven't been gone
+// over, and of those that have.
+pub data Mark {
+  key lesson: Int,
+  revision: Int,
+  taught_on: time.Date,
+  marked: Signature,
+  outstanding: List<Int>,
+  caught_up: List<Int>,
+}
 
 // Returns none if the class hasn't had the lesson.
 pub fn find(db: State, user: User, class_id: Str, lesson: Int) -> Mark? {
@@ -17,6 +26,8 @@ pub fn find(db: State, user: User, class_id: Str, lesson: Int) -> Mark? {
     revision: teaching.revision,
     taught_on: teaching.taught_on,
     marked: account.signature(db, teaching.marked),
+    outstanding: db.outstanding(lesson, teaching),
+    caught_up: teaching.catch_ups.keys(),
   }
 }
 

@@ -4,6 +4,7 @@ import server/http
 import ./account
 import ./account_mail
 import ./classes
+import ./corrections
 import ./lessons
 import ./marks
 import ./people
@@ -23,6 +24,7 @@ pub fn config() -> http.Config {
 pub fn add(edit router: backend.Router) {
   account.add_routes(edit router)
   classes.add_routes(edit router)
+  corrections.add_routes(edit router)
   lessons.add_routes(edit router)
   marks.add_routes(edit router)
   people.add_routes(edit router)

@@ -65,6 +65,21 @@ pub State is saved_state.Stored {
       tx.keeps_rule("a mark is signed, pins a real revision and never moves", are_pins_fixed)
     proved require kept_pins
 
+    are_catch_ups_real = teachings.all_changes(
+      before.teachings,
+      ((_, lesson), old_row, new_row) => {
+        teaching = new_row else return true
+        teaching.catch_ups.all((number, stamp) => {
+          is_old = old_row is some(earlier) and earlier.catch_ups.get(number) == stamp
+          is_old or (after.has_missed(lesson, teaching, number) and stamp == Stamp(tx))
+        })
+      },
+    )
+
+    kept_catch_ups =
+      tx.keeps_rule("a catch-up is signed, and is for a later correction", are_catch_ups_real)
+    proved require kept_catch_ups
+
     is_logged = teachings.all_changes(before.teachings, ((class_id, _), _, _) => {
       logbook.count_under(class_id) > before.logbook.count_under(class_id)
     })

@@ -36,12 +36,20 @@ pub data Revision {
 
 pub data Class { name: ClassName, teacher_id: Text, is_archived: Bool = false }
 
-// A class has had a lesson. `revision` is the pin, which is the one that it received.
-pub data Teaching { revision: Int, taught_on: time.Date, marked: Stamp }
+// A class has had a lesson. `revision` is the pin, which is the one that it received. `catch_ups`
+// has the later corrections that have been gone over, by their revisions' numbers.
+pub data Teaching {
+  revision: Int,
+  taught_on: time.Date,
+  marked: Stamp,
+  catch_ups: Map<Int, Stamp> = Map(),
+}
 
 pub type Event =
   | taught(lesson: Int, revision: Int, day: time.Date)
   | mark_taken_back(lesson: Int, revision: Int)
+  | went_over(lesson: Int, correction: Int)
+  | catch_up_taken_back(lesson: Int, correction: Int)
   | handed_over(teacher_id: Text)
 
 pub data LogEntry { event: Event, made: Stamp }
@@ -81,6 +89,37 @@ pub fn State.lesson_numbers(self) -> List<Int> {
 
 // Revisions are numbered from 1 with no gaps, so the newest one's number is their count.
 pub fn State.latest_number(self, lesson: Int) -> Int { @revisions.count_under(lesson) }
+
+// Returns the numbers of the corrections that appear against a class, given its mark for `lesson`.
+// They're worked out each time and never saved, so no mutation can forget to add one.
+pub fn State.outstanding(self, lesson: Int, teaching: Teaching) -> List<Int> {
+  // No later correction is missed until it has been gone over, and nothing else is listed.
+  claim every number: Int {
+    result.has(number)
+      == (@revisions.row((lesson, number))?.is_correction == true
+        and number > teaching.revision
+        and not teaching.catch_ups.has(number))
+  }
+
+  keys = @revisions.keys_in(:under(lesson))
+  prove every number: Int {
+    if @revisions.row((lesson, number)) is not none { keys.has((lesson, number)) }
+  }
+
+  numbers = keys.map(key => key.1)
+  prove every number: Int {
+    if keys.has((lesson, number)) { numbers.has(number) }
+  }
+
+  numbers.filter(
+    number => @has_missed(lesson, teaching, number) and not teaching.catch_ups.has(number)
+  )
+}
+
+// Whether that revision is a correction that came after the one that the class received.
+fn State.has_missed(self, lesson: Int, teaching: Teaching, number: Int) -> Bool {
+  number > teaching.revision and @revisions.get((lesson, number))?.is_correction == true
+}
 
 pub fn State.log(edit self, edit tx: saved_state.Tx, class_id: Str, take event: Event) {
   @logbook.insert((class_id, tx.new_id()), LogEntry { event, made: Stamp(tx) })

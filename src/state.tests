@@ -124,3 +124,17 @@ test "a mark is signed, pins a real revision and never moves" {
 test "each change to a mark goes in the class's logbook" {
   expect broken_by("ann", db => db.teachings.remove(("7a", 1))).contains("class's logbook")
 }
+
+fn caught_up(correction: Int, user_id: Str) -> Teaching {
+  var teaching = teaching_by("ann", 1)
+  teaching.catch_ups[correction] = stamp(user_id)
+  teaching
+}
+
+test "a catch-up is signed, and is for a later correction" {
+  rule = "a catch-up is signed, and is for a later correction"
+  expect broken_by_mark("ann", "7a", caught_up(2, "ann")) == ""
+  expect broken_by_mark("ann", "7a", caught_up(2, "bo")) == rule
+  expect broken_by_mark("ann", "7a", caught_up(each(1, 3, 4), "ann")) == rule
+  expect broken_by_mark("bo", "7a", caught_up(2, "bo"), :head).contains("own teacher")
+}

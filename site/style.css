@@ -54,6 +54,24 @@ main { overflow-wrap: break-word }
 }
 
 .red { color: var(--red) }
+.green { color: var(--green) }
+.standing { display: inline-flex; gap: .25rem; align-items: center; font-weight: 600; text-decoration: none; white-space: nowrap }
+.standing svg { width: 1em; height: 1em }
+.lesson-link { display: inline-flex; gap: .5rem; align-items: baseline; color: inherit; font-weight: 600; text-decoration: none }
+.lesson-link:hover { color: var(--primary-text) }
+.lesson-link .numeral { flex: none; min-width: 1.2rem }
+
+/* ## The register */
+
+.register { --row-background: var(--card) }
+.register :is(th, td) { padding: .5rem .8rem }
+.register td { height: 3.7rem }
+.register :is(th, td) + :is(th, td) { border-inline-start: 1px solid var(--border) }
+.register thead th { border-bottom: 2px solid var(--foreground); background: var(--card); text-align: start; vertical-align: bottom }
+.register thead a { font: 700 1.35rem var(--font-heading); color: var(--foreground); text-decoration: none }
+.register thead a:hover { text-decoration: underline }
+.register thead small { display: block; font-weight: 400 }
+.register td:has(.is-behind) { background: var(--red-wash); box-shadow: inset 4px 0 var(--red) }
 
 /* ## Revisions and corrections, each with a bar down its edge */
 
@@ -71,6 +89,7 @@ form.with-aside { --aside: 24rem; max-width: none; grid-template-rows: auto 1fr 
 /* This leaves room for a refusal just under the button that was pressed. */
 form.with-aside > :first-child { grid-row: span 2 }
 
+dialog.roomy { width: 36rem; max-width: calc(100vw - 2rem); text-align: start; white-space: normal }
 .overtaken { --gap: .7rem; padding: 1.25rem; border: 2px solid var(--brass); background: color-mix(in srgb, var(--brass) 18%, var(--card)) }
 .choices { display: grid; gap: .4rem; padding: 0; border: 0 }
 .choices label { display: flex; gap: .7rem; align-items: center; width: 100%; padding: .55rem .75rem; border: 1px solid var(--border); border-radius: var(--radius); font-weight: 500 }

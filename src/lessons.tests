@@ -31,7 +31,7 @@ test "a lesson is added once, even if it's sent again after the server is killed
 test "the contents list the lessons by number" with scenarios, test_tabs {
   play(() => {
     ann = joined("ann")
-    tab = ann.open_tab("/")
+    tab = ann.open_tab("/lessons")
     expect tab.is_visible("The manual has no lessons yet.")
     _ = ann.send(Server.lessons.add(plan_of(["Saw."], "Sawing")))
     _ = ann.send(Server.lessons.add(plan_of(["Plane."], "Planing")))
@@ -81,7 +81,7 @@ test "a colleague's edit is announced, and doesn't change a page that's being re
 
 test "a teacher writes a lesson, adding, moving and removing steps" with scenarios, test_tabs {
   play(() => {
-    tab = joined("ann").open_tab("/")
+    tab = joined("ann").open_tab("/lessons")
     tab.click("New lesson")
     tab.type("Title", "Gluing up")
     for i, step in ["Clamp.", "Glue.", " "] {

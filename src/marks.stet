@@ -46,19 +46,21 @@ export mutation mark_taught(
     fail calls.invalid("This class is already marked as taught from revision {earlier.revision}.")
   }
 
-  check_day(taught_on, issued: access.revision(db, user, lesson, revision).saved.at, now: tx.now)
+  issued = access.revision(db, user, lesson, revision).saved.at
+  check_day(taught_on, revision, issued, tx.now)
   db.teachings.insert((class_id, lesson), Teaching { revision, taught_on, marked: Stamp(tx) })
   db.log(edit tx, class_id, :taught(lesson, revision, taught_on))
 }
 
 // The server doesn't know the school's time zone, so it refuses only a day that's wrong in them
 // all.
-fn check_day(day: time.Date, issued: Moment, now: Moment) {
+fn check_day(day: time.Date, revision: Int, issued: Moment, now: Moment) {
   if day > time.date(now + 14h) {
     fail calls.invalid("That day hasn't come yet. Mark the lesson once you've taught it.")
   }
 
-  if day < time.date(issued - 12h) {
+  // A plan may have been in use on paper before its first revision was typed in.
+  if revision > 1 and day < time.date(issued - 12h) {
     fail calls.invalid("That revision hadn't been written on that day.")
   }
 }

@@ -94,6 +94,14 @@ test "a mark may be for a past day, but not a future one or one before its revis
   })
 }
 
+test "a day is accepted if it's possible in any time zone, or was before the plan was typed in" {
+  late_evening = march(9).start_of_day() + 22h
+  check_day(march(10), 2, issued: late_evening, now: late_evening)
+  check_day(march(9), 2, issued: late_evening + 4h, now: late_evening + 4h)
+  check_day(march(1), 1, issued: late_evening, now: late_evening)
+  expect check_day(march(1), 2, issued: late_evening, now: late_evening) fails _
+}
+
 test "if two devices mark a class at once, one mark stands" {
   play(() => {
     (ann, bo) = department()

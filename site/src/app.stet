@@ -9,6 +9,7 @@ import ./history_screen
 import ./lesson_screen
 import ./new_lesson_screen
 import ./people_screen
+import ./register_screen
 import ./reset_screens
 import ./revise_screen
 import ./sign_in { SignInForm }

@@ -4,7 +4,7 @@ import ../../src/lessons { Listing }
 import ./layout { Shell }
 import ./parts { RevisionStamp }
 
-view ContentsScreen() at "/" in Shell {
+view ContentsScreen() at "/lessons" in Shell {
   live contents = await Server.lessons.contents()
 
   <title>"Manual"</title>

@@ -5,6 +5,7 @@ import icons { Icon }
 import router
 import widgets/menus
 import widgets/toasts
+import widgets/tooltips
 import ../../src/account
 import ./sign_in { SignInAgain }
 
@@ -30,7 +31,8 @@ pub view Shell(children: view()) in Layout {
     <header>
       <a class="brand" href="/"><Icon name={icons.pencil_ruler}/>"Which Version Was Taught"</a>
       <nav>
-        <NavLink section="" href="/"><Icon name={icons.book_open}/>"Manual"</NavLink>
+        <NavLink section="" href="/"><Icon name={icons.clipboard_list}/>"Register"</NavLink>
+        <NavLink section="lessons" href="/lessons"><Icon name={icons.book_open}/>"Manual"</NavLink>
       </nav>
       <div class="row">
         <menus.Menu class="ghost" aria-label="Account">
@@ -49,6 +51,7 @@ pub view Shell(children: view()) in Layout {
     </main>
   </div>
   <toasts.ToastList/>
+  <tooltips.Tooltips/>
 }
 
 // `section` is the first part of the addresses that the link stands for.

@@ -25,7 +25,7 @@ view LessonScreen(
 
   <title>"{number}. {@shown.plan.title}"</title>
   <header class="toolbar">
-    <a class="back" href="/"><Icon name={icons.arrow_left}/>"Contents"</a>
+    <a class="back" href="/lessons"><Icon name={icons.arrow_left}/>"Contents"</a>
     <a class="button" href="/lessons/{number}/history"><Icon name={icons.history}/>"History"</a>
     <a class="button primary" href="/lessons/{number}/revise?from={@latest.number}">
       <Icon name={icons.pencil}/>"Revise"

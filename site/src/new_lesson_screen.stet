@@ -35,7 +35,7 @@ view NewLessonScreen() at "/lessons/new" in Shell {
           type="button"
           on.click={
             form.reset()
-            router.push("/")
+            router.push("/lessons")
           }
         >
           "Cancel"

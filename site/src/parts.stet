@@ -11,3 +11,7 @@ pub view RevisionStamp(number: Int, is_correction: Bool = false) {
     if is_correction { "Rev {number} · Correction" } else { "Rev {number}" }
   </span>
 }
+
+pub view LessonLink(number: Int, title: Str) {
+  <a class="lesson-link" href="/lessons/{number}"><span class="numeral">"{number}"</span>" {title}"</a>
+}

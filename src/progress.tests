@@ -1,0 +1,87 @@
+import test_tabs { BrowserTab, css }
+import server/scenarios { wait }
+import ./corrections
+import ./lessons { plan_of }
+import ./main { play }
+import ./marks { march, marks_of, taught_class, teach }
+import ./revisions { department, rewrite }
+
+with scenarios, test_tabs
+
+// Reads the register's cells for the lesson that has this number.
+fn row(tab: BrowserTab, lesson: Int) -> List<Text> {
+  tab.texts(css("tr:has(a[href='/lessons/{lesson}']) .mark"))
+}
+
+test "the register shows each class's pin and what it has to go over, own classes first" {
+  play(() => {
+    (ann, bo) = department()
+    _ = ann.send(Server.lessons.add(plan_of(["Plane."])))
+    (_, gone) = (taught_class(ann, "7A", 1), taught_class(ann, "7Z", 1))
+    ann.send(Server.classes.set_archived(gone, true))
+    rewrite(bo, ["Two."], :correction)
+    bos_class = taught_class(bo, "8B", 2)
+    teach(bo, bos_class, 1, lesson: 2)
+    rewrite(bo, ["Three."], :correction)
+    rewrite(bo, ["Four."])
+    bo.send(Server.corrections.go_over(bos_class, 1, 3))
+
+    (anns, bos) = (ann.open_tab("/"), bo.open_tab("/"))
+    expect anns.texts(css("thead a")) == ["7A", "8B"] and bos.texts(css("thead a")) == ["8B", "7A"]
+    expect row(anns, 1) == ["Rev 1 Mar 1 2 to go over", "Rev 2 Mar 1 Caught up"]
+    expect row(anns, 2) == ["Mark taught", "Rev 1 Mar 1"]
+    expect row(bos, 2) == ["Rev 1 Mar 1", "Not yet"]
+    expect anns.texts(css("td > .rev")) == ["Rev 4", "Rev 1"]
+    bos.click("Only my classes")
+    expect bos.texts(css("thead a")) == ["8B"]
+  })
+}
+
+test "a correction that arrives while a class is being marked doesn't move the pin" {
+  play(() => {
+    (ann, bo) = department()
+    _ = ann.send(Server.classes.add("7A"))
+    tab = ann.open_tab("/")
+    tab.click("Mark 7A taught lesson 1")
+    rewrite(bo, ["Two."], :correction)
+    wait(5s)
+    expect tab.is_visible("Revision 2") and tab.is_checked("Revision 1")
+    tab.set_network(each(:ok, :lost_reply(1)))
+    tab.click("Pin to this revision")
+    wait(45s)
+    expect row(tab, 1) == ["Rev 1 Mar 1 1 to go over"] and tab.count(css("dialog")) == 0
+  })
+}
+
+test "the teacher has to choose the revision if the plan changed on the day" {
+  play(() => {
+    (ann, bo) = department()
+    id = ann.send(Server.classes.add("7A"))
+    rewrite(bo, ["Two."], :correction)
+    tab = ann.open_tab("/")
+    tab.click("Mark 7A taught lesson 1")
+    tab.click("Pin to this revision")
+    expect marks_of(ann, id).is_empty() and tab.has_text(css("dialog"), "revised that day")
+    tab.click("Revision 2")
+    tab.click("Pin to this revision")
+    expect row(tab, 1) == ["Rev 2 Mar 1"]
+  })
+}
+
+test "marking a past day suggests the revision that was in use then" {
+  play(() => {
+    (ann, bo) = department()
+    id = ann.send(Server.classes.add("7A"))
+    rewrite(bo, ["Two."])
+    wait(72h)
+    rewrite(bo, ["Three."], :correction)
+    wait(24h)
+    tab = ann.open_tab("/")
+    tab.click("Mark 7A taught lesson 1")
+    expect tab.value("Taught on") == "2027-03-05" and tab.is_checked("Revision 3")
+    tab.type("Taught on", "2027-03-02")
+    expect tab.is_checked("Revision 2") and not tab.is_visible("Revision 3")
+    tab.click("Pin to this revision")
+    expect marks_of(ann, id).map(it => (it.revision, it.taught_on)) == [(2, march(2))]
+  })
+}

@@ -61,6 +61,20 @@ main { overflow-wrap: break-word }
 .lesson-link:hover { color: var(--primary-text) }
 .lesson-link .numeral { flex: none; min-width: 1.2rem }
 
+.class-tag {
+  flex: none;
+  min-width: 2.75rem;
+  max-width: 8rem;
+  padding: .2rem .4rem;
+  background: var(--muted);
+  color: var(--foreground);
+  font: 700 1.25rem/1.3 var(--font-heading);
+  text-align: center;
+  text-decoration: none;
+}
+
+.tally { min-width: 1.25rem; padding-inline: .3rem; border-radius: 1rem; background: var(--red); color: var(--card); font-size: .75rem; font-weight: 700; line-height: 1.25rem; text-align: center }
+
 /* ## The register */
 
 .register { --row-background: var(--card) }
@@ -78,6 +92,15 @@ main { overflow-wrap: break-word }
 .entries { display: grid; grid-template-columns: minmax(0, 1fr); gap: 1rem; padding: 0; list-style: none }
 .entry { display: grid; grid-template-columns: minmax(0, 1fr); gap: .7rem; align-content: start; margin: 0; padding: 1.1rem 1.4rem; border-inline-start: 5px solid var(--foreground) }
 .entry.is-correction { border-inline-start-color: var(--red) }
+.entry > .stack { --gap: .7rem; align-content: start }
+.to-go-over { gap: 0; padding-bottom: .4rem }
+.to-go-over .note { max-width: none; font-size: 1.05rem }
+
+@media (width >= 60rem) {
+  .entry:has(> .affected) { grid-template-columns: minmax(0, 1fr) 27rem; column-gap: 1.5rem }
+  .affected { padding-inline-start: 1.5rem; border-inline-start: 1px dotted var(--input) }
+}
+
 .note { font: 1.1rem/1.45 var(--font-book) }
 .changes { font: 1rem/1.55 var(--font-book) }
 .changes .prose-toolbar { display: none }

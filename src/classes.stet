@@ -39,6 +39,10 @@ pub fn all(db: State, user: User) -> List<Class> {
   classes
 }
 
+pub fn current(db: State, user: User) -> List<Class> {
+  all(db, user).filter(class => not class.is_archived)
+}
+
 export query list(user: User, db: State) -> List<Class> { all(db, user) }
 
 // Adds a class that the user teaches, and returns its id.

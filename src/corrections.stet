@@ -12,10 +12,12 @@ import ./state { Stamp, State, Teaching }
 // A class that was taught before a correction.
 pub data Affected { class: Class, mark: Mark, is_outstanding: Bool }
 
-// `title` is the lesson's present one, and `before` is the wording that was corrected.
+// `title` and `latest` are from the lesson's newest revision, and `before` is the wording that was
+// corrected.
 pub data Correction {
   lesson: Int,
   title: Text,
+  latest: Int,
   revision: Revision,
   before: Plan,
   classes: List<Affected>,
@@ -37,6 +39,7 @@ fn describe(db: State, user: User, lesson: Int, number: Int, every_class: [Class
   Correction {
     lesson,
     title: access.latest_revision(db, user, lesson).plan.title,
+    latest: db.latest_number(lesson),
     revision: lessons.revision(db, user, lesson, number),
     before: access.revision(db, user, lesson, number - 1).plan,
     classes: every_class.filter_map(class => affected(db, user, class, lesson, number)),

@@ -1,6 +1,7 @@
 import calls { Seen }
 import tasks
-import server/scenarios { TestClient, kill, start }
+import test_tabs { css }
+import server/scenarios { TestClient, kill, start, wait }
 import ./account { signed_in }
 import ./lessons { plan_of }
 import ./main { play }
@@ -105,5 +106,62 @@ test "a correction that's saved while classes are being marked and caught up isn
 
       expect summary(ann) == ["1.3: 7A! 7B!", "1.2: 7A"]
     })
+  })
+}
+
+// ## Through the page
+
+test "a teacher goes over a correction from her list, and her colleague sees it" with test_tabs {
+  play(() => {
+    (ann, bo) = department()
+    _ = (taught_class(ann, "7A", 1), taught_class(bo, "8B", 1))
+    rewrite(bo, ["Measure twice.", "Saw."], :correction)
+    _ = taught_class(ann, "7B", 2)
+    rewrite(bo, ["Measure thrice.", "Saw."], :correction)
+    (anns, bos) = (ann.open_tab("/"), bo.open_tab("/corrections"))
+    expect anns.texts(css(".tally")) == ["3"] and bos.texts(css(".tally")) == ["2"]
+    expect anns.texts(css(".to-go-over .class-tag")) == ["7A", "7A", "7B"]
+    expect not bos.is_visible("Go over lesson 1 revision 2 with 7A")
+
+    anns.click("Go over lesson 1 revision 2 with 7A")
+    expect anns.texts(css("dialog ins")) == ["twice"]
+      and anns.has_text(css("dialog"), "revised again")
+    anns.click("We've gone over it")
+    expect anns.is_visible("2 corrections to go over") and anns.count(css("dialog")) == 0
+    wait(5s)
+    expect bos.texts(css(".affected .class-tag")) == ["7A", "7B", "8B", "7A", "8B"]
+    expect bos.texts(css(".entry:last-child .standing")) == ["Caught up", "To go over"]
+    expect bos.texts(css(".affected small"))[1] == "ann · had rev 2 on Mar 1"
+  })
+}
+
+test "a correction is settled once each current class is caught up, until that's undone"
+    with test_tabs {
+  play(() => {
+    (ann, bo) = department()
+    (id, gone) = (taught_class(ann, "7A", 1), taught_class(ann, "7Z", 1))
+    ann.send(Server.classes.set_archived(gone, true))
+    rewrite(bo, ["Two."], :correction)
+    ann.send(Server.corrections.go_over(id, 1, 2))
+    tab = ann.open_tab("/corrections")
+    expect tab.is_visible("Every class in the register is caught up.")
+      and tab.count(css(".tally")) == 0
+    tab.click("Settled (1)")
+    expect tab.texts(css(".standing")) == ["Caught up", "To go over"]
+    tab.click("Undo going over lesson 1 revision 2 with 7A")
+    expect tab.texts(css("[role=tab]")) == ["Still to go over (1)", "Settled (0)"]
+  })
+}
+
+test "a lesson's history lists the classes under its own corrections" with test_tabs {
+  play(() => {
+    (ann, bo) = department()
+    _ = (taught_class(ann, "7A", 1), ann.send(Server.lessons.add(plan_of(["Plane."]))))
+    rewrite(bo, ["Two."], :correction)
+    rewrite(bo, ["Two."], :correction, lesson: 2)
+    tab = bo.open_tab("/lessons/1/history")
+    expect tab.texts(css(".affected .class-tag")) == ["7A"]
+    tab.visit("/lessons/2/history")
+    expect tab.is_visible("No class was taught the old wording.")
   })
 }

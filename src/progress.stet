@@ -10,19 +10,23 @@ pub data ClassRecord { class: Class, marks: List<Mark> }
 // `mark` is none if the class hasn't had the lesson.
 pub data Standing { class: Class, mark: Mark? }
 
-// Leaves out the archived classes.
 export query register(user: User, db: State) -> List<ClassRecord> {
-  classes.all(db, user).filter(class => not class.is_archived).map(class => record(db, user, class))
+  classes.current(db, user).map(class => record(db, user, class))
 }
 
 export query of_class(user: User, db: State, id: Text) -> ClassRecord {
   record(db, user, classes.find(db, user, id))
 }
 
-// Leaves out the archived classes.
 export query of_lesson(user: User, db: State, lesson: Int) -> List<Standing> {
-  current = classes.all(db, user).filter(class => not class.is_archived)
-  current.map(class => Standing { class, mark: marks.find(db, user, class.id, lesson) })
+  classes.current(db, user)
+    .map(class => Standing { class, mark: marks.find(db, user, class.id, lesson) })
+}
+
+// How many corrections the user has to go over, counting each once for each of their classes.
+export query my_outstanding(user: User, db: State) -> Int {
+  mine = classes.current(db, user).filter(class => class.is_mine)
+  mine.sum(class => record(db, user, class).marks.sum(mark => mark.outstanding.size))
 }
 
 fn record(db: State, user: User, class: Class) -> ClassRecord {

@@ -5,6 +5,7 @@ import site
 import ./layout { VisitorLayout }
 import ./account_screen
 import ./contents_screen
+import ./corrections_screen
 import ./history_screen
 import ./lesson_screen
 import ./new_lesson_screen

@@ -2,7 +2,9 @@
 import icons { Icon }
 import locale
 import ../../share/history { Lesson, Revision }
+import ../../src/corrections
 import ../../src/lessons
+import ./catching_up { AffectedClasses }
 import ./changes { Changes }
 import ./layout { Shell }
 import ./parts { RevisionStamp }
@@ -10,6 +12,7 @@ import ./restore_dialog { RestoreDialog }
 
 view HistoryScreen(number: Int) at "/lessons/{number}/history" in Shell {
   live lesson = await Server.lessons.get(number)
+  live every_correction = await Server.corrections.list()
   live current = @lesson.latest().plan
   var restoring: Revision? = none
 
@@ -23,21 +26,27 @@ view HistoryScreen(number: Int) at "/lessons/{number}/history" in Shell {
   <ol class="entries">
     for revision in @lesson.revisions.reversed() {
       <li class="entry paper" class.is-correction={revision.is_correction}>
-        <RevisionEntry lesson={@lesson} revision={revision}/>
-        <div class="row">
-          <a class="button small" href="/lessons/{number}?revision={revision.number}">
-            "Read revision {revision.number}"
-          </a>
-          if not revision.plan.reads_like(@current) {
-            <button
-              class="small"
-              aria-label="Restore revision {revision.number}"
-              on.click={@restoring = revision}
-            >
-              <Icon name={icons.rotate_ccw}/>"Restore…"
-            </button>
-          }
+        <div class="stack">
+          <RevisionEntry lesson={@lesson} revision={revision}/>
+          <div class="row">
+            <a class="button small" href="/lessons/{number}?revision={revision.number}">
+              "Read revision {revision.number}"
+            </a>
+            if not revision.plan.reads_like(@current) {
+              <button
+                class="small"
+                aria-label="Restore revision {revision.number}"
+                on.click={@restoring = revision}
+              >
+                <Icon name={icons.rotate_ccw}/>"Restore…"
+              </button>
+            }
+          </div>
         </div>
+        found = @every_correction.first_where(
+          it => it.lesson == number and it.revision.number == revision.number
+        )
+        if found is some(correction) { <AffectedClasses correction={correction}/> }
       </li>
     }
   </ol>

@@ -7,6 +7,7 @@ import widgets/menus
 import widgets/toasts
 import widgets/tooltips
 import ../../src/account
+import ../../src/progress
 import ./sign_in { SignInAgain }
 
 // Goes around every screen, including the sign-in form.
@@ -24,6 +25,7 @@ pub view Layout(children: view()) {
 // Goes around the screens that need an account.
 pub view Shell(children: view()) in Layout {
   live me = await Server.account.me()
+  live outstanding = await Server.progress.my_outstanding()
 
   task live { await Server.follow_changes() }
 
@@ -33,6 +35,12 @@ pub view Shell(children: view()) in Layout {
       <nav>
         <NavLink section="" href="/"><Icon name={icons.clipboard_list}/>"Register"</NavLink>
         <NavLink section="lessons" href="/lessons"><Icon name={icons.book_open}/>"Manual"</NavLink>
+        <NavLink section="corrections" href="/corrections">
+          <Icon name={icons.flag}/>"Corrections"
+          if @outstanding > 0 {
+            <span class="tally" aria-label="{@outstanding} for you">"{@outstanding}"</span>
+          }
+        </NavLink>
       </nav>
       <div class="row">
         <menus.Menu class="ghost" aria-label="Account">

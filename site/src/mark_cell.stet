@@ -15,7 +15,11 @@ pub view MarkCell(class: Class, lesson: Int, mark: Mark?, reading: Int? = none) 
       <Pin mark={taught}/>
       <MarkStatus class={class} mark={taught}/>
     } else if class.is_mine {
-      <button class="small" aria-label="Mark {class.name} taught lesson {lesson}" on.click={@is_marking = true}>
+      <button
+        class="small"
+        aria-label="Mark {class.name} taught lesson {lesson}"
+        on.click={@is_marking = true}
+      >
         "Mark taught"
       </button>
     } else {
@@ -29,7 +33,11 @@ pub view MarkCell(class: Class, lesson: Int, mark: Mark?, reading: Int? = none) 
 
 // Leads to the very wording that the class was taught.
 view Pin(mark: Mark) {
-  <a class="pin" href="/lessons/{mark.lesson}?revision={mark.revision}" data-tip="Read what they were taught">
+  <a
+    class="pin"
+    href="/lessons/{mark.lesson}?revision={mark.revision}"
+    data-tip="Read what they were taught"
+  >
     <RevisionStamp number={mark.revision}/>
     " {locale.date(mark.taught_on, :month_and_day)}"
   </a>

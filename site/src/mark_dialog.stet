@@ -34,7 +34,12 @@ view MarkForm(class: Class, lesson: Lesson, reading: Int?, on.close) {
     toasts.show("{class.name} is pinned to revision {revision}.", kind: :success)
   }
 
-  <form on.submit={await save(form); on.close()}>
+  <form
+    on.submit={
+      await save(form)
+      on.close()
+    }
+  >
     <hgroup>
       <h2>"Mark {class.name} taught"</h2>
       <p>"{lesson.number}. {lesson.latest().plan.title}"</p>
@@ -42,11 +47,19 @@ view MarkForm(class: Class, lesson: Lesson, reading: Int?, on.close) {
     <div>
       <label>
         "Taught on"
-        <input type="date" required max="{@today}" value={edit @day} on.change={@chosen = likely_revision(lesson, @day, reading)}/>
+        <input
+          type="date"
+          required
+          max="{@today}"
+          value={edit @day}
+          on.change={@chosen = likely_revision(lesson, @day, reading)}
+        />
       </label>
     </div>
     if was_revised_on(lesson, @day) {
-      <p class="alert warning">"The plan was revised that day. Check which wording the class had."</p>
+      <p class="alert warning">
+        "The plan was revised that day. Check which wording the class had."
+      </p>
     }
     <fieldset name="revision" class="choices">
       <legend>"Which revision did they receive?"</legend>

@@ -13,5 +13,7 @@ pub view RevisionStamp(number: Int, is_correction: Bool = false) {
 }
 
 pub view LessonLink(number: Int, title: Str) {
-  <a class="lesson-link" href="/lessons/{number}"><span class="numeral">"{number}"</span>" {title}"</a>
+  <a class="lesson-link" href="/lessons/{number}">
+    <span class="numeral">"{number}"</span>" {title}"
+  </a>
 }

@@ -1,0 +1,143 @@
+// The classes that were taught before a correction, and recording that one has gone over it.
+import icons { Icon }
+import locale
+import widgets/dialog
+import widgets/toasts
+import ../../src/corrections { Affected, Correction }
+import ./changes { Changes }
+import ./parts { LessonLink }
+
+pub view AffectedClasses(correction: Correction) {
+  <div class="affected">
+    <h3 class="eyebrow">"Taught before this correction"</h3>
+    if correction.classes.is_empty() { <p class="muted">"No class was taught the old wording."</p> }
+    <ul class="list">
+      for affected in correction.classes key affected.class.id {
+        <AffectedRow correction={correction} affected={affected}/>
+      }
+    </ul>
+  </div>
+}
+
+view AffectedRow(correction: Correction, affected: Affected) {
+  live class = affected.class
+
+  <li>
+    <a class="class-tag" href="/classes/{@class.id}">{@class.name}</a>
+    <div>
+      if affected.is_outstanding {
+        <span class="standing red"><Icon name={icons.flag}/>"To go over"</span>
+      } else {
+        <span class="standing green"><Icon name={icons.check}/>"Caught up"</span>
+      }
+      <small>
+        "{@class.teacher} · {had(affected)}{if @class.is_archived { " · archived" } else { "" }}"
+      </small>
+    </div>
+    if @class.is_mine and affected.is_outstanding {
+      <GoOverButton correction={correction} affected={affected}/>
+    } else if @class.is_mine {
+      <button
+        class="ghost small"
+        aria-label="Undo going over {subject(correction, affected)}"
+        on.click={
+          await Server.corrections.take_back(
+            @class.id, correction.lesson, correction.revision.number,
+          )
+        }
+      >
+        "Undo"
+      </button>
+    }
+  </li>
+}
+
+// A list of all that these classes have still to go over, oldest first.
+pub view ToGoOver(class_ids: List<Text>, all: [Correction]) {
+  live due = all.reversed().flat_map(correction => {
+    behind = correction.classes.filter(it => it.is_outstanding and class_ids.has(it.class.id))
+    behind.map(affected => (correction, affected))
+  })
+
+  if @due.is_empty() {
+    <p class="standing green"><Icon name={icons.check}/>"No corrections to go over."</p>
+    return
+  }
+
+  <div class="entry paper is-correction to-go-over">
+    <h2 class="red">"{@due.size.with_noun("correction", "corrections")} to go over"</h2>
+    <ul class="list">
+      for (correction, affected) in @due
+          key (affected.class.id, correction.lesson, correction.revision.number) {
+        <li>
+          <a class="class-tag" href="/classes/{affected.class.id}">{affected.class.name}</a>
+          <div>
+            <LessonLink number={correction.lesson} title={correction.title}/>
+            <p class="note">{correction.revision.note}</p>
+            <small>
+              "Corrected in rev {correction.revision.number} by {parts.signed(correction.revision.saved)} · they {had(affected)}"
+            </small>
+          </div>
+          if affected.class.is_mine {
+            <GoOverButton correction={correction} affected={affected}/>
+          }
+        </li>
+      }
+    </ul>
+  </div>
+}
+
+view GoOverButton(correction: Correction, affected: Affected) {
+  live class = affected.class
+  live revision = correction.revision
+  var is_open = false
+
+  <button
+    class="small"
+    aria-label="Go over {subject(correction, affected)}"
+    on.click={@is_open = true}
+  >
+    "Go over…"
+  </button>
+  if @is_open {
+    <dialog.Dialog class="roomy" aria-label="Going over a correction" on.close={@is_open = false}>
+      <form
+        on.submit={
+          await Server.corrections.go_over(@class.id, correction.lesson, @revision.number)
+          toasts.show("Recorded in the class's logbook.", kind: :success)
+        }
+      >
+        <hgroup>
+          <h2>"Go over this with {@class.name}"</h2>
+          <p>
+            "{correction.lesson}. {correction.title} · revision {@revision.number} · {parts.signed(@revision.saved)}"
+          </p>
+        </hgroup>
+        <p class="note">{@revision.note}</p>
+        <Changes before={correction.before} after={@revision.plan}/>
+        if correction.latest > @revision.number {
+          <p class="alert warning">
+            <span>
+              "The plan has been revised again since. "
+              <a href="/lessons/{correction.lesson}?since={affected.mark.revision}">
+                "Compare today's wording with what they had."
+              </a>
+            </span>
+          </p>
+        }
+        <footer>
+          <button type="button" on.click={@is_open = false}>"Not yet"</button>
+          <button class="primary">"We've gone over it"</button>
+        </footer>
+      </form>
+    </dialog.Dialog>
+  }
+}
+
+fn had(affected: Affected) -> Text {
+  "had rev {affected.mark.revision} on {locale.date(affected.mark.taught_on, :month_and_day)}"
+}
+
+fn subject(correction: Correction, affected: Affected) -> Text {
+  "lesson {correction.lesson} revision {correction.revision.number} with {affected.class.name}"
+}

@@ -1,0 +1,61 @@
+// Every correction to the manual, with the classes that were taught before it.
+import widgets/tabs
+import ../../src/corrections { Correction }
+import ./catching_up { AffectedClasses }
+import ./changes { Changes }
+import ./layout { Shell }
+import ./parts { LessonLink, RevisionStamp }
+
+table Pile | label: Str         | if_empty: Str {
+  open     | "Still to go over" | "Every class in the register is caught up."
+  settled  | "Settled"          | "A correction moves here once every class in the register has gone over it."
+}
+
+view CorrectionsScreen(edit pile: Pile = :open) at "/corrections" in Shell {
+  live all = await Server.corrections.list()
+  live shown = @all.filter(correction => pile_of(correction) == @pile)
+
+  <title>"Corrections"</title>
+  <header><hgroup><p class="eyebrow">"Errata"</p><h1>"Corrections"</h1></hgroup></header>
+  <tabs.Tabs
+    id="piles"
+    aria-label="Kinds of correction"
+    items={Pile.all}
+    selected={@pile}
+    on.select={@pile = value}
+  >
+    view label(tab) {
+      "{tab.label} ({@all.count(correction => pile_of(correction) == tab)})"
+    }
+  </tabs.Tabs>
+  <tabs.Panel id="piles">
+    if @shown.is_empty() { <p class="empty">{@pile.if_empty}</p> }
+    <ul class="entries">
+      for correction in @shown key (correction.lesson, correction.revision.number) {
+        <CorrectionEntry correction={correction}/>
+      }
+    </ul>
+  </tabs.Panel>
+}
+
+fn pile_of(correction: Correction) -> Pile {
+  is_open = correction.classes.any(it => it.is_outstanding and not it.class.is_archived)
+  if is_open { :open } else { :settled }
+}
+
+view CorrectionEntry(correction: Correction) {
+  live revision = correction.revision
+
+  <li class="entry paper is-correction">
+    <div class="stack">
+      <h2><LessonLink number={correction.lesson} title={correction.title}/></h2>
+      <div class="row">
+        <RevisionStamp number={@revision.number} is_correction={true}/>
+        <span class="muted">{parts.signed(@revision.saved)}</span>
+      </div>
+      <p class="note">{@revision.note}</p>
+      <Changes before={correction.before} after={@revision.plan}/>
+    </div>
+    <AffectedClasses correction={correction}/>
+  </li>
+}

@@ -20,7 +20,7 @@ test "each route keeps users apart" with scenarios {
     :shared("/_calls/reset/*"),
     :shared("/_calls/lessons/*"),
     :shared("/_calls/revisions/*"),
-    :shared("/_calls/classes/list"),
+    :shared("/_calls/classes/list /_calls/classes/logbook"),
     :shared("/_calls/progress/*"),
     :shared("/_calls/corrections/list"),
     :shared_input("/_calls/marks/mark_taught /_calls/corrections/*", "lesson"),

@@ -2,6 +2,7 @@
 import calls { Edit, Seen }
 import extra/text_order
 import server/backend { Staff, Tx, User }
+import ../share/history { Signature }
 import ./access
 import ./account
 import ./state { State }
@@ -44,6 +45,22 @@ pub fn current(db: State, user: User) -> List<Class> {
 }
 
 export query list(user: User, db: State) -> List<Class> { all(db, user) }
+
+pub type Event = state.Event
+pub data LogEntry { key id: Text, event: Event, made: Signature }
+
+// Gives the newest entry first.
+export query logbook(user: User, db: State, id: Text) -> List<LogEntry> {
+  _ = access.class(db, user, id, :read)
+  db.logbook.all().under(id).reversed().map(row => {
+    state.LogEntry { event, made } = row.value()
+    LogEntry { id: row.key().1, event: with_names(db, event), made: account.signature(db, made) }
+  })
+}
+
+fn with_names(db: State, event: Event) -> Event {
+  if event is :handed_over(id) { :handed_over(account.name_of(db, id)) } else { event }
+}
 
 // Adds a class that the user teaches, and returns its id.
 export mutation add(user: User, edit db: State, edit tx: Tx, name: ClassName) -> Text {

@@ -1,7 +1,12 @@
+import test_tabs { css }
 import server/scenarios { TestClient }
 import ./account { joined, signed_in }
+import ./corrections
+import ./lessons { plan_of }
 import ./main { play }
+import ./marks { taught_class }
 import ./people { id_of, invited }
+import ./revisions { department, rewrite }
 
 with scenarios
 
@@ -49,5 +54,46 @@ test "a class is only handed to someone who can sign in" {
       expect head.send(Server.classes.hand_over(id, Seen.of(ann_id), teacher_id)) fails e
         and e.message == "Choose a teacher who can sign in."
     }
+  })
+}
+
+// ## Through the page
+
+test "a class's page has its own marks and corrections, and no buttons for a colleague"
+    with test_tabs {
+  play(() => {
+    (ann, bo) = department()
+    _ = ann.send(Server.lessons.add(plan_of(["Plane."])))
+    (id, _) = (taught_class(ann, "7A", 1), taught_class(ann, "7B", 1))
+    rewrite(bo, ["Two."], :correction)
+    tab = bo.open_tab("/classes/{id}")
+    expect tab.texts(css("h2")) == ["1 correction to go over", "1 of 2 lessons taught", "Logbook"]
+    expect tab.texts(css(".mark")) == ["Rev 1 Mar 1 1 to go over", "Not yet"]
+    expect tab.count(css("main button")) == 0
+  })
+}
+
+test "the logbook keeps a mark and a catch-up that were taken back" with test_tabs {
+  play(() => {
+    ((ann, bo), head) = (department(), signed_in("admin"))
+    rewrite(bo, ["Two."])
+    (id, _) = (taught_class(ann, "7A", 2), taught_class(ann, "7B", 1))
+    rewrite(bo, ["Three."], :correction)
+    for _ in 0..2 { ann.send(Server.corrections.go_over(id, 1, 3)) }
+    ann.send(Server.corrections.take_back(id, 1, 3))
+    tab = ann.open_tab("/classes/{id}")
+    tab.click("Take back the mark for lesson 1")
+    tab.click("Take it back")
+    expect tab.texts(css(".mark")) == ["Mark taught"]
+
+    head.send(Server.classes.hand_over(id, Seen.of(id_of(head, "ann")), id_of(head, "bo")))
+    tab.reload()
+    expect tab.texts(css(".logbook span")) == [
+      "Handed the class to bo",
+      "Took back the mark for lesson 1, rev 2",
+      "Took back the catch-up for lesson 1, rev 3",
+      "Went over the correction in lesson 1, rev 3",
+      "Taught lesson 1 from rev 2 on Mar 1",
+    ]
   })
 }

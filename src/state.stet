@@ -50,7 +50,7 @@ pub type Event =
   | mark_taken_back(lesson: Int, revision: Int)
   | went_over(lesson: Int, correction: Int)
   | catch_up_taken_back(lesson: Int, correction: Int)
-  | handed_over(teacher_id: Text)
+  | handed_over(teacher: Text)  // It's saved with their id, and sent to the page with their name.
 
 pub data LogEntry { event: Event, made: Stamp }
 

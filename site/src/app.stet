@@ -4,6 +4,7 @@ import calls { CallError }
 import site
 import ./layout { VisitorLayout }
 import ./account_screen
+import ./class_screen
 import ./contents_screen
 import ./corrections_screen
 import ./history_screen

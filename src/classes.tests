@@ -4,9 +4,10 @@ import ./account { joined, signed_in }
 import ./corrections
 import ./lessons { plan_of }
 import ./main { play }
-import ./marks { taught_class }
+import ./marks { taught_class, teach }
 import ./people { id_of, invited }
 import ./revisions { department, rewrite }
+import ./progress
 
 with scenarios
 
@@ -95,5 +96,44 @@ test "the logbook keeps a mark and a catch-up that were taken back" with test_ta
       "Went over the correction in lesson 1, rev 3",
       "Taught lesson 1 from rev 2 on Mar 1",
     ]
+  })
+}
+
+test "the list of classes shows how far each has got" with test_tabs {
+  play(() => {
+    (ann, bo) = department()
+    _ = ann.send(Server.lessons.add(plan_of(["Plane."], "Planing")))
+    _ = ann.send(Server.lessons.add(plan_of(["Glue."], "Gluing")))
+    teach(ann, taught_class(ann, "7A", 1), 1, lesson: 3)
+    rewrite(bo, ["Two."], :correction, lesson: 3)
+    rewrite(bo, ["Three."], :correction, lesson: 3)
+    tab = bo.open_tab("/classes")
+    tab.type("New class", "8B")
+    tab.click("Add class")
+    expect tab.texts(css(".cards .muted")) == ["ann", "Your class"]
+    expect tab.texts(css(".taught")) == ["1", "3"] and tab.texts(css(".behind")) == ["3"]
+    expect tab.texts(css(".standing")) == ["2 to go over"]
+    expect tab.texts(css(".next")) == ["Next: 2. Planing", "Next: 1. Marking out"]
+  })
+}
+
+test "a teacher renames and archives a class, and the head hands it over" with test_tabs {
+  play(() => {
+    (ann, bo) = department()
+    address = "/classes/{ann.send(Server.classes.add("7A"))}"
+    tab = ann.open_tab(address)
+    expect not tab.is_visible("Hand over")
+    tab.type("Class name", "8A")
+    tab.click("Rename")
+    tab.click("Archive this class…")
+    tab.click("Archive")
+    tab.click("Classes")
+    expect tab.is_visible("8A · ann") and tab.count(css(".class-tag")) == 0
+
+    office = signed_in("admin").open_tab(address)
+    office.click("Return to the register")
+    office.type("New teacher", id_of(signed_in("admin"), "bo"))
+    office.click("Hand over")
+    expect bo.send(Server.progress.register())[0].class.is_mine
   })
 }

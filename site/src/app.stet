@@ -5,6 +5,7 @@ import site
 import ./layout { VisitorLayout }
 import ./account_screen
 import ./class_screen
+import ./classes_screen
 import ./contents_screen
 import ./corrections_screen
 import ./history_screen

@@ -8,6 +8,7 @@ import ../../src/lessons
 import ../../src/marks { Mark }
 import ../../src/progress
 import ./catching_up { ToGoOver }
+import ./class_settings { ClassSettings }
 import ./layout { Shell }
 import ./logbook { Logbook }
 import ./mark_cell { MarkCell }
@@ -40,7 +41,10 @@ view ClassScreen(id: Text) at "/classes/{id}" in Shell {
         }
       </ul>
     </div>
-    <Logbook entries={@entries}/>
+    <div class="stack">
+      <Logbook entries={@entries}/>
+      if @class.may_manage { <ClassSettings class={@class}/> }
+    </div>
   </div>
 }
 

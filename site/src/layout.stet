@@ -42,6 +42,7 @@ pub view Shell(children: view()) in Layout {
             <span class="tally" aria-label="{@outstanding} for you">"{@outstanding}"</span>
           }
         </NavLink>
+        <NavLink section="classes" href="/classes"><Icon name={icons.users}/>"Classes"</NavLink>
       </nav>
       <div class="row">
         <menus.Menu class="ghost" aria-label="Account">

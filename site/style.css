@@ -87,6 +87,7 @@ main { overflow-wrap: break-word }
 .register thead small { display: block; font-weight: 400 }
 .register td:has(.is-behind) { background: var(--red-wash); box-shadow: inset 4px 0 var(--red) }
 
+.distribution li { display: grid; grid-template-columns: auto minmax(0, 1fr) 6.5rem; font-size: .85rem }
 .class-lessons > li { display: grid; grid-template-columns: minmax(0, 1fr) 7rem 2rem }
 
 /* ## Revisions and corrections, each with a bar down its edge */

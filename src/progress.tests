@@ -85,3 +85,36 @@ test "marking a past day suggests the revision that was in use then" {
     expect marks_of(ann, id).map(it => (it.revision, it.taught_on)) == [(2, march(2))]
   })
 }
+
+test "a teacher who issues a correction sees at once who learned the old wording" {
+  play(() => {
+    (ann, bo) = department()
+    _ = (taught_class(bo, "8B", 1), ann.send(Server.classes.add("9C")))
+    rewrite(bo, ["Measure.", "Saw gently."])
+    _ = taught_class(ann, "7A", 2)
+    tab = ann.open_tab("/lessons/1/revise")
+    expect tab.has_text(css("aside"), "So far, that's 7A and 8B.")
+    tab.type("Step 1", "Gauge.")
+    tab.type("What changed, and why", "A rule isn't exact enough.")
+    tab.click("Correction")
+    tab.click("Issue revision")
+    expect tab.texts(css(".class-tag")) == ["7A", "8B", "9C"]
+    expect tab.texts(css(".mark"))
+      == ["Rev 2 Mar 1 1 to go over", "Rev 1 Mar 1 1 to go over", "Mark taught"]
+    expect tab.texts(css("option")) == ["Changes since rev 1 (8B)", "Changes since rev 2 (7A)"]
+    expect tab.texts(css(".bar")) == ["3", "2"]
+  })
+}
+
+test "marking from a page that was open during a correction pins the wording that was read" {
+  play(() => {
+    (ann, bo) = department()
+    _ = ann.send(Server.classes.add("7A"))
+    tab = ann.open_tab("/lessons/1")
+    rewrite(bo, ["Two."], :correction)
+    wait(5s)
+    tab.click("Mark 7A taught lesson 1")
+    tab.click("Pin to this revision")
+    expect tab.texts(css(".mark")) == ["Rev 1 Mar 1 1 to go over"]
+  })
+}

@@ -23,9 +23,13 @@ view ClassScreen(id: Text) at "/classes/{id}" in Shell {
 
   <title>"Class {@class.name}"</title>
   <header>
-    <hgroup><p class="eyebrow">"Taught by {@class.teacher}"</p><h1>"Class {@class.name}"</h1></hgroup>
+    <hgroup>
+      <p class="eyebrow">"Taught by {@class.teacher}"</p><h1>"Class {@class.name}"</h1>
+    </hgroup>
   </header>
-  if @class.is_archived { <p class="alert">"This class is archived, so it isn't in the register."</p> }
+  if @class.is_archived {
+    <p class="alert">"This class is archived, so it isn't in the register."</p>
+  }
   <ToGoOver class_ids={[id]} all={@every_correction}/>
   <div class="with-aside">
     <div class="card stack">
@@ -36,7 +40,9 @@ view ClassScreen(id: Text) at "/classes/{id}" in Shell {
           <li>
             <LessonLink number={lesson.number} title={lesson.title}/>
             <MarkCell class={@class} lesson={lesson.number} mark={mark}/>
-            if @class.is_mine and mark is some(taught) { <TakeBackButton class={@class} mark={taught}/> }
+            if @class.is_mine and mark is some(taught) {
+              <TakeBackButton class={@class} mark={taught}/>
+            }
           </li>
         }
       </ul>

@@ -14,7 +14,9 @@ pub view ClassSettings(class: Class) {
     <RenameForm class={class}/>
     if @me?.is_head == true { <HandOverForm class={class}/> }
     if class.is_archived {
-      <button on.click={await Server.classes.set_archived(class.id, false)}>"Return to the register"</button>
+      <button on.click={await Server.classes.set_archived(class.id, false)}>
+        "Return to the register"
+      </button>
     } else {
       <button on.click={await archive(class)}>"Archive this class…"</button>
     }
@@ -50,7 +52,9 @@ view HandOverForm(class: Class) {
     <div>
       <select name="teacher_id" aria-label="New teacher" required>
         <option value="">"Choose a teacher"</option>
-        for person in @everyone else [] if can_take(person, class) { <option value={person.id}>{person.name}</option> }
+        for person in @everyone else [] if can_take(person, class) {
+          <option value={person.id}>{person.name}</option>
+        }
       </select>
     </div>
     <button>"Hand over"</button>

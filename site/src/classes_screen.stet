@@ -4,6 +4,7 @@ import ../../src/classes
 import ../../src/lessons { Listing }
 import ../../src/progress { ClassRecord }
 import ./layout { Shell }
+import ./parts
 
 view ClassesScreen() at "/classes" in Shell {
   live records = await Server.progress.register()
@@ -21,11 +22,15 @@ view ClassesScreen() at "/classes" in Shell {
         form.reset()
       }
     >
-      <div><input name="name" aria-label="New class" placeholder="A class that you teach" required/></div>
+      <div>
+        <input name="name" aria-label="New class" placeholder="A class that you teach" required/>
+      </div>
       <button class="primary"><Icon name={icons.plus}/>"Add class"</button>
     </form>
   </header>
-  if @records.is_empty() { <p class="empty">"Add each class that you teach, and it gets a column in the register."</p> }
+  if @records.is_empty() {
+    <p class="empty">"Add each class that you teach, and it gets a column in the register."</p>
+  }
   <ul class="cards">
     for record in @records key record.class.id { <ClassCard record={record} contents={@contents}/> }
   </ul>
@@ -33,7 +38,9 @@ view ClassesScreen() at "/classes" in Shell {
     <section>
       <h2>"Archived"</h2>
       <ul class="list">
-        for class in @archived { <li><a href="/classes/{class.id}">"{class.name} · {class.teacher}"</a></li> }
+        for class in @archived {
+          <li><a href="/classes/{class.id}">"{class.name} · {class.teacher}"</a></li>
+        }
       </ul>
     </section>
   }
@@ -47,13 +54,17 @@ view ClassCard(record: ClassRecord, contents: [Listing]) {
   <li class="card stack">
     <div class="row">
       <a class="class-tag" href="/classes/{@class.id}">{@class.name}</a>
-      <span class="muted">{if @class.is_mine { "Your class" } else { @class.teacher }}</span>
-      if @outstanding > 0 { <span class="standing red end"><Icon name={icons.flag}/>"{@outstanding} to go over"</span> }
+      <span class="muted">{parts.whose(@class)}</span>
+      if @outstanding > 0 {
+        <span class="standing red end"><Icon name={icons.flag}/>"{@outstanding} to go over"</span>
+      }
     </div>
     <div class="ruler" role="img" aria-label="{record.marks.size} of {contents.size} taught">
       for lesson in contents {
         mark = record.marks.first_where(it => it.lesson == lesson.number)
-        <span class.taught={mark is not none} class.behind={mark?.outstanding.is_empty() == false}>"{lesson.number}"</span>
+        <span class.taught={mark is not none} class.behind={mark?.outstanding.is_empty() == false}>
+          "{lesson.number}"
+        </span>
       }
     </div>
     if @next is some(lesson) { <p class="next">"Next: {lesson.number}. {lesson.title}"</p> }

@@ -2,8 +2,10 @@
 import icons { Icon }
 import ../../share/history { Revision }
 import ../../src/lessons { Listing }
+import ../../src/progress { Standing }
 import ./changes { Changes }
 import ./layout { Shell }
+import ./mark_cell { MarkCell }
 import ./parts
 import ./sheet { Sheet }
 
@@ -15,13 +17,19 @@ view LessonScreen(
 ) at "/lessons/{number}" in Shell {
   live lesson = await Server.lessons.get(number)
   live contents = await Server.lessons.contents()
+  live standings = await Server.progress.of_lesson(number)
   live latest = @lesson.latest()
 
   // Someone may be teaching from this page, so a colleague's edit doesn't replace its wording.
   var opened = @latest
   live shown = @lesson.find(revision) else @opened
   live earlier = @lesson.revisions.filter(it => it.number < @shown.number)
-  live base = @earlier.first_where(it => it.number == @since) else @earlier.last() else @shown
+
+  // Unless the reader chooses, the bars go back to the oldest wording that a class was taught.
+  live base = @earlier.first_where(it => it.number == @since)
+    else @earlier.first_where(it => not pinned_to(@standings, it.number).is_empty())
+    else @earlier.last()
+    else @shown
 
   <title>"{number}. {@shown.plan.title}"</title>
   <header class="toolbar">
@@ -45,19 +53,59 @@ view LessonScreen(
       <PageTurner number={number} contents={@contents}/>
     </div>
     <aside class="stack">
+      <Distribution number={number} standings={@standings} reading={@shown.number}/>
       if not @earlier.is_empty() {
-        <Comparison earlier={@earlier} base={@base} shown={@shown} on.choose={@since = value}/>
+        <Comparison
+          earlier={@earlier}
+          base={@base}
+          shown={@shown}
+          standings={@standings}
+          on.choose={@since = value}
+        />
       }
     </aside>
   </div>
 }
 
-view Comparison(earlier: [Revision], base: Revision, shown: Revision, on.choose: Int) {
+fn pinned_to(standings: [Standing], revision: Int) -> List<Text> {
+  standings.filter(it => it.mark?.revision == revision).map(it => Text(it.class.name))
+}
+
+view Distribution(number: Int, standings: [Standing], reading: Int) {
+  <div class="card distribution">
+    <h2>"Who has had it"</h2>
+    if standings.is_empty() {
+      <p class="muted">"There are no classes in the register yet."</p>
+    }
+    <ul class="list">
+      for standing in standings key standing.class.id {
+        class = standing.class
+        <li>
+          <a class="class-tag" href="/classes/{class.id}">{class.name}</a>
+          <span class="muted">{parts.whose(class)}</span>
+          <MarkCell class={class} lesson={number} mark={standing.mark} reading={reading}/>
+        </li>
+      }
+    </ul>
+  </div>
+}
+
+view Comparison(
+  earlier: [Revision],
+  base: Revision,
+  shown: Revision,
+  standings: [Standing],
+  on.choose: Int,
+) {
   <div class="card stack">
     <h2>"What the bars mark"</h2>
     <select aria-label="Compare with" value={base.number} on.change={on.choose(value)}>
       for revision in earlier {
-        <option value={revision.number}>"Changes since revision {revision.number}"</option>
+        names = pinned_to(standings, revision.number)
+        <option value={revision.number}>
+          "Changes since rev {revision.number}"
+          if not names.is_empty() { " ({names.join(", ")})" }
+        </option>
       }
     </select>
     <Changes before={base.plan} after={shown.plan}/>

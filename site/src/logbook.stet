@@ -17,10 +17,13 @@ pub view Logbook(entries: [LogEntry]) {
 
 fn describe(entry: LogEntry) -> Text {
   match entry.event {
-    :taught(lesson, revision, day) => "Taught lesson {lesson} from rev {revision} on {locale.date(day, :month_and_day)}"
+    :taught(lesson, revision, day) =>
+      "Taught lesson {lesson} from rev {revision} on {locale.date(day, :month_and_day)}"
     :mark_taken_back(lesson, revision) => "Took back the mark for lesson {lesson}, rev {revision}"
-    :went_over(lesson, correction) => "Went over the correction in lesson {lesson}, rev {correction}"
-    :catch_up_taken_back(lesson, correction) => "Took back the catch-up for lesson {lesson}, rev {correction}"
+    :went_over(lesson, correction) =>
+      "Went over the correction in lesson {lesson}, rev {correction}"
+    :catch_up_taken_back(lesson, correction) =>
+      "Took back the catch-up for lesson {lesson}, rev {correction}"
     :handed_over(teacher) => "Handed the class to {teacher}"
   }
 }

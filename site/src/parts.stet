@@ -1,9 +1,14 @@
 // Small pieces that several screens draw.
 import locale
 import ../../share/history { Signature }
+import ../../src/classes { Class }
 
 pub fn signed(signature: Signature) -> Text {
   "{signature.name}, {locale.moment_date(signature.at)}"
+}
+
+pub fn whose(class: Class) -> Text {
+  if class.is_mine { "Your class" } else { class.teacher }
 }
 
 pub view RevisionStamp(number: Int, is_correction: Bool = false) {

@@ -1,7 +1,13 @@
 // The fields that say why a revision is being issued.
+import locale
+import ../../src/progress
 
 // Neither kind is chosen to begin with, since a forgotten flag can't be added later.
-pub view ReasonFields() {
+pub view ReasonFields(lesson: Int) {
+  live standings = Server.progress.of_lesson(lesson)
+  live taught =
+    (@standings else []).filter(it => it.mark is not none).map(it => Text(it.class.name))
+
   <div><label>"What changed, and why" <textarea name="note" required></textarea></label></div>
   <fieldset name="kind" class="choices">
     <legend>"Was the old wording wrong?"</legend>
@@ -13,7 +19,10 @@ pub view ReasonFields() {
       <input type="radio" name="kind" value="correction" aria-label="Correction" required/>
       <span>
         "Yes, this is a correction"
-        <small>"It will appear against every class that has had this lesson."</small>
+        <small>
+          "It will appear against every class that had an earlier revision."
+          if not @taught.is_empty() { " So far, that's {locale.list(@taught)}." }
+        </small>
       </span>
     </label>
   </fieldset>

@@ -60,9 +60,7 @@ view RegisterTable(contents: [Listing], records: [ClassRecord]) {
       <th scope="col">
         if records.first_where(it => it.class.id == column.field) is some(record) {
           <a href="/classes/{record.class.id}">{record.class.name}</a>
-          <small>
-            {if record.class.is_mine { "Your class" } else { record.class.teacher }}
-          </small>
+          <small>{parts.whose(record.class)}</small>
         } else {
           {column.label}
         }

@@ -29,7 +29,7 @@ pub view RestoreDialog(lesson: Lesson, source: Revision, on.close) {
           "This wording is from before the correction in revision {later.number}: {later.note}"
         </p>
       }
-      <ReasonFields/>
+      <ReasonFields lesson={lesson.number}/>
       <footer>
         <button type="button" on.click={on.close()}>"Cancel"</button>
         <button class="primary">"Restore"</button>

@@ -43,7 +43,7 @@ view ReviseScreen(number: Int, from: Int? = none) at "/lessons/{number}/revise" 
     <aside class="card stack">
       <h2>"Revision {@latest.number + 1}"</h2>
       if @draft.plan.value() is some(typed) { <Changes before={@latest.plan} after={typed}/> }
-      <ReasonFields/>
+      <ReasonFields lesson={number}/>
       <drafts.Autosave name="revision"/>
       <div class="row">
         <button class="primary">"Issue revision"</button>

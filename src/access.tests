@@ -10,6 +10,7 @@ import ./people { id_of, invited }
 import ./revisions { rewrite }
 import ./classes
 import ./corrections
+import ./sample
 
 // This fails if a user can see or change what's another's, or use what's only for staff. It finds
 // each export by itself, so keep it when you replace the example. If the app is meant to share
@@ -41,6 +42,7 @@ test "only the head can tell what a teacher's email address is" with scenarios {
     )
 
     use_every_mutation(bo, "bo")
+    expect bo.send(Server.sample.load("a-password")) fails e and e.kind is :forbidden
   })
 }
 
@@ -68,7 +70,7 @@ fn set_up_users(name: Str) -> Customer {
   Customer {
     people: [teacher],
     staff: [copy head],
-    staff_only: ["/_calls/people/*", "/_calls/classes/hand_over"],
+    staff_only: ["/_calls/people/*", "/_calls/sample/*", "/_calls/classes/hand_over"],
     refused: [(signed_out, "/_calls/account/me")],
     leavers: [(leaver, head.new_call(Server.people.set_disabled(leaver_id, true)))],
   }

@@ -45,7 +45,6 @@ pub fn revision(db: State, user: User, lesson: Int, number: Int) -> Revision {
 // Returns the new lesson's number.
 export mutation add(_user: User, edit db: State, edit tx: Tx, plan: Plan) -> Int {
   number = db.lesson_numbers().size + 1
-  first = state.Revision { plan, note: "First issue.", is_correction: false, saved: Stamp(tx) }
-  db.revisions.insert((number, 1), first)
+  db.revisions.insert((number, 1), state.Revision.first(plan, Stamp(tx)))
   number
 }

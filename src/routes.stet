@@ -11,6 +11,7 @@ import ./people
 import ./progress
 import ./reset
 import ./revisions
+import ./sample
 import ./state { database }
 
 // To keep one user from filling the server, add `calls_per_tenant` (`stet doc OVERLOAD`).
@@ -31,6 +32,7 @@ pub fn add(edit router: backend.Router) {
   progress.add_routes(edit router)
   reset.add_routes(edit router)
   revisions.add_routes(edit router)
+  sample.add_routes(edit router)
   backend.add_sign_out(edit router, database)
   router.background(() => account_mail.send_links(database))
 }

@@ -19,7 +19,8 @@ pub State is saved_state.Stored {
     kept_past = tx.keeps_rule("a past revision is never changed or removed", is_past_fixed)
     proved require kept_past
 
-    is_signed = revisions.all_new_values(before.revisions, it => it.saved, it => it == Stamp(tx))
+    is_signed =
+      revisions.all_new_values(before.revisions, it => it.saved, it => is_genuine(it, before, tx))
     kept_signed = tx.keeps_rule("a revision records who saved it and when", is_signed)
     proved require kept_signed
 
@@ -50,13 +51,17 @@ pub State is saved_state.Stored {
       before.classes.get(class_id)?.teacher_id == tx.user_id
     })
 
-    kept_marks = tx.keeps_rule("only a class's own teacher can mark it", only_own_marks)
+    kept_marks = tx.keeps_rule(
+      "only a class's own teacher can mark it",
+      only_own_marks or may_load_sample(before, tx),
+    )
     proved require kept_marks
 
     are_pins_fixed = teachings.all_changes(before.teachings, ((_, lesson), old_row, new_row) => {
       teaching = new_row else return true
       match old_row {
-        none => revisions.has((lesson, teaching.revision)) and teaching.marked == Stamp(tx)
+        none =>
+          revisions.has((lesson, teaching.revision)) and is_genuine(teaching.marked, before, tx)
         some(earlier) => has_same_pin(earlier, teaching)
       }
     })
@@ -71,7 +76,7 @@ pub State is saved_state.Stored {
         teaching = new_row else return true
         teaching.catch_ups.all((number, stamp) => {
           is_old = old_row is some(earlier) and earlier.catch_ups.get(number) == stamp
-          is_old or (after.has_missed(lesson, teaching, number) and stamp == Stamp(tx))
+          is_old or (after.has_missed(lesson, teaching, number) and is_genuine(stamp, before, tx))
         })
       },
     )
@@ -88,7 +93,7 @@ pub State is saved_state.Stored {
     proved require kept_logged
 
     is_log_sound = logbook.all_old_rows(before.logbook, _ => false)
-      and logbook.all_new_values(before.logbook, it => it.made, it => it == Stamp(tx))
+      and logbook.all_new_values(before.logbook, it => it.made, it => is_genuine(it, before, tx))
     kept_log = tx.keeps_rule("a logbook's entries are signed, and never change", is_log_sound)
     proved require kept_log
   }
@@ -96,4 +101,14 @@ pub State is saved_state.Stored {
 
 fn has_same_pin(a: Teaching, b: Teaching) -> Bool {
   a.revision == b.revision and a.taught_on == b.taught_on and a.marked == b.marked
+}
+
+// A stamp has to be the caller's own, and for this moment. Only the sample brings a history with
+// it, and that can't name anyone who already had an account.
+fn is_genuine(stamp: Stamp, before: State, tx: saved_state.Tx) -> Bool {
+  stamp == Stamp(tx) or (may_load_sample(before, tx) and not before.names.has(stamp.user_id))
+}
+
+fn may_load_sample(before: State, tx: saved_state.Tx) -> Bool {
+  tx.role >= Role.head.rank() and before.is_blank()
 }

@@ -34,6 +34,10 @@ pub data Revision {
   saved: Stamp,
 }
 
+pub fn Revision.first(plan: Plan, saved: Stamp) -> Revision {
+  Revision { plan, note: "First issue.", is_correction: false, saved }
+}
+
 pub data Class { name: ClassName, teacher_id: Text, is_archived: Bool = false }
 
 // A class has had a lesson. `revision` is the pin, which is the one that it received. `catch_ups`
@@ -82,6 +86,8 @@ pub const store_options: saved_state.Options = saved_state.Options {
     top_role: Role.head.rank(),  // So that a head who leaves can be disabled by another.
   },
 }
+
+pub fn State.is_blank(self) -> Bool { @revisions.size() == 0 and @classes.size() == 0 }
 
 pub fn State.lesson_numbers(self) -> List<Int> {
   @revisions.all().keys().filter(key => key.1 == 1).map(key => key.0)

@@ -138,3 +138,14 @@ test "a catch-up is signed, and is for a later correction" {
   expect broken_by_mark("ann", "7a", caught_up(each(1, 3, 4), "ann")) == rule
   expect broken_by_mark("bo", "7a", caught_up(2, "bo"), :head).contains("own teacher")
 }
+
+test "only the head can write a history, into an empty register, and in no colleague's name" {
+  var blank = State {}
+  blank.names.put("ann", "Ann")
+  rule = "a revision records who saved it and when"
+  expect broken_by("bo", :head, blank, db => db.revisions.put((2, 1), revision_by("new"))) == ""
+  expect broken_by("bo", :head, blank, db => db.revisions.put((2, 1), revision_by("ann"))) == rule
+  expect broken_by("bo", :teacher, blank, db => db.revisions.put((2, 1), revision_by("new")))
+    == rule
+  expect broken_by("bo", :head, db => db.revisions.put((2, 1), revision_by("new"))) == rule
+}

@@ -36,7 +36,7 @@ view ClassScreen(id: Text) at "/classes/{id}" in Shell {
       <h2>"{@record.marks.size} of {@contents.size.with_noun("lesson", "lessons")} taught"</h2>
       <ul class="list class-lessons">
         for lesson in @contents {
-          mark = @record.marks.first_where(it => it.lesson == lesson.number)
+          mark = parts.mark_for(@record, lesson.number)
           <li>
             <LessonLink number={lesson.number} title={lesson.title}/>
             <MarkCell class={@class} lesson={lesson.number} mark={mark}/>

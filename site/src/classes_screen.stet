@@ -61,7 +61,7 @@ view ClassCard(record: ClassRecord, contents: [Listing]) {
     </div>
     <div class="ruler" role="img" aria-label="{record.marks.size} of {contents.size} taught">
       for lesson in contents {
-        mark = record.marks.first_where(it => it.lesson == lesson.number)
+        mark = parts.mark_for(record, lesson.number)
         <span class.taught={mark is not none} class.behind={mark?.outstanding.is_empty() == false}>
           "{lesson.number}"
         </span>

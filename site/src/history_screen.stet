@@ -2,7 +2,7 @@
 import icons { Icon }
 import locale
 import ../../share/history { Lesson, Revision }
-import ../../src/corrections
+import ../../src/corrections { Correction }
 import ../../src/lessons
 import ./catching_up { AffectedClasses }
 import ./changes { Changes }
@@ -43,7 +43,7 @@ view HistoryScreen(number: Int) at "/lessons/{number}/history" in Shell {
             }
           </div>
         </div>
-        found = @every_correction.first_where(
+        found: read Correction? = @every_correction.first_where(
           it => it.lesson == number and it.revision.number == revision.number
         )
         if found is some(correction) { <AffectedClasses correction={correction}/> }

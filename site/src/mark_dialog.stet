@@ -34,6 +34,7 @@ view MarkForm(class: Class, lesson: Lesson, reading: Int?, on.close) {
     toasts.show("{class.name} is pinned to revision {revision}.", kind: :success)
   }
 
+  // allow(unchecked-edit): it adds a mark, and the day and the revision are only suggested.
   <form
     on.submit={
       await save(form)

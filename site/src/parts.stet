@@ -2,6 +2,8 @@
 import locale
 import ../../share/history { Signature }
 import ../../src/classes { Class }
+import ../../src/marks { Mark }
+import ../../src/progress { ClassRecord }
 
 pub fn signed(signature: Signature) -> Text {
   "{signature.name}, {locale.moment_date(signature.at)}"
@@ -9,6 +11,10 @@ pub fn signed(signature: Signature) -> Text {
 
 pub fn whose(class: Class) -> Text {
   if class.is_mine { "Your class" } else { class.teacher }
+}
+
+pub fn mark_for(record: ClassRecord, lesson: Int) -> Mark? {
+  record.marks.first_where(mark => mark.lesson == lesson)
 }
 
 pub view RevisionStamp(number: Int, is_correction: Bool = false) {

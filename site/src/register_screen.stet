@@ -2,6 +2,7 @@
 import fields
 import icons { Icon }
 import extra/data_table
+import ../../src/account
 import ../../src/corrections
 import ../../src/lessons { Listing }
 import ../../src/progress { ClassRecord }
@@ -9,8 +10,10 @@ import ./catching_up { ToGoOver }
 import ./layout { Shell }
 import ./mark_cell { MarkCell }
 import ./parts { RevisionStamp }
+import ./sample_form { SampleForm }
 
 view RegisterScreen(edit only_mine: Bool = false) at "/" in Shell {
+  live me = await Server.account.me()
   live contents = await Server.lessons.contents()
   live records = await Server.progress.register()
   live every_correction = await Server.corrections.list()
@@ -33,6 +36,7 @@ view RegisterScreen(edit only_mine: Bool = false) at "/" in Shell {
         <Icon name={icons.plus}/>"Write the first lesson"
       </a>
     </div>
+    if @me.is_head { <SampleForm/> }
   } else {
     if not @mine.is_empty() {
       <ToGoOver class_ids={@mine.map(record => record.class.id)} all={@every_correction}/>
@@ -71,7 +75,7 @@ view RegisterTable(contents: [Listing], records: [ClassRecord]) {
         <MarkCell
           class={record.class}
           lesson={line.number}
-          mark={record.marks.first_where(it => it.lesson == line.number)}
+          mark={parts.mark_for(record, line.number)}
         />
       } else if field == "revision" {
         <RevisionStamp number={line.revision}/>

@@ -1,0 +1,46 @@
+import test_tabs { css }
+import server/scenarios
+import ./account { joined, signed_in }
+import ./classes
+import ./lessons { plan_of }
+import ./main { play }
+
+test "the head loads the sample, and its teachers sign in to find corrections waiting"
+    with scenarios, test_tabs {
+  play(() => {
+    office = signed_in("admin").open_tab("/")
+    office.type("Password for the sample teachers", "short")
+    office.click("Load the sample")
+    expect office.count(css(".field-error")) == 1
+    office.type("Password for the sample teachers", "a-password")
+    office.click("Load the sample")
+    expect office.texts(css("thead a")) == ["7A", "7B", "7C", "8A", "8B", "8C"]
+    expect office.count(css("td .lesson-link")) == 8
+
+    ruth = signed_in("ruth").open_tab("/")
+    expect ruth.texts(css(".to-go-over .class-tag")) == ["7A", "8A", "7A"]
+    expect ruth.texts(css(".to-go-over .numeral")) == ["2", "2", "5"]
+  })
+}
+
+test "only the head loads the sample, and only into an empty register" with scenarios {
+  play(() => {
+    (ann, head) = (joined("ann"), signed_in("admin"))
+    expect ann.send(Server.sample.load("a-password")) fails e and e.kind is :forbidden
+    if each(true, false) {
+      _ = ann.send(Server.lessons.add(plan_of(["Saw."])))
+    } else {
+      _ = ann.send(Server.classes.add("9Z"))
+    }
+
+    expect not head.send(Server.sample.can_load())
+    expect head.send(Server.sample.load("a-password")) fails e
+      and e.message.contains("empty register")
+  })
+}
+
+test "the sample's days skip weekends" {
+  monday = time.parse("2027-03-01T09:00:00Z") else panic("a bad time")
+  expect "{time.date(school_afternoon(monday, 1))}" == "2027-02-26"
+  expect "{time.date(school_afternoon(monday, 5))}" == "2027-02-22"
+}

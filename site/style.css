@@ -10,6 +10,10 @@
   --font-book: Charter, "Bitstream Charter", "Sitka Text", Cambria, Georgia, serif;
   --background: light-dark(#f6f1e5, #171512);
   --card: light-dark(#fffdf8, #211e1a);
+  --muted: light-dark(#f3eee1, #2b2722);
+  --secondary: light-dark(#e9e1cd, #35302a);
+  --border: light-dark(#e0d8c3, #38332c);
+  --primary-text: light-dark(#2b624b, #8fc7ac);
   --cloth: #1c3b2f;
   --brass: #e9c46a;
   --red: light-dark(#b3261e, #ff958a);
@@ -28,6 +32,10 @@ main { overflow-wrap: break-word }
 .shell > header { background: var(--card); border-top: 5px solid var(--cloth) }
 .brand { font: 700 1.1rem var(--font-heading); letter-spacing: .04em; text-transform: uppercase }
 
+.list > li { align-items: center; column-gap: .85rem }
+.list small { white-space: normal }
+.card.stack { --gap: .75rem }
+form > :is(h1, h2, p) { margin-block: 0 }
 .back { display: inline-flex; gap: .4rem; align-items: center; color: var(--muted-foreground); font-weight: 500; text-decoration: none }
 .back:hover { color: var(--foreground) }
 .toolbar > .back { margin-inline-end: auto }
@@ -77,9 +85,11 @@ main { overflow-wrap: break-word }
 
 /* ## The register */
 
-.register { --row-background: var(--card) }
+.register { --row-background: var(--card); margin-inline: 0; padding: 0 }
 .register :is(th, td) { padding: .5rem .8rem }
+.register table { table-layout: auto }
 .register td { height: 3.7rem }
+.register th:nth-child(2) { width: 5rem }
 .register :is(th, td) + :is(th, td) { border-inline-start: 1px solid var(--border) }
 .register thead th { border-bottom: 2px solid var(--foreground); background: var(--card); text-align: start; vertical-align: bottom }
 .register thead a { font: 700 1.35rem var(--font-heading); color: var(--foreground); text-decoration: none }
@@ -93,7 +103,8 @@ main { overflow-wrap: break-word }
 /* ## Revisions and corrections, each with a bar down its edge */
 
 .entries { display: grid; grid-template-columns: minmax(0, 1fr); gap: 1rem; padding: 0; list-style: none }
-.entry { display: grid; grid-template-columns: minmax(0, 1fr); gap: .7rem; align-content: start; margin: 0; padding: 1.1rem 1.4rem; border-inline-start: 5px solid var(--foreground) }
+.entry { display: grid; grid-template-columns: minmax(0, 1fr); gap: .7rem; align-content: start; padding: 1.1rem 1.4rem; border-inline-start: 5px solid var(--foreground) }
+.entries > li { margin: 0 }
 .entry.is-correction { border-inline-start-color: var(--red) }
 .entry > .stack { --gap: .7rem; align-content: start }
 .to-go-over { gap: 0; padding-bottom: .4rem }
@@ -107,10 +118,16 @@ main { overflow-wrap: break-word }
 .note { font: 1.1rem/1.45 var(--font-book) }
 .changes { font: 1rem/1.55 var(--font-book) }
 .changes .prose-toolbar { display: none }
+.changes .prose-label { margin-inline-end: .3rem; font: 700 .85rem var(--font-heading); letter-spacing: .06em; text-transform: uppercase }
 
 /* ## Forms */
 
 form.with-aside { --aside: 24rem; max-width: none; grid-template-rows: auto 1fr }
+
+/* The button stays in reach of a long plan, where the window is tall enough for it. */
+@media (width >= 60rem) and (height >= 45rem) {
+  form.with-aside:not(:has(> .form-error)) > aside { position: sticky; top: 4.5rem }
+}
 
 /* This leaves room for a refusal just under the button that was pressed. */
 form.with-aside > :first-child { grid-row: span 2 }
@@ -131,6 +148,7 @@ dialog.roomy { width: 36rem; max-width: calc(100vw - 2rem); text-align: start; w
 
 .cover { display: grid; grid-template-columns: repeat(auto-fit, minmax(min(100%, 24rem), 1fr)); min-height: 100dvh }
 .cover > header { display: grid; gap: 1.25rem; align-content: center; padding: clamp(2rem, 6vw, 5rem); background: var(--cloth); color: #f6f1e5; font-size: 1.1rem }
+.cover > header p { margin: 0 }
 .cover > header .eyebrow { color: var(--brass) }
 .cover > div { width: min(100%, 27rem); margin: auto; padding: 1.5rem }
 
@@ -149,3 +167,18 @@ dialog.roomy { width: 36rem; max-width: calc(100vw - 2rem); text-align: start; w
 .sign-in-again > .row { order: -1 }
 .sign-in-again::backdrop { background: var(--background) }
 .account-forms { max-width: 50rem; align-items: start }
+
+/* ## Phones */
+
+@media (width < 48rem) {
+  .shell nav a:has(.tally) { position: relative }
+  .tally { position: absolute; top: .15rem; inset-inline-start: calc(50% + .5rem) }
+}
+
+@media (width < 40rem) {
+  .register :is(th, td):nth-child(2) { display: none }
+  .register :is(th, td) { padding-inline: .5rem }
+  .entry { padding-inline: .9rem }
+  .to-go-over .list > li { display: grid; grid-template-columns: auto minmax(0, 1fr); row-gap: .5rem; align-items: start }
+  .to-go-over .list > li > button { grid-column: 2; justify-self: start }
+}

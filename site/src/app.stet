@@ -2,7 +2,7 @@
 // import that file here.
 import calls { CallError }
 import site
-import ./layout { VisitorLayout }
+import ./layout { Cover, Layout }
 import ./account_screen
 import ./class_screen
 import ./classes_screen
@@ -22,12 +22,14 @@ const config = site.Config {}
 
 // This takes a screen's place if there's no such address, or if a query that the screen awaits is
 // refused.
-view ErrorPage(error: CallError) at else in VisitorLayout {
+view ErrorPage(error: CallError) at else in Layout {
   // If a session has just ended, the layout is already offering a sign-in.
   if error.kind is :signed_out and not Server.session_ended {
-    <SignInForm/>
+    <Cover><SignInForm/></Cover>
   } else {
-    <h1>{error.message}</h1>
-    <a href="/">"Go to the register"</a>
+    <div class="empty">
+      <h1>{error.message}</h1>
+      <a class="button" href="/">"Go to the register"</a>
+    </div>
   }
 }

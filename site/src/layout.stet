@@ -75,7 +75,7 @@ view NavLink(section: Str, children: view(), ...a) {
 }
 
 // The manual's cover, which is what a visitor's screens are drawn on.
-pub view VisitorLayout(children: view()) in Layout {
+pub view Cover(children: view()) {
   <main class="cover">
     <header>
       <p class="eyebrow">"Woodwork · Lesson register"</p>
@@ -85,6 +85,8 @@ pub view VisitorLayout(children: view()) in Layout {
     <div class="stack">children()</div>
   </main>
 }
+
+pub view VisitorLayout(children: view()) in Layout { <Cover>children()</Cover> }
 
 // An input and its label. If what's typed is refused, Stet puts the reason after the label, inside
 // the div.

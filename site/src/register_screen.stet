@@ -40,6 +40,10 @@ view RegisterScreen(edit only_mine: Bool = false) at "/" in Shell {
   } else {
     if not @mine.is_empty() {
       <ToGoOver class_ids={@mine.map(record => record.class.id)} all={@every_correction}/>
+    } else {
+      <p class="muted">
+        "You have no classes. To mark one taught, "<a href="/classes">"add it"</a>" first."
+      </p>
     }
     <RegisterTable contents={@contents} records={if @only_mine { @mine } else { @mine + @others }}/>
   }

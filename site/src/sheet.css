@@ -1,5 +1,6 @@
 .sheet { --margin: 5rem; padding: 1.75rem 2.75rem 1.5rem var(--margin); font: 1.1rem/1.55 var(--font-book) }
 header { display: flex; gap: 1rem; justify-content: space-between; align-items: center; margin-bottom: 1.5rem; padding-bottom: .6rem; border-bottom: 3px double var(--foreground) }
+header p, footer p { max-width: none; margin-bottom: 0 }
 footer { margin-top: 2rem; padding-top: .6rem; border-top: 1px solid var(--foreground); font: .85rem/1.4 var(--font-sans); color: var(--muted-foreground) }
 
 h1 { display: flex; gap: .9rem; align-items: center; font-size: 2.4rem; overflow-wrap: anywhere }

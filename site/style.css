@@ -39,7 +39,7 @@ form > :is(h1, h2, p) { margin-block: 0 }
 .back { display: inline-flex; gap: .4rem; align-items: center; color: var(--muted-foreground); font-weight: 500; text-decoration: none }
 .back:hover { color: var(--foreground) }
 .toolbar > .back { margin-inline-end: auto }
-@media print { .toolbar, aside { display: none } }
+@media print { .shell > header, .toolbar, aside { display: none } }
 
 .with-aside { display: grid; gap: 1.5rem; grid-template-columns: minmax(0, 1fr); align-items: start }
 @media screen and (width >= 60rem) { .with-aside { grid-template-columns: minmax(0, 1fr) var(--aside, 21rem) } }
@@ -88,6 +88,7 @@ form > :is(h1, h2, p) { margin-block: 0 }
 .register { --row-background: var(--card); margin-inline: 0; padding: 0 }
 .register :is(th, td) { padding: .5rem .8rem }
 .register table { table-layout: auto }
+.register .lesson-link { max-width: 16rem }
 .register td { height: 3.7rem }
 .register th:nth-child(2) { width: 5rem }
 .register :is(th, td) + :is(th, td) { border-inline-start: 1px solid var(--border) }
@@ -168,7 +169,9 @@ dialog.roomy { width: 36rem; max-width: calc(100vw - 2rem); text-align: start; w
 .sign-in-again::backdrop { background: var(--background) }
 .account-forms { max-width: 50rem; align-items: start }
 
-/* ## Phones */
+/* ## Tablets and phones */
+
+@media (48rem <= width < 64rem) { .brand span { display: none } }
 
 @media (width < 48rem) {
   .shell nav a:has(.tally) { position: relative }
@@ -178,6 +181,7 @@ dialog.roomy { width: 36rem; max-width: calc(100vw - 2rem); text-align: start; w
 @media (width < 40rem) {
   .register :is(th, td):nth-child(2) { display: none }
   .register :is(th, td) { padding-inline: .5rem }
+  .register .lesson-link { width: 7rem; gap: .1rem; font-size: .85rem }
   .entry { padding-inline: .9rem }
   .to-go-over .list > li { display: grid; grid-template-columns: auto minmax(0, 1fr); row-gap: .5rem; align-items: start }
   .to-go-over .list > li > button { grid-column: 2; justify-self: start }

@@ -76,6 +76,11 @@ test "a colleague's edit is announced, and doesn't change a page that's being re
     expect tab.texts(css(".step span")) == ["Gauge."] and tab.count(css(".superseded")) == 0
     tab.visit("/lessons/1?revision=1")
     expect tab.texts(css(".step span")) == ["Measure.", "Saw."]
+
+    warning = "Its wording has since been corrected."
+    expect not tab.is_visible(warning)
+    rewrite(bo, ["Knife."], :correction)
+    expect becomes_true(5s, () => tab.is_visible(warning))
   })
 }
 

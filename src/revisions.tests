@@ -208,9 +208,48 @@ test "an outdated edit is refused, with the typing kept and the colleague's chan
     expect tab.texts(css(".overtaken ins")) == ["twice", "gently"]
 
     // Keeping her own step doesn't undo Bo's change to the other.
+    if when == :before_a_reload { tab.click("Issue revision") }
     tab.click("Keep mine")
     tab.click("Issue revision")
     expect working_copy(ann).plan == plan_of(["Measure carefully.", "Saw gently."])
+  })
+}
+
+test "typing that's taken up again later can't overwrite a colleague's edit unseen" with test_tabs {
+  play(() => {
+    (ann, bo) = department()
+    tab = editing_tab(ann)
+    tab.click("Manual")
+    rewrite(bo, ["Measure.", "Saw gently."], :correction)
+    tab.visit("/lessons/1")
+    tab.click("Revise")
+    expect tab.value("Step 1") == "Measure carefully."
+    expect tab.texts(css(".overtaken ins")) == ["gently"]
+    tab.type("What changed, and why", "They rush.")
+    tab.click("Improvement")
+    tab.click("Issue revision")
+    expect working_copy(ann).revision == 2
+    tab.click("Issue revision")
+    expect working_copy(ann).plan == plan_of(["Measure carefully.", "Saw gently."])
+  })
+}
+
+test "steps that two teachers add at once are both kept" with test_tabs {
+  play(() => {
+    (ann, bo) = department()
+    (anns, bos) = (editing_tab(ann), editing_tab(bo))
+    for (tab, step) in [(anns, "Sand."), (bos, "Wax.")] {
+      tab.click("Add a step")
+      tab.type("Step 3", step)
+    }
+
+    bos.click("Issue revision")
+    wait(5s)
+    anns.click("Issue revision")
+    expect working_copy(ann).revision == 2
+    anns.click("Issue revision")
+    expect working_copy(ann).plan.steps.map(it => Text(it.text)).sorted()
+      == ["Measure carefully.", "Sand.", "Saw.", "Wax."]
   })
 }
 

@@ -23,6 +23,7 @@ view LessonScreen(
   // Someone may be teaching from this page, so a colleague's edit doesn't replace its wording.
   var opened = @latest
   live shown = @lesson.find(revision) else @opened
+  live is_corrected = @lesson.revisions.any(it => it.number > @shown.number and it.is_correction)
   live earlier = @lesson.revisions.filter(it => it.number < @shown.number)
 
   // Unless the reader chooses, the bars go back to the oldest wording that a class was taught.
@@ -35,7 +36,7 @@ view LessonScreen(
   <header class="toolbar">
     <a class="back" href="/lessons"><Icon name={icons.arrow_left}/>"Contents"</a>
     <a class="button" href="/lessons/{number}/history"><Icon name={icons.history}/>"History"</a>
-    <a class="button primary" href="/lessons/{number}/revise?from={@latest.number}">
+    <a class="button primary" href="/lessons/{number}/revise">
       <Icon name={icons.pencil}/>"Revise"
     </a>
   </header>
@@ -43,6 +44,7 @@ view LessonScreen(
     <div class="alert warning superseded" role="status">
       <p>
         "This is revision {@shown.number}. It has been superseded by revision {@latest.number} ({parts.signed(@latest.saved)}). "
+        if @is_corrected { <strong>"Its wording has since been corrected. "</strong> }
         <a href="/lessons/{number}" on.click={@opened = @latest}>"Read the newest"</a>
       </p>
     </div>

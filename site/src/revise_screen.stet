@@ -1,4 +1,5 @@
 // Revising a lesson's plan.
+import calls
 import drafts
 import editing { Draft }
 import router
@@ -14,14 +15,23 @@ import ./reason_fields { ReasonFields }
 
 // If a colleague saves meanwhile, Stet stops the next save, keeps what was typed, brings in the
 // parts that only the colleague changed, and asks about each part that both did.
-// `from` is the revision that the edit began from. It's in the address so as to last through a
-// reload.
-view ReviseScreen(number: Int, from: Int? = none) at "/lessons/{number}/revise" in Shell {
+view ReviseScreen(number: Int) at "/lessons/{number}/revise" in Shell {
   live lesson = await Server.lessons.get(number)
   live latest = @lesson.latest()
   live current = WorkingCopy { revision: @latest.number, plan: @latest.plan }
   var draft = Draft.of(@current)
-  var began_from = from else @latest.number
+  var began_from = kept_draft_base(number) else @latest.number
+
+  // Stet would quietly merge typing from an earlier visit with what has been saved since.
+  var is_stale = @began_from < @latest.number
+
+  fn refuse_stale_draft_once() {
+    if not @is_stale { return }
+    @is_stale = false
+    fail calls.invalid("Nothing was saved, because this lesson has been revised since you began. Read the change at the top of the page, and then try again.")
+  }
+
+  task remember_base { _ = Storage.set(:local, base_key(number), "{@began_from}") }
 
   <title>"Revise lesson {number}"</title>
   <header>
@@ -33,6 +43,7 @@ view ReviseScreen(number: Int, from: Int? = none) at "/lessons/{number}/revise" 
     edits={edit @draft}
     key={number}
     on.submit={
+      refuse_stale_draft_once()
       await Server.revisions.revise(number, form)
       @began_from = @latest.number
       toasts.show("Your revision has been issued.", kind: :success)
@@ -60,6 +71,14 @@ view ReviseScreen(number: Int, from: Int? = none) at "/lessons/{number}/revise" 
     </aside>
   </form>
 }
+
+// If this device has kept some unsaved typing, returns the revision that it began from.
+fn kept_draft_base(lesson: Int) -> Int? {
+  if not drafts.exists("revision") { return none }
+  (try Storage.get(:local, base_key(lesson))).to_int()
+}
+
+fn base_key(lesson: Int) -> Text { "revising lesson {lesson} from" }
 
 view Overtaken(lesson: Lesson, began_from: Int) {
   <div class="overtaken stack" role="alert">

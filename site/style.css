@@ -11,7 +11,7 @@
   --background: light-dark(#f6f1e5, #171512);
   --card: light-dark(#fffdf8, #211e1a);
   --muted: light-dark(#f3eee1, #2b2722);
-  --secondary: light-dark(#e9e1cd, #35302a);
+  --secondary: light-dark(#ede6d4, #35302a);
   --border: light-dark(#e0d8c3, #38332c);
   --primary-text: light-dark(#2b624b, #8fc7ac);
   --cloth: #1c3b2f;
@@ -116,7 +116,7 @@ form > :is(h1, h2, p) { margin-block: 0 }
   .affected { padding-inline-start: 1.5rem; border-inline-start: 1px dotted var(--input) }
 }
 
-.note { font: 1.1rem/1.45 var(--font-book) }
+.note { margin-bottom: 0; font: 1.1rem/1.45 var(--font-book) }
 .changes { font: 1rem/1.55 var(--font-book) }
 .changes .prose-toolbar { display: none }
 .changes .prose-label { margin-inline-end: .3rem; font: 700 .85rem var(--font-heading); letter-spacing: .06em; text-transform: uppercase }

@@ -3,18 +3,18 @@ import server/access_test { Customer }
 import server/scenarios { TestClient, anonymous }
 import server/two_worlds
 import ./account { joined, signed_in }
+import ./classes
+import ./corrections
 import ./lessons { plan_of }
 import ./main { play }
 import ./marks { marks_of, teach }
 import ./people { id_of, invited }
+import ./progress
 import ./revisions { rewrite }
-import ./classes
-import ./corrections
 import ./sample
 
 // This fails if a user can see or change what's another's, or use what's only for staff. It finds
-// each export by itself, so keep it when you replace the example. If the app is meant to share
-// something, list that here.
+// each export by itself. The list has what teachers are meant to share.
 test "each route keeps users apart" with scenarios {
   set_time_limit(5m)
   access_test.run(play, set_up_users, [
@@ -43,6 +43,25 @@ test "only the head can tell what a teacher's email address is" with scenarios {
 
     use_every_mutation(bo, "bo")
     expect bo.send(Server.sample.load("a-password")) fails e and e.kind is :forbidden
+  })
+}
+
+test "a visitor can read nothing, even of what teachers share" with scenarios {
+  play(() => {
+    signed_in("admin").send(Server.sample.load("a-password"))
+    visitor = anonymous()
+    replies = [
+      visitor.post_call(Server.lessons.contents()),
+      visitor.post_call(Server.lessons.get(1)),
+      visitor.post_call(Server.classes.list()),
+      visitor.post_call(Server.classes.logbook("7A")),
+      visitor.post_call(Server.corrections.list()),
+      visitor.post_call(Server.progress.register()),
+      visitor.post_call(Server.progress.of_class("7A")),
+      visitor.post_call(Server.progress.of_lesson(1)),
+    ]
+
+    expect replies.all(reply => reply.status() == 401)
   })
 }
 

@@ -3,7 +3,7 @@ import calls { Edit, Seen }
 import server/backend { Tx, User }
 import ../share/plans { Plan }
 import ./access
-import ./state { Revision, Stamp, State }
+import ./state { Revision, Stamp, State, Teaching }
 
 pub type Note = state.Note
 pub type EditKind = improvement | correction
@@ -63,6 +63,13 @@ pub fn append(edit db: State, lesson: Int, based_on: Int, revision: Revision) {
       and (old db).revisions.row((lesson, based_on + 1)) is none
       and not base.plan.reads_like(revision.plan))
   claim if succeeds { db.revisions.row((lesson, based_on + 1)) == revision }
+
+  // No edit or restore lets a class off a correction that it has still to go over.
+  claim every teaching: Teaching {
+    every due in (old db).outstanding(lesson, teaching) {
+      db.outstanding(lesson, teaching).has(due)
+    }
+  }
 
   previous = db.revisions.get((lesson, based_on)) else fail calls.invalid(outdated)
   number = based_on.checked_add(1) else fail calls.invalid(outdated)

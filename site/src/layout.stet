@@ -32,7 +32,9 @@ pub view Shell(children: view()) in Layout {
 
   <div class="shell">
     <header>
-      <a class="brand" href="/" aria-label="Which Version Was Taught"><Icon name={icons.pencil_ruler}/><span>"Which Version Was Taught"</span></a>
+      <a class="brand" href="/" aria-label="Which Version Was Taught">
+        <Icon name={icons.pencil_ruler}/><span>"Which Version Was Taught"</span>
+      </a>
       <nav>
         <NavLink section="" href="/"><Icon name={icons.clipboard_list}/>"Register"</NavLink>
         <NavLink section="lessons" href="/lessons"><Icon name={icons.book_open}/>"Manual"</NavLink>

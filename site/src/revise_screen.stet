@@ -28,7 +28,9 @@ view ReviseScreen(number: Int) at "/lessons/{number}/revise" in Shell {
   fn refuse_stale_draft_once() {
     if not @is_stale { return }
     @is_stale = false
-    fail calls.invalid("Nothing was saved, because this lesson has been revised since you began. Read the change at the top of the page, and then try again.")
+    fail calls.invalid(
+      "Nothing was saved, because this lesson has been revised since you began. Read the change at the top of the page, and then try again."
+    )
   }
 
   task remember_base { _ = Storage.set(:local, base_key(number), "{@began_from}") }

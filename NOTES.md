@@ -11,7 +11,7 @@ Who may see and do what:
 - A visitor sees nothing but the sign-in form. Nobody joins without an invitation.
 - Every teacher can read every plan, its history and every class's record, and can add, revise and restore plans.
 - Only a class's own teacher can mark it taught or caught up, or take either back. The head of department can't do it for them.
-- A teacher adds, renames and archives their own classes. The head of department can do so for anyone, and only they can hand a class to another teacher.
+- A teacher adds, renames and archives their own classes. The head of department can rename or archive anyone's, and only they can hand a class to another teacher, which its logbook records.
 - Only the head of department invites and disables people, sees their email addresses, and loads the sample.
 
 Plans:
@@ -34,3 +34,12 @@ The sample:
 - A new lesson takes the next number and keeps it. Lessons aren't deleted or renumbered.
 - Every edit needs a note that says why, and has to change some wording.
 - A class has one mark for each lesson. Its teacher says which revision it received, which needn't be the newest.
+- The revision that was in use on the day is suggested, or an older one if that's open. If the plan was revised on that day, the teacher has to choose.
+- A mark can't be for a future day, or for a day before its revision was written. A first revision is excepted from that last, since it may have been in use on paper. The server allows for any time zone.
+- Taking back a mark takes its catch-ups with it.
+- A lesson that's open doesn't change when a colleague revises it. It says that it has been superseded.
+- Unless the reader chooses, the bars mark what has changed since the oldest revision that a class in the register was taught, or else since the previous one.
+- After an outdated edit is refused, the form has both people's changes, and asks which to keep where they overlap. It can then be issued.
+- An archived class leaves the register and the counts. Its corrections still show on its own page and under each correction.
+- Two classes may have the same name. A teacher can't change their own name to a colleague's.
+- A class is only handed to someone who can sign in.

@@ -129,6 +129,7 @@ test "a teacher goes over a correction from her list, and her colleague sees it"
     anns.click("We've gone over it")
     expect anns.is_visible("2 corrections to go over") and anns.count(css("dialog")) == 0
     wait(5s)
+    expect bos.texts(css("ins")) == ["thrice", "twice"] and bos.texts(css("del")) == ["twice"]
     expect bos.texts(css(".affected .class-tag")) == ["7A", "7B", "8B", "7A", "8B"]
     expect bos.texts(css(".entry:last-child .standing")) == ["Caught up", "To go over"]
     expect bos.texts(css(".affected small"))[1] == "ann · had rev 2 on Mar 1"

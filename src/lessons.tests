@@ -122,3 +122,26 @@ test "the margin has a bar for each change since the chosen revision" with scena
     expect tab.count(css(".bar")) == 0
   })
 }
+
+test "an edit of every part shows beside the page, and in the contents" with scenarios, test_tabs {
+  play(() => {
+    (ann, bo) = department()
+    from = working_copy(bo)
+    plan = Plan {
+      ..from.plan,
+      title: "Marking out well",
+      aim: "Square",
+      tools: "Rule",
+      safety: "Sharp",
+    }
+
+    _ = bo.send(
+      Server.revisions.revise(1, Edit.of(from, WorkingCopy { ..from, plan }), "More.", :improvement)
+    )
+    tab = ann.open_tab("/lessons")
+    expect tab.texts(css(".contents :is(.rev, p, small)")) == ["Rev 2", "Square", "bo, Mar 1, 2027"]
+    tab.click("Marking out well")
+    expect tab.texts(css("aside ins")) == ["well", "Square", "Rule", "Sharp"]
+    expect tab.count(css(".bar")) == 4
+  })
+}

@@ -1,7 +1,7 @@
 import tasks
 import test_tabs { BrowserTab, css }
 import server/scenarios { TestClient, kill, start, wait }
-import ../share/plans { Step }
+import ../share/plans { Passage, Step, max_steps }
 import ./account { joined }
 import ./lessons { plan_of }
 import ./main { play }
@@ -97,6 +97,32 @@ test "an edit that changes no wording is refused, and so is one to a missing les
       and e.message.contains("already reads")
     expect ann.send(revising(from, ["Plane."], lesson: 2)) fails e
       and e.message == "There's no lesson 2."
+  })
+}
+
+test "the largest plan that's allowed can be revised" {
+  play(() => {
+    (ann, _) = department()
+    for letter in ["🪚", "🔨"] {
+      (from, step) = (working_copy(ann), letter.repeat(1_000))
+      passage = Passage.of(letter.repeat(2_000)) else panic("too long")
+      plan = Plan {
+        ..plan_of(List.filled(max_steps, step[..])),
+        aim: passage,
+        tools: passage,
+        safety: passage,
+      }
+
+      _ = ann.send(
+        Server.revisions.revise(
+          1,
+          Edit.of(from, WorkingCopy { ..from, plan }),
+          "Longer.",
+          :improvement,
+        )
+      )
+      expect working_copy(ann).plan == plan
+    }
   })
 }
 
@@ -261,6 +287,8 @@ test "restoring adds an entry, and warns that it undoes a correction" with test_
     (tab, before) = (ann.open_tab("/lessons/1/history"), ann.send(Server.lessons.get(1)).revisions)
     expect not tab.is_visible("Restore revision 3")
     tab.click("Restore revision 1")
+    expect tab.texts(css("dialog del")) == ["Knife"]
+    expect tab.texts(css("dialog ins")) == ["Measure", "Saw."]
     expect tab.texts(css("dialog .alert"))
       == ["This wording is from before the correction in revision 2: Now: Gauge."]
     tab.type("What changed, and why", "It was right the first time.")

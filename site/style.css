@@ -11,7 +11,7 @@
   --background: light-dark(#f6f1e5, #171512);
   --card: light-dark(#fffdf8, #211e1a);
   --muted: light-dark(#f3eee1, #2b2722);
-  --secondary: light-dark(#efe8d6, #35302a);
+  --secondary: light-dark(#efe8d6, #2f2a25);
   --border: light-dark(#e0d8c3, #38332c);
   --primary-text: light-dark(#2b624b, #8fc7ac);
   --cloth: #1c3b2f;

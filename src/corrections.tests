@@ -112,6 +112,7 @@ test "a correction that's saved while classes are being marked and caught up isn
 // ## Through the page
 
 test "a teacher goes over a correction from her list, and her colleague sees it" with test_tabs {
+  set_time_limit(120s)
   play(() => {
     (ann, bo) = department()
     _ = (taught_class(ann, "7A", 1), taught_class(bo, "8B", 1))

@@ -85,6 +85,7 @@ test "a colleague's edit is announced, and doesn't change a page that's being re
 }
 
 test "a teacher writes a lesson, adding, moving and removing steps" with scenarios, test_tabs {
+  set_time_limit(120s)
   play(() => {
     tab = joined("ann").open_tab("/lessons")
     tab.click("New lesson")

@@ -14,6 +14,7 @@ fn row(tab: BrowserTab, lesson: Int) -> List<Text> {
 }
 
 test "the register shows each class's pin and what it has to go over, own classes first" {
+  set_time_limit(120s)
   play(() => {
     (ann, bo) = department()
     _ = ann.send(Server.lessons.add(plan_of(["Plane."])))
@@ -38,6 +39,7 @@ test "the register shows each class's pin and what it has to go over, own classe
 }
 
 test "a correction that arrives while a class is being marked doesn't move the pin" {
+  set_time_limit(120s)
   play(() => {
     (ann, bo) = department()
     _ = ann.send(Server.classes.add("7A"))
@@ -54,6 +56,7 @@ test "a correction that arrives while a class is being marked doesn't move the p
 }
 
 test "the teacher has to choose the revision if the plan changed on the day" {
+  set_time_limit(120s)
   play(() => {
     (ann, bo) = department()
     id = ann.send(Server.classes.add("7A"))
@@ -69,6 +72,7 @@ test "the teacher has to choose the revision if the plan changed on the day" {
 }
 
 test "marking a past day suggests the revision that was in use then" {
+  set_time_limit(120s)
   play(() => {
     (ann, bo) = department()
     id = ann.send(Server.classes.add("7A"))

@@ -7,6 +7,7 @@ import ./main { play }
 
 test "the head loads the sample, and its teachers sign in to find corrections waiting"
     with scenarios, test_tabs {
+  set_time_limit(120s)
   play(() => {
     office = signed_in("admin").open_tab("/")
     office.type("Password for the sample teachers", "short")

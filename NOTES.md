@@ -5,6 +5,7 @@
 - **Can an edit be flagged as a correction afterwards?** No, since past revisions never change. So that it isn't forgotten, the editor makes the author say which it is.
 - **Does a correction still need going over once a restore has undone it?** Yes. Nothing clears a correction but the class's teacher.
 - **Who is in charge?** The brief names nobody, but someone has to let teachers in and pass on a leaver's classes. That's the head of department, who may be one of the three.
+- **Should the history keep the name that someone had at the time?** It shows their present name. So a name that one person has given up can be taken by another, whose own entries then carry it. Look-alike letters, such as a Latin and a Cyrillic "a", also count as different. If either matters, names should be the head's to set.
 
 ## Rules that must always hold
 Who may see and do what:
@@ -17,6 +18,7 @@ Who may see and do what:
 Plans:
 - A past revision is never changed or removed.
 - Each revision records who saved it and when. Nobody can save anything in a colleague's name.
+- Nobody takes, or is invited under, a name that reads like a colleague's.
 - A lesson's revisions are numbered from 1 with no gaps, so the wording before each edit is always there.
 - Restoring a revision adds a new one, with exactly the old wording.
 - An edit made from an outdated copy is refused. What was typed is kept, and the colleague's change is shown.
@@ -41,5 +43,6 @@ The sample:
 - Unless the reader chooses, the bars mark what has changed since the oldest revision that a class in the register was taught, or else since the previous one.
 - After an outdated edit is refused, the form has both people's changes, and asks which to keep where they overlap. It can then be issued.
 - An archived class leaves the register and the counts. Its corrections still show on its own page and under each correction.
-- Two classes may have the same name. A teacher can't change their own name to a colleague's.
+- Two classes may have the same name.
+- People's names are compared by their letters, accents and digits, ignoring case. An invitation holds its name until it's withdrawn. If the name of a sample teacher or of a head from ADMIN_EMAIL is taken, it gets a number.
 - A class is only handed to someone who can sign in.

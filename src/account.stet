@@ -1,9 +1,9 @@
 // Signing in, and a user's own account.
 import calls { Edit }
-import unicode
 import server/backend { Password, Session, User }
 import ../share/history { Signature }
 import ./access
+import ./names
 import ./state { database, Stamp, State }
 
 pub type UserName = state.UserName
@@ -24,16 +24,9 @@ fn own_name(db: State, user: User) -> UserName {
   db.names.get(user.id) else panic("an account is given a name when it's made")
 }
 
-// Taking a colleague's name would make the history seem to be theirs.
 export mutation rename(user: User, edit db: State, change: Edit<UserName>) -> UserName {
   name = change.over(own_name(db, user))
-  for row in db.names.all() {
-    if row.key() != user.id and unicode.name_key(row.value()) == unicode.name_key(name) {
-      fail calls.invalid("A colleague already has that name.")
-    }
-  }
-
-  db.names.put(user.id, name)
+  names.set(edit db, user.id, name)
   name
 }
 

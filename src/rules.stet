@@ -15,6 +15,18 @@ pub State is saved_state.Stored {
     only_own_name = names.all_changes(before.names, (member_id, _, _) => member_id == tx.user_id)
     tx.guard_rule("only the head can set someone else's name", only_own_name or is_head)
 
+    // This isn't an invariant, since a register that already has two alike should still start.
+    are_names_apart = names.all_changes(before.names, (id, _, new_name) => {
+      name = new_name else return true
+      names.all()
+        .to_list()
+        .all(((other_id, other)) => other_id == id or not read_alike(other, name))
+    })
+
+    kept_names =
+      tx.keeps_rule("nobody is given a name that reads like a colleague's", are_names_apart)
+    proved require kept_names
+
     is_past_fixed = revisions.all_old_rows(before.revisions, _ => false)
     kept_past = tx.keeps_rule("a past revision is never changed or removed", is_past_fixed)
     proved require kept_past

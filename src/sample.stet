@@ -4,10 +4,11 @@ import time
 import server/backend { After, Staff, Tx }
 import server/members { PasswordHash }
 import ../share/plans { Plan, Step, Steps }
+import ./names
 import ./revisions
 import ./sample/manual
 import ./sample/story { Act, Rewording, Teacher }
-import ./state { Class, LogEntry, Note, Revision, Stamp, State, Teaching, UserName, database }
+import ./state { Class, LogEntry, Note, Revision, Stamp, State, Teaching, database }
 
 export query can_load(_: Staff, db: State) -> Bool { db.is_blank() }
 
@@ -45,7 +46,7 @@ Sample is backend.Change {
 // Returns their account's id.
 fn add_teacher(edit db: State, edit tx: Tx, teacher: Teacher, password: PasswordHash) -> Text {
   id = members.add_account(edit tx, "{teacher.name}@example.com", password, database).id
-  db.names.insert(id, UserName.of(teacher.full_name) else panic("a bad name"))
+  names.add_numbered(edit db, id, teacher.full_name)
   id
 }
 

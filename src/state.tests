@@ -20,7 +20,8 @@ fn teaching_by(user_id: Str, revision: Int) -> Teaching {
 // nothing to 7B.
 fn starting_state() -> State {
   var db = State {}
-  for id in ["ann", "bo"] { db.names.put(id, "Someone") }
+  db.names.put("ann", "Ann Ash")
+  db.names.put("bo", "Bo Birch")
   db.revisions.put((1, 1), revision_by("ann", "First."))
   db.revisions.put((1, 2), Revision { ..revision_by("bo", "Second."), is_correction: true })
   db.revisions.put((1, 3), revision_by("bo", "Third."))
@@ -48,6 +49,20 @@ test "only the head can set someone else's name" {
   expect broken_by("ann", db => db.names.put("ann", "Ann")) == ""
   expect broken_by("bo", db => db.names.put("ann", "Ann")).contains("someone else's name")
   expect broken_by("bo", :head, db => db.names.put("ann", "Ann")) == ""
+}
+
+test "nobody is given a name that reads like a colleague's" {
+  rule = "nobody is given a name that reads like a colleague's"
+  expect broken_by("bo", db => db.names.put("bo", "BO BIRCH")) == ""
+  expect broken_by("bo", db => db.names.put("bo", "ann  ash")) == rule
+  expect broken_by("bo", :head, db => db.names.put("new", "Ann Ash")) == rule
+}
+
+test "two people who already share a name can go on working, and either can change it" {
+  var before = starting_state()
+  before.names.put("bo", "Ann Ash")
+  expect broken_by("bo", :teacher, before, db => db.revisions.put((1, 4), revision_by("bo"))) == ""
+  expect broken_by("bo", :teacher, before, db => db.names.put("bo", "Bo")) == ""
 }
 
 test "a past revision is never changed or removed, even by its author or the head" {

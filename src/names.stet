@@ -1,0 +1,44 @@
+// The history shows people by name, so two accounts mustn't have names that read alike.
+import calls
+import unicode
+import ./state { State, UserName }
+
+// Only letters, accents and digits count, since a reader wouldn't notice a second space, a curly
+// apostrophe or a character that has no width.
+pub fn read_alike(a: Str, b: Str) -> Bool { key(a) == key(b) }
+
+fn key(name: Str) -> Text {
+  var visible = ""
+  for char in unicode.nfkc(name).chars {
+    if unicode.is_word_char(char) and not unicode.is_default_ignorable(char) {
+      visible.push_char(char)
+    }
+  }
+
+  unicode.name_key(visible)
+}
+
+fn is_taken(db: State, user_id: Str, name: Str) -> Bool {
+  db.names.all().to_list().any(((id, other)) => id != user_id and read_alike(other, name))
+}
+
+pub fn set(edit db: State, user_id: Str, name: UserName) {
+  claim fails
+    == any (id, other) in (old db).names.entries() { id != user_id and read_alike(other, name) }
+  claim if succeeds { db.names.row(user_id) == name }
+
+  if is_taken(db, user_id, name) { fail calls.invalid("A colleague already has that name.") }
+  db.names.put(user_id, name)
+}
+
+// Names a new account when there's nobody to ask for another name, so it adds a number if it has
+// to.
+pub fn add_numbered(edit db: State, user_id: Str, wanted: Str) {
+  var name = Text(wanted), number = 1
+  while is_taken(db, user_id, name) {
+    number += 1
+    name = "{wanted} {number}"
+  }
+
+  db.names.insert(user_id, UserName.of(name) else panic("the app's own names are short"))
+}

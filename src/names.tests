@@ -1,0 +1,73 @@
+import calls { Edit }
+import server/scenarios { TestClient, kill, start }
+import ./account { joined, signed_in }
+import ./main { play }
+import ./people { id_of }
+import ./sample
+
+test "names read alike if only case, spacing, punctuation or unseen characters differ" {
+  disguised = each(
+    " zoë o'neil ",
+    "Zoë  O'Neil",
+    "Zoë\u{a0}O'Neil",
+    "Zo\u{200b}ë O'Neil",
+    "Zoe\u{308} O'Neil",
+    "Zoe\u{34f}\u{308} O'Neil",
+    "Zoë O\u{2019}Neil",
+    "Zoë O'Neil\u{3164}",
+    "Zoë O'Neil\u{2800}",
+    "\u{ff3a}oë O'Neil",
+  )
+  expect read_alike(disguised, "Zoë O'Neil")
+}
+
+test "a letter, an accent or a digit tells two names apart" {
+  expect not read_alike(each("Zoë O'Neill", "Zoe O'Neil", "Zoë O'Neil 2"), "Zoë O'Neil")
+  expect not read_alike("王芳", "王伟")
+}
+
+fn names_seen_by(head: TestClient) -> List<Text> {
+  head.send(Server.people.list()).map(person => person.name).sorted()
+}
+
+test "nobody is invited under a colleague's name" with scenarios {
+  play(() => {
+    (_, head) = (joined("ann"), signed_in("admin"))
+    expect head.send(Server.people.invite("Ann", "other@example.com", :teacher)) fails e
+      and e.message == "A colleague already has that name."
+    expect names_seen_by(head) == ["Head of department", "ann"]
+  })
+}
+
+test "an invitation holds its name until it's withdrawn, and can be sent again" with scenarios {
+  play(() => {
+    (ann, head) = (joined("ann"), signed_in("admin"))
+    for name in ["Sy", "Cy", "Cy"] {
+      head.send(Server.people.invite(name, "cy@example.com", :teacher))
+    }
+
+    renaming = Server.account.rename(Edit.of("ann", "C\u{200b}y"))
+    expect ann.send(renaming) fails e and e.message == "A colleague already has that name."
+    head.send(Server.people.withdraw(id_of(head, "cy")))
+    expect ann.send(renaming) succeeds
+  })
+}
+
+test "a second head from the settings, or a sample teacher, is numbered if their name is taken"
+    with scenarios {
+  play(() => {
+    _ = joined("ann").send(Server.account.rename(Edit.of("ann", "Dev Patel")))
+    kill()
+    start(["ADMIN_EMAIL=deputy@example.com"])
+    deputy = signed_in("deputy")
+    deputy.send(Server.sample.load("a-password"))
+    expect names_seen_by(deputy) == [
+      "Dev Patel",
+      "Dev Patel 2",
+      "Head of department",
+      "Head of department 2",
+      "Moira Lindsay",
+      "Ruth Okafor",
+    ]
+  })
+}

@@ -27,7 +27,8 @@ Classes:
 - Marking a lesson taught pins the class to the revision that it received, and no later edit moves the pin.
 - Every correction after that revision appears against the class until its teacher records going over it. Nothing else appears.
 - Going over one correction never clears another.
-- Whatever is marked or taken back adds a line to the class's logbook, and no line is ever changed or removed.
+- A class is never removed.
+- Whatever is marked or taken back adds a line to the class's logbook that says so. A line records only what happened, and is never changed or removed.
 
 The sample:
 - It loads only into a register that has no lessons and no classes. It's the one change that may write a history in other people's names, and only in those of the accounts that it creates.

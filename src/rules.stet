@@ -59,6 +59,19 @@ pub State is saved_state.Stored {
     )
     proved require kept_classes
 
+    are_classes_kept = classes.all_changes(before.classes, (_, _, new_row) => new_row is not none)
+    kept_every_class = tx.keeps_rule("a class is never removed", are_classes_kept)
+    proved require kept_every_class
+
+    are_hand_overs_logged = classes.all_changes(before.classes, (id, old_row, new_row) => {
+      (some(was), some(now)) = (old_row, new_row) else return true
+      was.teacher_id == now.teacher_id or after.has_logged(before, id, :handed_over(now.teacher_id))
+    })
+
+    kept_hand_overs =
+      tx.keeps_rule("a hand-over goes in the class's logbook", are_hand_overs_logged)
+    proved require kept_hand_overs
+
     only_own_marks = teachings.all_changes(before.teachings, ((class_id, _), _, _) => {
       before.classes.get(class_id)?.teacher_id == tx.user_id
     })
@@ -97,6 +110,19 @@ pub State is saved_state.Stored {
       tx.keeps_rule("a catch-up is signed, and is for a later correction", are_catch_ups_real)
     proved require kept_catch_ups
 
+    is_one_at_a_time = teachings.all_changes(before.teachings, (key, old_row, new_row) => {
+      all_gained(old_row, new_row, number => {
+        all_gained(old_row, new_row, other => other == number)
+          and teachings.all_changes(before.teachings, (other_key, _, _) => other_key == key)
+      })
+    })
+
+    kept_one_at_a_time = tx.keeps_rule(
+      "going over one correction never clears another",
+      is_one_at_a_time or may_load_sample(before, tx),
+    )
+    proved require kept_one_at_a_time
+
     is_logged = teachings.all_changes(before.teachings, ((class_id, _), _, _) => {
       logbook.count_under(class_id) > before.logbook.count_under(class_id)
     })
@@ -108,7 +134,77 @@ pub State is saved_state.Stored {
       and logbook.all_new_values(before.logbook, it => it.made, it => is_genuine(it, before, tx))
     kept_log = tx.keeps_rule("a logbook's entries are signed, and never change", is_log_sound)
     proved require kept_log
+
+    is_log_whole = teachings.all_changes(
+      before.teachings,
+      ((class_id, lesson), old_row, new_row) => {
+        all_events(lesson, old_row, new_row, event => after.has_logged(before, class_id, event))
+      },
+    )
+
+    kept_whole = tx.keeps_rule(
+      "the logbook names each mark and catch-up that's made or taken back",
+      is_log_whole,
+    )
+    proved require kept_whole
+
+    is_log_true = logbook.all_changes(before.logbook, ((class_id, _), _, added) => {
+      entry = added else return true
+      has_happened(entry.event, class_id, before, after)
+    })
+
+    kept_true = tx.keeps_rule("the logbook records only what happened", is_log_true)
+    proved require kept_true
   }
+}
+
+// Whether `holds` is true of each correction that `now` has gone over and `was` hadn't.
+fn all_gained(was: Teaching?, now: Teaching?, holds: fn(Int) -> Bool) -> Bool {
+  teaching = now else return true
+  teaching.catch_ups.all((number, _) => has_gone_over(was, number) or holds(number))
+}
+
+// Whether `holds` is true of each thing that happened to a mark between `was` and `now`.
+fn all_events(lesson: Int, was: Teaching?, now: Teaching?, holds: fn(Event) -> Bool) -> Bool {
+  mark = now else return was is not some(gone) or holds(:mark_taken_back(lesson, gone.revision))
+  (was is not none or holds(:taught(lesson, mark.revision, mark.taught_on)))
+    and all_gained(was, now, number => holds(:went_over(lesson, number)))
+    and all_gained(now, was, number => holds(:catch_up_taken_back(lesson, number)))
+}
+
+// Whether the class's logbook has gained an entry for `event` since `before`.
+fn State.has_logged(self, before: State, class_id: Str, event: Event) -> Bool {
+  not @logbook.all_changes(
+    before.logbook,
+    ((id, _), _, added) => id != class_id or added?.event != event,
+  )
+}
+
+fn has_happened(event: Event, class_id: Str, before: State, after: State) -> Bool {
+  match event {
+    :taught(lesson, revision, day) => not before.teachings.has((class_id, lesson))
+      and after.teachings.get((class_id, lesson)) is some(mark)
+      and mark.revision == revision
+      and mark.taught_on == day
+    :mark_taken_back(lesson, revision) => before.teachings.get((class_id, lesson))?.revision
+        == revision
+      and not after.teachings.has((class_id, lesson))
+    :went_over(lesson, number) => not has_gone_over(
+      before.teachings.get((class_id, lesson)),
+      number,
+    ) and has_gone_over(after.teachings.get((class_id, lesson)), number)
+    :catch_up_taken_back(lesson, number) => has_gone_over(
+      before.teachings.get((class_id, lesson)),
+      number,
+    ) and not has_gone_over(after.teachings.get((class_id, lesson)), number)
+    :handed_over(teacher_id) => before.classes.get(class_id) is some(was)
+      and was.teacher_id != teacher_id
+      and after.classes.get(class_id)?.teacher_id == teacher_id
+  }
+}
+
+fn has_gone_over(mark: Teaching?, number: Int) -> Bool {
+  mark is some(teaching) and teaching.catch_ups.has(number)
 }
 
 fn has_same_pin(a: Teaching, b: Teaching) -> Bool {

@@ -8,9 +8,11 @@ fn revision_by(user_id: Str, step: Str = "Saw.") -> Revision {
   Revision { plan: plan_of([step]), note: "Why.", is_correction: false, saved: stamp(user_id) }
 }
 
-fn entry_by(user_id: Str) -> LogEntry {
-  LogEntry { event: :handed_over("ann"), made: stamp(user_id) }
+fn entry_by(user_id: Str, event: Event = taught(1)) -> LogEntry {
+  LogEntry { event, made: stamp(user_id) }
 }
+
+fn taught(revision: Int) -> Event { :taught(1, revision, time.date(Moment.epoch())) }
 
 fn teaching_by(user_id: Str, revision: Int) -> Teaching {
   Teaching { revision, taught_on: time.date(Moment.epoch()), marked: stamp(user_id) }
@@ -96,29 +98,65 @@ test "a restored revision has exactly the old wording" {
   expect broken_by("bo", db => db.revisions.put((1, 4), mislabeled)).contains("the old wording")
 }
 
+fn hand_to_bo(edit db: State, entry: LogEntry) {
+  db.classes.put("7a", Class { name: "7A", teacher_id: "bo" })
+  db.logbook.put(("7a", "2"), entry)
+}
+
 test "only the head can change a colleague's class, or hand one over" {
-  (renamed, handed) =
-    (Class { name: "7Z", teacher_id: "ann" }, Class { name: "7A", teacher_id: "bo" })
+  (renamed, caller) = (Class { name: "7Z", teacher_id: "ann" }, each("ann", "bo"))
+  entry = entry_by(caller, :handed_over("bo"))
   expect broken_by("ann", db => db.classes.put("7a", renamed)) == ""
   expect broken_by("bo", db => db.classes.put("7a", renamed)).contains("a colleague's class")
-  expect broken_by(each("ann", "bo"), db => db.classes.put("7a", handed)).contains("hand one over")
-  expect broken_by("bo", :head, db => db.classes.put("7a", handed)) == ""
+  expect broken_by(caller, db => hand_to_bo(edit db, entry)).contains("hand one over")
+  expect broken_by(caller, :head, db => hand_to_bo(edit db, entry)) == ""
+}
+
+test "a class is never removed, even by its teacher or the head" {
+  (role, id) = (each(Role.teacher, Role.head), each("7a", "7b"))
+  expect broken_by("ann", role, db => db.classes.remove(id)) == "a class is never removed"
+}
+
+test "a hand-over goes in that class's logbook, with the new teacher" {
+  (rule, handed) =
+    ("a hand-over goes in the class's logbook", Class { name: "7B", teacher_id: "bo" })
+  expect broken_by("bo", :head, db => db.classes.put("7b", handed)) == rule
+  expect broken_by("bo", :head, db => hand_to_bo(edit db, entry_by("bo", :handed_over("cy"))))
+    == rule
+  expect rule == broken_by("bo", :head, db => {
+    db.classes.put("7b", handed)
+    hand_to_bo(edit db, entry_by("bo", :handed_over("bo")))
+  })
+}
+
+// Sets or removes a class's mark for lesson 1, and adds these entries to its logbook.
+fn set_mark(edit db: State, class_id: Str, teaching: Teaching?, entries: [LogEntry]) {
+  db.teachings.remove((class_id, 1))
+  if teaching is some(row) { db.teachings.put((class_id, 1), row) }
+  for i, entry in entries { db.logbook.put((class_id, "new {i}"), entry) }
 }
 
 test "a logbook's entries are signed, and never change" {
-  rule = "a logbook's entries are signed, and never change"
-  expect broken_by("ann", db => db.logbook.put(("7a", "2"), entry_by("ann"))) == ""
+  (rule, mark) = ("a logbook's entries are signed, and never change", teaching_by("ann", 1))
+  expect broken_by("ann", db => set_mark(edit db, "7b", mark, [entry_by("ann")])) == ""
+  expect broken_by("ann", db => set_mark(edit db, "7b", mark, [entry_by("bo")])) == rule
   expect broken_by("bo", db => db.logbook.put(("7a", "2"), entry_by("ann"))) == rule
+  expect broken_by("ann", db => db.logbook.put(("7a", "1"), entry_by("ann", taught(2)))) == rule
   expect broken_by("ann", :head, db => db.logbook.remove(("7a", "1"))) == rule
 }
 
-// Sets or removes a class's mark for lesson 1, with an entry in its logbook.
+// Sets or removes a mark, with an entry that says so.
 fn broken_by_mark(user_id: Str, class_id: Str, teaching: Teaching?, role: Role = :teacher) -> Text {
-  broken_by(user_id, role, db => {
-    db.teachings.remove((class_id, 1))
-    if teaching is some(row) { db.teachings.put((class_id, 1), row) }
-    db.logbook.put((class_id, "2"), entry_by(user_id))
-  })
+  event: Event = match teaching {
+    none => :mark_taken_back(1, 1)
+    some(row) => if row.catch_ups.keys().first() is some(number) {
+      :went_over(1, number)
+    } else {
+      taught(row.revision)
+    }
+  }
+
+  broken_by(user_id, role, db => set_mark(edit db, class_id, teaching, [entry_by(user_id, event)]))
 }
 
 test "only a class's own teacher can mark it" {
@@ -152,6 +190,56 @@ test "a catch-up is signed, and is for a later correction" {
   expect broken_by_mark("ann", "7a", caught_up(2, "bo")) == rule
   expect broken_by_mark("ann", "7a", caught_up(each(1, 3, 4), "ann")) == rule
   expect broken_by_mark("bo", "7a", caught_up(2, "bo"), :head).contains("own teacher")
+}
+
+test "going over one correction never clears another, even if the logbook says so" {
+  rule = "going over one correction never clears another"
+  var before = starting_state(), both = caught_up(2, "ann")
+  before.revisions.put((1, 4), Revision { ..revision_by("bo"), is_correction: true })
+  before.teachings.put(("7b", 1), teaching_by("ann", 1))
+  both.catch_ups[4] = stamp("ann")
+  entries = [entry_by("ann", :went_over(1, 2)), entry_by("ann", :went_over(1, 4))]
+  expect broken_by("ann", :teacher, before, db => set_mark(edit db, "7a", both, entries)) == rule
+  expect rule == broken_by("ann", :teacher, before, db => {
+    for id in ["7a", "7b"] { set_mark(edit db, id, caught_up(2, "ann"), entries[..1]) }
+  })
+}
+
+// Has Ann change 7B's mark from `was` to `now`, and log these events.
+fn broken_by_logging(was: Teaching?, now: Teaching?, events: [Event]) -> Text {
+  var before = starting_state()
+  set_mark(edit before, "7b", was, [])
+  entries = events.map(event => entry_by("ann", event))
+  broken_by("ann", :teacher, before, db => set_mark(edit db, "7b", now, entries))
+}
+
+test "the logbook says what happened to a mark, and nothing else" {
+  (behind, level) = (teaching_by("ann", 1), caught_up(2, "ann"))
+  changes: List<(Teaching?, Teaching?, Event)> = [
+    (none, behind, taught(1)),
+    (behind, level, :went_over(1, 2)),
+    (level, behind, :catch_up_taken_back(1, 2)),
+    (behind, none, :mark_taken_back(1, 1)),
+  ]
+
+  near_misses: List<Event> = [
+    taught(2),
+    :taught(1, 1, time.date(Moment.epoch() + 24h)),
+    :went_over(1, 3),
+    :went_over(2, 2),
+    :catch_up_taken_back(1, 3),
+    :mark_taken_back(1, 2),
+    :handed_over("ann"),
+    :handed_over("bo"),
+  ]
+
+  for (was, now, truth) in changes {
+    expect broken_by_logging(was, now, [truth]) == ""
+    for untruth in near_misses + changes.map(it => it.2).filter(it => it != truth) {
+      expect broken_by_logging(was, now, [untruth]).contains("the logbook names each")
+      expect broken_by_logging(was, now, [truth, untruth]).contains("only what happened")
+    }
+  }
 }
 
 test "only the head can write a history, into an empty register, and in no colleague's name" {

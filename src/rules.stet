@@ -15,6 +15,15 @@ pub State is saved_state.Stored {
     only_own_name = names.all_changes(before.names, (member_id, _, _) => member_id == tx.user_id)
     tx.guard_rule("only the head can set someone else's name", only_own_name or is_head)
 
+    // A name is on all of its owner's history, so changing it changes who seems to have written
+    // that.
+    are_names_kept = names.all_changes(before.names, (id, old_name, new_name) => {
+      has_joined = tx.members.get(id) is some(member) and not member.invited
+      old_name is none or not has_joined or (id == tx.user_id and new_name is not none)
+    })
+
+    tx.guard_rule("once someone has joined, only they can change their name", are_names_kept)
+
     // This isn't an invariant, since a register that already has two alike should still start.
     are_names_apart = names.all_changes(before.names, (id, _, new_name) => {
       name = new_name else return true
@@ -31,8 +40,11 @@ pub State is saved_state.Stored {
     kept_past = tx.keeps_rule("a past revision is never changed or removed", is_past_fixed)
     proved require kept_past
 
-    is_signed =
-      revisions.all_new_values(before.revisions, it => it.saved, it => is_genuine(it, before, tx))
+    is_signed = revisions.all_new_values(
+      before.revisions,
+      it => it.saved,
+      it => is_genuine(it, before, after, tx),
+    )
     kept_signed = tx.keeps_rule("a revision records who saved it and when", is_signed)
     proved require kept_signed
 
@@ -85,8 +97,8 @@ pub State is saved_state.Stored {
     are_pins_fixed = teachings.all_changes(before.teachings, ((_, lesson), old_row, new_row) => {
       teaching = new_row else return true
       match old_row {
-        none =>
-          revisions.has((lesson, teaching.revision)) and is_genuine(teaching.marked, before, tx)
+        none => revisions.has((lesson, teaching.revision))
+          and is_genuine(teaching.marked, before, after, tx)
         some(earlier) => has_same_pin(earlier, teaching)
       }
     })
@@ -101,7 +113,8 @@ pub State is saved_state.Stored {
         teaching = new_row else return true
         teaching.catch_ups.all((number, stamp) => {
           is_old = old_row is some(earlier) and earlier.catch_ups.get(number) == stamp
-          is_old or (after.has_missed(lesson, teaching, number) and is_genuine(stamp, before, tx))
+          is_old
+            or (after.has_missed(lesson, teaching, number) and is_genuine(stamp, before, after, tx))
         })
       },
     )
@@ -131,7 +144,11 @@ pub State is saved_state.Stored {
     proved require kept_logged
 
     is_log_sound = logbook.all_old_rows(before.logbook, _ => false)
-      and logbook.all_new_values(before.logbook, it => it.made, it => is_genuine(it, before, tx))
+      and logbook.all_new_values(
+        before.logbook,
+        it => it.made,
+        it => is_genuine(it, before, after, tx),
+      )
     kept_log = tx.keeps_rule("a logbook's entries are signed, and never change", is_log_sound)
     proved require kept_log
 
@@ -212,9 +229,11 @@ fn has_same_pin(a: Teaching, b: Teaching) -> Bool {
 }
 
 // A stamp has to be the caller's own, and for this moment. Only the sample brings a history with
-// it, and that can't name anyone who already had an account.
-fn is_genuine(stamp: Stamp, before: State, tx: saved_state.Tx) -> Bool {
-  stamp == Stamp(tx) or (may_load_sample(before, tx) and not before.names.has(stamp.user_id))
+// it, and that can only name the accounts that it creates.
+fn is_genuine(stamp: Stamp, before: State, after: State, tx: saved_state.Tx) -> Bool {
+  is_new_account = after.names.has(stamp.user_id) and not before.names.has(stamp.user_id)
+  stamp == Stamp { user_id: tx.user_id, at: tx.now }
+    or (may_load_sample(before, tx) and is_new_account)
 }
 
 fn may_load_sample(before: State, tx: saved_state.Tx) -> Bool {

@@ -1,5 +1,6 @@
 // These tests break each rule in rules.stet on purpose. The mutations never do, so nothing else
 // would notice if a rule were weakened or removed.
+import server/scenarios
 import ./lessons { plan_of }
 
 fn stamp(user_id: Str) -> Stamp { Stamp { user_id, at: Moment.epoch() } }
@@ -51,6 +52,24 @@ test "only the head can set someone else's name" {
   expect broken_by("ann", db => db.names.put("ann", "Ann")) == ""
   expect broken_by("bo", db => db.names.put("ann", "Ann")).contains("someone else's name")
   expect broken_by("bo", :head, db => db.names.put("ann", "Ann")) == ""
+}
+
+test "once someone has joined, only they can change their name, and nobody can remove it"
+    with scenarios {
+  var before = State {}, tx = saved_state.fake_tx("head", Moment.epoch(), Role.head.rank())
+  password = with saved_state.Store = database.open(store_options) {
+    members.hash_password("a-password", database)
+  }
+
+  id = members.add_account(edit tx, "ann@example.com", password, database).id
+  before.names.put(id, "Ann")
+  (is_by_ann, is_removed) = (each(true, false), each(true, false))
+  if is_by_ann { saved_state.act_as(edit tx, id) }
+
+  var after = copy before
+  if is_removed { after.names.remove(id) } else { after.names.put(id, "Annie") }
+  saved_state.run_rules(before, after, edit tx)
+  expect (tx.broken_rule is none) == (is_by_ann and not is_removed)
 }
 
 test "nobody is given a name that reads like a colleague's" {
@@ -242,13 +261,22 @@ test "the logbook says what happened to a mark, and nothing else" {
   }
 }
 
+// Adds the account "new", and a lesson by `author`.
+fn write_history(edit db: State, author: Str) {
+  db.names.put("new", "New Nash")
+  db.revisions.put((2, 1), revision_by(author))
+}
+
 test "only the head can write a history, into an empty register, and in no colleague's name" {
   var blank = State {}
   blank.names.put("ann", "Ann")
   rule = "a revision records who saved it and when"
-  expect broken_by("bo", :head, blank, db => db.revisions.put((2, 1), revision_by("new"))) == ""
-  expect broken_by("bo", :head, blank, db => db.revisions.put((2, 1), revision_by("ann"))) == rule
+  expect broken_by("bo", :head, blank, db => write_history(edit db, "new")) == ""
+  expect broken_by("bo", :head, blank, db => write_history(edit db, "ann")) == rule
+  expect broken_by("bo", :head, blank, db => write_history(edit db, "nobody")) == rule
   expect broken_by("bo", :teacher, blank, db => db.revisions.put((2, 1), revision_by("new")))
     == rule
-  expect broken_by("bo", :head, db => db.revisions.put((2, 1), revision_by("new"))) == rule
+  expect broken_by("bo", :teacher, blank, db => write_history(edit db, "new"))
+    .contains("only the head")
+  expect broken_by("bo", :head, db => write_history(edit db, "new")) == rule
 }

@@ -48,13 +48,6 @@ pub State is saved_state.Stored {
     kept_signed = tx.keeps_rule("a revision records who saved it and when", is_signed)
     proved require kept_signed
 
-    has_no_gaps = revisions.all_changes(before.revisions, ((lesson, number), _, _) => {
-      number == 1 or revisions.has((lesson, number - 1))
-    })
-
-    kept_no_gaps = tx.keeps_rule("revisions are numbered from 1 with no gaps", has_no_gaps)
-    proved require kept_no_gaps
-
     is_faithful = revisions.all_changes(before.revisions, ((lesson, _), _, added) => {
       source = added?.restored_from else return true
       revisions.get((lesson, source))?.plan == added?.plan
@@ -172,6 +165,39 @@ pub State is saved_state.Stored {
 
     kept_true = tx.keeps_rule("the logbook records only what happened", is_log_true)
     proved require kept_true
+  }
+
+  // These are also tested on all the rows when a new build starts.
+  fn invariants(before: State, after: State, edit checks: saved_state.Checks) {
+    State { revisions, classes, teachings, .. } = after
+
+    has_no_gaps = revisions.all_changes(before.revisions, ((lesson, number), _, _) => {
+      number == 1 or revisions.has((lesson, number - 1))
+    })
+
+    kept_no_gaps = checks.keeps_rule("revisions are numbered from 1 with no gaps", has_no_gaps)
+    proved require kept_no_gaps
+
+    are_firsts_plain = revisions.all_changes(before.revisions, ((_, number), _, added) => {
+      number != 1 or added?.is_correction != true
+    })
+
+    kept_firsts = checks.keeps_rule("a first revision is never a correction", are_firsts_plain)
+    proved require kept_firsts
+
+    are_marks_real = teachings.all_changes(
+      before.teachings,
+      ((class_id, lesson), old_row, new_row) => {
+        teaching = new_row else return true
+        old_row?.revision == teaching.revision
+          or (classes.has(class_id) and revisions.has((lesson, teaching.revision)))
+      },
+    )
+
+    kept_real = checks.keeps_rule("a mark's class and revision exist", are_marks_real)
+    proved require kept_real
+
+    proved require if before.is_valid() and checks.have_passed() { after.is_valid() }
   }
 }
 

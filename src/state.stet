@@ -1,6 +1,7 @@
 // What the server saves. Rows are held in memory, and each change is synced to a log on disk before
 // the reply is sent. rules.stet has the rules that every change must pass.
 part rules
+part valid
 
 import time
 import server/members
@@ -95,7 +96,25 @@ pub fn State.lesson_numbers(self) -> List<Int> {
 }
 
 // Revisions are numbered from 1 with no gaps, so the newest one's number is their count.
-pub fn State.latest_number(self, lesson: Int) -> Int { @revisions.count_under(lesson) }
+pub fn State.latest_number(self, lesson: Int) -> Int {
+  claim if @is_valid() {
+    every number: Int {
+      (@revisions.row((lesson, number)) is not none) == (1 <= number <= result)
+    }
+  }
+
+  keys = @revisions.keys_in(:under(lesson))
+  prove every number: Int {
+    (@revisions.row((lesson, number)) is not none) == keys.has((lesson, number))
+  }
+
+  proof if @is_valid() {
+    counts_from_one(keys, lesson)
+    prove every number in 1..=keys.size { keys[number - 1] == (lesson, number) }
+  }
+
+  keys.size
+}
 
 // Returns the numbers of the corrections that appear against a class, given its mark for `lesson`.
 // They're worked out each time and never saved, so no mutation can forget to add one.

@@ -110,6 +110,18 @@ test "revisions are numbered from 1 with no gaps" {
   expect broken_by("bo", db => db.revisions.put(key, revision_by("bo"))).contains("no gaps")
 }
 
+test "a first revision is never a correction" {
+  first = Revision { ..revision_by("bo"), is_correction: true }
+  expect broken_by("bo", db => db.revisions.put((2, 1), first)).contains("never a correction")
+}
+
+test "even the sample can't mark a class that doesn't exist" {
+  expect "a mark's class and revision exist" == broken_by("bo", :head, State {}, db => {
+    db.revisions.put((1, 1), revision_by("bo"))
+    set_mark(edit db, "7a", teaching_by("bo", 1), [entry_by("bo")])
+  })
+}
+
 test "a restored revision has exactly the old wording" {
   restored = Revision { ..revision_by("bo", "First."), restored_from: 1 }
   expect broken_by("bo", db => db.revisions.put((1, 4), restored)) == ""

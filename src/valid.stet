@@ -1,0 +1,34 @@
+// What proofs know about the saved rows. None of this is compiled.
+part of state
+
+// What the invariants in rules.stet add up to. It's true of every State that the server runs on, so
+// claims about queries and mutations may rest on it.
+pub spec fn State.is_valid(self) -> Bool {
+  @has_no_gaps()
+    and every lesson: Int { @revisions.row((lesson, 1))?.is_correction != true }
+    and every key: (Text, Int) {
+      if @teachings.row(key) is some(teaching) {
+        @classes.row(key.0) is not none and @revisions.row((key.1, teaching.revision)) is not none
+      }
+    }
+}
+
+spec fn State.has_no_gaps(self) -> Bool {
+  every key: (Int, Int) {
+    if @revisions.row(key) is not none {
+      key.1 == 1 or (key.1 > Int.min_value() and @revisions.row((key.0, key.1 - 1)) is not none)
+    }
+  }
+}
+
+pub proof fn new_state_is_valid() { claim State {}.is_valid() }
+
+// If a lesson's keys are in order and have no gaps, they're numbered 1, 2, 3 and so on.
+proof fn counts_from_one(keys: [(Int, Int)], lesson: Int) {
+  require every i in 1..keys.size { keys[i - 1] < keys[i] }
+  require every key in keys {
+    key.0 == lesson and (key.1 == 1 or (key.1 > Int.min_value() and keys.has((lesson, key.1 - 1))))
+  }
+
+  claim every i in 0..keys.size { keys[i].1 == i + 1 }
+}

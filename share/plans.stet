@@ -25,7 +25,17 @@ fn have_own_ids(steps: [Step]) -> Bool {
 }
 
 // Whether a reader would find no difference. Steps' ids and spaces at either end don't count.
-pub fn Plan.reads_like(self, other: Plan) -> Bool { @wording() == other.wording() }
+pub fn Plan.reads_like(self, other: Plan) -> Bool {
+  claim result
+    == (@title.trim() == other.title.trim()
+      and @aim.trim() == other.aim.trim()
+      and @tools.trim() == other.tools.trim()
+      and @safety.trim() == other.safety.trim()
+      and @steps.size == other.steps.size
+      and every i, step in @steps { step.text.trim() == other.steps[i].text.trim() })
+
+  @wording() == other.wording()
+}
 
 fn Plan.wording(self) -> List<Text> {
   var passages: List<Text> = [@title, @aim, @tools, @safety]

@@ -44,6 +44,8 @@ pub fn revision(db: State, user: User, lesson: Int, number: Int) -> Revision {
 
 // Returns the new lesson's number.
 export mutation add(_user: User, edit db: State, edit tx: Tx, plan: Plan) -> Int {
+  claim succeeds and db.revisions.row((result, 1))?.plan == plan
+
   number = db.lesson_numbers().size + 1
   db.revisions.insert((number, 1), state.Revision.first(plan, Stamp(tx)))
   number

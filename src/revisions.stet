@@ -23,6 +23,37 @@ export mutation revise(
   note: Note,
   kind: EditKind,
 ) -> WorkingCopy {
+  // An edit is accepted exactly when it was made from the newest revision and changes its wording.
+  // `over` only returns if it's given the copy that the teacher began from.
+  claim every was: WorkingCopy {
+    if (old db).is_valid() and change.over(was) returns typed {
+      succeeds
+        == (is_newest(old db, lesson, was.revision)
+          and (old db).revisions.row((lesson, was.revision))?.plan == was.plan
+          and typed.revision == was.revision
+          and not was.plan.reads_like(typed.plan))
+    }
+  }
+
+  // It saves what the teacher sent, and no other revision.
+  claim every was: WorkingCopy {
+    if succeeds and change.over(was) returns typed {
+      result.revision == typed.revision + 1 and result.plan == typed.plan
+    }
+  }
+
+  claim if succeeds {
+    db.revisions.differs_only_at((old db).revisions, (lesson, result.revision))
+      and db.revisions.row((lesson, result.revision)) == Revision {
+        plan: result.plan,
+        note,
+        is_correction: kind is :correction,
+        saved: Stamp(tx),
+      }
+  }
+
+  claim identical(db.teachings, (old db).teachings)
+
   latest = access.latest_revision(db, user, lesson)
   current = WorkingCopy { revision: db.latest_number(lesson), plan: latest.plan }
   WorkingCopy { revision: based_on, plan } = change.over(current, message: outdated)
@@ -42,6 +73,29 @@ export mutation restore(
   note: Note,
   kind: EditKind,
 ) {
+  claim if (old db).is_valid() {
+    succeeds
+      == (is_newest(old db, lesson, seen.value)
+        and (old db).revisions.row((lesson, seen.value)) is some(newest)
+        and (old db).revisions.row((lesson, source)) is some(wanted)
+        and not newest.plan.reads_like(wanted.plan))
+  }
+
+  claim if succeeds {
+    db.revisions.differs_only_at((old db).revisions, (lesson, seen.value + 1))
+      and (old db).revisions.row((lesson, source)) is some(wanted)
+      and db.revisions.row((lesson, seen.value + 1)) == Revision {
+        plan: wanted.plan,
+        note,
+        is_correction: kind is :correction,
+        restored_from: source,
+        saved: Stamp(tx),
+      }
+  }
+
+  claim identical(db.teachings, (old db).teachings)
+
+  latest = db.latest_number(lesson)
   revision = Revision {
     plan: access.revision(db, user, lesson, source).plan,
     note,
@@ -50,8 +104,13 @@ export mutation restore(
     saved: Stamp(tx),
   }
 
-  seen.check_unchanged(db.latest_number(lesson), message: outdated)
+  seen.check_unchanged(latest, message: outdated)
   append(edit db, lesson, seen.value, revision)
+}
+
+spec fn is_newest(db: State, lesson: Int, number: Int) -> Bool {
+  db.revisions.row((lesson, number)) is not none
+    and every later: Int { later <= number or db.revisions.row((lesson, later)) is none }
 }
 
 // Saves the revision that follows `based_on`, which is the one that its author was looking at.

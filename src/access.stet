@@ -8,6 +8,9 @@ import ./state { Class, Revision, State, Teaching }
 pub fn is_head(user: User) -> Bool { roles.with_rank(user.role) == :head }
 
 pub fn revision(db: State, _user: User, lesson: Int, number: Int) -> Revision {
+  claim if db.is_valid() { succeeds == (db.revisions.row((lesson, number)) is not none) }
+
+  proof db.has_first_revision(lesson, number)
   if not db.revisions.has((lesson, 1)) { fail calls.not_found("There's no lesson {lesson}.") }
   db.revisions.get((lesson, number))
     else fail calls.not_found("Lesson {lesson} has no revision {number}.")

@@ -61,6 +61,21 @@ export mutation go_over(
   lesson: Int,
   correction: Int,
 ) {
+  // A class's own teacher can always go over a correction that it owes, or say so again.
+  claim succeeds
+    == ((old db).classes.row(class_id)?.teacher_id == user.id
+      and (old db).teachings.row((class_id, lesson)) is some(mark)
+      and ((old db).owes(class_id, lesson, correction) or mark.catch_ups.has(correction)))
+
+  // That clears this correction for this class, and no other for any class.
+  claim if succeeds {
+    every id: Text, other_lesson: Int, number: Int {
+      db.owes(id, other_lesson, number)
+        == ((old db).owes(id, other_lesson, number)
+          and (id, other_lesson, number) != (class_id, lesson, correction))
+    }
+  }
+
   var teaching = own_teaching(db, user, class_id, lesson)
   if teaching.catch_ups.has(correction) { return }
   if not db.outstanding(lesson, teaching).has(correction) {
@@ -81,6 +96,22 @@ export mutation take_back(
   lesson: Int,
   correction: Int,
 ) {
+  claim succeeds
+    == ((old db).classes.row(class_id)?.teacher_id == user.id
+      and (old db).teachings.row((class_id, lesson)) is not none)
+
+  // That correction is owed again, and nothing else changes what any class owes.
+  claim if succeeds {
+    every id: Text, other_lesson: Int, number: Int {
+      db.owes(id, other_lesson, number)
+        == if (id, other_lesson, number) == (class_id, lesson, correction) {
+          (old db).was_taught_before(id, lesson, correction)
+        } else {
+          (old db).owes(id, other_lesson, number)
+        }
+    }
+  }
+
   var teaching = own_teaching(db, user, class_id, lesson)
   if teaching.catch_ups.swap_remove(correction) is none { return }
   db.teachings.put((class_id, lesson), teaching)

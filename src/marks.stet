@@ -42,6 +42,23 @@ export mutation mark_taught(
   revision: Int,
   taught_on: time.Date,
 ) {
+  claim if (old db).is_valid() {
+    succeeds
+      == ((old db).classes.row(class_id)?.teacher_id == user.id
+        and (old db).teachings.row((class_id, lesson)) is none
+        and (old db).revisions.row((lesson, revision)) is some(named)
+        and check_day(taught_on, revision, named.saved.at, tx.now) succeeds)
+  }
+
+  // The pin is the revision that was named, and no correction starts out as gone over.
+  claim if succeeds {
+    db.teachings.differs_only_at((old db).teachings, (class_id, lesson))
+      and db.teachings.row((class_id, lesson)) is some(mark)
+      and mark.revision == revision
+      and mark.taught_on == taught_on
+      and mark.catch_ups.size == 0
+  }
+
   if access.teaching(db, user, class_id, lesson, :mark) is some(earlier) {
     fail calls.invalid("This class is already marked as taught from revision {earlier.revision}.")
   }
@@ -55,6 +72,17 @@ export mutation mark_taught(
 // The server doesn't know the school's time zone, so it refuses only a day that's wrong in them
 // all.
 fn check_day(day: time.Date, revision: Int, issued: Moment, now: Moment) {
+  // Time zones run from 12 hours behind UTC to 14 ahead.
+  claim succeeds
+    == (day <= time.date(now + 14h) and (revision <= 1 or day >= time.date(issued - 12h)))
+
+  // So wherever the school is, a lesson that has really been taught can be marked.
+  claim every taught: Moment, zone: Duration {
+    if issued <= taught <= now and -12h <= zone <= 14h and day == time.date(taught + zone) {
+      succeeds
+    }
+  }
+
   if day > time.date(now + 14h) {
     fail calls.invalid("That day hasn't come yet. Mark the lesson once you've taught it.")
   }
@@ -73,6 +101,21 @@ export mutation take_back(
   class_id: Text,
   seen: Seen<Mark>,
 ) {
+  // It's refused only for a colleague's class, or if the mark isn't the one that was shown.
+  claim succeeds
+    == ((old db).classes.row(class_id)?.teacher_id == user.id
+      and find(old db, user, class_id, seen.value.lesson) returns shown
+      and (shown is none or shown == seen.value))
+  claim if succeeds {
+    every key: (Text, Int) {
+      if key == (class_id, seen.value.lesson) {
+        db.teachings.row(key) is none
+      } else {
+        identical(db.teachings.row(key), (old db).teachings.row(key))
+      }
+    }
+  }
+
   lesson = seen.value.lesson
   teaching = access.teaching(db, user, class_id, lesson, :mark) else return
   seen.check_unchanged(find(db, user, class_id, lesson) else panic("it has just been found"))

@@ -23,6 +23,30 @@ spec fn State.has_no_gaps(self) -> Bool {
 
 pub proof fn new_state_is_valid() { claim State {}.is_valid() }
 
+// Whether that revision is a correction, and the class had the lesson from an earlier one.
+pub spec fn State.was_taught_before(self, class_id: Str, lesson: Int, correction: Int) -> Bool {
+  @revisions.row((lesson, correction))?.is_correction == true
+    and @teachings.row((class_id, lesson)) is some(mark)
+    and mark.revision < correction
+}
+
+// Whether the class has still to go over that correction.
+pub spec fn State.owes(self, class_id: Str, lesson: Int, correction: Int) -> Bool {
+  @was_taught_before(class_id, lesson, correction)
+    and @teachings.row((class_id, lesson)) is some(mark)
+    and not mark.catch_ups.has(correction)
+}
+
+pub proof fn State.has_first_revision(self, lesson: Int, number: Int) {
+  claim if @is_valid() and @revisions.row((lesson, number)) is not none {
+    number >= 1 and @revisions.row((lesson, 1)) is not none
+  }
+
+  decreases number - Int.min_value()
+
+  if number > Int.min_value() { @has_first_revision(lesson, number - 1) }
+}
+
 // If a lesson's keys are in order and have no gaps, they're numbered 1, 2, 3 and so on.
 proof fn counts_from_one(keys: [(Int, Int)], lesson: Int) {
   require every i in 1..keys.size { keys[i - 1] < keys[i] }

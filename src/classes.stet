@@ -20,7 +20,18 @@ pub data Class {
   may_manage: Bool,
 }
 
+// The page decides by these fields whether to tell the user of a class's corrections.
+pub spec fn is_faithful(db: State, user: User, shown: Class) -> Bool {
+  db.classes.row(shown.id) is some(saved)
+    and shown.name == saved.name
+    and shown.is_archived == saved.is_archived
+    and shown.is_mine == (saved.teacher_id == user.id)
+}
+
 pub fn find(db: State, user: User, id: Str) -> Class {
+  claim succeeds == (db.classes.row(id) is not none)
+  claim if succeeds { result.id == id and is_faithful(db, user, result) }
+
   saved = access.class(db, user, id, :read)
   Class {
     id,
@@ -35,12 +46,27 @@ pub fn find(db: State, user: User, id: Str) -> Class {
 
 // Returns every class, archived or not, in order of name.
 pub fn all(db: State, user: User) -> List<Class> {
+  claim succeeds and every class in result { is_faithful(db, user, class) }
+  claim succeeds and every id: Text {
+    if db.classes.row(id) is not none {
+      any class in result { class.id == id }
+    }
+  }
+
   var classes = db.classes.all().keys().map(id => find(db, user, id))
   text_order.sort_by(edit classes, class => class.name)
   classes
 }
 
 pub fn current(db: State, user: User) -> List<Class> {
+  claim succeeds
+    and every class in result { is_faithful(db, user, class) and not class.is_archived }
+  claim succeeds and every id: Text {
+    if db.classes.row(id)?.is_archived == false {
+      any class in result { class.id == id }
+    }
+  }
+
   all(db, user).filter(class => not class.is_archived)
 }
 

@@ -25,17 +25,77 @@ pub data Correction {
 
 // Gives the newest first.
 export query list(user: User, db: State) -> List<Correction> {
-  every_class = classes.all(db, user)
-  var found = List<Correction>()
-  for row in db.revisions.all() {
-    (lesson, number) = row.key()
-    if row.value().is_correction { found.push(describe(db, user, lesson, number, every_class)) }
+  claim if db.is_valid() { succeeds }
+
+  // Every correction is listed, and nothing else is.
+  claim if succeeds {
+    every key: (Int, Int) {
+      if db.revisions.row(key)?.is_correction == true {
+        any it in result { (it.lesson, it.revision.number) == key }
+      }
+    }
   }
 
-  found.sorted_by(correction => correction.revision.saved.at).reversed()
+  claim if succeeds {
+    every it in result {
+      db.revisions.row((it.lesson, it.revision.number))?.is_correction == true
+        and has_right_classes(db, user, it)
+    }
+  }
+
+  every_class = classes.all(db, user)
+  keys = db.revisions.keys_in(:all).filter(key => db.revisions.get(key)?.is_correction == true)
+  found = keys.map(((lesson, number)) => describe(db, user, lesson, number, every_class))
+  prove every key: (Int, Int) {
+    if db.revisions.row(key)?.is_correction == true { keys.has(key) }
+  }
+
+  prove every i, key in keys { (found[i].lesson, found[i].revision.number) == key }
+  spec unsorted = found
+  newest_first = found.sorted_by(correction => correction.revision.saved.at).reversed()
+  prove every a in unsorted {
+    any b in newest_first { identical(a, b) }
+  }
+
+  prove every key in keys {
+    any it in newest_first { (it.lesson, it.revision.number) == key }
+  }
+
+  newest_first
+}
+
+// Whether it has just the classes that were taught before it, and says which of them still owe it.
+spec fn has_right_classes(db: State, user: User, shown: Correction) -> Bool {
+  (lesson, number) = (shown.lesson, shown.revision.number)
+  has_each = every id: Text {
+    if db.classes.row(id) is not none and db.was_taught_before(id, lesson, number) {
+      any it in shown.classes { it.class.id == id }
+    }
+  }
+
+  has_each and every it in shown.classes {
+    classes.is_faithful(db, user, it.class)
+      and db.was_taught_before(it.class.id, lesson, number)
+      and it.is_outstanding == db.owes(it.class.id, lesson, number)
+  }
 }
 
 fn describe(db: State, user: User, lesson: Int, number: Int, every_class: [Class]) -> Correction {
+  proved require every class in every_class { classes.is_faithful(db, user, class) }
+  proved require every id: Text {
+    if db.classes.row(id) is not none {
+      any class in every_class { class.id == id }
+    }
+  }
+
+  proved require db.revisions.row((lesson, number))?.is_correction == true
+  claim if db.is_valid() { succeeds }
+  claim if succeeds {
+    result.lesson == lesson
+      and result.revision.number == number
+      and has_right_classes(db, user, result)
+  }
+
   Correction {
     lesson,
     title: access.latest_revision(db, user, lesson).plan.title,
@@ -47,6 +107,16 @@ fn describe(db: State, user: User, lesson: Int, number: Int, every_class: [Class
 }
 
 fn affected(db: State, user: User, class: Class, lesson: Int, correction: Int) -> Affected? {
+  proved require db.revisions.row((lesson, correction))?.is_correction == true
+  claim succeeds == (db.classes.row(class.id) is not none)
+  claim if succeeds {
+    (result is not none) == db.was_taught_before(class.id, lesson, correction)
+  }
+
+  claim if succeeds and result is some(found) {
+    found.class == class and found.is_outstanding == db.owes(class.id, lesson, correction)
+  }
+
   mark = try marks.find(db, user, class.id, lesson)
   if mark.revision >= correction { return none }
   Affected { class, mark, is_outstanding: mark.outstanding.has(correction) }

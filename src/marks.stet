@@ -18,8 +18,23 @@ pub data Mark {
   caught_up: List<Int>,
 }
 
+// Whether `shown` has the class's real pin, and just the corrections that it owes.
+pub spec fn is_faithful(db: State, class_id: Str, lesson: Int, shown: Mark?) -> Bool {
+  saved = db.teachings.row((class_id, lesson)) else return shown is none
+  shown is some(mark)
+    and mark.lesson == lesson
+    and mark.revision == saved.revision
+    and mark.taught_on == saved.taught_on
+    and every number: Int {
+      mark.outstanding.has(number) == db.owes(class_id, lesson, number)
+    }
+}
+
 // Returns none if the class hasn't had the lesson.
 pub fn find(db: State, user: User, class_id: Str, lesson: Int) -> Mark? {
+  claim succeeds == (db.classes.row(class_id) is not none)
+  claim if succeeds { is_faithful(db, class_id, lesson, result) }
+
   teaching = try access.teaching(db, user, class_id, lesson, :read)
   Mark {
     lesson,

@@ -25,12 +25,38 @@ fn listing(db: State, user: User, number: Int) -> Listing {
 }
 
 export query get(user: User, db: State, number: Int) -> Lesson {
+  claim if db.is_valid() { succeeds == (db.revisions.row((number, 1)) is not none) }
+
+  // The history has every revision, in order, just as it was saved.
+  claim if succeeds and db.is_valid() {
+    every later: Int {
+      later <= result.revisions.size or db.revisions.row((number, later)) is none
+    }
+  }
+
+  claim if succeeds {
+    every i, shown in result.revisions { shown.number == i + 1 and is_faithful(db, number, shown) }
+  }
+
   var revisions: List<Revision> = [revision(db, user, number, 1)]
   for later in 2..=db.latest_number(number) { revisions.push(revision(db, user, number, later)) }
   Lesson { number, revisions }
 }
 
+spec fn is_faithful(db: State, lesson: Int, shown: Revision) -> Bool {
+  db.revisions.row((lesson, shown.number)) is some(row)
+    and shown.plan == row.plan
+    and shown.note == row.note
+    and shown.is_correction == row.is_correction
+    and shown.restored_from == row.restored_from
+    and shown.saved.at == row.saved.at
+    and shown.saved.name == (db.names.row(row.saved.user_id) else "")
+}
+
 pub fn revision(db: State, user: User, lesson: Int, number: Int) -> Revision {
+  claim if db.is_valid() { succeeds == (db.revisions.row((lesson, number)) is not none) }
+  claim if succeeds { result.number == number and is_faithful(db, lesson, result) }
+
   row = access.revision(db, user, lesson, number)
   Revision {
     number,

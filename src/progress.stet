@@ -11,25 +11,111 @@ pub data ClassRecord { class: Class, marks: List<Mark> }
 pub data Standing { class: Class, mark: Mark? }
 
 export query register(user: User, db: State) -> List<ClassRecord> {
+  claim succeeds
+  claim if succeeds and db.is_valid() {
+    every it in result { is_faithful(db, user, it) and not it.class.is_archived }
+  }
+
+  claim if succeeds {
+    every id: Text {
+      if db.classes.row(id)?.is_archived == false {
+        any it in result { it.class.id == id }
+      }
+    }
+  }
+
   classes.current(db, user).map(class => record(db, user, class))
 }
 
 export query of_class(user: User, db: State, id: Text) -> ClassRecord {
+  claim succeeds == (db.classes.row(id) is not none)
+  claim if succeeds and db.is_valid() { result.class.id == id and is_faithful(db, user, result) }
+
   record(db, user, classes.find(db, user, id))
 }
 
 export query of_lesson(user: User, db: State, lesson: Int) -> List<Standing> {
+  claim succeeds and every it in result {
+    classes.is_faithful(db, user, it.class) and marks.is_faithful(db, it.class.id, lesson, it.mark)
+  }
+
+  claim if succeeds {
+    every id: Text {
+      if db.classes.row(id)?.is_archived == false {
+        any it in result { it.class.id == id }
+      }
+    }
+  }
+
   classes.current(db, user)
     .map(class => Standing { class, mark: marks.find(db, user, class.id, lesson) })
 }
 
 // How many corrections the user has to go over, counting each once for each of their classes.
 export query my_outstanding(user: User, db: State) -> Int {
+  // It's 0 only if there's nothing to go over.
+  claim succeeds
+  claim every id: Text, lesson: Int, number: Int {
+    if succeeds
+        and db.is_valid()
+        and db.owes(id, lesson, number)
+        and db.classes.row(id) is some(class)
+        and class.teacher_id == user.id
+        and not class.is_archived {
+      result > 0
+    }
+  }
+
   mine = classes.current(db, user).filter(class => class.is_mine)
-  mine.sum(class => record(db, user, class).marks.sum(mark => mark.outstanding.size))
+  counts = mine.map(class => count_owed(db, user, class))
+  prove every i in 0..mine.size { 0 <= counts[i] <= counts.sum() }
+  counts.sum()
+}
+
+fn count_owed(db: State, user: User, class: Class) -> Int {
+  proved require classes.is_faithful(db, user, class)
+  claim succeeds and result >= 0
+  claim every lesson: Int, number: Int {
+    if succeeds and db.is_valid() and db.owes(class.id, lesson, number) { result > 0 }
+  }
+
+  shown = record(db, user, class)
+  count = shown.marks.sum(mark => mark.outstanding.size)
+  prove every mark in shown.marks { mark.outstanding.size <= count }
+  prove every lesson: Int, number: Int {
+    if db.is_valid() and db.owes(class.id, lesson, number) {
+      any mark in shown.marks { mark.lesson == lesson and mark.outstanding.has(number) }
+    }
+  }
+
+  count
+}
+
+// Whether `shown` has a true mark for each lesson that the class has had, and no others.
+spec fn is_faithful(db: State, user: User, shown: ClassRecord) -> Bool {
+  id = shown.class.id
+  classes.is_faithful(db, user, shown.class)
+    and every mark in shown.marks { marks.is_faithful(db, id, mark.lesson, mark) }
+    and every lesson: Int {
+      if db.teachings.row((id, lesson)) is not none {
+        any mark in shown.marks { mark.lesson == lesson }
+      }
+    }
 }
 
 fn record(db: State, user: User, class: Class) -> ClassRecord {
+  proved require classes.is_faithful(db, user, class)
+  claim succeeds and result.class == class
+  claim if succeeds and db.is_valid() { is_faithful(db, user, result) }
+
+  prove every lesson: Int, number: Int {
+    if db.is_valid() and db.revisions.row((lesson, number)) is not none {
+      db.revisions.row((lesson, 1)) is not none
+    }
+  } by {
+    db.has_first_revision(lesson, number)
+  }
+
   ClassRecord {
     class,
     marks: db.lesson_numbers().filter_map(lesson => marks.find(db, user, class.id, lesson)),

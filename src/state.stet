@@ -92,6 +92,10 @@ pub const store_options: saved_state.Options = saved_state.Options {
 pub fn State.is_blank(self) -> Bool { @revisions.size() == 0 and @classes.size() == 0 }
 
 pub fn State.lesson_numbers(self) -> List<Int> {
+  claim every lesson: Int {
+    result.has(lesson) == (@revisions.row((lesson, 1)) is not none)
+  }
+
   @revisions.all().keys().filter(key => key.1 == 1).map(key => key.0)
 }
 

@@ -1,0 +1,299 @@
+// Compares the exports with a plain model of NOTES.md. They run on the real store, but without
+// HTTP, so that a test can try thousands of steps. races.tests uses the same model.
+import calls { CallError, Edit, Seen }
+import time
+import server/backend { Tx, fake_user }
+import server/saved_state
+import server/scenarios
+import ../share/history { Signature }
+import ./account
+import ./classes
+import ./corrections
+import ./lessons { plan_of }
+import ./marks
+import ./progress
+import ./revisions { EditKind, WorkingCopy }
+import ./state { Class, ClassName, State, UserName, database }
+
+// There are only a few of each thing, so that generated steps often meet.
+pub type Teacher = ann | bo | cy
+pub type Wording = saw | plane | sand | glue | wax
+pub type LessonNumber = Int where 1 <= it <= 2
+pub type Number = Int where 1 <= it <= 5
+
+pub table Group | teacher: Teacher {
+  ash           | :ann
+  elm           | :ann
+  oak           | :bo
+}
+
+// If `based_on` is none, the teacher has the newest revision open.
+pub type Action =
+  | revise(lesson: LessonNumber, based_on: Number?, wording: Wording, kind: EditKind)
+  | restore(lesson: LessonNumber, based_on: Number?, source: Number, kind: EditKind)
+  | mark(class: Group, lesson: LessonNumber, revision: Number)
+  | take_back_mark(class: Group, lesson: LessonNumber)
+  | go_over(class: Group, lesson: LessonNumber, correction: Number)
+  | take_back_catch_up(class: Group, lesson: LessonNumber, correction: Number)
+  | set_archived(class: Group, is_archived: Bool)
+  | rename(name: Wording)
+
+pub type Step = (Teacher, Action)
+
+// ## The model
+
+data Issue { author: Teacher, wording: Wording, kind: EditKind }
+data Pin { class: Group, lesson: Int, revision: Int, gone_over: List<Int> = [] }
+
+// It starts with two classes that owe two corrections each, as `set_up` does.
+pub type Model {
+  names: List<Text> = ["ann", "bo", "cy"],
+  lessons: List<List<Issue>> = [
+    [by_ann(:saw, :improvement), by_ann(:plane, :correction), by_ann(:saw, :correction)],
+    [by_ann(:saw, :improvement)],
+  ],
+  pins: List<Pin> = [
+    Pin { class: :ash, lesson: 1, revision: 1 },
+    Pin { class: :oak, lesson: 1, revision: 1 },
+  ],
+  is_archived: List<Bool> = [false, false, false],
+}
+
+fn by_ann(wording: Wording, kind: EditKind) -> Issue { Issue { author: :ann, wording, kind } }
+
+// Returns whether the step is accepted.
+pub fn Model.apply(edit self, step: Step) -> Bool {
+  (who, action) = step
+  match action {
+    :revise(lesson, based_on, wording, kind) =>
+      return @issue(lesson, based_on, Issue { author: who, wording, kind })
+    :restore(lesson, based_on, source, kind) => {
+      wording = @lessons[lesson - 1].get(source - 1)?.wording else return false
+      return @issue(lesson, based_on, Issue { author: who, wording, kind })
+    }
+    :mark(class, lesson, revision) => {
+      if who != class.teacher or @find_pin(class, lesson) is not none { return false }
+      if revision > @lessons[lesson - 1].size { return false }
+      @pins.push(Pin { class, lesson, revision })
+    }
+    :take_back_mark(class, lesson) => {
+      if who != class.teacher { return false }
+      if @find_pin(class, lesson) is some(at) { @pins.remove(at) }
+    }
+    :go_over(class, lesson, number) => {
+      at = @find_pin(class, lesson) else return false
+      if who != class.teacher or not @missed(@pins[at]).has(number) { return false }
+      if not @pins[at].gone_over.has(number) { @pins[at].gone_over.push(number) }
+    }
+    :take_back_catch_up(class, lesson, number) => {
+      at = @find_pin(class, lesson) else return false
+      if who != class.teacher { return false }
+      @pins[at].gone_over.retain(other => other != number)
+    }
+    :set_archived(class, is_archived) => {
+      if who != class.teacher { return false }
+      @is_archived[Int(class)] = is_archived
+    }
+    :rename(word) => {
+      if @names.find(word.name) is some(holder) and holder != Int(who) { return false }
+      @names[Int(who)] = word.name
+    }
+  }
+
+  true
+}
+
+fn Model.issue(edit self, lesson: Int, based_on: Int?, issue: Issue) -> Bool {
+  edit history = @lessons[lesson - 1]
+  if based_on is some(number) and number != history.size { return false }
+  if history.last()?.wording == issue.wording { return false }
+  history.push(issue)
+  true
+}
+
+fn Model.find_pin(self, class: Group, lesson: Int) -> Int? {
+  @pins.find_where(pin => pin.class == class and pin.lesson == lesson)
+}
+
+fn Model.missed(self, pin: Pin) -> List<Int> {
+  var numbers = List<Int>()
+  for i, issue in @lessons[pin.lesson - 1] {
+    if i + 1 > pin.revision and issue.kind == :correction { numbers.push(i + 1) }
+  }
+
+  numbers
+}
+
+// All that teachers should be told, a line for each fact.
+pub fn Model.facts(self) -> List<Text> {
+  var facts = List<Text>(), counts = [0, 0, 0]
+  for at, history in @lessons {
+    for i, issue in history {
+      author = @names[Int(issue.author)]
+      facts.push("{at + 1}.{i + 1} says {issue.wording.name}, by {author}")
+      if issue.kind == :correction {
+        facts.push("{at + 1}.{i + 1} of {history.size} corrects {history[i - 1].wording.name}")
+      }
+    }
+  }
+
+  for pin in @pins {
+    (class, missed) = (pin.class, @missed(pin))
+    owed = missed.filter(number => not pin.gone_over.has(number))
+    for number in missed {
+      facts.push("{class.name} missed {pin.lesson}.{number}, owes it: {owed.has(number)}")
+    }
+
+    if @is_archived[Int(class)] { continue }
+    facts.push(mark_fact(class.name, pin.lesson, pin.revision, owed, pin.gone_over))
+    counts[Int(class.teacher)] += owed.size
+  }
+
+  for teacher in Teacher.all {
+    facts.push("{teacher.name} has {counts[Int(teacher)]} to go over")
+  }
+
+  facts.sorted()
+}
+
+fn mark_fact(class: Str, lesson: Int, revision: Int, owed: [Int], done: [Int]) -> Text {
+  (owed_text, done_text) =
+    (owed.map(it => "{it}").join(" "), done.sorted().map(it => "{it}").join(" "))
+  "{class} had {lesson}.{revision}, owes [{owed_text}], went over [{done_text}]"
+}
+
+// ## The real thing
+
+// Gives an empty store the rows that a new Model has. Each class's id is its name.
+pub fn set_up() {
+  for teacher in Teacher.all {
+    database.change(fake_user(teacher.name), (db, tx) => {
+      saved_state.act_as(edit tx, teacher.name)
+      db.names.put(teacher.name, user_name(teacher.name))
+      for class in Group.all.filter(it => it.teacher == teacher) {
+        name = ClassName.of(class.name) else panic("a blank name")
+        db.classes.put(name, Class { name, teacher_id: teacher.name })
+      }
+
+      if teacher != :ann { return }
+      for _ in 0..2 {
+        _ = lessons.add(fake_user("ann"), edit db, edit tx, plan_of(["saw"]))
+      }
+    })
+  }
+
+  steps: List<Step> = [
+    (:ann, :revise(1, 1, :plane, :correction)),
+    (:ann, :revise(1, 2, :saw, :correction)),
+    (:ann, :mark(:ash, 1, 1)),
+    (:bo, :mark(:oak, 1, 1)),
+  ]
+  for step in steps { expect attempt(step) }
+}
+
+// Returns whether the step is accepted. A broken store rule isn't a refusal, so it fails the test.
+pub fn attempt(step: Step) -> Bool {
+  database.change(
+    fake_user(step.0.name),
+    (db, tx) => perform(edit db, edit tx, step),
+  ) catch CallError(_) {
+    return false
+  }
+
+  true
+}
+
+// Makes the call that the page would.
+fn perform(edit db: State, edit tx: Tx, step: Step) {
+  (user, action) = (fake_user(step.0.name), step.1)
+  saved_state.act_as(edit tx, user.id)
+  match action {
+    :revise(lesson, based_on, wording, kind) => {
+      revision = based_on else db.latest_number(lesson)
+      typed = WorkingCopy { revision, plan: plan_of([wording.name]) }
+      was = WorkingCopy {
+        revision,
+        plan: db.revisions.get((lesson, revision))?.plan else plan_of(["?"]),
+      }
+
+      _ = revisions.revise(user, edit db, edit tx, lesson, Edit.of(was, typed), "Why.", kind)
+    }
+    :restore(lesson, based_on, source, kind) => {
+      seen: Int = based_on else db.latest_number(lesson)
+      revisions.restore(user, edit db, edit tx, lesson, source, Seen.of(seen), "Why.", kind)
+    }
+    :mark(class, lesson, revision) =>
+      marks.mark_taught(user, edit db, edit tx, class.name, lesson, revision, time.date(tx.now))
+    :take_back_mark(class, lesson) => {
+      shown = marks.find(db, user, class.name, lesson) else vanished_mark(lesson)
+      marks.take_back(user, edit db, edit tx, class.name, Seen.of(shown))
+    }
+    :go_over(class, lesson, number) =>
+      corrections.go_over(user, edit db, edit tx, class.name, lesson, number)
+    :take_back_catch_up(class, lesson, number) =>
+      corrections.take_back(user, edit db, edit tx, class.name, lesson, number)
+    :set_archived(class, is_archived) =>
+      classes.set_archived(user, edit db, class.name, is_archived)
+    :rename(word) =>
+      _ = account.rename(user, edit db, Edit.of(account.me(user, db).name, user_name(word.name)))
+  }
+}
+
+fn user_name(name: Str) -> UserName { UserName.of(name) else panic("a blank name") }
+
+// What a screen shows if the mark has been taken back on another.
+fn vanished_mark(lesson: Int) -> marks.Mark {
+  at = Moment.epoch()
+  marks.Mark {
+    lesson,
+    revision: 1,
+    taught_on: time.date(at),
+    marked: Signature { name: "", at },
+    outstanding: [],
+    caught_up: [],
+  }
+}
+
+// All that the queries tell teachers, worded as the model's facts are.
+pub fn real_facts() -> List<Text> {
+  (reader, db) = (fake_user("cy"), database.state())
+  var facts = List<Text>()
+  for lesson in 1..=2 {
+    for it in lessons.get(reader, db, lesson).revisions {
+      facts.push("{lesson}.{it.number} says {it.plan.steps[0].text}, by {it.saved.name}")
+    }
+  }
+
+  for it in corrections.list(reader, db) {
+    name = "{it.lesson}.{it.revision.number}"
+    facts.push("{name} of {it.latest} corrects {it.before.steps[0].text}")
+    for row in it.classes {
+      facts.push("{row.class.name} missed {name}, owes it: {row.is_outstanding}")
+    }
+  }
+
+  for record in progress.register(reader, db) {
+    for it in record.marks {
+      facts.push(mark_fact(record.class.name, it.lesson, it.revision, it.outstanding, it.caught_up))
+    }
+  }
+
+  for teacher in Teacher.all {
+    facts.push(
+      "{teacher.name} has {progress.my_outstanding(fake_user(teacher.name), db)} to go over"
+    )
+  }
+
+  facts.sorted()
+}
+
+test "after any steps, teachers are told what the model says" (steps: List<Step>) with scenarios {
+  with saved_state.Store = database.open(state.store_options) {
+    set_up()
+    var model = Model {}
+    for step in steps {
+      expect attempt(step) == model.apply(step)
+      expect real_facts() == model.facts()
+    }
+  }
+}

@@ -42,11 +42,11 @@ pub type Step = (Teacher, Action)
 
 // ## The model
 
-data Issue { author: Teacher, wording: Wording, kind: EditKind }
-data Pin { class: Group, lesson: Int, revision: Int, gone_over: List<Int> = [] }
+pub data Issue { author: Teacher, wording: Wording, kind: EditKind }
+pub data Pin { class: Group, lesson: Int, revision: Int, gone_over: List<Int> = [] }
 
 // It starts with two classes that owe two corrections each, as `set_up` does.
-pub type Model {
+pub data Model {
   names: List<Text> = ["ann", "bo", "cy"],
   lessons: List<List<Issue>> = [
     [by_ann(:saw, :improvement), by_ann(:plane, :correction), by_ann(:saw, :correction)],

@@ -1,0 +1,73 @@
+// A race through the whole server takes so long that only about ten orders are tried. These call
+// the same exports on the real store, without HTTP or signing in, and so get many more.
+import cores
+import server/saved_state
+import server/scenarios
+import ./model { Model, Step, attempt, real_facts, set_up }
+import ./state
+import ./state { database }
+
+with scenarios
+
+// Takes the steps at once, each on a core of its own, and returns which were accepted. Those
+// answers, and all that teachers are told afterwards, have to be what the model gives for some
+// order of them.
+fn race(steps: [Step]) -> List<Bool> {
+  with saved_state.Store = database.open(state.store_options) {
+    set_up()
+    answers = simulate(only: [], () => cores.map(steps, step => attempt(step)))
+    expect has_order(
+      Model {},
+      List.filled_by(steps.size, i => (steps[i], answers[i])),
+      real_facts(),
+    )
+    answers
+  }
+}
+
+fn has_order(model: Model, left: [(Step, Bool)], facts: [Text]) -> Bool {
+  if left.is_empty() { return model.facts() == facts }
+  for i, (step, was_accepted) in left {
+    var next = copy model
+    if next.apply(step) == was_accepted and has_order(next, left[..i] + left[i + 1..], facts) {
+      return true
+    }
+  }
+
+  false
+}
+
+test "of two edits and a restore from the same copy, exactly one is saved" {
+  answers = race([
+    (:ann, :revise(1, 3, :sand, :improvement)),
+    (:bo, :revise(1, 3, :glue, :correction)),
+    (:cy, :restore(1, 3, 2, :correction)),
+  ])
+  expect answers.count(it => it) == 1
+}
+
+test "of three marks for one class and lesson, exactly one stands" {
+  answers = race([(:ann, :mark(:elm, 1, 1)), (:ann, :mark(:elm, 1, 2)), (:ann, :mark(:elm, 1, 3))])
+  expect answers.count(it => it) == 1
+}
+
+test "a correction, a mark and two catch-ups at once all count" {
+  answers = race([
+    (:bo, :revise(1, 3, :sand, :correction)),
+    (:ann, :mark(:elm, 1, 3)),
+    (:ann, :go_over(:ash, 1, 2)),
+    (:ann, :go_over(:ash, 1, 3)),
+  ])
+  expect answers.all(it => it)
+}
+
+test "a catch-up doesn't bring back a mark that's being taken back" {
+  expect race([(:ann, :take_back_mark(:ash, 1)), (:ann, :go_over(:ash, 1, 2))])[0]
+}
+
+test "of three teachers who ask for one name, exactly one gets it" {
+  answers = race([(:ann, :rename(:wax)), (:bo, :rename(:wax)), (:cy, :rename(:wax))])
+  expect answers.count(it => it) == 1
+}
+
+test "any four steps at once end as they would in some order" (steps: [Step; 4]) { _ = race(steps) }

@@ -1,5 +1,6 @@
 import calls { Edit, Seen }
 import server/access_test { Customer }
+import server/request_search
 import server/scenarios { TestClient, anonymous }
 import server/two_worlds
 import ./account { joined, signed_in }
@@ -77,20 +78,26 @@ fn use_every_mutation(teacher: TestClient, name: Str) {
   teacher.send(Server.marks.take_back(class_id, Seen.of(marks_of(teacher, class_id)[0])))
 }
 
+// This lists what a visitor may use, so it covers any export that's added later.
+const members_only =
+  "/_calls/* except /_calls/account/sign_in /_calls/reset/* /_calls/session /_calls/sign_out"
+
 // This is called for each of two users, on one server. If the test can't make an export work, it
 // prints a line to add here, and a release waits for that.
 fn set_up_users(name: Str) -> Customer {
   (teacher, signed_out, head) = (joined(name), joined("old-{name}"), signed_in("admin"))
   expect signed_out.post("/_calls/sign_out", "").status() == 204
   (leaver, leaver_id) = invited("left-{name}")
-  use_every_mutation(teacher, name)
+  (disabled, disabled_id) = invited("gone-{name}")
+  head.send(Server.people.set_disabled(disabled_id, true))
   spare_class = teacher.send(Server.classes.add("spare {name}"))
   head.send(Server.classes.hand_over(spare_class, Seen.of(id_of(head, name)), leaver_id))
+  use_every_mutation(teacher, name)
   Customer {
     people: [teacher],
     staff: [copy head],
     staff_only: ["/_calls/people/*", "/_calls/sample/*", "/_calls/classes/hand_over"],
-    refused: [(signed_out, "/_calls/account/me")],
+    refused: [(signed_out, members_only), (disabled, members_only)],
     leavers: [(leaver, head.new_call(Server.people.set_disabled(leaver_id, true)))],
   }
 }

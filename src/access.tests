@@ -1,6 +1,5 @@
 import calls { Edit, Seen }
 import server/access_test { Customer }
-import server/request_search
 import server/scenarios { TestClient, anonymous }
 import server/two_worlds
 import ./account { joined, signed_in }

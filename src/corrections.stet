@@ -50,18 +50,7 @@ export query list(user: User, db: State) -> List<Correction> {
     if db.revisions.row(key)?.is_correction == true { keys.has(key) }
   }
 
-  prove every i, key in keys { (found[i].lesson, found[i].revision.number) == key }
-  spec unsorted = found
-  newest_first = found.sorted_by(correction => correction.revision.saved.at).reversed()
-  prove every a in unsorted {
-    any b in newest_first { identical(a, b) }
-  }
-
-  prove every key in keys {
-    any it in newest_first { (it.lesson, it.revision.number) == key }
-  }
-
-  newest_first
+  found.sorted_by(correction => correction.revision.saved.at).reversed()
 }
 
 // Whether it has just the classes that were taught before it, and says which of them still owe it.

@@ -67,9 +67,7 @@ export query my_outstanding(user: User, db: State) -> Int {
   }
 
   mine = classes.current(db, user).filter(class => class.is_mine)
-  counts = mine.map(class => count_owed(db, user, class))
-  prove every i in 0..mine.size { 0 <= counts[i] <= counts.sum() }
-  counts.sum()
+  mine.map(class => count_owed(db, user, class)).sum()
 }
 
 fn count_owed(db: State, user: User, class: Class) -> Int {
@@ -79,16 +77,7 @@ fn count_owed(db: State, user: User, class: Class) -> Int {
     if succeeds and db.is_valid() and db.owes(class.id, lesson, number) { result > 0 }
   }
 
-  shown = record(db, user, class)
-  count = shown.marks.sum(mark => mark.outstanding.size)
-  prove every mark in shown.marks { mark.outstanding.size <= count }
-  prove every lesson: Int, number: Int {
-    if db.is_valid() and db.owes(class.id, lesson, number) {
-      any mark in shown.marks { mark.lesson == lesson and mark.outstanding.has(number) }
-    }
-  }
-
-  count
+  record(db, user, class).marks.sum(mark => mark.outstanding.size)
 }
 
 // Whether `shown` has a true mark for each lesson that the class has had, and no others.

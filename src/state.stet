@@ -137,9 +137,6 @@ pub fn State.outstanding(self, lesson: Int, teaching: Teaching) -> List<Int> {
   }
 
   numbers = keys.map(key => key.1)
-  prove every number: Int {
-    if keys.has((lesson, number)) { numbers.has(number) }
-  }
 
   numbers.filter(
     number => @has_missed(lesson, teaching, number) and not teaching.catch_ups.has(number)

@@ -167,3 +167,22 @@ test "a lesson's history lists the classes under its own corrections" with test_
     expect tab.is_visible("No class was taught the old wording.")
   })
 }
+
+test "the page goes over, and undoes, just the class, lesson and revision that were chosen"
+    with test_tabs {
+  play(() => {
+    (ann, bo) = department()
+    _ = ann.send(Server.lessons.add(plan_of(["Plane."])))
+    for name in ["7A", "7B"] { teach(ann, taught_class(ann, name, 1), 1, lesson: 2) }
+    for lesson in 1..=2 {
+      for step in ["Two.", "Three.", "Four."] { rewrite(bo, [step], :correction, lesson) }
+    }
+
+    tab = ann.open_tab("/corrections")
+    tab.click("Go over lesson 2 revision 3 with 7B")
+    tab.click("We've gone over it")
+    expect summary(ann).filter(line => not line.ends_with("7A! 7B!")) == ["2.3: 7A! 7B"]
+    tab.click("Undo going over lesson 2 revision 3 with 7B")
+    expect summary(ann).count(line => line.ends_with("7A! 7B!")) == 6
+  })
+}

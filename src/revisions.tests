@@ -302,3 +302,25 @@ test "restoring adds an entry, and warns that it undoes a correction" with test_
     expect after[..3] == before and after[3].plan == before[0].plan and after[3].saved.name == "ann"
   })
 }
+
+test "a restore that a colleague's edit overtakes is refused, with its note kept" with test_tabs {
+  play(() => {
+    (ann, bo) = department()
+    rewrite(bo, ["Gauge."])
+    tab = ann.open_tab("/lessons/1/history")
+    tab.click("Restore revision 1")
+    tab.type("What changed, and why", "It was simpler.")
+    tab.click("Improvement")
+    tab.set_network(:late_request(2s))
+    tab.click("Restore")
+    rewrite(bo, ["Knife."], :correction)
+    wait(10s)
+    tab.set_network(:ok)
+
+    expect working_copy(ann).revision == 3 and tab.has_text(css("dialog"), outdated)
+    expect tab.texts(css("dialog del")) == ["Knife"]
+    tab.click("Restore")
+    saved = ann.send(Server.lessons.get(1)).latest()
+    expect saved.number == 4 and saved.note == "It was simpler." and not saved.is_correction
+  })
+}

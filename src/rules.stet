@@ -225,25 +225,30 @@ fn State.has_logged(self, before: State, class_id: Str, event: Event) -> Bool {
 
 fn has_happened(event: Event, class_id: Str, before: State, after: State) -> Bool {
   match event {
-    :taught(lesson, revision, day) => not before.teachings.has((class_id, lesson))
-      and after.teachings.get((class_id, lesson)) is some(mark)
-      and mark.revision == revision
-      and mark.taught_on == day
-    :mark_taken_back(lesson, revision) => before.teachings.get((class_id, lesson))?.revision
-        == revision
-      and not after.teachings.has((class_id, lesson))
-    :went_over(lesson, number) => not has_gone_over(
-      before.teachings.get((class_id, lesson)),
-      number,
-    ) and has_gone_over(after.teachings.get((class_id, lesson)), number)
-    :catch_up_taken_back(lesson, number) => has_gone_over(
-      before.teachings.get((class_id, lesson)),
-      number,
-    ) and not has_gone_over(after.teachings.get((class_id, lesson)), number)
+    :taught(lesson, revision, day) => {
+      (was, now) = marks_across(before, after, class_id, lesson)
+      was is none and now?.revision == revision and now?.taught_on == day
+    }
+    :mark_taken_back(lesson, revision) => {
+      (was, now) = marks_across(before, after, class_id, lesson)
+      was?.revision == revision and now is none
+    }
+    :went_over(lesson, number) => {
+      (was, now) = marks_across(before, after, class_id, lesson)
+      not has_gone_over(was, number) and has_gone_over(now, number)
+    }
+    :catch_up_taken_back(lesson, number) => {
+      (was, now) = marks_across(before, after, class_id, lesson)
+      has_gone_over(was, number) and not has_gone_over(now, number)
+    }
     :handed_over(teacher_id) => before.classes.get(class_id) is some(was)
       and was.teacher_id != teacher_id
       and after.classes.get(class_id)?.teacher_id == teacher_id
   }
+}
+
+fn marks_across(before: State, after: State, class_id: Str, lesson: Int) -> (Teaching?, Teaching?) {
+  (before.teachings.get((class_id, lesson)), after.teachings.get((class_id, lesson)))
 }
 
 fn has_gone_over(mark: Teaching?, number: Int) -> Bool {

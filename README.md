@@ -13,25 +13,45 @@ Open http://127.0.0.1:8081, and sign in with those as the head of department. Th
 `stet test` runs the tests. It needs Node 22.15 or later and Chromium. After changing a saved type, run `stet accept`.
 
 ## What's proved and what's tested
-These are checked on every change (src/rules.stet). They're also proved for every mutation except loading the sample, which calls `skip_proof`, and so is only checked and tested.
-- A past revision is never changed or removed, and a new one leaves no gap in the numbers.
+### Proved of every change
+These rules (src/rules.stet) are checked on every change, and are proved for every mutation but one. Loading the fixed sample calls `skip_proof`, and so is only checked and tested. package.stet lets no other file call that.
+- A past revision is never changed or removed, and a new one leaves no gap in the numbers. A first revision is never a correction.
 - A revision that says it restores another has exactly that one's wording.
 - Only a class's own teacher can mark it taught or caught up, or take either back.
-- A mark pins a revision that exists, and the pin doesn't move while the mark stands. A catch-up is only recorded for a later correction.
-- Each change to a mark adds an entry to the class's logbook, and no entry is changed or removed. What the entry says is only tested.
-- Only the head of department can change a colleague's class, or hand one over.
-- Every revision, mark, catch-up and logbook entry has the caller's name and the present time.
+- A mark pins a revision that exists, and the pin doesn't move while the mark stands.
+- A catch-up is only recorded for a later correction. A change that records one records no other, and touches no other mark.
+- A class is never removed. Only the head of department can change a colleague's class, or hand one over.
+- Each mark, catch-up, undoing and hand-over adds an entry to that class's logbook that says so. No entry records something that didn't happen, and none is changed or removed.
+- Every revision, mark, catch-up and logbook entry has the caller's account and the present time.
+- Nobody is given a name that reads like another account's. Which names read alike is only tested, and two that were alike before this rule stay so until one is changed.
 
-The rules about whose class it is and whose name is recorded have one exception, for the sample. In an empty register, the head may write a history for people who didn't yet have an account.
+The rules about whose class it is, whose account and time are recorded, and one catch-up at a time have an exception for the sample. In an empty register, the head may write a history for accounts that the same change creates.
 
-These are proved of one function each:
-- `State.outstanding` lists every later correction that a class hasn't gone over, and nothing else. That the screens show its answer is only tested.
-- `revisions.append` refuses an edit that's based on a superseded revision, and never takes one of that lesson's corrections off that list. It saves any edit of the newest revision that changes the wording. Comparing the wording, and passing it the revision that the teacher saw, are only tested.
+### Proved of the calls that the page makes
+- **Revising and restoring** are accepted exactly when they're made from the newest revision and change its wording, ignoring spaces at either end of a passage. They add one revision, with the wording, note and correction flag that the teacher chose, and clear no correction.
+- **Marking a class taught** is accepted exactly when it's the teacher's own class, it has no mark for that lesson, the revision exists and the day is possible. It saves the revision and the day that were named. No time zone stops a teacher from marking a lesson that they've really taught.
+- **Going over a correction** that a class owes is always accepted from its own teacher. It clears that one for that class, and no other. Taking it back makes just that one owed again, and taking back a mark removes just that mark.
+- **The list of corrections** has every correction, and nothing else. Under each are exactly the classes that were taught before it, with whether they still owe it.
+- **The register, and the marks beside a lesson,** have every class that isn't archived. They and a class's own page are sent each real pin, with exactly the corrections that are owed.
+- **The count beside Corrections** is never 0 while one of the teacher's current classes owes one. Its exact value is only tested.
+- **A lesson's history** has every revision in order, as it was saved, under its author's present name.
 
-All the rest is only tested: signing in, who may read what, dates, the bars and the comparisons, keeping what was typed after a refusal, and everything else on the page. The tests include people acting at once, outdated screens, lost replies, restarts and disk faults.
+Several of these rest on the saved rows being valid (src/valid.stet). It's proved that rows which pass the store's invariants are, and a new build checks those before it starts.
+
+These proofs cover each export's own function, for calls that don't panic. They trust Stet's store, and stop short of signing in, HTTP and the page. So what the page sends, and how it draws an answer, are only tested.
+
+### Only checked on every change
+- Only the head can set someone else's name, and can't change it once they've joined.
+
+### Only tested
+All the rest: signing in, who may read what, who may invite and disable people, that only the head sees email addresses, the order of lists, the wording that's shown with a correction, the contents and the logbook as they're shown, the bars and the comparisons, keeping what was typed after a refusal, and everything else on the page.
+- src/model.tests compares generated steps with a plain model of the rules.
+- src/races.tests has people act at once on the real store, in over a hundred runs for each race. Three more races go through the whole server, and get only about ten orders each.
+- src/access.tests finds each export by itself, and fails if a visitor or a disabled teacher can use one that isn't for signing in or choosing a password.
+- Others try outdated screens, lost replies, restarts and disk faults.
 
 ## The code
-Start at src/state.stet for the data, src/rules.stet for its rules, and src/access.stet for who may do what. The other files in src/ export what the screens in site/src/ call, and share/ has the types that both use. No table is private, since every teacher may read them all.
+Start at src/state.stet for the data, src/rules.stet for its rules, and src/access.stet for who may do what. src/valid.stet has the terms that the claims use, and src/names.stet keeps people's names apart. Most other files in src/ export what the screens in site/src/ call, and share/ has the types that both use. No table is private, since every teacher may read them all.
 
 The page uses Stet's look, data_table, diff_view, sortable, dialogs, menus, tabs, toasts and tooltips. It leaves out combobox, since its few choices are short enough for a plain select. Lists of lessons, classes and people use the look's `list`, as they have no columns to sort.
 

@@ -96,12 +96,6 @@ export mutation restore(
   claim identical(db.teachings, (old db).teachings)
 
   latest = db.latest_number(lesson)
-
-  // Without this step, the first claim takes a long search.
-  prove if db.is_valid() {
-    is_newest(db, lesson, seen.value) == (seen.value == latest and latest >= 1)
-  }
-
   revision = Revision {
     plan: access.revision(db, user, lesson, source).plan,
     note,

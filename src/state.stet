@@ -100,7 +100,7 @@ pub fn State.lesson_numbers(self) -> List<Int> {
 }
 
 // Revisions are numbered from 1 with no gaps, so the newest one's number is their count.
-pub fn State.latest_number(self, lesson: Int) -> Int {
+pub fn State.latest_number(self, lesson: Int) -> Size {
   claim if @is_valid() {
     every number: Int {
       (@revisions.row((lesson, number)) is not none) == (1 <= number <= result)

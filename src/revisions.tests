@@ -2,7 +2,7 @@ import tasks
 import test_tabs { BrowserTab, css }
 import server/scenarios { TestClient, kill, start, wait }
 import ../share/plans { Passage, Step, max_steps }
-import ./account { joined }
+import ./account { joined, sign_in_by_form }
 import ./lessons { plan_of }
 import ./main { play }
 
@@ -257,6 +257,27 @@ test "typing that's taken up again later can't overwrite a colleague's edit unse
     expect working_copy(ann).revision == 2
     tab.click("Issue revision")
     expect working_copy(ann).plan == plan_of(["Measure carefully.", "Saw gently."])
+  })
+}
+
+fn sign_out(tab: BrowserTab) {
+  tab.click("Account")
+  tab.click("Sign out")
+}
+
+test "typing that's kept through a sign-out is still refused once it's outdated" with test_tabs {
+  play(() => {
+    (ann, bo) = department()
+    tab = editing_tab(ann)
+    sign_out(tab)
+    rewrite(bo, ["Measure.", "Saw gently."], :correction)
+    sign_in_by_form(tab, "ann", "a-password")
+    tab.visit("/lessons/1/revise")
+    expect tab.value("Step 1") == "Measure carefully."
+    tab.type("What changed, and why", "They rush.")
+    tab.click("Improvement")
+    tab.click("Issue revision")
+    expect working_copy(bo).revision == 2 and tab.texts(css(".overtaken ins")) == ["gently"]
   })
 }
 

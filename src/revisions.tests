@@ -281,6 +281,76 @@ test "typing that's kept through a sign-out is still refused once it's outdated"
   })
 }
 
+type Absence =
+  | another_screen
+  | closed_tab
+  | signed_out
+  | colleague_at_the_computer
+  | tab_that_was_already_open
+
+// Has Ann leave the typing in `tab`, and returns the tab in which she takes it up again.
+fn come_back(ann: TestClient, tab: BrowserTab, absence: Absence, meanwhile: fn()) -> BrowserTab {
+  editor = "/lessons/1/revise"
+  match absence {
+    :another_screen => {
+      tab.click("Manual")
+      meanwhile()
+      tab.back()
+    }
+    :closed_tab => {
+      tab.close()
+      meanwhile()
+      return ann.open_tab(editor)
+    }
+    :signed_out | :colleague_at_the_computer => {
+      sign_out(tab)
+      meanwhile()
+      if absence == :colleague_at_the_computer {
+        sign_in_by_form(tab, "bo", "a-password")
+        tab.visit(editor)
+        sign_out(tab)
+      }
+
+      sign_in_by_form(tab, "ann", "a-password")
+      tab.visit(editor)
+    }
+    :tab_that_was_already_open => {
+      other = ann.open_tab(editor)
+      tab.close()
+      meanwhile()
+      wait(5s)
+      other.click("Continue here")
+      return other
+    }
+  }
+
+  tab
+}
+
+test "however typing is taken up again, it's refused once if it's outdated, and only then"
+    with test_tabs {
+  set_time_limit(5m)
+  (absence, is_outdated) = (Absence.all[each(0..5)], each(true, false))
+  play(() => {
+    (ann, bo) = department()
+    rewrite(bo, ["Measure.", "Saw well."])
+    tab = come_back(ann, editing_tab(ann), absence, () => {
+      if is_outdated { rewrite(bo, ["Measure.", "Saw gently."], :correction) }
+    })
+
+    tab.type("What changed, and why", "They rush.")
+    tab.click("Improvement")
+    if is_outdated {
+      tab.click("Issue revision")
+      expect working_copy(bo).revision == 3 and tab.texts(css(".overtaken ins")) == ["gently"]
+    }
+
+    tab.click("Issue revision")
+    sawing = if is_outdated { "Saw gently." } else { "Saw well." }
+    expect working_copy(bo).plan == plan_of(["Measure carefully.", sawing])
+  })
+}
+
 test "steps that two teachers add at once are both kept" with test_tabs {
   play(() => {
     (ann, bo) = department()

@@ -351,6 +351,20 @@ test "however typing is taken up again, it's refused once if it's outdated, and 
   })
 }
 
+test "typing whose revision the device has forgotten is taken to be outdated" with test_tabs {
+  play(() => {
+    (ann, bo) = department()
+    tab = editing_tab(ann)
+    tab.click("Manual")
+    expect tab.stored(:unsent, "revising lesson 1 from") == "1"
+    tab.store(:unsent, "revising lesson 1 from", none)
+    rewrite(bo, ["Measure.", "Saw gently."], :correction)
+    tab.back()
+    tab.click("Issue revision")
+    expect working_copy(bo).revision == 2 and tab.texts(css(".overtaken ins")) == ["gently"]
+  })
+}
+
 test "steps that two teachers add at once are both kept" with test_tabs {
   play(() => {
     (ann, bo) = department()

@@ -25,6 +25,14 @@ view ReviseScreen(number: Int) at "/lessons/{number}/revise" in Shell {
   // Stet would quietly merge typing from an earlier visit with what has been saved since.
   var is_stale = @began_from < @latest.number
 
+  // The same goes for another tab's typing, which can be continued here after the plan has changed.
+  task notice_stale_typing {
+    restart on @latest.number
+
+    has_typing_waiting = drafts.all.any(it => it.has_form and not it.unshown.is_empty())
+    if has_typing_waiting and @began_from < @latest.number { @is_stale = true }
+  }
+
   fn refuse_stale_draft_once() {
     if not @is_stale { return }
     @is_stale = false
@@ -33,7 +41,8 @@ view ReviseScreen(number: Int) at "/lessons/{number}/revise" in Shell {
     )
   }
 
-  task remember_base { _ = Storage.set(:local, base_key(number), "{@began_from}") }
+  // Drafts are kept in `:unsent`, which outlasts a sign-out, so this has to be too.
+  task remember_base { _ = Storage.set(:unsent, base_key(number), "{@began_from}") }
 
   <title>"Revise lesson {number}"</title>
   <header>
@@ -74,10 +83,11 @@ view ReviseScreen(number: Int) at "/lessons/{number}/revise" in Shell {
   </form>
 }
 
-// If this device has kept some unsaved typing, returns the revision that it began from.
+// If this device has kept some unsaved typing, returns the revision that it began from. If that
+// isn't known, it may have been the first.
 fn kept_draft_base(lesson: Int) -> Int? {
   if not drafts.exists("revision") { return none }
-  (try Storage.get(:local, base_key(lesson))).to_int()
+  Storage.get(:unsent, base_key(lesson))?.to_int() else 1
 }
 
 fn base_key(lesson: Int) -> Text { "revising lesson {lesson} from" }

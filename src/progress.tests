@@ -90,6 +90,21 @@ test "marking a past day suggests the revision that was in use then" {
   })
 }
 
+test "changing the day doesn't replace the revision that the teacher has chosen" {
+  play(() => {
+    (ann, bo) = department()
+    _ = ann.send(Server.classes.add("7A"))
+    rewrite(bo, ["Two."], :correction)
+    wait(72h)
+    tab = ann.open_tab("/lessons/1")
+    tab.click("Mark 7A taught lesson 1")
+    tab.click("Revision 1")
+    tab.type("Taught on", "2027-03-03")
+    tab.click("Pin to this revision")
+    expect tab.texts(css(".mark")) == ["Rev 1 Mar 3 1 to go over"]
+  })
+}
+
 test "a teacher who issues a correction sees at once who learned the old wording" {
   play(() => {
     (ann, bo) = department()

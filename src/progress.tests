@@ -105,6 +105,39 @@ test "changing the day doesn't replace the revision that the teacher has chosen"
   })
 }
 
+// Revision 1 is from March 1, revision 2 from March 3 and revision 3 from March 5.
+test "a class is pinned to the revision that its teacher chose, whichever days she tries" {
+  set_time_limit(120s)
+  play(() => {
+    (ann, bo) = department()
+    for step in ["Two.", "Three."] {
+      wait(48h)
+      rewrite(bo, [step], :correction)
+    }
+
+    wait(24h)
+    tab = ann.open_tab("/lessons/1")
+    for chosen in 1..=3 {
+      first_day = 2 * chosen - 1
+      for day_before_choosing in first_day..=6 {
+        name = "Rev{chosen} day{day_before_choosing}"
+        id = ann.send(Server.classes.add(name))
+        wait(5s)
+        tab.click("Mark {name} taught lesson 1")
+        tab.type("Taught on", "{march(day_before_choosing)}")
+        tab.click("Revision {chosen}")
+        for day in 1..=6 {
+          tab.type("Taught on", "{march(day)}")
+          if day >= first_day { expect tab.is_checked("Revision {chosen}") }
+        }
+
+        tab.click("Pin to this revision")
+        expect marks_of(ann, id).map(it => it.revision) == [chosen]
+      }
+    }
+  })
+}
+
 test "a teacher who issues a correction sees at once who learned the old wording" {
   play(() => {
     (ann, bo) = department()

@@ -27,7 +27,12 @@ view MarkForm(class: Class, lesson: Lesson, reading: Int?, on.close) {
   var day = @today
 
   // This doesn't follow the lesson, so a revision that arrives meanwhile is never chosen for them.
-  var chosen = likely_revision(lesson, @day, reading)
+  var suggested = likely_revision(lesson, @day, reading)
+
+  // The teacher's own choice stands on any day that offers it.
+  var picked: Int? = none
+  live is_offered = lesson.find(@picked) is some(revision) and existed_on(revision, @day)
+  live chosen = if @is_offered { @picked } else { @suggested }
 
   fn save(revision: Int) {
     await Server.marks.mark_taught(class.id, lesson.number, revision, @day)
@@ -53,7 +58,7 @@ view MarkForm(class: Class, lesson: Lesson, reading: Int?, on.close) {
           required
           max="{@today}"
           value={edit @day}
-          on.change={@chosen = likely_revision(lesson, @day, reading)}
+          on.change={@suggested = likely_revision(lesson, @day, reading)}
         />
       </label>
     </div>
@@ -73,7 +78,8 @@ view MarkForm(class: Class, lesson: Lesson, reading: Int?, on.close) {
             aria-label="Revision {revision.number}"
             required
             checked={@chosen == revision.number}
-            on.change={@chosen = revision.number}
+            on.change={@picked = revision.number}
+            on.click={@picked = revision.number}  // Confirming the suggestion isn't a change.
           />
           <span>
             <RevisionStamp number={revision.number} is_correction={revision.is_correction}/>

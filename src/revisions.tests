@@ -171,6 +171,17 @@ test "the history shows each edit's author, flag, and wording before and after" 
   })
 }
 
+test "the history shows a line that has moved from one step to another" with test_tabs {
+  play(() => {
+    (ann, bo) = department()
+    rewrite(bo, ["Measure.\nCramp it.", "Saw."])
+    rewrite(bo, ["Measure.", "Cramp it.\nSaw."], :correction)
+    tab = ann.open_tab("/lessons/1/history")
+    expect not tab.is_visible("No wording differs.")
+    expect tab.has_text(css(".is-correction .changes"), "Cramp it.")
+  })
+}
+
 // Returns a tab in which step 1 has been reworded, and is ready to be issued.
 fn editing_tab(teacher: TestClient) -> BrowserTab {
   tab = teacher.open_tab("/lessons/1")

@@ -4,14 +4,17 @@ import extra/prose_diff { Paragraph, Row, Span }
 import ../../share/plans { Plan }
 
 pub view Changes(before: Plan, after: Plan) {
-  live rows = prose_diff.compare(paragraphs(before), paragraphs(after))
-    .filter(row => row.change != :unchanged)
+  live rows = changed_rows(before, after)
 
   if @rows.is_empty() {
     <p class="muted">"No wording differs."</p>
   } else {
     <diff_view.ProseRows class="changes" rows={@rows} whole_text={true}/>
   }
+}
+
+fn changed_rows(before: Plan, after: Plan) -> List<Row> {
+  prose_diff.compare(paragraphs(before), paragraphs(after)).filter(row => row.change != :unchanged)
 }
 
 fn paragraphs(plan: Plan) -> List<Paragraph> {

@@ -18,19 +18,23 @@ fn changed_rows(before: Plan, after: Plan) -> List<Row> {
 }
 
 fn paragraphs(plan: Plan) -> List<Paragraph> {
-  var all = labeled("Title", plan.title)
-  all.append(labeled("Aim", plan.aim))
-  all.append(labeled("Tool", plan.tools))
-  all.append(labeled("Caution", plan.safety))
-  for i, step in plan.steps { all.append(labeled("Step", step.text, suffix: " {i + 1}")) }
+  var all = by_line("Title", plan.title)
+  all.append(by_line("Aim", plan.aim))
+  all.append(by_line("Tool", plan.tools))
+  all.append(by_line("Caution", plan.safety))
+
+  // Labels aren't compared, so a step stays whole. Otherwise a line could change steps unseen.
+  for i, step in plan.steps {
+    all.push(paragraph("Step", "Step {i + 1}", step.text.trim()))
+  }
+
   all
 }
 
-fn labeled(kind: Str, text: Str, suffix: Str = "") -> List<Paragraph> {
-  lines = text.lines().filter(line => not line.is_blank())
-  lines.map(line => Paragraph {
-    kind: :other(kind),
-    spans: [Span { text: line }],
-    label: "{kind}{suffix}",
-  })
+fn by_line(kind: Str, text: Str) -> List<Paragraph> {
+  text.lines().filter(line => not line.is_blank()).map(line => paragraph(kind, kind, line))
+}
+
+fn paragraph(kind: Str, label: Str, text: Str) -> Paragraph {
+  Paragraph { kind: :other(kind), spans: [Span { text }], label }
 }

@@ -140,6 +140,11 @@ test "a change to any part of a plan counts, but a step's id doesn't" {
   )
 }
 
+test "no kind of space at either end of a passage is a change of wording" {
+  padded = each("Saw.\u{a0}", "\u{3000}Saw.", "\u{feff}Saw.\n")
+  expect plan_of(["Saw."]).reads_like(plan_of([padded]))
+}
+
 test "a restore is refused from an outdated history, or if it would change nothing" {
   play(() => {
     (ann, bo) = department()

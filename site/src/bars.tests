@@ -49,6 +49,11 @@ test "a step that's removed or moved has a bar" {
   expect margin(["a b c d", "d a b c!"]) == "d|2! a b c"
 }
 
+test "a space at the end of a passage gets no bar" {
+  span = span_of(["a", "a\u{a0}"])
+  expect method(span)[0].bar is none and for_passage(span, plan => plan.steps[0].text) is none
+}
+
 test "a later improvement doesn't hide a correction" {
   expect margin(["a", "a2!", "a3"]) == "a3|2!"
   expect margin(["a", "a2!", "a3!"]) == "a3|3!"

@@ -1,4 +1,5 @@
 // The wording of a lesson plan. A form shows the message that follows each `where`.
+import unicode
 
 pub const max_steps = 60
 
@@ -27,12 +28,12 @@ fn have_own_ids(steps: [Step]) -> Bool {
 // Whether a reader would find no difference. Steps' ids and spaces at either end don't count.
 pub fn Plan.reads_like(self, other: Plan) -> Bool {
   claim result
-    == (@title.trim() == other.title.trim()
-      and @aim.trim() == other.aim.trim()
-      and @tools.trim() == other.tools.trim()
-      and @safety.trim() == other.safety.trim()
+    == (unicode.trim(@title) == unicode.trim(other.title)
+      and unicode.trim(@aim) == unicode.trim(other.aim)
+      and unicode.trim(@tools) == unicode.trim(other.tools)
+      and unicode.trim(@safety) == unicode.trim(other.safety)
       and @steps.size == other.steps.size
-      and every i, step in @steps { step.text.trim() == other.steps[i].text.trim() })
+      and every i, step in @steps { unicode.trim(step.text) == unicode.trim(other.steps[i].text) })
 
   @wording() == other.wording()
 }
@@ -40,5 +41,5 @@ pub fn Plan.reads_like(self, other: Plan) -> Bool {
 fn Plan.wording(self) -> List<Text> {
   var passages: List<Text> = [@title, @aim, @tools, @safety]
   passages.append(@steps.map(step => Text(step.text)))
-  passages.map(passage => Text(passage.trim()))
+  passages.map(passage => Text(unicode.trim(passage)))
 }

@@ -1,6 +1,7 @@
 // Works out where a page's revision bars go. A `span` is a run of a lesson's revisions, from the
 // one that's being compared with to the one that's shown.
 import diff
+import unicode
 import ../../share/plans { Plan, Step }
 import ../../share/history { Revision }
 
@@ -10,7 +11,7 @@ pub data Bar { revision: Int, is_correction: Bool }
 pub data MethodLine { key id: Int, text: Text, position: Int?, bar: Bar? }
 
 pub fn for_passage(span: [Revision], text_of: fn(Plan) -> Text) -> Bar? {
-  bar_for(span, (before, after) => text_of(before).trim() != text_of(after).trim())
+  bar_for(span, (before, after) => unicode.trim(text_of(before)) != unicode.trim(text_of(after)))
 }
 
 // Returns the shown revision's steps, with each one that has been removed in its old place.
@@ -62,5 +63,5 @@ fn changed_steps(before: Plan, after: Plan) -> List<Int> {
 }
 
 fn worded_steps(plan: Plan) -> List<(Int, Text)> {
-  plan.steps.map(step => (step.id, Text(step.text.trim())))
+  plan.steps.map(step => (step.id, Text(unicode.trim(step.text))))
 }

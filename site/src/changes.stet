@@ -1,4 +1,5 @@
 // The wording before and after an edit, with removed words struck out and added ones underlined.
+import unicode
 import extra/diff_view
 import extra/prose_diff { Paragraph, Row, Span }
 import ../../share/plans { Plan }
@@ -25,7 +26,7 @@ fn paragraphs(plan: Plan) -> List<Paragraph> {
 
   // Labels aren't compared, so a step stays whole. Otherwise a line could change steps unseen.
   for i, step in plan.steps {
-    all.push(paragraph("Step", "Step {i + 1}", step.text.trim()))
+    all.push(paragraph("Step", "Step {i + 1}", unicode.trim(step.text)))
   }
 
   all

@@ -109,6 +109,17 @@ test "a correction that's saved while classes are being marked and caught up isn
   })
 }
 
+test "what's sent for a correction doesn't grow with the number of others" {
+  play(() => {
+    (ann, bo) = department()
+    _ = taught_class(ann, "7A", 1)
+    rewrite(bo, ["Two."], :correction)
+    alone = ann.send(Server.corrections.list())[0].classes
+    rewrite(bo, ["Three."], :correction)
+    expect ann.send(Server.corrections.list())[1].classes == alone
+  })
+}
+
 // ## Through the page
 
 test "a teacher goes over a correction from her list, and her colleague sees it" with test_tabs {

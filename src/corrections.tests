@@ -3,9 +3,11 @@ import tasks
 import test_tabs { css }
 import server/scenarios { TestClient, kill, start, wait }
 import ./account { signed_in }
+import ./classes
 import ./lessons { plan_of }
 import ./main { play }
 import ./marks { marks_of, taught_class, teach }
+import ./progress
 import ./revisions { department, rewrite }
 
 with scenarios
@@ -117,6 +119,41 @@ test "what's sent for a correction doesn't grow with the number of others" {
     alone = ann.send(Server.corrections.list())[0].classes
     rewrite(bo, ["Three."], :correction)
     expect ann.send(Server.corrections.list())[1].classes == alone
+  })
+}
+
+// The size of each reply that tells a teacher about lessons or classes.
+fn reply_sizes(teacher: TestClient, class_id: Str) -> List<Int> {
+  replies = [
+    teacher.post_call(Server.corrections.list()),
+    teacher.post_call(Server.lessons.contents()),
+    teacher.post_call(Server.lessons.get(1)),
+    teacher.post_call(Server.classes.logbook(class_id)),
+    teacher.post_call(Server.progress.register()),
+    teacher.post_call(Server.progress.of_class(class_id)),
+    teacher.post_call(Server.progress.of_lesson(1)),
+  ]
+  expect replies.all(reply => reply.status() == 200)
+  replies.map(reply => reply.body.size)
+}
+
+// The history is never trimmed, so a reply that outgrew it would one day fail for good.
+test "no reply grows faster than the history" {
+  set_time_limit(120s)
+  play(() => {
+    (ann, bo) = department()
+    (level, _) = (taught_class(ann, "7A", 1), taught_class(ann, "7B", 1))
+    var sizes = List<List<Int>>()
+    for number in 2..=30 {
+      rewrite(bo, ["Way {number}."], :correction)
+      ann.send(Server.corrections.go_over(level, 1, number))
+      if number % 10 == 0 { sizes.push(reply_sizes(ann, level)) }
+    }
+
+    // Times aren't all written with as many digits, so this allows a few bytes for each correction.
+    for i in 0..sizes[0].size {
+      expect sizes[2][i] - sizes[1][i] <= sizes[1][i] - sizes[0][i] + 40
+    }
   })
 }
 

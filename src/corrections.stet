@@ -1,16 +1,17 @@
 // Which classes were taught before each correction, and catching them up.
 import calls
+import time
 import server/backend { Tx, User }
 import ../share/history { Revision }
 import ../share/plans { Plan }
 import ./access
 import ./classes { Class }
 import ./lessons
-import ./marks { Mark }
 import ./state { Stamp, State, Teaching }
 
-// A class that was taught before a correction.
-pub data Affected { class: Class, mark: Mark, is_outstanding: Bool }
+// A class that was taught before a correction. `revision` is the one that it received. This isn't
+// a whole Mark, since that would repeat every other correction under each.
+pub data Affected { class: Class, revision: Int, taught_on: time.Date, is_outstanding: Bool }
 
 // `title` and `latest` are from the lesson's newest revision, and `before` is the wording that was
 // corrected.
@@ -106,9 +107,10 @@ fn affected(db: State, user: User, class: Class, lesson: Int, correction: Int) -
     found.class == class and found.is_outstanding == db.owes(class.id, lesson, correction)
   }
 
-  mark = try marks.find(db, user, class.id, lesson)
-  if mark.revision >= correction { return none }
-  Affected { class, mark, is_outstanding: mark.outstanding.has(correction) }
+  Teaching { revision, taught_on, catch_ups, .. } =
+    try access.teaching(db, user, class.id, lesson, :read)
+  if revision >= correction { return none }
+  Affected { class, revision, taught_on, is_outstanding: not catch_ups.has(correction) }
 }
 
 // This names one correction, so a screen that's out of date can't clear a newer one unread.

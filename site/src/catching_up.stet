@@ -119,7 +119,7 @@ view GoOverButton(correction: Correction, affected: Affected) {
           <p class="alert warning">
             <span>
               "The plan has been revised again since. "
-              <a href="/lessons/{correction.lesson}?since={affected.mark.revision}">
+              <a href="/lessons/{correction.lesson}?since={affected.revision}">
                 "Compare today's wording with what they had."
               </a>
             </span>
@@ -135,7 +135,7 @@ view GoOverButton(correction: Correction, affected: Affected) {
 }
 
 fn had(affected: Affected) -> Text {
-  "had rev {affected.mark.revision} on {locale.date(affected.mark.taught_on, :month_and_day)}"
+  "had rev {affected.revision} on {locale.date(affected.taught_on, :month_and_day)}"
 }
 
 fn subject(correction: Correction, affected: Affected) -> Text {

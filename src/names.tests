@@ -39,6 +39,18 @@ test "nobody is invited under a colleague's name" with scenarios {
   })
 }
 
+test "nobody can sign with a colleague's name written backwards, or with no name" with scenarios {
+  play(() => {
+    (_, bo) = (joined("ann"), joined("bo"))
+
+    // A browser draws the first as "ann", and the second as nothing.
+    name = each("\u{202e}nna", "\u{3164}")
+    expect bo.send(Server.account.rename(Edit.of("bo", name))) fails e and e.kind is :invalid
+    expect signed_in("admin").send(Server.people.invite(name, "cy@example.com", :teacher)) fails e
+      and e.kind is :invalid
+  })
+}
+
 test "an invitation holds its name until it's withdrawn, and can be sent again" with scenarios {
   play(() => {
     (ann, head) = (joined("ann"), signed_in("admin"))

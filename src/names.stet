@@ -1,6 +1,7 @@
 // The history shows people by name, so two accounts mustn't have names that read alike.
 import calls
 import unicode
+import server/account as logins
 import ./state { State, UserName }
 
 // Only letters, accents and digits count, since a reader wouldn't notice a second space, a curly
@@ -17,6 +18,10 @@ fn key(name: Str) -> Text {
 
   unicode.name_key(visible)
 }
+
+// Comparing letters is only enough if nothing unseen can hide them or turn them round. Any kind of
+// space is allowed, since NFKC makes it an ordinary one.
+pub fn is_legible(name: Str) -> Bool { logins.is_visible_name(unicode.trim(unicode.nfkc(name))) }
 
 fn is_taken(db: State, user_id: Str, name: Str) -> Bool {
   db.names.all().to_list().any(((id, other)) => id != user_id and read_alike(other, name))

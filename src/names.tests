@@ -26,6 +26,24 @@ test "a letter, an accent or a digit tells two names apart" {
   expect not read_alike("王芳", "王伟")
 }
 
+test "a name is legible in any script, and with any kind of space" {
+  expect is_legible(
+    each("Zoe\u{308} O\u{2019}Neil ", "Dr\u{a0}Ash", "山田\u{3000}花子", "علی\u{200c}رضا", "דוד")
+  )
+}
+
+test "no character that sets the direction of text is legible, wherever it's put" {
+  ranges = unicode.property_ranges("Bidi_Control") else panic("no such property")
+  for range in ranges.chunks(2) {
+    for code in range[0]..=range[1] {
+      mark = Char.of(code) else panic("not a character")
+      for name in ["{mark}Ann Ash", "Ann {mark}Ash", "Ann Ash{mark}"] {
+        expect not is_legible(name)
+      }
+    }
+  }
+}
+
 fn names_seen_by(head: TestClient) -> List<Text> {
   head.send(Server.people.list()).map(person => person.name).sorted()
 }

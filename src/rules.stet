@@ -36,6 +36,13 @@ pub State is saved_state.Stored {
       tx.keeps_rule("nobody is given a name that reads like a colleague's", are_names_apart)
     proved require kept_names
 
+    are_names_legible = names.all_changes(before.names, (_, _, new_name) => {
+      new_name is not some(name) or is_legible(name)
+    })
+
+    kept_legible = tx.keeps_rule("nobody is given a name with unseen characters", are_names_legible)
+    proved require kept_legible
+
     is_past_fixed = revisions.all_old_rows(before.revisions, _ => false)
     kept_past = tx.keeps_rule("a past revision is never changed or removed", is_past_fixed)
     proved require kept_past

@@ -79,6 +79,17 @@ test "nobody is given a name that reads like a colleague's" {
   expect broken_by("bo", :head, db => db.names.put("new", "Ann Ash")) == rule
 }
 
+test "nobody is given a name with unseen characters, but one who has it can go on working" {
+  rule = "nobody is given a name with unseen characters"
+  name: UserName = "\u{202e}hsA nnA"
+  expect broken_by("bo", db => db.names.put("bo", name)) == rule
+  expect broken_by("bo", :head, db => db.names.put("new", name)) == rule
+
+  var before = starting_state()
+  before.names.put("bo", name)
+  expect broken_by("bo", :teacher, before, db => db.revisions.put((1, 4), revision_by("bo"))) == ""
+}
+
 test "two people who already share a name can go on working, and either can change it" {
   var before = starting_state()
   before.names.put("bo", "Ann Ash")

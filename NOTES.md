@@ -18,7 +18,7 @@ Who may see and do what:
 Plans:
 - A past revision is never changed or removed.
 - Each revision records who saved it and when. Nobody can save anything in a colleague's name.
-- Nobody takes, or is invited under, a name that reads like a colleague's. Once someone has joined, only they can change their name.
+- Nobody takes, or is invited under, a name that reads like a colleague's, or that has characters which can't be seen. Once someone has joined, only they can change their name.
 - A lesson's revisions are numbered from 1 with no gaps, so the wording before each edit is always there.
 - Restoring a revision adds a new one, with exactly the old wording.
 - An edit made from an outdated copy is refused. What was typed is kept, and the colleague's change is shown.

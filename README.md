@@ -23,7 +23,7 @@ These rules (src/rules.stet) are checked on every change, and are proved for eve
 - A class is never removed. Only the head of department can change a colleague's class, or hand one over.
 - Each mark, catch-up, undoing and hand-over adds an entry to that class's logbook that says so. No entry records something that didn't happen, and none is changed or removed.
 - Every revision, mark, catch-up and logbook entry has the caller's account and the present time.
-- Nobody is given a name that reads like another account's. Which names read alike is only tested, and two that were alike before this rule stay so until one is changed.
+- Nobody is given a name that reads like another account's, or that has characters which can't be seen. Which names those are is only tested, and a name from before these rules stays until it's changed.
 
 The rules about whose class it is, whose account and time are recorded, and one catch-up at a time have an exception for the sample. In an empty register, the head may write a history for accounts that the same change creates.
 

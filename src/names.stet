@@ -29,10 +29,15 @@ fn is_taken(db: State, user_id: Str, name: Str) -> Bool {
 
 pub fn set(edit db: State, user_id: Str, name: UserName) {
   claim fails
-    == any (id, other) in (old db).names.entries() { id != user_id and read_alike(other, name) }
+    == (not is_legible(name)
+      or any (id, other) in (old db).names.entries() { id != user_id and read_alike(other, name) })
   claim if succeeds { db.names.row(user_id) == name }
 
   if is_taken(db, user_id, name) { fail calls.invalid("A colleague already has that name.") }
+  if not is_legible(name) {
+    fail calls.invalid("That name has a character that can't be seen. Try typing it afresh.")
+  }
+
   db.names.put(user_id, name)
 }
 
@@ -45,5 +50,6 @@ pub fn add_numbered(edit db: State, user_id: Str, wanted: Str) {
     name = "{wanted} {number}"
   }
 
+  if not is_legible(name) { panic("the app's own names are plain") }
   db.names.insert(user_id, UserName.of(name) else panic("the app's own names are short"))
 }

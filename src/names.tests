@@ -76,7 +76,7 @@ test "an invitation holds its name until it's withdrawn, and can be sent again" 
       head.send(Server.people.invite(name, "cy@example.com", :teacher))
     }
 
-    renaming = Server.account.rename(Edit.of("ann", "C\u{200b}y"))
+    renaming = Server.account.rename(Edit.of("ann", "C.Y."))
     expect ann.send(renaming) fails e and e.message == "A colleague already has that name."
     head.send(Server.people.withdraw(id_of(head, "cy")))
     expect ann.send(renaming) succeeds

@@ -303,3 +303,19 @@ test "only the head can write a history, into an empty register, and in no colle
     .contains("only the head")
   expect broken_by("bo", :head, db => write_history(edit db, "new")) == rule
 }
+
+// Writes a history in which the head has marked a class that `teacher_id` teaches.
+fn mark_in_history(edit db: State, teacher_id: Str) {
+  write_history(edit db, "new")
+  db.revisions.put((1, 1), revision_by("new"))
+  db.classes.put("7a", Class { name: "7A", teacher_id })
+  set_mark(edit db, "7a", teaching_by("bo", 1), [entry_by("bo")])
+}
+
+test "even in an empty register, the head can't mark a real colleague's class" {
+  var blank = State {}
+  blank.names.put("ann", "Ann")
+  expect broken_by("bo", :head, blank, db => mark_in_history(edit db, "new")) == ""
+  expect broken_by("bo", :head, blank, db => mark_in_history(edit db, "ann"))
+    == "only a class's own teacher can mark it"
+}

@@ -25,7 +25,7 @@ These rules (src/rules.stet) are checked on every change, and are proved for eve
 - Every revision, mark, catch-up and logbook entry has the caller's account and the present time.
 - Nobody is given a name that reads like another account's, or that has characters which can't be seen. Which names those are is only tested, and a name from before these rules stays until it's changed.
 
-The rules about whose class it is, whose account and time are recorded, and one catch-up at a time have an exception for the sample. In an empty register, the head may write a history for accounts that the same change creates.
+The rules about whose class it is, whose account and time are recorded, and one catch-up at a time have an exception for the sample. In an empty register, the head may write a history in the names of accounts that the same change creates, and mark those accounts' classes.
 
 ### Proved of the calls that the page makes
 - **Revising and restoring** are accepted exactly when they're made from the newest revision and change its wording, ignoring spaces at either end of a passage. They add one revision, with the wording, note and correction flag that the teacher chose, and clear no correction.

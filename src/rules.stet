@@ -85,13 +85,12 @@ pub State is saved_state.Stored {
     proved require kept_hand_overs
 
     only_own_marks = teachings.all_changes(before.teachings, ((class_id, _), _, _) => {
+      class = classes.get(class_id) else return true  // The invariants refuse a mark with no class.
       before.classes.get(class_id)?.teacher_id == tx.user_id
+        or is_sample_teacher(class.teacher_id, before, after, tx)
     })
 
-    kept_marks = tx.keeps_rule(
-      "only a class's own teacher can mark it",
-      only_own_marks or may_load_sample(before, tx),
-    )
+    kept_marks = tx.keeps_rule("only a class's own teacher can mark it", only_own_marks)
     proved require kept_marks
 
     are_pins_fixed = teachings.all_changes(before.teachings, ((_, lesson), old_row, new_row) => {
@@ -269,9 +268,12 @@ fn has_same_pin(a: Teaching, b: Teaching) -> Bool {
 // A stamp has to be the caller's own, and for this moment. Only the sample brings a history with
 // it, and that can only name the accounts that it creates.
 fn is_genuine(stamp: Stamp, before: State, after: State, tx: saved_state.Tx) -> Bool {
-  is_new_account = after.names.has(stamp.user_id) and not before.names.has(stamp.user_id)
   stamp == Stamp { user_id: tx.user_id, at: tx.now }
-    or (may_load_sample(before, tx) and is_new_account)
+    or is_sample_teacher(stamp.user_id, before, after, tx)
+}
+
+fn is_sample_teacher(user_id: Str, before: State, after: State, tx: saved_state.Tx) -> Bool {
+  may_load_sample(before, tx) and after.names.has(user_id) and not before.names.has(user_id)
 }
 
 fn may_load_sample(before: State, tx: saved_state.Tx) -> Bool {

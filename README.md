@@ -14,7 +14,7 @@ Open http://127.0.0.1:8081, and sign in with those as the head of department. Th
 
 ## What's proved and what's tested
 ### Proved of every change
-These rules (src/rules.stet) are checked on every change, and are proved for every mutation but one. Loading the fixed sample calls `skip_proof`, and so is only checked and tested. package.stet lets no other file call that.
+These rules (src/rules.stet) are checked on every change, and are proved for every change but one. Loading the fixed sample calls `skip_proof`, and so is only checked and tested. package.stet lets no other file call that.
 - A past revision is never changed or removed, and a new one leaves no gap in the numbers. A first revision is never a correction.
 - A revision that says it restores another has exactly that one's wording.
 - Only a class's own teacher can mark it taught or caught up, or take either back.
@@ -23,6 +23,7 @@ These rules (src/rules.stet) are checked on every change, and are proved for eve
 - A class is never removed. Only the head of department can change a colleague's class, or hand one over.
 - Each mark, catch-up, undoing and hand-over adds an entry to that class's logbook that says so. No entry records something that didn't happen, and none is changed or removed.
 - Every revision, mark, catch-up and logbook entry has the caller's account and the present time.
+- Only the head of department can set someone else's name.
 - Nobody is given a name that reads like another account's, or that has characters which can't be seen. Which names those are is only tested, and a name from before these rules stays until it's changed.
 
 The rules about whose class it is, whose account and time are recorded, and one catch-up at a time have an exception for the sample. In an empty register, the head may write a history in the names of accounts that the same change creates, and mark those accounts' classes.
@@ -31,8 +32,9 @@ The rules about whose class it is, whose account and time are recorded, and one 
 - **Revising and restoring** are accepted exactly when they're made from the newest revision and change its wording, ignoring spaces at either end of a passage. They add one revision, with the wording, note and correction flag that the teacher chose, and clear no correction.
 - **Marking a class taught** is accepted exactly when it's the teacher's own class, it has no mark for that lesson, the revision exists and the day is possible. It saves the revision and the day that were named. No time zone stops a teacher from marking a lesson that they've really taught.
 - **Going over a correction** that a class owes is always accepted from its own teacher. It clears that one for that class, and no other. Taking it back makes just that one owed again, and taking back a mark removes just that mark.
-- **The list of corrections** has every correction, and nothing else. Under each are exactly the classes that were taught before it, with whether they still owe it.
-- **The register, and the marks beside a lesson,** have every class that isn't archived. They and a class's own page are sent each real pin, with exactly the corrections that are owed.
+- **The list of corrections** has every correction, and nothing else. Under each are exactly the classes that were taught before it, with the revision that each received, the day, and whether it still owes it.
+- **The register, and the marks beside a lesson,** have every class that isn't archived. They and a class's own page are sent each real pin, with exactly the corrections that are owed and those that have been gone over.
+- **Renaming a class or handing it over** changes no mark, and takes no class out of the register. A hand-over goes to the teacher who was chosen.
 - **The count beside Corrections** is never 0 while one of the teacher's current classes owes one. Its exact value is only tested.
 - **A lesson's history** has every revision in order, as it was saved, under its author's present name.
 
@@ -41,7 +43,7 @@ Several of these rest on the saved rows being valid (src/valid.stet). It's prove
 These proofs cover each export's own function, for calls that don't panic. They trust Stet's store, and stop short of signing in, HTTP and the page. So what the page sends, and how it draws an answer, are only tested.
 
 ### Only checked on every change
-- Only the head can set someone else's name, and can't change it once they've joined.
+- Once someone has joined, only they can change their name.
 
 ### Only tested
 All the rest: signing in, who may read what, who may invite and disable people, that only the head sees email addresses, the order of lists, the wording that's shown with a correction, the contents and the logbook as they're shown, the bars and the comparisons, keeping what was typed after a refusal, and everything else on the page.

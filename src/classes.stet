@@ -95,7 +95,16 @@ export mutation add(user: User, edit db: State, edit tx: Tx, name: ClassName) ->
   id
 }
 
+// Whether every class has the marks that it had, and is in the register or out of it as it was.
+spec fn hides_nothing(before: State, after: State) -> Bool {
+  identical(after.teachings, before.teachings) and every id: Text {
+    after.classes.row(id)?.is_archived == before.classes.row(id)?.is_archived
+  }
+}
+
 export mutation rename(user: User, edit db: State, id: Text, change: Edit<ClassName>) -> ClassName {
+  claim hides_nothing(old db, db)
+
   class = access.class(db, user, id, :manage)
   name = change.over(class.name)
   db.classes.put(id, state.Class { ..class, name })
@@ -116,6 +125,9 @@ export mutation hand_over(
   seen: Seen<Text>,
   teacher_id: Text,
 ) {
+  claim hides_nothing(old db, db)
+  claim if succeeds { db.classes.row(id)?.teacher_id == teacher_id }
+
   class = access.class(db, User.of_staff(head), id, :manage)
   seen.check_unchanged(
     class.teacher_id,

@@ -67,7 +67,14 @@ spec fn has_right_classes(db: State, user: User, shown: Correction) -> Bool {
     classes.is_faithful(db, user, it.class)
       and db.was_taught_before(it.class.id, lesson, number)
       and it.is_outstanding == db.owes(it.class.id, lesson, number)
+      and has_real_pin(db, lesson, it)
   }
+}
+
+spec fn has_real_pin(db: State, lesson: Int, shown: Affected) -> Bool {
+  db.teachings.row((shown.class.id, lesson)) is some(mark)
+    and shown.revision == mark.revision
+    and shown.taught_on == mark.taught_on
 }
 
 fn describe(db: State, user: User, lesson: Int, number: Int, every_class: [Class]) -> Correction {
@@ -104,7 +111,9 @@ fn affected(db: State, user: User, class: Class, lesson: Int, correction: Int) -
   }
 
   claim if succeeds and result is some(found) {
-    found.class == class and found.is_outstanding == db.owes(class.id, lesson, correction)
+    found.class == class
+      and found.is_outstanding == db.owes(class.id, lesson, correction)
+      and has_real_pin(db, lesson, found)
   }
 
   Teaching { revision, taught_on, catch_ups, .. } =

@@ -18,7 +18,8 @@ pub data Mark {
   caught_up: List<Int>,
 }
 
-// Whether `shown` has the class's real pin, and just the corrections that it owes.
+// Whether `shown` has the class's real pin, and just the corrections that it owes and has gone
+// over.
 pub spec fn is_faithful(db: State, class_id: Str, lesson: Int, shown: Mark?) -> Bool {
   saved = db.teachings.row((class_id, lesson)) else return shown is none
   shown is some(mark)
@@ -27,6 +28,7 @@ pub spec fn is_faithful(db: State, class_id: Str, lesson: Int, shown: Mark?) -> 
     and mark.taught_on == saved.taught_on
     and every number: Int {
       mark.outstanding.has(number) == db.owes(class_id, lesson, number)
+        and mark.caught_up.has(number) == saved.catch_ups.has(number)
     }
 }
 

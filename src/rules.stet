@@ -13,7 +13,9 @@ pub State is saved_state.Stored {
     is_head = tx.role >= Role.head.rank()
 
     only_own_name = names.all_changes(before.names, (member_id, _, _) => member_id == tx.user_id)
-    tx.guard_rule("only the head can set someone else's name", only_own_name or is_head)
+    kept_own_name =
+      tx.keeps_rule("only the head can set someone else's name", only_own_name or is_head)
+    proved require kept_own_name
 
     // A name is on all of its owner's history, so changing it changes who seems to have written
     // that.

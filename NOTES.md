@@ -1,9 +1,13 @@
 # Notes
 
 ## Open questions
-- **Can a teacher take back a mark?** The brief doesn't say, and a slip of the finger shouldn't be for ever. So a class's own teacher can, and the class's logbook keeps both the mark and its undoing.
+- **Should a class that still owes a correction be archivable?** It is, by its teacher or the head. The correction then leaves the register and the count, and is filed under Settled though nobody went over it. The logbook doesn't say who archived the class. Archiving could instead be logged, or refused until the class is caught up.
+- **May the head hand a class to themselves?** They may, since they can be one of the three. So they can take a class, mark it caught up and hand it back. Its logbook shows all three steps. The alternative is that the class's teacher has to agree.
+- **Should the history have a size limit?** It has none, and the register, Corrections, each history and each class's page all fetch every correction. Forty lessons with 200 corrections and 60 classes come to 3 MB. But a teacher who set out to could save about 1,300 corrections of the longest plan, and those screens would then fail for everyone, for good. A limit for each day would slow that, and fetching a page at a time would end it.
+- **Can a teacher take back a mark?** The brief doesn't say, and a slip of the finger shouldn't be for ever. So a class's own teacher can, and the class's logbook keeps both the mark and its undoing. The corrections that it owed go with the mark.
 - **Can an edit be flagged as a correction afterwards?** No, since past revisions never change. So that it isn't forgotten, the editor makes the author say which it is.
 - **Does a correction still need going over once a restore has undone it?** Yes. Nothing clears a correction but the class's teacher.
+- **What if a restore brings back wording that had been corrected?** The teacher is warned, but may go on. A class that's then taught it owes nothing until there's another correction.
 - **Who is in charge?** The brief names nobody, but someone has to let teachers in and pass on a leaver's classes. That's the head of department, who may be one of the three.
 - **Should the history keep the name that someone had at the time?** It shows their present name. So a name that one person has given up can be taken by another, whose own entries then carry it. Look-alike letters, such as a Latin and a Cyrillic "a", also count as different. If either matters, names should be the head's to set.
 
@@ -35,7 +39,7 @@ The sample:
 
 ## Other rules
 - A new lesson takes the next number and keeps it. Lessons aren't deleted or renumbered.
-- Every edit needs a note that says why, and has to change some wording.
+- Every edit needs a note that says why, and has to change some wording. Spaces at either end of a passage don't count, but those inside it do, and so do blank lines.
 - A class has one mark for each lesson. Its teacher says which revision it received, which needn't be the newest.
 - The revision that was in use on the day is suggested, or an older one if that's open. Otherwise, if the plan was revised on that day, the teacher has to choose. Their choice stands if they then change the day, unless that revision hadn't been written by it.
 - A mark can't be for a future day, or for a day before its revision was written. A first revision is excepted from that last, since it may have been in use on paper. The server allows for any time zone.
@@ -43,6 +47,7 @@ The sample:
 - A lesson that's open doesn't change when a colleague revises it. It says that it has been superseded.
 - Unless the reader chooses, the bars mark what has changed since the oldest revision that a class in the register was taught, or else since the previous one.
 - After an outdated edit is refused, the form has both people's changes, and asks which to keep where they overlap. It can then be issued.
+- Typing that's taken up again later is refused once if the plan has been revised since it began, even after a sign-out. The plan's wording is kept through a sign-out, but the note isn't.
 - An archived class leaves the register and the counts. Its corrections still show on its own page and under each correction.
 - Two classes may have the same name.
 - People's names are compared by their letters, accents and digits, ignoring case. An invitation holds its name until it's withdrawn. If the name of a sample teacher or of a head from ADMIN_EMAIL is taken, it gets a number.

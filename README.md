@@ -40,7 +40,7 @@ The rules about whose class it is, whose account and time are recorded, and one 
 
 Several of these rest on the saved rows being valid (src/valid.stet). It's proved that rows which pass the store's invariants are, and a new build checks those before it starts.
 
-These proofs cover each export's own function, for calls that don't panic. They trust Stet's store, and stop short of signing in, HTTP and the page. So what the page sends, and how it draws an answer, are only tested.
+These proofs cover each export's own function, for calls that don't panic. They trust Stet's store, and stop short of signing in, HTTP and the page. So what the page sends, and how it draws an answer, are only tested. That includes refusing outdated typing that the page has merged with a newer revision, since the server can't tell that it was outdated.
 
 ### Only checked on every change
 - Once someone has joined, only they can change their name.
@@ -50,7 +50,8 @@ All the rest: signing in, who may read what, who may invite and disable people, 
 - src/model.tests compares generated steps with a plain model of the rules.
 - src/races.tests has people act at once on the real store, in over a hundred runs for each race. Three more races go through the whole server, and get only about ten orders each.
 - src/access.tests finds each export by itself, and fails if a visitor or a disabled teacher can use one that isn't for signing in or choosing a password.
-- Others try outdated screens, lost replies, restarts and disk faults.
+- src/corrections.tests checks that no reply about lessons or classes grows faster than the history. Nothing limits the history itself.
+- Others try outdated screens, typing that's taken up again later, lost replies, restarts and disk faults.
 
 ## The code
 Start at src/state.stet for the data, src/rules.stet for its rules, and src/access.stet for who may do what. src/valid.stet has the terms that the claims use, and src/names.stet keeps people's names apart. Most other files in src/ export what the screens in site/src/ call, and share/ has the types that both use. No table is private, since every teacher may read them all.

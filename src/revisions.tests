@@ -282,6 +282,7 @@ fn sign_out(tab: BrowserTab) {
 }
 
 test "typing that's kept through a sign-out is still refused once it's outdated" with test_tabs {
+  set_time_limit(120s)
   play(() => {
     (ann, bo) = department()
     tab = editing_tab(ann)

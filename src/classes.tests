@@ -1,4 +1,4 @@
-import test_tabs { css }
+import test_tabs { BrowserTab, css }
 import server/scenarios { TestClient }
 import ./account { joined, signed_in }
 import ./corrections
@@ -8,6 +8,7 @@ import ./marks { taught_class, teach }
 import ./people { id_of, invited }
 import ./revisions { department, rewrite }
 import ./progress
+import ./sample
 
 with scenarios
 
@@ -135,5 +136,73 @@ test "a teacher renames and archives a class, and the head hands it over" with t
     office.type("New teacher", id_of(signed_in("admin"), "bo"))
     office.click("Hand over")
     expect bo.send(Server.progress.register())[0].class.is_mine
+  })
+}
+
+fn tabs_of(open: Int, left: Int, settled: Int) -> List<Text> {
+  ["Still to go over ({open})", "Left with archived classes ({left})", "Settled ({settled})"]
+}
+
+// Opens Corrections, and reads its tabs.
+fn tabs_in(tab: BrowserTab) -> List<Text> {
+  tab.visit("/corrections")
+  tab.texts(css("[role=tab]"))
+}
+
+test "archiving a class settles nothing that it owes, and its logbook says who did it"
+    with test_tabs {
+  set_time_limit(120s)
+  play(() => {
+    (head, ruth) = sample.loaded()
+    (office, ruths) = (head.open_tab("/corrections"), ruth.open_tab("/corrections"))
+    expect tabs_in(ruths) == tabs_of(3, 0, 1) and ruths.texts(css(".tally")) == ["3"]
+    office.visit("/classes/7A")
+    office.click("Archive this class…")
+    expect office.has_text(css("dialog"), "It still owes 2 corrections.")
+    office.click("Archive")
+
+    expect tabs_in(ruths) == tabs_of(2, 1, 1) and ruths.texts(css(".tally")) == ["1"]
+    ruths.click("Left with archived classes (1)")
+    expect ruths.texts(css(".entry .numeral")) == ["5"]
+    head.send(Server.classes.set_archived("7A", true))
+    ruths.visit("/classes/7A")
+    expect ruths.count(css(".logbook li")) == 8
+    expect ruths.texts(css(".logbook span"))[0] == "Archived the class"
+    expect ruths.texts(css(".logbook small"))[0] == "Head of department, Mar 1, 2027"
+
+    ruths.click("Return to the register")
+    expect ruths.count(css(".logbook li")) == 9
+    expect ruths.texts(css(".logbook span"))[0] == "Returned the class to the register"
+    expect ruths.texts(css(".logbook small"))[0] == "Ruth Okafor, Mar 1, 2027"
+    expect tabs_in(ruths) == tabs_of(3, 0, 1) and ruths.texts(css(".tally")) == ["3"]
+  })
+}
+
+test "going over a correction with an archived class settles it" with test_tabs {
+  play(() => {
+    (head, ruth) = sample.loaded()
+    head.send(Server.classes.set_archived("7A", true))
+    tab = ruth.open_tab("/classes/7A")
+    tab.click("Go over lesson 5 revision 2 with 7A")
+    tab.click("We've gone over it")
+    expect tabs_in(tab) == tabs_of(2, 0, 2)
+  })
+}
+
+test "the question before archiving counts the corrections that are still owed, if any"
+    with test_tabs {
+  play(() => {
+    (ann, bo) = department()
+    (id, _) = (taught_class(ann, "7A", 1), taught_class(ann, "7B", 1))
+    for step in ["Two.", "Three."] { rewrite(bo, [step], :correction) }
+    ann.send(Server.corrections.go_over(id, 1, 2))
+    tab = ann.open_tab("/classes/{id}")
+    tab.click("Archive this class…")
+    expect tab.has_text(css("dialog"), "It still owes 1 correction.")
+
+    ann.send(Server.corrections.go_over(id, 1, 3))
+    tab.reload()
+    tab.click("Archive this class…")
+    expect tab.has_text(css("dialog"), "Archive 7A?") and not tab.has_text(css("dialog"), "owes")
   })
 }

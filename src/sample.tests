@@ -1,9 +1,16 @@
 import test_tabs { css }
-import server/scenarios
+import server/scenarios { TestClient }
 import ./account { joined, signed_in }
 import ./classes
 import ./lessons { plan_of }
 import ./main { play }
+
+// Loads the sample, and returns the head and Ruth.
+pub fn loaded() -> (TestClient, TestClient) {
+  head = signed_in("admin")
+  head.send(Server.sample.load("a-password"))
+  (head, signed_in("ruth"))
+}
 
 test "the head loads the sample, and its teachers sign in to find corrections waiting"
     with scenarios, test_tabs {

@@ -86,6 +86,18 @@ pub State is saved_state.Stored {
       tx.keeps_rule("a hand-over goes in the class's logbook", are_hand_overs_logged)
     proved require kept_hand_overs
 
+    are_archivings_logged = classes.all_changes(before.classes, (id, old_row, new_row) => {
+      (some(was), some(now)) = (old_row, new_row) else return true
+      was.is_archived == now.is_archived
+        or after.has_logged(before, id, Event.of_archiving(now.is_archived))
+    })
+
+    kept_archivings = tx.keeps_rule(
+      "leaving the register or returning to it goes in the class's logbook",
+      are_archivings_logged,
+    )
+    proved require kept_archivings
+
     only_own_marks = teachings.all_changes(before.teachings, ((class_id, _), _, _) => {
       class = classes.get(class_id) else return true  // The invariants refuse a mark with no class.
       before.classes.get(class_id)?.teacher_id == tx.user_id
@@ -252,6 +264,10 @@ fn has_happened(event: Event, class_id: Str, before: State, after: State) -> Boo
     :handed_over(teacher_id) => before.classes.get(class_id) is some(was)
       and was.teacher_id != teacher_id
       and after.classes.get(class_id)?.teacher_id == teacher_id
+    :archived => before.classes.get(class_id)?.is_archived == false
+      and after.classes.get(class_id)?.is_archived == true
+    :returned_to_register => before.classes.get(class_id)?.is_archived == true
+      and after.classes.get(class_id)?.is_archived == false
   }
 }
 

@@ -57,6 +57,12 @@ pub type Event =
   | went_over(lesson: Int, correction: Int)
   | catch_up_taken_back(lesson: Int, correction: Int)
   | handed_over(teacher: Text)  // It's saved with their id, and sent to the page with their name.
+  | archived
+  | returned_to_register
+
+pub fn Event.of_archiving(is_archived: Bool) -> Event {
+  if is_archived { :archived } else { :returned_to_register }
+}
 
 pub data LogEntry { event: Event, made: Stamp }
 

@@ -171,6 +171,32 @@ test "a hand-over goes in that class's logbook, with the new teacher" {
   })
 }
 
+// Has Ann set whether 7B is archived, and add these entries to the logbook of `logged_in`.
+fn broken_by_archiving(was: Bool, now: Bool, entries: [LogEntry], logged_in: Str = "7b") -> Text {
+  var before = starting_state()
+  before.classes.put("7b", Class { name: "7B", teacher_id: "ann", is_archived: was })
+  broken_by("ann", :teacher, before, db => {
+    db.classes.put("7b", Class { name: "7B", teacher_id: "ann", is_archived: now })
+    for i, entry in entries { db.logbook.put((logged_in, "new {i}"), entry) }
+  })
+}
+
+test "a class leaves the register, or returns, only if its logbook says who did that" {
+  rule = "leaving the register or returning to it goes in the class's logbook"
+  (now, truth, untruth) = each(
+    (true, Event.archived, Event.returned_to_register),
+    (false, Event.returned_to_register, Event.archived),
+  )
+  (entry, false_entry) = (entry_by("ann", truth), entry_by("ann", untruth))
+  expect broken_by_archiving(not now, now, [entry]) == ""
+  expect broken_by_archiving(not now, now, []) == rule
+  expect broken_by_archiving(not now, now, [false_entry]) == rule
+  expect broken_by_archiving(not now, now, [entry], logged_in: "7a") == rule
+  expect broken_by_archiving(not now, now, [entry_by("bo", truth)]).contains("are signed")
+  expect broken_by_archiving(not now, now, [entry, false_entry]).contains("only what happened")
+  expect broken_by_archiving(now, now, [each(entry, false_entry)]).contains("only what happened")
+}
+
 // Sets or removes a class's mark for lesson 1, and adds these entries to its logbook.
 fn set_mark(edit db: State, class_id: Str, teaching: Teaching?, entries: [LogEntry]) {
   db.teachings.remove((class_id, 1))

@@ -39,6 +39,11 @@ view CorrectionsScreen(edit pile: Pile = :open) at "/corrections" in Shell {
 }
 
 fn pile_of(correction: Correction) -> Pile {
+  // It's settled exactly when no class owes it, whether that class is in the register or not.
+  claim (result == :settled) == every it in correction.classes { not it.is_outstanding }
+  claim (result == :open)
+    == any it in correction.classes { it.is_outstanding and not it.class.is_archived }
+
   is_open = correction.classes.any(it => it.is_outstanding and not it.class.is_archived)
   if is_open { :open } else { :settled }
 }

@@ -25,5 +25,7 @@ fn describe(entry: LogEntry) -> Text {
     :catch_up_taken_back(lesson, correction) =>
       "Took back the catch-up for lesson {lesson}, rev {correction}"
     :handed_over(teacher) => "Handed the class to {teacher}"
+    :archived => "Archived the class"
+    :returned_to_register => "Returned the class to the register"
   }
 }

@@ -1,7 +1,6 @@
 # Notes
 
 ## Open questions
-- **Should a class that still owes a correction be archivable?** It is, by its teacher or the head. The correction then leaves the register and the count, and is filed under Settled though nobody went over it. The logbook doesn't say who archived the class. Archiving could instead be logged, or refused until the class is caught up.
 - **May the head hand a class to themselves?** They may, since they can be one of the three. So they can take a class, mark it caught up and hand it back. Its logbook shows all three steps. The alternative is that the class's teacher has to agree.
 - **Should the history have a size limit?** It has none, and the register, Corrections, each history and each class's page all fetch every correction. Forty lessons with 200 corrections and 60 classes come to 3 MB. But a teacher who set out to could save about 1,300 corrections of the longest plan, and those screens would then fail for everyone, for good. A limit for each day would slow that, and fetching a page at a time would end it.
 - **Can a teacher take back a mark?** The brief doesn't say, and a slip of the finger shouldn't be for ever. So a class's own teacher can, and the class's logbook keeps both the mark and its undoing. The corrections that it owed go with the mark.
@@ -31,7 +30,8 @@ Classes:
 - Marking a lesson taught pins the class to the revision that it received, and no later edit moves the pin.
 - Every correction after that revision appears against the class until its teacher records going over it. Nothing else appears.
 - Going over one correction never clears another.
-- A class is never removed.
+- A correction is never shown as settled while any class owes it.
+- A class is never removed. It never leaves the register, or returns to it, without its logbook saying who did that.
 - Whatever is marked or taken back adds a line to the class's logbook that says so. A line records only what happened, and is never changed or removed.
 
 The sample:
@@ -48,7 +48,8 @@ The sample:
 - Unless the reader chooses, the bars mark what has changed since the oldest revision that a class in the register was taught, or else since the previous one.
 - After an outdated edit is refused, the form has both people's changes, and asks which to keep where they overlap. It can then be issued.
 - Typing that's taken up again later is refused once if the plan has been revised since it began, even after a sign-out. The plan's wording is kept through a sign-out, but the note isn't.
-- An archived class leaves the register and the counts. Its corrections still show on its own page and under each correction.
+- An archived class leaves the register and the counts. Its corrections still show on its own page and under each correction, and one that only archived classes owe is under "Left with archived classes".
+- A class can be archived while it owes corrections, and the question beforehand says how many. Archiving or returning it adds no logbook line if nothing changes, and archivings from before they were logged have none.
 - Two classes may have the same name.
 - People's names are compared by their letters, accents and digits, ignoring case. An invitation holds its name until it's withdrawn. If the name of a sample teacher or of a head from ADMIN_EMAIL is taken, it gets a number.
 - A class is only handed to someone who can sign in.

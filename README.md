@@ -21,7 +21,7 @@ These rules (src/rules.stet) are checked on every change, and are proved for eve
 - A mark pins a revision that exists, and the pin doesn't move while the mark stands.
 - A catch-up is only recorded for a later correction. A change that records one records no other, and touches no other mark.
 - A class is never removed. Only the head of department can change a colleague's class, or hand one over.
-- Each mark, catch-up, undoing and hand-over adds an entry to that class's logbook that says so. No entry records something that didn't happen, and none is changed or removed.
+- Each mark, catch-up, undoing, hand-over, archiving and return to the register adds an entry to that class's logbook that says so. No entry records something that didn't happen, and none is changed or removed.
 - Every revision, mark, catch-up and logbook entry has the caller's account and the present time.
 - Only the head of department can set someone else's name.
 - Nobody is given a name that reads like another account's, or that has characters which can't be seen. Which names those are is only tested, and a name from before these rules stays until it's changed.
@@ -35,12 +35,13 @@ The rules about whose class it is, whose account and time are recorded, and one 
 - **The list of corrections** has every correction, and nothing else. Under each are exactly the classes that were taught before it, with the revision that each received, the day, and whether it still owes it.
 - **The register, and the marks beside a lesson,** have every class that isn't archived. They and a class's own page are sent each real pin, with exactly the corrections that are owed and those that have been gone over.
 - **Renaming a class or handing it over** changes no mark, and takes no class out of the register. A hand-over goes to the teacher who was chosen.
+- **Archiving a class or returning it** is accepted exactly from its teacher or the head, whatever it owes, and changes no mark.
 - **The count beside Corrections** is never 0 while one of the teacher's current classes owes one. Its exact value is only tested.
 - **A lesson's history** has every revision in order, as it was saved, under its author's present name.
 
 Several of these rest on the saved rows being valid (src/valid.stet). It's proved that rows which pass the store's invariants are, and a new build checks those before it starts.
 
-These proofs cover each export's own function, for calls that don't panic. They trust Stet's store, and stop short of signing in, HTTP and the page. So what the page sends, and how it draws an answer, are only tested. That includes refusing outdated typing that the page has merged with a newer revision, since the server can't tell that it was outdated.
+These proofs cover each export's own function, for calls that don't panic. They trust Stet's store, and stop short of signing in, HTTP and the page. The one proof on the page is of which tab a correction belongs under: Settled exactly when no class that's listed with it owes it, and Still to go over exactly when one that isn't archived does. What the page sends, and how it draws an answer, are only tested. That includes refusing outdated typing that the page has merged with a newer revision, since the server can't tell that it was outdated.
 
 ### Only checked on every change
 - Once someone has joined, only they can change their name.

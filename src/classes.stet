@@ -111,9 +111,18 @@ export mutation rename(user: User, edit db: State, id: Text, change: Edit<ClassN
   name
 }
 
-export mutation set_archived(user: User, edit db: State, id: Text, is_archived: Bool) {
+export mutation set_archived(user: User, edit db: State, edit tx: Tx, id: Text, is_archived: Bool) {
+  // What a class owes never stops it from being archived, and it goes on owing it.
+  claim succeeds
+    == ((old db).classes.row(id) is some(saved)
+      and (saved.teacher_id == user.id or access.is_head(user)))
+  claim if succeeds { db.classes.row(id)?.is_archived == is_archived }
+  claim identical(db.teachings, (old db).teachings)
+
   class = access.class(db, user, id, :manage)
+  if class.is_archived == is_archived { return }
   db.classes.put(id, state.Class { ..class, is_archived })
+  db.log(edit tx, id, state.Event.of_archiving(is_archived))
 }
 
 // `seen` is the id of the teacher that the class had on the head's screen.

@@ -185,7 +185,7 @@ test "a teacher goes over a correction from her list, and her colleague sees it"
   })
 }
 
-test "a correction is settled once each current class is caught up, until that's undone"
+test "a correction is left with an archived class once the others are caught up, until that's undone"
     with test_tabs {
   play(() => {
     (ann, bo) = department()
@@ -196,10 +196,11 @@ test "a correction is settled once each current class is caught up, until that's
     tab = ann.open_tab("/corrections")
     expect tab.is_visible("Every class in the register is caught up.")
       and tab.count(css(".tally")) == 0
-    tab.click("Settled (1)")
+    tab.click("Left with archived classes (1)")
     expect tab.texts(css(".standing")) == ["Caught up", "To go over"]
     tab.click("Undo going over lesson 1 revision 2 with 7A")
-    expect tab.texts(css("[role=tab]")) == ["Still to go over (1)", "Settled (0)"]
+    expect tab.texts(css("[role=tab]"))
+      == ["Still to go over (1)", "Left with archived classes (0)", "Settled (0)"]
   })
 }
 

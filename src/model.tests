@@ -57,6 +57,7 @@ pub data Model {
     Pin { class: :oak, lesson: 1, revision: 1 },
   ],
   is_archived: List<Bool> = [false, false, false],
+  archivings: List<List<(Teacher, Bool)>> = [[], [], []],  // For each class, the oldest is first.
 }
 
 fn by_ann(wording: Wording, kind: EditKind) -> Issue { Issue { author: :ann, wording, kind } }
@@ -92,6 +93,10 @@ pub fn Model.apply(edit self, step: Step) -> Bool {
     }
     :set_archived(class, is_archived) => {
       if who != class.teacher { return false }
+      if @is_archived[Int(class)] != is_archived {
+        @archivings[Int(class)].push((who, is_archived))
+      }
+
       @is_archived[Int(class)] = is_archived
     }
     :rename(word) => {
@@ -147,6 +152,12 @@ pub fn Model.facts(self) -> List<Text> {
     if @is_archived[Int(class)] { continue }
     facts.push(mark_fact(class.name, pin.lesson, pin.revision, owed, pin.gone_over))
     counts[Int(class.teacher)] += owed.size
+  }
+
+  for class in Group.all {
+    for i, (who, is_archived) in @archivings[Int(class)] {
+      facts.push("{class.name}'s move {i} is by {@names[Int(who)]}, archives it: {is_archived}")
+    }
   }
 
   for teacher in Teacher.all {
@@ -233,7 +244,7 @@ fn perform(edit db: State, edit tx: Tx, step: Step) {
     :take_back_catch_up(class, lesson, number) =>
       corrections.take_back(user, edit db, edit tx, class.name, lesson, number)
     :set_archived(class, is_archived) =>
-      classes.set_archived(user, edit db, class.name, is_archived)
+      classes.set_archived(user, edit db, edit tx, class.name, is_archived)
     :rename(word) =>
       _ = account.rename(user, edit db, Edit.of(account.me(user, db).name, user_name(word.name)))
   }
@@ -275,6 +286,15 @@ pub fn real_facts() -> List<Text> {
   for record in progress.register(reader, db) {
     for it in record.marks {
       facts.push(mark_fact(record.class.name, it.lesson, it.revision, it.outstanding, it.caught_up))
+    }
+  }
+
+  for class in Group.all {
+    entries = classes.logbook(reader, db, class.name).reversed()
+    for i, it in entries.filter(it => it.event is :archived | :returned_to_register) {
+      facts.push(
+        "{class.name}'s move {i} is by {it.made.name}, archives it: {it.event is :archived}"
+      )
     }
   }
 

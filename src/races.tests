@@ -65,6 +65,10 @@ test "a catch-up doesn't bring back a mark that's being taken back" {
   expect race([(:ann, :take_back_mark(:ash, 1)), (:ann, :go_over(:ash, 1, 2))])[0]
 }
 
+test "a class that's archived from two screens at once gets one line in its logbook" {
+  expect race([(:ann, :set_archived(:ash, true)), (:ann, :set_archived(:ash, true))]).all(it => it)
+}
+
 test "of three teachers who ask for one name, exactly one gets it" {
   answers = race([(:ann, :rename(:wax)), (:bo, :rename(:wax)), (:cy, :rename(:wax))])
   expect answers.count(it => it) == 1

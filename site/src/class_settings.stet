@@ -6,7 +6,8 @@ import ../../src/account
 import ../../src/classes { Class }
 import ../../src/people { Person }
 
-pub view ClassSettings(class: Class) {
+// `owed` is how many corrections the class has still to go over.
+pub view ClassSettings(class: Class, owed: Int) {
   live me = Server.account.me()
 
   <div class="card stack class-settings">
@@ -18,13 +19,14 @@ pub view ClassSettings(class: Class) {
         "Return to the register"
       </button>
     } else {
-      <button on.click={await archive(class)}>"Archive this class…"</button>
+      <button on.click={await archive(class, owed)}>"Archive this class…"</button>
     }
   </div>
 }
 
-fn archive(class: Class) {
-  detail = "It leaves the register, and its corrections stop being counted. They stay on its page, and you can bring it back."
+fn archive(class: Class, owed: Int) {
+  warning = if owed > 0 { "It still owes {owed.with_noun("correction", "corrections")}. " } else { "" }
+  detail = "{warning}It leaves the register, and its corrections stop being counted. They stay on its page, and you can bring it back."
   if await dialog.confirm("Archive {class.name}?", detail, accept: "Archive") {
     await Server.classes.set_archived(class.id, true)
   }

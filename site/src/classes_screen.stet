@@ -48,7 +48,7 @@ view ClassesScreen() at "/classes" in Shell {
 
 view ClassCard(record: ClassRecord, contents: [Listing]) {
   live class = record.class
-  live outstanding = record.marks.sum(mark => mark.outstanding.size)
+  live outstanding = parts.count_owed(record)
   live next = contents.first_where(lesson => not record.marks.any(it => it.lesson == lesson.number))
 
   <li class="card stack">

@@ -8,7 +8,8 @@ import ./parts { LessonLink, RevisionStamp }
 
 table Pile | label: Str         | if_empty: Str {
   open     | "Still to go over" | "Every class in the register is caught up."
-  settled  | "Settled"          | "A correction moves here once every class in the register has gone over it."
+  left | "Left with archived classes" | "A correction moves here if only archived classes still owe it."
+  settled  | "Settled"          | "A correction moves here once no class owes it."
 }
 
 view CorrectionsScreen(edit pile: Pile = :open) at "/corrections" in Shell {
@@ -44,8 +45,9 @@ fn pile_of(correction: Correction) -> Pile {
   claim (result == :open)
     == any it in correction.classes { it.is_outstanding and not it.class.is_archived }
 
-  is_open = correction.classes.any(it => it.is_outstanding and not it.class.is_archived)
-  if is_open { :open } else { :settled }
+  owing = correction.classes.filter(it => it.is_outstanding)
+  if owing.is_empty() { return :settled }
+  if owing.all(it => it.class.is_archived) { :left } else { :open }
 }
 
 view CorrectionEntry(correction: Correction) {

@@ -17,6 +17,8 @@ pub fn mark_for(record: ClassRecord, lesson: Int) -> Mark? {
   record.marks.first_where(mark => mark.lesson == lesson)
 }
 
+pub fn count_owed(record: ClassRecord) -> Int { record.marks.sum(mark => mark.outstanding.size) }
+
 pub view RevisionStamp(number: Int, is_correction: Bool = false) {
   <span class="rev" class.red={is_correction}>
     if is_correction { "Rev {number} · Correction" } else { "Rev {number}" }

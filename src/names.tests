@@ -4,6 +4,7 @@ import ./account { joined, signed_in }
 import ./main { play }
 import ./people { id_of }
 import ./sample
+import ./lessons
 
 test "names read alike if only case, spacing, punctuation or unseen characters differ" {
   disguised = each(
@@ -99,5 +100,52 @@ test "a second head from the settings, or a sample teacher, is numbered if their
       "Moira Lindsay",
       "Ruth Okafor",
     ]
+  })
+}
+
+fn rename(teacher: TestClient, name: UserName) {
+  _ = teacher.send(Server.account.rename(Edit.of(teacher.send(Server.account.me()).name, name)))
+}
+
+test "a name that's given up stays its owner's, who may go back to it" with scenarios {
+  play(() => {
+    ((head, ruth), dev) = (sample.loaded(), signed_in("dev"))
+    refusal = "A colleague has had that name, so it stays theirs."
+    rename(ruth, "Ruth Smith")
+    if each(false, true) {
+      kill()
+      start([])
+    }
+
+    expect rename(dev, "Ruth Okafor") fails e and e.message == refusal
+    expect rename(dev, "ruth  okafor") fails e and e.message == refusal
+    expect head.send(Server.people.invite("Ruth Okafor", "new@example.com", :teacher)) fails e
+      and e.message == refusal
+    expect dev.send(Server.lessons.get(2)).latest().saved.name == "Ruth Smith"
+
+    rename(ruth, "Ruth Okafor")
+    expect rename(dev, "Ruth Smith") fails e and e.message == refusal
+
+    head.send(Server.people.invite("Sam Reed", "sam@example.com", :teacher))
+    head.send(Server.people.withdraw(id_of(head, "sam")))
+    expect rename(dev, "Sam Reed") succeeds
+  })
+}
+
+test "a name that an invitation had before it was sent again is free" with scenarios {
+  play(() => {
+    (ann, head) = (joined("ann"), signed_in("admin"))
+    head.send(Server.people.invite("Sy", "cy@example.com", :teacher))
+    _ = joined("cy")
+    expect rename(ann, "Sy") succeeds
+  })
+}
+
+test "a second head from the settings isn't given the name that the first gave up" with scenarios {
+  play(() => {
+    rename(signed_in("admin"), "Hilary Head")
+    kill()
+    start(["ADMIN_EMAIL=deputy@example.com"])
+    expect names_seen_by(signed_in("deputy")) == ["Head of department 2", "Hilary Head"]
   })
 }

@@ -48,6 +48,7 @@ pub data Pin { class: Group, lesson: Int, revision: Int, gone_over: List<Int> = 
 // It starts with two classes that owe two corrections each, as `set_up` does.
 pub data Model {
   names: List<Text> = ["ann", "bo", "cy"],
+  first_takers: Map<Wording, Teacher> = Map(),
   lessons: List<List<Issue>> = [
     [by_ann(:saw, :improvement), by_ann(:plane, :correction), by_ann(:saw, :correction)],
     [by_ann(:saw, :improvement)],
@@ -100,7 +101,7 @@ pub fn Model.apply(edit self, step: Step) -> Bool {
       @is_archived[Int(class)] = is_archived
     }
     :rename(word) => {
-      if @names.find(word.name) is some(holder) and holder != Int(who) { return false }
+      if @first_takers.get_or_insert(word, who) != who { return false }
       @names[Int(who)] = word.name
     }
   }

@@ -2,6 +2,7 @@
 import calls
 import unicode
 import server/account as logins
+import server/backend { Tx }
 import ./state { State, UserName }
 
 // Only letters, accents and digits count, since a reader wouldn't notice a second space, a curly
@@ -22,6 +23,9 @@ fn key(name: Str) -> Text {
 // Comparing letters is only enough if nothing unseen can hide them or turn them round. Any kind of
 // space is allowed, since NFKC makes it an ordinary one.
 pub fn is_legible(name: Str) -> Bool { logins.is_visible_name(unicode.trim(unicode.nfkc(name))) }
+
+// Until someone accepts their invitation, nothing has been saved under its name.
+pub fn is_invitee(tx: Tx, user_id: Str) -> Bool { tx.members.get(user_id)?.invited == true }
 
 fn is_taken(db: State, user_id: Str, name: Str) -> Bool {
   db.names.all().to_list().any(((id, other)) => id != user_id and read_alike(other, name))

@@ -74,4 +74,9 @@ test "of three teachers who ask for one name, exactly one gets it" {
   expect answers.count(it => it) == 1
 }
 
+test "a name that's being given up goes to nobody else" {
+  answers = race([(:ann, :rename(:wax)), (:ann, :rename(:saw)), (:bo, :rename(:wax))])
+  expect answers[0] != answers[2]
+}
+
 test "any four steps at once end as they would in some order" (steps: [Step; 4]) { _ = race(steps) }

@@ -9,7 +9,7 @@ pub State is saved_state.Stored {
 
   fn rules(before: State, after: State, edit tx: saved_state.Tx) {
     // A new table won't compile until it's listed here.
-    State { names, revisions, classes, teachings, logbook } = after
+    State { names, former_names, revisions, classes, teachings, logbook } = after
     is_head = tx.role >= Role.head.rank()
 
     only_own_name = names.all_changes(before.names, (member_id, _, _) => member_id == tx.user_id)
@@ -37,6 +37,41 @@ pub State is saved_state.Stored {
     kept_names =
       tx.keeps_rule("nobody is given a name that reads like a colleague's", are_names_apart)
     proved require kept_names
+
+    are_names_remembered = names.all_changes(before.names, (id, old_name, new_name) => {
+      (some(was), some(now)) = (old_name, new_name) else return true
+      was == now or is_invitee(tx, id) or former_names.has((id, was))
+    })
+
+    kept_remembered =
+      tx.keeps_rule("a name that's given up after joining is remembered", are_names_remembered)
+    proved require kept_remembered
+
+    are_former_names_real = former_names.all_changes(before.former_names, ((id, name), _, row) => {
+      row is not none
+        and before.names.get(id) is some(was)
+        and was == name
+        and not is_invitee(tx, id)
+    })
+
+    kept_former = tx.keeps_rule(
+      "a former name is one that they had after joining, and is never forgotten",
+      are_former_names_real,
+    )
+    proved require kept_former
+
+    are_former_names_apart = names.all_changes(before.names, (id, _, new_name) => {
+      name = new_name else return true
+      former_names.all()
+        .keys()
+        .all(((other_id, other)) => other_id == id or not read_alike(other, name))
+    })
+
+    kept_former_apart = tx.keeps_rule(
+      "nobody is given a name that reads like one that a colleague has had",
+      are_former_names_apart,
+    )
+    proved require kept_former_apart
 
     are_names_legible = names.all_changes(before.names, (_, _, new_name) => {
       new_name is not some(name) or is_legible(name)

@@ -8,7 +8,7 @@ import server/members
 import server/saved_state
 import server/store
 import ../share/plans { Plan }
-import ./names { is_legible, read_alike }
+import ./names { is_invitee, is_legible, read_alike }
 import ./roles { Role }
 
 // A form shows the message that follows each `where`.
@@ -70,6 +70,9 @@ pub data LogEntry { event: Event, made: Stamp }
 pub type State {
   // By user id. Show these to others, and not email addresses.
   pub names: store.Table<Text, UserName> = store.Table(),
+
+  // The keys are a user's id and a name that they've given up since joining, which stays theirs.
+  pub former_names: store.Table<(Text, Text), ()> = store.Table(),
 
   // By the lesson's number and then the revision's. A lesson is nothing but its revisions.
   pub revisions: store.Table<(Int, Int), Revision> = store.Table(),

@@ -1,5 +1,6 @@
 // These tests break each rule in rules.stet on purpose. The mutations never do, so nothing else
 // would notice if a rule were weakened or removed.
+import server/password_reset
 import server/scenarios
 import ./lessons { plan_of }
 
@@ -48,10 +49,16 @@ fn broken_by(
   if tx.broken_rule is some(rule) { "{rule.text()}" } else { "" }
 }
 
+// Changes a name, and remembers the old one.
+fn rename(edit db: State, user_id: Str, name: UserName) {
+  if db.names.get(user_id) is some(was) { db.former_names.put((user_id, was), ()) }
+  db.names.put(user_id, name)
+}
+
 test "only the head can set someone else's name" {
-  expect broken_by("ann", db => db.names.put("ann", "Ann")) == ""
-  expect broken_by("bo", db => db.names.put("ann", "Ann")).contains("someone else's name")
-  expect broken_by("bo", :head, db => db.names.put("ann", "Ann")) == ""
+  expect broken_by("ann", db => rename(edit db, "ann", "Ann")) == ""
+  expect broken_by("bo", db => rename(edit db, "ann", "Ann")).contains("someone else's name")
+  expect broken_by("bo", :head, db => rename(edit db, "ann", "Ann")) == ""
 }
 
 test "once someone has joined, only they can change their name, and nobody can remove it"
@@ -67,22 +74,57 @@ test "once someone has joined, only they can change their name, and nobody can r
   if is_by_ann { saved_state.act_as(edit tx, id) }
 
   var after = copy before
-  if is_removed { after.names.remove(id) } else { after.names.put(id, "Annie") }
+  if is_removed { after.names.remove(id) } else { rename(edit after, id, "Annie") }
   saved_state.run_rules(before, after, edit tx)
   expect (tx.broken_rule is none) == (is_by_ann and not is_removed)
 }
 
 test "nobody is given a name that reads like a colleague's" {
   rule = "nobody is given a name that reads like a colleague's"
-  expect broken_by("bo", db => db.names.put("bo", "BO BIRCH")) == ""
-  expect broken_by("bo", db => db.names.put("bo", "ann  ash")) == rule
+  expect broken_by("bo", db => rename(edit db, "bo", "BO BIRCH")) == ""
+  expect broken_by("bo", db => rename(edit db, "bo", "ann  ash")) == rule
   expect broken_by("bo", :head, db => db.names.put("new", "Ann Ash")) == rule
+}
+
+test "a name that's given up is remembered, for its owner and for good" {
+  rule = "a former name is one that they had after joining, and is never forgotten"
+  expect broken_by("bo", db => db.names.put("bo", "Bo")).contains("is remembered")
+  unreal = each(("bo", "Cy Cedar"), ("bo", "Ann Ash"), ("nobody", "Cy Cedar"))
+  expect broken_by("bo", db => db.former_names.put(unreal, ())) == rule
+
+  var before = starting_state()
+  before.former_names.put(("bo", "Bo Beech"), ())
+  expect broken_by("bo", :head, before, db => db.former_names.remove(("bo", "Bo Beech"))) == rule
+}
+
+test "a name that only an invitation had isn't remembered" with scenarios {
+  var before = State {}, tx = saved_state.fake_tx("head", Moment.epoch(), Role.head.rank())
+  id = password_reset.invite(edit tx, "cy@example.com", members.allowed_by_app(), database).id
+  before.names.put(id, "Sy")
+  var after = copy before
+  is_remembered = each(true, false)
+  if is_remembered { rename(edit after, id, "Cy") } else { after.names.put(id, "Cy") }
+  saved_state.run_rules(before, after, edit tx)
+  expect (tx.broken_rule is not none) == is_remembered
+}
+
+test "nobody is given a name that reads like one that a colleague has had" {
+  rule = "nobody is given a name that reads like one that a colleague has had"
+  var before = starting_state()
+  rename(edit before, "ann", "Ann Alder")
+  expect broken_by("ann", :teacher, before, db => rename(edit db, "ann", "Ann Ash")) == ""
+  expect broken_by("bo", :teacher, before, db => rename(edit db, "bo", "ann  ash")) == rule
+  expect broken_by("bo", :head, before, db => db.names.put("new", "Ann Ash")) == rule
+  expect rule == broken_by("bo", :head, db => {
+    rename(edit db, "bo", "Bo Beech")
+    db.names.put("new", "Bo Birch")
+  })
 }
 
 test "nobody is given a name with unseen characters, but one who has it can go on working" {
   rule = "nobody is given a name with unseen characters"
   name: UserName = "\u{202e}hsA nnA"
-  expect broken_by("bo", db => db.names.put("bo", name)) == rule
+  expect broken_by("bo", db => rename(edit db, "bo", name)) == rule
   expect broken_by("bo", :head, db => db.names.put("new", name)) == rule
 
   var before = starting_state()
@@ -94,7 +136,7 @@ test "two people who already share a name can go on working, and either can chan
   var before = starting_state()
   before.names.put("bo", "Ann Ash")
   expect broken_by("bo", :teacher, before, db => db.revisions.put((1, 4), revision_by("bo"))) == ""
-  expect broken_by("bo", :teacher, before, db => db.names.put("bo", "Bo")) == ""
+  expect broken_by("bo", :teacher, before, db => rename(edit db, "bo", "Bo")) == ""
 }
 
 test "a past revision is never changed or removed, even by its author or the head" {

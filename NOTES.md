@@ -8,7 +8,6 @@
 - **Does a correction still need going over once a restore has undone it?** Yes. Nothing clears a correction but the class's teacher.
 - **What if a restore brings back wording that had been corrected?** The teacher is warned, but may go on. A class that's then taught it owes nothing until there's another correction.
 - **Who is in charge?** The brief names nobody, but someone has to let teachers in and pass on a leaver's classes. That's the head of department, who may be one of the three.
-- **Should the history keep the name that someone had at the time?** It shows their present name. So a name that one person has given up can be taken by another, whose own entries then carry it. Look-alike letters, such as a Latin and a Cyrillic "a", also count as different. If either matters, names should be the head's to set.
 
 ## Rules that must always hold
 Who may see and do what:
@@ -22,6 +21,7 @@ Plans:
 - A past revision is never changed or removed.
 - Each revision records who saved it and when. Nobody can save anything in a colleague's name.
 - Nobody takes, or is invited under, a name that reads like a colleague's, or that has characters which can't be seen. Once someone has joined, only they can change their name.
+- Nobody is given a name that reads like one that a colleague has had since joining.
 - A lesson's revisions are numbered from 1 with no gaps, so the wording before each edit is always there.
 - Restoring a revision adds a new one, with exactly the old wording.
 - An edit made from an outdated copy is refused. What was typed is kept, and the colleague's change is shown.
@@ -51,5 +51,6 @@ The sample:
 - An archived class leaves the register and the counts. Its corrections still show on its own page and under each correction, and one that only archived classes owe is under "Left with archived classes".
 - A class can be archived while it owes corrections, and the question beforehand says how many. Archiving or returning it adds no logbook line if nothing changes, and archivings from before they were logged have none.
 - Two classes may have the same name.
-- People's names are compared by their letters, accents and digits, ignoring case. An invitation holds its name until it's withdrawn. If the name of a sample teacher or of a head from ADMIN_EMAIL is taken, it gets a number.
+- People's names are compared by their letters, accents and digits, ignoring case. An invitation holds its name until it's withdrawn, or sent again under another. If the name of a sample teacher or of a head from ADMIN_EMAIL is taken, or has been, it gets a number.
+- Someone may go back to a name that they've had. Names that were given up before they began to be remembered are free. The history shows people's present names.
 - A class is only handed to someone who can sign in.

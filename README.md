@@ -12,6 +12,9 @@ Open http://127.0.0.1:8081, and sign in with those as the head of department. Th
 
 `stet test` runs the tests. It needs Node 22.15 or later and Chromium. After changing a saved type, run `stet accept`.
 
+## Limits
+- Letters of different alphabets count as different, even if they look the same. So "Ruth Okafor" with a Cyrillic "а" is accepted beside the Latin one.
+
 ## What's proved and what's tested
 ### Proved of every change
 These rules (src/rules.stet) are checked on every change, and are proved for every change but one. Loading the fixed sample calls `skip_proof`, and so is only checked and tested. package.stet lets no other file call that.
@@ -25,6 +28,7 @@ These rules (src/rules.stet) are checked on every change, and are proved for eve
 - Every revision, mark, catch-up and logbook entry has the caller's account and the present time.
 - Only the head of department can set someone else's name.
 - Nobody is given a name that reads like another account's, or that has characters which can't be seen. Which names those are is only tested, and a name from before these rules stays until it's changed.
+- When someone who has joined changes their name, the old one is remembered for good, and nobody else is given one that reads like it. Names that were given up before this rule aren't known.
 
 The rules about whose class it is, whose account and time are recorded, and one catch-up at a time have an exception for the sample. In an empty register, the head may write a history in the names of accounts that the same change creates, and mark those accounts' classes.
 

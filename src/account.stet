@@ -1,6 +1,6 @@
 // Signing in, and a user's own account.
 import calls { Edit }
-import server/backend { Password, Session, User }
+import server/backend { Password, Session, Tx, User }
 import ../share/history { Signature }
 import ./access
 import ./names
@@ -24,9 +24,14 @@ fn own_name(db: State, user: User) -> UserName {
   db.names.get(user.id) else panic("an account is given a name when it's made")
 }
 
-export mutation rename(user: User, edit db: State, change: Edit<UserName>) -> UserName {
+export mutation rename(
+  user: User,
+  edit db: State,
+  edit tx: Tx,
+  change: Edit<UserName>,
+) -> UserName {
   name = change.over(own_name(db, user))
-  names.set(edit db, user.id, name)
+  names.set(edit db, tx, user.id, name)
   name
 }
 

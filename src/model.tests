@@ -246,8 +246,12 @@ fn perform(edit db: State, edit tx: Tx, step: Step) {
       corrections.take_back(user, edit db, edit tx, class.name, lesson, number)
     :set_archived(class, is_archived) =>
       classes.set_archived(user, edit db, edit tx, class.name, is_archived)
-    :rename(word) =>
-      _ = account.rename(user, edit db, Edit.of(account.me(user, db).name, user_name(word.name)))
+    :rename(word) => _ = account.rename(
+      user,
+      edit db,
+      edit tx,
+      Edit.of(account.me(user, db).name, user_name(word.name)),
+    )
   }
 }
 

@@ -1,4 +1,5 @@
-// The history shows people by name, so two accounts mustn't have names that read alike.
+// The history shows people by name, so two accounts mustn't have names that read alike, even at
+// different times.
 import calls
 import unicode
 import server/account as logins
@@ -31,15 +32,32 @@ fn is_taken(db: State, user_id: Str, name: Str) -> Bool {
   db.names.all().to_list().any(((id, other)) => id != user_id and read_alike(other, name))
 }
 
-pub fn set(edit db: State, user_id: Str, name: UserName) {
+fn was_taken(db: State, user_id: Str, name: Str) -> Bool {
+  db.former_names.all().keys().any(((id, other)) => id != user_id and read_alike(other, name))
+}
+
+pub fn set(edit db: State, tx: Tx, user_id: Str, name: UserName) {
+  // Nobody is refused a name just because it was once their own.
   claim fails
     == (not is_legible(name)
-      or any (id, other) in (old db).names.entries() { id != user_id and read_alike(other, name) })
+      or any (id, other) in (old db).names.entries() { id != user_id and read_alike(other, name) }
+      or any ((id, other), _) in (old db).former_names.entries() {
+        id != user_id and read_alike(other, name)
+      })
+
   claim if succeeds { db.names.row(user_id) == name }
 
   if is_taken(db, user_id, name) { fail calls.invalid("A colleague already has that name.") }
+  if was_taken(db, user_id, name) {
+    fail calls.invalid("A colleague has had that name, so it stays theirs.")
+  }
+
   if not is_legible(name) {
     fail calls.invalid("That name has a character that can't be seen. Try typing it afresh.")
+  }
+
+  if db.names.get(user_id) is some(was) and was != name and not is_invitee(tx, user_id) {
+    db.former_names.put((user_id, was), ())
   }
 
   db.names.put(user_id, name)
@@ -49,7 +67,7 @@ pub fn set(edit db: State, user_id: Str, name: UserName) {
 // to.
 pub fn add_numbered(edit db: State, user_id: Str, wanted: Str) {
   var name = Text(wanted), number = 1
-  while is_taken(db, user_id, name) {
+  while is_taken(db, user_id, name) or was_taken(db, user_id, name) {
     number += 1
     name = "{wanted} {number}"
   }

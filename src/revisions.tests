@@ -2,9 +2,10 @@ import tasks
 import test_tabs { BrowserTab, css }
 import server/scenarios { TestClient, kill, start, wait }
 import ../share/plans { Passage, Step, max_steps }
-import ./account { joined, sign_in_by_form }
+import ./account { joined, sign_in_by_form, signed_in }
 import ./lessons { plan_of }
 import ./main { play }
+import ./sample
 
 with scenarios
 
@@ -379,6 +380,48 @@ test "typing whose revision the device has forgotten is taken to be outdated" wi
     tab.back()
     tab.click("Issue revision")
     expect working_copy(bo).revision == 2 and tab.texts(css(".overtaken ins")) == ["gently"]
+  })
+}
+
+// Has a colleague reword one step of the sample's lesson 2, in a browser of their own.
+fn reword_step(name: Str, step: Int, text: Str) {
+  tab = signed_in(name).open_tab("/lessons/2/revise")
+  tab.type("Step {step}", text)
+  tab.type("What changed, and why", "It's clearer.")
+  tab.click("Improvement")
+  tab.click("Issue revision")
+  wait(5s)
+}
+
+test "Discard removes the notice, and starts the teacher from the newest revision" with test_tabs {
+  set_time_limit(120s)
+  play(() => {
+    (_, ruth) = sample.loaded()
+    (tab, first_step) =
+      (ruth.open_tab("/lessons/2/revise"), working_copy(ruth, 2).plan.steps[0].text)
+    tab.type("Step 1", "Choose a face.")
+    tab.click("Manual")
+    reword_step("dev", 2, "Square a line.")
+    tab.visit("/lessons/2/revise")
+    tab.click("Discard")
+    expect tab.count(css(".overtaken")) == 0
+    expect tab.value("Step 1") == first_step and tab.value("Step 2") == "Square a line."
+
+    tab.type("Step 3", "Mark the lengths.")
+    tab.type("What changed, and why", "It's shorter.")
+    tab.click("Improvement")
+    is_overtaken = each(false, true)
+    if is_overtaken { reword_step("moira", 5, "Set the gauge.") }
+    tab.click("Issue revision")
+    newest = ruth.send(Server.lessons.get(2)).latest()
+    expect newest.number == 5
+    if is_overtaken {
+      expect newest.saved.name == "Moira Lindsay" and tab.value("Step 3") == "Mark the lengths."
+      expect tab.texts(css(".overtaken .author")) == ["Moira Lindsay"]
+    } else {
+      expect newest.plan.steps[..3].map(it => Text(it.text))
+        == [first_step, "Square a line.", "Mark the lengths."]
+    }
   })
 }
 

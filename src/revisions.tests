@@ -425,6 +425,95 @@ test "Discard removes the notice, and starts the teacher from the newest revisio
   })
 }
 
+fn type_edit(tab: BrowserTab, step: Str) {
+  tab.type("Step 1", step)
+  tab.type("What changed, and why", "It's more exact.")
+  tab.click("Improvement")
+}
+
+// Expects one refusal, which shows that these words were added, and then the edit to be issued.
+fn issue_after_refusal(tab: BrowserTab, teacher: TestClient, added: [Str]) {
+  before = working_copy(teacher).revision
+  tab.click("Issue revision")
+  expect working_copy(teacher).revision == before
+  expect tab.texts(css(".overtaken ins")) == added.map(word => Text(word))
+  tab.click("Issue revision")
+  expect working_copy(teacher).revision == before + 1
+}
+
+test "however outdated typing comes back, discarding it leaves nothing to refuse" with test_tabs {
+  set_time_limit(5m)
+  absence = Absence.all[each(0..5)]
+  play(() => {
+    (ann, bo) = department()
+    tab = come_back(ann, editing_tab(ann), absence, () => rewrite(bo, ["Measure up.", "Plane."]))
+    tab.click("Discard")
+    expect tab.count(css(".overtaken")) == 0 and tab.value("Step 1") == "Measure up."
+    expect not tab.is_checked("Correction")
+    type_edit(tab, "Gauge.")
+    tab.click("Issue revision")
+    expect working_copy(bo).plan == plan_of(["Gauge.", "Plane."])
+  })
+}
+
+type Interruption = before_typing | after_typing | while_away
+
+test "after Discard, an edit is refused once if there's a newer revision, and only then"
+    with test_tabs {
+  set_time_limit(5m)
+  (when, is_outdated) = (Interruption.all[each(0..3)], each(true, false))
+  play(() => {
+    (ann, bo) = department()
+    tab = come_back(ann, editing_tab(ann), :another_screen, () => {
+      rewrite(bo, ["Measure.", "Saw well."])
+    })
+
+    tab.click("Discard")
+    if when != :before_typing { type_edit(tab, "Gauge.") }
+    if when == :while_away { tab.click("Manual") }
+    if is_outdated { rewrite(bo, ["Measure.", "Saw gently."]) }
+    wait(5s)
+    if when == :while_away { tab.visit("/lessons/1/revise") }
+    if when != :after_typing { type_edit(tab, "Gauge.") }
+
+    if is_outdated { issue_after_refusal(tab, bo, ["gently"]) } else { tab.click("Issue revision") }
+    expect working_copy(bo).plan.steps[0].text == "Gauge."
+  })
+}
+
+test "discarding one tab's typing doesn't pass off another's as up to date" with test_tabs {
+  play(() => {
+    (ann, bo) = department()
+    (first, second) = (editing_tab(ann), ann.open_tab("/lessons/1/revise"))
+    type_edit(second, "Gauge.")
+    first.close()
+    rewrite(bo, ["Measure.", "Saw gently."])
+    second.reload()
+
+    // Each has a Discard. Once this tab's typing has gone, the other's takes its place.
+    second.click(css("button:first-of-type", text: "Discard"))
+    if each(false, true) { second.reload() }
+    expect second.value("Step 1") == "Measure carefully."
+    type_edit(second, "Measure carefully.")
+    issue_after_refusal(second, bo, ["gently"])
+  })
+}
+
+test "outdated typing isn't taken to be discarded when the session ends" with test_tabs {
+  play(() => {
+    (ann, bo) = department()
+    tab = come_back(ann, editing_tab(ann), :another_screen, () => {
+      rewrite(bo, ["Measure.", "Saw gently."])
+    })
+
+    expect ann.post("/_calls/sign_out", "").status() == 204
+    wait(1m)
+    sign_in_by_form(tab, "ann", "a-password")
+    type_edit(tab, "Measure carefully.")
+    issue_after_refusal(tab, bo, ["gently"])
+  })
+}
+
 test "steps that two teachers add at once are both kept" with test_tabs {
   play(() => {
     (ann, bo) = department()

@@ -25,12 +25,34 @@ view ReviseScreen(number: Int) at "/lessons/{number}/revise" in Shell {
   // Stet would quietly merge typing from an earlier visit with what has been saved since.
   var is_stale = @began_from < @latest.number
 
-  // The same goes for another tab's typing, which can be continued here after the plan has changed.
+  // This counts every tab's typing, since another's takes the place of one that's discarded.
+  live has_typing = drafts.exists("revision")
+  var had_typing = false
+  var discards = 0
+
+  task start_from_newest {
+    restart on @has_typing
+
+    if @had_typing and not @has_typing { @discards += 1 }
+    @had_typing = @has_typing
+    if @has_typing { return }
+    @began_from = @latest.number
+    @is_stale = false
+
+    // Drafts are kept in `:unsent`, which outlasts a sign-out, so this has to be too.
+    _ = Storage.set(:unsent, base_key(number), "{@began_from}")
+  }
+
+  // Stet only stops typing that's in the form when a revision arrives. But another tab's can be
+  // continued here afterwards, and the edit that follows a Discard begins at the Discard.
   task notice_stale_typing {
     restart on @latest.number
 
     has_typing_waiting = drafts.all.any(it => it.has_form and not it.unshown.is_empty())
-    if has_typing_waiting and @began_from < @latest.number { @is_stale = true }
+    has_just_discarded = @discards > 0 and not @has_typing
+    if (has_typing_waiting or has_just_discarded) and @began_from < @latest.number {
+      @is_stale = true
+    }
   }
 
   fn refuse_stale_draft_once() {
@@ -40,9 +62,6 @@ view ReviseScreen(number: Int) at "/lessons/{number}/revise" in Shell {
       "Nothing was saved, because this lesson has been revised since you began. Read the change at the top of the page, and then try again."
     )
   }
-
-  // Drafts are kept in `:unsent`, which outlasts a sign-out, so this has to be too.
-  task remember_base { _ = Storage.set(:unsent, base_key(number), "{@began_from}") }
 
   <title>"Revise lesson {number}"</title>
   <header>
@@ -65,7 +84,7 @@ view ReviseScreen(number: Int) at "/lessons/{number}/revise" in Shell {
     <aside class="card stack">
       <h2>"Revision {@latest.number + 1}"</h2>
       if @draft.plan.value() is some(typed) { <Changes before={@latest.plan} after={typed}/> }
-      <ReasonFields lesson={number}/>
+      <ReasonFields key={@discards} lesson={number}/>
       <drafts.Autosave name="revision"/>
       <div class="row">
         <button class="primary">"Issue revision"</button>

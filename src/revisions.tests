@@ -514,6 +514,42 @@ test "outdated typing isn't taken to be discarded when the session ends" with te
   })
 }
 
+test "the note is kept through a sign-out, for its author alone, until the edit is over"
+    with test_tabs {
+  set_time_limit(120s)
+  play(() => {
+    (_, ruth) = sample.loaded()
+    (editor, note) = ("/lessons/2/revise", "What changed, and why")
+    tab = ruth.open_tab(editor)
+    first_step = tab.value("Step 1")
+    tab.type("Step 1", "Choose a face.")
+    tab.type(note, "They rush.")
+    sign_out(tab)
+
+    sign_in_by_form(tab, "dev", "a-password")
+    tab.visit(editor)
+    expect tab.value("Step 1") == first_step and not tab.screen().contains("They rush.")
+    expect tab.value(note) == ""
+    sign_out(tab)
+
+    sign_in_by_form(tab, "ruth", "a-password")
+    tab.visit(editor)
+    expect tab.value("Step 1") == "Choose a face." and tab.value(note) == "They rush."
+    if each(true, false) {
+      tab.click("Improvement")
+      tab.click("Issue revision")
+      expect tab.has_text(css(".sheet footer"), "They rush.")
+      tab.click("Revise")
+    } else {
+      tab.click("Discard")
+    }
+
+    expect tab.value(note) == ""
+    tab.reload()
+    expect tab.value(note) == ""
+  })
+}
+
 test "steps that two teachers add at once are both kept" with test_tabs {
   play(() => {
     (ann, bo) = department()

@@ -326,6 +326,7 @@ fn come_back(ann: TestClient, tab: BrowserTab, absence: Absence, meanwhile: fn()
       if absence == :colleague_at_the_computer {
         sign_in_by_form(tab, "bo", "a-password")
         tab.visit(editor)
+        expect not tab.screen().contains("carefully") and not tab.screen().contains("They rush.")
         sign_out(tab)
       }
 
@@ -356,7 +357,7 @@ test "however typing is taken up again, it's refused once if it's outdated, and 
       if is_outdated { rewrite(bo, ["Measure.", "Saw gently."], :correction) }
     })
 
-    tab.type("What changed, and why", "They rush.")
+    expect tab.value("What changed, and why") == "They rush."
     tab.click("Improvement")
     if is_outdated {
       tab.click("Issue revision")
@@ -366,6 +367,7 @@ test "however typing is taken up again, it's refused once if it's outdated, and 
     tab.click("Issue revision")
     sawing = if is_outdated { "Saw gently." } else { "Saw well." }
     expect working_copy(bo).plan == plan_of(["Measure carefully.", sawing])
+    expect bo.send(Server.lessons.get(1)).latest().note == "They rush."
   })
 }
 
@@ -449,7 +451,7 @@ test "however outdated typing comes back, discarding it leaves nothing to refuse
     tab = come_back(ann, editing_tab(ann), absence, () => rewrite(bo, ["Measure up.", "Plane."]))
     tab.click("Discard")
     expect tab.count(css(".overtaken")) == 0 and tab.value("Step 1") == "Measure up."
-    expect not tab.is_checked("Correction")
+    expect not tab.is_checked("Correction") and not tab.screen().contains("They rush.")
     type_edit(tab, "Gauge.")
     tab.click("Issue revision")
     expect working_copy(bo).plan == plan_of(["Gauge.", "Plane."])
@@ -547,6 +549,37 @@ test "the note is kept through a sign-out, for its author alone, until the edit 
     expect tab.value(note) == ""
     tab.reload()
     expect tab.value(note) == ""
+  })
+}
+
+// The boxes are counted, so one that's added later has to be listed here.
+test "each box of the editor is kept through a sign-out, even if it's the only one typed in"
+    with test_tabs {
+  set_time_limit(5m)
+  play(() => {
+    (ann, _) = department()
+    (tab, boxes) =
+      (ann.open_tab("/lessons/1/revise"), "form :is(textarea, input:not([type=radio]))")
+    labels = [
+      "Title",
+      "Aim",
+      "Tools and materials",
+      "Caution",
+      "Step 1",
+      "Step 2",
+      "What changed, and why",
+    ]
+    expect tab.count(css(boxes)) == labels.size
+    for label in labels {
+      was = tab.value(label)
+      tab.type(label, "Typed.")
+      sign_out(tab)
+      sign_in_by_form(tab, "ann", "a-password")
+      tab.visit("/lessons/1/revise")
+      expect tab.value(label) == "Typed."
+      tab.click("Discard")
+      expect tab.value(label) == was
+    }
   })
 }
 

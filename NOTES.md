@@ -47,8 +47,8 @@ The sample:
 - A lesson that's open doesn't change when a colleague revises it. It says that it has been superseded.
 - Unless the reader chooses, the bars mark what has changed since the oldest revision that a class in the register was taught, or else since the previous one.
 - After an outdated edit is refused, the form has both people's changes, and asks which to keep where they overlap. It can then be issued.
-- Typing that's taken up again later is refused once if the plan has been revised since it began, even after a sign-out. The plan's wording is kept through a sign-out, but the note isn't.
-- Discard starts the editor afresh from the newest revision, so only a later one gets the next edit refused. If another tab's typing for that lesson is on the device, it takes the place of what was discarded, and the notice stays until that has gone too.
+- Typing that's taken up again later is refused once if the plan has been revised since it began, even after a sign-out. The note is kept and discarded with the plan's typing, and is shown to nobody else. The choice of correction or improvement isn't kept through a sign-out.
+- Discard starts the editor afresh from the newest revision, so only a later one gets the next edit refused. That waits until the device has no other unsaved typing for the lesson, such as another tab's, which takes the place of what was discarded.
 - An archived class leaves the register and the counts. Its corrections still show on its own page and under each correction, and one that only archived classes owe is under "Left with archived classes".
 - A class can be archived while it owes corrections, and the question beforehand says how many. Archiving or returning it adds no logbook line if nothing changes, and archivings from before they were logged have none.
 - Two classes may have the same name.

@@ -33,7 +33,7 @@ These rules (src/rules.stet) are checked on every change, and are proved for eve
 The rules about whose class it is, whose account and time are recorded, and one catch-up at a time have an exception for the sample. In an empty register, the head may write a history in the names of accounts that the same change creates, and mark those accounts' classes.
 
 ### Proved of the calls that the page makes
-- **Revising and restoring** are accepted exactly when they're made from the newest revision and change its wording, ignoring spaces at either end of a passage. They add one revision, with the wording, note and correction flag that the teacher chose, and clear no correction.
+- **Revising and restoring** are accepted exactly when they have a note, are made from the newest revision and change its wording, ignoring spaces at either end of a passage. They add one revision, with the wording, note and correction flag that the teacher chose, and clear no correction.
 - **Marking a class taught** is accepted exactly when it's the teacher's own class, it has no mark for that lesson, the revision exists and the day is possible. It saves the revision and the day that were named. No time zone stops a teacher from marking a lesson that they've really taught.
 - **Going over a correction** that a class owes is always accepted from its own teacher. It clears that one for that class, and no other. Taking it back makes just that one owed again, and taking back a mark removes just that mark.
 - **The list of corrections** has every correction, and nothing else. Under each are exactly the classes that were taught before it, with the revision that each received, the day, and whether it still owes it.

@@ -112,8 +112,8 @@ test "the margin has a bar for each change since the chosen revision" with scena
     (ann, bo) = department()
     rewrite(bo, ["Gauge.", "Saw."], :correction)
     from = working_copy(ann)
-    cautious = WorkingCopy { ..from, plan: Plan { ..from.plan, safety: "Sharp." } }
-    _ = ann.send(Server.revisions.revise(1, Edit.of(from, cautious), "Care.", :improvement))
+    cautious = WorkingCopy { ..from, plan: Plan { ..from.plan, safety: "Sharp." }, note: "Care." }
+    _ = ann.send(Server.revisions.revise(1, Edit.of(from, cautious), :improvement))
     tab = ann.open_tab("/lessons/1")
     expect tab.texts(css(".bar")) == ["3"] and tab.texts(css(".bar + .caution p")) == ["Sharp."]
     tab.type("Compare with", "1")
@@ -136,9 +136,8 @@ test "an edit of every part shows beside the page, and in the contents" with sce
       safety: "Sharp",
     }
 
-    _ = bo.send(
-      Server.revisions.revise(1, Edit.of(from, WorkingCopy { ..from, plan }), "More.", :improvement)
-    )
+    typed = WorkingCopy { ..from, plan, note: "More." }
+    _ = bo.send(Server.revisions.revise(1, Edit.of(from, typed), :improvement))
     tab = ann.open_tab("/lessons")
     expect tab.texts(css(".contents :is(.rev, p, small)")) == ["Rev 2", "Square", "bo, Mar 1, 2027"]
     tab.click("Marking out well")

@@ -222,13 +222,13 @@ fn perform(edit db: State, edit tx: Tx, step: Step) {
   match action {
     :revise(lesson, based_on, wording, kind) => {
       revision = based_on else db.latest_number(lesson)
-      typed = WorkingCopy { revision, plan: plan_of([wording.name]) }
+      typed = WorkingCopy { revision, plan: plan_of([wording.name]), note: "Why." }
       was = WorkingCopy {
         revision,
         plan: db.revisions.get((lesson, revision))?.plan else plan_of(["?"]),
       }
 
-      _ = revisions.revise(user, edit db, edit tx, lesson, Edit.of(was, typed), "Why.", kind)
+      _ = revisions.revise(user, edit db, edit tx, lesson, Edit.of(was, typed), kind)
     }
     :restore(lesson, based_on, source, kind) => {
       seen: Int = based_on else db.latest_number(lesson)

@@ -9,8 +9,9 @@ pub type Note = state.Note
 pub type EditKind = improvement | correction
 
 // What the editor works on. With the revision's number in it, a copy is out of date even if the
-// wording has been changed and then changed back.
-pub data WorkingCopy { revision: Int, plan: Plan }
+// wording has been changed and then changed back. The note starts as none, and is here so that the
+// page keeps and discards it with the rest of the typing.
+pub data WorkingCopy { revision: Int, plan: Plan, note: Note? = none }
 
 const outdated = "Nothing was saved, because this lesson has been revised since you opened it."
 
@@ -20,17 +21,18 @@ export mutation revise(
   edit tx: Tx,
   lesson: Int,
   change: Edit<WorkingCopy>,
-  note: Note,
   kind: EditKind,
 ) -> WorkingCopy {
-  // An edit is accepted exactly when it was made from the newest revision and changes its wording.
-  // `over` only returns if it's given the copy that the teacher began from.
+  // An edit is accepted exactly when it was made from the newest revision, changes its wording and
+  // adds a note. `over` only returns if it's given the copy that the teacher began from.
   claim every was: WorkingCopy {
     if (old db).is_valid() and change.over(was) returns typed {
       succeeds
         == (is_newest(old db, lesson, was.revision)
           and (old db).revisions.row((lesson, was.revision))?.plan == was.plan
           and typed.revision == was.revision
+          and was.note is none
+          and typed.note is not none
           and not was.plan.reads_like(typed.plan))
     }
   }
@@ -38,25 +40,29 @@ export mutation revise(
   // It saves what the teacher sent, and no other revision.
   claim every was: WorkingCopy {
     if succeeds and change.over(was) returns typed {
-      result.revision == typed.revision + 1 and result.plan == typed.plan
+      result.revision == typed.revision + 1
+        and result.plan == typed.plan
+        and typed.note is some(note)
+        and db.revisions.row((lesson, result.revision)) == Revision {
+          plan: typed.plan,
+          note,
+          is_correction: kind is :correction,
+          saved: Stamp(tx),
+        }
     }
   }
 
   claim if succeeds {
     db.revisions.differs_only_at((old db).revisions, (lesson, result.revision))
-      and db.revisions.row((lesson, result.revision)) == Revision {
-        plan: result.plan,
-        note,
-        is_correction: kind is :correction,
-        saved: Stamp(tx),
-      }
   }
 
   claim identical(db.teachings, (old db).teachings)
 
   latest = access.latest_revision(db, user, lesson)
   current = WorkingCopy { revision: db.latest_number(lesson), plan: latest.plan }
-  WorkingCopy { revision: based_on, plan } = change.over(current, message: outdated)
+  WorkingCopy { revision: based_on, plan, note: typed_note } =
+    change.over(current, message: outdated)
+  note = typed_note else fail calls.invalid("Say what changed and why.", field: "note")
   revision = Revision { plan, note, is_correction: kind == :correction, saved: Stamp(tx) }
   append(edit db, lesson, based_on, revision)
   WorkingCopy { revision: based_on + 1, plan }

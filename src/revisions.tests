@@ -21,8 +21,13 @@ fn revising(
   kind: EditKind = :improvement,
   lesson: Int = 1,
 ) -> calls.ExportCall<WorkingCopy> {
-  typed = WorkingCopy { revision: from.revision, plan: plan_of(steps, from.plan.title) }
-  Server.revisions.revise(lesson, Edit.of(from, typed), "Now: {steps[0]}", kind)
+  typed = WorkingCopy {
+    revision: from.revision,
+    plan: plan_of(steps, from.plan.title),
+    note: Note.of("Now: {steps[0]}"),
+  }
+
+  Server.revisions.revise(lesson, Edit.of(from, typed), kind)
 }
 
 pub fn rewrite(teacher: TestClient, steps: [Str], kind: EditKind = :improvement, lesson: Int = 1) {
@@ -114,14 +119,8 @@ test "the largest plan that's allowed can be revised" {
         safety: passage,
       }
 
-      _ = ann.send(
-        Server.revisions.revise(
-          1,
-          Edit.of(from, WorkingCopy { ..from, plan }),
-          "Longer.",
-          :improvement,
-        )
-      )
+      typed = WorkingCopy { ..from, plan, note: "Longer." }
+      _ = ann.send(Server.revisions.revise(1, Edit.of(from, typed), :improvement))
       expect working_copy(ann).plan == plan
     }
   })
@@ -222,6 +221,23 @@ test "an edit isn't issued until its author says whether it's a correction" with
     tab.click("Improvement")
     tab.click("Issue revision")
     expect not ann.send(Server.lessons.get(1)).revisions[1].is_correction
+  })
+}
+
+test "an edit isn't issued without a note, or with one that's too long" with test_tabs {
+  play(() => {
+    (ann, _) = department()
+    (tab, from) = (editing_tab(ann), working_copy(ann))
+    for note in ["", " ", "x".repeat(501)] {
+      tab.type("What changed, and why", note)
+      tab.click("Issue revision")
+      expect tab.count(css(".field-error")) == 1
+    }
+
+    typed = WorkingCopy { ..from, plan: plan_of(["Plane."]) }
+    expect ann.send(Server.revisions.revise(1, Edit.of(from, typed), :improvement)) fails e
+      and e.message == "Say what changed and why."
+    expect working_copy(ann) == from
   })
 }
 

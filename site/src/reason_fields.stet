@@ -2,13 +2,16 @@
 import locale
 import ../../src/progress
 
+pub view NoteField(...textarea) {
+  <div><label>"What changed, and why" <textarea required ...></textarea></label></div>
+}
+
 // Neither kind is chosen to begin with, since a forgotten flag can't be added later.
-pub view ReasonFields(lesson: Int) {
+pub view KindField(lesson: Int) {
   live standings = Server.progress.of_lesson(lesson)
   live taught =
     (@standings else []).filter(it => it.mark is not none).map(it => Text(it.class.name))
 
-  <div><label>"What changed, and why" <textarea name="note" required></textarea></label></div>
   <fieldset name="kind" class="choices">
     <legend>"Was the old wording wrong?"</legend>
     <label>

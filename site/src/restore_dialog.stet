@@ -5,7 +5,7 @@ import widgets/toasts
 import ../../share/history { Lesson, Revision }
 import ../../src/revisions
 import ./changes { Changes }
-import ./reason_fields { ReasonFields }
+import ./reason_fields { KindField, NoteField }
 
 pub view RestoreDialog(lesson: Lesson, source: Revision, on.close) {
   live latest = lesson.latest()
@@ -29,7 +29,8 @@ pub view RestoreDialog(lesson: Lesson, source: Revision, on.close) {
           "This wording is from before the correction in revision {later.number}: {later.note}"
         </p>
       }
-      <ReasonFields lesson={lesson.number}/>
+      <NoteField name="note"/>
+      <KindField lesson={lesson.number}/>
       <footer>
         <button type="button" on.click={on.close()}>"Cancel"</button>
         <button class="primary">"Restore"</button>

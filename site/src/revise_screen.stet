@@ -11,7 +11,7 @@ import ./changes { Changes }
 import ./history_screen { RevisionEntry }
 import ./layout { Shell }
 import ./plan_fields { PlanFields }
-import ./reason_fields { ReasonFields }
+import ./reason_fields { KindField, NoteField }
 
 // If a colleague saves meanwhile, Stet stops the next save, keeps what was typed, brings in the
 // parts that only the colleague changed, and asks about each part that both did.
@@ -84,7 +84,8 @@ view ReviseScreen(number: Int) at "/lessons/{number}/revise" in Shell {
     <aside class="card stack">
       <h2>"Revision {@latest.number + 1}"</h2>
       if @draft.plan.value() is some(typed) { <Changes before={@latest.plan} after={typed}/> }
-      <ReasonFields key={@discards} lesson={number}/>
+      <NoteField value={edit @draft.note}/>
+      <KindField key={@discards} lesson={number}/>
       <drafts.Autosave name="revision"/>
       <div class="row">
         <button class="primary">"Issue revision"</button>

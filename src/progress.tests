@@ -5,6 +5,7 @@ import ./lessons { plan_of }
 import ./main { play }
 import ./marks { march, marks_of, taught_class, teach }
 import ./revisions { department, rewrite }
+import ./sample
 
 with scenarios, test_tabs
 
@@ -168,5 +169,31 @@ test "marking from a page that was open during a correction pins the wording tha
     tab.click("Mark 7A taught lesson 1")
     tab.click("Pin to this revision")
     expect tab.texts(css(".mark")) == ["Rev 1 Mar 1 1 to go over"]
+  })
+}
+
+test "a day in another year is shown with its year, wherever it's shown" {
+  set_time_limit(120s)
+  play(() => {
+    (_, ruth) = sample.loaded()
+    id = ruth.send(Server.classes.add("Old 7A"))
+    tab = ruth.open_tab("/lessons/5")
+    tab.click("Mark Old 7A taught lesson 5")
+    tab.type("Taught on", "2026-03-04")
+    tab.click("Pin to this revision")
+    pins: List<Text> = ["Rev 1 Feb 18", "Rev 1 Mar 4, 2026"]
+    expect tab.texts(css(".pin")) == pins
+
+    tab.visit("/")
+    expect tab.texts(css(".pin[href^='/lessons/5']")) == pins
+    expect tab.has_text(css(".to-go-over"), "they had rev 1 on Mar 4, 2026")
+
+    tab.visit("/classes/{id}")
+    expect tab.texts(css(".pin")) == [pins[1]]
+    expect tab.texts(css(".logbook span")) == ["Taught lesson 5 from rev 1 on Mar 4, 2026"]
+
+    tab.visit("/corrections")
+    expect tab.texts(css(".entry:first-child .affected small"))
+      == ["Ruth Okafor · had rev 1 on Feb 18", "Ruth Okafor · had rev 1 on Mar 4, 2026"]
   })
 }

@@ -13,6 +13,8 @@ limits src/main.stet
 // The sites that the page may load from or send to. It checks each address against this as it runs (stet doc NEEDS, Pages).
 limits site
   may connect to self
+  // So that no screen shows a day without saying which year it's in.
+  only site/src/parts.stet may use locale.date
 
 ui site/
 shared share/  // Both the server and the page may import these files, so anyone can read them.

@@ -1,5 +1,6 @@
-import test_tabs { BrowserTab, css }
+import test_tabs { BrowserTab, css, open_blank_tab }
 import server/scenarios { wait }
+import ./account { sign_in_by_form }
 import ./corrections
 import ./lessons { plan_of }
 import ./main { play }
@@ -195,5 +196,26 @@ test "a day in another year is shown with its year, wherever it's shown" {
     tab.visit("/corrections")
     expect tab.texts(css(".entry:first-child .affected small"))
       == ["Ruth Okafor · had rev 1 on Feb 18", "Ruth Okafor · had rev 1 on Mar 4, 2026"]
+  })
+}
+
+// Scenes start at 09:00 UTC on March 1, which is 305 days and 15 hours before 2028.
+test "a day gains its year when the reader's year ends, even on a page that's open" {
+  set_time_limit(120s)
+  (zone, hours_ahead) = each(("UTC", 0), ("Pacific/Auckland", 13), ("America/New_York", -5))
+  play(() => {
+    (ann, _) = department()
+    id = taught_class(ann, "7A", 1)
+    wait(24h * 305 + 1h * (14 - hours_ahead) + 30m)
+    tab = open_blank_tab()
+    tab.set_time_zone(zone)
+    tab.visit("/classes/{id}")
+    sign_in_by_form(tab, "ann", "a-password")
+    expect tab.texts(css(".pin")) == ["Rev 1 Mar 1"]
+    wait(25m)
+    expect tab.texts(css(".pin")) == ["Rev 1 Mar 1"]
+    wait(10m)
+    expect tab.texts(css(".pin")) == ["Rev 1 Mar 1, 2027"]
+    expect tab.texts(css(".logbook span")) == ["Taught lesson 1 from rev 1 on Mar 1, 2027"]
   })
 }

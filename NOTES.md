@@ -43,6 +43,7 @@ The sample:
 - A class has one mark for each lesson. Its teacher says which revision it received, which needn't be the newest.
 - The revision that was in use on the day is suggested, or an older one if that's open. Otherwise, if the plan was revised on that day, the teacher has to choose. Their choice stands if they then change the day, unless that revision hadn't been written by it.
 - A mark can't be for a future day, or for a day before its revision was written. A first revision is excepted from that last, since it may have been in use on paper. The server allows for any time zone.
+- A taught day is shown with its year, unless that's the present year where the reader is.
 - Taking back a mark takes its catch-ups with it.
 - A lesson that's open doesn't change when a colleague revises it. It says that it has been superseded.
 - Unless the reader chooses, the bars mark what has changed since the oldest revision that a class in the register was taught, or else since the previous one.

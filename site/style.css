@@ -101,6 +101,9 @@ form > :is(h1, h2, p) { margin-block: 0 }
 .distribution li { display: grid; grid-template-columns: auto minmax(0, 1fr) 6.5rem; font-size: .85rem }
 .class-lessons > li { display: grid; grid-template-columns: minmax(0, 1fr) 7rem 2rem }
 
+/* A day that has its year goes under the revision, since these columns are too narrow for both. */
+:is(.distribution, .class-lessons) .pin { white-space: normal }
+
 /* ## Revisions and corrections, each with a bar down its edge */
 
 .entries { display: grid; grid-template-columns: minmax(0, 1fr); gap: 1rem; padding: 0; list-style: none }

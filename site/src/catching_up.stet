@@ -1,6 +1,5 @@
 // The classes that were taught before a correction, and recording that one has gone over it.
 import icons { Icon }
-import locale
 import widgets/dialog
 import widgets/toasts
 import ../../src/corrections { Affected, Correction }
@@ -135,7 +134,7 @@ view GoOverButton(correction: Correction, affected: Affected) {
 }
 
 fn had(affected: Affected) -> Text {
-  "had rev {affected.revision} on {locale.date(affected.taught_on, :month_and_day)}"
+  "had rev {affected.revision} on {parts.taught_day(affected.taught_on)}"
 }
 
 fn subject(correction: Correction, affected: Affected) -> Text {

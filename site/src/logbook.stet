@@ -1,5 +1,4 @@
 // All that has been recorded for a class, newest first.
-import locale
 import ../../src/classes { LogEntry }
 import ./parts
 
@@ -18,7 +17,7 @@ pub view Logbook(entries: [LogEntry]) {
 fn describe(entry: LogEntry) -> Text {
   match entry.event {
     :taught(lesson, revision, day) =>
-      "Taught lesson {lesson} from rev {revision} on {locale.date(day, :month_and_day)}"
+      "Taught lesson {lesson} from rev {revision} on {parts.taught_day(day)}"
     :mark_taken_back(lesson, revision) => "Took back the mark for lesson {lesson}, rev {revision}"
     :went_over(lesson, correction) =>
       "Went over the correction in lesson {lesson}, rev {correction}"

@@ -1,6 +1,5 @@
 // Where one class stands with one lesson.
 import icons { Icon }
-import locale
 import ../../src/classes { Class }
 import ../../src/marks { Mark }
 import ./mark_dialog { MarkDialog }
@@ -39,7 +38,7 @@ view Pin(mark: Mark) {
     data-tip="Read what they were taught"
   >
     <RevisionStamp number={mark.revision}/>
-    " {locale.date(mark.taught_on, :month_and_day)}"
+    " "<span class="day">{parts.taught_day(mark.taught_on)}</span>
   </a>
 }
 

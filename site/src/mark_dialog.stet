@@ -1,5 +1,4 @@
 // Marking a class taught: on which day, and from which revision.
-import locale
 import time
 import widgets/dialog
 import widgets/toasts
@@ -7,7 +6,7 @@ import ../../share/history { Lesson, Revision }
 import ../../src/classes { Class }
 import ../../src/lessons
 import ../../src/marks
-import ./parts { RevisionStamp }
+import ./parts { RevisionStamp, local_day }
 
 // `reading` is the revision that the teacher has open, if any.
 pub view MarkDialog(class: Class, number: Int, reading: Int?, on.close) {
@@ -111,5 +110,3 @@ fn existed_on(revision: Revision, day: time.Date) -> Bool {
 fn was_revised_on(lesson: Lesson, day: time.Date) -> Bool {
   lesson.revisions.any(revision => revision.number > 1 and local_day(revision.saved.at) == day)
 }
-
-fn local_day(at: Moment) -> time.Date { locale.local_date(at) else time.date(at) }

@@ -1,9 +1,26 @@
 // Small pieces that several screens draw.
 import locale
+import time
 import ../../share/history { Signature }
 import ../../src/classes { Class }
 import ../../src/marks { Mark }
 import ../../src/progress { ClassRecord }
+
+pub fn local_day(at: Moment) -> time.Date { locale.local_date(at) else time.date(at) }
+
+var this_year = local_day(Clock.now()).year
+
+// A page may be left open over New Year.
+task follow_year {
+  loop {
+    await sleep(1m)
+    @this_year = local_day(Clock.now()).year
+  }
+}
+
+pub fn taught_day(day: time.Date) -> Text {
+  locale.date(day, if day.year == @this_year { :month_and_day } else { :medium })
+}
 
 pub fn signed(signature: Signature) -> Text {
   "{signature.name}, {locale.moment_date(signature.at)}"

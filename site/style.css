@@ -185,6 +185,7 @@ dialog.roomy { width: 36rem; max-width: calc(100vw - 2rem); text-align: start; w
   .register :is(th, td):nth-child(2) { display: none }
   .register :is(th, td) { padding-inline: .5rem }
   .register .lesson-link { width: 7rem; gap: .1rem; font-size: .85rem }
+  [role=tablist] { flex-wrap: wrap; row-gap: 0 }
   .entry { padding-inline: .9rem }
   .to-go-over .list > li { display: grid; grid-template-columns: auto minmax(0, 1fr); row-gap: .5rem; align-items: start }
   .to-go-over .list > li > button { grid-column: 2; justify-self: start }

@@ -1,7 +1,7 @@
 import tasks
 import test_tabs { BrowserTab, css }
 import server/scenarios { TestClient, kill, start, wait }
-import ../share/plans { Passage, Step, max_steps }
+import ../share/plans { Passage, Step, Steps, max_steps }
 import ./account { joined, sign_in_by_form, signed_in }
 import ./lessons { plan_of }
 import ./main { play }
@@ -184,6 +184,36 @@ test "the history shows a line that has moved from one step to another" with tes
     tab = ann.open_tab("/lessons/1/history")
     expect not tab.is_visible("No wording differs.")
     expect tab.has_text(css(".is-correction .changes"), "Cramp it.")
+  })
+}
+
+test "a step that's rewritten in place shows once, with its old and new wording" with test_tabs {
+  play(() => {
+    (_, ruth) = sample.loaded()
+    (address, entry) =
+      each(("/lessons/2/history", ".entry:nth-child(2)"), ("/corrections?pile=settled", ".entry"))
+    tab = ruth.open_tab(address)
+    expect not tab.is_visible("Step removed") and not tab.is_visible("Step added")
+    expect tab.texts(css("{entry} .prose-label")) == ["Step 3"]
+    expect tab.texts(css("{entry} del"))
+      == ["Mark all four lengths end to end, so that one line serves two pieces."]
+    expect tab.texts(css("{entry} ins"))
+      == ["Mark all four lengths, leaving 3 mm of waste between pieces for the saw cut."]
+  })
+}
+
+test "a step that's removed and another that's added show as just that" with test_tabs {
+  play(() => {
+    (_, ruth) = sample.loaded()
+    from = working_copy(ruth, 2)
+    steps = Steps.of([Step { id: 99, text: "Sharpen your pencil." }] + from.plan.steps[..5])
+      else panic("bad steps")
+    typed = WorkingCopy { ..from, plan: Plan { ..from.plan, steps }, note: "Why." }
+    _ = ruth.send(Server.revisions.revise(2, Edit.of(from, typed), :improvement))
+    tab = ruth.open_tab("/lessons/2/history")
+    expect tab.texts(css(".entry:first-child .changes")) == [
+      "Step added Step 1 Sharpen your pencil. Step removed Step 6 Hatch the waste, and have a partner check before you cut.",
+    ]
   })
 }
 

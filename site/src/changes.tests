@@ -139,6 +139,12 @@ test "a split or a join shows as one, whichever half keeps the step's id" {
   }
 }
 
+test "a step that's rewritten and renumbered says which it was" {
+  before = plan_of([(0, originals[0])])
+  row = copy changed_rows(before, plan_of([(9, new_step), (0, rewordings[0])]))[1]
+  expect row.change == :edited and row.label == "Step 2" and row.old_label == "Step 1"
+}
+
 test "steps that are retyped further down, to make room, aren't shown as rewritten" {
   before = plan_of([(0, originals[0]), (1, originals[1])])
   after = plan_of([(0, new_step), (1, originals[0]), (2, originals[1])])
@@ -158,4 +164,46 @@ test "a title, an aim or a caution that's rewritten is shown once too, but a too
   expect shown(Plan { ..plan, safety: old_text }, Plan { ..plan, safety: text }) == edited
   expect shown(Plan { ..plan, tools: old_text }, Plan { ..plan, tools: text })
     == ["removed: {was} > ", "added:  > {now}"]
+}
+
+// Steps are made of one or two of these, so that plans often have splits, joins and repeats.
+type Sentence = Int where 0 <= it <= 5
+type StepId = Int where 0 <= it <= 4
+type AnySteps = [(StepId, Sentence, Sentence?); 4]
+
+fn any_plan(parts: AnySteps) -> Plan {
+  sentences = originals[..3] + ["Next: {originals[0]}", "Saw.", "Glue."]
+  var steps = List<(Int, Text)>()
+  for (id, first, second) in parts {
+    if steps.any(it => it.0 == id) { continue }
+    steps.push(
+      (id, if second is some(at) { "{sentences[first]} {sentences[at]}" } else { sentences[first] })
+    )
+  }
+
+  plan_of(steps)
+}
+
+fn count_word(word: Str, texts: [Text]) -> Int {
+  texts.sum(text => text.split_text(word).list().size - 1)
+}
+
+test "whatever ids the steps have, the rows account for every word that came or went" (
+  old_steps: AnySteps,
+  new_steps: AnySteps,
+) {
+  (before, after) = (any_plan(old_steps), any_plan(new_steps))
+  pieces = changed_rows(before, after).flat_map(row => {
+    // A paragraph that has moved is counted where it arrives.
+    if row.change == :moved_away { [] } else { row.pieces }
+  })
+
+  expect pieces.is_empty() == before.reads_like(after)
+  for word in ["Choose", "Square", "Mark", "Next", "Saw", "Glue"] {
+    (was, now) = (before.steps.map(it => Text(it.text)), after.steps.map(it => Text(it.text)))
+    added = pieces.filter(it => it.change == :added).map(it => it.text)
+    removed = pieces.filter(it => it.change == :removed).map(it => it.text)
+    expect count_word(word, added) - count_word(word, removed)
+      == count_word(word, now) - count_word(word, was)
+  }
 }

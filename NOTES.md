@@ -1,13 +1,7 @@
 # Notes
 
 ## Open questions
-- **May the head hand a class to themselves?** They may, since they can be one of the three. So they can take a class, mark it caught up and hand it back. Its logbook shows all three steps. The alternative is that the class's teacher has to agree.
-- **Should the history have a size limit?** It has none, and the register, Corrections, each history and each class's page all fetch every correction. Forty lessons with 200 corrections and 60 classes come to 3 MB. But a teacher who set out to could save about 1,300 corrections of the longest plan, and those screens would then fail for everyone, for good. A limit for each day would slow that, and fetching a page at a time would end it.
-- **Can a teacher take back a mark?** The brief doesn't say, and a slip of the finger shouldn't be for ever. So a class's own teacher can, and the class's logbook keeps both the mark and its undoing. The corrections that it owed go with the mark.
-- **Can an edit be flagged as a correction afterwards?** No, since past revisions never change. So that it isn't forgotten, the editor makes the author say which it is.
-- **Does a correction still need going over once a restore has undone it?** Yes. Nothing clears a correction but the class's teacher.
-- **What if a restore brings back wording that had been corrected?** The teacher is warned, but may go on. A class that's then taught it owes nothing until there's another correction.
-- **Who is in charge?** The brief names nobody, but someone has to let teachers in and pass on a leaver's classes. That's the head of department, who may be one of the three.
+None.
 
 ## Rules that must always hold
 Who may see and do what:
@@ -38,19 +32,22 @@ The sample:
 - It loads only into a register that has no lessons and no classes. It's the one change that may write a history in other people's names, and only in those of the accounts that it creates.
 
 ## Other rules
+- There's a head of department, who may also teach. They may hand a class to themselves, since that's logged.
 - A new lesson takes the next number and keeps it. Lessons aren't deleted or renumbered.
 - Every edit needs a note that says why, and has to change some wording. Spaces at either end of a passage don't count, but those inside it do, and so do blank lines.
+- An edit's author has to say whether it's a correction, and it can't be flagged afterwards.
+- A restore clears no correction. If it brings back wording from before one, the teacher is warned and may go on, and a class that's then taught it owes nothing until there's another.
 - A step that's rewritten in place shows once, as changed, and so does a title, an aim or a caution of one line. If little of its wording stays, the whole of the old and the new are shown. One that's both moved and thoroughly rewritten may show as removed and added.
 - A class has one mark for each lesson. Its teacher says which revision it received, which needn't be the newest.
 - The revision that was in use on the day is suggested, or an older one if that's open. Otherwise, if the plan was revised on that day, the teacher has to choose. Their choice stands if they then change the day, unless that revision hadn't been written by it.
 - A mark can't be for a future day, or for a day before its revision was written. A first revision is excepted from that last, since it may have been in use on paper. The server allows for any time zone.
 - A taught day is shown with its year, unless that's the present year where the reader is.
-- Taking back a mark takes its catch-ups with it.
+- A teacher can take back a mark. Its catch-ups, and the corrections that it owed, go with it.
 - A lesson that's open doesn't change when a colleague revises it. It says that it has been superseded.
 - Unless the reader chooses, the bars mark what has changed since the oldest revision that a class in the register was taught, or else since the previous one.
 - After an outdated edit is refused, the form has both people's changes, and asks which to keep where they overlap. It can then be issued.
 - Typing that's taken up again later is refused once if the plan has been revised since it began, even after a sign-out. The note is kept and discarded with the plan's typing, and is shown to nobody else. The choice of correction or improvement isn't kept through a sign-out.
-- Discard starts the editor afresh from the newest revision, so only a later one gets the next edit refused. That waits until the device has no other unsaved typing for the lesson, such as another tab's, which takes the place of what was discarded.
+- Discard starts the editor afresh from the newest revision, and any later one gets the next edit refused once. Starting afresh waits until the device has no other unsaved typing for the lesson, such as another tab's, which takes the place of what was discarded.
 - An archived class leaves the register and the counts. Its corrections still show on its own page and under each correction, and one that only archived classes owe is under "Left with archived classes".
 - A class can be archived while it owes corrections, and the question beforehand says how many. Archiving or returning it adds no logbook line if nothing changes, and archivings from before they were logged have none.
 - Two classes may have the same name.

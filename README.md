@@ -13,6 +13,7 @@ Open http://127.0.0.1:8081, and sign in with those as the head of department. Th
 `stet test` runs the tests. It needs Node 22.15 or later and Chromium. After changing a saved type, run `stet accept`.
 
 ## Limits
+- The history has no size limit, and the register, Corrections, each lesson's history and each class's page all fetch every correction. Those screens were seen to fail for everyone at about 1,300 corrections of the longest plan, and still worked at 800. That would be for good, since revisions are never removed. Forty lessons with 200 corrections and 60 classes come to 3 MB.
 - Letters of different alphabets count as different, even if they look the same. So "Ruth Okafor" with a Cyrillic "а" is accepted beside the Latin one.
 
 ## What's proved and what's tested
@@ -51,11 +52,11 @@ These proofs cover each export's own function, for calls that don't panic. They 
 - Once someone has joined, only they can change their name.
 
 ### Only tested
-All the rest: signing in, who may read what, who may invite and disable people, that only the head sees email addresses, the order of lists, the wording that's shown with a correction, the contents and the logbook as they're shown, the bars and the comparisons, keeping what was typed after a refusal, and everything else on the page.
+All the rest: signing in, who may read what, who may invite and disable people, that only the head sees email addresses, the order of lists, the wording that's shown with a correction, the contents and the logbook as they're shown, the count in the question before archiving, a taught day's year, the bars and the comparisons, keeping and discarding what was typed, and everything else on the page.
 - src/model.tests compares generated steps with a plain model of the rules.
 - src/races.tests has people act at once on the real store, in over a hundred runs for each race. Three more races go through the whole server, and get only about ten orders each.
 - src/access.tests finds each export by itself, and fails if a visitor or a disabled teacher can use one that isn't for signing in or choosing a password.
-- src/corrections.tests checks that no reply about lessons or classes grows faster than the history. Nothing limits the history itself.
+- src/corrections.tests checks that no reply about lessons or classes grows faster than the history.
 - Others try outdated screens, typing that's taken up again later, lost replies, restarts and disk faults.
 
 ## The code

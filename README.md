@@ -15,6 +15,7 @@ Open http://127.0.0.1:8081, and sign in with those as the head of department. Th
 ## Limits
 - The history has no size limit, and the register, Corrections, each lesson's history and each class's page all fetch every correction. Those screens were seen to fail for everyone at about 1,300 corrections of the longest plan, and still worked at 800. That would be for good, since revisions are never removed. Forty lessons with 200 corrections and 60 classes come to 3 MB.
 - Letters of different alphabets count as different, even if they look the same. So "Ruth Okafor" with a Cyrillic "а" is accepted beside the Latin one.
+- Nothing limits how many names someone goes through, and each new name is compared with all of their colleagues'. With 9,000 of the longest, a rename took 0.6 s.
 
 ## What's proved and what's tested
 ### Proved of every change
@@ -60,7 +61,7 @@ All the rest: signing in, who may read what, who may invite and disable people, 
 - Others try outdated screens, typing that's taken up again later, lost replies, restarts and disk faults.
 
 ## The code
-Start at src/state.stet for the data, src/rules.stet for its rules, and src/access.stet for who may do what. src/valid.stet has the terms that the claims use, and src/names.stet keeps people's names apart. Most other files in src/ export what the screens in site/src/ call, and share/ has the types that both use. No table is private, since every teacher may read them all.
+Start at src/state.stet for the data, src/rules.stet for its rules, and src/access.stet for who may do what. src/valid.stet has the terms that the claims use, and src/names.stet keeps people's names apart, past and present. Most other files in src/ export what the screens in site/src/ call, and share/ has the types that both use. No table is private, since every teacher may read them all.
 
 The page uses Stet's look, data_table, diff_view, sortable, dialogs, menus, tabs, toasts and tooltips. It leaves out combobox, since its few choices are short enough for a plain select. Lists of lessons, classes and people use the look's `list`, as they have no columns to sort.
 

@@ -26,7 +26,7 @@ fn key(name: Str) -> Text {
 pub fn is_legible(name: Str) -> Bool { logins.is_visible_name(unicode.trim(unicode.nfkc(name))) }
 
 // Until someone accepts their invitation, nothing has been saved under its name.
-pub fn is_invitee(tx: Tx, user_id: Str) -> Bool { tx.members.get(user_id)?.invited == true }
+fn is_invitee(tx: Tx, user_id: Str) -> Bool { tx.members.get(user_id)?.invited == true }
 
 fn is_taken(db: State, user_id: Str, name: Str) -> Bool {
   db.names.all().to_list().any(((id, other)) => id != user_id and read_alike(other, name))

@@ -40,7 +40,7 @@ pub State is saved_state.Stored {
 
     are_names_remembered = names.all_changes(before.names, (id, old_name, new_name) => {
       (some(was), some(now)) = (old_name, new_name) else return true
-      was == now or is_invitee(tx, id) or former_names.has((id, was))
+      was == now or tx.members.get(id)?.invited == true or former_names.has((id, was))
     })
 
     kept_remembered =
@@ -51,7 +51,7 @@ pub State is saved_state.Stored {
       row is not none
         and before.names.get(id) is some(was)
         and was == name
-        and not is_invitee(tx, id)
+        and tx.members.get(id)?.invited != true
     })
 
     kept_former = tx.keeps_rule(

@@ -8,7 +8,7 @@ import server/members
 import server/saved_state
 import server/store
 import ../share/plans { Plan }
-import ./names { is_invitee, is_legible, read_alike }
+import ./names { is_legible, read_alike }
 import ./roles { Role }
 
 // A form shows the message that follows each `where`.

@@ -49,7 +49,9 @@ view ClassScreen(id: Text) at "/classes/{id}" in Shell {
     </div>
     <div class="stack">
       <Logbook entries={@entries}/>
-      if @class.may_manage { <ClassSettings class={@class} owed={parts.count_owed(@record)}/> }
+      if @class.may_manage {
+        <ClassSettings class={@class} owed={parts.count_owed(@record)}/>
+      }
     </div>
   </div>
 }

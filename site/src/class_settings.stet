@@ -25,7 +25,12 @@ pub view ClassSettings(class: Class, owed: Int) {
 }
 
 fn archive(class: Class, owed: Int) {
-  warning = if owed > 0 { "It still owes {owed.with_noun("correction", "corrections")}. " } else { "" }
+  warning = if owed > 0 {
+    "It still owes {owed.with_noun("correction", "corrections")}. "
+  } else {
+    ""
+  }
+
   detail = "{warning}It leaves the register, and its corrections stop being counted. They stay on its page, and you can bring it back."
   if await dialog.confirm("Archive {class.name}?", detail, accept: "Archive") {
     await Server.classes.set_archived(class.id, true)

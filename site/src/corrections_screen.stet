@@ -6,10 +6,10 @@ import ./changes { Changes }
 import ./layout { Shell }
 import ./parts { LessonLink, RevisionStamp }
 
-table Pile | label: Str         | if_empty: Str {
-  open     | "Still to go over" | "Every class in the register is caught up."
-  left | "Left with archived classes" | "A correction moves here if only archived classes still owe it."
-  settled  | "Settled"          | "A correction moves here once no class owes it."
+table Pile | label: Str                   | if_empty: Str {
+  open     | "Still to go over"           | "Every class in the register is caught up."
+  left     | "Left with archived classes" | "A correction moves here if only archived classes still owe it."
+  settled  | "Settled"                    | "A correction moves here once no class owes it."
 }
 
 view CorrectionsScreen(edit pile: Pile = :open) at "/corrections" in Shell {

@@ -70,10 +70,16 @@ fn Versions.moved_past(self, row: Row, rewrites: [Pair]) -> List<Row> {
 fn Versions.rewritten(self, pair: Pair) -> Row {
   pieces = match prose_diff.compare([@was[pair.from]], [@now[pair.to]]) {
     [row] => row.pieces
-    else => @removed(pair.from).pieces + [Piece { change: :same, text: " " }] + @added(pair.to).pieces
+    else =>
+      @removed(pair.from).pieces + [Piece { change: :same, text: " " }] + @added(pair.to).pieces
   }
 
-  old_label = if @was[pair.from].label != @now[pair.to].label { @was[pair.from].label } else { none }
+  old_label = if @was[pair.from].label != @now[pair.to].label {
+    @was[pair.from].label
+  } else {
+    none
+  }
+
   Row { ..@added(pair.to), change: :edited, old_label, pieces, old_index: pair.from }
 }
 

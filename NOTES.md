@@ -7,6 +7,7 @@ None.
 Who may see and do what:
 - A visitor sees nothing but the sign-in form. Nobody joins without an invitation.
 - Every teacher can read every plan, its history and every class's record, and can add, revise and restore plans.
+- Any teacher can flag an improvement as a correction, or move a correction's "wrong since" earlier. Only the revision's author or the head of department can move it later, or withdraw the flag.
 - Only a class's own teacher can mark it taught or caught up, or take either back. The head of department can't do it for them.
 - A teacher adds, renames and archives their own classes. The head of department can rename or archive anyone's, and only they can hand a class to another teacher, which its logbook records.
 - Only the head of department invites and disables people, sees their email addresses, and loads the sample.
@@ -19,10 +20,13 @@ Plans:
 - A lesson's revisions are numbered from 1 with no gaps, so the wording before each edit is always there.
 - Restoring a revision adds a new one, with exactly the old wording.
 - An edit made from an outdated copy is refused. What was typed is kept, and the colleague's change is shown.
+- A reassessment changes no past revision, and is itself never changed or removed. It records who made it, when, from what to what, and why.
 
 Classes:
-- Marking a lesson taught pins the class to the revision that it received, and no later edit moves the pin.
-- Every correction after that revision appears against the class until its teacher records going over it. Nothing else appears.
+- Marking a lesson taught pins the class to the revision that it received, and no later edit or reassessment moves the pin.
+- A correction is wrong since an earlier revision. It covers that one, every later one before its own, and any still earlier one that reads the same as one of those.
+- A class owes exactly the corrections that now cover its revision and that it hasn't gone over, whenever it was marked.
+- A class never stops owing a correction without a line in its logbook that says who ended it.
 - Going over one correction never clears another.
 - A correction is never shown as settled while any class owes it.
 - A class is never removed. It never leaves the register, or returns to it, without its logbook saying who did that.
@@ -35,18 +39,25 @@ The sample:
 - There's a head of department, who may also teach. They may hand a class to themselves, since that's logged.
 - A new lesson takes the next number and keeps it. Lessons aren't deleted or renumbered.
 - Every edit needs a note that says why, and has to change some wording. Spaces at either end of a passage don't count, but those inside it do, and so do blank lines.
-- An edit's author has to say whether it's a correction, and it can't be flagged afterwards.
-- A restore clears no correction. If it brings back wording from before one, the teacher is warned and may go on, and a class that's then taught it owes nothing until there's another.
+- The author of an edit or a restore has to say whether it's a correction, and if so since which revision the plan was wrong. Revision 1 is chosen to begin with, and corrections from before this was asked are wrong since revision 1.
+- Any revision but the first can be reassessed, any number of times. That needs a reason, with a note's limits, and has to change the flag or "wrong since". It makes no revision, and no open edit outdated.
+- A reassessment is refused once if that revision has been reassessed since the form was opened, even if it's now back as it was. The reason and the choices are kept, and the colleague's entries are shown.
+- Beforehand, a form names the classes that would begin to owe a correction or be let off it, including archived ones. A class that has gone over it is neither.
+- Everything follows a revision's latest assessment, and the history also shows how it was issued and each reassessment. Corrections are ordered by when each last became one, so moving "wrong since" doesn't reorder them.
+- A correction that was flagged afterwards is shown with who last flagged it and why.
+- A class that's let off a correction that it owed gets a logbook line, even if it's archived, and isn't shown as caught up. Going over it is then refused, with who let the class off and why.
+- A catch-up is kept while the correction doesn't cover the class, but shows only in the logbook. It counts again if the class is covered again.
+- A restore clears no correction. If it brings back a revision that one covers, the teacher is warned and may go on, and a class that's then taught it owes nothing until there's another.
 - A step that's rewritten in place shows once, as changed, and so does a title, an aim or a caution of one line. If little of its wording stays, the whole of the old and the new are shown. One that's both moved and thoroughly rewritten may show as removed and added.
 - A class has one mark for each lesson. Its teacher says which revision it received, which needn't be the newest.
 - The revision that was in use on the day is suggested, or an older one if that's open. Otherwise, if the plan was revised on that day, the teacher has to choose. Their choice stands if they then change the day, unless that revision hadn't been written by it.
 - A mark can't be for a future day, or for a day before its revision was written. A first revision is excepted from that last, since it may have been in use on paper. The server allows for any time zone.
 - A taught day is shown with its year, unless that's the present year where the reader is.
 - A teacher can take back a mark. Its catch-ups, and the corrections that it owed, go with it.
-- A lesson that's open doesn't change when a colleague revises it. It says that it has been superseded.
+- A lesson that's open doesn't change when a colleague revises it. It says that it has been superseded, and that it has been corrected if a correction covers it.
 - Unless the reader chooses, the bars mark what has changed since the oldest revision that a class in the register was taught, or else since the previous one.
 - After an outdated edit is refused, the form has both people's changes, and asks which to keep where they overlap. It can then be issued.
-- Typing that's taken up again later is refused once if the plan has been revised since it began, even after a sign-out. The note is kept and discarded with the plan's typing, and is shown to nobody else. The choice of correction or improvement isn't kept through a sign-out.
+- Typing that's taken up again later is refused once if the plan has been revised since it began, even after a sign-out. The note is kept and discarded with the plan's typing, and is shown to nobody else. The choice of correction or improvement, and "wrong since", aren't kept through a sign-out.
 - Discard starts the editor afresh from the newest revision, and any later one gets the next edit refused once. Starting afresh waits until the device has no other unsaved typing for the lesson, such as another tab's, which takes the place of what was discarded.
 - An archived class leaves the register and the counts. Its corrections still show on its own page and under each correction, and one that only archived classes owe is under "Left with archived classes".
 - A class can be archived while it owes corrections, and the question beforehand says how many. Archiving or returning it adds no logbook line if nothing changes, and archivings from before they were logged have none.

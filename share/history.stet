@@ -4,14 +4,17 @@ import ./plans { Plan }
 // Who did something, and when.
 pub data Signature { name: Text, at: Moment }
 
+// `wrong_since` is none unless it's a correction.
 pub data Revision {
   key number: Int,
   plan: Plan,
   note: Text,
-  is_correction: Bool,
+  wrong_since: Int?,
   restored_from: Int?,
   saved: Signature,
 }
+
+pub fn Revision.is_correction(self) -> Bool { @wrong_since is not none }
 
 // The oldest revision comes first.
 pub data Lesson { number: Int, revisions: List<Revision> } where revisions.size >= 1

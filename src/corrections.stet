@@ -1,4 +1,4 @@
-// Which classes were taught before each correction, and catching them up.
+// Which classes each correction covers, and catching them up.
 import calls
 import time
 import server/backend { Tx, User }
@@ -7,9 +7,10 @@ import ../share/plans { Plan }
 import ./access
 import ./classes { Class }
 import ./lessons
+import ./progress { ClassRecord }
 import ./state { Stamp, State, Teaching }
 
-// A class that was taught before a correction. `revision` is the one that it received. This isn't
+// A class that a correction covers. `revision` is the one that it received. This isn't
 // a whole Mark, since that would repeat every other correction under each.
 pub data Affected { class: Class, revision: Int, taught_on: time.Date, is_outstanding: Bool }
 
@@ -31,7 +32,7 @@ export query list(user: User, db: State) -> List<Correction> {
   // Every correction is listed, and nothing else is.
   claim if succeeds {
     every key: (Int, Int) {
-      if db.revisions.row(key)?.is_correction == true {
+      if db.assessment(key.0, key.1) is not none {
         any it in result { (it.lesson, it.revision.number) == key }
       }
     }
@@ -39,33 +40,35 @@ export query list(user: User, db: State) -> List<Correction> {
 
   claim if succeeds {
     every it in result {
-      db.revisions.row((it.lesson, it.revision.number))?.is_correction == true
+      db.assessment(it.lesson, it.revision.number) is not none
+        and it.revision.wrong_since == db.assessment(it.lesson, it.revision.number)
         and has_right_classes(db, user, it)
     }
   }
 
-  every_class = classes.all(db, user)
-  keys = db.revisions.keys_in(:all).filter(key => db.revisions.get(key)?.is_correction == true)
-  found = keys.map(((lesson, number)) => describe(db, user, lesson, number, every_class))
+  // Finding what covers a mark compares plans, so it's done once, and not for each correction.
+  records = classes.all(db, user).map(class => progress.record(db, user, class))
+  keys = db.revisions.keys_in(:all).filter(key => db.wrong_since(key.0, key.1) is not none)
+  found = keys.map(((lesson, number)) => describe(db, user, lesson, number, records))
   prove every key: (Int, Int) {
-    if db.revisions.row(key)?.is_correction == true { keys.has(key) }
+    if db.assessment(key.0, key.1) is not none { keys.has(key) }
   }
 
   found.sorted_by(correction => correction.revision.saved.at).reversed()
 }
 
-// Whether it has just the classes that were taught before it, and says which of them still owe it.
+// Whether it has just the classes that it covers, and says which of them still owe it.
 spec fn has_right_classes(db: State, user: User, shown: Correction) -> Bool {
   (lesson, number) = (shown.lesson, shown.revision.number)
   has_each = every id: Text {
-    if db.classes.row(id) is not none and db.was_taught_before(id, lesson, number) {
+    if db.classes.row(id) is not none and db.covers_class(id, lesson, number) {
       any it in shown.classes { it.class.id == id }
     }
   }
 
   has_each and every it in shown.classes {
     classes.is_faithful(db, user, it.class)
-      and db.was_taught_before(it.class.id, lesson, number)
+      and db.covers_class(it.class.id, lesson, number)
       and it.is_outstanding == db.owes(it.class.id, lesson, number)
       and has_real_pin(db, lesson, it)
   }
@@ -77,19 +80,20 @@ spec fn has_real_pin(db: State, lesson: Int, shown: Affected) -> Bool {
     and shown.taught_on == mark.taught_on
 }
 
-fn describe(db: State, user: User, lesson: Int, number: Int, every_class: [Class]) -> Correction {
-  proved require every class in every_class { classes.is_faithful(db, user, class) }
+fn describe(db: State, user: User, lesson: Int, number: Int, records: [ClassRecord]) -> Correction {
+  proved require every record in records { progress.is_faithful(db, user, record) }
   proved require every id: Text {
     if db.classes.row(id) is not none {
-      any class in every_class { class.id == id }
+      any record in records { record.class.id == id }
     }
   }
 
-  proved require db.revisions.row((lesson, number))?.is_correction == true
+  proved require db.assessment(lesson, number) is not none
   claim if db.is_valid() { succeeds }
   claim if succeeds {
     result.lesson == lesson
       and result.revision.number == number
+      and result.revision.wrong_since == db.assessment(lesson, number)
       and has_right_classes(db, user, result)
   }
 
@@ -99,27 +103,20 @@ fn describe(db: State, user: User, lesson: Int, number: Int, every_class: [Class
     latest: db.latest_number(lesson),
     revision: lessons.revision(db, user, lesson, number),
     before: access.revision(db, user, lesson, number - 1).plan,
-    classes: every_class.filter_map(class => affected(db, user, class, lesson, number)),
+    classes: records.filter_map(record => affected(record, lesson, number)),
   }
 }
 
-fn affected(db: State, user: User, class: Class, lesson: Int, correction: Int) -> Affected? {
-  proved require db.revisions.row((lesson, correction))?.is_correction == true
-  claim succeeds == (db.classes.row(class.id) is not none)
-  claim if succeeds {
-    (result is not none) == db.was_taught_before(class.id, lesson, correction)
+fn affected(record: ClassRecord, lesson: Int, correction: Int) -> Affected? {
+  mark = try record.marks.first_where(it => it.lesson == lesson)
+  is_outstanding = mark.outstanding.has(correction)
+  if not is_outstanding and not mark.caught_up.has(correction) { return none }
+  Affected {
+    class: record.class,
+    revision: mark.revision,
+    taught_on: mark.taught_on,
+    is_outstanding,
   }
-
-  claim if succeeds and result is some(found) {
-    found.class == class
-      and found.is_outstanding == db.owes(class.id, lesson, correction)
-      and has_real_pin(db, lesson, found)
-  }
-
-  Teaching { revision, taught_on, catch_ups, .. } =
-    try access.teaching(db, user, class.id, lesson, :read)
-  if revision >= correction { return none }
-  Affected { class, revision, taught_on, is_outstanding: not catch_ups.has(correction) }
 }
 
 // This names one correction, so a screen that's out of date can't clear a newer one unread.
@@ -148,7 +145,7 @@ export mutation go_over(
 
   var teaching = own_teaching(db, user, class_id, lesson)
   if teaching.catch_ups.has(correction) { return }
-  if not db.outstanding(lesson, teaching).has(correction) {
+  if not db.is_outstanding(lesson, teaching, correction) {
     fail calls.invalid("That isn't a correction that this class has missed.")
   }
 
@@ -175,7 +172,7 @@ export mutation take_back(
     every id: Text, other_lesson: Int, number: Int {
       db.owes(id, other_lesson, number)
         == if (id, other_lesson, number) == (class_id, lesson, correction) {
-          (old db).was_taught_before(id, lesson, correction)
+          (old db).covers_class(id, lesson, correction)
         } else {
           (old db).owes(id, other_lesson, number)
         }

@@ -36,6 +36,25 @@ test "a correction appears against just the classes that had that lesson before 
   })
 }
 
+test "a correction covers the revisions since it was wrong, and earlier ones that read the same" {
+  play(() => {
+    (ann, bo) = department()
+    for steps in [["Two.", "Saw."], ["Three.", "Saw."], [" Measure.", "Saw. "], ["Five.", "Saw."]] {
+      rewrite(bo, steps)
+    }
+
+    ids = [1, 2, 3, 4, 5].map(revision => taught_class(ann, "Had{revision}", revision))
+    rewrite(bo, ["Six."], :correction, wrong_since: 3)
+    bo.send(Server.revisions.restore(1, 2, Seen.of(6), "Back.", :correction, 5))
+    _ = taught_class(ann, "Had7", 7)
+    expect summary(ann) == ["1.7: Had5!", "1.6: Had1! Had3! Had4! Had5!"]
+    expect ann.send(Server.corrections.go_over(ids[1], 1, 6)) fails e
+      and e.message.contains("has missed")
+    ann.send(Server.corrections.go_over(ids[0], 1, 6))
+    expect summary(ann)[1] == "1.6: Had1 Had3! Had4! Had5!"
+  })
+}
+
 test "going over a correction clears just that one, for just that class, and lasts" {
   play(() => {
     (ann, bo) = department()

@@ -47,7 +47,7 @@ spec fn is_faithful(db: State, lesson: Int, shown: Revision) -> Bool {
   db.revisions.row((lesson, shown.number)) is some(row)
     and shown.plan == row.plan
     and shown.note == row.note
-    and shown.is_correction == row.is_correction
+    and shown.wrong_since == db.assessment(lesson, shown.number)
     and shown.restored_from == row.restored_from
     and shown.saved.at == row.saved.at
     and shown.saved.name == (db.names.row(row.saved.user_id) else "")
@@ -62,7 +62,7 @@ pub fn revision(db: State, user: User, lesson: Int, number: Int) -> Revision {
     number,
     plan: row.plan,
     note: row.note,
-    is_correction: row.is_correction,
+    wrong_since: db.wrong_since(lesson, number),
     restored_from: row.restored_from,
     saved: account.signature(db, row.saved),
   }

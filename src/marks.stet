@@ -7,8 +7,8 @@ import ./access
 import ./account
 import ./state { Stamp, State, Teaching }
 
-// `outstanding` and `caught_up` are the numbers of the later corrections that haven't been gone
-// over, and of those that have.
+// `outstanding` and `caught_up` are the numbers of the corrections that cover its revision and
+// haven't been gone over, and of those that have.
 pub data Mark {
   key lesson: Int,
   revision: Int,
@@ -28,7 +28,8 @@ pub spec fn is_faithful(db: State, class_id: Str, lesson: Int, shown: Mark?) -> 
     and mark.taught_on == saved.taught_on
     and every number: Int {
       mark.outstanding.has(number) == db.owes(class_id, lesson, number)
-        and mark.caught_up.has(number) == saved.catch_ups.has(number)
+        and mark.caught_up.has(number)
+          == (db.covers_class(class_id, lesson, number) and saved.catch_ups.has(number))
     }
 }
 
@@ -38,13 +39,14 @@ pub fn find(db: State, user: User, class_id: Str, lesson: Int) -> Mark? {
   claim if succeeds { is_faithful(db, class_id, lesson, result) }
 
   teaching = try access.teaching(db, user, class_id, lesson, :read)
+  covering = db.covering(lesson, teaching.revision)
   Mark {
     lesson,
     revision: teaching.revision,
     taught_on: teaching.taught_on,
     marked: account.signature(db, teaching.marked),
-    outstanding: db.outstanding(lesson, teaching),
-    caught_up: teaching.catch_ups.keys(),
+    outstanding: covering.filter(number => not teaching.catch_ups.has(number)),
+    caught_up: covering.filter(number => teaching.catch_ups.has(number)),
   }
 }
 

@@ -21,6 +21,9 @@ pub type Wording = saw | plane | sand | glue | wax
 pub type LessonNumber = Int where 1 <= it <= 2
 pub type Number = Int where 1 <= it <= 5
 
+// What a teacher says of a revision.
+pub type Verdict = improvement | wrong_since(Number)
+
 pub table Group | teacher: Teacher {
   ash           | :ann
   elm           | :ann
@@ -29,8 +32,8 @@ pub table Group | teacher: Teacher {
 
 // If `based_on` is none, the teacher has the newest revision open.
 pub type Action =
-  | revise(lesson: LessonNumber, based_on: Number?, wording: Wording, kind: EditKind)
-  | restore(lesson: LessonNumber, based_on: Number?, source: Number, kind: EditKind)
+  | revise(lesson: LessonNumber, based_on: Number?, wording: Wording, kind: Verdict)
+  | restore(lesson: LessonNumber, based_on: Number?, source: Number, kind: Verdict)
   | mark(class: Group, lesson: LessonNumber, revision: Number)
   | take_back_mark(class: Group, lesson: LessonNumber)
   | go_over(class: Group, lesson: LessonNumber, correction: Number)
@@ -42,7 +45,7 @@ pub type Step = (Teacher, Action)
 
 // ## The model
 
-pub data Issue { author: Teacher, wording: Wording, kind: EditKind }
+pub data Issue { author: Teacher, wording: Wording, kind: Verdict }
 pub data Pin { class: Group, lesson: Int, revision: Int, gone_over: List<Int> = [] }
 
 // It starts with two classes that owe two corrections each, as `set_up` does.
@@ -50,7 +53,7 @@ pub data Model {
   names: List<Text> = ["ann", "bo", "cy"],
   first_takers: Map<Wording, Teacher> = Map(),
   lessons: List<List<Issue>> = [
-    [by_ann(:saw, :improvement), by_ann(:plane, :correction), by_ann(:saw, :correction)],
+    [by_ann(:saw, :improvement), by_ann(:plane, :wrong_since(1)), by_ann(:saw, :wrong_since(1))],
     [by_ann(:saw, :improvement)],
   ],
   pins: List<Pin> = [
@@ -61,7 +64,7 @@ pub data Model {
   archivings: List<List<(Teacher, Bool)>> = [[], [], []],  // For each class, the oldest is first.
 }
 
-fn by_ann(wording: Wording, kind: EditKind) -> Issue { Issue { author: :ann, wording, kind } }
+fn by_ann(wording: Wording, kind: Verdict) -> Issue { Issue { author: :ann, wording, kind } }
 
 // Returns whether the step is accepted.
 pub fn Model.apply(edit self, step: Step) -> Bool {
@@ -113,6 +116,7 @@ fn Model.issue(edit self, lesson: Int, based_on: Int?, issue: Issue) -> Bool {
   edit history = @lessons[lesson - 1]
   if based_on is some(number) and number != history.size { return false }
   if history.last()?.wording == issue.wording { return false }
+  if issue.kind is :wrong_since(since) and since > history.size { return false }
   history.push(issue)
   true
 }
@@ -123,11 +127,27 @@ fn Model.find_pin(self, class: Group, lesson: Int) -> Int? {
 
 fn Model.missed(self, pin: Pin) -> List<Int> {
   var numbers = List<Int>()
-  for i, issue in @lessons[pin.lesson - 1] {
-    if i + 1 > pin.revision and issue.kind == :correction { numbers.push(i + 1) }
+  history = @lessons[pin.lesson - 1]
+  for i in 0..history.size {
+    if covered_by(history, i + 1).has(pin.revision) { numbers.push(i + 1) }
   }
 
   numbers
+}
+
+fn covered_by(history: [Issue], number: Int) -> List<Int> {
+  :wrong_since(since) = history[number - 1].kind else return []
+  var covered = List<Int>(), wrong_wordings = List<Wording>()
+  for revision in since..number {
+    covered.push(revision)
+    wrong_wordings.push(history[revision - 1].wording)
+  }
+
+  for revision in 1..since {
+    if wrong_wordings.has(history[revision - 1].wording) { covered.push(revision) }
+  }
+
+  covered
 }
 
 // All that teachers should be told, a line for each fact.
@@ -137,7 +157,8 @@ pub fn Model.facts(self) -> List<Text> {
     for i, issue in history {
       author = @names[Int(issue.author)]
       facts.push("{at + 1}.{i + 1} says {issue.wording.name}, by {author}")
-      if issue.kind == :correction {
+      if issue.kind is :wrong_since(since) {
+        facts.push("{at + 1}.{i + 1} is wrong since {since}")
         facts.push("{at + 1}.{i + 1} of {history.size} corrects {history[i - 1].wording.name}")
       }
     }
@@ -195,8 +216,8 @@ pub fn set_up() {
   }
 
   steps: List<Step> = [
-    (:ann, :revise(1, 1, :plane, :correction)),
-    (:ann, :revise(1, 2, :saw, :correction)),
+    (:ann, :revise(1, 1, :plane, :wrong_since(1))),
+    (:ann, :revise(1, 2, :saw, :wrong_since(1))),
     (:ann, :mark(:ash, 1, 1)),
     (:bo, :mark(:oak, 1, 1)),
   ]
@@ -220,7 +241,8 @@ fn perform(edit db: State, edit tx: Tx, step: Step) {
   (user, action) = (fake_user(step.0.name), step.1)
   saved_state.act_as(edit tx, user.id)
   match action {
-    :revise(lesson, based_on, wording, kind) => {
+    :revise(lesson, based_on, wording, verdict) => {
+      (kind, since) = as_sent(verdict)
       revision = based_on else db.latest_number(lesson)
       typed = WorkingCopy { revision, plan: plan_of([wording.name]), note: "Why." }
       was = WorkingCopy {
@@ -228,11 +250,12 @@ fn perform(edit db: State, edit tx: Tx, step: Step) {
         plan: db.revisions.get((lesson, revision))?.plan else plan_of(["?"]),
       }
 
-      _ = revisions.revise(user, edit db, edit tx, lesson, Edit.of(was, typed), kind)
+      _ = revisions.revise(user, edit db, edit tx, lesson, Edit.of(was, typed), kind, since)
     }
-    :restore(lesson, based_on, source, kind) => {
+    :restore(lesson, based_on, source, verdict) => {
+      (kind, since) = as_sent(verdict)
       seen: Int = based_on else db.latest_number(lesson)
-      revisions.restore(user, edit db, edit tx, lesson, source, Seen.of(seen), "Why.", kind)
+      revisions.restore(user, edit db, edit tx, lesson, source, Seen.of(seen), "Why.", kind, since)
     }
     :mark(class, lesson, revision) =>
       marks.mark_taught(user, edit db, edit tx, class.name, lesson, revision, time.date(tx.now))
@@ -253,6 +276,10 @@ fn perform(edit db: State, edit tx: Tx, step: Step) {
       Edit.of(account.me(user, db).name, user_name(word.name)),
     )
   }
+}
+
+fn as_sent(verdict: Verdict) -> (EditKind, Int) {
+  if verdict is :wrong_since(since) { (:correction, since) } else { (:improvement, 1) }
 }
 
 fn user_name(name: Str) -> UserName { UserName.of(name) else panic("a blank name") }
@@ -283,6 +310,7 @@ pub fn real_facts() -> List<Text> {
   for it in corrections.list(reader, db) {
     name = "{it.lesson}.{it.revision.number}"
     facts.push("{name} of {it.latest} corrects {it.before.steps[0].text}")
+    facts.push("{name} is wrong since {it.revision.wrong_since else 0}")
     for row in it.classes {
       facts.push("{row.class.name} missed {name}, owes it: {row.is_outstanding}")
     }

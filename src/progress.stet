@@ -81,7 +81,7 @@ fn count_owed(db: State, user: User, class: Class) -> Int {
 }
 
 // Whether `shown` has a true mark for each lesson that the class has had, and no others.
-spec fn is_faithful(db: State, user: User, shown: ClassRecord) -> Bool {
+pub spec fn is_faithful(db: State, user: User, shown: ClassRecord) -> Bool {
   id = shown.class.id
   classes.is_faithful(db, user, shown.class)
     and every mark in shown.marks { marks.is_faithful(db, id, mark.lesson, mark) }
@@ -92,21 +92,10 @@ spec fn is_faithful(db: State, user: User, shown: ClassRecord) -> Bool {
     }
 }
 
-fn record(db: State, user: User, class: Class) -> ClassRecord {
+pub fn record(db: State, user: User, class: Class) -> ClassRecord {
   proved require classes.is_faithful(db, user, class)
-  claim succeeds and result.class == class
-  claim if succeeds and db.is_valid() { is_faithful(db, user, result) }
+  claim succeeds and result.class == class and is_faithful(db, user, result)
 
-  prove every lesson: Int, number: Int {
-    if db.is_valid() and db.revisions.row((lesson, number)) is not none {
-      db.revisions.row((lesson, 1)) is not none
-    }
-  } by {
-    db.has_first_revision(lesson, number)
-  }
-
-  ClassRecord {
-    class,
-    marks: db.lesson_numbers().filter_map(lesson => marks.find(db, user, class.id, lesson)),
-  }
+  keys = db.teachings.keys_in(:under(class.id))
+  ClassRecord { class, marks: keys.filter_map(key => marks.find(db, user, class.id, key.1)) }
 }

@@ -40,8 +40,8 @@ fn has_order(model: Model, left: [(Step, Bool)], facts: [Text]) -> Bool {
 test "of two edits and a restore from the same copy, exactly one is saved" {
   answers = race([
     (:ann, :revise(1, 3, :sand, :improvement)),
-    (:bo, :revise(1, 3, :glue, :correction)),
-    (:cy, :restore(1, 3, 2, :correction)),
+    (:bo, :revise(1, 3, :glue, :wrong_since(1))),
+    (:cy, :restore(1, 3, 2, :wrong_since(1))),
   ])
   expect answers.count(it => it) == 1
 }
@@ -53,7 +53,7 @@ test "of three marks for one class and lesson, exactly one stands" {
 
 test "a correction, a mark and two catch-ups at once all count" {
   answers = race([
-    (:bo, :revise(1, 3, :sand, :correction)),
+    (:bo, :revise(1, 3, :sand, :wrong_since(1))),
     (:ann, :mark(:elm, 1, 3)),
     (:ann, :go_over(:ash, 1, 2)),
     (:ann, :go_over(:ash, 1, 3)),

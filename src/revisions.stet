@@ -3,7 +3,7 @@ import calls { Edit, Seen }
 import server/backend { Tx, User }
 import ../share/plans { Plan }
 import ./access
-import ./state { Revision, Stamp, State, Teaching }
+import ./state { Revision, Stamp, State }
 
 pub type Note = state.Note
 pub type EditKind = improvement | correction
@@ -15,6 +15,7 @@ pub data WorkingCopy { revision: Int, plan: Plan, note: Note? = none }
 
 const outdated = "Nothing was saved, because this lesson has been revised since you opened it."
 
+// `wrong_since` is ignored for an improvement.
 export mutation revise(
   user: User,
   edit db: State,
@@ -22,9 +23,11 @@ export mutation revise(
   lesson: Int,
   change: Edit<WorkingCopy>,
   kind: EditKind,
+  wrong_since: Int = 1,
 ) -> WorkingCopy {
   // An edit is accepted exactly when it was made from the newest revision, changes its wording and
-  // adds a note. `over` only returns if it's given the copy that the teacher began from.
+  // adds a note, and if it's a correction, is wrong since an earlier revision. `over` only returns
+  // if it's given the copy that the teacher began from.
   claim every was: WorkingCopy {
     if (old db).is_valid() and change.over(was) returns typed {
       succeeds
@@ -33,7 +36,8 @@ export mutation revise(
           and typed.revision == was.revision
           and was.note is none
           and typed.note is not none
-          and not was.plan.reads_like(typed.plan))
+          and not was.plan.reads_like(typed.plan)
+          and (kind is :improvement or 1 <= wrong_since <= was.revision))
     }
   }
 
@@ -47,6 +51,7 @@ export mutation revise(
           plan: typed.plan,
           note,
           is_correction: kind is :correction,
+          wrong_since: if kind is :correction { wrong_since } else { 1 },
           saved: Stamp(tx),
         }
     }
@@ -63,8 +68,7 @@ export mutation revise(
   WorkingCopy { revision: based_on, plan, note: typed_note } =
     change.over(current, message: outdated)
   note = typed_note else fail calls.invalid("Say what changed and why.", field: "note")
-  revision = Revision { plan, note, is_correction: kind == :correction, saved: Stamp(tx) }
-  append(edit db, lesson, based_on, revision)
+  append(edit db, lesson, based_on, issued(plan, note, kind, wrong_since, Stamp(tx)))
   WorkingCopy { revision: based_on + 1, plan }
 }
 
@@ -78,13 +82,15 @@ export mutation restore(
   seen: Seen<Int>,
   note: Note,
   kind: EditKind,
+  wrong_since: Int = 1,
 ) {
   claim if (old db).is_valid() {
     succeeds
       == (is_newest(old db, lesson, seen.value)
         and (old db).revisions.row((lesson, seen.value)) is some(newest)
         and (old db).revisions.row((lesson, source)) is some(wanted)
-        and not newest.plan.reads_like(wanted.plan))
+        and not newest.plan.reads_like(wanted.plan)
+        and (kind is :improvement or 1 <= wrong_since <= seen.value))
   }
 
   claim if succeeds {
@@ -94,6 +100,7 @@ export mutation restore(
         plan: wanted.plan,
         note,
         is_correction: kind is :correction,
+        wrong_since: if kind is :correction { wrong_since } else { 1 },
         restored_from: source,
         saved: Stamp(tx),
       }
@@ -102,16 +109,33 @@ export mutation restore(
   claim identical(db.teachings, (old db).teachings)
 
   latest = db.latest_number(lesson)
-  revision = Revision {
-    plan: access.revision(db, user, lesson, source).plan,
-    note,
-    is_correction: kind == :correction,
-    restored_from: source,
-    saved: Stamp(tx),
-  }
-
+  plan = access.revision(db, user, lesson, source).plan
+  revision = Revision { ..issued(plan, note, kind, wrong_since, Stamp(tx)), restored_from: source }
   seen.check_unchanged(latest, message: outdated)
   append(edit db, lesson, seen.value, revision)
+}
+
+fn issued(
+  take plan: Plan,
+  take note: Note,
+  kind: EditKind,
+  wrong_since: Int,
+  take saved: Stamp,
+) -> Revision {
+  match kind {
+    :improvement => Revision { plan, note, is_correction: false, saved }
+    :correction => Revision { plan, note, is_correction: true, wrong_since, saved }
+  }
+}
+
+// Refuses to have the revision `number` be wrong since anything but an earlier one.
+pub fn check_wrong_since(wrong_since: Int?, number: Int) {
+  if wrong_since is some(since) and not (1 <= since < number) {
+    fail calls.invalid(
+      "Choose an earlier revision that the plan was wrong since.",
+      field: "wrong_since",
+    )
+  }
 }
 
 spec fn is_newest(db: State, lesson: Int, number: Int) -> Bool {
@@ -122,18 +146,18 @@ spec fn is_newest(db: State, lesson: Int, number: Int) -> Bool {
 // Saves the revision that follows `based_on`, which is the one that its author was looking at.
 pub fn append(edit db: State, lesson: Int, based_on: Int, revision: Revision) {
   // An edit is saved exactly when it was made from the newest revision and changes its wording.
+  // A correction also has to be wrong since an earlier revision.
   claim succeeds
     == ((old db).revisions.row((lesson, based_on)) is some(base)
       and based_on < Int.max_value()
       and (old db).revisions.row((lesson, based_on + 1)) is none
-      and not base.plan.reads_like(revision.plan))
+      and not base.plan.reads_like(revision.plan)
+      and (not revision.is_correction or 1 <= revision.wrong_since <= based_on))
   claim if succeeds { db.revisions.row((lesson, based_on + 1)) == revision }
 
   // No edit or restore lets a class off a correction that it has still to go over.
-  claim every teaching: Teaching {
-    every due in (old db).outstanding(lesson, teaching) {
-      db.outstanding(lesson, teaching).has(due)
-    }
+  claim every correction: Int, pin: Int {
+    if (old db).covers(lesson, correction, pin) { db.covers(lesson, correction, pin) }
   }
 
   previous = db.revisions.get((lesson, based_on)) else fail calls.invalid(outdated)
@@ -143,5 +167,6 @@ pub fn append(edit db: State, lesson: Int, based_on: Int, revision: Revision) {
     fail calls.invalid("That's how the plan already reads, so there's nothing to save.")
   }
 
+  check_wrong_since(revision.issued_wrong_since(), number)
   db.revisions.insert((lesson, number), revision)
 }

@@ -20,6 +20,7 @@ fn revising(
   steps: [Str],
   kind: EditKind = :improvement,
   lesson: Int = 1,
+  wrong_since: Int = 1,
 ) -> calls.ExportCall<WorkingCopy> {
   typed = WorkingCopy {
     revision: from.revision,
@@ -27,11 +28,17 @@ fn revising(
     note: Note.of("Now: {steps[0]}"),
   }
 
-  Server.revisions.revise(lesson, Edit.of(from, typed), kind)
+  Server.revisions.revise(lesson, Edit.of(from, typed), kind, wrong_since)
 }
 
-pub fn rewrite(teacher: TestClient, steps: [Str], kind: EditKind = :improvement, lesson: Int = 1) {
-  _ = teacher.send(revising(working_copy(teacher, lesson), steps, kind, lesson))
+pub fn rewrite(
+  teacher: TestClient,
+  steps: [Str],
+  kind: EditKind = :improvement,
+  lesson: Int = 1,
+  wrong_since: Int = 1,
+) {
+  _ = teacher.send(revising(working_copy(teacher, lesson), steps, kind, lesson, wrong_since))
 }
 
 // Returns Ann and Bo, once Ann has written lesson 1.
@@ -52,7 +59,7 @@ test "each edit records its author, its time and its flag, and all survive a res
     start([])
 
     history = ann.send(Server.lessons.get(1)).revisions
-    expect history.map(it => "{it.number} {it.saved.name} {it.is_correction}")
+    expect history.map(it => "{it.number} {it.saved.name} {it.is_correction()}")
       == ["1 ann false", "2 bo true", "3 ann false"]
     expect history[0] == first and history[1].plan == plan_of(["Measure twice.", "Saw."])
     expect 2h <= history[1].saved.at - first.saved.at < 2h + 1m
@@ -159,6 +166,21 @@ test "a restore is refused from an outdated history, or if it would change nothi
   })
 }
 
+test "a correction is refused unless it's wrong since an earlier revision" {
+  play(() => {
+    (_, ruth) = sample.loaded()
+    for since in [0, 4, -1, Int.max_value()] {
+      expect rewrite(ruth, ["Gauge."], :correction, lesson: 2, wrong_since: since) fails e
+        and e.message.contains("an earlier revision")
+      expect ruth.send(
+        Server.revisions.restore(2, 1, Seen.of(3), "Back.", :correction, since)
+      ) fails e and e.message.contains("an earlier revision")
+    }
+
+    expect working_copy(ruth, 2).revision == 3
+  })
+}
+
 // ## Through the page
 
 test "the history shows each edit's author, flag, and wording before and after" with test_tabs {
@@ -236,7 +258,7 @@ test "an edit is previewed, and is issued once whatever the network does" with t
     tab.click("Issue revision")
     wait(45s)
     expect tab.texts(css(".step span")) == ["Measure carefully.", "Saw."]
-    expect ann.send(Server.lessons.get(1)).revisions.map(it => it.is_correction) == [false, true]
+    expect ann.send(Server.lessons.get(1)).revisions.map(it => it.is_correction()) == [false, true]
   })
 }
 
@@ -250,7 +272,7 @@ test "an edit isn't issued until its author says whether it's a correction" with
     expect tab.count(css(".field-error")) == 1 and working_copy(ann).revision == 1
     tab.click("Improvement")
     tab.click("Issue revision")
-    expect not ann.send(Server.lessons.get(1)).revisions[1].is_correction
+    expect not ann.send(Server.lessons.get(1)).revisions[1].is_correction()
   })
 }
 
@@ -690,6 +712,6 @@ test "a restore that a colleague's edit overtakes is refused, with its note kept
     expect tab.texts(css("dialog del")) == ["Knife"]
     tab.click("Restore")
     saved = ann.send(Server.lessons.get(1)).latest()
-    expect saved.number == 4 and saved.note == "It was simpler." and not saved.is_correction
+    expect saved.number == 4 and saved.note == "It was simpler." and not saved.is_correction()
   })
 }

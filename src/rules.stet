@@ -100,6 +100,14 @@ pub State is saved_state.Stored {
     kept_faithful = tx.keeps_rule("a restored revision has exactly the old wording", is_faithful)
     proved require kept_faithful
 
+    is_since_earlier = revisions.all_changes(before.revisions, ((_, number), _, added) => {
+      // The invariants refuse a first revision that's a correction.
+      added?.issued_wrong_since() is not some(since) or number == 1 or 1 <= since < number
+    })
+
+    kept_since = tx.keeps_rule("a correction is wrong since an earlier revision", is_since_earlier)
+    proved require kept_since
+
     only_own_classes = classes.all_old_rows(before.classes, it => it.teacher_id == tx.user_id)
       and classes.all_new_values(before.classes, it => it.teacher_id, id => id == tx.user_id)
     kept_classes = tx.keeps_rule(
@@ -161,14 +169,18 @@ pub State is saved_state.Stored {
         teaching = new_row else return true
         teaching.catch_ups.all((number, stamp) => {
           is_old = old_row is some(earlier) and earlier.catch_ups.get(number) == stamp
+          since = after.wrong_since(lesson, number)
           is_old
-            or (after.has_missed(lesson, teaching, number) and is_genuine(stamp, before, after, tx))
+            or (after.would_cover(lesson, number, since, teaching.revision)
+              and is_genuine(stamp, before, after, tx))
         })
       },
     )
 
-    kept_catch_ups =
-      tx.keeps_rule("a catch-up is signed, and is for a later correction", are_catch_ups_real)
+    kept_catch_ups = tx.keeps_rule(
+      "a catch-up is signed, and is for a correction that covers the class",
+      are_catch_ups_real,
+    )
     proved require kept_catch_ups
 
     is_one_at_a_time = teachings.all_changes(before.teachings, (key, old_row, new_row) => {

@@ -28,10 +28,12 @@ pub data Stamp { user_id: Text, at: Moment }
 pub fn Stamp.new(tx: saved_state.Tx) -> Stamp { Stamp { user_id: tx.user_id, at: tx.now } }
 
 // A revision holds the whole plan, so the wording before an edit is that of the revision before.
+// `wrong_since` only means something for a correction, and is 1 for those from before it was asked.
 pub data Revision {
   plan: Plan,
   note: Note,
   is_correction: Bool,
+  wrong_since: Int = 1,
   restored_from: Int? = none,
   saved: Stamp,
 }
@@ -40,10 +42,15 @@ pub fn Revision.first(plan: Plan, saved: Stamp) -> Revision {
   Revision { plan, note: "First issue.", is_correction: false, saved }
 }
 
+// Returns none if it was issued as an improvement.
+pub fn Revision.issued_wrong_since(self) -> Int? {
+  if @is_correction { @wrong_since } else { none }
+}
+
 pub data Class { name: ClassName, teacher_id: Text, is_archived: Bool = false }
 
 // A class has had a lesson. `revision` is the pin, which is the one that it received. `catch_ups`
-// has the later corrections that have been gone over, by their revisions' numbers.
+// has the corrections that have been gone over, by their revisions' numbers.
 pub data Teaching {
   revision: Int,
   taught_on: time.Date,
@@ -129,15 +136,49 @@ pub fn State.latest_number(self, lesson: Int) -> Size {
   keys.size
 }
 
-// Returns the numbers of the corrections that appear against a class, given its mark for `lesson`.
-// They're worked out each time and never saved, so no mutation can forget to add one.
-pub fn State.outstanding(self, lesson: Int, teaching: Teaching) -> List<Int> {
-  // No later correction is missed until it has been gone over, and nothing else is listed.
+// Returns the revision since which the plan was wrong, or none if this one isn't a correction.
+pub fn State.wrong_since(self, lesson: Int, number: Int) -> Int? {
+  claim result == @assessment(lesson, number)
+
+  try @revisions.read((lesson, number), it => it.issued_wrong_since())
+}
+
+// Returns the numbers of the corrections that cover the revision `pin`. They're worked out each
+// time and never saved, so no mutation can forget to add one.
+pub fn State.covering(self, lesson: Int, pin: Int) -> List<Int> {
+  claim every number: Int { result.has(number) == @covers(lesson, number, pin) }
+
+  repeats = @repeats_of(lesson, pin)
+  @numbers_after(lesson, pin)
+    .filter(number => { is_any_wrong(repeats, @wrong_since(lesson, number), number) })
+}
+
+// Whether the revision `number` would cover the revision `pin`, if it were wrong since `since`.
+pub fn State.would_cover(self, lesson: Int, number: Int, since: Int?, pin: Int) -> Bool {
+  claim result == @is_within(lesson, number, since, pin)
+
+  is_any_wrong(@repeats_of(lesson, pin), since, number)
+}
+
+fn is_any_wrong(revisions: [Int], since: Int?, correction: Int) -> Bool {
+  since is some(first) and revisions.any(number => first <= number < correction)
+}
+
+// Returns `pin`, and each later revision that reads the same.
+fn State.repeats_of(self, lesson: Int, pin: Int) -> List<Int> {
   claim every number: Int {
-    result.has(number)
-      == (@revisions.row((lesson, number))?.is_correction == true
-        and number > teaching.revision
-        and not teaching.catch_ups.has(number))
+    result.has(number) == (number == pin or (number > pin and @read_the_same(lesson, pin, number)))
+  }
+
+  pinned = @revisions.get((lesson, pin))?.plan else return [pin]
+  [pin] + @numbers_after(lesson, pin).filter(number => {
+    @revisions.read((lesson, number), it => pinned.reads_like(it.plan)) == true
+  })
+}
+
+fn State.numbers_after(self, lesson: Int, pin: Int) -> List<Int> {
+  claim every number: Int {
+    result.has(number) == (number > pin and @revisions.row((lesson, number)) is not none)
   }
 
   keys = @revisions.keys_in(:under(lesson))
@@ -145,16 +186,16 @@ pub fn State.outstanding(self, lesson: Int, teaching: Teaching) -> List<Int> {
     if @revisions.row((lesson, number)) is not none { keys.has((lesson, number)) }
   }
 
-  numbers = keys.map(key => key.1)
-
-  numbers.filter(
-    number => @has_missed(lesson, teaching, number) and not teaching.catch_ups.has(number)
-  )
+  keys.map(key => key.1).filter(number => number > pin)
 }
 
-// Whether that revision is a correction that came after the one that the class received.
-fn State.has_missed(self, lesson: Int, teaching: Teaching, number: Int) -> Bool {
-  number > teaching.revision and @revisions.get((lesson, number))?.is_correction == true
+// Whether a class that has this mark for `lesson` has still to go over that revision.
+pub fn State.is_outstanding(self, lesson: Int, teaching: Teaching, number: Int) -> Bool {
+  claim result
+    == (@covers(lesson, number, teaching.revision) and not teaching.catch_ups.has(number))
+
+  not teaching.catch_ups.has(number)
+    and @would_cover(lesson, number, @wrong_since(lesson, number), teaching.revision)
 }
 
 pub fn State.log(edit self, edit tx: saved_state.Tx, class_id: Str, take event: Event) {

@@ -168,6 +168,13 @@ test "a first revision is never a correction" {
   expect broken_by("bo", db => db.revisions.put((2, 1), first)).contains("never a correction")
 }
 
+test "a correction is wrong since an earlier revision" {
+  (since, is_earlier) = each((0, false), (1, true), (3, true), (4, false))
+  added = Revision { ..revision_by("bo"), is_correction: true, wrong_since: since }
+  expect broken_by("bo", db => db.revisions.put((1, 4), added))
+    == if is_earlier { "" } else { "a correction is wrong since an earlier revision" }
+}
+
 test "even the sample can't mark a class that doesn't exist" {
   expect "a mark's class and revision exist" == broken_by("bo", :head, State {}, db => {
     db.revisions.put((1, 1), revision_by("bo"))
@@ -294,12 +301,23 @@ fn caught_up(correction: Int, user_id: Str) -> Teaching {
   teaching
 }
 
-test "a catch-up is signed, and is for a later correction" {
-  rule = "a catch-up is signed, and is for a later correction"
+test "a catch-up is signed, and is for a correction that covers the class" {
+  rule = "a catch-up is signed, and is for a correction that covers the class"
   expect broken_by_mark("ann", "7a", caught_up(2, "ann")) == ""
   expect broken_by_mark("ann", "7a", caught_up(2, "bo")) == rule
   expect broken_by_mark("ann", "7a", caught_up(each(1, 3, 4), "ann")) == rule
   expect broken_by_mark("bo", "7a", caught_up(2, "bo"), :head).contains("own teacher")
+
+  var before = starting_state()
+  before.revisions.put((1, 4), Revision {
+    ..revision_by("bo"),
+    is_correction: true,
+    wrong_since: 2,
+  })
+
+  expect rule == broken_by("ann", :teacher, before, db => {
+    set_mark(edit db, "7a", caught_up(4, "ann"), [entry_by("ann", :went_over(1, 4))])
+  })
 }
 
 test "going over one correction never clears another, even if the logbook says so" {

@@ -23,16 +23,38 @@ spec fn State.has_no_gaps(self) -> Bool {
 
 pub proof fn new_state_is_valid() { claim State {}.is_valid() }
 
-// Whether that revision is a correction, and the class had the lesson from an earlier one.
-pub spec fn State.was_taught_before(self, class_id: Str, lesson: Int, correction: Int) -> Bool {
-  @revisions.row((lesson, correction))?.is_correction == true
-    and @teachings.row((class_id, lesson)) is some(mark)
-    and mark.revision < correction
+// The revision since which the plan was wrong, or none if this one isn't a correction.
+pub spec fn State.assessment(self, lesson: Int, number: Int) -> Int? {
+  revision = try @revisions.row((lesson, number))
+  if revision.is_correction { revision.wrong_since } else { none }
+}
+
+// A correction covers the revision that it's wrong since, and every later one before its own. It
+// also covers any still earlier one that reads the same as one of those.
+pub spec fn State.is_within(self, lesson: Int, correction: Int, since: Int?, pin: Int) -> Bool {
+  first = since else return false
+  first <= pin < correction
+    or (pin < first and any wrong in first..correction { @read_the_same(lesson, pin, wrong) })
+}
+
+spec fn State.read_the_same(self, lesson: Int, one: Int, other: Int) -> Bool {
+  @revisions.row((lesson, one)) is some(a)
+    and @revisions.row((lesson, other)) is some(b)
+    and a.plan.reads_like(b.plan)
+}
+
+pub spec fn State.covers(self, lesson: Int, correction: Int, pin: Int) -> Bool {
+  @is_within(lesson, correction, @assessment(lesson, correction), pin)
+}
+
+// Whether that revision is a correction, and covers the one that the class received.
+pub spec fn State.covers_class(self, class_id: Str, lesson: Int, correction: Int) -> Bool {
+  @teachings.row((class_id, lesson)) is some(mark) and @covers(lesson, correction, mark.revision)
 }
 
 // Whether the class has still to go over that correction.
 pub spec fn State.owes(self, class_id: Str, lesson: Int, correction: Int) -> Bool {
-  @was_taught_before(class_id, lesson, correction)
+  @covers_class(class_id, lesson, correction)
     and @teachings.row((class_id, lesson)) is some(mark)
     and not mark.catch_ups.has(correction)
 }

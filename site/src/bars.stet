@@ -44,9 +44,9 @@ fn bar_for(span: [Revision], is_changed: fn(Plan, Plan) -> Bool) -> Bar? {
   var bar: Bar? = none
   for i in 1..span.size {
     revision = span[i]
-    may_replace = revision.is_correction or bar?.is_correction != true
+    may_replace = revision.is_correction() or bar?.is_correction != true
     if may_replace and is_changed(span[i - 1].plan, revision.plan) {
-      bar = Bar { revision: revision.number, is_correction: revision.is_correction }
+      bar = Bar { revision: revision.number, is_correction: revision.is_correction() }
     }
   }
 

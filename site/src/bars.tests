@@ -20,7 +20,7 @@ fn span_of(versions: [Str]) -> List<Revision> {
         steps: Steps.of(steps) else panic("bad steps"),
       },
       note: "",
-      is_correction: flag is not none,
+      wrong_since: flag.map(_ => 1),
       restored_from: none,
       saved: Signature { name: "Ann", at: Moment.epoch() },
     }

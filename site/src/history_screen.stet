@@ -25,7 +25,7 @@ view HistoryScreen(number: Int) at "/lessons/{number}/history" in Shell {
   </header>
   <ol class="entries">
     for revision in @lesson.revisions.reversed() {
-      <li class="entry paper" class.is-correction={revision.is_correction}>
+      <li class="entry paper" class.is-correction={revision.is_correction()}>
         <div class="stack">
           <RevisionEntry lesson={@lesson} revision={revision}/>
           <div class="row">
@@ -58,7 +58,7 @@ view HistoryScreen(number: Int) at "/lessons/{number}/history" in Shell {
 // Who made an edit, why, and what it did to the wording.
 pub view RevisionEntry(lesson: Lesson, revision: Revision) {
   <div class="row">
-    <RevisionStamp number={revision.number} is_correction={revision.is_correction}/>
+    <RevisionStamp number={revision.number} is_correction={revision.is_correction()}/>
     <strong class="author">{revision.saved.name}</strong>
     <span class="muted">{locale.date_time(revision.saved.at)}</span>
     if revision.restored_from is some(source) {

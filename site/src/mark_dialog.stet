@@ -81,7 +81,7 @@ view MarkForm(class: Class, lesson: Lesson, reading: Int?, on.close) {
             on.click={@picked = revision.number}  // Confirming the suggestion isn't a change.
           />
           <span>
-            <RevisionStamp number={revision.number} is_correction={revision.is_correction}/>
+            <RevisionStamp number={revision.number} is_correction={revision.is_correction()}/>
             " {parts.signed(revision.saved)}"
             <small>{revision.note}</small>
           </span>

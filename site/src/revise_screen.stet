@@ -119,7 +119,7 @@ view Overtaken(lesson: Lesson, began_from: Int) {
       "Your typing is kept below, and hasn't been saved. Read what changed, check that your edit still fits, and then issue it."
     </p>
     for revision in lesson.revisions if revision.number > began_from {
-      <div class="entry paper" class.is-correction={revision.is_correction}>
+      <div class="entry paper" class.is-correction={revision.is_correction()}>
         <RevisionEntry lesson={lesson} revision={revision}/>
       </div>
     }

@@ -24,3 +24,16 @@ pub fn Lesson.latest(self) -> Revision { @revisions[@revisions.size - 1] }
 pub fn Lesson.find(self, number: Int?) -> Revision? {
   @revisions.first_where(revision => revision.number == number)
 }
+
+// Returns the corrections that cover that revision.
+pub fn Lesson.corrections_of(self, revision: Revision) -> List<Revision> {
+  repeats = @revisions
+    .filter(it => it.number >= revision.number and it.plan.reads_like(revision.plan))
+    .map(it => it.number)
+  @revisions.filter(it => is_any_wrong(repeats, it.wrong_since, it.number))
+}
+
+// Whether any of these revisions is from `since` up to the correction.
+pub fn is_any_wrong(revisions: [Int], since: Int?, correction: Int) -> Bool {
+  since is some(first) and revisions.any(number => first <= number < correction)
+}

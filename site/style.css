@@ -120,6 +120,7 @@ form > :is(h1, h2, p) { margin-block: 0 }
 }
 
 .note { margin-bottom: 0; font: 1.1rem/1.45 var(--font-book) }
+.since { font-weight: 600 }
 .changes { font: 1rem/1.55 var(--font-book) }
 .changes .prose-toolbar { display: none }
 .changes .prose-label { margin-inline-end: .3rem; font: 700 .85rem var(--font-heading); letter-spacing: .06em; text-transform: uppercase }
@@ -146,6 +147,7 @@ dialog.roomy { width: 36rem; max-width: calc(100vw - 2rem); text-align: start; w
 .choices label { display: flex; gap: .7rem; align-items: center; width: 100%; padding: .55rem .75rem; border: 1px solid var(--border); border-radius: var(--radius); font-weight: 500 }
 .choices label:has(:checked) { border-color: var(--primary); background: var(--muted) }
 .choices label:has([value=correction]:checked) { border-color: var(--red); background: var(--red-wash) }
+.wrong-since { max-height: 17rem; overflow-y: auto; overflow-wrap: anywhere }
 .choices small { display: block; color: var(--muted-foreground); font-weight: 400 }
 
 /* ## Signing in */

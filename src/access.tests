@@ -23,7 +23,7 @@ test "each route keeps users apart" with scenarios {
     :shared("/_calls/revisions/*"),
     :shared("/_calls/classes/list /_calls/classes/logbook"),
     :shared("/_calls/progress/*"),
-    :shared("/_calls/corrections/list"),
+    :shared("/_calls/corrections/list /_calls/corrections/would_owe"),
     :shared_input("/_calls/marks/mark_taught /_calls/corrections/*", "lesson"),
   ])
 }
@@ -56,6 +56,7 @@ test "a visitor can read nothing, even of what teachers share" with scenarios {
       visitor.post_call(Server.classes.list()),
       visitor.post_call(Server.classes.logbook("7A")),
       visitor.post_call(Server.corrections.list()),
+      visitor.post_call(Server.corrections.would_owe(2, 4, 1)),
       visitor.post_call(Server.progress.register()),
       visitor.post_call(Server.progress.of_class("7A")),
       visitor.post_call(Server.progress.of_lesson(1)),

@@ -119,6 +119,28 @@ fn affected(record: ClassRecord, lesson: Int, correction: Int) -> Affected? {
   }
 }
 
+// The classes, archived or not, that would owe the revision `number` if it were wrong since
+// `wrong_since`. It may be one that hasn't been issued yet.
+export query would_owe(
+  user: User,
+  db: State,
+  lesson: Int,
+  number: Int,
+  wrong_since: Int?,
+) -> List<Class> {
+  claim succeeds and every class in result {
+    classes.is_faithful(db, user, class) and db.would_owe(class.id, lesson, number, wrong_since)
+  }
+
+  claim succeeds and every id: Text {
+    if db.classes.row(id) is not none and db.would_owe(id, lesson, number, wrong_since) {
+      any class in result { class.id == id }
+    }
+  }
+
+  classes.all(db, user).filter(class => db.would_owe(class.id, lesson, number, wrong_since))
+}
+
 // This names one correction, so a screen that's out of date can't clear a newer one unread.
 export mutation go_over(
   user: User,

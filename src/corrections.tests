@@ -6,14 +6,15 @@ import ./account { signed_in }
 import ./classes
 import ./lessons { plan_of }
 import ./main { play }
-import ./marks { marks_of, taught_class, teach }
+import ./marks { march, marks_of, taught_class, teach }
 import ./progress
 import ./revisions { department, rewrite }
+import ./sample
 
 with scenarios
 
 // Gives a line for each correction, such as "1.3: 7A! 8B", where "!" is an outstanding one.
-fn summary(teacher: TestClient) -> List<Text> {
+pub fn summary(teacher: TestClient) -> List<Text> {
   teacher.send(Server.corrections.list()).map(correction => {
     names =
       correction.classes.map(it => " {it.class.name}{if it.is_outstanding { "!" } else { "" }}")
@@ -141,6 +142,11 @@ test "what's sent for a correction doesn't grow with the number of others" {
   })
 }
 
+// The counts beside Corrections for the sample's Ruth, Dev and Moira.
+pub fn counts() -> List<Int> {
+  ["ruth", "dev", "moira"].map(name => signed_in(name).send(Server.progress.my_outstanding()))
+}
+
 // The size of each reply that tells a teacher about lessons or classes.
 fn reply_sizes(teacher: TestClient, class_id: Str) -> List<Int> {
   replies = [
@@ -252,5 +258,108 @@ test "the page goes over, and undoes, just the class, lesson and revision that w
     expect summary(ann).filter(line => not line.ends_with("7A! 7B!")) == ["2.3: 7A! 7B"]
     tab.click("Undo going over lesson 2 revision 3 with 7B")
     expect summary(ann).count(line => line.ends_with("7A! 7B!")) == 6
+  })
+}
+
+test "a correction reaches just the classes that were taught since it was wrong" with test_tabs {
+  set_time_limit(120s)
+  play(() => {
+    (_, ruth) = sample.loaded()
+    expect counts() == [3, 2, 0]
+    tab = signed_in("dev").open_tab("/lessons/2/revise")
+    tab.type("Step 5", "Set the gauge from the board itself.")
+    tab.type("What changed, and why", "Boards vary.")
+    tab.click("Correction")
+    expect tab.texts(css(".wrong-since label")) == [
+      "Rev 1 Dev Patel, Jan 8, 2027 First issue.",
+      "Rev 2 · Correction Moira Lindsay, Jan 27, 2027 We left nothing for the saw cut, so the sides would all come out short.",
+      "Rev 3 · Correction Ruth Okafor, Feb 22, 2027 Lines squared from an untrue edge don't meet. That's why so many boxes rock.",
+    ]
+
+    expect tab.is_checked("Wrong since revision 1")
+    expect tab.has_text(css("aside"), "So far, that's 7A, 7B, 7C, 8A, and 8B.")
+    if each(true, false) {
+      tab.click("Issue revision")
+      expect counts() == [5, 4, 1]
+      return
+    }
+
+    tab.click("Wrong since revision 2")
+    expect tab.has_text(css("aside"), "So far, that's 7C, 8A, and 8B.")
+    tab.click("Issue revision")
+    expect counts() == [4, 3, 1]
+    expect summary(ruth)[..3] == ["2.4: 7C! 8A! 8B!", "5.2: 7A!", "2.3: 7A! 7B! 7C 8A!"]
+
+    signed_in("moira").send(Server.marks.mark_taught("8C", 2, 1, march(1)))
+    expect marks_of(ruth, "8C")[1].outstanding == [2, 3]
+    for address in ["/corrections", "/lessons/2/history"] {
+      tab.visit(address)
+      expect tab.texts(css(".since"))[..2] == ["Wrong since rev 2", "Wrong since rev 1"]
+      expect tab.texts(css(".entry:first-child .class-tag")) == ["7C", "8A", "8B"]
+    }
+  })
+}
+
+test "a correction reaches a class whose wording was restored, and warns only those it covers"
+    with test_tabs {
+  set_time_limit(120s)
+  play(() => {
+    (_, ruth) = sample.loaded()
+    signed_in("dev").send(Server.revisions.restore(4, 1, Seen.of(2), "No wax.", :improvement))
+    tab = ruth.open_tab("/lessons/4/revise")
+    tab.type("Step 1", "Gauge 66 mm.")
+    tab.type("What changed, and why", "Too narrow.")
+    tab.click("Correction")
+    tab.click("Wrong since revision 3")
+    expect tab.has_text(css("aside"), "So far, that's 7A.")
+    tab.click("Issue revision")
+    expect summary(ruth)[0] == "4.4: 7A!"
+
+    for (number, is_covered) in [(1, true), (2, false), (3, true)] {
+      tab.visit("/lessons/4?revision={number}")
+      expect tab.has_text(css(".superseded"), "since been corrected") == is_covered
+      tab.visit("/lessons/4/history")
+      tab.click("Restore revision {number}")
+      warning = "This wording is from before the correction in revision 4: Too narrow."
+      expect tab.count(css("dialog .alert")) == if is_covered { 1 } else { 0 }
+      expect tab.is_visible(warning) == is_covered
+      tab.click("Cancel")
+    }
+  })
+}
+
+test "a restore says since when the plan was wrong, and its form names archived classes too"
+    with test_tabs {
+  play(() => {
+    (ann, bo) = department()
+    rewrite(bo, ["Two."])
+    (_, gone) = (taught_class(ann, "7A", 1), taught_class(ann, "7Z", 2))
+    ann.send(Server.classes.set_archived(gone, true))
+    tab = ann.open_tab("/lessons/1/history")
+    tab.click("Restore revision 1")
+    tab.type("What changed, and why", "It was right the first time.")
+    tab.click("Correction")
+    tab.click("Wrong since revision 2")
+    expect tab.has_text(css("dialog"), "So far, that's 7Z (archived).")
+    tab.click("Restore")
+    expect summary(ann) == ["1.3: 7Z!"]
+  })
+}
+
+test "after a reload, the editor still has its \"wrong since\", and names the same classes"
+    with test_tabs {
+  play(() => {
+    (ann, bo) = department()
+    rewrite(bo, ["Two."])
+    _ = (taught_class(ann, "7A", 1), taught_class(ann, "7B", 2))
+    tab = ann.open_tab("/lessons/1/revise")
+    tab.type("Step 1", "Three.")
+    tab.type("What changed, and why", "Two was wrong.")
+    tab.click("Correction")
+    tab.click("Wrong since revision 2")
+    tab.reload()
+    expect tab.is_checked("Wrong since revision 2") and tab.has_text(css("aside"), "that's 7B.")
+    tab.click("Issue revision")
+    expect summary(ann) == ["1.3: 7B!"]
   })
 }

@@ -7,6 +7,7 @@ import time
 import server/members
 import server/saved_state
 import server/store
+import ../share/history { is_any_wrong }
 import ../share/plans { Plan }
 import ./names { is_legible, read_alike }
 import ./roles { Role }
@@ -160,10 +161,6 @@ pub fn State.would_cover(self, lesson: Int, number: Int, since: Int?, pin: Int) 
   is_any_wrong(@repeats_of(lesson, pin), since, number)
 }
 
-fn is_any_wrong(revisions: [Int], since: Int?, correction: Int) -> Bool {
-  since is some(first) and revisions.any(number => first <= number < correction)
-}
-
 // Returns `pin`, and each later revision that reads the same.
 fn State.repeats_of(self, lesson: Int, pin: Int) -> List<Int> {
   claim every number: Int {
@@ -196,6 +193,17 @@ pub fn State.is_outstanding(self, lesson: Int, teaching: Teaching, number: Int) 
 
   not teaching.catch_ups.has(number)
     and @would_cover(lesson, number, @wrong_since(lesson, number), teaching.revision)
+}
+
+// Whether the class would owe the revision `number`, if that were wrong since `since`.
+pub fn State.would_owe(self, class_id: Str, lesson: Int, number: Int, since: Int?) -> Bool {
+  claim result
+    == (@teachings.row((class_id, lesson)) is some(mark)
+      and @is_within(lesson, number, since, mark.revision)
+      and not mark.catch_ups.has(number))
+
+  teaching = @teachings.get((class_id, lesson)) else return false
+  not teaching.catch_ups.has(number) and @would_cover(lesson, number, since, teaching.revision)
 }
 
 pub fn State.log(edit self, edit tx: saved_state.Tx, class_id: Str, take event: Event) {

@@ -1,4 +1,4 @@
-// The classes that were taught before a correction, and recording that one has gone over it.
+// The classes that a correction covers, and recording that one has gone over it.
 import icons { Icon }
 import widgets/dialog
 import widgets/toasts
@@ -8,7 +8,7 @@ import ./parts { LessonLink }
 
 pub view AffectedClasses(correction: Correction) {
   <div class="affected">
-    <h3 class="eyebrow">"Taught before this correction"</h3>
+    <h3 class="eyebrow">"Taught the wrong wording"</h3>
     if correction.classes.is_empty() { <p class="muted">"No class was taught the old wording."</p> }
     <ul class="list">
       for affected in correction.classes key affected.class.id {

@@ -1,10 +1,10 @@
-// Every correction to the manual, with the classes that were taught before it.
+// Every correction to the manual, with the classes that it covers.
 import widgets/tabs
 import ../../src/corrections { Correction }
 import ./catching_up { AffectedClasses }
 import ./changes { Changes }
 import ./layout { Shell }
-import ./parts { LessonLink, RevisionStamp }
+import ./parts { LessonLink, RevisionStamp, WrongSince }
 
 table Pile | label: Str                   | if_empty: Str {
   open     | "Still to go over"           | "Every class in the register is caught up."
@@ -58,6 +58,7 @@ view CorrectionEntry(correction: Correction) {
       <h2><LessonLink number={correction.lesson} title={correction.title}/></h2>
       <div class="row">
         <RevisionStamp number={@revision.number} is_correction={true}/>
+        <WrongSince revision={@revision}/>
         <span class="muted">{parts.signed(@revision.saved)}</span>
       </div>
       <p class="note">{@revision.note}</p>

@@ -7,7 +7,7 @@ import ../../src/lessons
 import ./catching_up { AffectedClasses }
 import ./changes { Changes }
 import ./layout { Shell }
-import ./parts { RevisionStamp }
+import ./parts { RevisionStamp, WrongSince }
 import ./restore_dialog { RestoreDialog }
 
 view HistoryScreen(number: Int) at "/lessons/{number}/history" in Shell {
@@ -59,6 +59,7 @@ view HistoryScreen(number: Int) at "/lessons/{number}/history" in Shell {
 pub view RevisionEntry(lesson: Lesson, revision: Revision) {
   <div class="row">
     <RevisionStamp number={revision.number} is_correction={revision.is_correction()}/>
+    <WrongSince revision={revision}/>
     <strong class="author">{revision.saved.name}</strong>
     <span class="muted">{locale.date_time(revision.saved.at)}</span>
     if revision.restored_from is some(source) {

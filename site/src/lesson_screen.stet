@@ -23,7 +23,7 @@ view LessonScreen(
   // Someone may be teaching from this page, so a colleague's edit doesn't replace its wording.
   var opened = @latest
   live shown = @lesson.find(revision) else @opened
-  live is_corrected = @lesson.revisions.any(it => it.number > @shown.number and it.is_correction())
+  live is_corrected = not @lesson.corrections_of(@shown).is_empty()
   live earlier = @lesson.revisions.filter(it => it.number < @shown.number)
 
   // Unless the reader chooses, the bars go back to the oldest wording that a class was taught.

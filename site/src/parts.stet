@@ -1,7 +1,7 @@
 // Small pieces that several screens draw.
 import locale
 import time
-import ../../share/history { Signature }
+import ../../share/history { Revision, Signature }
 import ../../src/classes { Class }
 import ../../src/marks { Mark }
 import ../../src/progress { ClassRecord }
@@ -40,6 +40,12 @@ pub view RevisionStamp(number: Int, is_correction: Bool = false) {
   <span class="rev" class.red={is_correction}>
     if is_correction { "Rev {number} · Correction" } else { "Rev {number}" }
   </span>
+}
+
+pub view WrongSince(revision: Revision) {
+  if revision.wrong_since is some(since) {
+    <span class="since red">"Wrong since rev {since}"</span>
+  }
 }
 
 pub view LessonLink(number: Int, title: Str) {

@@ -24,13 +24,13 @@ pub view RestoreDialog(lesson: Lesson, source: Revision, on.close) {
         "Its wording will be issued as revision {@latest.number + 1}. Nothing leaves the history."
       </p>
       <Changes before={@latest.plan} after={source.plan}/>
-      for later in lesson.revisions if later.number > source.number and later.is_correction() {
+      for later in lesson.corrections_of(source) {
         <p class="alert warning">
           "This wording is from before the correction in revision {later.number}: {later.note}"
         </p>
       }
       <NoteField name="note"/>
-      <KindField lesson={lesson.number}/>
+      <KindField lesson={lesson}/>
       <footer>
         <button type="button" on.click={on.close()}>"Cancel"</button>
         <button class="primary">"Restore"</button>

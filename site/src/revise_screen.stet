@@ -85,7 +85,7 @@ view ReviseScreen(number: Int) at "/lessons/{number}/revise" in Shell {
       <h2>"Revision {@latest.number + 1}"</h2>
       if @draft.plan.value() is some(typed) { <Changes before={@latest.plan} after={typed}/> }
       <NoteField value={edit @draft.note}/>
-      <KindField key={@discards} lesson={number}/>
+      <KindField key={@discards} lesson={@lesson}/>
       <drafts.Autosave name="revision"/>
       <div class="row">
         <button class="primary">"Issue revision"</button>

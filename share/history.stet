@@ -37,3 +37,8 @@ pub fn Lesson.corrections_of(self, revision: Revision) -> List<Revision> {
 pub fn is_any_wrong(revisions: [Int], since: Int?, correction: Int) -> Bool {
   since is some(first) and revisions.any(number => first <= number < correction)
 }
+
+// Whether going from one "wrong since" to another moves it later, or withdraws the flag.
+pub fn narrows(was: Int?, now: Int?) -> Bool {
+  was is some(earlier) and (now is not some(later) or later > earlier)
+}

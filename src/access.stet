@@ -20,6 +20,11 @@ pub fn latest_revision(db: State, user: User, lesson: Int) -> Revision {
   revision(db, user, lesson, db.latest_number(lesson))
 }
 
+// Anyone may widen a correction. Only these may move its "wrong since" later, or withdraw the flag.
+pub fn may_narrow(user: User, correction: Revision) -> Bool {
+  correction.saved.user_id == user.id or is_head(user)
+}
+
 // `:mark` covers marking a class taught or caught up and taking either back, and `:manage` covers
 // renaming and archiving it.
 pub type ClassAction = read | mark | manage

@@ -10,6 +10,7 @@ import ./main { play }
 import ./marks { marks_of, teach }
 import ./people { id_of, invited }
 import ./progress
+import ./reassessments
 import ./revisions { rewrite }
 import ./sample
 
@@ -20,7 +21,7 @@ test "each route keeps users apart" with scenarios {
   access_test.run(play, set_up_users, [
     :shared("/_calls/reset/*"),
     :shared("/_calls/lessons/*"),
-    :shared("/_calls/revisions/*"),
+    :shared("/_calls/revisions/* /_calls/reassessments/*"),
     :shared("/_calls/classes/list /_calls/classes/logbook"),
     :shared("/_calls/progress/*"),
     :shared("/_calls/corrections/list /_calls/corrections/would_owe"),
@@ -75,6 +76,8 @@ fn use_every_mutation(teacher: TestClient, name: Str) {
   teach(teacher, class_id, 1, lesson)
   teacher.send(Server.corrections.go_over(class_id, lesson, 2))
   teacher.send(Server.corrections.take_back(class_id, lesson, 2))
+  teacher.send(Server.reassessments.reassess(lesson, 2, Seen.of(0), "It was fine.", :improvement))
+  teacher.send(Server.reassessments.reassess(lesson, 2, Seen.of(1), "It wasn't.", :correction))
   teacher.send(Server.marks.take_back(class_id, Seen.of(marks_of(teacher, class_id)[0])))
 }
 

@@ -9,6 +9,7 @@ import ./lessons
 import ./marks
 import ./people
 import ./progress
+import ./reassessments
 import ./reset
 import ./revisions
 import ./sample
@@ -30,6 +31,7 @@ pub fn add(edit router: backend.Router) {
   marks.add_routes(edit router)
   people.add_routes(edit router)
   progress.add_routes(edit router)
+  reassessments.add_routes(edit router)
   reset.add_routes(edit router)
   revisions.add_routes(edit router)
   sample.add_routes(edit router)

@@ -9,7 +9,7 @@ pub State is saved_state.Stored {
 
   fn rules(before: State, after: State, edit tx: saved_state.Tx) {
     // A new table won't compile until it's listed here.
-    State { names, former_names, revisions, classes, teachings, logbook } = after
+    State { names, former_names, revisions, reassessments, classes, teachings, logbook } = after
     is_head = tx.role >= Role.head.rank()
 
     only_own_name = names.all_changes(before.names, (member_id, _, _) => member_id == tx.user_id)
@@ -107,6 +107,55 @@ pub State is saved_state.Stored {
 
     kept_since = tx.keeps_rule("a correction is wrong since an earlier revision", is_since_earlier)
     proved require kept_since
+
+    are_reassessments_kept = reassessments.all_changes(
+      before.reassessments,
+      (_, old_row, new_row) => {
+        entries = new_row else return false
+        entries.size > 0 and entries[..entries.size - 1] == (old_row else [])
+      },
+    )
+
+    kept_reassessments = tx.keeps_rule(
+      "reassessments are added one at a time, and never changed or removed",
+      are_reassessments_kept,
+    )
+    proved require kept_reassessments
+
+    are_reassessments_real = after.all_reassessed(before, (lesson, number, entry) => {
+      entry.made == Stamp(tx)
+        and entry.was == before.wrong_since(lesson, number)
+        and entry.now != entry.was
+        and (entry.now is not some(since) or 1 <= since < number)
+    })
+
+    kept_real_change = tx.keeps_rule(
+      "a reassessment is signed, and records a change to a possible assessment",
+      are_reassessments_real,
+    )
+    proved require kept_real_change
+
+    only_own_narrowing = after.all_reassessed(before, (lesson, number, entry) => {
+      not narrows(entry.was, entry.now)
+        or revisions.get((lesson, number))?.saved.user_id == tx.user_id
+    })
+
+    kept_narrowing = tx.keeps_rule(
+      "only its author or the head can narrow a correction or withdraw it",
+      only_own_narrowing or is_head,
+    )
+    proved require kept_narrowing
+
+    are_let_offs_logged = after.all_reassessed(before, (lesson, number, _) => {
+      classes.keys_in(:all).all(id => {
+        not is_let_off(id, lesson, number, before, after)
+          or after.has_logged(before, id, :let_off(lesson, number))
+      })
+    })
+
+    kept_let_offs =
+      tx.keeps_rule("being let off a correction goes in the class's logbook", are_let_offs_logged)
+    proved require kept_let_offs
 
     only_own_classes = classes.all_old_rows(before.classes, it => it.teacher_id == tx.user_id)
       and classes.all_new_values(before.classes, it => it.teacher_id, id => id == tx.user_id)
@@ -236,7 +285,7 @@ pub State is saved_state.Stored {
 
   // These are also tested on all the rows when a new build starts.
   fn invariants(before: State, after: State, edit checks: saved_state.Checks) {
-    State { revisions, classes, teachings, .. } = after
+    State { revisions, reassessments, classes, teachings, .. } = after
 
     has_no_gaps = revisions.all_changes(before.revisions, ((lesson, number), _, _) => {
       number == 1 or revisions.has((lesson, number - 1))
@@ -252,6 +301,14 @@ pub State is saved_state.Stored {
     kept_firsts = checks.keeps_rule("a first revision is never a correction", are_firsts_plain)
     proved require kept_firsts
 
+    are_reassessed_real = reassessments.all_changes(before.reassessments, (key, _, _) => {
+      key.1 != 1 and revisions.has(key)
+    })
+
+    kept_reassessed =
+      checks.keeps_rule("only a revision after the first is reassessed", are_reassessed_real)
+    proved require kept_reassessed
+
     are_marks_real = teachings.all_changes(
       before.teachings,
       ((class_id, lesson), old_row, new_row) => {
@@ -266,6 +323,21 @@ pub State is saved_state.Stored {
 
     proved require if before.is_valid() and checks.have_passed() { after.is_valid() }
   }
+}
+
+// Whether `holds` is true of the newest entry of each revision that's been reassessed since
+// `before`.
+fn State.all_reassessed(self, before: State, holds: fn(Int, Int, Reassessment) -> Bool) -> Bool {
+  @reassessments.all_changes(before.reassessments, ((lesson, number), _, new_row) => {
+    entries = new_row else return true
+    entries.last() is not some(entry) or holds(lesson, number, entry)
+  })
+}
+
+// Whether the class owed that correction, and now wouldn't even if its mark had stayed as it was.
+fn is_let_off(class_id: Str, lesson: Int, number: Int, before: State, after: State) -> Bool {
+  before.would_owe(class_id, lesson, number, before.wrong_since(lesson, number))
+    and not before.would_owe(class_id, lesson, number, after.wrong_since(lesson, number))
 }
 
 // Whether `holds` is true of each correction that `now` has gone over and `was` hadn't.
@@ -308,6 +380,7 @@ fn has_happened(event: Event, class_id: Str, before: State, after: State) -> Boo
       (was, now) = marks_across(before, after, class_id, lesson)
       has_gone_over(was, number) and not has_gone_over(now, number)
     }
+    :let_off(lesson, number) => is_let_off(class_id, lesson, number, before, after)
     :handed_over(teacher_id) => before.classes.get(class_id) is some(was)
       and was.teacher_id != teacher_id
       and after.classes.get(class_id)?.teacher_id == teacher_id

@@ -7,7 +7,7 @@ import time
 import server/members
 import server/saved_state
 import server/store
-import ../share/history { is_any_wrong }
+import ../share/history { is_any_wrong, narrows }
 import ../share/plans { Plan }
 import ./names { is_legible, read_alike }
 import ./roles { Role }
@@ -29,7 +29,9 @@ pub data Stamp { user_id: Text, at: Moment }
 pub fn Stamp.new(tx: saved_state.Tx) -> Stamp { Stamp { user_id: tx.user_id, at: tx.now } }
 
 // A revision holds the whole plan, so the wording before an edit is that of the revision before.
-// `wrong_since` only means something for a correction, and is 1 for those from before it was asked.
+// `is_correction` and `wrong_since` are as it was issued, so ask State.wrong_since how it stands
+// now. `wrong_since` only means something for a correction, and is 1 for those from before it was
+// asked.
 pub data Revision {
   plan: Plan,
   note: Note,
@@ -48,10 +50,15 @@ pub fn Revision.issued_wrong_since(self) -> Int? {
   if @is_correction { @wrong_since } else { none }
 }
 
+// Second thoughts about a revision. `was` and `now` are the revision that it's wrong since, before
+// and after, and are none for an improvement.
+pub data Reassessment { was: Int?, now: Int?, reason: Note, made: Stamp }
+
 pub data Class { name: ClassName, teacher_id: Text, is_archived: Bool = false }
 
 // A class has had a lesson. `revision` is the pin, which is the one that it received. `catch_ups`
-// has the corrections that have been gone over, by their revisions' numbers.
+// has the corrections that have been gone over, by their revisions' numbers, even if they no
+// longer cover it.
 pub data Teaching {
   revision: Int,
   taught_on: time.Date,
@@ -67,6 +74,7 @@ pub type Event =
   | handed_over(teacher: Text)  // It's saved with their id, and sent to the page with their name.
   | archived
   | returned_to_register
+  | let_off(lesson: Int, correction: Int)
 
 pub fn Event.of_archiving(is_archived: Bool) -> Event {
   if is_archived { :archived } else { :returned_to_register }
@@ -84,6 +92,9 @@ pub type State {
 
   // By the lesson's number and then the revision's. A lesson is nothing but its revisions.
   pub revisions: store.Table<(Int, Int), Revision> = store.Table(),
+
+  // By the same key as the revision. The oldest comes first.
+  pub reassessments: store.Table<(Int, Int), List<Reassessment>> = store.Table(),
   pub classes: store.Table<Text, Class> = store.Table(),  // by id
 
   // By the class's id and then the lesson's number.
@@ -137,11 +148,18 @@ pub fn State.latest_number(self, lesson: Int) -> Size {
   keys.size
 }
 
-// Returns the revision since which the plan was wrong, or none if this one isn't a correction.
+pub fn State.reassessments_of(self, lesson: Int, number: Int) -> List<Reassessment> {
+  @reassessments.get((lesson, number)) else []
+}
+
+// Returns the revision since which the plan was wrong, or none if this one isn't now a correction.
 pub fn State.wrong_since(self, lesson: Int, number: Int) -> Int? {
   claim result == @assessment(lesson, number)
 
-  try @revisions.read((lesson, number), it => it.issued_wrong_since())
+  issued = try @revisions.read((lesson, number), it => it.issued_wrong_since())
+  @reassessments.read((lesson, number), entries => {
+    if entries.last() is some(latest) { latest.now } else { issued }
+  }) else issued
 }
 
 // Returns the numbers of the corrections that cover the revision `pin`. They're worked out each

@@ -189,6 +189,91 @@ test "a restored revision has exactly the old wording" {
   expect broken_by("bo", db => db.revisions.put((1, 4), mislabeled)).contains("the old wording")
 }
 
+fn reassessment_by(user_id: Str, was: Int?, now: Int?) -> Reassessment {
+  Reassessment { was, now, reason: "Why.", made: stamp(user_id) }
+}
+
+// Saves these as all the reassessments of that revision of lesson 1, and logs that it let off the
+// classes in `let_off`.
+fn broken_by_reassessing(
+  user_id: Str,
+  number: Int,
+  entries: List<Reassessment>,
+  let_off: [Str] = [],
+  role: Role = :teacher,
+  before: State = starting_state(),
+) -> Text {
+  broken_by(user_id, role, before, db => {
+    db.reassessments.put((1, number), entries)
+    for id in let_off {
+      db.logbook.put((id, "new"), entry_by(user_id, :let_off(1, number)))
+    }
+  })
+}
+
+test "a reassessment is never changed or removed, even by the head" {
+  rule = "reassessments are added one at a time, and never changed or removed"
+  (first, second) = (reassessment_by("bo", none, 2), reassessment_by("bo", 2, 1))
+  var before = starting_state()
+  before.reassessments.put((1, 3), [first])
+  expect broken_by_reassessing("bo", 3, [first, second], role: :head, before: before) == ""
+  reworded = Reassessment { ..first, reason: "Other." }
+  wrong: List<List<Reassessment>> = [[], [second], [reworded, second], [first, second, second]]
+  for entries in wrong {
+    expect broken_by_reassessing("bo", 3, entries, role: :head, before: before) == rule
+  }
+
+  expect broken_by("bo", :head, before, db => db.reassessments.remove((1, 3))) == rule
+}
+
+test "a reassessment is signed, and records a change to a possible assessment" {
+  expect broken_by_reassessing("ann", 3, [reassessment_by("ann", none, 2)]) == ""
+  entry = each(
+    reassessment_by("bo", none, 2),
+    reassessment_by("ann", 2, 1),
+    reassessment_by("ann", none, none),
+    reassessment_by("ann", none, 0),
+    reassessment_by("ann", none, 3),
+  )
+  expect broken_by_reassessing("ann", 3, [entry]).contains("records a change")
+}
+
+test "only a revision after the first is reassessed" {
+  expect broken_by_reassessing("ann", 1, [reassessment_by("ann", none, 1)]) != ""
+  expect broken_by_reassessing("ann", 4, [reassessment_by("ann", none, 1)])
+    == "only a revision after the first is reassessed"
+}
+
+test "only its author or the head can narrow a correction or withdraw it" {
+  var before = starting_state()
+  before.reassessments.put((1, 3), [reassessment_by("ann", none, 1)])
+  now: Int? = each(some(2), none)
+  (user_id, role, may) =
+    each(("ann", Role.teacher, false), ("bo", Role.teacher, true), ("ann", Role.head, true))
+  entries: List<Reassessment> = [reassessment_by("ann", none, 1), reassessment_by(user_id, 1, now)]
+  expect broken_by_reassessing(user_id, 3, entries, ["7a"], role, before)
+    == if may {
+      ""
+    } else {
+      "only its author or the head can narrow a correction or withdraw it"
+    }
+}
+
+test "the logbook names each class that's let off a correction that it owed, and no other" {
+  withdrawn: List<Reassessment> = [reassessment_by("bo", 1, none)]
+  expect broken_by_reassessing("bo", 2, withdrawn, ["7a"]) == ""
+  expect broken_by_reassessing("bo", 2, withdrawn).contains("being let off")
+  expect broken_by_reassessing("bo", 2, withdrawn, ["7a", "7b"]).contains("only what happened")
+  expect broken_by("bo", db => db.logbook.put(("7a", "2"), entry_by("bo", :let_off(1, 2))))
+    .contains("only what happened")
+
+  var before = starting_state()
+  before.teachings.put(("7a", 1), caught_up(2, "ann"))
+  expect broken_by_reassessing("bo", 2, withdrawn, before: before) == ""
+  expect broken_by_reassessing("bo", 2, withdrawn, ["7a"], before: before)
+    .contains("only what happened")
+}
+
 fn hand_to_bo(edit db: State, entry: LogEntry) {
   db.classes.put("7a", Class { name: "7A", teacher_id: "bo" })
   db.logbook.put(("7a", "2"), entry)

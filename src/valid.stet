@@ -6,6 +6,9 @@ part of state
 pub spec fn State.is_valid(self) -> Bool {
   @has_no_gaps()
     and every lesson: Int { @revisions.row((lesson, 1))?.is_correction != true }
+    and every key: (Int, Int) {
+      if @reassessments.row(key) is not none { key.1 != 1 and @revisions.row(key) is not none }
+    }
     and every key: (Text, Int) {
       if @teachings.row(key) is some(teaching) {
         @classes.row(key.0) is not none and @revisions.row((key.1, teaching.revision)) is not none
@@ -23,9 +26,13 @@ spec fn State.has_no_gaps(self) -> Bool {
 
 pub proof fn new_state_is_valid() { claim State {}.is_valid() }
 
-// The revision since which the plan was wrong, or none if this one isn't a correction.
+// The revision since which the plan was wrong, or none if this one isn't now a correction.
 pub spec fn State.assessment(self, lesson: Int, number: Int) -> Int? {
   revision = try @revisions.row((lesson, number))
+  if @reassessments.row((lesson, number)) is some(entries) and entries.size > 0 {
+    return entries[entries.size - 1].now
+  }
+
   if revision.is_correction { revision.wrong_since } else { none }
 }
 

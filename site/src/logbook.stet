@@ -23,6 +23,8 @@ fn describe(entry: LogEntry) -> Text {
       "Went over the correction in lesson {lesson}, rev {correction}"
     :catch_up_taken_back(lesson, correction) =>
       "Took back the catch-up for lesson {lesson}, rev {correction}"
+    :let_off(lesson, correction) =>
+      "Let the class off the correction in lesson {lesson}, rev {correction}"
     :handed_over(teacher) => "Handed the class to {teacher}"
     :archived => "Archived the class"
     :returned_to_register => "Returned the class to the register"

@@ -1,0 +1,81 @@
+// Second thoughts about whether a revision was a correction, and since when the plan was wrong.
+import calls { Seen }
+import server/backend { Tx, User }
+import ../share/history { narrows }
+import ./access
+import ./revisions { EditKind, Note }
+import ./state { Reassessment, Stamp, State }
+
+const outdated =
+  "Nothing was saved, because this revision has been reassessed since you opened the form."
+
+// `seen` is how many reassessments of it the teacher was shown, so that a form is out of date even
+// if the assessment has been changed and then changed back.
+export mutation reassess(
+  user: User,
+  edit db: State,
+  edit tx: Tx,
+  lesson: Int,
+  number: Int,
+  seen: Seen<Int>,
+  reason: Note,
+  kind: EditKind,
+  wrong_since: Int = 1,
+) {
+  // Anyone can flag an improvement, or move "wrong since" earlier. Only the author or the head can
+  // move it later, or withdraw the flag.
+  claim if (old db).is_valid() {
+    succeeds
+      == (number > 1
+        and (old db).revisions.row((lesson, number)) is some(revision)
+        and seen.value == (old db).reassessments_of(lesson, number).size
+        and (kind is :improvement or 1 <= wrong_since < number)
+        and match ((old db).assessment(lesson, number), kind) {
+          (none, :improvement) => false
+          (none, :correction) => true
+          (some(since), :correction) if wrong_since <= since => wrong_since < since
+          else => revision.saved.user_id == user.id or access.is_head(user)
+        })
+  }
+
+  // It records what the teacher chose, and that's then how the revision stands.
+  claim if succeeds {
+    now: Int? = if kind is :correction { wrong_since } else { none }
+    db.reassessments.differs_only_at((old db).reassessments, (lesson, number))
+      and db.assessment(lesson, number) == now
+      and db.reassessments_of(lesson, number).last()
+        == Reassessment { was: (old db).assessment(lesson, number), now, reason, made: Stamp(tx) }
+  }
+
+  // No edit becomes outdated, no pin moves and no catch-up is lost.
+  claim identical(db.revisions, (old db).revisions) and identical(db.teachings, (old db).teachings)
+
+  revision = access.revision(db, user, lesson, number)
+  if number == 1 {
+    fail calls.invalid("A first revision has no earlier wording to correct.")
+  }
+
+  var entries = db.reassessments_of(lesson, number)
+  seen.check_unchanged(entries.size, message: outdated)
+
+  was = db.wrong_since(lesson, number)
+  now: Int? = if kind == :correction { wrong_since } else { none }
+  revisions.check_wrong_since(now, number)
+  if now == was {
+    fail calls.invalid("That's how it's already assessed, so there's nothing to save.")
+  }
+
+  if narrows(was, now) and not access.may_narrow(user, revision) {
+    fail calls.forbidden(
+      "Only this revision's author or the head of department can move \"wrong since\" later, or withdraw the flag."
+    )
+  }
+
+  let_off = db.classes.keys_in(:all).filter(id => {
+    db.would_owe(id, lesson, number, was) and not db.would_owe(id, lesson, number, now)
+  })
+
+  entries.push(Reassessment { was, now, reason, made: Stamp(tx) })
+  db.reassessments.put((lesson, number), entries)
+  for id in let_off { db.log(edit tx, id, :let_off(lesson, number)) }
+}

@@ -4,7 +4,11 @@ import ./plans { Plan }
 // Who did something, and when.
 pub data Signature { name: Text, at: Moment }
 
-// `wrong_since` is none unless it's a correction.
+// `was` and `now` are the revision that it's wrong since, and are none for an improvement.
+pub data Reassessment { was: Int?, now: Int?, reason: Text, made: Signature }
+
+// `wrong_since` is how it stands now, and is none unless it's a correction. The oldest reassessment
+// comes first.
 pub data Revision {
   key number: Int,
   plan: Plan,
@@ -12,9 +16,17 @@ pub data Revision {
   wrong_since: Int?,
   restored_from: Int?,
   saved: Signature,
+  reassessments: List<Reassessment> = [],
 }
 
 pub fn Revision.is_correction(self) -> Bool { @wrong_since is not none }
+
+pub fn Revision.issued_wrong_since(self) -> Int? {
+  if @reassessments.first() is some(first) { first.was } else { @wrong_since }
+}
+
+// Returns the reassessment that last made it a correction, if any has.
+pub fn Revision.flagging(self) -> Reassessment? { @reassessments.last_where(it => it.was is none) }
 
 // The oldest revision comes first.
 pub data Lesson { number: Int, revisions: List<Revision> } where revisions.size >= 1

@@ -120,6 +120,9 @@ form > :is(h1, h2, p) { margin-block: 0 }
 }
 
 .note { margin-bottom: 0; font: 1.1rem/1.45 var(--font-book) }
+.flagged, .reason { margin-block: 0; overflow-wrap: anywhere }
+.reason { font-family: var(--font-book); font-size: 1.05rem }
+.assessments { padding-inline: .9rem; background: var(--muted) }
 .since { font-weight: 600 }
 .changes { font: 1rem/1.55 var(--font-book) }
 .changes .prose-toolbar { display: none }

@@ -139,12 +139,12 @@ test "a teacher renames and archives a class, and the head hands it over" with t
   })
 }
 
-fn tabs_of(open: Int, left: Int, settled: Int) -> List<Text> {
+pub fn tabs_of(open: Int, left: Int, settled: Int) -> List<Text> {
   ["Still to go over ({open})", "Left with archived classes ({left})", "Settled ({settled})"]
 }
 
 // Opens Corrections, and reads its tabs.
-fn tabs_in(tab: BrowserTab) -> List<Text> {
+pub fn tabs_in(tab: BrowserTab) -> List<Text> {
   tab.visit("/corrections")
   tab.texts(css("[role=tab]"))
 }

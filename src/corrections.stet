@@ -25,7 +25,7 @@ pub data Correction {
   classes: List<Affected>,
 }
 
-// Gives the newest first.
+// Gives first the one that became a correction most recently.
 export query list(user: User, db: State) -> List<Correction> {
   claim if db.is_valid() { succeeds }
 
@@ -54,7 +54,7 @@ export query list(user: User, db: State) -> List<Correction> {
     if db.assessment(key.0, key.1) is not none { keys.has(key) }
   }
 
-  found.sorted_by(correction => correction.revision.saved.at).reversed()
+  found.sorted_by(it => it.revision.flagging()?.made.at else it.revision.saved.at).reversed()
 }
 
 // Whether it has just the classes that it covers, and says which of them still owe it.

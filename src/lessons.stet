@@ -1,6 +1,6 @@
 // The manual's lessons.
 import server/backend { Tx, User }
-import ../share/history { Lesson, Revision, Signature }
+import ../share/history { Lesson, Reassessment, Revision, Signature }
 import ../share/plans { Plan }
 import ./access
 import ./account
@@ -51,6 +51,15 @@ spec fn is_faithful(db: State, lesson: Int, shown: Revision) -> Bool {
     and shown.restored_from == row.restored_from
     and shown.saved.at == row.saved.at
     and shown.saved.name == (db.names.row(row.saved.user_id) else "")
+    and shown.reassessments.size == db.reassessments_of(lesson, shown.number).size
+    and every i, saved in db.reassessments_of(lesson, shown.number) {
+      shown.reassessments[i] == Reassessment {
+        was: saved.was,
+        now: saved.now,
+        reason: saved.reason,
+        made: Signature { name: db.names.row(saved.made.user_id) else "", at: saved.made.at },
+      }
+    }
 }
 
 pub fn revision(db: State, user: User, lesson: Int, number: Int) -> Revision {
@@ -65,6 +74,12 @@ pub fn revision(db: State, user: User, lesson: Int, number: Int) -> Revision {
     wrong_since: db.wrong_since(lesson, number),
     restored_from: row.restored_from,
     saved: account.signature(db, row.saved),
+    reassessments: db.reassessments_of(lesson, number).map(it => Reassessment {
+      was: it.was,
+      now: it.now,
+      reason: it.reason,
+      made: account.signature(db, it.made),
+    }),
   }
 }
 

@@ -4,7 +4,7 @@ import widgets/dialog
 import widgets/toasts
 import ../../src/corrections { Affected, Correction }
 import ./changes { Changes }
-import ./parts { LessonLink }
+import ./parts { FlaggedBy, LessonLink }
 
 pub view AffectedClasses(correction: Correction) {
   <div class="affected">
@@ -73,6 +73,7 @@ pub view ToGoOver(class_ids: List<Text>, all: [Correction]) {
           <div>
             <LessonLink number={correction.lesson} title={correction.title}/>
             <p class="note">{correction.revision.note}</p>
+            <FlaggedBy revision={correction.revision}/>
             <small>
               "Corrected in rev {correction.revision.number} by {parts.signed(correction.revision.saved)} · they {had(affected)}"
             </small>
@@ -113,6 +114,7 @@ view GoOverButton(correction: Correction, affected: Affected) {
           </p>
         </hgroup>
         <p class="note">{@revision.note}</p>
+        <FlaggedBy revision={@revision}/>
         <Changes before={correction.before} after={@revision.plan}/>
         if correction.latest > @revision.number {
           <p class="alert warning">

@@ -4,7 +4,7 @@ import ../../src/corrections { Correction }
 import ./catching_up { AffectedClasses }
 import ./changes { Changes }
 import ./layout { Shell }
-import ./parts { LessonLink, RevisionStamp, WrongSince }
+import ./parts { FlaggedBy, LessonLink, RevisionStamp, WrongSince }
 
 table Pile | label: Str                   | if_empty: Str {
   open     | "Still to go over"           | "Every class in the register is caught up."
@@ -62,6 +62,7 @@ view CorrectionEntry(correction: Correction) {
         <span class="muted">{parts.signed(@revision.saved)}</span>
       </div>
       <p class="note">{@revision.note}</p>
+      <FlaggedBy revision={@revision}/>
       <Changes before={correction.before} after={@revision.plan}/>
     </div>
     <AffectedClasses correction={correction}/>

@@ -4,6 +4,7 @@ import locale
 import ../../share/history { Lesson, Revision }
 import ../../src/corrections { Correction }
 import ../../src/lessons
+import ./assessments { Assessments }
 import ./catching_up { AffectedClasses }
 import ./changes { Changes }
 import ./layout { Shell }
@@ -28,6 +29,7 @@ view HistoryScreen(number: Int) at "/lessons/{number}/history" in Shell {
       <li class="entry paper" class.is-correction={revision.is_correction()}>
         <div class="stack">
           <RevisionEntry lesson={@lesson} revision={revision}/>
+          <Assessments revision={revision}/>
           <div class="row">
             <a class="button small" href="/lessons/{number}?revision={revision.number}">
               "Read revision {revision.number}"

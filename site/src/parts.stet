@@ -48,6 +48,16 @@ pub view WrongSince(revision: Revision) {
   }
 }
 
+// Who flagged a correction and why, if that was after it was issued.
+pub view FlaggedBy(revision: Revision) {
+  if revision.flagging() is some(flagging) {
+    <p class="flagged">
+      <span class="red">"Flagged as a correction by {signed(flagging.made)}: "</span>
+      {flagging.reason}
+    </p>
+  }
+}
+
 pub view LessonLink(number: Int, title: Str) {
   <a class="lesson-link" href="/lessons/{number}">
     <span class="numeral">"{number}"</span>" {title}"

@@ -17,6 +17,7 @@ pub data Revision {
   restored_from: Int?,
   saved: Signature,
   reassessments: List<Reassessment> = [],
+  may_narrow: Bool = false,  // Whether the user may move `wrong_since` later, or withdraw the flag.
 }
 
 pub fn Revision.is_correction(self) -> Bool { @wrong_since is not none }

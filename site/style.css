@@ -123,6 +123,8 @@ form > :is(h1, h2, p) { margin-block: 0 }
 .flagged, .reason { margin-block: 0; overflow-wrap: anywhere }
 .reason { font-family: var(--font-book); font-size: 1.05rem }
 .assessments { padding-inline: .9rem; background: var(--muted) }
+.forecast { min-height: 3em; font-weight: 600 }
+.forecast p { margin-block: 0 }
 .since { font-weight: 600 }
 .changes { font: 1rem/1.55 var(--font-book) }
 .changes .prose-toolbar { display: none }
@@ -151,6 +153,7 @@ dialog.roomy { width: 36rem; max-width: calc(100vw - 2rem); text-align: start; w
 .choices label:has(:checked) { border-color: var(--primary); background: var(--muted) }
 .choices label:has([value=correction]:checked) { border-color: var(--red); background: var(--red-wash) }
 .wrong-since { max-height: 17rem; overflow-y: auto; overflow-wrap: anywhere }
+.choices label:has(:disabled) { opacity: .55 }
 .choices small { display: block; color: var(--muted-foreground); font-weight: 400 }
 
 /* ## Signing in */

@@ -80,6 +80,7 @@ pub fn revision(db: State, user: User, lesson: Int, number: Int) -> Revision {
       reason: it.reason,
       made: account.signature(db, it.made),
     }),
+    may_narrow: access.may_narrow(user, row),
   }
 }
 

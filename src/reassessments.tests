@@ -4,7 +4,7 @@ import ./account { signed_in }
 import ./classes { tabs_in, tabs_of }
 import ./corrections { counts, summary }
 import ./main { play }
-import ./revisions { rewrite }
+import ./revisions { rewrite, working_copy }
 import ./sample
 
 with scenarios
@@ -159,5 +159,157 @@ test "wherever a teacher is asked to go over one that was flagged later, she see
       and tab.has_text(css("dialog .changes"), "Candle stub")
     tab.click("We've gone over it")
     expect summary(ruth)[0] == "4.2: 7A"
+  })
+}
+
+const wax_reason = "Without wax the plane sticks and jumps."
+
+// Returns a tab in which the form is open for that revision, with a reason typed.
+fn reassessing_tab(teacher: TestClient, lesson: Int, number: Int, reason: Str) -> BrowserTab {
+  tab = teacher.open_tab("/lessons/{lesson}/history")
+  tab.click("Reassess revision {number}")
+  tab.type("Reason", reason)
+  tab
+}
+
+fn forecast_in(tab: BrowserTab) -> Text { tab.texts(css(".forecast p")).join(" ") }
+
+test "a colleague flags an improvement, which makes no revision and outdates no edit"
+    with test_tabs {
+  set_time_limit(120s)
+  play(() => {
+    (_, ruth) = sample.loaded()
+    devs = signed_in("dev").open_tab("/lessons/4/revise")
+    devs.type("Step 1", "Gauge 66 mm.")
+    devs.type("What changed, and why", "It's safer.")
+    devs.click("Improvement")
+
+    tab = reassessing_tab(signed_in("moira"), 4, 2, wax_reason)
+    expect not tab.is_visible("Reassess revision 1")
+    expect forecast_in(tab) == "7A will begin to owe it. No class will be let off."
+    tab.set_network(each(:ok, :lost_reply(1)))
+    tab.click("Reassess")
+    wait(45s)
+    expect tab.count(css("dialog")) == 0 and summary(ruth)[0] == "4.2: 7A!"
+    expect counts() == [4, 2, 0] and tabs_in(tab) == tabs_of(4, 0, 1)
+    expect tab.has_text(css(".entry:first-child .flagged"), wax_reason)
+    expect tab.has_text(css(".entry:first-child .changes"), "Candle stub")
+
+    tab.visit("/lessons/4")
+    expect tab.texts(css(".bar.red")) == ["2"]
+    expect assessments_in(tab, 4) == [
+      "Ruth Okafor issued this as an improvement.",
+      "Moira Lindsay changed it from an improvement to a correction (wrong since rev 1).",
+      wax_reason,
+    ]
+
+    expect tab.texts(css(".entry .rev")) == ["Rev 2 · Correction", "Rev 1"]
+    devs.click("Issue revision")
+    expect working_copy(ruth, 4).revision == 3
+  })
+}
+
+test "the form refuses a reason that's blank or too long, and a choice that changes nothing"
+    with test_tabs {
+  play(() => {
+    (_, ruth) = sample.loaded()
+    tab = reassessing_tab(ruth, 4, 2, "")
+    for reason in ["", " ", "x".repeat(501)] {
+      tab.type("Reason", reason)
+      tab.click("Reassess")
+      expect tab.count(css(".field-error")) == 1
+    }
+
+    tab.type("Reason", "x".repeat(500))
+    tab.click("Improvement")
+    tab.click("Reassess")
+    expect tab.has_text(css(".form-error"), "nothing to save") and counts() == [3, 2, 0]
+    tab.click("Correction")
+    tab.click("Reassess")
+    expect counts() == [4, 2, 0]
+  })
+}
+
+test "its author narrows a correction, having been told who's let off, and a colleague widens it"
+    with test_tabs {
+  set_time_limit(120s)
+  play(() => {
+    (head, ruth) = sample.loaded()
+    devs = reassessing_tab(signed_in("dev"), 2, 3, "No need.")
+    expect devs.is_disabled("Improvement") and devs.is_disabled("Wrong since revision 2")
+    expect devs.has_text(css("dialog .alert"), "Only Ruth Okafor or the head")
+    devs.click("Cancel")
+    expect not reassessing_tab(head, 2, 3, "").is_disabled("Improvement")
+
+    sizes = logbook_sizes(ruth)
+    tab = reassessing_tab(ruth, 2, 3, "The first wording did no harm.")
+    expect not tab.is_visible("Wrong since revision 3")
+    tab.click("Improvement")
+    expect forecast_in(tab) == "No class will begin to owe it. 7A, 7B, and 8A will be let off."
+    tab.click("Correction")
+    tab.click("Wrong since revision 2")
+    expect forecast_in(tab) == "No class will begin to owe it. 7A and 7B will be let off."
+    tab.click("Reassess")
+    expect summary(ruth).has("2.3: 7C 8A!") and counts() == [2, 1, 0]
+    expect logbook_sizes(ruth) == [8, 6] + sizes[2..]
+    for id in ["7A", "7B"] {
+      expect newest_line(tab, id)
+        == "Let the class off the correction in lesson 2, rev 3 Ruth Okafor, Mar 1, 2027"
+    }
+
+    wait(5s)
+    devs.click("Reassess revision 3")
+    expect devs.is_checked("Wrong since revision 2") and devs.value("Reason") == ""
+    devs.click("Wrong since revision 1")
+    expect forecast_in(devs) == "7A and 7B will begin to owe it. No class will be let off."
+    devs.type("Reason", "Their boxes rock too.")
+    devs.click("Reassess")
+    expect counts() == [3, 2, 0]
+    expect assessments_in(tab, 2)[1..] == [
+      "Ruth Okafor changed it from a correction (wrong since rev 1) to a correction (wrong since rev 2).",
+      "The first wording did no harm.",
+      "Dev Patel changed it from a correction (wrong since rev 2) to a correction (wrong since rev 1).",
+      "Their boxes rock too.",
+    ]
+  })
+}
+
+test "a form that colleagues overtake is refused once, with its reason kept and their entries shown"
+    with test_tabs {
+  set_time_limit(120s)
+  play(() => {
+    (head, ruth) = sample.loaded()
+    (moira, tab) = (signed_in("moira"), reassessing_tab(ruth, 4, 2, "It does stick."))
+    is_on_its_way = each(false, true)
+    if is_on_its_way {
+      tab.set_network(:late_request(2s))
+      tab.click("Reassess")
+    }
+
+    send(moira, 4, 2, 1, reason: "It jumps.")
+    send(head, 4, 2, none, seen: 1, reason: "It doesn't.")
+    expect logbook_sizes(ruth)[0] == 8
+    wait(10s)
+    tab.set_network(:ok)
+    if not is_on_its_way { tab.click("Reassess") }
+
+    expect counts() == [3, 2, 0] and tab.count(css(".form-error")) == 1
+    expect tab.value("Reason") == "It does stick."
+    expect tab.texts(css(".overtaken strong")) == ["Moira Lindsay", "Head of department"]
+    expect tab.texts(css(".overtaken .reason")) == ["It jumps.", "It doesn't."]
+    tab.click("Reassess")
+    expect counts() == [4, 2, 0] and assessments_in(tab, 4).last() == "It does stick."
+  })
+}
+
+test "a new revision, or a reassessment of another, doesn't overtake the form" with test_tabs {
+  play(() => {
+    (head, ruth) = sample.loaded()
+    tab = reassessing_tab(ruth, 4, 2, "It does stick.")
+    rewrite(signed_in("dev"), ["Plane."], lesson: 4)
+    if each(false, true) { send(head, 4, 3, 2) }
+    wait(5s)
+    tab.click("Reassess")
+    expect summary(ruth)[0] == "4.2: 7A!"
   })
 }

@@ -1,6 +1,6 @@
 // How a revision was issued, and the second thoughts about it since.
 import locale
-import ../../share/history { Revision }
+import ../../share/history { Reassessment, Revision }
 
 // Draws nothing for a revision that has never been reassessed.
 pub view Assessments(revision: Revision) {
@@ -8,22 +8,24 @@ pub view Assessments(revision: Revision) {
 
   <ol class="list assessments">
     <li>"{revision.saved.name} issued this as {describe(revision.issued_wrong_since())}."</li>
-    for i, entry in revision.reassessments key i {
-      <li>
-        <div>
-          <span>
-            <strong>{entry.made.name}</strong>
-            " changed it from {describe(entry.was)} to {describe(entry.now)}."
-          </span>
-          <p class="reason">{entry.reason}</p>
-          <small>{locale.date_time(entry.made.at)}</small>
-        </div>
-      </li>
-    }
+    for i, entry in revision.reassessments key i { <ReassessmentLine entry={entry}/> }
   </ol>
 }
 
-fn describe(wrong_since: Int?) -> Text {
+pub view ReassessmentLine(entry: Reassessment) {
+  <li>
+    <div>
+      <span>
+        <strong>{entry.made.name}</strong>
+        " changed it from {describe(entry.was)} to {describe(entry.now)}."
+      </span>
+      <p class="reason">{entry.reason}</p>
+      <small>{locale.date_time(entry.made.at)}</small>
+    </div>
+  </li>
+}
+
+pub fn describe(wrong_since: Int?) -> Text {
   if wrong_since is some(since) {
     "a correction (wrong since rev {since})"
   } else {

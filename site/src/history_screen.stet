@@ -9,6 +9,7 @@ import ./catching_up { AffectedClasses }
 import ./changes { Changes }
 import ./layout { Shell }
 import ./parts { RevisionStamp, WrongSince }
+import ./reassess_dialog { ReassessDialog }
 import ./restore_dialog { RestoreDialog }
 
 view HistoryScreen(number: Int) at "/lessons/{number}/history" in Shell {
@@ -16,6 +17,7 @@ view HistoryScreen(number: Int) at "/lessons/{number}/history" in Shell {
   live every_correction = await Server.corrections.list()
   live current = @lesson.latest().plan
   var restoring: Revision? = none
+  var reassessing: Int? = none
 
   <title>"History of {number}. {@current.title}"</title>
   <a class="back" href="/lessons/{number}"><Icon name={icons.arrow_left}/>"Back to the lesson"</a>
@@ -43,6 +45,15 @@ view HistoryScreen(number: Int) at "/lessons/{number}/history" in Shell {
                 <Icon name={icons.rotate_ccw}/>"Restore…"
               </button>
             }
+            if revision.number > 1 {
+              <button
+                class="small"
+                aria-label="Reassess revision {revision.number}"
+                on.click={@reassessing = revision.number}
+              >
+                <Icon name={icons.flag}/>"Reassess…"
+              </button>
+            }
           </div>
         </div>
         found: read Correction? = @every_correction.first_where(
@@ -54,6 +65,14 @@ view HistoryScreen(number: Int) at "/lessons/{number}/history" in Shell {
   </ol>
   if @restoring is some(source) {
     <RestoreDialog lesson={@lesson} source={source} on.close={@restoring = none}/>
+  }
+  if @lesson.find(@reassessing) is some(revision) {
+    <ReassessDialog
+      key={revision.number}
+      lesson={@lesson}
+      revision={revision}
+      on.close={@reassessing = none}
+    />
   }
 }
 

@@ -1,4 +1,4 @@
-// The fields that say why a revision is being issued.
+// The fields that say why a revision is being issued, and whether it's a correction.
 import locale
 import ../../share/history { Lesson }
 import ../../src/classes { Class }
@@ -17,6 +17,18 @@ pub view KindField(lesson: Lesson) {
   live number = lesson.latest().number + 1
   live owing = Server.corrections.would_owe(lesson.number, @number, @wrong_since)
 
+  <KindChoice kind={edit @kind}>
+    if @owing is some(owing) {
+      if owing.is_empty() { " So far, none has." } else { " So far, that's {names_of(owing)}." }
+    }
+  </KindChoice>
+  if @kind == :correction {
+    <WrongSinceField lesson={lesson} number={@number} wrong_since={edit @wrong_since}/>
+  }
+}
+
+// `children` goes on from the hint about a correction.
+pub view KindChoice(edit kind: EditKind?, must_correct: Bool = false, children: view()) {
   <fieldset name="kind" class="choices">
     <legend>"Was the old wording wrong?"</legend>
     <label>
@@ -26,6 +38,7 @@ pub view KindField(lesson: Lesson) {
         value="improvement"
         aria-label="Improvement"
         required
+        disabled={must_correct}
         checked={@kind == :improvement}
         on.change={@kind = :improvement}
       />
@@ -43,26 +56,19 @@ pub view KindField(lesson: Lesson) {
       />
       <span>
         "Yes, this is a correction"
-        <small>
-          "It will appear against every class that had the wrong wording."
-          if @owing is some(owing) {
-            if owing.is_empty() {
-              " So far, none has."
-            } else {
-              " So far, that's {names_of(owing)}."
-            }
-          }
-        </small>
+        <small>"It will appear against every class that had the wrong wording."children()</small>
       </span>
     </label>
   </fieldset>
-  if @kind == :correction {
-    <WrongSinceField lesson={lesson} number={@number} wrong_since={edit @wrong_since}/>
-  }
 }
 
-// Offers the revisions before `number`.
-view WrongSinceField(lesson: Lesson, number: Int, edit wrong_since: Int) {
+// Offers the revisions before `number`. Any after `latest_allowed` can't be chosen.
+pub view WrongSinceField(
+  lesson: Lesson,
+  number: Int,
+  edit wrong_since: Int,
+  latest_allowed: Int? = none,
+) {
   <fieldset name="wrong_since" class="choices wrong-since">
     <legend>"Wrong since which revision?"</legend>
     for revision in lesson.revisions if revision.number < number {
@@ -72,6 +78,7 @@ view WrongSinceField(lesson: Lesson, number: Int, edit wrong_since: Int) {
           name="wrong_since"
           value="{revision.number}"
           aria-label="Wrong since revision {revision.number}"
+          disabled={latest_allowed is some(limit) and revision.number > limit}
           checked={@wrong_since == revision.number}
           on.change={@wrong_since = revision.number}
         />
@@ -85,7 +92,7 @@ view WrongSinceField(lesson: Lesson, number: Int, edit wrong_since: Int) {
   </fieldset>
 }
 
-fn names_of(classes: [Class]) -> Text {
+pub fn names_of(classes: [Class]) -> Text {
   locale.list(classes.map(it => if it.is_archived {
     "{it.name} (archived)"
   } else {

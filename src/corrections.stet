@@ -5,6 +5,7 @@ import server/backend { Tx, User }
 import ../share/history { Revision }
 import ../share/plans { Plan }
 import ./access
+import ./account
 import ./classes { Class }
 import ./lessons
 import ./progress { ClassRecord }
@@ -168,12 +169,21 @@ export mutation go_over(
   var teaching = own_teaching(db, user, class_id, lesson)
   if teaching.catch_ups.has(correction) { return }
   if not db.is_outstanding(lesson, teaching, correction) {
-    fail calls.invalid("That isn't a correction that this class has missed.")
+    fail calls.invalid(why_not_owed(db, lesson, correction, teaching.revision))
   }
 
   teaching.catch_ups[correction] = Stamp(tx)
   db.teachings.put((class_id, lesson), teaching)
   db.log(edit tx, class_id, :went_over(lesson, correction))
+}
+
+// It doesn't cover `pin` now, so the last reassessment that found it covering is what ended that.
+fn why_not_owed(db: State, lesson: Int, correction: Int, pin: Int) -> Text {
+  entries = db.reassessments_of(lesson, correction)
+  ending = entries.last_where(it => db.would_cover(lesson, correction, it.was, pin))
+    else return "That isn't a correction that this class has missed."
+  name = account.name_of(db, ending.made.user_id)
+  "Nothing was recorded, because this class doesn't need to go over it. {name} has reassessed it: {ending.reason}"
 }
 
 // For a catch-up that was recorded by mistake. The logbook keeps it.

@@ -313,3 +313,43 @@ test "a new revision, or a reassessment of another, doesn't overtake the form" w
     expect summary(ruth)[0] == "4.2: 7A!"
   })
 }
+
+test "going over a correction that the class has just been let off is refused, with the reason"
+    with test_tabs {
+  set_time_limit(5m)
+  address = each("/", "/classes/7B", "/corrections", "/lessons/2/history")
+  (since, is_on_its_way) = each<(Int?, Bool)>((some(2), false), (none, false), (some(2), true))
+  play(() => {
+    (_, ruth) = sample.loaded()
+    dev = signed_in("dev")
+    dev.send(Server.corrections.go_over("7B", 3, 2))  // So that nothing else is left on his list.
+    tab = dev.open_tab(address)
+    tab.click("Go over lesson 2 revision 3 with 7B")
+    if is_on_its_way {
+      tab.set_network(:late_request(2s))
+      tab.click("We've gone over it")
+    }
+
+    send(ruth, 2, 3, since, reason: "It did no harm.")
+    wait(10s)
+    tab.set_network(:ok)
+    if not is_on_its_way { tab.click("We've gone over it") }
+
+    expect tab.has_text(css("dialog .form-error"), "Ruth Okafor has reassessed it: It did no harm.")
+    tab.click("Not yet")
+    expect not tab.is_visible("Go over lesson 2 revision 3 with 7B")
+    send(dev, 2, 3, 1, seen: 1)
+    expect summary(ruth).has("2.3: 7A! 7B! 7C 8A!")
+  })
+}
+
+test "the refusal gives the reassessment that let that class off, and not a later one" {
+  play(() => {
+    (head, ruth) = sample.loaded()
+    send(ruth, 2, 3, 2, reason: "Only since the kerf.")
+    send(head, 2, 3, none, seen: 1, reason: "Not at all.")
+    for (id, reason) in [("7A", "Only since the kerf."), ("8A", "Not at all.")] {
+      expect ruth.send(Server.corrections.go_over(id, 2, 3)) fails e and e.message.ends_with(reason)
+    }
+  })
+}

@@ -6,19 +6,22 @@ import ../../src/corrections { Affected, Correction }
 import ./changes { Changes }
 import ./parts { FlaggedBy, LessonLink }
 
-pub view AffectedClasses(correction: Correction) {
+// A correction that one class has to go over.
+pub data Due { correction: Correction, affected: Affected }
+
+pub view AffectedClasses(correction: Correction, on.go_over: Due) {
   <div class="affected">
     <h3 class="eyebrow">"Taught the wrong wording"</h3>
     if correction.classes.is_empty() { <p class="muted">"No class was taught the old wording."</p> }
     <ul class="list">
       for affected in correction.classes key affected.class.id {
-        <AffectedRow correction={correction} affected={affected}/>
+        <AffectedRow correction={correction} affected={affected} on.go_over={on.go_over(value)}/>
       }
     </ul>
   </div>
 }
 
-view AffectedRow(correction: Correction, affected: Affected) {
+view AffectedRow(correction: Correction, affected: Affected, on.go_over: Due) {
   live class = affected.class
 
   <li>
@@ -34,7 +37,7 @@ view AffectedRow(correction: Correction, affected: Affected) {
       </small>
     </div>
     if @class.is_mine and affected.is_outstanding {
-      <GoOverButton correction={correction} affected={affected}/>
+      <GoOverButton correction={correction} affected={affected} on.go_over={on.go_over(value)}/>
     } else if @class.is_mine {
       <button
         class="ghost small"
@@ -58,6 +61,11 @@ pub view ToGoOver(class_ids: List<Text>, all: [Correction]) {
     behind.map(affected => (correction, affected))
   })
 
+  var going_over: Due? = none
+
+  if @going_over is some(opened) {
+    <GoOverDialog opened={opened} all={all} on.close={@going_over = none}/>
+  }
   if @due.is_empty() {
     <p class="standing green"><Icon name={icons.check}/>"No corrections to go over."</p>
     return
@@ -79,7 +87,11 @@ pub view ToGoOver(class_ids: List<Text>, all: [Correction]) {
             </small>
           </div>
           if affected.class.is_mine {
-            <GoOverButton correction={correction} affected={affected}/>
+            <GoOverButton
+              correction={correction}
+              affected={affected}
+              on.go_over={@going_over = value}
+            />
           }
         </li>
       }
@@ -87,52 +99,60 @@ pub view ToGoOver(class_ids: List<Text>, all: [Correction]) {
   </div>
 }
 
-view GoOverButton(correction: Correction, affected: Affected) {
-  live class = affected.class
-  live revision = correction.revision
-  var is_open = false
-
+view GoOverButton(correction: Correction, affected: Affected, on.go_over: Due) {
   <button
     class="small"
     aria-label="Go over {subject(correction, affected)}"
-    on.click={@is_open = true}
+    on.click={on.go_over(Due { correction, affected })}
   >
     "Go over…"
   </button>
-  if @is_open {
-    <dialog.Dialog class="roomy" aria-label="Going over a correction" on.close={@is_open = false}>
-      <form
-        on.submit={
-          await Server.corrections.go_over(@class.id, correction.lesson, @revision.number)
-          toasts.show("Recorded in the class's logbook.", kind: :success)
-        }
-      >
-        <hgroup>
-          <h2>"Go over this with {@class.name}"</h2>
-          <p>
-            "{correction.lesson}. {correction.title} · revision {@revision.number} · {parts.signed(@revision.saved)}"
-          </p>
-        </hgroup>
-        <p class="note">{@revision.note}</p>
-        <FlaggedBy revision={@revision}/>
-        <Changes before={correction.before} after={@revision.plan}/>
-        if correction.latest > @revision.number {
-          <p class="alert warning">
-            <span>
-              "The plan has been revised again since. "
-              <a href="/lessons/{correction.lesson}?since={affected.revision}">
-                "Compare today's wording with what they had."
-              </a>
-            </span>
-          </p>
-        }
-        <footer>
-          <button type="button" on.click={@is_open = false}>"Not yet"</button>
-          <button class="primary">"We've gone over it"</button>
-        </footer>
-      </form>
-    </dialog.Dialog>
-  }
+}
+
+// This is drawn outside the class's row, which goes if the class is let off. The teacher may be in
+// the middle of going over it, and is then told why it can't be recorded.
+pub view GoOverDialog(opened: Due, all: [Correction], on.close) {
+  live correction = all.first_where(it => {
+    it.lesson == opened.correction.lesson
+      and it.revision.number == opened.correction.revision.number
+  }) else opened.correction
+
+  live class = opened.affected.class
+  live revision = @correction.revision
+
+  <dialog.Dialog class="roomy" aria-label="Going over a correction" on.close={on.close()}>
+    <form
+      on.submit={
+        await Server.corrections.go_over(@class.id, @correction.lesson, @revision.number)
+        toasts.show("Recorded in the class's logbook.", kind: :success)
+        on.close()
+      }
+    >
+      <hgroup>
+        <h2>"Go over this with {@class.name}"</h2>
+        <p>
+          "{@correction.lesson}. {@correction.title} · revision {@revision.number} · {parts.signed(@revision.saved)}"
+        </p>
+      </hgroup>
+      <p class="note">{@revision.note}</p>
+      <FlaggedBy revision={@revision}/>
+      <Changes before={@correction.before} after={@revision.plan}/>
+      if @correction.latest > @revision.number {
+        <p class="alert warning">
+          <span>
+            "The plan has been revised again since. "
+            <a href="/lessons/{@correction.lesson}?since={opened.affected.revision}">
+              "Compare today's wording with what they had."
+            </a>
+          </span>
+        </p>
+      }
+      <footer>
+        <button type="button" on.click={on.close()}>"Not yet"</button>
+        <button class="primary">"We've gone over it"</button>
+      </footer>
+    </form>
+  </dialog.Dialog>
 }
 
 fn had(affected: Affected) -> Text {

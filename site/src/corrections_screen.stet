@@ -1,7 +1,7 @@
 // Every correction to the manual, with the classes that it covers.
 import widgets/tabs
 import ../../src/corrections { Correction }
-import ./catching_up { AffectedClasses }
+import ./catching_up { AffectedClasses, Due, GoOverDialog }
 import ./changes { Changes }
 import ./layout { Shell }
 import ./parts { FlaggedBy, LessonLink, RevisionStamp, WrongSince }
@@ -15,6 +15,7 @@ table Pile | label: Str                   | if_empty: Str {
 view CorrectionsScreen(edit pile: Pile = :open) at "/corrections" in Shell {
   live all = await Server.corrections.list()
   live shown = @all.filter(correction => pile_of(correction) == @pile)
+  var going_over: Due? = none
 
   <title>"Corrections"</title>
   <header><hgroup><p class="eyebrow">"Errata"</p><h1>"Corrections"</h1></hgroup></header>
@@ -33,10 +34,13 @@ view CorrectionsScreen(edit pile: Pile = :open) at "/corrections" in Shell {
     if @shown.is_empty() { <p class="empty">{@pile.if_empty}</p> }
     <ul class="entries">
       for correction in @shown key (correction.lesson, correction.revision.number) {
-        <CorrectionEntry correction={correction}/>
+        <CorrectionEntry correction={correction} on.go_over={@going_over = value}/>
       }
     </ul>
   </tabs.Panel>
+  if @going_over is some(due) {
+    <GoOverDialog opened={due} all={@all} on.close={@going_over = none}/>
+  }
 }
 
 fn pile_of(correction: Correction) -> Pile {
@@ -50,7 +54,7 @@ fn pile_of(correction: Correction) -> Pile {
   if owing.all(it => it.class.is_archived) { :left } else { :open }
 }
 
-view CorrectionEntry(correction: Correction) {
+view CorrectionEntry(correction: Correction, on.go_over: Due) {
   live revision = correction.revision
 
   <li class="entry paper is-correction">
@@ -65,6 +69,6 @@ view CorrectionEntry(correction: Correction) {
       <FlaggedBy revision={@revision}/>
       <Changes before={correction.before} after={@revision.plan}/>
     </div>
-    <AffectedClasses correction={correction}/>
+    <AffectedClasses correction={correction} on.go_over={on.go_over(value)}/>
   </li>
 }

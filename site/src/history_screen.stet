@@ -5,7 +5,7 @@ import ../../share/history { Lesson, Revision }
 import ../../src/corrections { Correction }
 import ../../src/lessons
 import ./assessments { Assessments }
-import ./catching_up { AffectedClasses }
+import ./catching_up { AffectedClasses, Due, GoOverDialog }
 import ./changes { Changes }
 import ./layout { Shell }
 import ./parts { RevisionStamp, WrongSince }
@@ -18,6 +18,7 @@ view HistoryScreen(number: Int) at "/lessons/{number}/history" in Shell {
   live current = @lesson.latest().plan
   var restoring: Revision? = none
   var reassessing: Int? = none
+  var going_over: Due? = none
 
   <title>"History of {number}. {@current.title}"</title>
   <a class="back" href="/lessons/{number}"><Icon name={icons.arrow_left}/>"Back to the lesson"</a>
@@ -59,10 +60,15 @@ view HistoryScreen(number: Int) at "/lessons/{number}/history" in Shell {
         found: read Correction? = @every_correction.first_where(
           it => it.lesson == number and it.revision.number == revision.number
         )
-        if found is some(correction) { <AffectedClasses correction={correction}/> }
+        if found is some(correction) {
+          <AffectedClasses correction={correction} on.go_over={@going_over = value}/>
+        }
       </li>
     }
   </ol>
+  if @going_over is some(due) {
+    <GoOverDialog opened={due} all={@every_correction} on.close={@going_over = none}/>
+  }
   if @restoring is some(source) {
     <RestoreDialog lesson={@lesson} source={source} on.close={@restoring = none}/>
   }

@@ -1,6 +1,7 @@
 // Compares the exports with a plain model of NOTES.md. They run on the real store, but without
 // HTTP, so that a test can try thousands of steps. races.tests uses the same model.
 import calls { CallError, Edit, Seen }
+import random
 import time
 import server/backend { Tx, fake_user }
 import server/saved_state
@@ -12,6 +13,7 @@ import ./corrections
 import ./lessons { plan_of }
 import ./marks
 import ./progress
+import ./reassessments
 import ./revisions { EditKind, WorkingCopy }
 import ./state { Class, ClassName, State, UserName, database }
 
@@ -20,6 +22,7 @@ pub type Teacher = ann | bo | cy
 pub type Wording = saw | plane | sand | glue | wax
 pub type LessonNumber = Int where 1 <= it <= 2
 pub type Number = Int where 1 <= it <= 5
+pub type Count = Int where 0 <= it <= 2
 
 // What a teacher says of a revision.
 pub type Verdict = improvement | wrong_since(Number)
@@ -30,10 +33,12 @@ pub table Group | teacher: Teacher {
   oak           | :bo
 }
 
-// If `based_on` is none, the teacher has the newest revision open.
+// If `based_on` is none, the teacher has the newest revision open. If `seen` is none, they have
+// been shown every reassessment.
 pub type Action =
   | revise(lesson: LessonNumber, based_on: Number?, wording: Wording, kind: Verdict)
   | restore(lesson: LessonNumber, based_on: Number?, source: Number, kind: Verdict)
+  | reassess(lesson: LessonNumber, number: Number, seen: Count?, kind: Verdict)
   | mark(class: Group, lesson: LessonNumber, revision: Number)
   | take_back_mark(class: Group, lesson: LessonNumber)
   | go_over(class: Group, lesson: LessonNumber, correction: Number)
@@ -45,7 +50,14 @@ pub type Step = (Teacher, Action)
 
 // ## The model
 
-pub data Issue { author: Teacher, wording: Wording, kind: Verdict }
+// `kind` is how it stands now, and each second thought has who had it, from what and to what.
+pub data Issue {
+  author: Teacher,
+  wording: Wording,
+  kind: Verdict,
+  second_thoughts: List<(Teacher, Verdict, Verdict)> = [],
+}
+
 pub data Pin { class: Group, lesson: Int, revision: Int, gone_over: List<Int> = [] }
 
 // It starts with two classes that owe two corrections each, as `set_up` does.
@@ -62,6 +74,7 @@ pub data Model {
   ],
   is_archived: List<Bool> = [false, false, false],
   archivings: List<List<(Teacher, Bool)>> = [[], [], []],  // For each class, the oldest is first.
+  let_offs: List<(Group, Int, Int, Teacher)> = [],
 }
 
 fn by_ann(wording: Wording, kind: Verdict) -> Issue { Issue { author: :ann, wording, kind } }
@@ -76,6 +89,7 @@ pub fn Model.apply(edit self, step: Step) -> Bool {
       wording = @lessons[lesson - 1].get(source - 1)?.wording else return false
       return @issue(lesson, based_on, Issue { author: who, wording, kind })
     }
+    :reassess(lesson, number, seen, kind) => return @reassess(who, lesson, number, seen, kind)
     :mark(class, lesson, revision) => {
       if who != class.teacher or @find_pin(class, lesson) is not none { return false }
       if revision > @lessons[lesson - 1].size { return false }
@@ -87,8 +101,10 @@ pub fn Model.apply(edit self, step: Step) -> Bool {
     }
     :go_over(class, lesson, number) => {
       at = @find_pin(class, lesson) else return false
-      if who != class.teacher or not @missed(@pins[at]).has(number) { return false }
-      if not @pins[at].gone_over.has(number) { @pins[at].gone_over.push(number) }
+      if who != class.teacher { return false }
+      if @pins[at].gone_over.has(number) { return true }
+      if not @missed(@pins[at]).has(number) { return false }
+      @pins[at].gone_over.push(number)
     }
     :take_back_catch_up(class, lesson, number) => {
       at = @find_pin(class, lesson) else return false
@@ -119,6 +135,39 @@ fn Model.issue(edit self, lesson: Int, based_on: Int?, issue: Issue) -> Bool {
   if issue.kind is :wrong_since(since) and since > history.size { return false }
   history.push(issue)
   true
+}
+
+fn Model.reassess(
+  edit self,
+  who: Teacher,
+  lesson: Int,
+  number: Int,
+  seen: Int?,
+  kind: Verdict,
+) -> Bool {
+  issue = copy (@lessons[lesson - 1].get(number - 1) else return false)
+  if number == 1 or kind == issue.kind { return false }
+  if seen is some(count) and count != issue.second_thoughts.size { return false }
+  if kind is :wrong_since(since) and since >= number { return false }
+  is_open_to_all = match (issue.kind, kind) {
+    (:improvement, _) => true
+    (:wrong_since(was), :wrong_since(now)) => now < was
+    (:wrong_since(_), :improvement) => false
+  }
+
+  if not is_open_to_all and who != issue.author { return false }
+  owing = @pins.filter(pin => pin.lesson == lesson and @owed(pin).has(number))
+  @lessons[lesson - 1][number - 1].kind = kind
+  @lessons[lesson - 1][number - 1].second_thoughts.push((who, issue.kind, kind))
+  for pin in owing {
+    if not @owed(pin).has(number) { @let_offs.push((pin.class, lesson, number, who)) }
+  }
+
+  true
+}
+
+fn Model.owed(self, pin: Pin) -> List<Int> {
+  @missed(pin).filter(number => not pin.gone_over.has(number))
 }
 
 fn Model.find_pin(self, class: Group, lesson: Int) -> Int? {
@@ -157,6 +206,12 @@ pub fn Model.facts(self) -> List<Text> {
     for i, issue in history {
       author = @names[Int(issue.author)]
       facts.push("{at + 1}.{i + 1} says {issue.wording.name}, by {author}")
+      for turn, (who, was, now) in issue.second_thoughts {
+        facts.push(
+          "{at + 1}.{i + 1} went from {as_number(was)} to {as_number(now)} in turn {turn}, by {@names[Int(who)]}"
+        )
+      }
+
       if issue.kind is :wrong_since(since) {
         facts.push("{at + 1}.{i + 1} is wrong since {since}")
         facts.push("{at + 1}.{i + 1} of {history.size} corrects {history[i - 1].wording.name}")
@@ -165,15 +220,19 @@ pub fn Model.facts(self) -> List<Text> {
   }
 
   for pin in @pins {
-    (class, missed) = (pin.class, @missed(pin))
-    owed = missed.filter(number => not pin.gone_over.has(number))
+    (class, missed, owed) = (pin.class, @missed(pin), @owed(pin))
     for number in missed {
       facts.push("{class.name} missed {pin.lesson}.{number}, owes it: {owed.has(number)}")
     }
 
     if @is_archived[Int(class)] { continue }
-    facts.push(mark_fact(class.name, pin.lesson, pin.revision, owed, pin.gone_over))
+    done = pin.gone_over.filter(number => missed.has(number))
+    facts.push(mark_fact(class.name, pin.lesson, pin.revision, owed, done))
     counts[Int(class.teacher)] += owed.size
+  }
+
+  for (class, lesson, number, who) in @let_offs {
+    facts.push("{class.name} was let off {lesson}.{number} by {@names[Int(who)]}")
   }
 
   for class in Group.all {
@@ -187,6 +246,10 @@ pub fn Model.facts(self) -> List<Text> {
   }
 
   facts.sorted()
+}
+
+fn as_number(verdict: Verdict) -> Int {
+  if verdict is :wrong_since(since) { since } else { 0 }
 }
 
 fn mark_fact(class: Str, lesson: Int, revision: Int, owed: [Int], done: [Int]) -> Text {
@@ -257,6 +320,21 @@ fn perform(edit db: State, edit tx: Tx, step: Step) {
       seen: Int = based_on else db.latest_number(lesson)
       revisions.restore(user, edit db, edit tx, lesson, source, Seen.of(seen), "Why.", kind, since)
     }
+    :reassess(lesson, number, seen, verdict) => {
+      (kind, since) = as_sent(verdict)
+      shown: Int = seen else db.reassessments_of(lesson, number).size
+      reassessments.reassess(
+        user,
+        edit db,
+        edit tx,
+        lesson,
+        number,
+        Seen.of(shown),
+        "Why.",
+        kind,
+        since,
+      )
+    }
     :mark(class, lesson, revision) =>
       marks.mark_taught(user, edit db, edit tx, class.name, lesson, revision, time.date(tx.now))
     :take_back_mark(class, lesson) => {
@@ -303,6 +381,12 @@ pub fn real_facts() -> List<Text> {
   var facts = List<Text>()
   for lesson in 1..=2 {
     for it in lessons.get(reader, db, lesson).revisions {
+      for turn, entry in it.reassessments {
+        facts.push(
+          "{lesson}.{it.number} went from {entry.was else 0} to {entry.now else 0} in turn {turn}, by {entry.made.name}"
+        )
+      }
+
       facts.push("{lesson}.{it.number} says {it.plan.steps[0].text}, by {it.saved.name}")
     }
   }
@@ -324,6 +408,12 @@ pub fn real_facts() -> List<Text> {
 
   for class in Group.all {
     entries = classes.logbook(reader, db, class.name).reversed()
+    for it in entries {
+      if it.event is :let_off(lesson, number) {
+        facts.push("{class.name} was let off {lesson}.{number} by {it.made.name}")
+      }
+    }
+
     for i, it in entries.filter(it => it.event is :archived | :returned_to_register) {
       facts.push(
         "{class.name}'s move {i} is by {it.made.name}, archives it: {it.event is :archived}"
@@ -349,4 +439,49 @@ test "after any steps, teachers are told what the model says" (steps: List<Step>
       expect real_facts() == model.facts()
     }
   }
+}
+
+// Generated steps seldom get as far as a class that's let off, so these all work on lesson 1.
+test "through a long run of second thoughts, teachers are told what the model says" (seed: u32)
+    with scenarios {
+  with saved_state.Store = database.open(state.store_options) {
+    set_up()
+    var model = Model {}, rng = random.new(seed)
+    for _ in 0..200 {
+      step = busy_step(edit rng, can_grow: model.lessons[0].size < 5)
+      expect attempt(step) == model.apply(step)
+      expect real_facts() == model.facts()
+      expect page_covers_as_modelled(model)
+    }
+  }
+}
+
+fn busy_step(edit rng: random.Rng, can_grow: Bool) -> Step {
+  (teacher, class) = (Teacher.all[rng.below(2)], Group.all[rng.below(3)])
+  number = Number.of(1 + rng.below(5)) else panic("out of range")
+  kind: Verdict = if Number.of(rng.below(4)) is some(since) {
+    :wrong_since(since)
+  } else {
+    :improvement
+  }
+
+  match rng.below(12) {
+    0 if can_grow => (teacher, :revise(1, none, Wording.all[rng.below(3)], kind))
+    1 if can_grow => (teacher, :restore(1, none, number, kind))
+    2 | 3 => (class.teacher, :mark(class, 1, number))
+    4 => (class.teacher, :take_back_mark(class, 1))
+    5 | 6 => (class.teacher, :go_over(class, 1, number))
+    7 => (class.teacher, :take_back_catch_up(class, 1, number))
+    8 => (class.teacher, :set_archived(class, rng.chance(0.3)))
+    else => (teacher, :reassess(1, number, none, kind))
+  }
+}
+
+// The page works out for itself which corrections to warn of.
+fn page_covers_as_modelled(model: Model) -> Bool {
+  lesson = lessons.get(fake_user("cy"), database.state(), 1)
+  lesson.revisions.all(revision => {
+    lesson.corrections_of(revision).map(it => it.number)
+      == model.missed(Pin { class: :ash, lesson: 1, revision: revision.number })
+  })
 }

@@ -65,6 +65,25 @@ test "a catch-up doesn't bring back a mark that's being taken back" {
   expect race([(:ann, :take_back_mark(:ash, 1)), (:ann, :go_over(:ash, 1, 2))])[0]
 }
 
+test "of three reassessments from the same history, exactly one is saved" {
+  answers = race([
+    (:ann, :reassess(1, 3, 0, :improvement)),
+    (:ann, :reassess(1, 3, 0, :wrong_since(2))),
+    (:ann, :reassess(1, 3, 0, :wrong_since(2))),
+  ])
+  expect answers.count(it => it) == 1
+}
+
+test "a class that's being marked or caught up as a flag is withdrawn is let off only if it owed" {
+  answers = race([
+    (:ann, :reassess(1, 2, 0, :improvement)),
+    (:bo, :go_over(:oak, 1, 2)),
+    (:ann, :mark(:elm, 1, 1)),
+    (:cy, :revise(1, 3, :sand, :wrong_since(3))),
+  ])
+  expect answers[0] and answers[2] and answers[3]
+}
+
 test "a class that's archived from two screens at once gets one line in its logbook" {
   expect race([(:ann, :set_archived(:ash, true)), (:ann, :set_archived(:ash, true))]).all(it => it)
 }

@@ -1,9 +1,10 @@
 import test_tabs { BrowserTab, css }
-import server/scenarios { TestClient, kill, start, wait }
-import ./account { signed_in }
+import server/scenarios { TestClient, anonymous, checkpoint, kill, start, wait }
+import ./account { mailed_code, signed_in }
 import ./classes { tabs_in, tabs_of }
 import ./corrections { counts, summary }
-import ./main { play }
+import ./main { play, play_on }
+import ./reset
 import ./revisions { rewrite, working_copy }
 import ./sample
 
@@ -351,5 +352,36 @@ test "the refusal gives the reassessment that let that class off, and not a late
     for (id, reason) in [("7A", "Only since the kerf."), ("8A", "Not at all.")] {
       expect ruth.send(Server.corrections.go_over(id, 2, 3)) fails e and e.message.ends_with(reason)
     }
+  })
+}
+
+// The sample, as it was saved by the last build that had no "wrong since".
+const old_start: [u8] = embed "old_register/state.0"
+const old_journal: [u8] = embed "old_register/state.1"
+const old_end: [u8] = embed "old_register/state.end"
+
+test "a register from before reassessing opens as it was, and can be reassessed" with test_tabs {
+  set_time_limit(120s)
+  files: [(Str, [u8])] = [
+    ("data/state.0", old_start),
+    ("data/state.1", old_journal),
+    ("data/state.end", old_end),
+  ]
+  play_on(files, () => {
+    // Scenes use quick hashes, which the saved ones don't match.
+    for name in ["ruth", "dev", "moira"] {
+      since = checkpoint()
+      anonymous().send(Server.reset.send_link("{name}@example.com"))
+      _ = anonymous().send(Server.reset.set_password(mailed_code(name, since), "a-password"))
+    }
+
+    ruth = signed_in("ruth")
+    expect counts() == [3, 2, 0] and tabs_in(ruth.open_tab("/corrections")) == tabs_of(3, 0, 1)
+    expect logbook_sizes(ruth) == [7, 5, 5, 3, 2, 1]
+    expect ruth.send(Server.corrections.list()).map(it => it.revision.wrong_since else 0)
+      == [1, 1, 1, 1]
+    send(ruth, 2, 3, 2)
+    restart()
+    expect counts() == [2, 1, 0]
   })
 }

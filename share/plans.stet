@@ -38,8 +38,8 @@ pub fn Plan.reads_like(self, other: Plan) -> Bool {
   @wording() == other.wording()
 }
 
-fn Plan.wording(self) -> List<Text> {
-  var passages: List<Text> = [@title, @aim, @tools, @safety]
-  passages.append(@steps.map(step => Text(step.text)))
-  passages.map(passage => Text(unicode.trim(passage)))
+fn Plan.wording(self) -> List<Str> {
+  var passages: List<Str> = [@title, @aim, @tools, @safety]
+  for step in @steps { passages.push(step.text) }
+  passages.map(passage => unicode.trim(passage))
 }

@@ -167,16 +167,21 @@ pub fn State.wrong_since(self, lesson: Int, number: Int) -> Int? {
 pub fn State.covering(self, lesson: Int, pin: Int) -> List<Int> {
   claim every number: Int { result.has(number) == @covers(lesson, number, pin) }
 
-  repeats = @repeats_of(lesson, pin)
-  @numbers_after(lesson, pin)
-    .filter(number => { is_any_wrong(repeats, @wrong_since(lesson, number), number) })
+  later = @numbers_after(lesson, pin)
+
+  // Comparing plans is slow, and only matters if a correction is wrong since a later revision.
+  may_miss_it = later.any(number => @wrong_since(lesson, number) is some(since) and since > pin)
+  repeats: List<Int> = if may_miss_it { @repeats_of(lesson, pin) } else { [pin] }
+  later.filter(number => is_any_wrong(repeats, @wrong_since(lesson, number), number))
 }
 
 // Whether the revision `number` would cover the revision `pin`, if it were wrong since `since`.
 pub fn State.would_cover(self, lesson: Int, number: Int, since: Int?, pin: Int) -> Bool {
   claim result == @is_within(lesson, number, since, pin)
 
-  is_any_wrong(@repeats_of(lesson, pin), since, number)
+  first = since else return false
+  if first <= pin { return pin < number }
+  is_any_wrong(@repeats_of(lesson, pin), first, number)
 }
 
 // Returns `pin`, and each later revision that reads the same.

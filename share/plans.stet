@@ -40,6 +40,6 @@ pub fn Plan.reads_like(self, other: Plan) -> Bool {
 
 fn Plan.wording(self) -> List<Str> {
   var passages: List<Str> = [@title, @aim, @tools, @safety]
-  for step in @steps { passages.push(step.text) }
+  passages.append(@steps.map(step => step.text[..]))
   passages.map(passage => unicode.trim(passage))
 }

@@ -47,6 +47,16 @@ export mutation reassess(
         == Reassessment { was: (old db).assessment(lesson, number), now, reason, made: Stamp(tx) }
   }
 
+  // Nobody but the author or the head can let a class off, and then only off this correction.
+  claim every id: Text, other_lesson: Int, other: Int {
+    if succeeds
+        and (old db).owes(id, other_lesson, other)
+        and not db.owes(id, other_lesson, other) {
+      (other_lesson, other) == (lesson, number)
+        and (db.revisions.row((lesson, number))?.saved.user_id == user.id or access.is_head(user))
+    }
+  }
+
   // No edit becomes outdated, no pin moves and no catch-up is lost.
   claim identical(db.revisions, (old db).revisions) and identical(db.teachings, (old db).teachings)
 
@@ -77,5 +87,5 @@ export mutation reassess(
 
   entries.push(Reassessment { was, now, reason, made: Stamp(tx) })
   db.reassessments.put((lesson, number), entries)
-  for id in let_off { db.log(edit tx, id, :let_off(lesson, number)) }
+  db.log_for_each(edit tx, let_off, :let_off(lesson, number))
 }

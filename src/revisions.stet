@@ -155,6 +155,10 @@ pub fn append(edit db: State, lesson: Int, based_on: Int, revision: Revision) {
       and (not revision.is_correction or 1 <= revision.wrong_since <= based_on))
   claim if succeeds { db.revisions.row((lesson, based_on + 1)) == revision }
 
+  claim if succeeds and (old db).is_valid() {
+    db.assessment(lesson, based_on + 1) == revision.issued_wrong_since()
+  }
+
   // No edit or restore lets a class off a correction that it has still to go over.
   claim every correction: Int, pin: Int {
     if (old db).covers(lesson, correction, pin) { db.covers(lesson, correction, pin) }

@@ -149,7 +149,7 @@ pub State is saved_state.Stored {
     are_let_offs_logged = after.all_reassessed(before, (lesson, number, _) => {
       classes.keys_in(:all).all(id => {
         not is_let_off(id, lesson, number, before, after)
-          or after.has_logged(before, id, :let_off(lesson, number))
+          or after.has_new_entry(before, id, :let_off(lesson, number))
       })
     })
 
@@ -281,6 +281,23 @@ pub State is saved_state.Stored {
 
     kept_true = tx.keeps_rule("the logbook records only what happened", is_log_true)
     proved require kept_true
+
+    // A class only stops owing a correction if its mark is taken back, it goes over it, or it's let
+    // off by a reassessment. The rules above put each of those in its logbook.
+    if not tx.skips_proof {
+      proved require every id: Text, lesson: Int, number: Int {
+        if before.is_valid()
+            and before.owes(id, lesson, number)
+            and not after.owes(id, lesson, number) {
+          teachings.row((id, lesson)) is none
+            or has_gone_over(teachings.row((id, lesson)), number)
+            or (not identical(
+              reassessments.row((lesson, number)),
+              before.reassessments.row((lesson, number)),
+            ) and is_let_off(id, lesson, number, before, after))
+        }
+      }
+    }
   }
 
   // These are also tested on all the rows when a new build starts.
@@ -360,6 +377,12 @@ fn State.has_logged(self, before: State, class_id: Str, event: Event) -> Bool {
     before.logbook,
     ((id, _), _, added) => id != class_id or added?.event != event,
   )
+}
+
+// The same, by reading the class's whole logbook. A proof can follow this through a loop.
+fn State.has_new_entry(self, before: State, class_id: Str, event: Event) -> Bool {
+  @logbook.keys_in(:under(class_id))
+    .any(key => not before.logbook.has(key) and @logbook.get(key)?.event == event)
 }
 
 fn has_happened(event: Event, class_id: Str, before: State, after: State) -> Bool {

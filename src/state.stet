@@ -172,6 +172,12 @@ pub fn State.covering(self, lesson: Int, pin: Int) -> List<Int> {
   // Comparing plans is slow, and only matters if a correction is wrong since a later revision.
   may_miss_it = later.any(number => @wrong_since(lesson, number) is some(since) and since > pin)
   repeats: List<Int> = if may_miss_it { @repeats_of(lesson, pin) } else { [pin] }
+  prove every number in later {
+    is_any_wrong(repeats, @assessment(lesson, number), number) == @covers(lesson, number, pin)
+  } by {
+    _ = @would_cover(lesson, number, @assessment(lesson, number), pin)
+  }
+
   later.filter(number => is_any_wrong(repeats, @wrong_since(lesson, number), number))
 }
 
@@ -231,4 +237,20 @@ pub fn State.would_owe(self, class_id: Str, lesson: Int, number: Int, since: Int
 
 pub fn State.log(edit self, edit tx: saved_state.Tx, class_id: Str, take event: Event) {
   @logbook.insert((class_id, tx.new_id()), LogEntry { event, made: Stamp(tx) })
+}
+
+pub fn State.log_for_each(edit self, edit tx: saved_state.Tx, class_ids: [Text], event: Event) {
+  claim every class_id in class_ids { @has_new_entry(old self, class_id, event) }
+
+  spec var entry_ids: List<Text> = []
+  for done, class_id in class_ids {
+    invariant entry_ids.size == done and every i in 0..done {
+      (old self).logbook.row((class_ids[i], entry_ids[i])) is none
+        and @logbook.row((class_ids[i], entry_ids[i]))?.event == event
+    }
+
+    entry_id = tx.new_id()
+    spec entry_ids = entry_ids + [entry_id]
+    @logbook.insert((class_id, entry_id), LogEntry { event, made: Stamp(tx) })
+  }
 }

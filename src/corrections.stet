@@ -109,6 +109,17 @@ fn describe(db: State, user: User, lesson: Int, number: Int, records: [ClassReco
 }
 
 fn affected(record: ClassRecord, lesson: Int, correction: Int) -> Affected? {
+  claim every db: State, user: User {
+    if progress.is_faithful(db, user, record) {
+      (result is not none) == db.covers_class(record.class.id, lesson, correction)
+        and if result is some(found) {
+          found.class == record.class
+            and found.is_outstanding == db.owes(record.class.id, lesson, correction)
+            and has_real_pin(db, lesson, found)
+        }
+    }
+  }
+
   mark = try record.marks.first_where(it => it.lesson == lesson)
   is_outstanding = mark.outstanding.has(correction)
   if not is_outstanding and not mark.caught_up.has(correction) { return none }

@@ -152,7 +152,7 @@ dialog.roomy { width: 36rem; max-width: calc(100vw - 2rem); text-align: start; w
 .choices label { display: flex; gap: .7rem; align-items: center; width: 100%; padding: .55rem .75rem; border: 1px solid var(--border); border-radius: var(--radius); font-weight: 500 }
 .choices label:has(:checked) { border-color: var(--primary); background: var(--muted) }
 .choices label:has([value=correction]:checked) { border-color: var(--red); background: var(--red-wash) }
-.wrong-since { max-height: 17rem; overflow-y: auto; overflow-wrap: anywhere }
+.wrong-since { max-height: 24rem; overflow-y: auto; overflow-wrap: anywhere }
 .choices label:has(:disabled) { opacity: .55 }
 .choices small { display: block; color: var(--muted-foreground); font-weight: 400 }
 

@@ -41,11 +41,12 @@ The sample:
 - Every edit needs a note that says why, and has to change some wording. Spaces at either end of a passage don't count, but those inside it do, and so do blank lines.
 - The author of an edit or a restore has to say whether it's a correction, and if so since which revision the plan was wrong. Revision 1 is chosen to begin with, and corrections from before this was asked are wrong since revision 1.
 - Any revision but the first can be reassessed, any number of times. That needs a reason, with a note's limits, and has to change the flag or "wrong since". It makes no revision, and no open edit outdated.
+- The form disables the choices that only the author or the head may make, and says who that is. Someone else who flagged it can't withdraw their own flag.
 - A reassessment is refused once if that revision has been reassessed since the form was opened, even if it's now back as it was. The reason and the choices are kept, and the colleague's entries are shown.
 - Beforehand, a form names the classes that would begin to owe a correction or be let off it, including archived ones. A class that has gone over it is neither.
 - Everything follows a revision's latest assessment, and the history also shows how it was issued and each reassessment. Corrections are ordered by when each last became one, so moving "wrong since" doesn't reorder them.
 - A correction that was flagged afterwards is shown with who last flagged it and why.
-- A class that's let off a correction that it owed gets a logbook line, even if it's archived, and isn't shown as caught up. Going over it is then refused, with who let the class off and why.
+- A class that's let off a correction that it owed gets a logbook line, even if it's archived, and isn't shown as caught up. Going over it is then refused, with who let the class off and why, and a dialog for that stays open to say so.
 - A catch-up is kept while the correction doesn't cover the class, but shows only in the logbook. It counts again if the class is covered again.
 - A restore clears no correction. If it brings back a revision that one covers, the teacher is warned and may go on, and a class that's then taught it owes nothing until there's another.
 - A step that's rewritten in place shows once, as changed, and so does a title, an aim or a caution of one line. If little of its wording stays, the whole of the old and the new are shown. One that's both moved and thoroughly rewritten may show as removed and added.

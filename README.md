@@ -1,6 +1,6 @@
 # Which Version Was Taught
 
-A lesson register for woodwork teachers who share one set of plans. It reads like a workshop manual, with numbered lessons and revision bars in the margin. Marking a lesson taught pins the class to the revision that it received, and each later correction appears against that class until its teacher has gone over it. NOTES.md has the rules.
+A lesson register for woodwork teachers who share one set of plans. It reads like a workshop manual, with numbered lessons and revision bars in the margin. Marking a lesson taught pins the class to the revision that it received, and each correction that covers that revision appears against the class until its teacher has gone over it. A correction says since when the plan was wrong, and a revision can be reassessed later from the lesson's history. NOTES.md has the rules.
 
 ## Starting it
 
@@ -14,20 +14,25 @@ Open http://127.0.0.1:8081, and sign in with those as the head of department. Th
 
 ## Limits
 - The history has no size limit, and the register, Corrections, each lesson's history and each class's page all fetch every correction. Those screens were seen to fail for everyone at about 1,300 corrections of the longest plan, and still worked at 800. That would be for good, since revisions are never removed. Forty lessons with 200 corrections and 60 classes come to 3 MB.
+- A correction that's wrong since after a class's revision makes the server compare that class's plan with every later one. With 800 revisions of the longest plan and 60 classes, that took 0.9 s, and such a reassessment took 2.2 s. With forty lessons of six revisions, it took 5 ms.
+- Nothing limits how often a revision is reassessed. Its entries are saved together, and are all sent with it. After 1,000 with the longest reasons, the next took 30 ms, and they came to 2 MB.
 - Letters of different alphabets count as different, even if they look the same. So "Ruth Okafor" with a Cyrillic "а" is accepted beside the Latin one.
 - Nothing limits how many names someone goes through, and each new name is compared with all of their colleagues'. With 9,000 of the longest, a rename took 0.6 s.
 
 ## What's proved and what's tested
 ### Proved of every change
 These rules (src/rules.stet) are checked on every change, and are proved for every change but one. Loading the fixed sample calls `skip_proof`, and so is only checked and tested. package.stet lets no other file call that.
-- A past revision is never changed or removed, and a new one leaves no gap in the numbers. A first revision is never a correction.
+- A past revision is never changed or removed, and a new one leaves no gap in the numbers. A first revision is never a correction, and any other correction is wrong since an earlier revision.
+- A reassessment is never changed or removed. It's of a revision after the first, changes its assessment, and truly says from what.
+- Only a revision's author or the head of department can move its "wrong since" later, or withdraw its flag.
 - A revision that says it restores another has exactly that one's wording.
 - Only a class's own teacher can mark it taught or caught up, or take either back.
 - A mark pins a revision that exists, and the pin doesn't move while the mark stands.
-- A catch-up is only recorded for a later correction. A change that records one records no other, and touches no other mark.
+- A catch-up is only recorded for a correction that covers the class. A change that records one records no other, and touches no other mark.
 - A class is never removed. Only the head of department can change a colleague's class, or hand one over.
-- Each mark, catch-up, undoing, hand-over, archiving and return to the register adds an entry to that class's logbook that says so. No entry records something that didn't happen, and none is changed or removed.
-- Every revision, mark, catch-up and logbook entry has the caller's account and the present time.
+- Each mark, catch-up, undoing, letting off, hand-over, archiving and return to the register adds an entry to that class's logbook that says so. No entry records something that didn't happen, and none is changed or removed.
+- A class only stops owing a correction when it goes over it, is let off it, or has its mark taken back, so there's always such an entry.
+- Every revision, reassessment, mark, catch-up and logbook entry has the caller's account and the present time.
 - Only the head of department can set someone else's name.
 - Nobody is given a name that reads like another account's, or that has characters which can't be seen. Which names those are is only tested, and a name from before these rules stays until it's changed.
 - When someone who has joined changes their name, the old one is remembered for good, and nobody else is given one that reads like it. Names that were given up before this rule aren't known.
@@ -35,15 +40,18 @@ These rules (src/rules.stet) are checked on every change, and are proved for eve
 The rules about whose class it is, whose account and time are recorded, and one catch-up at a time have an exception for the sample. In an empty register, the head may write a history in the names of accounts that the same change creates, and mark those accounts' classes.
 
 ### Proved of the calls that the page makes
-- **Revising and restoring** are accepted exactly when they have a note, are made from the newest revision and change its wording, ignoring spaces at either end of a passage. They add one revision, with the wording, note and correction flag that the teacher chose, and clear no correction.
+Here a class *owes* a correction if its latest assessment covers the class's revision, as NOTES.md defines that, and the class hasn't gone over it.
+- **Revising and restoring** are accepted exactly when they have a note, are made from the newest revision and change its wording, ignoring spaces at either end of a passage. A correction also has to be wrong since an earlier revision. They add one revision, with the wording, note, flag and "wrong since" that the teacher chose, and clear no correction.
+- **Reassessing** is accepted exactly when it's of a revision after the first, from a form that has seen all of its reassessments, and makes a possible change that this teacher may make. It saves the choice and the reason, and changes no revision, pin or catch-up. It lets classes off no other correction, and off this one only for its author or the head.
+- **The classes that would owe a correction,** which the forms ask for, are exactly those that it would cover and that haven't gone over it. The page works out from those who begins to owe it and who is let off, which is only tested.
 - **Marking a class taught** is accepted exactly when it's the teacher's own class, it has no mark for that lesson, the revision exists and the day is possible. It saves the revision and the day that were named. No time zone stops a teacher from marking a lesson that they've really taught.
-- **Going over a correction** that a class owes is always accepted from its own teacher. It clears that one for that class, and no other. Taking it back makes just that one owed again, and taking back a mark removes just that mark.
-- **The list of corrections** has every correction, and nothing else. Under each are exactly the classes that were taught before it, with the revision that each received, the day, and whether it still owes it.
-- **The register, and the marks beside a lesson,** have every class that isn't archived. They and a class's own page are sent each real pin, with exactly the corrections that are owed and those that have been gone over.
+- **Going over a correction** that a class owes is always accepted from its own teacher. It clears that one for that class, and no other. Taking it back makes just that one owed again, if it still covers the class, and taking back a mark removes just that mark.
+- **The list of corrections** has every revision that's now a correction, with its "wrong since", and nothing else. Under each are exactly the classes that it covers, with the revision that each received, the day, and whether it still owes it.
+- **The register, and the marks beside a lesson,** have every class that isn't archived. They and a class's own page are sent each real pin, with exactly the corrections that are owed and those that cover it and have been gone over.
 - **Renaming a class or handing it over** changes no mark, and takes no class out of the register. A hand-over goes to the teacher who was chosen.
 - **Archiving a class or returning it** is accepted exactly from its teacher or the head, whatever it owes, and changes no mark.
 - **The count beside Corrections** is never 0 while one of the teacher's current classes owes one. Its exact value is only tested.
-- **A lesson's history** has every revision in order, as it was saved, under its author's present name.
+- **A lesson's history** has every revision in order, as it was saved, with its latest assessment and every reassessment, under people's present names.
 
 Several of these rest on the saved rows being valid (src/valid.stet). It's proved that rows which pass the store's invariants are, and a new build checks those before it starts.
 
@@ -53,17 +61,18 @@ These proofs cover each export's own function, for calls that don't panic. They 
 - Once someone has joined, only they can change their name.
 
 ### Only tested
-All the rest: signing in, who may read what, who may invite and disable people, that only the head sees email addresses, the order of lists, the wording that's shown with a correction, the contents and the logbook as they're shown, the count in the question before archiving, a taught day's year, the bars and the comparisons, keeping and discarding what was typed, and everything else on the page.
+All the rest: signing in, who may read what, who may invite and disable people, that only the head sees email addresses, the order of lists, the wording that's shown with a correction, who is shown as having flagged it, how the history says it was issued, the warnings about corrected wording, the reason for refusing a catch-up, the contents and the logbook as they're shown, the count in the question before archiving, a taught day's year, the bars and the comparisons, keeping and discarding what was typed, and everything else on the page.
 - src/model.tests compares generated steps with a plain model of the rules.
 - src/races.tests has people act at once on the real store, in over a hundred runs for each race. Three more races go through the whole server, and get only about ten orders each.
 - src/access.tests finds each export by itself, and fails if a visitor or a disabled teacher can use one that isn't for signing in or choosing a password.
 - src/corrections.tests checks that no reply about lessons or classes grows faster than the history.
+- src/reassessments.tests opens src/old_register/, which is the sample as it was saved before corrections had a "wrong since".
 - Others try outdated screens, typing that's taken up again later, lost replies, restarts and disk faults.
 
 ## The code
 Start at src/state.stet for the data, src/rules.stet for its rules, and src/access.stet for who may do what. src/valid.stet has the terms that the claims use, and src/names.stet keeps people's names apart, past and present. Most other files in src/ export what the screens in site/src/ call, and share/ has the types that both use. No table is private, since every teacher may read them all.
 
-The page uses Stet's look, data_table, diff_view, sortable, dialogs, menus, tabs, toasts and tooltips. It leaves out combobox, since its few choices are short enough for a plain select. Lists of lessons, classes and people use the look's `list`, as they have no columns to sort.
+The page uses Stet's look, data_table, diff_view, sortable, dialogs, menus, tabs, toasts and tooltips. It leaves out combobox, since its few choices are short enough for a plain select. Revisions are chosen with radio buttons, so that their notes can be read without searching. Lists of lessons, classes and people use the look's `list`, as they have no columns to sort.
 
 ## Putting it online
 For a hosting service, run `stet release --verify --target x86_64-linux-gnu` and then `stet deploy docker`, which adds a Dockerfile and out/backup. Ship everything in out/, and give it these settings. `stet doc DEPLOY BACKUPS` has the rest.

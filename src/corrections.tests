@@ -1,6 +1,6 @@
 import calls { Seen }
 import tasks
-import test_tabs { css }
+import test_tabs { BrowserTab, css }
 import server/scenarios { TestClient, kill, start, wait }
 import ./account { signed_in }
 import ./classes
@@ -361,5 +361,27 @@ test "after a reload, the editor still has its \"wrong since\", and names the sa
     expect tab.is_checked("Wrong since revision 2") and tab.has_text(css("aside"), "that's 7B.")
     tab.click("Issue revision")
     expect summary(ann) == ["1.3: 7B!"]
+  })
+}
+
+// Returns Dev's editor, ready to correct the 3 mm of waste that revision 2 of Marking out brought
+// in.
+fn widening_the_waste(wrong_since: Int) -> BrowserTab {
+  tab = signed_in("dev").open_tab("/lessons/2/revise")
+  tab.type("Step 3", tab.value("Step 3").replace("3 mm", "5 mm"))
+  tab.type("What changed, and why", "3 mm is too little for the saw cut.")
+  tab.click("Correction")
+  tab.click("Wrong since revision {wrong_since}")
+  tab
+}
+
+test "a correction reaches the classes that learned the mistake in a catch-up" with test_tabs {
+  set_time_limit(120s)
+  play(() => {
+    (_, ruth) = sample.loaded()
+    tab = widening_the_waste(2)
+    expect tab.has_text(css("aside"), "So far, that's 7A, 7B, 7C, 8A, and 8B.")
+    tab.click("Issue revision")
+    expect summary(ruth)[0] == "2.4: 7A! 7B! 7C! 8A! 8B!" and counts() == [5, 4, 1]
   })
 }

@@ -25,7 +25,8 @@ Plans:
 Classes:
 - Marking a lesson taught pins the class to the revision that it received, and no later edit or reassessment moves the pin.
 - A correction is wrong since an earlier revision. It covers that one, every later one before its own, and any still earlier one that reads the same as one of those.
-- A class owes exactly the corrections that now cover its revision and that it hasn't gone over, whenever it was marked.
+- A correction covers a class that's pinned to a revision that it covers, or that has gone over one, whether before the correction or after. Merely owing that revision isn't enough.
+- A class owes exactly the corrections that now cover it and that it hasn't gone over, whenever it was marked.
 - A class never stops owing a correction without a line in its logbook that says who ended it.
 - Going over one correction never clears another.
 - A correction is never shown as settled while any class owes it.
@@ -47,7 +48,8 @@ The sample:
 - Everything follows a revision's latest assessment, and the history also shows how it was issued and each reassessment. Corrections are ordered by when each last became one, so moving "wrong since" doesn't reorder them.
 - A correction that was flagged afterwards is shown with who last flagged it and why.
 - A class that's let off a correction that it owed gets a logbook line, even if it's archived, and isn't shown as caught up. Going over it is then refused, with who let the class off and why, and a dialog for that stays open to say so.
-- A catch-up is kept while the correction doesn't cover the class, but shows only in the logbook. It counts again if the class is covered again.
+- A catch-up is kept while the correction doesn't cover the class, but shows only in the logbook. The class has still learned that wording, so later corrections of it cover the class. It's shown as caught up again if it's covered again.
+- Taking a catch-up back ends whatever the class owed only because of it, with no logbook line but the usual one. Its other catch-ups stay.
 - A restore clears no correction. If it brings back a revision that one covers, the teacher is warned and may go on, and a class that's then taught it owes nothing until there's another.
 - A step that's rewritten in place shows once, as changed, and so does a title, an aim or a caution of one line. If little of its wording stays, the whole of the old and the new are shown. One that's both moved and thoroughly rewritten may show as removed and added.
 - A class has one mark for each lesson. Its teacher says which revision it received, which needn't be the newest.

@@ -178,7 +178,9 @@ fn Model.missed(self, pin: Pin) -> List<Int> {
   var numbers = List<Int>()
   history = @lessons[pin.lesson - 1]
   for i in 0..history.size {
-    if covered_by(history, i + 1).has(pin.revision) { numbers.push(i + 1) }
+    if covered_by(history, i + 1).any(it => it == pin.revision or pin.gone_over.has(it)) {
+      numbers.push(i + 1)
+    }
   }
 
   numbers

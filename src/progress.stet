@@ -66,6 +66,22 @@ export query my_outstanding(user: User, db: State) -> Int {
     }
   }
 
+  // No class is left with wording that's known to be wrong, however it came by it, and its teacher
+  // told that there's nothing to do.
+  claim every id: Text, lesson: Int, wrong: Int, number: Int {
+    if succeeds
+        and db.is_valid()
+        and db.classes.row(id) is some(class)
+        and class.teacher_id == user.id
+        and not class.is_archived
+        and db.teachings.row((id, lesson)) is some(mark)
+        and (mark.revision == wrong or mark.catch_ups.has(wrong))
+        and db.assessment(lesson, number) is some(since)
+        and since <= wrong < number {
+      result > 0 or mark.catch_ups.has(number)
+    }
+  }
+
   mine = classes.current(db, user).filter(class => class.is_mine)
   mine.map(class => count_owed(db, user, class)).sum()
 }

@@ -228,7 +228,7 @@ pub fn State.is_outstanding(self, lesson: Int, teaching: Teaching, number: Int) 
 pub fn State.would_owe(self, class_id: Str, lesson: Int, number: Int, since: Int?) -> Bool {
   claim result
     == (@teachings.row((class_id, lesson)) is some(mark)
-      and @is_within(lesson, number, since, mark.revision)
+      and @reaches(lesson, number, since, mark)
       and not mark.catch_ups.has(number))
 
   teaching = @teachings.get((class_id, lesson)) else return false

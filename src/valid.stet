@@ -54,9 +54,20 @@ pub spec fn State.covers(self, lesson: Int, correction: Int, pin: Int) -> Bool {
   @is_within(lesson, correction, @assessment(lesson, correction), pin)
 }
 
-// Whether that revision is a correction, and covers the one that the class received.
+// A class has learned the revision that it was taught, and each one that it has gone over.
+pub spec fn Teaching.has_learned(self, number: Int) -> Bool {
+  number == @revision or @catch_ups.has(number)
+}
+
+// Whether the correction, if it were wrong since `since`, would cover a class with this mark.
+spec fn State.reaches(self, lesson: Int, correction: Int, since: Int?, mark: Teaching) -> Bool {
+  any number: Int { mark.has_learned(number) and @is_within(lesson, correction, since, number) }
+}
+
+// Whether that revision is a correction, and covers one that the class has learned.
 pub spec fn State.covers_class(self, class_id: Str, lesson: Int, correction: Int) -> Bool {
-  @teachings.row((class_id, lesson)) is some(mark) and @covers(lesson, correction, mark.revision)
+  @teachings.row((class_id, lesson)) is some(mark)
+    and @reaches(lesson, correction, @assessment(lesson, correction), mark)
 }
 
 // Whether the class has still to go over that correction.

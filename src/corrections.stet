@@ -168,19 +168,26 @@ export mutation go_over(
       and (old db).teachings.row((class_id, lesson)) is some(mark)
       and ((old db).owes(class_id, lesson, correction) or mark.catch_ups.has(correction)))
 
-  // That clears this correction for this class, and no other for any class.
+  // That clears this correction for this class, and no other for any class. The class has now
+  // learned its wording, so it owes any correction of that which it hasn't gone over.
   claim if succeeds {
     every id: Text, other_lesson: Int, number: Int {
       db.owes(id, other_lesson, number)
-        == ((old db).owes(id, other_lesson, number)
-          and (id, other_lesson, number) != (class_id, lesson, correction))
+        == if (id, other_lesson) != (class_id, lesson) {
+          (old db).owes(id, other_lesson, number)
+        } else {
+          number != correction
+            and ((old db).owes(id, lesson, number)
+              or ((old db).covers(lesson, number, correction)
+                and (old db).teachings.row((id, lesson))?.catch_ups.has(number) == false))
+        }
     }
   }
 
   var teaching = own_teaching(db, user, class_id, lesson)
   if teaching.catch_ups.has(correction) { return }
   if not db.is_outstanding(lesson, teaching, correction) {
-    fail calls.invalid(why_not_owed(db, lesson, correction, teaching.revision))
+    fail calls.invalid(why_not_owed(db, lesson, correction, teaching))
   }
 
   teaching.catch_ups[correction] = Stamp(tx)
@@ -188,10 +195,11 @@ export mutation go_over(
   db.log(edit tx, class_id, :went_over(lesson, correction))
 }
 
-// It doesn't cover `pin` now, so the last reassessment that found it covering is what ended that.
-fn why_not_owed(db: State, lesson: Int, correction: Int, pin: Int) -> Text {
+// It doesn't cover the class now, so the last reassessment that found it covering is what ended
+// that.
+fn why_not_owed(db: State, lesson: Int, correction: Int, teaching: Teaching) -> Text {
   entries = db.reassessments_of(lesson, correction)
-  ending = entries.last_where(it => db.would_cover(lesson, correction, it.was, pin))
+  ending = entries.last_where(it => db.would_cover(lesson, correction, it.was, teaching))
     else return "That isn't a correction that this class has missed."
   name = account.name_of(db, ending.made.user_id)
   "Nothing was recorded, because this class doesn't need to go over it. {name} has reassessed it: {ending.reason}"
@@ -210,14 +218,20 @@ export mutation take_back(
     == ((old db).classes.row(class_id)?.teacher_id == user.id
       and (old db).teachings.row((class_id, lesson)) is not none)
 
-  // That correction is owed again, and nothing else changes what any class owes.
+  // That correction is owed again if it still covers the class, and whatever rested on that
+  // catch-up alone ends. Nothing else changes what any class owes.
   claim if succeeds {
     every id: Text, other_lesson: Int, number: Int {
       db.owes(id, other_lesson, number)
-        == if (id, other_lesson, number) == (class_id, lesson, correction) {
-          (old db).covers_class(id, lesson, correction)
-        } else {
+        == if (id, other_lesson) != (class_id, lesson) {
           (old db).owes(id, other_lesson, number)
+        } else {
+          (old db).teachings.row((id, lesson)) is some(mark)
+            and (number == correction or not mark.catch_ups.has(number))
+            and any kept: Int {
+              (kept == mark.revision or (kept != correction and mark.catch_ups.has(kept)))
+                and (old db).covers(lesson, number, kept)
+            }
         }
     }
   }

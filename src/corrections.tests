@@ -285,17 +285,17 @@ test "a correction reaches just the classes that were taught since it was wrong"
     }
 
     tab.click("Wrong since revision 2")
-    expect tab.has_text(css("aside"), "So far, that's 7C, 8A, and 8B.")
+    expect tab.has_text(css("aside"), "So far, that's 7A, 7B, 7C, 8A, and 8B.")
     tab.click("Issue revision")
-    expect counts() == [4, 3, 1]
-    expect summary(ruth)[..3] == ["2.4: 7C! 8A! 8B!", "5.2: 7A!", "2.3: 7A! 7B! 7C 8A!"]
+    expect counts() == [5, 4, 1]
+    expect summary(ruth)[..3] == ["2.4: 7A! 7B! 7C! 8A! 8B!", "5.2: 7A!", "2.3: 7A! 7B! 7C 8A!"]
 
     signed_in("moira").send(Server.marks.mark_taught("8C", 2, 1, march(1)))
     expect marks_of(ruth, "8C")[1].outstanding == [2, 3]
     for address in ["/corrections", "/lessons/2/history"] {
       tab.visit(address)
       expect tab.texts(css(".since"))[..2] == ["Wrong since rev 2", "Wrong since rev 1"]
-      expect tab.texts(css(".entry:first-child .class-tag")) == ["7C", "8A", "8B"]
+      expect tab.texts(css(".entry:first-child .class-tag")) == ["7A", "7B", "7C", "8A", "8B"]
     }
   })
 }
@@ -383,5 +383,28 @@ test "a correction reaches the classes that learned the mistake in a catch-up" w
     expect tab.has_text(css("aside"), "So far, that's 7A, 7B, 7C, 8A, and 8B.")
     tab.click("Issue revision")
     expect summary(ruth)[0] == "2.4: 7A! 7B! 7C! 8A! 8B!" and counts() == [5, 4, 1]
+
+    moira = signed_in("moira")
+    teach(moira, "8C", 1, lesson: 2)
+    expect marks_of(ruth, "8C")[1].outstanding == [2, 3]
+    moira.send(Server.corrections.go_over("8C", 2, 2))
+    expect marks_of(ruth, "8C")[1].outstanding == [3, 4]
+    moira.send(Server.corrections.take_back("8C", 2, 2))
+    expect marks_of(ruth, "8C")[1].outstanding == [2, 3]
+    expect ruth.send(Server.classes.logbook("8C")).size == 4
+  })
+}
+
+test "a catch-up counts before a correction or after it, but owing that revision doesn't"
+    with test_tabs {
+  set_time_limit(120s)
+  play(() => {
+    (_, ruth) = sample.loaded()
+    tab = widening_the_waste(3)
+    expect tab.has_text(css("aside"), "So far, that's 7C and 8B.")
+    tab.click("Issue revision")
+    expect summary(ruth)[0] == "2.4: 7C! 8B!" and counts() == [3, 3, 1]
+    ruth.send(Server.corrections.go_over("8A", 2, 3))
+    expect summary(ruth)[0] == "2.4: 7C! 8A! 8B!" and counts() == [3, 3, 1]
   })
 }

@@ -7,7 +7,7 @@ import ./access
 import ./account
 import ./state { Stamp, State, Teaching }
 
-// `outstanding` and `caught_up` are the numbers of the corrections that cover its revision and
+// `outstanding` and `caught_up` are the numbers of the corrections that cover the class and
 // haven't been gone over, and of those that have.
 pub data Mark {
   key lesson: Int,
@@ -39,7 +39,7 @@ pub fn find(db: State, user: User, class_id: Str, lesson: Int) -> Mark? {
   claim if succeeds { is_faithful(db, class_id, lesson, result) }
 
   teaching = try access.teaching(db, user, class_id, lesson, :read)
-  covering = db.covering(lesson, teaching.revision)
+  covering = db.covering(lesson, teaching)
   Mark {
     lesson,
     revision: teaching.revision,

@@ -26,6 +26,12 @@ fn send(
   )
 }
 
+// Leaves 7A and 7B knowing only revision 1 of lesson 2, so that narrowing revision 3 lets them off.
+fn undo_kerf_catch_ups() {
+  signed_in("ruth").send(Server.corrections.take_back("7A", 2, 2))
+  signed_in("dev").send(Server.corrections.take_back("7B", 2, 2))
+}
+
 test "a reassessment has to change a revision after the first, to something that's possible" {
   play(() => {
     (head, _) = sample.loaded()
@@ -52,16 +58,17 @@ test "only its author or the head can narrow a correction, but anyone can widen 
   play(() => {
     (head, ruth) = sample.loaded()
     (dev, moira) = (signed_in("dev"), signed_in("moira"))
+    undo_kerf_catch_ups()
     since: Int? = each(some(2), none)
     for other in [copy dev, moira] {
       expect send(other, 2, 3, since) fails e and e.kind is :forbidden
     }
 
     send(if each(true, false) { head } else { copy ruth }, 2, 3, since)
-    expect counts() == if since is none { [1, 1, 0] } else { [2, 1, 0] }
+    expect counts() == if since is none { [2, 2, 0] } else { [3, 2, 0] }
     expect send(dev, 2, 3, 1) fails e and e.message == outdated
     send(dev, 2, 3, 1, seen: 1)
-    expect counts() == [3, 2, 0] and summary(ruth).has("2.3: 7A! 7B! 7C 8A!")
+    expect counts() == [4, 3, 0] and summary(ruth).has("2.3: 7A! 7B! 7C 8A!")
   })
 }
 
@@ -242,6 +249,7 @@ test "its author narrows a correction, having been told who's let off, and a col
     devs.click("Cancel")
     expect not reassessing_tab(head, 2, 3, "").is_disabled("Improvement")
 
+    undo_kerf_catch_ups()
     sizes = logbook_sizes(ruth)
     tab = reassessing_tab(ruth, 2, 3, "The first wording did no harm.")
     expect not tab.is_visible("Wrong since revision 3")
@@ -251,8 +259,8 @@ test "its author narrows a correction, having been told who's let off, and a col
     tab.click("Wrong since revision 2")
     expect forecast_in(tab) == "No class will begin to owe it. 7A and 7B will be let off."
     tab.click("Reassess")
-    expect summary(ruth).has("2.3: 7C 8A!") and counts() == [2, 1, 0]
-    expect logbook_sizes(ruth) == [8, 6] + sizes[2..]
+    expect summary(ruth).has("2.3: 7C 8A!") and counts() == [3, 2, 0]
+    expect logbook_sizes(ruth) == [9, 7] + sizes[2..]
     for id in ["7A", "7B"] {
       expect newest_line(tab, id)
         == "Let the class off the correction in lesson 2, rev 3 Ruth Okafor, Mar 1, 2027"
@@ -265,7 +273,7 @@ test "its author narrows a correction, having been told who's let off, and a col
     expect forecast_in(devs) == "7A and 7B will begin to owe it. No class will be let off."
     devs.type("Reason", "Their boxes rock too.")
     devs.click("Reassess")
-    expect counts() == [3, 2, 0]
+    expect counts() == [4, 3, 0]
     expect assessments_in(tab, 2)[1..] == [
       "Ruth Okafor changed it from a correction (wrong since rev 1) to a correction (wrong since rev 2).",
       "The first wording did no harm.",
@@ -323,7 +331,11 @@ test "going over a correction that the class has just been let off is refused, w
   play(() => {
     (_, ruth) = sample.loaded()
     dev = signed_in("dev")
-    dev.send(Server.corrections.go_over("7B", 3, 2))  // So that nothing else is left on his list.
+    undo_kerf_catch_ups()
+
+    // So that nothing else is left on his list.
+    send(signed_in("moira"), 2, 2, none)
+    dev.send(Server.corrections.go_over("7B", 3, 2))
     tab = dev.open_tab(address)
     tab.click("Go over lesson 2 revision 3 with 7B")
     if is_on_its_way {
@@ -347,6 +359,7 @@ test "going over a correction that the class has just been let off is refused, w
 test "the refusal gives the reassessment that let that class off, and not a later one" {
   play(() => {
     (head, ruth) = sample.loaded()
+    undo_kerf_catch_ups()
     send(ruth, 2, 3, 2, reason: "Only since the kerf.")
     send(head, 2, 3, none, seen: 1, reason: "Not at all.")
     for (id, reason) in [("7A", "Only since the kerf."), ("8A", "Not at all.")] {
@@ -380,8 +393,9 @@ test "a register from before reassessing opens as it was, and can be reassessed"
     expect logbook_sizes(ruth) == [7, 5, 5, 3, 2, 1]
     expect ruth.send(Server.corrections.list()).map(it => it.revision.wrong_since else 0)
       == [1, 1, 1, 1]
+    undo_kerf_catch_ups()
     send(ruth, 2, 3, 2)
     restart()
-    expect counts() == [2, 1, 0]
+    expect counts() == [3, 2, 0] and summary(ruth).has("2.3: 7C 8A!")
   })
 }

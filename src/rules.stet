@@ -220,7 +220,7 @@ pub State is saved_state.Stored {
           is_old = old_row is some(earlier) and earlier.catch_ups.get(number) == stamp
           since = after.wrong_since(lesson, number)
           is_old
-            or (after.would_cover(lesson, number, since, teaching.revision)
+            or (after.would_cover(lesson, number, since, teaching)
               and is_genuine(stamp, before, after, tx))
         })
       },
@@ -282,8 +282,9 @@ pub State is saved_state.Stored {
     kept_true = tx.keeps_rule("the logbook records only what happened", is_log_true)
     proved require kept_true
 
-    // A class only stops owing a correction if its mark is taken back, it goes over it, or it's let
-    // off by a reassessment. The rules above put each of those in its logbook.
+    // A class only stops owing a correction if its mark is taken back, it goes over it, a catch-up
+    // that the correction covers is taken back, or it's let off by a reassessment. The rules above
+    // put each of those in its logbook.
     if not tx.skips_proof {
       proved require every id: Text, lesson: Int, number: Int {
         if before.is_valid()
@@ -291,6 +292,11 @@ pub State is saved_state.Stored {
             and not after.owes(id, lesson, number) {
           teachings.row((id, lesson)) is none
             or has_gone_over(teachings.row((id, lesson)), number)
+            or any undone: Int {
+              before.covers(lesson, number, undone)
+                and has_gone_over(before.teachings.row((id, lesson)), undone)
+                and not has_gone_over(teachings.row((id, lesson)), undone)
+            }
             or (not identical(
               reassessments.row((lesson, number)),
               before.reassessments.row((lesson, number)),

@@ -66,6 +66,13 @@ pub data Teaching {
   catch_ups: Map<Int, Stamp> = Map(),
 }
 
+// Returns the pin, and then each revision that the class has gone over, from the earliest.
+fn Teaching.learned(self) -> List<Int> {
+  claim every number: Int { result.has(number) == @has_learned(number) }
+
+  [@revision] + @catch_ups.keys().sorted()
+}
+
 pub type Event =
   | taught(lesson: Int, revision: Int, day: time.Date)
   | mark_taken_back(lesson: Int, revision: Int)
@@ -162,32 +169,36 @@ pub fn State.wrong_since(self, lesson: Int, number: Int) -> Int? {
   }) else issued
 }
 
-// Returns the numbers of the corrections that cover the revision `pin`. They're worked out each
+// Returns the numbers of the corrections that cover a class with this mark. They're worked out each
 // time and never saved, so no mutation can forget to add one.
-pub fn State.covering(self, lesson: Int, pin: Int) -> List<Int> {
-  claim every number: Int { result.has(number) == @covers(lesson, number, pin) }
-
-  later = @numbers_after(lesson, pin)
-
-  // Comparing plans is slow, and only matters if a correction is wrong since a later revision.
-  may_miss_it = later.any(number => @wrong_since(lesson, number) is some(since) and since > pin)
-  repeats: List<Int> = if may_miss_it { @repeats_of(lesson, pin) } else { [pin] }
-  prove every number in later {
-    is_any_wrong(repeats, @assessment(lesson, number), number) == @covers(lesson, number, pin)
-  } by {
-    _ = @would_cover(lesson, number, @assessment(lesson, number), pin)
+pub fn State.covering(self, lesson: Int, teaching: Teaching) -> List<Int> {
+  claim every number: Int {
+    result.has(number) == @reaches(lesson, number, @assessment(lesson, number), teaching)
   }
 
-  later.filter(number => is_any_wrong(repeats, @wrong_since(lesson, number), number))
+  learned = teaching.learned()
+  earliest = learned.min() else panic("it has the pin")
+  later = @numbers_after(lesson, earliest)
+
+  // Comparing plans is slow, and only matters if a correction is wrong since a later revision.
+  may_miss_it =
+    later.any(number => @wrong_since(lesson, number) is some(since) and since > earliest)
+  known = if may_miss_it { learned.flat_map(it => @repeats_of(lesson, it)) } else { learned }
+  later.filter(number => is_any_wrong(known, @wrong_since(lesson, number), number))
 }
 
-// Whether the revision `number` would cover the revision `pin`, if it were wrong since `since`.
-pub fn State.would_cover(self, lesson: Int, number: Int, since: Int?, pin: Int) -> Bool {
-  claim result == @is_within(lesson, number, since, pin)
+// Whether the revision `number` would cover a class with this mark, if it were wrong since `since`.
+pub fn State.would_cover(self, lesson: Int, number: Int, since: Int?, teaching: Teaching) -> Bool {
+  claim result == @reaches(lesson, number, since, teaching)
 
   first = since else return false
-  if first <= pin { return pin < number }
-  is_any_wrong(@repeats_of(lesson, pin), first, number)
+  learned = teaching.learned()
+  if is_any_wrong(learned, first, number) { return true }
+  is_any_wrong(
+    learned.filter(it => it < first).flat_map(it => @repeats_of(lesson, it)),
+    first,
+    number,
+  )
 }
 
 // Returns `pin`, and each later revision that reads the same.
@@ -218,10 +229,11 @@ fn State.numbers_after(self, lesson: Int, pin: Int) -> List<Int> {
 // Whether a class that has this mark for `lesson` has still to go over that revision.
 pub fn State.is_outstanding(self, lesson: Int, teaching: Teaching, number: Int) -> Bool {
   claim result
-    == (@covers(lesson, number, teaching.revision) and not teaching.catch_ups.has(number))
+    == (@reaches(lesson, number, @assessment(lesson, number), teaching)
+      and not teaching.catch_ups.has(number))
 
   not teaching.catch_ups.has(number)
-    and @would_cover(lesson, number, @wrong_since(lesson, number), teaching.revision)
+    and @would_cover(lesson, number, @wrong_since(lesson, number), teaching)
 }
 
 // Whether the class would owe the revision `number`, if that were wrong since `since`.
@@ -232,7 +244,7 @@ pub fn State.would_owe(self, class_id: Str, lesson: Int, number: Int, since: Int
       and not mark.catch_ups.has(number))
 
   teaching = @teachings.get((class_id, lesson)) else return false
-  not teaching.catch_ups.has(number) and @would_cover(lesson, number, since, teaching.revision)
+  not teaching.catch_ups.has(number) and @would_cover(lesson, number, since, teaching)
 }
 
 pub fn State.log(edit self, edit tx: saved_state.Tx, class_id: Str, take event: Event) {

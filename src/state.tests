@@ -274,6 +274,21 @@ test "the logbook names each class that's let off a correction that it owed, and
     .contains("only what happened")
 }
 
+test "a class that owes a correction through a catch-up is let off like any other" {
+  var before = starting_state()
+  before.teachings.put(("7a", 1), caught_up(2, "ann"))
+  before.revisions.put((1, 4), Revision { ..revision_by("bo"), is_correction: true })
+  to_two: List<Reassessment> = [reassessment_by("bo", 1, 2)]
+  expect broken_by_reassessing("bo", 4, to_two, before: before) == ""
+  expect broken_by_reassessing("bo", 4, to_two, ["7a"], before: before)
+    .contains("only what happened")
+
+  before.reassessments.put((1, 4), to_two)
+  to_three = to_two + [reassessment_by("bo", 2, 3)]
+  expect broken_by_reassessing("bo", 4, to_three, ["7a"], before: before) == ""
+  expect broken_by_reassessing("bo", 4, to_three, before: before).contains("being let off")
+}
+
 fn hand_to_bo(edit db: State, entry: LogEntry) {
   db.classes.put("7a", Class { name: "7A", teacher_id: "bo" })
   db.logbook.put(("7a", "2"), entry)
@@ -402,6 +417,13 @@ test "a catch-up is signed, and is for a correction that covers the class" {
 
   expect rule == broken_by("ann", :teacher, before, db => {
     set_mark(edit db, "7a", caught_up(4, "ann"), [entry_by("ann", :went_over(1, 4))])
+  })
+
+  var both = caught_up(2, "ann")
+  before.teachings.put(("7a", 1), both)
+  both.catch_ups[4] = stamp("ann")
+  expect "" == broken_by("ann", :teacher, before, db => {
+    set_mark(edit db, "7a", both, [entry_by("ann", :went_over(1, 4))])
   })
 }
 

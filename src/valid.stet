@@ -61,7 +61,9 @@ pub spec fn Teaching.has_learned(self, number: Int) -> Bool {
 
 // Whether the correction, if it were wrong since `since`, would cover a class with this mark.
 spec fn State.reaches(self, lesson: Int, correction: Int, since: Int?, mark: Teaching) -> Bool {
-  any number: Int { mark.has_learned(number) and @is_within(lesson, correction, since, number) }
+  any number: Int {
+    mark.has_learned(number) and @is_within(lesson, correction, since, number)
+  }
 }
 
 // Whether that revision is a correction, and covers one that the class has learned.

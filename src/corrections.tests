@@ -56,6 +56,22 @@ test "a correction covers the revisions since it was wrong, and earlier ones tha
   })
 }
 
+test "a correction covers a class that went over an earlier revision which reads the same" {
+  play(() => {
+    (ann, bo) = department()
+    (id, _) = (taught_class(ann, "7A", 1), taught_class(ann, "7B", 1))
+    rewrite(bo, ["Two."], :correction)
+    ann.send(Server.corrections.go_over(id, 1, 2))
+    for step in ["Three.", " Two."] { rewrite(bo, [step]) }
+    rewrite(bo, ["Five."], :correction, wrong_since: 4)
+    expect summary(ann) == ["1.5: 7A!", "1.2: 7A 7B!"]
+    ann.send(Server.corrections.go_over(id, 1, 5))
+    rewrite(bo, ["Six."], :correction, wrong_since: 5)
+    ann.send(Server.corrections.take_back(id, 1, 2))
+    expect summary(ann) == ["1.6: 7A!", "1.5:", "1.2: 7A! 7B!"]
+  })
+}
+
 test "going over a correction clears just that one, for just that class, and lasts" {
   play(() => {
     (ann, bo) = department()
@@ -366,7 +382,7 @@ test "after a reload, the editor still has its \"wrong since\", and names the sa
 
 // Returns Dev's editor, ready to correct the 3 mm of waste that revision 2 of Marking out brought
 // in.
-fn widening_the_waste(wrong_since: Int) -> BrowserTab {
+pub fn widening_the_waste(wrong_since: Int) -> BrowserTab {
   tab = signed_in("dev").open_tab("/lessons/2/revise")
   tab.type("Step 3", tab.value("Step 3").replace("3 mm", "5 mm"))
   tab.type("What changed, and why", "3 mm is too little for the saw cut.")

@@ -84,6 +84,16 @@ test "a class that's being marked or caught up as a flag is withdrawn is let off
   expect answers[0] and answers[2] and answers[3]
 }
 
+test "a catch-up that comes and goes as a later correction is narrowed counts just while it stands" {
+  answers = race([
+    (:ann, :go_over(:ash, 1, 2)),
+    (:ann, :take_back_catch_up(:ash, 1, 2)),
+    (:ann, :reassess(1, 3, 0, :wrong_since(2))),
+    (:ann, :go_over(:ash, 1, 3)),
+  ])
+  expect answers[..3].all(it => it)
+}
+
 test "a class that's archived from two screens at once gets one line in its logbook" {
   expect race([(:ann, :set_archived(:ash, true)), (:ann, :set_archived(:ash, true))]).all(it => it)
 }

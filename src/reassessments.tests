@@ -2,7 +2,7 @@ import test_tabs { BrowserTab, css }
 import server/scenarios { TestClient, anonymous, checkpoint, kill, start, wait }
 import ./account { mailed_code, signed_in }
 import ./classes { tabs_in, tabs_of }
-import ./corrections { counts, summary }
+import ./corrections { counts, summary, widening_the_waste }
 import ./main { play, play_on }
 import ./reset
 import ./revisions { rewrite, working_copy }
@@ -365,6 +365,73 @@ test "the refusal gives the reassessment that let that class off, and not a late
     for (id, reason) in [("7A", "Only since the kerf."), ("8A", "Not at all.")] {
       expect ruth.send(Server.corrections.go_over(id, 2, 3)) fails e and e.message.ends_with(reason)
     }
+  })
+}
+
+test "a catch-up still counts once its own correction has been withdrawn" with test_tabs {
+  set_time_limit(120s)
+  is_restarted = each(false, true)
+  play(() => {
+    (_, ruth) = sample.loaded()
+    ruth.send(Server.revisions.restore(3, 1, Seen.of(2), "It was right before.", :correction, 2))
+    expect summary(ruth)[0] == "3.3: 7A! 7C! 8A!" and counts() == [5, 2, 1]
+
+    tab = reassessing_tab(signed_in("dev"), 3, 2, "It was no better.")
+    tab.click("Improvement")
+    expect forecast_in(tab) == "No class will begin to owe it. 7B will be let off."
+    tab.click("Reassess")
+    if is_restarted { restart() }
+    expect summary(ruth)[0] == "3.3: 7A! 7C! 8A!" and counts() == [5, 1, 1]
+    expect logbook_sizes(ruth) == [7, 6, 5, 3, 2, 1]
+
+    signed_in("moira").send(Server.corrections.go_over("7C", 3, 3))
+    ruth.send(Server.corrections.go_over("8A", 3, 3))
+    if is_restarted { restart() }
+    expect summary(ruth)[0] == "3.3: 7A! 7C 8A" and tabs_in(tab) == tabs_of(3, 0, 1)
+    expect tab.texts(css(".entry .numeral")) == ["3", "5", "2"]
+    expect mark_shown(tab, "7A", 3) == "Rev 1 Jan 28 1 to go over"
+  })
+}
+
+test "narrowing a correction doesn't let off a class that went over what it still covers"
+    with test_tabs {
+  set_time_limit(120s)
+  play(() => {
+    (_, ruth) = sample.loaded()
+    is_undone = each(false, true)
+    if is_undone {
+      signed_in("dev").send(Server.corrections.take_back("7B", 2, 2))
+    }
+
+    tab = reassessing_tab(ruth, 2, 3, "The first wording did no harm.")
+    tab.click("Wrong since revision 2")
+    expect forecast_in(tab)
+      == "No class will begin to owe it. {if is_undone { "7B" } else { "No class" }} will be let off."
+    tab.click("Reassess")
+    expect tab.count(css("dialog")) == 0 and counts() == [3, 2, 0]
+    expect logbook_sizes(ruth) == [7, if is_undone { 7 } else { 5 }, 5, 3, 2, 1]
+    if is_undone {
+      expect newest_line(tab, "7B")
+        == "Let the class off the correction in lesson 2, rev 3 Ruth Okafor, Mar 1, 2027"
+    }
+  })
+}
+
+test "undoing a catch-up ends what rested on it, and a withdrawal lets off those that remain"
+    with test_tabs {
+  set_time_limit(120s)
+  play(() => {
+    (_, ruth) = sample.loaded()
+    widening_the_waste(2).click("Issue revision")
+    ruth.send(Server.corrections.go_over("7A", 2, 4))
+    expect counts()[0] == 4
+    ruth.send(Server.corrections.take_back("7A", 2, 2))
+    expect summary(ruth)[0] == "2.4: 7B! 7C! 8A! 8B!" and counts()[0] == 5
+    ruth.send(Server.corrections.go_over("7A", 2, 2))
+    expect summary(ruth)[0] == "2.4: 7A 7B! 7C! 8A! 8B!"
+    expect logbook_sizes(ruth) == [10, 5, 5, 3, 2, 1]
+    send(signed_in("dev"), 2, 4, none)
+    expect logbook_sizes(ruth) == [10, 6, 6, 4, 3, 1] and counts() == [3, 2, 0]
   })
 }
 

@@ -11,9 +11,16 @@ import ./lessons
 import ./progress { ClassRecord }
 import ./state { Stamp, State, Teaching }
 
-// A class that a correction covers. `revision` is the one that it received. This isn't
-// a whole Mark, since that would repeat every other correction under each.
-pub data Affected { class: Class, revision: Int, taught_on: time.Date, is_outstanding: Bool }
+// A class that a correction covers. `revision` is the one that it received. If the correction
+// doesn't cover that, `went_over` is the earliest catch-up that it does. This isn't a whole Mark,
+// since that would repeat every other correction under each.
+pub data Affected {
+  class: Class,
+  revision: Int,
+  taught_on: time.Date,
+  went_over: Int?,
+  is_outstanding: Bool,
+}
 
 // `title` and `latest` are from the lesson's newest revision, and `before` is the wording that was
 // corrected.
@@ -71,14 +78,17 @@ spec fn has_right_classes(db: State, user: User, shown: Correction) -> Bool {
     classes.is_faithful(db, user, it.class)
       and db.covers_class(it.class.id, lesson, number)
       and it.is_outstanding == db.owes(it.class.id, lesson, number)
-      and has_real_pin(db, lesson, it)
+      and has_real_pin(db, lesson, number, it)
   }
 }
 
-spec fn has_real_pin(db: State, lesson: Int, shown: Affected) -> Bool {
+// Whether it has the class's pin, and names a catch-up just if the correction doesn't cover that.
+spec fn has_real_pin(db: State, lesson: Int, correction: Int, shown: Affected) -> Bool {
   db.teachings.row((shown.class.id, lesson)) is some(mark)
     and shown.revision == mark.revision
     and shown.taught_on == mark.taught_on
+    and (shown.went_over is none) == db.covers(lesson, correction, mark.revision)
+    and db.is_source(lesson, correction, mark, shown.went_over else mark.revision)
 }
 
 fn describe(db: State, user: User, lesson: Int, number: Int, records: [ClassRecord]) -> Correction {
@@ -115,19 +125,19 @@ fn affected(record: ClassRecord, lesson: Int, correction: Int) -> Affected? {
         and if result is some(found) {
           found.class == record.class
             and found.is_outstanding == db.owes(record.class.id, lesson, correction)
-            and has_real_pin(db, lesson, found)
+            and has_real_pin(db, lesson, correction, found)
         }
     }
   }
 
   mark = try record.marks.first_where(it => it.lesson == lesson)
-  is_outstanding = mark.outstanding.has(correction)
-  if not is_outstanding and not mark.caught_up.has(correction) { return none }
+  (_, source) = try mark.sources.first_where(it => it.0 == correction)
   Affected {
     class: record.class,
     revision: mark.revision,
     taught_on: mark.taught_on,
-    is_outstanding,
+    went_over: if source == mark.revision { none } else { source },
+    is_outstanding: mark.outstanding.has(correction),
   }
 }
 

@@ -411,6 +411,54 @@ test "a correction reaches the classes that learned the mistake in a catch-up" w
   })
 }
 
+test "a class that's listed only because of a catch-up is shown with it" with test_tabs {
+  set_time_limit(120s)
+  play(() => {
+    (_, ruth) = sample.loaded()
+    tab = widening_the_waste(2)
+    tab.click("Issue revision")
+    ruth.send(Server.corrections.go_over("7A", 2, 4))
+    for address in ["/corrections", "/lessons/2/history"] {
+      tab.visit(address)
+      expect tab.texts(css(".entry:first-child .affected small")) == [
+        "Ruth Okafor · had rev 1 on Jan 21, went over rev 2",
+        "Dev Patel · had rev 1 on Jan 25, went over rev 2",
+        "Moira Lindsay · had rev 2 on Jan 29",
+        "Ruth Okafor · had rev 2 on Feb 9",
+        "Dev Patel · had rev 3 on Feb 24",
+      ]
+
+      expect tab.count(css("small"), showing: "went over") == 2
+    }
+
+    for address in ["/", "/classes/7B"] {
+      tab.visit(address)
+      expect tab.texts(css(".to-go-over small")).filter(it => it.contains("went over")) == [
+        "Corrected in rev 4 by Dev Patel, Mar 1, 2027 · they had rev 1 on Jan 25, went over rev 2",
+      ]
+    }
+  })
+}
+
+test "of several catch-ups, the earliest revision is named, and none is if the pin is covered" {
+  play(() => {
+    (ann, bo) = department()
+    id = taught_class(ann, "7A", 1)
+    for step in ["Two.", "Three.", "Four."] { rewrite(bo, [step], :correction) }
+    for number in [4, 2, 3] { ann.send(Server.corrections.go_over(id, 1, number)) }
+    (source, since, named) = each<(Int, Int, Int?)>(
+      (3, 2, some(2)),
+      (3, 3, some(3)),
+      (2, 3, some(2)),
+      (3, 5, some(3)),
+      (1, 2, none),
+    )
+    bo.send(Server.revisions.restore(1, source, Seen.of(4), "Back.", :improvement))
+    rewrite(bo, ["Six."], :correction, wrong_since: since)
+    expect ann.send(Server.corrections.list())[0].classes[0].went_over == named
+  })
+}
+
 test "a catch-up counts before a correction or after it, but owing that revision doesn't"
     with test_tabs {
   set_time_limit(120s)

@@ -8,7 +8,8 @@ import ./account
 import ./state { Stamp, State, Teaching }
 
 // `outstanding` and `caught_up` are the numbers of the corrections that cover the class and
-// haven't been gone over, and of those that have.
+// haven't been gone over, and of those that have. `sources` has each of either kind, with the
+// revision by which it covers the class: the pin, or else the earliest catch-up that it covers.
 pub data Mark {
   key lesson: Int,
   revision: Int,
@@ -16,6 +17,7 @@ pub data Mark {
   marked: Signature,
   outstanding: List<Int>,
   caught_up: List<Int>,
+  sources: List<(Int, Int)> = [],
 }
 
 // Whether `shown` has the class's real pin, and just the corrections that it owes and has gone
@@ -30,7 +32,10 @@ pub spec fn is_faithful(db: State, class_id: Str, lesson: Int, shown: Mark?) -> 
       mark.outstanding.has(number) == db.owes(class_id, lesson, number)
         and mark.caught_up.has(number)
           == (db.covers_class(class_id, lesson, number) and saved.catch_ups.has(number))
+        and (mark.outstanding.has(number) or mark.caught_up.has(number))
+          == any it in mark.sources { it.0 == number }
     }
+    and every (number, source) in mark.sources { db.is_source(lesson, number, saved, source) }
 }
 
 // Returns none if the class hasn't had the lesson.
@@ -39,7 +44,8 @@ pub fn find(db: State, user: User, class_id: Str, lesson: Int) -> Mark? {
   claim if succeeds { is_faithful(db, class_id, lesson, result) }
 
   teaching = try access.teaching(db, user, class_id, lesson, :read)
-  covering = db.covering(lesson, teaching)
+  sources = db.covering(lesson, teaching)
+  covering = sources.map(it => it.0)
   Mark {
     lesson,
     revision: teaching.revision,
@@ -47,6 +53,7 @@ pub fn find(db: State, user: User, class_id: Str, lesson: Int) -> Mark? {
     marked: account.signature(db, teaching.marked),
     outstanding: covering.filter(number => not teaching.catch_ups.has(number)),
     caught_up: covering.filter(number => teaching.catch_ups.has(number)),
+    sources,
   }
 }
 

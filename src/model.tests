@@ -225,6 +225,11 @@ pub fn Model.facts(self) -> List<Text> {
     (class, missed, owed) = (pin.class, @missed(pin), @owed(pin))
     for number in missed {
       facts.push("{class.name} missed {pin.lesson}.{number}, owes it: {owed.has(number)}")
+      covered = covered_by(@lessons[pin.lesson - 1], number)
+      if not covered.has(pin.revision) {
+        earliest = covered.filter(it => pin.gone_over.has(it)).min() else 0
+        facts.push("{class.name} missed {pin.lesson}.{number} by going over {earliest}")
+      }
     }
 
     if @is_archived[Int(class)] { continue }
@@ -399,6 +404,9 @@ pub fn real_facts() -> List<Text> {
     facts.push("{name} is wrong since {it.revision.wrong_since else 0}")
     for row in it.classes {
       facts.push("{row.class.name} missed {name}, owes it: {row.is_outstanding}")
+      if row.went_over is some(number) {
+        facts.push("{row.class.name} missed {name} by going over {number}")
+      }
     }
   }
 

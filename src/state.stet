@@ -169,11 +169,15 @@ pub fn State.wrong_since(self, lesson: Int, number: Int) -> Int? {
   }) else issued
 }
 
-// Returns the numbers of the corrections that cover a class with this mark. They're worked out each
+// Returns the corrections that cover a class with this mark, each with its source. That's the pin if
+// the correction covers that, or else the earliest catch-up that it covers. They're worked out each
 // time and never saved, so no mutation can forget to add one.
-pub fn State.covering(self, lesson: Int, teaching: Teaching) -> List<Int> {
+pub fn State.covering(self, lesson: Int, teaching: Teaching) -> List<(Int, Int)> {
+  claim every (number, source) in result { @is_source(lesson, number, teaching, source) }
   claim every number: Int {
-    result.has(number) == @reaches(lesson, number, @assessment(lesson, number), teaching)
+    if @reaches(lesson, number, @assessment(lesson, number), teaching) {
+      any it in result { it.0 == number }
+    }
   }
 
   learned = teaching.learned()
@@ -183,8 +187,18 @@ pub fn State.covering(self, lesson: Int, teaching: Teaching) -> List<Int> {
   // Comparing plans is slow, and only matters if a correction is wrong since a later revision.
   may_miss_it =
     later.any(number => @wrong_since(lesson, number) is some(since) and since > earliest)
-  known = if may_miss_it { learned.flat_map(it => @repeats_of(lesson, it)) } else { learned }
-  later.filter(number => is_any_wrong(known, @wrong_since(lesson, number), number))
+  known = learned.map(it => (it, it)) + if may_miss_it { @repeats_of(lesson, learned) } else { [] }
+  later.filter_map(number => {
+    since = try @wrong_since(lesson, number)
+    (number, try source_of(known, teaching.revision, since, number))
+  })
+}
+
+// `known` has each revision whose wording the class knows, with the one that it learned that from.
+fn source_of(known: [(Int, Int)], pin: Int, since: Int, correction: Int) -> Int? {
+  if since <= pin < correction { return pin }
+  sources = known.filter(it => since <= it.0 < correction).map(it => it.1)
+  if sources.has(pin) { pin } else { sources.min() }
 }
 
 // Whether the revision `number` would cover a class with this mark, if it were wrong since `since`.
@@ -193,23 +207,17 @@ pub fn State.would_cover(self, lesson: Int, number: Int, since: Int?, teaching: 
 
   first = since else return false
   learned = teaching.learned()
-  if is_any_wrong(learned, first, number) { return true }
-  is_any_wrong(
-    learned.filter(it => it < first).flat_map(it => @repeats_of(lesson, it)),
-    first,
-    number,
-  )
+  is_any_wrong(learned, first, number)
+    or is_any_wrong(@repeats_of(lesson, learned.filter(it => it < first)).map(it => it.0), first, number)
 }
 
-// Returns `pin`, and each later revision that reads the same.
-fn State.repeats_of(self, lesson: Int, pin: Int) -> List<Int> {
-  claim every number: Int {
-    result.has(number) == (number == pin or (number > pin and @read_the_same(lesson, pin, number)))
-  }
-
-  pinned = @revisions.get((lesson, pin))?.plan else return [pin]
-  [pin] + @numbers_after(lesson, pin).filter(number => {
-    @revisions.read((lesson, number), it => pinned.reads_like(it.plan)) == true
+// Returns each revision that reads the same as an earlier one in `learned`, with that one.
+fn State.repeats_of(self, lesson: Int, learned: [Int]) -> List<(Int, Int)> {
+  learned.flat_map(source => {
+    plan = @revisions.get((lesson, source))?.plan else return []
+    @numbers_after(lesson, source)
+      .filter(number => @revisions.read((lesson, number), it => plan.reads_like(it.plan)) == true)
+      .map(number => (number, source))
   })
 }
 

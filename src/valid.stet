@@ -66,6 +66,18 @@ spec fn State.reaches(self, lesson: Int, correction: Int, since: Int?, mark: Tea
   }
 }
 
+// Whether `source` is why the correction covers a class with this mark. That's the pin if it covers
+// that, or else the earliest catch-up that it covers.
+pub spec fn State.is_source(self, lesson: Int, correction: Int, mark: Teaching, source: Int) -> Bool {
+  mark.has_learned(source)
+    and @covers(lesson, correction, source)
+    and (source == mark.revision or every other: Int {
+      if mark.has_learned(other) and @covers(lesson, correction, other) {
+        other != mark.revision and source <= other
+      }
+    })
+}
+
 // Whether that revision is a correction, and covers one that the class has learned.
 pub spec fn State.covers_class(self, class_id: Str, lesson: Int, correction: Int) -> Bool {
   @teachings.row((class_id, lesson)) is some(mark)

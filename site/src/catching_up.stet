@@ -156,7 +156,8 @@ pub view GoOverDialog(opened: Due, all: [Correction], on.close) {
 }
 
 fn had(affected: Affected) -> Text {
-  "had rev {affected.revision} on {parts.taught_day(affected.taught_on)}"
+  pin = "had rev {affected.revision} on {parts.taught_day(affected.taught_on)}"
+  if affected.went_over is some(number) { "{pin}, went over rev {number}" } else { pin }
 }
 
 fn subject(correction: Correction, affected: Affected) -> Text {

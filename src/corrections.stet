@@ -197,7 +197,7 @@ export mutation go_over(
   var teaching = own_teaching(db, user, class_id, lesson)
   if teaching.catch_ups.has(correction) { return }
   if not db.is_outstanding(lesson, teaching, correction) {
-    fail calls.invalid(why_not_owed(db, lesson, correction, teaching))
+    fail calls.invalid(why_not_owed(db, class_id, lesson, correction, teaching.learned()))
   }
 
   teaching.catch_ups[correction] = Stamp(tx)
@@ -205,14 +205,25 @@ export mutation go_over(
   db.log(edit tx, class_id, :went_over(lesson, correction))
 }
 
-// It doesn't cover the class now, so the last reassessment that found it covering is what ended
-// that.
-fn why_not_owed(db: State, lesson: Int, correction: Int, teaching: Teaching) -> Text {
+const not_needed = "Nothing was recorded, because this class doesn't need to go over it."
+
+// It doesn't cover the class now. Unless it rested on a catch-up that was taken back, the last
+// reassessment that found it covering is what ended that.
+fn why_not_owed(db: State, class_id: Str, lesson: Int, correction: Int, learned: [Int]) -> Text {
+  since = db.wrong_since(lesson, correction)
+  for line in db.logbook.all().under(class_id).values().reversed() {
+    if line.event == :let_off(lesson, correction) { break }
+    :catch_up_taken_back(in_lesson, revision) = line.event else continue
+    if in_lesson == lesson and db.would_cover(lesson, correction, since, [revision]) {
+      name = account.name_of(db, line.made.user_id)
+      return "{not_needed} {name} has taken back its catch-up on revision {revision}."
+    }
+  }
+
   entries = db.reassessments_of(lesson, correction)
-  ending = entries.last_where(it => db.would_cover(lesson, correction, it.was, teaching))
+  ending = entries.last_where(it => db.would_cover(lesson, correction, it.was, learned))
     else return "That isn't a correction that this class has missed."
-  name = account.name_of(db, ending.made.user_id)
-  "Nothing was recorded, because this class doesn't need to go over it. {name} has reassessed it: {ending.reason}"
+  "{not_needed} {account.name_of(db, ending.made.user_id)} has reassessed it: {ending.reason}"
 }
 
 // For a catch-up that was recorded by mistake. The logbook keeps it.

@@ -368,6 +368,35 @@ test "the refusal gives the reassessment that let that class off, and not a late
   })
 }
 
+test "if a correction rested on a catch-up, the refusal says which of them ended it"
+    with test_tabs {
+  set_time_limit(120s)
+  play(() => {
+    (_, ruth) = sample.loaded()
+    send(ruth, 2, 3, 2, reason: "Only since the kerf.")
+    dev = signed_in("dev")
+    tab = dev.open_tab("/corrections")
+    tab.click("Go over lesson 2 revision 3 with 7B")
+    is_withdrawn = each(false, true)
+    dev.send(Server.corrections.take_back("7B", 2, 2))
+    if is_withdrawn {
+      dev.send(Server.corrections.go_over("7B", 2, 2))
+      send(ruth, 2, 3, none, seen: 1, reason: "Not at all.")
+    }
+
+    wait(5s)
+    tab.click("We've gone over it")
+    expect tab.has_text(
+      css("dialog .form-error"),
+      if is_withdrawn {
+        "Ruth Okafor has reassessed it: Not at all."
+      } else {
+        "Dev Patel has taken back its catch-up on revision 2."
+      },
+    )
+  })
+}
+
 test "a catch-up still counts once its own correction has been withdrawn" with test_tabs {
   set_time_limit(120s)
   is_restarted = each(false, true)

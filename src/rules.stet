@@ -220,7 +220,7 @@ pub State is saved_state.Stored {
           is_old = old_row is some(earlier) and earlier.catch_ups.get(number) == stamp
           since = after.wrong_since(lesson, number)
           is_old
-            or (after.would_cover(lesson, number, since, teaching)
+            or (after.would_cover(lesson, number, since, teaching.learned())
               and is_genuine(stamp, before, after, tx))
         })
       },

@@ -67,7 +67,7 @@ pub data Teaching {
 }
 
 // Returns the pin, and then each revision that the class has gone over, from the earliest.
-fn Teaching.learned(self) -> List<Int> {
+pub fn Teaching.learned(self) -> List<Int> {
   claim every number: Int { result.has(number) == @has_learned(number) }
 
   [@revision] + @catch_ups.keys().sorted()
@@ -201,12 +201,11 @@ fn source_of(known: [(Int, Int)], pin: Int, since: Int, correction: Int) -> Int?
   if sources.has(pin) { pin } else { sources.min() }
 }
 
-// Whether the revision `number` would cover a class with this mark, if it were wrong since `since`.
-pub fn State.would_cover(self, lesson: Int, number: Int, since: Int?, teaching: Teaching) -> Bool {
-  claim result == @reaches(lesson, number, since, teaching)
+// Whether the revision `number` would cover any of `learned`, if it were wrong since `since`.
+pub fn State.would_cover(self, lesson: Int, number: Int, since: Int?, learned: [Int]) -> Bool {
+  claim result == any it in learned { @is_within(lesson, number, since, it) }
 
   first = since else return false
-  learned = teaching.learned()
   is_any_wrong(learned, first, number)
     or is_any_wrong(@repeats_of(lesson, learned.filter(it => it < first)).map(it => it.0), first, number)
 }
@@ -241,7 +240,7 @@ pub fn State.is_outstanding(self, lesson: Int, teaching: Teaching, number: Int) 
       and not teaching.catch_ups.has(number))
 
   not teaching.catch_ups.has(number)
-    and @would_cover(lesson, number, @wrong_since(lesson, number), teaching)
+    and @would_cover(lesson, number, @wrong_since(lesson, number), teaching.learned())
 }
 
 // Whether the class would owe the revision `number`, if that were wrong since `since`.
@@ -252,7 +251,7 @@ pub fn State.would_owe(self, class_id: Str, lesson: Int, number: Int, since: Int
       and not mark.catch_ups.has(number))
 
   teaching = @teachings.get((class_id, lesson)) else return false
-  not teaching.catch_ups.has(number) and @would_cover(lesson, number, since, teaching)
+  not teaching.catch_ups.has(number) and @would_cover(lesson, number, since, teaching.learned())
 }
 
 pub fn State.log(edit self, edit tx: saved_state.Tx, class_id: Str, take event: Event) {

@@ -1,5 +1,6 @@
 // The wording of a lesson plan. A form shows the message that follows each `where`.
 import unicode
+import xxh
 
 pub const max_steps = 60
 
@@ -37,6 +38,9 @@ pub fn Plan.reads_like(self, other: Plan) -> Bool {
 
   @wording() == other.wording()
 }
+
+// Plans that read alike have the same fingerprint, and others hardly ever do.
+pub fn Plan.fingerprint(self) -> u64 { xxh.xxh64(@wording().join("\n")) }
 
 fn Plan.wording(self) -> List<Str> {
   var passages: List<Str> = [@title, @aim, @tools, @safety]

@@ -169,9 +169,9 @@ pub fn State.wrong_since(self, lesson: Int, number: Int) -> Int? {
   }) else issued
 }
 
-// Returns the corrections that cover a class with this mark, each with its source. That's the pin if
-// the correction covers that, or else the earliest catch-up that it covers. They're worked out each
-// time and never saved, so no mutation can forget to add one.
+// Returns the corrections that cover a class with this mark, each with its source. That's the pin
+// if the correction covers that, or else the earliest catch-up that it covers. They're worked out
+// each time and never saved, so no mutation can forget to add one.
 pub fn State.covering(self, lesson: Int, teaching: Teaching) -> List<(Int, Int)> {
   claim every (number, source) in result { @is_source(lesson, number, teaching, source) }
   claim every number: Int {
@@ -187,7 +187,8 @@ pub fn State.covering(self, lesson: Int, teaching: Teaching) -> List<(Int, Int)>
   // Comparing plans is slow, and only matters if a correction is wrong since a later revision.
   may_miss_it =
     later.any(number => @wrong_since(lesson, number) is some(since) and since > earliest)
-  known = learned.map(it => (it, it)) + if may_miss_it { @repeats_of(lesson, learned) } else { [] }
+  known = learned.map(it => (it, it))
+    + if may_miss_it { @repeats_of(lesson, learned, later) } else { [] }
   later.filter_map(number => {
     since = try @wrong_since(lesson, number)
     (number, try source_of(known, teaching.revision, since, number))
@@ -206,18 +207,39 @@ pub fn State.would_cover(self, lesson: Int, number: Int, since: Int?, learned: [
   claim result == any it in learned { @is_within(lesson, number, since, it) }
 
   first = since else return false
-  is_any_wrong(learned, first, number)
-    or is_any_wrong(@repeats_of(lesson, learned.filter(it => it < first)).map(it => it.0), first, number)
+  if is_any_wrong(learned, first, number) { return true }
+  wrong = @revisions.keys_in(:under(lesson)).map(key => key.1).filter(it => first <= it < number)
+  not @repeats_of(lesson, learned.filter(it => it < first), wrong).is_empty()
 }
 
-// Returns each revision that reads the same as an earlier one in `learned`, with that one.
-fn State.repeats_of(self, lesson: Int, learned: [Int]) -> List<(Int, Int)> {
-  learned.flat_map(source => {
-    plan = @revisions.get((lesson, source))?.plan else return []
-    @numbers_after(lesson, source)
-      .filter(number => @revisions.read((lesson, number), it => plan.reads_like(it.plan)) == true)
-      .map(number => (number, source))
+// Returns each of `numbers` that reads the same as an earlier revision in `learned`, with the first
+// in `learned` that does.
+fn State.repeats_of(self, lesson: Int, learned: [Int], numbers: [Int]) -> List<(Int, Int)> {
+  if learned.is_empty() { return [] }
+
+  // Fingerprints save comparing every pair, but take longer than comparing with just one plan.
+  has_several = learned.size > 1
+  sources = learned.map(it => (it, if has_several { @fingerprint(lesson, it) } else { none }))
+  numbers.filter_map(number => {
+    wanted = if has_several { @fingerprint(lesson, number) } else { none }
+    (source, _) = try sources.first_where(((it, fingerprint)) => {
+      it < number and fingerprint == wanted and @have_same_wording(lesson, it, number)
+    })
+
+    (number, source)
   })
+}
+
+fn State.fingerprint(self, lesson: Int, number: Int) -> u64? {
+  @revisions.read((lesson, number), it => it.plan.fingerprint())
+}
+
+fn State.have_same_wording(self, lesson: Int, one: Int, other: Int) -> Bool {
+  claim result == @read_the_same(lesson, one, other)
+
+  @revisions.read((lesson, one), a => {
+    @revisions.read((lesson, other), b => a.plan.reads_like(b.plan)) == true
+  }) == true
 }
 
 fn State.numbers_after(self, lesson: Int, pin: Int) -> List<Int> {

@@ -68,7 +68,13 @@ spec fn State.reaches(self, lesson: Int, correction: Int, since: Int?, mark: Tea
 
 // Whether `source` is why the correction covers a class with this mark. That's the pin if it covers
 // that, or else the earliest catch-up that it covers.
-pub spec fn State.is_source(self, lesson: Int, correction: Int, mark: Teaching, source: Int) -> Bool {
+pub spec fn State.is_source(
+  self,
+  lesson: Int,
+  correction: Int,
+  mark: Teaching,
+  source: Int,
+) -> Bool {
   mark.has_learned(source)
     and @covers(lesson, correction, source)
     and (source == mark.revision or every other: Int {

@@ -203,6 +203,7 @@ export mutation go_over(
   teaching.catch_ups[correction] = Stamp(tx)
   db.teachings.put((class_id, lesson), teaching)
   db.log(edit tx, class_id, :went_over(lesson, correction))
+  prove db.covers_class(class_id, lesson, correction)
 }
 
 const not_needed = "Nothing was recorded, because this class doesn't need to go over it."

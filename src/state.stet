@@ -69,6 +69,9 @@ pub data Teaching {
 // Returns the pin, and then each revision that the class has gone over, from the earliest.
 pub fn Teaching.learned(self) -> List<Int> {
   claim every number: Int { result.has(number) == @has_learned(number) }
+  claim result.first() == @revision and every i in 1..result.size {
+    every j in 1..=i { result[j] <= result[i] }
+  }
 
   [@revision] + @catch_ups.keys().sorted()
 }
@@ -189,14 +192,45 @@ pub fn State.covering(self, lesson: Int, teaching: Teaching) -> List<(Int, Int)>
     later.any(number => @wrong_since(lesson, number) is some(since) and since > earliest)
   known = learned.map(it => (it, it))
     + if may_miss_it { @repeats_of(lesson, learned, later) } else { [] }
-  later.filter_map(number => {
-    since = try @wrong_since(lesson, number)
-    (number, try source_of(known, teaching.revision, since, number))
-  })
+  prove every number: Int, source: Int {
+    if teaching.has_learned(source) and @covers(lesson, number, source) {
+      later.has(number) and @assessment(lesson, number) is some(since) and any it in known {
+        since <= it.0 < number
+          and (it.1 == teaching.revision or (source != teaching.revision and it.1 <= source))
+      }
+    }
+  }
+
+  var found = List<(Int, Int)>()
+  for done, number in later {
+    invariant every earlier in later[..done] {
+      if @reaches(lesson, earlier, @assessment(lesson, earlier), teaching) {
+        any it in found { it.0 == earlier }
+      }
+    }
+
+    since = @wrong_since(lesson, number) else continue
+    if source_of(known, teaching.revision, since, number) is some(source) {
+      found.push((number, source))
+    }
+  }
+
+  found
 }
 
 // `known` has each revision whose wording the class knows, with the one that it learned that from.
 fn source_of(known: [(Int, Int)], pin: Int, since: Int, correction: Int) -> Int? {
+  proved require known.has((pin, pin))
+  claim if result is some(source) {
+    any it in known { since <= it.0 < correction and it.1 == source }
+  }
+
+  claim every it in known {
+    if since <= it.0 < correction {
+      result is some(source) and (source == pin or (it.1 != pin and source <= it.1))
+    }
+  }
+
   if since <= pin < correction { return pin }
   sources = known.filter(it => since <= it.0 < correction).map(it => it.1)
   if sources.has(pin) { pin } else { sources.min() }
@@ -208,14 +242,34 @@ pub fn State.would_cover(self, lesson: Int, number: Int, since: Int?, learned: [
 
   first = since else return false
   if is_any_wrong(learned, first, number) { return true }
-  wrong = @revisions.keys_in(:under(lesson)).map(key => key.1).filter(it => first <= it < number)
-  not @repeats_of(lesson, learned.filter(it => it < first), wrong).is_empty()
+  earlier = learned.filter(it => it < first)
+  if earlier.is_empty() { return false }
+  wrong = @numbers_after(lesson, first - 1).filter(it => it < number)
+  repeats = @repeats_of(lesson, earlier, wrong)
+  prove repeats.first() is not some((_, source))
+    or (learned.has(source) and @is_within(lesson, number, since, source))
+  not repeats.is_empty()
 }
 
 // Returns each of `numbers` that reads the same as an earlier revision in `learned`, with the first
 // in `learned` that does.
 fn State.repeats_of(self, lesson: Int, learned: [Int], numbers: [Int]) -> List<(Int, Int)> {
-  if learned.is_empty() { return [] }
+  claim every (number, source) in result {
+    numbers.has(number)
+      and learned.has(source)
+      and source < number
+      and @read_the_same(lesson, source, number)
+  }
+
+  claim every number in numbers {
+    every i, source in learned {
+      if source < number and @read_the_same(lesson, source, number) {
+        any it in result {
+          it.0 == number and any j in 0..=i { it.1 == learned[j] }
+        }
+      }
+    }
+  }
 
   // Fingerprints save comparing every pair, but take longer than comparing with just one plan.
   has_several = learned.size > 1

@@ -1,7 +1,7 @@
 # Notes
 
 ## Open questions
-None.
+- Should a catch-up that shows only in the logbook have an Undo? It can make a class owe a later correction, but the page only offers Undo under a correction that covers the class. For now, a mistaken one goes when the mark is taken back.
 
 ## Rules that must always hold
 Who may see and do what:
@@ -48,9 +48,10 @@ The sample:
 - Everything follows a revision's latest assessment, and the history also shows how it was issued and each reassessment. Corrections are ordered by when each last became one, so moving "wrong since" doesn't reorder them.
 - A correction that was flagged afterwards is shown with who last flagged it and why.
 - A class that's let off a correction that it owed gets a logbook line, even if it's archived, and isn't shown as caught up. Going over it is then refused, with who let the class off and why, and a dialog for that stays open to say so.
+- A class that was let off before catch-ups counted owes the correction again if it went over a revision that's covered. Its logbook keeps the line.
 - A catch-up is kept while the correction doesn't cover the class, but shows only in the logbook. The class has still learned that wording, so later corrections of it cover the class. It's shown as caught up again if it's covered again.
 - A class that's listed under a correction, or among those to go over, only because of a catch-up has that beside its pin, as in "went over rev 2". If several count, it's the earliest revision.
-- Taking a catch-up back ends whatever the class owed only because of it, with no logbook line but the usual one. Its other catch-ups stay. Going over one that has ended so is refused, with who took the catch-up back.
+- Taking a catch-up back ends whatever the class owed only because of it, with no logbook line but the usual one. Its other catch-ups stay. Going over such a correction is then refused, with who took the catch-up back.
 - A restore clears no correction. If it brings back a revision that one covers, the teacher is warned and may go on, and a class that's then taught it owes nothing until there's another.
 - A step that's rewritten in place shows once, as changed, and so does a title, an aim or a caution of one line. If little of its wording stays, the whole of the old and the new are shown. One that's both moved and thoroughly rewritten may show as removed and added.
 - A class has one mark for each lesson. Its teacher says which revision it received, which needn't be the newest.

@@ -1,6 +1,6 @@
 # Which Version Was Taught
 
-A lesson register for woodwork teachers who share one set of plans. It reads like a workshop manual, with numbered lessons and revision bars in the margin. Marking a lesson taught pins the class to the revision that it received, and each correction that covers that revision appears against the class until its teacher has gone over it. A correction says since when the plan was wrong, and a revision can be reassessed later from the lesson's history. NOTES.md has the rules.
+A lesson register for woodwork teachers who share one set of plans. It reads like a workshop manual, with numbered lessons and revision bars in the margin. Marking a lesson taught pins the class to the revision that it received, and each correction that covers that revision, or one that the class has since gone over, appears against the class until its teacher has gone over it. A correction says since when the plan was wrong, and a revision can be reassessed later from the lesson's history. NOTES.md has the rules.
 
 ## Starting it
 
@@ -13,8 +13,9 @@ Open http://127.0.0.1:8081, and sign in with those as the head of department. Th
 `stet test` runs the tests. It needs Node 22.15 or later and Chromium. After changing a saved type, run `stet accept`.
 
 ## Limits
+- The register doesn't try to tell which passage was wrong. Going over a revision counts as learning all of its wording, so a class may be listed under a correction for a catch-up on another step.
 - The history has no size limit, and the register, Corrections, each lesson's history and each class's page all fetch every correction. Those screens were seen to fail for everyone at about 1,300 corrections of the longest plan, and still worked at 800. That would be for good, since revisions are never removed. Forty lessons with 200 corrections and 60 classes come to 3 MB.
-- A correction that's wrong since after a class's revision makes the server compare that class's plan with every later one. With 800 revisions of the longest plan and 60 classes, that took 0.9 s, and such a reassessment took 2.2 s. With forty lessons of six revisions, it took 5 ms.
+- A correction that's wrong since after a class's revision makes the server compare that class's plan with every later one. With 800 revisions of the longest plan and 60 classes, that took 0.9 s, and such a reassessment took 2.5 s. If each class had also gone over 400 of them, those took 1.5 s and 2.8 s.
 - Nothing limits how often a revision is reassessed. Its entries are saved together, and are all sent with it. After 1,000 with the longest reasons, the next took 30 ms, and they came to 2 MB.
 - Letters of different alphabets count as different, even if they look the same. So "Ruth Okafor" with a Cyrillic "а" is accepted beside the Latin one.
 - Nothing limits how many names someone goes through, and each new name is compared with all of their colleagues'. With 9,000 of the longest, a rename took 0.6 s.
@@ -31,7 +32,7 @@ These rules (src/rules.stet) are checked on every change, and are proved for eve
 - A catch-up is only recorded for a correction that covers the class. A change that records one records no other, and touches no other mark.
 - A class is never removed. Only the head of department can change a colleague's class, or hand one over.
 - Each mark, catch-up, undoing, letting off, hand-over, archiving and return to the register adds an entry to that class's logbook that says so. No entry records something that didn't happen, and none is changed or removed.
-- A class only stops owing a correction when it goes over it, is let off it, or has its mark taken back, so there's always such an entry.
+- A class only stops owing a correction when it goes over it, is let off it, or has its mark or a catch-up that the correction covers taken back, so there's always such an entry.
 - Every revision, reassessment, mark, catch-up and logbook entry has the caller's account and the present time.
 - Only the head of department can set someone else's name.
 - Nobody is given a name that reads like another account's, or that has characters which can't be seen. Which names those are is only tested, and a name from before these rules stays until it's changed.
@@ -40,13 +41,13 @@ These rules (src/rules.stet) are checked on every change, and are proved for eve
 The rules about whose class it is, whose account and time are recorded, and one catch-up at a time have an exception for the sample. In an empty register, the head may write a history in the names of accounts that the same change creates, and mark those accounts' classes.
 
 ### Proved of the calls that the page makes
-Here a class *owes* a correction if its latest assessment covers the class's revision, as NOTES.md defines that, and the class hasn't gone over it.
+Here a class *owes* a correction if its latest assessment covers a revision that the class was taught or has gone over, as NOTES.md defines that, and the class hasn't gone over the correction.
 - **Revising and restoring** are accepted exactly when they have a note, are made from the newest revision and change its wording, ignoring spaces at either end of a passage. A correction also has to be wrong since an earlier revision. They add one revision, with the wording, note, flag and "wrong since" that the teacher chose, and clear no correction.
 - **Reassessing** is accepted exactly when it's of a revision after the first, from a form that has seen all of its reassessments, and makes a possible change that this teacher may make. It saves the choice and the reason, and changes no revision, pin or catch-up. It lets classes off no other correction, and off this one only for its author or the head.
 - **The classes that would owe a correction,** which the forms ask for, are exactly those that it would cover and that haven't gone over it. The page works out from those who begins to owe it and who is let off, which is only tested.
 - **Marking a class taught** is accepted exactly when it's the teacher's own class, it has no mark for that lesson, the revision exists and the day is possible. It saves the revision and the day that were named. No time zone stops a teacher from marking a lesson that they've really taught.
-- **Going over a correction** that a class owes is always accepted from its own teacher. It clears that one for that class, and no other. Taking it back makes just that one owed again, if it still covers the class, and taking back a mark removes just that mark.
-- **The list of corrections** has every revision that's now a correction, with its "wrong since", and nothing else. Under each are exactly the classes that it covers, with the revision that each received, the day, and whether it still owes it.
+- **Going over a correction** that a class owes is always accepted from its own teacher. It clears that one for that class, and no other, and the class begins to owe only corrections that cover that revision. Taking it back makes that one owed again if it still covers the class, and ends just what rested on that catch-up alone. Taking back a mark removes just that mark.
+- **The list of corrections** has every revision that's now a correction, with its "wrong since", and nothing else. Under each are exactly the classes that it covers, with the revision that each received, the day, and whether it still owes it. A catch-up is named exactly when the correction doesn't cover the pin, and it's the earliest that the correction does cover.
 - **The register, and the marks beside a lesson,** have every class that isn't archived. They and a class's own page are sent each real pin, with exactly the corrections that are owed and those that cover it and have been gone over.
 - **Renaming a class or handing it over** changes no mark, and takes no class out of the register. A hand-over goes to the teacher who was chosen.
 - **Archiving a class or returning it** is accepted exactly from its teacher or the head, whatever it owes, and changes no mark.
@@ -66,7 +67,7 @@ All the rest: signing in, who may read what, who may invite and disable people, 
 - src/races.tests has people act at once on the real store, in over a hundred runs for each race. Three more races go through the whole server, and get only about ten orders each.
 - src/access.tests finds each export by itself, and fails if a visitor or a disabled teacher can use one that isn't for signing in or choosing a password.
 - src/corrections.tests checks that no reply about lessons or classes grows faster than the history.
-- src/reassessments.tests opens src/old_register/, which is the sample as it was saved before corrections had a "wrong since".
+- src/reassessments.tests opens src/old_register/, which is the sample as it was saved before corrections had a "wrong since", and src/corrected_register/, which is from before catch-ups counted.
 - Others try outdated screens, typing that's taken up again later, lost replies, restarts and disk faults.
 
 ## The code

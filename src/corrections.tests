@@ -277,7 +277,8 @@ test "the page goes over, and undoes, just the class, lesson and revision that w
   })
 }
 
-test "a correction reaches just the classes that were taught since it was wrong" with test_tabs {
+test "a correction reaches just the classes that learned the plan since it was wrong"
+    with test_tabs {
   set_time_limit(120s)
   play(() => {
     (_, ruth) = sample.loaded()

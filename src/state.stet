@@ -57,8 +57,8 @@ pub data Reassessment { was: Int?, now: Int?, reason: Note, made: Stamp }
 pub data Class { name: ClassName, teacher_id: Text, is_archived: Bool = false }
 
 // A class has had a lesson. `revision` is the pin, which is the one that it received. `catch_ups`
-// has the corrections that have been gone over, by their revisions' numbers, even if they no
-// longer cover it.
+// has the corrections that have been gone over, by their revisions' numbers. The class has learned
+// their wording, even if they no longer cover it.
 pub data Teaching {
   revision: Int,
   taught_on: time.Date,
@@ -192,6 +192,8 @@ pub fn State.covering(self, lesson: Int, teaching: Teaching) -> List<(Int, Int)>
     later.any(number => @wrong_since(lesson, number) is some(since) and since > earliest)
   known = learned.map(it => (it, it))
     + if may_miss_it { @repeats_of(lesson, learned, later) } else { [] }
+
+  // Whenever a correction covers something learned, `known` has that source or a better one for it.
   prove every number: Int, source: Int {
     if teaching.has_learned(source) and @covers(lesson, number, source) {
       later.has(number) and @assessment(lesson, number) is some(since) and any it in known {
@@ -219,6 +221,7 @@ pub fn State.covering(self, lesson: Int, teaching: Teaching) -> List<(Int, Int)>
 }
 
 // `known` has each revision whose wording the class knows, with the one that it learned that from.
+// Returns none if the correction covers none of them.
 fn source_of(known: [(Int, Int)], pin: Int, since: Int, correction: Int) -> Int? {
   proved require known.has((pin, pin))
   claim if result is some(source) {

@@ -57,6 +57,13 @@ export query list(user: User, db: State) -> List<Correction> {
   // Finding what covers a mark compares plans, so it's done once, and not for each correction.
   records = classes.all(db, user).map(class => progress.record(db, user, class))
   keys = db.revisions.keys_in(:all).filter(key => db.wrong_since(key.0, key.1) is not none)
+  prove every record in records { progress.is_faithful(db, user, record) }
+  prove every id: Text {
+    if db.classes.row(id) is not none {
+      any record in records { record.class.id == id }
+    }
+  }
+
   found = keys.map(((lesson, number)) => describe(db, user, lesson, number, records))
   prove every key: (Int, Int) {
     if db.assessment(key.0, key.1) is not none { keys.has(key) }

@@ -1,13 +1,13 @@
 # Notes
 
 ## Open questions
-- Should a catch-up that shows only in the logbook have an Undo? It can make a class owe a later correction, but the page only offers Undo under a correction that covers the class. For now, a mistaken one goes when the mark is taken back.
+- What should "Withdraw these corrections too" do when a warning is of a colleague's correction? The ticket has it withdraw each one, but only a correction's author or the head may withdraw it, and that rule was kept. For now it's all or nothing: the box is disabled unless the teacher may withdraw every one. It could instead withdraw just their own.
 
 ## Rules that must always hold
 Who may see and do what:
 - A visitor sees nothing but the sign-in form. Nobody joins without an invitation.
 - Every teacher can read every plan, its history and every class's record, and can add, revise and restore plans.
-- Any teacher can flag an improvement as a correction, or move a correction's "wrong since" earlier. Only the revision's author or the head of department can move it later, or withdraw the flag.
+- Any teacher can flag an improvement as a correction, or move a correction's "wrong since" earlier. Only the revision's author or the head of department can move it later, or withdraw the flag, even by a restore.
 - Only a class's own teacher can mark it taught or caught up, or take either back. The head of department can't do it for them.
 - A teacher adds, renames and archives their own classes. The head of department can rename or archive anyone's, and only they can hand a class to another teacher, which its logbook records.
 - Only the head of department invites and disables people, sees their email addresses, and loads the sample.
@@ -19,6 +19,8 @@ Plans:
 - Nobody is given a name that reads like one that a colleague has had since joining.
 - A lesson's revisions are numbered from 1 with no gaps, so the wording before each edit is always there.
 - Restoring a revision adds a new one, with exactly the old wording.
+- A restore and its withdrawals are saved together, or none of them is.
+- A restore never withdraws a correction that its form didn't show, or any when the box is unticked.
 - An edit made from an outdated copy is refused. What was typed is kept, and the colleague's change is shown.
 - A reassessment changes no past revision, and is itself never changed or removed. It records who made it, when, from what to what, and why.
 
@@ -49,10 +51,14 @@ The sample:
 - A correction that was flagged afterwards is shown with who last flagged it and why.
 - A class that's let off a correction that it owed gets a logbook line, even if it's archived, and isn't shown as caught up. Going over it is then refused, with who let the class off and why, and a dialog for that stays open to say so.
 - A class that was let off before catch-ups counted owes the correction again if it went over a revision that's covered. Its logbook keeps the line.
-- A catch-up is kept while the correction doesn't cover the class, but shows only in the logbook. The class has still learned that wording, so later corrections of it cover the class. It's shown as caught up again if it's covered again.
+- A catch-up is kept while the correction doesn't cover the class, but shows only in the logbook, and has no Undo. The class has still learned that wording, so later corrections of it cover the class. It's shown as caught up again if it's covered again.
 - A class that's listed under a correction, or among those to go over, only because of a catch-up has that beside its pin, as in "went over rev 2". If several count, it's the earliest revision.
 - Taking a catch-up back ends whatever the class owed only because of it, with no logbook line but the usual one. Its other catch-ups stay. Going over such a correction is then refused, with who took the catch-up back.
-- A restore clears no correction. If it brings back a revision that one covers, the teacher is warned and may go on, and a class that's then taught it owes nothing until there's another.
+- If a restore brings back a revision that a correction covers, the teacher is warned and may go on, and a class that's then taught it owes nothing until there's another.
+- Under those warnings is one box, "Withdraw these corrections too", which always starts unticked. Ticked, the restore also withdraws each of their flags, as a reassessment by whoever restored, with the note as its reason. Pins and catch-ups stay, and the new revision is of the kind that was chosen.
+- While that box is ticked, the form names the classes that would be let off, each once and including archived ones, or says that none would be.
+- The box is disabled if the teacher may not withdraw one of those corrections, and the form says who may. If it was ticked before that one came, it stays ticked, and the restore is refused until it's unticked.
+- A ticked restore is also refused once if any revision of the lesson has been reassessed since the form was opened, even if that has taken away the last warning, and the box with it. The note and the choices are kept, and the new revisions and reassessments are shown.
 - A step that's rewritten in place shows once, as changed, and so does a title, an aim or a caution of one line. If little of its wording stays, the whole of the old and the new are shown. One that's both moved and thoroughly rewritten may show as removed and added.
 - A class has one mark for each lesson. Its teacher says which revision it received, which needn't be the newest.
 - The revision that was in use on the day is suggested, or an older one if that's open. Otherwise, if the plan was revised on that day, the teacher has to choose. Their choice stands if they then change the day, unless that revision hadn't been written by it.

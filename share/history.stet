@@ -38,6 +38,8 @@ pub fn Lesson.find(self, number: Int?) -> Revision? {
   @revisions.first_where(revision => revision.number == number)
 }
 
+pub fn Lesson.count_reassessments(self) -> Int { @revisions.sum(it => it.reassessments.size) }
+
 // Returns the corrections that cover that revision.
 pub fn Lesson.corrections_of(self, revision: Revision) -> List<Revision> {
   repeats = @revisions

@@ -80,6 +80,18 @@ fn use_every_mutation(teacher: TestClient, name: Str) {
   teacher.send(Server.reassessments.reassess(lesson, 2, Seen.of(1), "It wasn't.", :correction))
   teacher.send(Server.marks.take_back(class_id, Seen.of(marks_of(teacher, class_id)[0])))
   teacher.send(Server.revisions.restore(lesson, 1, Seen.of(2), "Back.", :improvement))
+  rewrite(teacher, ["Sand."], :correction, lesson)
+  teacher.send(
+    Server.reassessments.restore_and_withdraw(
+      lesson,
+      1,
+      Seen.of(4),
+      Seen.of(2),
+      [2, 4],
+      "Back.",
+      :improvement,
+    )
+  )
 }
 
 // This lists what a visitor may use, so it covers any export that's added later.

@@ -38,6 +38,13 @@ pub table Group | teacher: Teacher {
 pub type Action =
   | revise(lesson: LessonNumber, based_on: Number?, wording: Wording, kind: Verdict)
   | restore(lesson: LessonNumber, based_on: Number?, source: Number, kind: Verdict)
+  | restore_and_withdraw(
+    lesson: LessonNumber,
+    based_on: Number?,
+    source: Number,
+    seen: Count?,
+    kind: Verdict,
+  )
   | reassess(lesson: LessonNumber, number: Number, seen: Count?, kind: Verdict)
   | mark(class: Group, lesson: LessonNumber, revision: Number)
   | take_back_mark(class: Group, lesson: LessonNumber)
@@ -88,6 +95,21 @@ pub fn Model.apply(edit self, step: Step) -> Bool {
     :restore(lesson, based_on, source, kind) => {
       wording = @lessons[lesson - 1].get(source - 1)?.wording else return false
       return @issue(lesson, based_on, Issue { author: who, wording, kind })
+    }
+    :restore_and_withdraw(lesson, based_on, source, seen, kind) => {
+      history = copy @lessons[lesson - 1]
+      if seen is some(count) and count != history.sum(it => it.second_thoughts.size) {
+        return false
+      }
+
+      var next = copy self
+      if not next.apply((who, :restore(lesson, based_on, source, kind))) { return false }
+      for number in 1..=history.size {
+        if not covered_by(history, number).has(source) { continue }
+        if not next.reassess(who, lesson, number, none, :improvement) { return false }
+      }
+
+      self = next
     }
     :reassess(lesson, number, seen, kind) => return @reassess(who, lesson, number, seen, kind)
     :mark(class, lesson, revision) => {
@@ -327,6 +349,24 @@ fn perform(edit db: State, edit tx: Tx, step: Step) {
       seen: Int = based_on else db.latest_number(lesson)
       revisions.restore(user, edit db, edit tx, lesson, source, Seen.of(seen), "Why.", kind, since)
     }
+    :restore_and_withdraw(number, based_on, source, seen, verdict) => {
+      (kind, since) = as_sent(verdict)
+      lesson = lessons.get(user, db, number)
+      warnings = lesson.find(source).map(it => lesson.corrections_of(it)) else []
+      reassessments.restore_and_withdraw(
+        user,
+        edit db,
+        edit tx,
+        number,
+        source,
+        Seen.of(Int(based_on else lesson.latest().number)),
+        Seen.of(Int(seen else lesson.count_reassessments())),
+        warnings.map(it => it.number),
+        "Why.",
+        kind,
+        since,
+      )
+    }
     :reassess(lesson, number, seen, verdict) => {
       (kind, since) = as_sent(verdict)
       shown: Int = seen else db.reassessments_of(lesson, number).size
@@ -475,7 +515,7 @@ fn busy_step(edit rng: random.Rng, can_grow: Bool) -> Step {
     :improvement
   }
 
-  match rng.below(12) {
+  match rng.below(13) {
     0 if can_grow => (teacher, :revise(1, none, Wording.all[rng.below(3)], kind))
     1 if can_grow => (teacher, :restore(1, none, number, kind))
     2 | 3 => (class.teacher, :mark(class, 1, number))
@@ -483,6 +523,7 @@ fn busy_step(edit rng: random.Rng, can_grow: Bool) -> Step {
     5 | 6 => (class.teacher, :go_over(class, 1, number))
     7 => (class.teacher, :take_back_catch_up(class, 1, number))
     8 => (class.teacher, :set_archived(class, rng.chance(0.3)))
+    9 if can_grow => (teacher, :restore_and_withdraw(1, none, number, none, kind))
     else => (teacher, :reassess(1, number, none, kind))
   }
 }

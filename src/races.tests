@@ -84,6 +84,24 @@ test "a class that's being marked or caught up as a flag is withdrawn is let off
   expect answers[0] and answers[2] and answers[3]
 }
 
+test "of a restore that withdraws a correction and a reassessment of it, exactly one is saved" {
+  answers = race([
+    (:ann, :restore_and_withdraw(1, 3, 2, 0, :improvement)),
+    (:ann, :reassess(1, 3, 0, :wrong_since(2))),
+    (:bo, :go_over(:oak, 1, 3)),
+    (:ann, :mark(:elm, 1, 2)),
+  ])
+  expect answers[0] != answers[1]
+}
+
+test "a restore that loses to an edit withdraws nothing" {
+  answers = race([
+    (:ann, :restore_and_withdraw(1, 3, 2, 0, :improvement)),
+    (:bo, :revise(1, 3, :glue, :wrong_since(1))),
+  ])
+  expect answers[0] != answers[1]
+}
+
 test "a catch-up that comes and goes as a later correction is narrowed counts just while it stands" {
   answers = race([
     (:ann, :go_over(:ash, 1, 2)),

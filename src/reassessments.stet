@@ -89,3 +89,44 @@ export mutation reassess(
   db.reassessments.put((lesson, number), entries)
   db.log_for_each(edit tx, let_off, :let_off(lesson, number))
 }
+
+const lesson_outdated = "Nothing was saved, because a revision of this lesson has been reassessed since you opened the form."
+
+// Restores a revision, and withdraws the corrections that the form warned of. `seen_reassessments`
+// is how many the teacher was shown, in all of the lesson's history.
+export mutation restore_and_withdraw(
+  user: User,
+  edit db: State,
+  edit tx: Tx,
+  lesson: Int,
+  source: Int,
+  seen: Seen<Int>,
+  seen_reassessments: Seen<Int>,
+  warned_of: List<Int>,
+  note: Note,
+  kind: EditKind,
+  wrong_since: Int = 1,
+) {
+  seen_reassessments.check_unchanged(count_in_lesson(db, lesson), message: lesson_outdated)
+  for number in warned_of {
+    if not db.would_cover(lesson, number, db.wrong_since(lesson, number), [source]) {
+      fail calls.invalid("Revision {number} isn't a correction of this wording.")
+    }
+
+    if not access.may_narrow(user, access.revision(db, user, lesson, number)) {
+      fail calls.forbidden(
+        "Nothing was saved, because only its author or the head of department can withdraw the correction in revision {number}."
+      )
+    }
+
+    entries = db.reassessments_of(lesson, number)
+    reassess(user, edit db, edit tx, lesson, number, Seen.of(Int(entries.size)), note, :improvement)
+  }
+
+  revisions.restore(user, edit db, edit tx, lesson, source, seen, note, kind, wrong_since)
+}
+
+// Reassessments are never removed, so this changes whenever any of the lesson's revisions gets one.
+fn count_in_lesson(db: State, lesson: Int) -> Int {
+  db.reassessments.all().under(lesson).values().sum(entries => entries.size)
+}

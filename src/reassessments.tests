@@ -7,6 +7,7 @@ import ./main { play, play_on }
 import ./reset
 import ./revisions { rewrite, working_copy }
 import ./sample
+import ./lessons
 
 with scenarios
 
@@ -461,6 +462,90 @@ test "undoing a catch-up ends what rested on it, and a withdrawal lets off those
     expect logbook_sizes(ruth) == [10, 5, 5, 3, 2, 1]
     send(signed_in("dev"), 2, 4, none)
     expect logbook_sizes(ruth) == [10, 6, 6, 4, 3, 1] and counts() == [3, 2, 0]
+  })
+}
+
+// ## Withdrawing while restoring
+
+// The call that restores revision 1 of lesson 2, whose corrections are Moira's 2 and Ruth's 3.
+fn restoring_over(
+  warned_of: List<Int>,
+  source: Int = 1,
+  seen: Int = 3,
+  seen_reassessments: Int = 0,
+  wrong_since: Int? = none,
+) -> calls.ExportCall<()> {
+  kind: EditKind = if wrong_since is none { :improvement } else { :correction }
+  Server.reassessments.restore_and_withdraw(
+    2,
+    source,
+    Seen.of(seen),
+    Seen.of(seen_reassessments),
+    warned_of,
+    "Back.",
+    kind,
+    wrong_since else 1,
+  )
+}
+
+// For each revision of the lesson, how many times it has been reassessed.
+fn reassessment_counts(teacher: TestClient, lesson: Int) -> List<Int> {
+  teacher.send(Server.lessons.get(lesson)).revisions.map(it => Int(it.reassessments.size))
+}
+
+test "a restore that's refused withdraws nothing, and nor is it saved if a withdrawal is refused" {
+  play(() => {
+    (head, ruth) = sample.loaded()
+    refusals: List<(calls.ExportCall<()>, Text)> = [
+      (restoring_over([2, 3], seen: 2), "has been revised"),
+      (restoring_over([2, 3], seen_reassessments: 1), "has been reassessed"),
+      (restoring_over([2, 3], wrong_since: 4), "an earlier revision"),
+      (restoring_over([], source: 3), "already reads"),
+      (restoring_over([], source: 4), "no revision 4"),
+      (restoring_over([3, 2], source: 2), "Revision 2 isn't a correction"),
+      (restoring_over([2, 3, 3]), "Revision 3 isn't a correction"),
+      (restoring_over([2, 3, 4], wrong_since: 1), "Revision 4 isn't a correction"),
+    ]
+
+    for (call, refusal) in refusals {
+      expect head.send(call) fails e and e.message.contains(refusal)
+    }
+
+    for teacher in [copy ruth, signed_in("dev"), signed_in("moira")] {
+      expect teacher.send(restoring_over([2, 3])) fails e and e.kind is :forbidden
+    }
+
+    expect reassessment_counts(ruth, 2) == [0, 0, 0] and counts() == [3, 2, 0]
+    expect logbook_sizes(ruth) == [7, 5, 5, 3, 2, 1]
+  })
+}
+
+test "a restore withdraws only the corrections that it names, and logs each for each class" {
+  play(() => {
+    (head, ruth) = sample.loaded()
+    undo_kerf_catch_ups()
+    is_both_named = each(false, true)
+    head.send(restoring_over(if is_both_named { [2, 3] } else { [3] }))
+    expect (reassessment_counts(ruth, 2), logbook_sizes(ruth))
+      == if is_both_named {
+        ([0, 1, 1, 0], [10, 8, 5, 4, 2, 1])
+      } else {
+        ([0, 0, 1, 0], [9, 7, 5, 4, 2, 1])
+      }
+  })
+}
+
+test "a restore and its withdrawals are saved together and once, through a crash or a disk fault" {
+  set_time_limit(120s)
+  play(() => {
+    (head, ruth) = sample.loaded()
+    (same_call, call) = (head.with_header("idempotency-key", "k1"), restoring_over([2, 3]))
+    neither: (List<Int>, List<Int>) = ([0, 0, 0], [7, 5, 5, 3, 2, 1])
+    both: (List<Int>, List<Int>) = ([0, 1, 1, 0], [8, 6, 5, 4, 2, 1])
+    _ = simulate(() => same_call.post_call(call))
+    expect [neither, copy both].has((reassessment_counts(ruth, 2), logbook_sizes(ruth)))
+    same_call.send(call)
+    expect (reassessment_counts(ruth, 2), logbook_sizes(ruth)) == both
   })
 }
 

@@ -125,7 +125,7 @@ form > :is(h1, h2, p) { margin-block: 0 }
 .assessments { padding-inline: .9rem; background: var(--muted) }
 .forecast { min-height: 3em; font-weight: 600 }
 .forecast p { margin-block: 0 }
-.since { font-weight: 600 }
+.let-off, .since { font-weight: 600 }
 .changes { font: 1rem/1.55 var(--font-book) }
 .changes .prose-toolbar { display: none }
 .changes .prose-label { margin-inline-end: .3rem; font: 700 .85rem var(--font-heading); letter-spacing: .06em; text-transform: uppercase }

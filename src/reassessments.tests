@@ -549,6 +549,161 @@ test "a restore and its withdrawals are saved together and once, through a crash
   })
 }
 
+const box = "Withdraw these corrections too"
+const jig_note = "The new jig allows for the cut."
+
+// Returns a tab in which the form is filled in to restore that revision as an improvement.
+fn restoring_tab(teacher: TestClient, lesson: Int, source: Int) -> BrowserTab {
+  tab = teacher.open_tab("/lessons/{lesson}/history")
+  tab.click("Restore revision {source}")
+  tab.type("What changed, and why", jig_note)
+  tab.click("Improvement")
+  tab
+}
+
+// The numbers of the corrections that the form warns of.
+fn warnings_in(tab: BrowserTab) -> List<Int> {
+  tab.texts(css("dialog .alert.warning")).map(it => it.cut(':').0.cut_last(' ').1?.to_int() else 0)
+}
+
+fn let_off_in(tab: BrowserTab) -> Text { tab.texts(css(".let-off")).join(" ") }
+
+test "a ticked restore withdraws the correction, in the restorer's name and with their note"
+    with test_tabs {
+  set_time_limit(120s)
+  is_restarted = each(false, true)
+  play(() => {
+    (_, ruth) = sample.loaded()
+    tab = restoring_tab(signed_in("dev"), 3, 1)
+    expect not tab.is_checked(box) and let_off_in(tab) == ""
+    tab.click(box)
+    expect let_off_in(tab) == "7B will be let off."
+    tab.click("Restore")
+    expect tab.count(css("dialog")) == 0
+    if is_restarted { restart() }
+
+    history = ruth.send(Server.lessons.get(3)).revisions
+    expect history.size == 3 and history[2].plan == history[0].plan
+    expect order(ruth) == ["5.2", "2.3", "2.2"] and counts() == [3, 1, 0]
+    expect assessments_in(tab, 3) == [
+      "Dev Patel issued this as a correction (wrong since rev 1).",
+      "Dev Patel changed it from a correction (wrong since rev 1) to an improvement.",
+      jig_note,
+    ]
+
+    expect logbook_sizes(ruth) == [7, 6, 5, 3, 2, 1]
+    expect newest_line(tab, "7B")
+      == "Let the class off the correction in lesson 3, rev 2 Dev Patel, Mar 1, 2027"
+  })
+}
+
+test "an unticked restore withdraws nothing, and a form with no warning has no box" with test_tabs {
+  play(() => {
+    (_, ruth) = sample.loaded()
+    tab = restoring_tab(signed_in("dev"), 3, 1)
+    tab.click(box)
+    tab.click(box)
+    expect let_off_in(tab) == ""
+    tab.click("Restore")
+    expect reassessment_counts(ruth, 3) == [0, 0, 0]
+    expect summary(ruth).has("3.2: 7A 7B!") and counts() == [3, 2, 0]
+    expect not restoring_tab(ruth, 4, 1).is_visible(box)
+  })
+}
+
+test "the box starts unticked, even if it was ticked when the form was last left" with test_tabs {
+  play(() => {
+    (head, _) = sample.loaded()
+    tab = restoring_tab(head, 2, 2)
+    tab.click(box)
+    if each(false, true) { tab.reload() } else { tab.click("Cancel") }
+    tab.click("Restore revision {each(1, 2)}")
+    wait(5s)
+    expect not tab.is_checked(box)
+  })
+}
+
+test "a ticked restore can itself be a correction, which reaches the catch-ups that stay"
+    with test_tabs {
+  play(() => {
+    (_, ruth) = sample.loaded()
+    tab = restoring_tab(signed_in("dev"), 3, 1)
+    tab.click(box)
+    tab.click("Correction")
+    tab.click("Wrong since revision 2")
+    tab.click("Restore")
+    expect summary(ruth).filter(it => it.starts_with("3.")) == ["3.3: 7A! 7C! 8A!"]
+    expect counts() == [5, 1, 1]
+  })
+}
+
+test "the head withdraws two corrections with one restore" with test_tabs {
+  set_time_limit(120s)
+  play(() => {
+    (head, ruth) = sample.loaded()
+    tab = restoring_tab(head, 2, 1)
+    tab.click(box)
+    expect warnings_in(tab) == [2, 3] and let_off_in(tab) == "7A, 7B, and 8A will be let off."
+    tab.set_network(each(:ok, :lost_reply(1)))
+    tab.click("Restore")
+    wait(45s)
+    expect tab.count(css("dialog")) == 0 and reassessment_counts(ruth, 2) == [0, 1, 1, 0]
+    expect logbook_sizes(ruth) == [8, 6, 5, 4, 2, 1] and counts() == [1, 1, 0]
+    expect order(ruth) == ["5.2", "3.2"] and tabs_in(tab) == tabs_of(2, 0, 0)
+  })
+}
+
+test "a ticked restore lets off an archived class, and leaves a correction that it doesn't undo"
+    with test_tabs {
+  play(() => {
+    (_, ruth) = sample.loaded()
+    ruth.send(Server.classes.set_archived("8A", true))
+    tab = restoring_tab(ruth, 2, 2)
+    tab.click(box)
+    expect warnings_in(tab) == [3]
+      and let_off_in(tab) == "7A, 7B, and 8A (archived) will be let off."
+    tab.click("Restore")
+    expect order(ruth) == ["5.2", "3.2", "2.2"] and reassessment_counts(ruth, 2) == [0, 0, 1, 0]
+    expect logbook_sizes(ruth)[3] == 5 and counts() == [1, 1, 0]
+  })
+}
+
+test "the form names each class once and in order, and follows them as they catch up"
+    with test_tabs {
+  set_time_limit(120s)
+  play(() => {
+    (head, ruth) = sample.loaded()
+    dev = signed_in("dev")
+    tab = restoring_tab(head, 2, 1)
+    tab.click(box)
+    undo_kerf_catch_ups()
+    ruth.send(Server.corrections.go_over("7A", 2, 3))
+    _ = ruth.send(Server.classes.rename("8A", calls.Edit.of("8A", "7B")))
+    wait(5s)
+    expect let_off_in(tab) == "7A, 7B, and 7B will be let off."
+    ruth.send(Server.corrections.go_over("7A", 2, 2))
+    ruth.send(Server.corrections.go_over("8A", 2, 3))
+    for number in [2, 3] { dev.send(Server.corrections.go_over("7B", 2, number)) }
+    wait(5s)
+    expect let_off_in(tab) == "No class will be let off."
+    tab.click("Restore")
+    expect reassessment_counts(ruth, 2) == [0, 1, 1, 0]
+  })
+}
+
+test "the box is disabled unless the teacher may withdraw every correction, and says who may"
+    with test_tabs {
+  play(() => {
+    (_, ruth) = sample.loaded()
+    tab = restoring_tab(ruth, 2, 1)
+    expect warnings_in(tab) == [2, 3] and tab.is_disabled(box)
+    expect tab.texts(css("dialog div.choices small"))
+      == ["Only Moira Lindsay or the head of department can withdraw revision 2's flag."]
+    tab.click("Restore")
+    expect reassessment_counts(ruth, 2) == [0, 0, 0, 0] and counts() == [3, 2, 0]
+  })
+}
+
 // The sample, as it was saved by the last build that had no "wrong since".
 const old_start: [u8] = embed "old_register/state.0"
 const old_journal: [u8] = embed "old_register/state.1"

@@ -70,7 +70,12 @@ view HistoryScreen(number: Int) at "/lessons/{number}/history" in Shell {
     <GoOverDialog opened={due} all={@every_correction} on.close={@going_over = none}/>
   }
   if @restoring is some(source) {
-    <RestoreDialog lesson={@lesson} source={source} on.close={@restoring = none}/>
+    <RestoreDialog
+      lesson={@lesson}
+      source={source}
+      all={@every_correction}
+      on.close={@restoring = none}
+    />
   }
   if @lesson.find(@reassessing) is some(revision) {
     <ReassessDialog

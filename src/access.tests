@@ -86,7 +86,7 @@ fn use_every_mutation(teacher: TestClient, name: Str) {
       lesson,
       1,
       Seen.of(4),
-      Seen.of(2),
+      2,
       [2, 4],
       "Back.",
       :improvement,

@@ -360,7 +360,7 @@ fn perform(edit db: State, edit tx: Tx, step: Step) {
         number,
         source,
         Seen.of(Int(based_on else lesson.latest().number)),
-        Seen.of(Int(seen else lesson.count_reassessments())),
+        seen else lesson.count_reassessments(),
         warnings.map(it => it.number),
         "Why.",
         kind,

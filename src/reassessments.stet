@@ -101,13 +101,16 @@ export mutation restore_and_withdraw(
   lesson: Int,
   source: Int,
   seen: Seen<Int>,
-  seen_reassessments: Seen<Int>,
+  seen_reassessments: Int,
   warned_of: List<Int>,
   note: Note,
   kind: EditKind,
   wrong_since: Int = 1,
 ) {
-  seen_reassessments.check_unchanged(count_in_lesson(db, lesson), message: lesson_outdated)
+  if seen_reassessments != count_in_lesson(db, lesson) {
+    fail calls.invalid(lesson_outdated).with_code("changed_elsewhere")  // as a Seen's refusal has
+  }
+
   for number in warned_of {
     if not db.would_cover(lesson, number, db.wrong_since(lesson, number), [source]) {
       fail calls.invalid("Revision {number} isn't a correction of this wording.")

@@ -480,7 +480,7 @@ fn restoring_over(
     2,
     source,
     Seen.of(seen),
-    Seen.of(seen_reassessments),
+    seen_reassessments,
     warned_of,
     "Back.",
     kind,
@@ -701,6 +701,181 @@ test "the box is disabled unless the teacher may withdraw every correction, and 
       == ["Only Moira Lindsay or the head of department can withdraw revision 2's flag."]
     tab.click("Restore")
     expect reassessment_counts(ruth, 2) == [0, 0, 0, 0] and counts() == [3, 2, 0]
+  })
+}
+
+// Presses Restore, and has `change` get in first. Unless the press is already on its way, the page
+// has drawn the change by then.
+fn press_after(tab: BrowserTab, is_on_its_way: Bool, change: fn()) {
+  // The page treats a change differently once it's ten minutes old.
+  delay = if is_on_its_way { 10s } else { each(10s, 11m) }
+  if is_on_its_way {
+    tab.set_network(:late_request(2s))
+    tab.click("Restore")
+  }
+
+  change()
+  wait(delay)
+  tab.set_network(:ok)
+  if not is_on_its_way { tab.click("Restore") }
+}
+
+fn is_refused_with_note_kept(tab: BrowserTab) -> Bool {
+  tab.count(css("dialog .form-error")) == 1
+    and tab.value("What changed, and why") == jig_note
+    and tab.is_checked("Improvement")
+}
+
+test "a ticked restore that an edit overtakes is refused once, and withdraws nothing until then"
+    with test_tabs {
+  set_time_limit(120s)
+  is_on_its_way = each(false, true)
+  play(() => {
+    (_, ruth) = sample.loaded()
+    (dev, tab) = (signed_in("dev"), restoring_tab(signed_in("moira"), 5, 1))
+    tab.click(box)
+    expect tab.count(css(".overtaken")) == 0
+    press_after(tab, is_on_its_way, () => rewrite(dev, ["Pare."], lesson: 5))
+    expect is_refused_with_note_kept(tab) and tab.is_checked(box) and summary(ruth)[0] == "5.2: 7A!"
+    expect tab.texts(css(".overtaken :is(.author, .note)")) == ["Dev Patel", "Now: Pare."]
+    tab.click("Restore")
+    expect reassessment_counts(ruth, 5) == [0, 1, 0, 0] and counts() == [2, 2, 0]
+    expect logbook_sizes(ruth)[0] == 8
+  })
+}
+
+test "a correction that's flagged while the form is open stops a restore once, but only if ticked"
+    with test_tabs {
+  set_time_limit(120s)
+  (is_ticked, is_on_its_way) = (each(true, false), each(false, true))
+  play(() => {
+    (head, ruth) = sample.loaded()
+    moira = signed_in("moira")
+    send(moira, 2, 2, none)
+    tab = restoring_tab(head, 2, 1)
+    expect warnings_in(tab) == [3]
+    if is_ticked { tab.click(box) }
+    press_after(tab, is_on_its_way, () => send(moira, 2, 2, 1, seen: 1, reason: "They were short."))
+    if not is_ticked {
+      expect tab.count(css("dialog")) == 0 and reassessment_counts(ruth, 2) == [0, 2, 0, 0]
+      return
+    }
+
+    expect is_refused_with_note_kept(tab) and tab.is_checked(box) and warnings_in(tab) == [2, 3]
+    expect tab.texts(css(".overtaken p")) == ["Revision 2 was reassessed", "They were short."]
+    expect reassessment_counts(ruth, 2) == [0, 2, 0] and counts() == [3, 2, 0]
+    tab.click("Restore")
+    expect reassessment_counts(ruth, 2) == [0, 3, 1, 0] and order(ruth) == ["5.2", "3.2"]
+  })
+}
+
+test "a ticked restore is refused just once, whichever of the lesson's revisions have changed"
+    with test_tabs {
+  set_time_limit(120s)
+  (is_revised_too, is_on_its_way) = (each(false, true), each(false, true))
+  play(() => {
+    (head, ruth) = sample.loaded()
+    tab = restoring_tab(ruth, 2, 2)
+    tab.click(box)
+
+    // The form doesn't warn of revision 2, which also ends as it began.
+    press_after(tab, is_on_its_way, () => {
+      send(head, 2, 2, none, reason: "No.")
+      send(head, 2, 2, 1, seen: 1, reason: "Yes.")
+      if is_revised_too { rewrite(head, ["Gauge."], lesson: 2) }
+    })
+
+    expect is_refused_with_note_kept(tab)
+      and tab.texts(css(".overtaken .reason")) == ["No.", "Yes."]
+    expect reassessment_counts(ruth, 2)[2] == 0
+    tab.click("Restore")
+    expect tab.count(css("dialog")) == 0 and reassessment_counts(ruth, 2)[..4] == [0, 2, 1, 0]
+  })
+}
+
+test "a reassessment from before the tick stops the restore too, but another lesson's doesn't"
+    with test_tabs {
+  is_same_lesson = each(true, false)
+  play(() => {
+    (head, ruth) = sample.loaded()
+    tab = restoring_tab(ruth, 2, 2)
+    send(head, if is_same_lesson { 2 } else { 3 }, 2, none)
+    wait(5s)
+    expect tab.count(css(".overtaken")) == 0
+    tab.click(box)
+    tab.click("Restore")
+    expect reassessment_counts(ruth, 2) == if is_same_lesson { [0, 1, 0] } else { [0, 0, 1, 0] }
+  })
+}
+
+test "if a colleague withdraws it first, the box goes, and the restore is refused once"
+    with test_tabs {
+  set_time_limit(120s)
+  is_on_its_way = each(false, true)
+  play(() => {
+    (head, ruth) = sample.loaded()
+    tab = restoring_tab(signed_in("dev"), 3, 1)
+    tab.click(box)
+    press_after(tab, is_on_its_way, () => send(head, 3, 2, none, reason: "It was fine."))
+    expect is_refused_with_note_kept(tab) and not tab.is_visible(box)
+    expect tab.texts(css(".overtaken .reason")) == ["It was fine."]
+    tab.click("Restore")
+    expect reassessment_counts(ruth, 3) == [0, 1, 0] and logbook_sizes(ruth)[1] == 6
+  })
+}
+
+test "a tick doesn't withdraw a colleague's correction that came after it, and can be taken off"
+    with test_tabs {
+  set_time_limit(120s)
+  is_on_its_way = each(false, true)
+  play(() => {
+    (_, ruth) = sample.loaded()
+    tab = restoring_tab(signed_in("dev"), 3, 1)
+    tab.click(box)
+    press_after(tab, is_on_its_way, () => rewrite(ruth, ["Saw."], :correction, lesson: 3))
+    expect is_refused_with_note_kept(tab) and tab.is_checked(box) and warnings_in(tab) == [2, 3]
+    tab.click("Restore")
+    expect tab.has_text(css("dialog .form-error"), "can withdraw the correction in revision 3")
+    expect reassessment_counts(ruth, 3) == [0, 0, 0]
+    tab.click(box)
+    expect tab.is_disabled(box)
+    tab.click("Restore")
+    expect reassessment_counts(ruth, 3) == [0, 0, 0, 0]
+  })
+}
+
+test "an edit that has stopped a restore doesn't stop it again if the box is then changed"
+    with test_tabs {
+  set_time_limit(120s)
+  was_ticked = each(false, true)
+  play(() => {
+    (_, ruth) = sample.loaded()
+    tab = restoring_tab(signed_in("dev"), 3, 1)
+    if was_ticked { tab.click(box) }
+    press_after(tab, false, () => rewrite(ruth, ["Saw."], lesson: 3))
+    expect is_refused_with_note_kept(tab)
+    tab.click(box)
+    tab.click("Restore")
+    expect reassessment_counts(ruth, 3) == [0, if was_ticked { 0 } else { 1 }, 0, 0]
+  })
+}
+
+test "each further change stops a ticked restore once more" with test_tabs {
+  set_time_limit(5m)
+  play(() => {
+    (head, ruth) = sample.loaded()
+    tab = restoring_tab(head, 2, 2)
+    tab.click(box)
+    for turn in 0..3 {
+      press_after(tab, false, () => {
+        if turn == 1 { send(head, 2, 2, none) } else { rewrite(ruth, ["Way {turn}."], lesson: 2) }
+      })
+
+      expect is_refused_with_note_kept(tab) and reassessment_counts(ruth, 2)[2] == 0
+    }
+
+    tab.click("Restore")
+    expect reassessment_counts(ruth, 2) == [0, 1, 1, 0, 0, 0]
   })
 }
 

@@ -6,26 +6,41 @@ import widgets/toasts
 import ../../share/history { Lesson, Revision }
 import ../../src/classes { Class }
 import ../../src/corrections { Correction }
+import ../../src/lessons
 import ../../src/reassessments
 import ../../src/revisions
+import ./assessments { ReassessmentLine }
 import ./changes { Changes }
+import ./history_screen { RevisionEntry }
 import ./reason_fields { KindField, NoteField, names_of }
 
 pub view RestoreDialog(lesson: Lesson, source: Revision, all: [Correction], on.close) {
   live latest = lesson.latest()
   live decision = calls.deciding_on(@latest.number)
-  live reassessed = calls.deciding_on(lesson.count_reassessments())
   live warnings = lesson.corrections_of(source)
   live warned_of = @warnings.map(it => it.number)
   var is_withdrawing = false
+  var opened = lesson
+
+  // This catches up after an outdated refusal. It isn't a second `deciding_on`, since the first
+  // would cancel any of its changes that were ten minutes old.
+  var seen_reassessments = lesson.count_reassessments()
 
   <dialog.Dialog class="roomy" aria-label="Restoring a revision" on.close={on.close()}>
     <form
       on.submit={
         if @is_withdrawing {
           await Server.reassessments.restore_and_withdraw(
-            lesson.number, source.number, @decision.seen, @reassessed.seen, @warned_of, form,
-          )
+            lesson.number, source.number, @decision.seen, @seen_reassessments, @warned_of, form,
+          ) catch e {
+            if e.code == "changed_elsewhere" {
+              // The page isn't refreshed until after this.
+              refreshed = await Server.lessons.get(lesson.number)
+              @seen_reassessments = refreshed.count_reassessments()
+            }
+
+            fail e
+          }
         } else {
           await Server.revisions.restore(lesson.number, source.number, @decision.seen, form)
         }
@@ -54,6 +69,7 @@ pub view RestoreDialog(lesson: Lesson, source: Revision, all: [Correction], on.c
       }
       <NoteField name="note"/>
       <KindField lesson={lesson}/>
+      if @is_withdrawing { <Overtaken opened={@opened} lesson={lesson}/> }
       <footer>
         <button type="button" on.click={on.close()}>"Cancel"</button>
         <button class="primary">"Restore"</button>
@@ -82,6 +98,34 @@ view WithdrawField(warnings: [Revision], edit is_ticked: Bool) {
       <small>
         "Only {correction.saved.name} or the head of department can withdraw revision {correction.number}'s flag."
       </small>
+    }
+  </div>
+}
+
+// Draws nothing unless the lesson has been revised or reassessed since it was `opened`.
+view Overtaken(opened: Lesson, lesson: Lesson) {
+  if lesson.revisions.size == opened.revisions.size
+      and lesson.count_reassessments() == opened.count_reassessments() {
+    return
+  }
+
+  <div class="overtaken stack" role="alert">
+    <h3>"This lesson changed while you had the form open"</h3>
+    for i, revision in lesson.revisions {
+      if i >= opened.revisions.size {
+        <div class="entry paper" class.is-correction={revision.is_correction()}>
+          <RevisionEntry lesson={lesson} revision={revision}/>
+        </div>
+      }
+      known = opened.revisions.get(i)?.reassessments.size else 0
+      if revision.reassessments.size > known {
+        <p class="eyebrow">"Revision {revision.number} was reassessed"</p>
+        <ol class="list">
+          for at, entry in revision.reassessments if at >= known key at {
+            <ReassessmentLine entry={entry}/>
+          }
+        </ol>
+      }
     }
   </div>
 }

@@ -57,6 +57,13 @@ export mutation reassess(
     }
   }
 
+  // Each class that's let off gets a logbook line.
+  claim if succeeds and kind is :improvement {
+    has_let_off(old db, db, lesson, [number], Stamp(tx))
+  }
+
+  claim if succeeds { db.logs_let_offs(old db, lesson, number) }
+
   // No edit becomes outdated, no pin moves and no catch-up is lost.
   claim identical(db.revisions, (old db).revisions) and identical(db.teachings, (old db).teachings)
 
@@ -85,6 +92,15 @@ export mutation reassess(
     db.would_owe(id, lesson, number, was) and not db.would_owe(id, lesson, number, now)
   })
 
+  prove every id: Text {
+    if db.classes.row(id) is not none
+        and db.owes(id, lesson, number)
+        and db.teachings.row((id, lesson)) is some(mark)
+        and not db.reaches(lesson, number, now, mark) {
+      let_off.has(id)
+    }
+  }
+
   entries.push(Reassessment { was, now, reason, made: Stamp(tx) })
   db.reassessments.put((lesson, number), entries)
   db.log_for_each(edit tx, let_off, :let_off(lesson, number))
@@ -107,11 +123,100 @@ export mutation restore_and_withdraw(
   kind: EditKind,
   wrong_since: Int = 1,
 ) {
+  // If the restore or any one withdrawal is refused, the whole call is.
+  claim if (old db).is_valid() {
+    succeeds
+      == (revisions.can_restore(old db, lesson, source, seen.value, kind, wrong_since)
+        and seen_reassessments == count_in_lesson(old db, lesson)
+        and can_withdraw(old db, user, lesson, source, warned_of))
+  }
+
+  // It adds the one revision that an unticked restore would.
+  claim if succeeds {
+    db.revisions.differs_only_at((old db).revisions, (lesson, seen.value + 1))
+      and (old db).revisions.row((lesson, source)) is some(wanted)
+      and db.revisions.row((lesson, seen.value + 1)) == state.Revision {
+        plan: wanted.plan,
+        note,
+        is_correction: kind is :correction,
+        wrong_since: if kind is :correction { wrong_since } else { 1 },
+        restored_from: source,
+        saved: Stamp(tx),
+      }
+  }
+
+  // It withdraws just those that were named, with the usual lines. Pins and catch-ups stay.
+  claim if succeeds {
+    has_withdrawn(old db, db, lesson, warned_of, note, Stamp(tx))
+  }
+
+  claim if succeeds {
+    every number in warned_of { db.assessment(lesson, number) is none }
+  }
+
+  claim if succeeds { has_let_off(old db, db, lesson, warned_of, Stamp(tx)) }
+  claim identical(db.teachings, (old db).teachings)
+
+  // The proofs of the store's rules need these two.
+  claim if succeeds {
+    every number in warned_of { db.logs_let_offs(old db, lesson, number) }
+  }
+
+  claim if succeeds { db.ends_debts_openly(old db) }
+
+  // A class is let off just the corrections that were named, and only by their author or the head.
+  claim every id: Text, other_lesson: Int, number: Int {
+    if succeeds and (old db).owes(id, other_lesson, number) {
+      if other_lesson == lesson and warned_of.has(number) {
+        not db.owes(id, lesson, number)
+          and ((old db).revisions.row((lesson, number))?.saved.user_id == user.id
+            or access.is_head(user))
+      } else {
+        db.owes(id, other_lesson, number)
+      }
+    }
+  }
+
   if seen_reassessments != count_in_lesson(db, lesson) {
     fail calls.invalid(lesson_outdated).with_code("changed_elsewhere")  // as a Seen's refusal has
   }
 
-  for number in warned_of {
+  withdraw_each(user, edit db, edit tx, lesson, source, warned_of, note)
+  revisions.restore(user, edit db, edit tx, lesson, source, seen, note, kind, wrong_since)
+}
+
+fn withdraw_each(
+  user: User,
+  edit db: State,
+  edit tx: Tx,
+  lesson: Int,
+  source: Int,
+  numbers: [Int],
+  reason: Note,
+) {
+  claim if (old db).is_valid() {
+    succeeds == can_withdraw(old db, user, lesson, source, numbers)
+  }
+
+  claim if succeeds { can_withdraw(old db, user, lesson, source, numbers) }
+  claim if succeeds {
+    has_withdrawn(old db, db, lesson, numbers, reason, Stamp(tx))
+  }
+
+  claim if succeeds { has_let_off(old db, db, lesson, numbers, Stamp(tx)) }
+  claim every id: Text, other_lesson: Int, number: Int {
+    if succeeds {
+      db.owes(id, other_lesson, number)
+        == ((old db).owes(id, other_lesson, number)
+          and not (other_lesson == lesson and numbers.has(number)))
+    }
+  }
+
+  for done, number in numbers {
+    invariant can_withdraw(old db, user, lesson, source, numbers[..done])
+    invariant has_withdrawn(old db, db, lesson, numbers[..done], reason, Stamp(tx))
+    invariant has_let_off(old db, db, lesson, numbers[..done], Stamp(tx))
+
     if not db.would_cover(lesson, number, db.wrong_since(lesson, number), [source]) {
       fail calls.invalid("Revision {number} isn't a correction of this wording.")
     }
@@ -122,11 +227,68 @@ export mutation restore_and_withdraw(
       )
     }
 
-    entries = db.reassessments_of(lesson, number)
-    reassess(user, edit db, edit tx, lesson, number, Seen.of(Int(entries.size)), note, :improvement)
+    prove every id: Text {
+      db.owes(id, lesson, number) == (old db).owes(id, lesson, number)
+    }
+
+    count: Int = db.reassessments_of(lesson, number).size
+    reassess(user, edit db, edit tx, lesson, number, Seen.of(count), reason, :improvement)
+  }
+}
+
+// Whether each is named once, covers `source`, and is the user's own unless they're the head.
+spec fn can_withdraw(db: State, user: User, lesson: Int, source: Int, numbers: [Int]) -> Bool {
+  every i, number in numbers {
+    db.covers(lesson, number, source)
+      and (db.revisions.row((lesson, number))?.saved.user_id == user.id or access.is_head(user))
+      and every j in 0..i { numbers[j] != number }
+  }
+}
+
+// Whether each has gained one reassessment, which withdraws it, and no other revision has gained
+// any.
+spec fn has_withdrawn(
+  before: State,
+  after: State,
+  lesson: Int,
+  numbers: [Int],
+  reason: Note,
+  made: Stamp,
+) -> Bool {
+  every key: (Int, Int) {
+    if key.0 == lesson and numbers.has(key.1) {
+      after.reassessments.row(key) is some(entries)
+        and entries.size > 0
+        and entries[..entries.size - 1] == (before.reassessments.row(key) else [])
+        and entries[entries.size - 1]
+          == Reassessment { was: before.assessment(lesson, key.1), now: none, reason, made }
+    } else {
+      identical(after.reassessments.row(key), before.reassessments.row(key))
+    }
+  }
+}
+
+// Whether the logbooks have gained lines for the classes that owed these, and are otherwise
+// unchanged.
+spec fn has_let_off(before: State, after: State, lesson: Int, numbers: [Int], made: Stamp) -> Bool {
+  has_each = every id: Text, number: Int {
+    if numbers.has(number)
+        and before.classes.row(id) is not none
+        and before.owes(id, lesson, number) {
+      after.has_gained(before, id, :let_off(lesson, number))
+    }
   }
 
-  revisions.restore(user, edit db, edit tx, lesson, source, seen, note, kind, wrong_since)
+  has_each and every key: (Text, Text) {
+    identical(after.logbook.row(key), before.logbook.row(key))
+      or (before.logbook.row(key) is none
+        and after.logbook.row(key) is some(entry)
+        and entry.made == made
+        and entry.event is :let_off(in_lesson, number)
+        and in_lesson == lesson
+        and numbers.has(number)
+        and before.owes(key.0, lesson, number))
+  }
 }
 
 // Reassessments are never removed, so this changes whenever any of the lesson's revisions gets one.

@@ -85,12 +85,7 @@ export mutation restore(
   wrong_since: Int = 1,
 ) {
   claim if (old db).is_valid() {
-    succeeds
-      == (is_newest(old db, lesson, seen.value)
-        and (old db).revisions.row((lesson, seen.value)) is some(newest)
-        and (old db).revisions.row((lesson, source)) is some(wanted)
-        and not newest.plan.reads_like(wanted.plan)
-        and (kind is :improvement or 1 <= wrong_since <= seen.value))
+    succeeds == can_restore(old db, lesson, source, seen.value, kind, wrong_since)
   }
 
   claim if succeeds {
@@ -106,13 +101,32 @@ export mutation restore(
       }
   }
 
-  claim identical(db.teachings, (old db).teachings)
+  // It withdraws no correction, and leaves every mark and logbook alone.
+  claim identical(db, State { ..old db, revisions: db.revisions })
+  claim every id: Text, other_lesson: Int, number: Int {
+    if (old db).owes(id, other_lesson, number) { db.owes(id, other_lesson, number) }
+  }
 
   latest = db.latest_number(lesson)
   plan = access.revision(db, user, lesson, source).plan
   revision = Revision { ..issued(plan, note, kind, wrong_since, Stamp(tx)), restored_from: source }
   seen.check_unchanged(latest, message: outdated)
   append(edit db, lesson, seen.value, revision)
+}
+
+pub spec fn can_restore(
+  db: State,
+  lesson: Int,
+  source: Int,
+  seen: Int,
+  kind: EditKind,
+  wrong_since: Int,
+) -> Bool {
+  is_newest(db, lesson, seen)
+    and db.revisions.row((lesson, seen)) is some(newest)
+    and db.revisions.row((lesson, source)) is some(wanted)
+    and not newest.plan.reads_like(wanted.plan)
+    and (kind is :improvement or 1 <= wrong_since <= seen)
 }
 
 fn issued(
@@ -159,7 +173,7 @@ pub fn append(edit db: State, lesson: Int, based_on: Int, revision: Revision) {
     db.assessment(lesson, based_on + 1) == revision.issued_wrong_since()
   }
 
-  // No edit or restore lets a class off a correction that it has still to go over.
+  // No new revision lets a class off a correction that it has still to go over.
   claim every correction: Int, pin: Int {
     if (old db).covers(lesson, correction, pin) { db.covers(lesson, correction, pin) }
   }

@@ -147,10 +147,7 @@ pub State is saved_state.Stored {
     proved require kept_narrowing
 
     are_let_offs_logged = after.all_reassessed(before, (lesson, number, _) => {
-      classes.keys_in(:all).all(id => {
-        not is_let_off(id, lesson, number, before, after)
-          or after.has_new_entry(before, id, :let_off(lesson, number))
-      })
+      after.has_logged_let_offs(before, lesson, number)
     })
 
     kept_let_offs =
@@ -286,23 +283,7 @@ pub State is saved_state.Stored {
     // that the correction covers is taken back, or it's let off by a reassessment. The rules above
     // put each of those in its logbook.
     if not tx.skips_proof {
-      proved require every id: Text, lesson: Int, number: Int {
-        if before.is_valid()
-            and before.owes(id, lesson, number)
-            and not after.owes(id, lesson, number) {
-          teachings.row((id, lesson)) is none
-            or has_gone_over(teachings.row((id, lesson)), number)
-            or any undone: Int {
-              before.covers(lesson, number, undone)
-                and has_gone_over(before.teachings.row((id, lesson)), undone)
-                and not has_gone_over(teachings.row((id, lesson)), undone)
-            }
-            or (not identical(
-              reassessments.row((lesson, number)),
-              before.reassessments.row((lesson, number)),
-            ) and is_let_off(id, lesson, number, before, after))
-        }
-      }
+      proved require after.ends_debts_openly(before)
     }
   }
 
@@ -348,6 +329,26 @@ pub State is saved_state.Stored {
   }
 }
 
+// Whether each correction that a class has stopped owing since `before` ended in a way that's
+// logged.
+pub spec fn State.ends_debts_openly(self, before: State) -> Bool {
+  every id: Text, lesson: Int, number: Int {
+    if before.is_valid() and before.owes(id, lesson, number) and not @owes(id, lesson, number) {
+      @teachings.row((id, lesson)) is none
+        or has_gone_over(@teachings.row((id, lesson)), number)
+        or any undone: Int {
+          before.covers(lesson, number, undone)
+            and has_gone_over(before.teachings.row((id, lesson)), undone)
+            and not has_gone_over(@teachings.row((id, lesson)), undone)
+        }
+        or (not identical(
+          @reassessments.row((lesson, number)),
+          before.reassessments.row((lesson, number)),
+        ) and @lets_off(before, id, lesson, number))
+    }
+  }
+}
+
 // Whether `holds` is true of the newest entry of each revision that's been reassessed since
 // `before`.
 fn State.all_reassessed(self, before: State, holds: fn(Int, Int, Reassessment) -> Bool) -> Bool {
@@ -357,10 +358,20 @@ fn State.all_reassessed(self, before: State, holds: fn(Int, Int, Reassessment) -
   })
 }
 
-// Whether the class owed that correction, and now wouldn't even if its mark had stayed as it was.
 fn is_let_off(class_id: Str, lesson: Int, number: Int, before: State, after: State) -> Bool {
+  claim result == after.lets_off(before, class_id, lesson, number)
+
   before.would_owe(class_id, lesson, number, before.wrong_since(lesson, number))
     and not before.would_owe(class_id, lesson, number, after.wrong_since(lesson, number))
+}
+
+fn State.has_logged_let_offs(self, before: State, lesson: Int, number: Int) -> Bool {
+  claim result == @logs_let_offs(before, lesson, number)
+
+  @classes.keys_in(:all).all(id => {
+    not is_let_off(id, lesson, number, before, self)
+      or @has_new_entry(before, id, :let_off(lesson, number))
+  })
 }
 
 // Whether `holds` is true of each correction that `now` has gone over and `was` hadn't.
@@ -387,6 +398,8 @@ fn State.has_logged(self, before: State, class_id: Str, event: Event) -> Bool {
 
 // The same, by reading the class's whole logbook. A proof can follow this through a loop.
 fn State.has_new_entry(self, before: State, class_id: Str, event: Event) -> Bool {
+  claim result == @has_gained(before, class_id, event)
+
   @logbook.keys_in(:under(class_id))
     .any(key => not before.logbook.has(key) and @logbook.get(key)?.event == event)
 }

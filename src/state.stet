@@ -338,7 +338,13 @@ pub fn State.log(edit self, edit tx: saved_state.Tx, class_id: Str, take event: 
 }
 
 pub fn State.log_for_each(edit self, edit tx: saved_state.Tx, class_ids: [Text], event: Event) {
-  claim every class_id in class_ids { @has_new_entry(old self, class_id, event) }
+  claim every class_id in class_ids { @has_gained(old self, class_id, event) }
+  claim every key: (Text, Text) {
+    identical(@logbook.row(key), (old self).logbook.row(key))
+      or ((old self).logbook.row(key) is none
+        and class_ids.has(key.0)
+        and @logbook.row(key) == LogEntry { event, made: Stamp(tx) })
+  }
 
   spec var entry_ids: List<Text> = []
   for done, class_id in class_ids {

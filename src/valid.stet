@@ -60,7 +60,7 @@ pub spec fn Teaching.has_learned(self, number: Int) -> Bool {
 }
 
 // Whether the correction, if it were wrong since `since`, would cover a class with this mark.
-spec fn State.reaches(self, lesson: Int, correction: Int, since: Int?, mark: Teaching) -> Bool {
+pub spec fn State.reaches(self, lesson: Int, correction: Int, since: Int?, mark: Teaching) -> Bool {
   any number: Int {
     mark.has_learned(number) and @is_within(lesson, correction, since, number)
   }
@@ -95,6 +95,30 @@ pub spec fn State.owes(self, class_id: Str, lesson: Int, correction: Int) -> Boo
   @covers_class(class_id, lesson, correction)
     and @teachings.row((class_id, lesson)) is some(mark)
     and not mark.catch_ups.has(correction)
+}
+
+// Whether the class's logbook has gained an entry for `event` since `before`.
+pub spec fn State.has_gained(self, before: State, class_id: Str, event: Event) -> Bool {
+  any entry_id: Text {
+    before.logbook.row((class_id, entry_id)) is none
+      and @logbook.row((class_id, entry_id))?.event == event
+  }
+}
+
+// Whether the class owed that correction, and now wouldn't even if its mark had stayed as it was.
+spec fn State.lets_off(self, before: State, class_id: Str, lesson: Int, number: Int) -> Bool {
+  before.owes(class_id, lesson, number)
+    and before.teachings.row((class_id, lesson)) is some(mark)
+    and not before.reaches(lesson, number, @assessment(lesson, number), mark)
+}
+
+// Whether each class that's been let off that correction since `before` has a line that says so.
+pub spec fn State.logs_let_offs(self, before: State, lesson: Int, number: Int) -> Bool {
+  every id: Text {
+    if @classes.row(id) is not none and @lets_off(before, id, lesson, number) {
+      @has_gained(before, id, :let_off(lesson, number))
+    }
+  }
 }
 
 pub proof fn State.has_first_revision(self, lesson: Int, number: Int) {

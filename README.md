@@ -1,6 +1,6 @@
 # Which Version Was Taught
 
-A lesson register for woodwork teachers who share one set of plans. It reads like a workshop manual, with numbered lessons and revision bars in the margin. Marking a lesson taught pins the class to the revision that it received, and each correction that covers that revision, or one that the class has since gone over, appears against the class until its teacher has gone over it. A correction says since when the plan was wrong, and a revision can be reassessed later from the lesson's history. NOTES.md has the rules.
+A lesson register for woodwork teachers who share one set of plans. It reads like a workshop manual, with numbered lessons and revision bars in the margin. Marking a lesson taught pins the class to the revision that it received, and each correction that covers that revision, or one that the class has since gone over, appears against the class until its teacher has gone over it. A correction says since when the plan was wrong, and a revision can be reassessed later from the lesson's history. Restoring wording from before a correction can withdraw that correction too. NOTES.md has the rules.
 
 ## Starting it
 
@@ -14,8 +14,10 @@ Open http://127.0.0.1:8081, and sign in with those as the head of department. Th
 
 ## Limits
 - The register doesn't try to tell which passage was wrong. Going over a revision counts as learning all of its wording, so a class may be listed under a correction for a catch-up on another step.
+- A catch-up has no Undo once it shows only in the logbook, as when its correction has been withdrawn, though it can still make the class owe a later one. If it was a mistake, the class's teacher can take back the lesson's mark on the class's page, and mark it again with the same revision and day. That removes all of the class's catch-ups for the lesson, so they then record the real ones again. Any others that showed only in the logbook can't be recorded again.
 - The history has no size limit, and the register, Corrections, each lesson's history and each class's page all fetch every correction. Those screens were seen to fail for everyone at about 1,300 corrections of the longest plan, and still worked at 800. That would be for good, since revisions are never removed. Forty lessons with 200 corrections and 60 classes come to 3 MB.
 - A correction that's wrong since after a class's revision makes the server compare that class's plan with every later one. With 800 revisions of the longest plan and 60 classes, that took 0.9 s, and such a reassessment took 2.5 s. If each class had also gone over 400 of them, those took 1.5 s and 2.8 s.
+- Nothing limits how many corrections one restore withdraws, but a request gets 10 s of processor time. With the longest plan and 60 classes, 10 took 0.01 s and 600 took 7 s, and 800 were refused with nothing saved. If they were all wrong since after the classes' revision, 100 took 4 s and 200 were refused. Some then have to be withdrawn with Reassess first.
 - Nothing limits how often a revision is reassessed. Its entries are saved together, and are all sent with it. After 1,000 with the longest reasons, the next took 30 ms, and they came to 2 MB.
 - Letters of different alphabets count as different, even if they look the same. So "Ruth Okafor" with a Cyrillic "а" is accepted beside the Latin one.
 - Nothing limits how many names someone goes through, and each new name is compared with all of their colleagues'. With 9,000 of the longest, a rename took 0.6 s.
@@ -42,7 +44,8 @@ The rules about whose class it is, whose account and time are recorded, and one 
 
 ### Proved of the calls that the page makes
 Here a class *owes* a correction if its latest assessment covers a revision that the class was taught or has gone over, as NOTES.md defines that, and the class hasn't gone over the correction.
-- **Revising and restoring** are accepted exactly when they have a note, are made from the newest revision and change its wording, ignoring spaces at either end of a passage. A correction also has to be wrong since an earlier revision. They add one revision, with the wording, note, flag and "wrong since" that the teacher chose, and clear no correction.
+- **Revising, and restoring with the box unticked,** are accepted exactly when they have a note, are made from the newest revision and change its wording, ignoring spaces at either end of a passage. A correction also has to be wrong since an earlier revision. They add one revision, with the wording, note, flag and "wrong since" that the teacher chose, and clear no correction. Such a restore changes no reassessment, mark or logbook.
+- **Restoring with the box ticked** is accepted exactly when an unticked restore would be, the form has the lesson's present count of reassessments, and each correction that it names is named once, covers the restored revision and is one that this teacher may withdraw. It then adds the same revision, withdraws just the named corrections with the note as their reason, and changes no pin or catch-up. Each class that owed one is let off it with a logbook line, and no class is let off any other. Counting the reassessments is only tested, and so is that the form names the corrections that it warns of, and the classes that would be let off. That a refused call saves nothing rests on the store, and is tested with crashes and disk faults.
 - **Reassessing** is accepted exactly when it's of a revision after the first, from a form that has seen all of its reassessments, and makes a possible change that this teacher may make. It saves the choice and the reason, and changes no revision, pin or catch-up. It lets classes off no other correction, and off this one only for its author or the head.
 - **The classes that would owe a correction,** which the forms ask for, are exactly those that it would cover and that haven't gone over it. The page works out from those who begins to owe it and who is let off, which is only tested.
 - **Marking a class taught** is accepted exactly when it's the teacher's own class, it has no mark for that lesson, the revision exists and the day is possible. It saves the revision and the day that were named. No time zone stops a teacher from marking a lesson that they've really taught.

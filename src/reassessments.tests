@@ -4,6 +4,7 @@ import ./account { mailed_code, signed_in }
 import ./classes { tabs_in, tabs_of }
 import ./corrections { counts, summary, widening_the_waste }
 import ./main { play, play_on }
+import ./marks { teach }
 import ./reset
 import ./revisions { rewrite, working_copy }
 import ./sample
@@ -462,6 +463,23 @@ test "undoing a catch-up ends what rested on it, and a withdrawal lets off those
     expect logbook_sizes(ruth) == [10, 5, 5, 3, 2, 1]
     send(signed_in("dev"), 2, 4, none)
     expect logbook_sizes(ruth) == [10, 6, 6, 4, 3, 1] and counts() == [3, 2, 0]
+  })
+}
+
+test "a catch-up that shows only in the logbook has no Undo, but goes if the mark is made again"
+    with test_tabs {
+  set_time_limit(120s)
+  play(() => {
+    (head, ruth) = sample.loaded()
+    head.send(restoring_over([2, 3], wrong_since: 2))
+    tab = ruth.open_tab("/lessons/2/history")
+    expect summary(ruth)[0] == "2.4: 7A! 7B! 7C! 8A! 8B!"
+      and tab.count(css("button", text: "Undo")) == 0
+    tab.visit("/classes/7A")
+    tab.click("Take back the mark for lesson 2")
+    tab.click("Take it back")
+    teach(ruth, "7A", 1, lesson: 2)
+    expect summary(ruth)[0] == "2.4: 7B! 7C! 8A! 8B!"
   })
 }
 

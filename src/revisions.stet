@@ -108,10 +108,16 @@ export mutation restore(
   }
 
   latest = db.latest_number(lesson)
+  prove if db.is_valid() and latest >= 1 { db.revisions.row((lesson, latest)) is not none }
+  prove if db.is_valid() and is_newest(db, lesson, seen.value) { seen.value == latest }
+
   plan = access.revision(db, user, lesson, source).plan
   revision = Revision { ..issued(plan, note, kind, wrong_since, Stamp(tx)), restored_from: source }
   seen.check_unchanged(latest, message: outdated)
   append(edit db, lesson, seen.value, revision)
+  prove every other_lesson: Int, correction: Int, pin: Int {
+    if (old db).covers(other_lesson, correction, pin) { db.covers(other_lesson, correction, pin) }
+  }
 }
 
 pub spec fn can_restore(

@@ -24,9 +24,9 @@ Open http://127.0.0.1:8081, and sign in with those as the head of department. Th
 
 ## What's proved and what's tested
 ### Proved of every change
-These rules (src/rules.stet) are checked on every change, and are proved for every change but one. Loading the fixed sample calls `skip_proof`, and so is only checked and tested. package.stet lets no other file call that.
+These rules (src/rules.stet) are proved of every change except loading the sample. That calls `skip_proof`, so it's only checked as it runs, and tested. package.stet lets no other file do so.
 - A past revision is never changed or removed, and a new one leaves no gap in the numbers. A first revision is never a correction, and any other correction is wrong since an earlier revision.
-- A reassessment is never changed or removed. It's of a revision after the first, changes its assessment, and truly says from what.
+- A reassessment is never changed or removed. It's of a revision after the first, changes its flag or its "wrong since", and records what they were before.
 - Only a revision's author or the head of department can move its "wrong since" later, or withdraw its flag.
 - A revision that says it restores another has exactly that one's wording.
 - Only a class's own teacher can mark it taught or caught up, or take either back.
@@ -34,7 +34,7 @@ These rules (src/rules.stet) are checked on every change, and are proved for eve
 - A catch-up is only recorded for a correction that covers the class. A change that records one records no other, and touches no other mark.
 - A class is never removed. Only the head of department can change a colleague's class, or hand one over.
 - Each mark, catch-up, undoing, letting off, hand-over, archiving and return to the register adds an entry to that class's logbook that says so. No entry records something that didn't happen, and none is changed or removed.
-- A class only stops owing a correction when it goes over it, is let off it, or has its mark or a catch-up that the correction covers taken back, so there's always such an entry.
+- A class only stops owing a correction in a way that its logbook records: it goes over it, it's let off it, or its teacher takes back the mark or the catch-up that made it owe it.
 - Every revision, reassessment, mark, catch-up and logbook entry has the caller's account and the present time.
 - Only the head of department can set someone else's name.
 - Nobody is given a name that reads like another account's, or that has characters which can't be seen. Which names those are is only tested, and a name from before these rules stays until it's changed.
@@ -43,23 +43,32 @@ These rules (src/rules.stet) are checked on every change, and are proved for eve
 The rules about whose class it is, whose account and time are recorded, and one catch-up at a time have an exception for the sample. In an empty register, the head may write a history in the names of accounts that the same change creates, and mark those accounts' classes.
 
 ### Proved of the calls that the page makes
-Here a class *owes* a correction if its latest assessment covers a revision that the class was taught or has gone over, as NOTES.md defines that, and the class hasn't gone over the correction.
-- **Revising, and restoring with the box unticked,** are accepted exactly when they have a note, are made from the newest revision and change its wording, ignoring spaces at either end of a passage. A correction also has to be wrong since an earlier revision. They add one revision, with the wording, note, flag and "wrong since" that the teacher chose, and clear no correction. Such a restore changes no reassessment, mark or logbook.
-- **Restoring with the box ticked** is accepted exactly when an unticked restore would be, the form has the lesson's present count of reassessments, and each correction that it names is named once, covers the restored revision and is one that this teacher may withdraw. It then adds the same revision, withdraws just the named corrections with the note as their reason, and changes no pin or catch-up. Each class that owed one is let off it with a logbook line, and no class is let off any other. Counting the reassessments is only tested, and so is that the form names the corrections that it warns of, and the classes that would be let off. That a refused call saves nothing rests on the store, and is tested with crashes and disk faults.
-- **Reassessing** is accepted exactly when it's of a revision after the first, from a form that has seen all of its reassessments, and makes a possible change that this teacher may make. It saves the choice and the reason, and changes no revision, pin or catch-up. It lets classes off no other correction, and off this one only for its author or the head.
-- **The classes that would owe a correction,** which the forms ask for, are exactly those that it would cover and that haven't gone over it. The page works out from those who begins to owe it and who is let off, which is only tested.
-- **Marking a class taught** is accepted exactly when it's the teacher's own class, it has no mark for that lesson, the revision exists and the day is possible. It saves the revision and the day that were named. No time zone stops a teacher from marking a lesson that they've really taught.
-- **Going over a correction** that a class owes is always accepted from its own teacher. It clears that one for that class, and no other, and the class begins to owe only corrections that cover that revision. Taking it back makes that one owed again if it still covers the class, and ends just what rested on that catch-up alone. Taking back a mark removes just that mark.
-- **The list of corrections** has every revision that's now a correction, with its "wrong since", and nothing else. Under each are exactly the classes that it covers, with the revision that each received, the day, and whether it still owes it. A catch-up is named exactly when the correction doesn't cover the pin, and it's the earliest that the correction does cover.
-- **The register, and the marks beside a lesson,** have every class that isn't archived. They and a class's own page are sent each real pin, with exactly the corrections that are owed and those that cover it and have been gone over.
+These are proofs about the server. What the page sends to it, and how the page draws the answers, are only tested.
+
+A correction *covers* the revision that it's now wrong since, each later one before its own, and any earlier one that reads the same as one of those. It never covers a revision after its own, even one that restores the wrong wording. It covers a class that was taught a covered revision or has gone over one, and that class *owes* it until it has gone over the correction too.
+- **Revising, and restoring with the box unticked,** are accepted exactly when they have a note, say that they were made from the newest revision, and change its wording. Spaces at either end of a passage don't count, and a correction has to be wrong since an earlier revision. They add one revision, with the wording, note, flag and "wrong since" that the teacher chose, and change no mark.
+  - The new revision clears no correction, and such a restore changes nothing else. That revising withdraws no flag is only tested.
+  - The page merges typing that's taken up again later with the newest revision, so only the page can refuse it as outdated. That isn't proved, and REVIEWS.md has two ways in which it fails.
+- **Restoring with the box ticked** adds the same revision, and withdraws just the corrections that the page names, with the note as their reason. Each class that owed one is let off it with a logbook line. No class is let off any other, and no pin or catch-up changes.
+  - It's accepted exactly when an unticked restore would be, the form has seen as many reassessments as the lesson has, and each correction is named once, covers the restored revision and is one that this teacher may withdraw.
+  - Counting the reassessments is only tested, and so is that the page names the corrections that it warned of. That a refused call saves nothing rests on the store, and is tested with crashes and disk faults.
+- **Reassessing** is accepted exactly when it's of a revision after the first, the form has seen all of that revision's reassessments, and it changes the flag or "wrong since" in a way that this teacher may. It saves the choice and the reason, and changes no revision, pin or catch-up. It lets classes off no other correction, and only the author or the head can let them off this one.
+- **The classes that would owe a correction** are exactly those that it would cover and that haven't gone over it. The names that a form then shows, of who begins to owe it and who is let off, are only tested.
+- **Marking a class taught** is accepted exactly when it's the teacher's own class, it has no mark for that lesson, the revision exists and the day is possible in some time zone. That rules out a future day, and one before the revision was written, unless it's the first. It saves the revision and the day that were named.
+- **Going over a correction** that a class owes is always accepted from its own teacher. It clears just that correction, for just that class. The class has then learned its wording, so it begins to owe any correction of that which it hasn't gone over.
+- **Taking back a catch-up** makes that correction owed again if it still covers the class, and ends only what the class owed because of that catch-up alone. **Taking back a mark** removes that mark with its catch-ups, and no other.
+- **The list of corrections** has every revision that's now a correction, with its "wrong since", and nothing else. Under each are exactly the classes that it covers, with the revision that each received, the day, and whether it still owes it. If a class is there only because of its catch-ups, the earliest one that's covered is named.
+- **The register, and the marks beside a lesson,** have every class that isn't archived. There and on a class's own page, each mark has its real pin, exactly the corrections that the class owes, and exactly those that cover the class and have been gone over.
 - **Renaming a class or handing it over** changes no mark, and takes no class out of the register. A hand-over goes to the teacher who was chosen.
 - **Archiving a class or returning it** is accepted exactly from its teacher or the head, whatever it owes, and changes no mark.
 - **The count beside Corrections** is never 0 while one of the teacher's current classes owes one. Its exact value is only tested.
 - **A lesson's history** has every revision in order, as it was saved, with its latest assessment and every reassessment, under people's present names.
 
-Several of these rest on the saved rows being valid (src/valid.stet). It's proved that rows which pass the store's invariants are, and a new build checks those before it starts.
+Several of these assume that the saved rows are valid (src/valid.stet). A new build checks the rows before it starts, and it's proved that passing those checks is enough.
 
-These proofs cover each export's own function, for calls that don't panic. They trust Stet's store, and stop short of signing in, HTTP and the page. The one proof on the page is of which tab a correction belongs under: Settled exactly when no class that's listed with it owes it, and Still to go over exactly when one that isn't archived does. What the page sends, and how it draws an answer, are only tested. That includes refusing outdated typing that the page has merged with a newer revision, since the server can't tell that it was outdated.
+These proofs cover each export's own function, for calls that don't panic or run out of time or memory (see Limits). They trust Stet's store, and stop short of signing in and HTTP.
+
+The one proof on the page is of which tab a correction belongs under. It's under Settled exactly when no class that's listed with it owes it, and under Still to go over exactly when a class that isn't archived does.
 
 ### Only checked on every change
 - Once someone has joined, only they can change their name.

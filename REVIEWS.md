@@ -42,3 +42,37 @@ These follow README.md and NOTES.md, but could hurt someone.
 - **Size:** with 40 lessons and 60 classes, the register took 2.8 s in Chromium. With 100 revisions, a plan of 15 steps opened in 0.2 s, and the longest plan in 18 s. Withdrawing 900 corrections at once was refused with nothing saved, as README.md says.
 
 Not tried: a real mail relay, backups, and any browser but Chromium.
+
+## 2027-01-08, second review, of d3372b0
+The code is as the first review found it, and its findings aren't repeated. Two more bugs, both small and on the page. Neither loses data, and none was found in the server.
+
+### Bugs, worst first
+Each starts from a freshly loaded sample, and was seen both in a scene and in Chromium with the built server.
+
+**5. A step whose wording never changed is shown in the manual as removed, and as corrected.**
+- Input: Ruth revises lesson 2, and removes step 6 by mistake. She puts it back with "Add a step", in the same words and the same place. She changes step 5, and issues that as a correction. She opens lesson 2 and chooses "Changes since rev 3".
+- Right answer: only step 2.5 has a bar. The page's key says that a bar "marks a change", and the card on what the bars mark lists step 5 alone.
+- What it did: it drew three red bars, "Corrected in revision 4". One is on 2.5, one on the unchanged 2.6, and one on a struck-out line between them, "Removed: Hatch the waste, and have a partner check before you cut." So the page says that a correction removed a check which is still in the plan.
+
+**6. Outdated typing is saved with no refusal and no notice, if the editor has been opened at another spelling of its address.**
+- Input: Ruth opens Revise on lesson 2, changes step 1, types a note and clicks Manual. Dev corrects step 3. Ruth opens /lessons/2/revise/, with a slash at the end, and leaves it untouched. She opens /lessons/2/revise, chooses Improvement and presses "Issue revision" once.
+- Right answer: it's refused once and Dev's change is shown (SPEC.md, and NOTES.md on typing that's taken up again). That's what happens without the visit in between.
+- What it did: it showed no notice, and the first press issued revision 5, merged with Dev's. /lessons/02/revise does the same. It's the harm of bug 3, with one tab and no outage, but it takes an address that's typed by hand.
+
+### For the owner to decide
+Nothing in SPEC.md, README.md or NOTES.md rules these out, but they could hurt someone.
+- **Should disabling a head end the invitations that they sent?** Gil, a head, invites a second address of his own as a head, and is then disabled. The link still works, and its new account demoted the head who had disabled him. Until it's used, the invitation is listed in People and can be deleted.
+- **Should a class be told to go over a correction that has itself been corrected?** Dev corrects step 3 of lesson 3 again, in revision 3, and goes over that with 7B. 7B still owes revision 2, whose dialog offers the wording that's now known to be wrong, and says only that the plan "has been revised again since". After that 7B is "Caught up", though the last thing it learned was wrong.
+- **Should a restore that's a correction begin as "wrong since revision 1"?** Dev restores lesson 3's revision 1 as a correction, with the box ticked, and leaves that choice alone. The form says that 7B will be let off, and also that the new correction will appear against it. 7B is then told to go over the very wording that it was taught.
+- **Should a click outside a dialog throw its typing away?** A restore is refused as outdated, with its note kept. One click beside the dialog closes it without asking, and the note is gone when it's opened again.
+- **Is it all right that tabs share their typing on a local network?** Over plain HTTP, which README.md offers, a second tab of an editor takes over the first one's typing, and Cancel there erases it from both. At the loopback address the first tab keeps it.
+- **Should the register be usable with no mail relay?** The released server then refuses every invitation, with "This site can't send email yet", and refuses to print mail if other machines can reach it. README.md's "Until mail is set up, their links are printed in the server's log" holds for `stet run`, and it doesn't say that a relay is needed online.
+
+### What else was tried, and held
+- **Two editors at once:** 60 combinations of moving, adding, removing and rewording steps, with the first teacher staying in the editor or leaving it. No change was lost or overwritten unasked. Bug 4's second refusal also comes when her typing only moves or removes a step, and he adds one.
+- **Refusals:** reloading or typing on at each stage of a clash, a second revision after "Keep mine", an edit that failed offline, a full device, and two teachers taking turns at one browser. Also forms left for 15 minutes after a colleague's change, and a "wrong since" that a colleague's flag disables under an open form.
+- **Accounts and mail,** through a small relay on the loopback address: a refused address, an outage with a kill, a link used twice, invitations that were sent again, withdrawn or disabled, and restarts after the first head was demoted or ADMIN_EMAIL changed. README.md's steps for inviting someone under `stet run --watch` work.
+- **In Chromium:** double clicks on Undo, Remove, Disable and the role buttons, marking by keyboard, the time zones 14 hours ahead and 11 behind, eight tabs at once, and the print styles. In scenes, a page that's open for 10 hours or through a restart still announces a correction.
+- **Size and odd text:** with the longest plan, a key in the editor took under 0.1 s. With 3,000 lines in its passages all changed, its history opened in 2.5 s. Markup, emoji and extreme step ids came through whole. A space added at the end of a title, an aim or a caution shows in a comparison, though it gets no bar and can't be saved alone.
+
+Not tried: backups, since `stet deploy docker` needs a tool that isn't installed here, a relay with TLS or a login, and any browser but Chromium.

@@ -1,10 +1,12 @@
-import calls { Edit }
-import test_tabs { css }
-import server/scenarios { anonymous, becomes_true, kill, start, wait }
-import ../share/plans { Step, StepText, Steps, Title }
-import ./account { joined }
+import calls { Edit, Seen }
+import test_tabs { BrowserTab, css }
+import server/scenarios { TestClient, anonymous, becomes_true, kill, start, wait }
+import ../share/plans { Passage, Step, StepText, Steps, Title }
+import ./account { joined, signed_in }
+import ./corrections { summary }
 import ./main { play }
 import ./revisions { WorkingCopy, department, rewrite, working_copy }
+import ./sample
 
 // The steps' ids are their positions.
 pub fn plan_of(texts: [Str], title: Title = "Marking out") -> Plan {
@@ -143,5 +145,64 @@ test "an edit of every part shows beside the page, and in the contents" with sce
     tab.click("Marking out well")
     expect tab.texts(css("aside ins")) == ["well", "Square", "Rule", "Sharp"]
     expect tab.count(css(".bar")) == 4
+  })
+}
+
+// Reads each bar since that revision, with the start of its passage, as in "2.3 red 2".
+pub fn bars_in(tab: BrowserTab, lesson: Int, since: Int) -> List<Text> {
+  tab.visit("/lessons/{lesson}?since={since}")
+  (numbers, passages) = (tab.texts(css(".bar")), tab.texts(css(".bar + *")))
+  red = tab.texts(css(".bar.red + *"))
+  List.filled_by(numbers.size, i => {
+    "{passages[i].cut(' ').0} {if red.has(passages[i]) { "red" } else { "plain" }} {numbers[i]}"
+  })
+}
+
+fn restore(teacher: TestClient, lesson: Int, source: Int) {
+  seen = Seen.of(working_copy(teacher, lesson).revision)
+  teacher.send(Server.revisions.restore(lesson, source, seen, "Back.", :improvement))
+}
+
+fn add_to_caution(teacher: TestClient, lesson: Int, words: Str) {
+  from = working_copy(teacher, lesson)
+  safety = Passage.of("{from.plan.safety} {words}") else panic("too long")
+  typed = WorkingCopy { ..from, plan: Plan { ..from.plan, safety }, note: "More." }
+  _ = teacher.send(Server.revisions.revise(lesson, Edit.of(from, typed), :improvement))
+}
+
+test "an unsafe caution that's restored isn't flagged as its own correction"
+    with scenarios, test_tabs {
+  play(() => {
+    (_, ruth) = sample.loaded()
+    tab = ruth.open_tab("/lessons/5")
+    restore(signed_in("moira"), 5, 1)
+    expect bars_in(tab, 5, since: 1).is_empty()
+    expect bars_in(tab, 5, since: 2) == ["Caution plain 3"]
+    expect summary(ruth).has("5.2: 7A!")
+    add_to_caution(signed_in("dev"), 5, "Take care.")
+    expect bars_in(tab, 5, since: 1) == ["Caution plain 4"]
+  })
+}
+
+test "a corrected caution that's added to keeps its red bar" with scenarios, test_tabs {
+  play(() => {
+    (_, ruth) = sample.loaded()
+    add_to_caution(signed_in("dev"), 5, "Take care.")
+    expect bars_in(ruth.open_tab("/"), 5, since: 1) == ["Caution red 2"]
+  })
+}
+
+test "a restore takes the red bars off just the corrections that it undoes"
+    with scenarios, test_tabs {
+  play(() => {
+    (_, ruth) = sample.loaded()
+    (tab, source) = (ruth.open_tab("/"), each(2, 1))
+    restore(ruth, 2, source)
+    if source == 2 {
+      expect bars_in(tab, 2, since: 1) == ["2.3 red 2"]
+    } else {
+      expect bars_in(tab, 2, since: 1).is_empty()
+      expect bars_in(tab, 2, since: 2) == ["2.3 plain 4"]
+    }
   })
 }

@@ -70,3 +70,127 @@ test "every step is drawn once and in order, and none changes without a bar" {
     expect line.bar is not none or span[0].plan.steps.any(step => step.text == line.text)
   }
 }
+
+// ## Any history
+
+// A passage has one of three wordings, and 0 leaves it out.
+type Choice = Int where 0 <= it <= 3
+type Slot = Int where 0 <= it <= 3
+data Rewording { choice: Choice, is_correction: Bool }
+
+// Follows the rules forwards, keeping a list of the corrections that still count.
+fn right_bar(all: [Rewording], since: Int) -> Bar? {
+  var corrections = List<Int>(), newest = 0
+  for i in 1..all.size {
+    choice = all[i].choice
+    if choice == all[i - 1].choice { continue }
+    if all[..i].find_last_where(it => it.choice == choice) is some(earlier) {
+      corrections.retain(number => number <= earlier + 1)
+    }
+
+    newest = i + 1
+    if all[i].is_correction { corrections.push(newest) }
+  }
+
+  if all[since - 1].choice == all[all.size - 1].choice { return none }
+  red = corrections.last_where(number => number > since)
+  Bar { revision: red else newest, is_correction: red is not none }
+}
+
+test "however a passage comes and goes, its bar is the one that the rules give" (
+  all: [Rewording; 6],
+) {
+  history = span_of(
+    all
+      .map(it => {
+        "a{if it.choice == 0 { "" } else { " b{it.choice}" }} c{if it.is_correction { "!" } else { "" }}"
+      })
+      .map(it => it[..])
+  )
+
+  for shown in 1..=all.size {
+    for since in 1..=shown {
+      (span, right) = (history[since - 1..shown], right_bar(all[..shown], since))
+      expect for_passage(span, plan => plan.steps.map(it => Text(it.text)).join(" ")) == right
+      expect method(span).filter_map(line => line.bar) == [right].filter_map(it => it)
+    }
+  }
+}
+
+type Edit =
+  | reword(at: Slot, choice: Choice)
+  | move(at: Slot, to: Slot)
+  | remove(at: Slot)
+  | add(at: Slot)
+  | restore(back: Slot)
+
+// Starts from four steps, and makes a revision of each edit.
+fn versions_after(edits: [(Edit, Bool)]) -> List<Text> {
+  var plans: List<List<Text>> = [["a", "b", "c", "d"]], versions: List<Text> = ["a b c d"]
+  for i, (change, is_correction) in edits {
+    var steps = copy plans[i]
+    match change {
+      :reword(at, choice) => {
+        letter = Text(steps[at % steps.size].first_bytes(1))
+        steps[at % steps.size] = if choice == 0 { letter } else { "{letter}{choice}" }
+      }
+      :move(at, to) => {
+        step = steps.remove(at % steps.size)
+        steps.insert(min(to, steps.size), step)
+      }
+      :remove(at) => if steps.size > 1 { _ = steps.remove(at % steps.size) }
+      :add(at) => steps.insert(min(at, steps.size), Text("nopqrstuvw"[i..i + 1]))
+      :restore(back) => steps = plans[max(0, i - 1 - back)]
+    }
+
+    versions.push("{steps.join(" ")}{if is_correction { "!" } else { "" }}")
+    plans.push(steps)
+  }
+
+  versions
+}
+
+fn words_in(revision: Revision) -> List<Text> { revision.plan.steps.map(it => Text(it.text)) }
+
+// Whether both have that step, and it's on the same side of every other that they share.
+fn is_unchanged(word: Str, was: [Text], now: [Text]) -> Bool {
+  (some(from), some(to)) = (was.find(word), now.find(word)) else return false
+  was.all(other => {
+    at = now.find_where(it => it[0] == other[0]) else return true
+    was[..from].has(other) == (at < to)
+  })
+}
+
+// Says what has to be true of the bars, however the steps were edited.
+fn check_bars(history: [Revision], since: Int, lines: [MethodLine]) {
+  (was, now) = (words_in(history[since - 1]), words_in(history[history.size - 1]))
+  expect lines.filter(it => it.position is not none).map(it => it.text) == now
+
+  // The steps that have no bar were all there before, in that order.
+  unmarked = lines.filter(it => it.bar is none).map(it => it.text)
+  expect was.filter(word => unmarked.has(word)) == unmarked
+  expect lines.filter(it => it.position is none).map(it => it.text)
+    == was.filter(word => not now.any(it => it[0] == word[0]))
+
+  for line in lines {
+    bar = line.bar else continue
+    expect bar.revision > since and not is_unchanged(line.text, was, now)
+    if not bar.is_correction { continue }
+    (replaced, correction) = (words_in(history[bar.revision - 2]), history[bar.revision - 1])
+    expect correction.is_correction() and not is_unchanged(line.text, replaced, now)
+    if line.position is not none {
+      expect words_in(correction).has(line.text) or not replaced.has(line.text)
+    }
+  }
+}
+
+test "after any edits, only what differs has a bar, and a red one never marks what it replaced" (
+  edits: [(Edit, Bool); 6],
+) {
+  history = span_of(versions_after(edits).map(it => it[..]))
+  for shown in 1..=history.size {
+    for since in 1..=shown {
+      check_bars(history[..shown], since, method(history[since - 1..shown]))
+    }
+  }
+}

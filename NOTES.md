@@ -22,6 +22,7 @@ Plans:
 - A restore and its withdrawals are saved together, or none of them is.
 - A restore never withdraws a correction that its form didn't show, or any when the box is unticked.
 - An edit made from an outdated copy is refused. What was typed is kept, and the colleague's change is shown.
+- A red bar never marks a passage that has gone back to what that correction replaced.
 - A reassessment changes no past revision, and is itself never changed or removed. It records who made it, when, from what to what, and why.
 
 Classes:
@@ -67,6 +68,8 @@ The sample:
 - A teacher can take back a mark. Its catch-ups, and the corrections that it owed, go with it.
 - A lesson that's open doesn't change when a colleague revises it. It says that it has been superseded, and that it has been corrected if a correction covers it.
 - Unless the reader chooses, the bars mark what has changed since the oldest revision that a class in the register was taught, or else since the previous one.
+- A passage that reads as in the revision compared with, and hasn't moved, has no bar. Any other's bar names the newest correction that changed it, or failing that the newest revision that did.
+- When a revision takes a passage back to any earlier wording, the corrections since it last read that way no longer give it a red bar. Other rewording doesn't hide a correction. A move only counts while the step is still on its new side of one that it passed.
 - After an outdated edit is refused, the form has both people's changes, and asks which to keep where they overlap. It can then be issued.
 - Typing that's taken up again later is refused once if the plan has been revised since it began, even after a sign-out. The note is kept and discarded with the plan's typing, and is shown to nobody else. The choice of correction or improvement, and "wrong since", aren't kept through a sign-out.
 - Discard starts the editor afresh from the newest revision, and any later one gets the next edit refused once. Starting afresh waits until the device has no other unsaved typing for the lesson, such as another tab's, which takes the place of what was discarded.

@@ -1,9 +1,9 @@
-import ../../share/plans { StepText, Steps }
+import ../../share/plans { Step, StepText, Steps }
 import ../../share/history { Signature }
 
 // Each version is its steps, as words. A word's first letter is the step's id, so "b2" is a new
 // wording of "b". A version that ends in "!" is a correction.
-fn span_of(versions: [Str]) -> List<Revision> {
+fn history_of(versions: [Str]) -> List<Revision> {
   List.filled_by(versions.size, i => {
     (words, flag) = versions[i].cut('!')
     steps = words.split(' ').list().map(word => {
@@ -28,8 +28,8 @@ fn span_of(versions: [Str]) -> List<Revision> {
 }
 
 // Writes a removed step in brackets, and a bar as "|" and its revision's number.
-fn margin(versions: [Str]) -> Text {
-  lines = method(span_of(versions)).map(line => {
+fn margin(versions: [Str], since: Int = 1) -> Text {
+  lines = method(history_of(versions), since).map(line => {
     text = if line.position is none { "[{line.text}]" } else { line.text }
     bar = line.bar else return text
     "{text}|{bar.revision}{if bar.is_correction { "!" } else { "" }}"
@@ -50,8 +50,9 @@ test "a step that's removed or moved has a bar" {
 }
 
 test "a space at the end of a passage gets no bar" {
-  span = span_of(["a", "a\u{a0}"])
-  expect method(span)[0].bar is none and for_passage(span, plan => plan.steps[0].text) is none
+  history = history_of(["a", "a\u{a0}"])
+  expect method(history, 1)[0].bar is none
+    and for_passage(history, 1, plan => plan.steps[0].text) is none
 }
 
 test "a later improvement doesn't hide a correction" {
@@ -60,14 +61,29 @@ test "a later improvement doesn't hide a correction" {
   expect margin(["a", "a2", "a3"]) == "a3|3"
 }
 
+test "going back to any earlier wording takes the red bar off the corrections in between" {
+  expect margin(["a", "a2!", "a", "a3"]) == "a3|4"
+  expect margin(["a", "a2", "a3!", "a"], since: 2) == "a|4"
+  expect margin(["a", "a2!", "a3!", "a2"]) == "a2|2!"
+  expect margin(["a", "a2!", "a", "a2"]) == "a2|4"
+  expect margin(["a", "a2", "a!", "a3", "a"], since: 2) == "a|3!"
+}
+
+test "a correction that moved a step keeps its red bar until the step goes back" {
+  expect margin(["a b c d", "d a b c!", "d2 a b c"]) == "d2|2! a b c"
+  expect margin(["a b c d", "d a b c!", "a b c d"]) == "a b c d"
+  expect margin(["a b c d", "d a b c!", "a b c d", "a b c d2"]) == "a b c d2|4"
+  expect margin(["a b", "b a!", each("b2 a", "b a2")]).contains("|2!")
+}
+
 test "every step is drawn once and in order, and none changes without a bar" {
   versions = ["a b c", "c b a", "b2 d", "a c2 b e", "e"]
-  span = span_of([versions[each(0..5)], versions[each(0..5)], versions[each(0..5)]])
-  lines = method(span).filter(line => line.position is not none)
-  expect lines.map(line => line.text) == span[2].plan.steps.map(step => Text(step.text))
+  history = history_of([versions[each(0..5)], versions[each(0..5)], versions[each(0..5)]])
+  lines = method(history, 1).filter(line => line.position is not none)
+  expect lines.map(line => line.text) == history[2].plan.steps.map(step => Text(step.text))
   for i, line in lines {
     expect line.position == i + 1
-    expect line.bar is not none or span[0].plan.steps.any(step => step.text == line.text)
+    expect line.bar is not none or history[0].plan.steps.any(step => step.text == line.text)
   }
 }
 
@@ -100,7 +116,7 @@ fn right_bar(all: [Rewording], since: Int) -> Bar? {
 test "however a passage comes and goes, its bar is the one that the rules give" (
   all: [Rewording; 6],
 ) {
-  history = span_of(
+  history = history_of(
     all
       .map(it => {
         "a{if it.choice == 0 { "" } else { " b{it.choice}" }} c{if it.is_correction { "!" } else { "" }}"
@@ -110,9 +126,10 @@ test "however a passage comes and goes, its bar is the one that the rules give" 
 
   for shown in 1..=all.size {
     for since in 1..=shown {
-      (span, right) = (history[since - 1..shown], right_bar(all[..shown], since))
-      expect for_passage(span, plan => plan.steps.map(it => Text(it.text)).join(" ")) == right
-      expect method(span).filter_map(line => line.bar) == [right].filter_map(it => it)
+      (so_far, right) = (history[..shown], right_bar(all[..shown], since))
+      expect for_passage(so_far, since, plan => plan.steps.map(it => Text(it.text)).join(" "))
+        == right
+      expect method(so_far, since).filter_map(line => line.bar) == [right].filter_map(it => it)
     }
   }
 }
@@ -187,10 +204,10 @@ fn check_bars(history: [Revision], since: Int, lines: [MethodLine]) {
 test "after any edits, only what differs has a bar, and a red one never marks what it replaced" (
   edits: [(Edit, Bool); 6],
 ) {
-  history = span_of(versions_after(edits).map(it => it[..]))
+  history = history_of(versions_after(edits).map(it => it[..]))
   for shown in 1..=history.size {
     for since in 1..=shown {
-      check_bars(history[..shown], since, method(history[since - 1..shown]))
+      check_bars(history[..shown], since, method(history[..shown], since))
     }
   }
 }

@@ -206,3 +206,29 @@ test "a restore takes the red bars off just the corrections that it undoes"
     }
   })
 }
+
+test "a step that's removed and put back in one edit has no bar" with scenarios, test_tabs {
+  set_time_limit(120s)
+  is_put_back = each(true, false)
+  play(() => {
+    (_, ruth) = sample.loaded()
+    tab = ruth.open_tab("/lessons/2/revise")
+    last_step = tab.value("Step 6")
+    tab.click("Remove step 6")
+    if is_put_back {
+      tab.click("Add a step")
+      tab.type("Step 6", last_step)
+    }
+
+    tab.type("Step 5", "Set the gauge from the board itself.")
+    tab.type("What changed, and why", "A rule isn't exact enough.")
+    tab.click("Correction")
+    tab.click("Issue revision")
+    if is_put_back {
+      expect bars_in(tab, 2, since: 3) == ["2.5 red 4"]
+      expect tab.count(css(".step")) == 6 and tab.count(css(".removed")) == 0
+    } else {
+      expect bars_in(tab, 2, since: 3) == ["2.5 red 4", "Removed: red 4"]
+    }
+  })
+}

@@ -186,8 +186,11 @@ fn check_bars(history: [Revision], since: Int, lines: [MethodLine]) {
   // The steps that have no bar were all there before, in that order.
   unmarked = lines.filter(it => it.bar is none).map(it => it.text)
   expect was.filter(word => unmarked.has(word)) == unmarked
-  expect lines.filter(it => it.position is none).map(it => it.text)
-    == was.filter(word => not now.any(it => it[0] == word[0]))
+
+  // No step goes without a trace, and none that's still there is said to be removed.
+  removed = lines.filter(it => it.position is none).map(it => it.text)
+  expect removed.all(word => was.has(word) and not now.has(word))
+  expect was.count(word => not now.has(word)) <= removed.size + now.count(word => not was.has(word))
 
   for line in lines {
     bar = line.bar else continue
@@ -207,7 +210,69 @@ test "after any edits, only what differs has a bar, and a red one never marks wh
   history = history_of(versions_after(edits).map(it => it[..]))
   for shown in 1..=history.size {
     for since in 1..=shown {
-      check_bars(history[..shown], since, method(history[..shown], since))
+      lines = method(history[..shown], since)
+      check_bars(history[..shown], since, lines)
+      (was, now) = (words_in(history[since - 1]), words_in(history[shown - 1]))
+      expect lines.filter(it => it.position is none).map(it => it.text)
+        == was.filter(word => not now.any(it => it[0] == word[0]))
     }
+  }
+}
+
+// Gives each step the id that `id_of` returns for its revision's index and its position.
+fn with_ids(history: [Revision], id_of: fn(Int, Int) -> Int) -> List<Revision> {
+  List.filled_by(history.size, i => {
+    plan = history[i].plan
+    steps = List.filled_by(plan.steps.size, at => Step { ..plan.steps[at], id: id_of(i, at) })
+    Revision { ..history[i], plan: Plan { ..plan, steps: Steps.of(steps) else panic("bad ids") } }
+  })
+}
+
+test "removing a step and adding it in words that it has had changes no line and no bar" (
+  edits: [(Edit, Bool); 6],
+  is_retyped: [[Bool; 4]; 7],
+) {
+  history = history_of(versions_after(edits).map(it => it[..]))
+  var ids = Map<Int, Int>()
+  retyped = with_ids(history, (i, at) => {
+    step = history[i].plan.steps[at]
+    is_old = history[..i].any(it => words_in(it).has(step.text))
+    if is_old and is_retyped[i][at % 4] { ids[step.id] = step.id + 1_000 * i }
+    ids.get(step.id) else step.id
+  })
+
+  for since in 1..=history.size { expect method(retyped, since) == method(history, since) }
+}
+
+test "the bars go by the wording even if every edit is made by typing over the steps" (
+  edits: [(Edit, Bool); 6],
+) {
+  history = with_ids(history_of(versions_after(edits).map(it => it[..])), (_, at) => at)
+  for since in 1..=history.size { check_bars(history, since, method(history, since)) }
+}
+
+// There are few wordings, so two steps often read alike.
+test "whatever ids the steps have, there's a bar exactly when the method reads differently" (
+  all: [([Choice; 4], Slot, Bool); 5],
+) {
+  versions = all.map(((choices, _, is_correction)) => {
+    words = List.filled_by(4, at => "{"abcd"[at..at + 1]}{choices[at]}")
+    "{words.filter(it => it[0] == 'a' or it[1] != '0').join(" ")}{if is_correction { "!" } else { "" }}"
+  })
+
+  var history = with_ids(history_of(versions.map(it => it[..])), (i, at) => at + all[i].1)
+  for edit revision in history {
+    steps = revision.plan.steps.map(it => Step {
+      ..it,
+      text: StepText.of(it.text[1..]) else panic("blank"),
+    })
+
+    revision.plan.steps = Steps.of(steps) else panic("bad steps")
+  }
+
+  for since in 1..=history.size {
+    lines = method(history, since)
+    expect lines.all(it => it.bar is none) == history[since - 1].plan.reads_like(history[4].plan)
+    expect lines.all(it => it.position is not none or it.bar is not none)
   }
 }

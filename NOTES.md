@@ -60,6 +60,7 @@ The sample:
 - While that box is ticked, the form names the classes that would be let off, each once and including archived ones, or says that none would be.
 - The box is disabled if the teacher may not withdraw one of those corrections, and the form says who may. If it was ticked before that one came, it stays ticked, and the restore is refused until it's unticked.
 - A ticked restore is also refused once if any revision of the lesson has been reassessed since the form was opened, even if that has taken away the last warning, and the box with it. The note and the choices are kept, and the new revisions and reassessments are shown.
+- The bars know a step by its wording first, so one that's removed and added again in the same words, or typed again further down to make room, is the same step.
 - A step that's rewritten in place shows once, as changed, and so does a title, an aim or a caution of one line. If little of its wording stays, the whole of the old and the new are shown. One that's both moved and thoroughly rewritten may show as removed and added.
 - A class has one mark for each lesson. Its teacher says which revision it received, which needn't be the newest.
 - The revision that was in use on the day is suggested, or an older one if that's open. Otherwise, if the plan was revised on that day, the teacher has to choose. Their choice stands if they then change the day, unless that revision hadn't been written by it.

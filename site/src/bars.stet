@@ -26,8 +26,14 @@ pub fn method(history: [Revision], since: Int) -> List<MethodLine> {
   (was, now) = (methods[since - 1], methods[history.size - 1])
   (old_steps, steps) = (history[since - 1].plan.steps, history[history.size - 1].plan.steps)
   moves = lasting_moves(methods, since)
-  sources = now.steps.map(step => was.positions.get(step.id))
-  stayed = in_place(sources, at => moves.get(now.steps[at].id)?.last() else 0)
+  sources = tracing.sources(was, now)
+  stayed = in_place(sources, (from, to) => {
+    id = now.steps[to].id
+
+    // A step that has taken over another's wording is the first to count as having moved.
+    if was.steps[from].id == id { moves.get(id)?.last() else 0 } else { history.size + 1 }
+  })
+
   bars = Map.of(was.steps + now.steps, step => {
     wordings = tracing.wordings_of(methods, step.id)
     (step.id, bar_for(history, since, wordings, moves: moves.get(step.id) else []))
@@ -101,10 +107,12 @@ fn lasting_moves(methods: [Method], since: Int) -> Map<Int, List<Int>> {
 
 // Returns the positions of the steps that haven't moved, given where each one was. Of two that have
 // changed sides, it's the one with the later `last_move` that has.
-fn in_place(sources: [Int?], last_move: fn(Int) -> Int) -> List<Int> {
+fn in_place(sources: [Int?], last_move: fn(Int, Int) -> Int) -> List<Int> {
+  pairs = List
+    .filled_by(sources.size, to => sources[to].map(from => (from, Int(to))))
+    .filter_map(it => it)
   var stayed = List<(Int, Int)>()
-  for to in List.filled_by(sources.size, at => Int(at)).sorted_by(at => last_move(at)) {
-    from = sources[to] else continue
+  for (from, to) in pairs.sorted_by(it => last_move(it.0, it.1)) {
     if stayed.all(other => (other.0 < from) == (other.1 < to)) { stayed.push((from, to)) }
   }
 

@@ -76,6 +76,10 @@ test "a correction that moved a step keeps its red bar until the step goes back"
   expect margin(["a b", "b a!", each("b2 a", "b a2")]).contains("|2!")
 }
 
+test "a step that's put back on the other side of one that's reworded has moved" {
+  expect margin(["a b", "b", "b2 a"]) == "b2|3 a|3"
+}
+
 test "every step is drawn once and in order, and none changes without a bar" {
   versions = ["a b c", "c b a", "b2 d", "a c2 b e", "e"]
   history = history_of([versions[each(0..5)], versions[each(0..5)], versions[each(0..5)]])
@@ -169,17 +173,19 @@ fn versions_after(edits: [(Edit, Bool)]) -> List<Text> {
 
 fn words_in(revision: Revision) -> List<Text> { revision.plan.steps.map(it => Text(it.text)) }
 
-// Whether both have that step, and it's on the same side of every other that they share.
-fn is_unchanged(word: Str, was: [Text], now: [Text]) -> Bool {
+// Whether both have that step, and it's on the same side of every other that they share. If steps
+// are typed over, any wording that has come may be of the same step as any that has gone.
+fn is_unchanged(word: Str, was: [Text], now: [Text], is_typed_over: Bool) -> Bool {
   (some(from), some(to)) = (was.find(word), now.find(word)) else return false
-  was.all(other => {
-    at = now.find_where(it => it[0] == other[0]) else return true
-    was[..from].has(other) == (at < to)
-  })
+  was.all(old_word => now.all(new_word => {
+    is_same_step = old_word[0] == new_word[0]
+      or (is_typed_over and not now.has(old_word) and not was.has(new_word))
+    not is_same_step or was[..from].has(old_word) == now[..to].has(new_word)
+  }))
 }
 
 // Says what has to be true of the bars, however the steps were edited.
-fn check_bars(history: [Revision], since: Int, lines: [MethodLine]) {
+fn check_bars(history: [Revision], since: Int, lines: [MethodLine], is_typed_over: Bool = false) {
   (was, now) = (words_in(history[since - 1]), words_in(history[history.size - 1]))
   expect lines.filter(it => it.position is not none).map(it => it.text) == now
 
@@ -194,10 +200,10 @@ fn check_bars(history: [Revision], since: Int, lines: [MethodLine]) {
 
   for line in lines {
     bar = line.bar else continue
-    expect bar.revision > since and not is_unchanged(line.text, was, now)
+    expect bar.revision > since and not is_unchanged(line.text, was, now, is_typed_over)
     if not bar.is_correction { continue }
     (replaced, correction) = (words_in(history[bar.revision - 2]), history[bar.revision - 1])
-    expect correction.is_correction() and not is_unchanged(line.text, replaced, now)
+    expect correction.is_correction() and not is_unchanged(line.text, replaced, now, is_typed_over)
     if line.position is not none {
       expect words_in(correction).has(line.text) or not replaced.has(line.text)
     }
@@ -244,11 +250,19 @@ test "removing a step and adding it in words that it has had changes no line and
   for since in 1..=history.size { expect method(retyped, since) == method(history, since) }
 }
 
+test "steps that are typed over with wordings that they've had are known by those" {
+  versions = ["a b c d", "a2 b c1 d", "a2 c1 b d!", "c1 a2 b d", "a b c d", "a2 b c1 d"]
+  lines = method(with_ids(history_of(versions), (_, at) => at), since: 1)
+  expect lines.map(it => it.bar?.revision) == [6, none, 6, none]
+}
+
 test "the bars go by the wording even if every edit is made by typing over the steps" (
   edits: [(Edit, Bool); 6],
 ) {
   history = with_ids(history_of(versions_after(edits).map(it => it[..])), (_, at) => at)
-  for since in 1..=history.size { check_bars(history, since, method(history, since)) }
+  for since in 1..=history.size {
+    check_bars(history, since, method(history, since), is_typed_over: true)
+  }
 }
 
 // There are few wordings, so two steps often read alike.

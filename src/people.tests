@@ -1,3 +1,4 @@
+import tasks
 import test_tabs { open_tab }
 import server/scenarios { TestClient, anonymous, checkpoint, kill, start }
 import ./account { mailed_code, signed_in }
@@ -106,5 +107,79 @@ test "disabling or demoting a head withdraws their invitations, and reinstating 
     head.send(Server.people.invite("gil", "pat@example.com", :teacher))
     head.send(Server.people.invite("pat", "gil@example.com", :teacher))
     expect invitees(head) == ["gil", "pat"]
+  })
+}
+
+type Deputy = ann | bo
+type Invitee = gil | pat
+type Change = disable | enable | demote | promote
+type Step = invite(Deputy, Invitee) | change(Deputy, Change) | join(Invitee)
+
+test "an invitation works exactly while its last sender has stayed a head" (steps: [Step; 6])
+    with scenarios {
+  set_time_limit(5m)
+  play(() => {
+    head = signed_in("admin")
+    var disabled = Set<Deputy>(), demoted = Set<Deputy>(), joined = Set<Invitee>()
+    var open = Map<Invitee, Deputy>(), last_codes = Map<Invitee, Text>()
+    ids = Deputy.all.map(it => invited(it.name, :head).1)
+    opening: List<Step> = [:invite(:ann, :gil), :invite(:bo, :pat)]
+    for step in opening + steps + Invitee.all.map(it => Step.join(it)) {
+      match step {
+        :invite(sender, who) => {
+          if disabled.has(sender) or demoted.has(sender) or joined.has(who) { continue }
+          role: Role = if who == :gil { :head } else { :teacher }
+          last_codes[who] = send_invitation(signed_in(sender.name), who.name, role)
+          open[who] = sender
+        }
+        :change(deputy, change) => {
+          head.send(match change {
+            :disable | :enable => Server.people.set_disabled(ids[Int(deputy)], change == :disable)
+            :demote => Server.people.set_role(ids[Int(deputy)], :teacher)
+            :promote => Server.people.set_role(ids[Int(deputy)], :head)
+          })
+
+          match change {
+            :disable => _ = disabled.add(deputy)
+            :enable => _ = disabled.swap_remove(deputy)
+            :demote => _ = demoted.add(deputy)
+            :promote => _ = demoted.swap_remove(deputy)
+          }
+
+          if change is :disable | :demote { open.retain((_, it) => it != deputy) }
+        }
+        :join(who) => if not joined.has(who) {
+          expect accept(last_codes[who]) == open.has(who)
+          if open.swap_remove(who) is not none { _ = joined.add(who) }
+        }
+      }
+
+      expect invitees(head) == open.keys().map(it => Text(it.name)).sorted()
+      expect head.send(Server.people.list()).size == 3 + open.size + joined.size
+    }
+  })
+}
+
+test "an invitation that's sent or used as its sender is removed doesn't outlast them"
+    with scenarios {
+  set_time_limit(120s)
+  is_demoted = each(false, true)
+  play(() => {
+    ((ann, ann_id), head) = (invited("ann", :head), signed_in("admin"))
+    code = send_invitation(ann, "gil", :head)
+    removing = if is_demoted {
+      Server.people.set_role(ann_id, :teacher)
+    } else {
+      Server.people.set_disabled(ann_id, true)
+    }
+
+    worked = simulate(only: [], () => tasks.map_index(3, i => match i {
+      0 => ann.post_call(Server.people.invite("pat", "pat@example.com", :head)).status() == 200
+      1 => accept(code)
+      else => head.post_call(removing).status() == 200
+    }))
+
+    expect worked[2] and invitees(head).is_empty()
+    expect head.send(Server.people.list()).any(it => it.name == "gil") == worked[1]
   })
 }

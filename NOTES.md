@@ -11,6 +11,7 @@ Who may see and do what:
 - Only a class's own teacher can mark it taught or caught up, or take either back. The head of department can't do it for them.
 - A teacher adds, renames and archives their own classes. The head of department can rename or archive anyone's, and only they can hand a class to another teacher, which its logbook records.
 - Only the head of department invites and disables people, sees their email addresses, and loads the sample.
+- Nobody joins by an invitation whose sender has since been disabled or demoted.
 
 Plans:
 - A past revision is never changed or removed.
@@ -78,5 +79,6 @@ The sample:
 - A class can be archived while it owes corrections, and the question beforehand says how many. Archiving or returning it adds no logbook line if nothing changes, and archivings from before they were logged have none.
 - Two classes may have the same name.
 - People's names are compared by their letters, accents and digits, ignoring case. An invitation holds its name until it's withdrawn, or sent again under another. If the name of a sample teacher or of a head from ADMIN_EMAIL is taken, or has been, it gets a number.
+- Disabling or demoting a head withdraws each unused invitation that they were the last to send, or whose sender isn't known, which frees its name and address. Reinstating them brings none back. Someone who is only invited as a head has sent none, so changing them withdraws none.
 - Someone may go back to a name that they've had. Names that were given up before they began to be remembered are free. The history shows people's present names.
 - A class is only handed to someone who can sign in.

@@ -5,6 +5,7 @@
 // read what's private to them. People choose their own passwords, by a link that's mailed to them.
 import server/backend { After, Staff, Tx }
 import server/members
+import server/members { Member }
 import server/password_reset
 import ./account
 import ./account { UserName }
@@ -65,6 +66,7 @@ Invitation is backend.Change {
     member = password_reset.invite(edit tx, @email, members.as_staff(staff), database)
     members.set_role(edit tx, member.id, @role.rank(), members.as_staff(staff), database)
     names.set(edit db, tx, member.id, @name)
+    db.inviters.put(member.id, tx.user_id)
   }
 }
 
@@ -72,23 +74,42 @@ Invitation is backend.Change {
 export mutation withdraw(staff: Staff, edit db: State, edit tx: Tx, id: Text) {
   members.withdraw_invitation(edit tx, id, members.as_staff(staff), database)
   db.names.remove(id)
+  db.inviters.remove(id)
 }
 
-export mutation set_role(staff: Staff, edit _db: State, edit tx: Tx, id: Text, role: Role) {
+export mutation set_role(staff: Staff, edit db: State, edit tx: Tx, id: Text, role: Role) {
+  is_demotion = role != :head and tx.members.get(id) is some(member) and may_have_invited(member)
   members.set_role(edit tx, id, role.rank(), members.as_staff(staff), database)
+  if is_demotion { withdraw_all_from(staff, edit db, edit tx, id) }
 }
 
 // For someone who has left. They're signed out and can't sign in, and their rows stay.
 export mutation set_disabled(
   staff: Staff,
-  edit _db: State,
+  edit db: State,
   edit tx: Tx,
   id: Text,
   is_disabled: Bool,
 ) {
   if is_disabled {
     members.disable(edit tx, id, members.as_staff(staff), database)
+    if tx.members.get(id) is some(member) and may_have_invited(member) {
+      withdraw_all_from(staff, edit db, edit tx, id)
+    }
   } else {
     members.enable(edit tx, id, members.as_staff(staff), database)
+  }
+}
+
+fn may_have_invited(member: Member) -> Bool {
+  roles.with_rank(member.role) == :head and not member.invited
+}
+
+// Withdraws each unused invitation that this head was the last to send, or may have been.
+fn withdraw_all_from(staff: Staff, edit db: State, edit tx: Tx, head_id: Str) {
+  for invitee in tx.members.list().items.filter(it => it.invited) {
+    if db.inviters.get(invitee.id) is not some(sender) or sender == head_id {
+      withdraw(staff, edit db, edit tx, invitee.id)
+    }
   }
 }

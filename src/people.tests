@@ -1,5 +1,7 @@
 import tasks
 import test_tabs { open_tab }
+import server/rules
+import server/saved_state
 import server/scenarios { TestClient, anonymous, checkpoint, kill, start }
 import ./account { mailed_code, signed_in }
 import ./main { play }
@@ -7,6 +9,7 @@ import ./people
 import ./reset
 import ./roles { Role }
 import ./sample
+import ./state
 
 // Returns someone whom the head has invited, and their account's id.
 pub fn invited(name: Str, role: Role = :teacher) -> (TestClient, Text) {
@@ -107,6 +110,42 @@ test "disabling or demoting a head withdraws their invitations, and reinstating 
     head.send(Server.people.invite("gil", "pat@example.com", :teacher))
     head.send(Server.people.invite("pat", "gil@example.com", :teacher))
     expect invitees(head) == ["gil", "pat"]
+  })
+}
+
+// Leaves the register as a build that didn't record senders would have saved it.
+fn forget_senders() {
+  kill()
+  with saved_state.Store = database.open(state.store_options) {
+    database.change(rules.no_caller(), (db, _) => {
+      for id in db.inviters.all().keys() { db.inviters.remove(id) }
+    })
+  }
+
+  start([])
+}
+
+test "an invitation whose sender isn't known goes when any head is removed, and only then"
+    with scenarios {
+  play(() => {
+    ((_, ann_id), (_, bo_id), head) = (invited("ann", :head), invited("bo"), signed_in("admin"))
+    (gils, pats) = (send_invitation(head, "gil", :head), send_invitation(head, "pat"))
+    _ = (send_invitation(head, "sam", :head), send_invitation(head, "lee"))
+    forget_senders()
+
+    head.send(Server.people.set_disabled(bo_id, true))
+    head.send(Server.people.set_role(bo_id, :teacher))
+    head.send(Server.people.set_role(ann_id, :head))
+    head.send(Server.people.set_disabled(ann_id, false))
+    head.send(Server.people.set_role(id_of(head, "sam"), :teacher))
+    head.send(Server.people.set_disabled(id_of(head, "sam"), true))
+    lees = send_invitation(head, "lee")
+    expect accept(pats) and invitees(head) == ["gil", "lee", "sam"]
+
+    head.send(
+      each(Server.people.set_disabled(ann_id, true), Server.people.set_role(ann_id, :teacher))
+    )
+    expect invitees(head) == ["lee"] and not accept(gils) and accept(lees)
   })
 }
 

@@ -9,7 +9,8 @@ pub State is saved_state.Stored {
 
   fn rules(before: State, after: State, edit tx: saved_state.Tx) {
     // A new table won't compile until it's listed here.
-    State { names, former_names, revisions, reassessments, classes, teachings, logbook } = after
+    State { names, former_names, inviters, revisions, reassessments, classes, teachings, logbook } =
+      after
     is_head = tx.role >= Role.head.rank()
 
     only_own_name = names.all_changes(before.names, (member_id, _, _) => member_id == tx.user_id)
@@ -79,6 +80,20 @@ pub State is saved_state.Stored {
 
     kept_legible = tx.keeps_rule("nobody is given a name with unseen characters", are_names_legible)
     proved require kept_legible
+
+    are_inviters_real = inviters.all_new_values(before.inviters, it => it, id => id == tx.user_id)
+    kept_inviters = tx.keeps_rule("an invitation records who sent it", are_inviters_real)
+    proved require kept_inviters
+
+    // This reads every row, since it's a change to the sender's account that would break it.
+    are_inviters_heads = inviters.all().to_list().all(((id, sender_id)) => {
+      tx.members.get(id)?.invited != true
+        or (tx.members.get(sender_id) is some(sender)
+          and sender.role >= Role.head.rank()
+          and not sender.disabled)
+    })
+
+    tx.guard_rule("an unused invitation's sender is still a head", are_inviters_heads)
 
     is_past_fixed = revisions.all_old_rows(before.revisions, _ => false)
     kept_past = tx.keeps_rule("a past revision is never changed or removed", is_past_fixed)

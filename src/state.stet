@@ -100,6 +100,9 @@ pub type State {
   // The keys are a user's id and a name that they've given up since joining, which stays theirs.
   pub former_names: store.Table<(Text, Text), ()> = store.Table(),
 
+  // Who last sent each account its invitation, by user id. It wasn't recorded for the oldest.
+  pub inviters: store.Table<Text, Text> = store.Table(),
+
   // By the lesson's number and then the revision's. A lesson is nothing but its revisions.
   pub revisions: store.Table<(Int, Int), Revision> = store.Table(),
 

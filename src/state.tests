@@ -108,6 +108,29 @@ test "a name that only an invitation had isn't remembered" with scenarios {
   expect (tx.broken_rule is not none) == is_remembered
 }
 
+test "an invitation can't be put in a colleague's name" {
+  expect broken_by("bo", :head, db => db.inviters.put("cy", "bo")) == ""
+  expect broken_by("bo", :head, db => db.inviters.put("cy", "ann")).contains("who sent it")
+}
+
+test "no change leaves an unused invitation whose sender is disabled or demoted" with scenarios {
+  var before = State {}, tx = saved_state.fake_tx("head", Moment.epoch(), Role.head.rank())
+  password = with saved_state.Store = database.open(store_options) {
+    members.hash_password("a-password", database)
+  }
+
+  (may, is_demoted, is_disabled) = (members.allowed_by_app(), each(true, false), each(true, false))
+  sender = members.add_account(edit tx, "ann@example.com", password, database).id
+  if not is_demoted {
+    members.set_role(edit tx, sender, Role.head.rank(), may, database)
+  }
+
+  if is_disabled { members.disable(edit tx, sender, may, database) }
+  before.inviters.put(password_reset.invite(edit tx, "cy@example.com", may, database).id, sender)
+  saved_state.run_rules(before, before, edit tx)
+  expect (tx.broken_rule is not none) == (is_demoted or is_disabled)
+}
+
 test "nobody is given a name that reads like one that a colleague has had" {
   rule = "nobody is given a name that reads like one that a colleague has had"
   var before = starting_state()

@@ -80,5 +80,6 @@ The sample:
 - Two classes may have the same name.
 - People's names are compared by their letters, accents and digits, ignoring case. An invitation holds its name until it's withdrawn, or sent again under another. If the name of a sample teacher or of a head from ADMIN_EMAIL is taken, or has been, it gets a number.
 - Disabling or demoting a head withdraws each unused invitation that they were the last to send, or whose sender isn't known, which frees its name and address. Reinstating them brings none back. Someone who is only invited as a head has sent none, so changing them withdraws none.
+- An invitation whose sender isn't known is refused while a head is disabled, and is withdrawn if that head is enabled. Sending it again makes it work.
 - Someone may go back to a name that they've had. Names that were given up before they began to be remembered are free. The history shows people's present names.
 - A class is only handed to someone who can sign in.

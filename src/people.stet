@@ -91,14 +91,26 @@ export mutation set_disabled(
   id: Text,
   is_disabled: Bool,
 ) {
+  // Enabling a head has to end any doubtful invitations, or they would work again.
+  ends_invitations = tx.members.get(id) is some(member)
+    and may_have_invited(member)
+    and (is_disabled or member.disabled)
+
   if is_disabled {
     members.disable(edit tx, id, members.as_staff(staff), database)
-    if tx.members.get(id) is some(member) and may_have_invited(member) {
-      withdraw_all_from(staff, edit db, edit tx, id)
-    }
   } else {
     members.enable(edit tx, id, members.as_staff(staff), database)
   }
+
+  if ends_invitations { withdraw_all_from(staff, edit db, edit tx, id) }
+}
+
+// Returns those who mustn't join, since a head who was disabled before senders were recorded may
+// have invited them.
+pub fn doubtful_invitees() -> List<Text> {
+  everyone = database.members().list().items
+  if not everyone.any(it => it.disabled and may_have_invited(it)) { return [] }
+  everyone.filter(it => it.invited and not database.state().inviters.has(it.id)).map(it => it.id)
 }
 
 fn may_have_invited(member: Member) -> Bool {

@@ -149,6 +149,27 @@ test "an invitation whose sender isn't known goes when any head is removed, and 
   })
 }
 
+test "a head who was disabled before senders were recorded can't come back by an old invitation"
+    with scenarios {
+  play(() => {
+    ((_, ann_id), _, head) = (invited("ann", :head), invited("bo"), signed_in("admin"))
+    head.send(Server.people.set_disabled(ann_id, true))
+    gils = send_invitation(head, "gil", :head)
+    _ = send_invitation(head, "pat")
+    forget_senders()
+    expect anonymous().send(Server.reset.set_password(gils, "a-password")) fails e
+      and e.message.contains("invited again")
+
+    // Nobody else is kept out.
+    since = checkpoint()
+    anonymous().send(Server.reset.send_link("bo@example.com"))
+    expect accept(mailed_code("bo", since)) and accept(send_invitation(head, "pat"))
+
+    head.send(Server.people.set_disabled(ann_id, false))
+    expect invitees(head).is_empty() and not accept(gils)
+  })
+}
+
 type Deputy = ann | bo
 type Invitee = gil | pat
 type Change = disable | enable | demote | promote

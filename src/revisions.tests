@@ -715,3 +715,59 @@ test "a restore that a colleague's edit overtakes is refused, with its note kept
     expect saved.number == 4 and saved.note == "It was simpler." and not saved.is_correction()
   })
 }
+
+// ## Refusing outdated typing, in the sample's lesson 2
+
+const lesson_2_editor = "/lessons/2/revise"
+const devs_step = "Mark all four lengths, leaving 5 mm of waste between pieces for the saw cut."
+
+fn dev_corrects_step_3() {
+  dev = signed_in("dev")
+  from = working_copy(dev, 2)
+  var steps: List<Step> = copy from.plan.steps
+  steps[2].text = devs_step
+  plan = Plan { ..from.plan, steps: Steps.of(steps) else panic("bad steps") }
+  typed = WorkingCopy { ..from, plan, note: "The new saws cut wider." }
+  _ = dev.send(Server.revisions.revise(2, Edit.of(from, typed), :correction))
+}
+
+// Ruth types, leaves for the manual, and comes back ready to issue it.
+fn resumed_tab(ruth: TestClient, meanwhile: fn()) -> BrowserTab {
+  tab = ruth.open_tab(lesson_2_editor)
+  type_edit(tab, "Choose a face.")
+  tab.click("Manual")
+  meanwhile()
+  tab.back()
+  tab.click("Improvement")
+  tab
+}
+
+// Expects Ruth's typing to have been refused and kept, and one more press to issue both changes.
+fn issue_over_devs_change(tab: BrowserTab, ruth: TestClient) {
+  wait(3s)
+  expect working_copy(ruth, 2).revision == 4
+    and tab.has_text(css(".form-error"), "Nothing was saved")
+  expect tab.value("Step 1") == "Choose a face."
+  expect tab.value("What changed, and why") == "It's more exact."
+  expect tab.texts(css(".overtaken :is(.author, ins)")) == ["Dev Patel", "5"]
+  tab.click("Issue revision")
+  saved = working_copy(ruth, 2)
+  expect saved.revision == 5
+  expect saved.plan.steps[0].text == "Choose a face." and saved.plan.steps[2].text == devs_step
+}
+
+test "a double click on resumed typing counts as one press" with test_tabs {
+  set_time_limit(120s)
+  is_outdated = each(true, false)
+  play(() => {
+    (_, ruth) = sample.loaded()
+    tab = resumed_tab(ruth, () => if is_outdated { dev_corrects_step_3() })
+    tab.double_click("Issue revision")
+    if is_outdated {
+      issue_over_devs_change(tab, ruth)
+    } else {
+      wait(3s)
+      expect working_copy(ruth, 2).revision == 4 and tab.address() == "/lessons/2"
+    }
+  })
+}

@@ -439,6 +439,35 @@ test "however typing is taken up again, it's refused once if it's outdated, and 
   })
 }
 
+type DoublePress = mouse | enter | finger
+
+test "however typing became outdated, no double press gets past its refusal" with test_tabs {
+  set_time_limit(5m)
+  (absence, press) = (Absence.all.get(each(0..6)), DoublePress.all[each(0..3)])
+  play(() => {
+    (ann, bo) = department()
+    var tab = editing_tab(ann)
+    if absence is some(away) {
+      tab = come_back(ann, tab, away, () => rewrite(bo, ["Measure.", "Saw gently."]))
+    } else {
+      rewrite(bo, ["Measure.", "Saw gently."])
+    }
+
+    wait(5s)
+    tab.click("Improvement")
+    match press {
+      :mouse => tab.double_click("Issue revision")
+      :enter => for _ in 0..2 { tab.press_in("Title", "enter") }
+      :finger => for _ in 0..2 { tab.tap("Issue revision") }
+    }
+
+    wait(3s)
+    expect working_copy(bo).revision == 2 and tab.count(css(".form-error")) == 1
+    tab.click("Issue revision")
+    expect working_copy(bo).plan == plan_of(["Measure carefully.", "Saw gently."])
+  })
+}
+
 test "typing whose revision the device has forgotten is taken to be outdated" with test_tabs {
   play(() => {
     (ann, bo) = department()

@@ -23,6 +23,7 @@ Plans:
 - A restore and its withdrawals are saved together, or none of them is.
 - A restore never withdraws a correction that its form didn't show, or any when the box is unticked.
 - An edit made from an outdated copy is refused. What was typed is kept, and the colleague's change is shown.
+- Typing that began from an outdated revision is never saved until it has been refused, the colleague's change has been shown, and its author has pressed again. A double click counts as one press.
 - A red bar never marks a passage that has gone back to what that correction replaced.
 - A reassessment changes no past revision, and is itself never changed or removed. It records who made it, when, from what to what, and why.
 

@@ -72,6 +72,22 @@ export mutation revise(
   WorkingCopy { revision: based_on + 1, plan }
 }
 
+const outdated_typing = "Nothing was saved, because this lesson has been revised since you began. Read the change at the top of the page, and then try again."
+
+// Refuses typing from an earlier visit, which `revise` can't tell is outdated. It saves nothing,
+// but is a mutation so that the page drops the rest of a double press.
+export mutation check_began_from(_user: User, edit db: State, lesson: Int, revision: Seen<Int>) {
+  claim if db.is_valid() and db.revisions.row((lesson, 1)) is not none {
+    succeeds == is_newest(db, lesson, revision.value)
+  }
+
+  claim identical(db, old db)
+
+  latest = db.latest_number(lesson)
+  prove if db.is_valid() and latest >= 1 { db.revisions.row((lesson, latest)) is not none }
+  revision.check_unchanged(latest, message: outdated_typing)
+}
+
 // `seen` is the number of the newest revision that the teacher was shown.
 export mutation restore(
   user: User,

@@ -457,14 +457,39 @@ test "however typing became outdated, no double press gets past its refusal" wit
     tab.click("Improvement")
     match press {
       :mouse => tab.double_click("Issue revision")
-      :enter => for _ in 0..2 { tab.press_in("Title", "enter") }
-      :finger => for _ in 0..2 { tab.tap("Issue revision") }
+      :enter => {
+        tab.focus("Title")
+        for _ in 0..2 { tab.press("enter") }
+      }
+      :finger => {
+        tab.resize(1280, 2000)  // So that nothing scrolls, and both taps land in one place.
+        for _ in 0..2 { tab.tap("Issue revision") }
+      }
     }
 
     wait(3s)
     expect working_copy(bo).revision == 2 and tab.count(css(".form-error")) == 1
     tab.click("Issue revision")
-    expect working_copy(bo).plan == plan_of(["Measure carefully.", "Saw gently."])
+
+    // A refusal can put the focus in the step that changed, where a second Enter adds a new line.
+    expect working_copy(bo).plan.reads_like(plan_of(["Measure carefully.", "Saw gently."]))
+  })
+}
+
+test "a press that doesn't reach the server doesn't count as the refusal" with test_tabs {
+  play(() => {
+    (ann, bo) = department()
+    tab = come_back(ann, editing_tab(ann), :another_screen, () => {
+      rewrite(bo, ["Measure.", "Saw gently."])
+    })
+
+    tab.click("Improvement")
+    tab.set_network(:offline)
+    tab.click("Issue revision")
+    wait(1m)
+    tab.set_network(:ok)
+    wait(1m)
+    issue_after_refusal(tab, bo, ["gently"])
   })
 }
 

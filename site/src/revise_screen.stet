@@ -1,5 +1,5 @@
 // Revising a lesson's plan.
-import calls
+import calls { Seen }
 import drafts
 import editing { Draft }
 import router
@@ -57,10 +57,10 @@ view ReviseScreen(number: Int) at "/lessons/{number}/revise" in Shell {
 
   fn refuse_stale_draft_once() {
     if not @is_stale { return }
-    @is_stale = false
-    fail calls.invalid(
-      "Nothing was saved, because this lesson has been revised since you began. Read the change at the top of the page, and then try again."
-    )
+    await Server.revisions.check_began_from(number, Seen.of(@began_from)) catch e {
+      if e.code == "changed_elsewhere" { @is_stale = false }
+      fail e
+    }
   }
 
   <title>"Revise lesson {number}"</title>
@@ -73,7 +73,7 @@ view ReviseScreen(number: Int) at "/lessons/{number}/revise" in Shell {
     edits={edit @draft}
     key={number}
     on.submit={
-      refuse_stale_draft_once()
+      await refuse_stale_draft_once()
       await Server.revisions.revise(number, form)
       @began_from = @latest.number
       toasts.show("Your revision has been issued.", kind: :success)

@@ -825,3 +825,30 @@ test "a double click on resumed typing counts as one press" with test_tabs {
     }
   })
 }
+
+test "typing in a tab that had fallen behind is refused, though another tab had caught up"
+    with test_tabs {
+  set_time_limit(120s)
+  play(() => {
+    (_, ruth) = sample.loaded()
+    first = ruth.open_tab(lesson_2_editor)
+    first.hide()
+    wait(10m)
+    dev_corrects_step_3()
+    tab = ruth.open_tab(lesson_2_editor)
+    tab.click("Manual")
+
+    first.set_network(:offline)
+    first.show()
+    expect first.value("Step 3") != devs_step
+    type_edit(first, "Choose a face.")
+    first.close()
+    tab.set_network(:ok)
+    tab.visit(lesson_2_editor)
+
+    expect tab.texts(css(".overtaken .rev")) == ["Rev 4 · Correction"]
+    tab.click("Improvement")
+    tab.click("Issue revision")
+    issue_over_devs_change(tab, ruth)
+  })
+}

@@ -549,7 +549,7 @@ test "Discard removes the notice, and starts the teacher from the newest revisio
   })
 }
 
-fn type_edit(tab: BrowserTab, step: Str) {
+pub fn type_edit(tab: BrowserTab, step: Str) {
   tab.type("Step 1", step)
   tab.type("What changed, and why", "It's more exact.")
   tab.click("Improvement")

@@ -498,9 +498,12 @@ test "typing whose revision the device has forgotten is taken to be outdated" wi
     (ann, bo) = department()
     tab = editing_tab(ann)
     tab.click("Manual")
-    expect tab.stored(:unsent, "revising lesson 1 from") == "1"
-    tab.store(:unsent, "revising lesson 1 from", none)
+    expect tab.stored(:unsent, "typing at /lessons/1/revise began from") == "1"
+    tab.store(:unsent, "typing at /lessons/1/revise began from", none)
     rewrite(bo, ["Measure.", "Saw gently."], :correction)
+
+    // An earlier build kept this, which any tab could have overwritten.
+    tab.store(:unsent, "revising lesson 1 from", each(none, some("2")))
     tab.back()
     tab.click("Issue revision")
     expect working_copy(bo).revision == 2 and tab.texts(css(".overtaken ins")) == ["gently"]

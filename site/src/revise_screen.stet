@@ -20,7 +20,7 @@ view ReviseScreen(number: Int) at "/lessons/{number}/revise" in Shell {
   live latest = @lesson.latest()
   live current = WorkingCopy { revision: @latest.number, plan: @latest.plan }
   var draft = Draft.of(@current)
-  var began_from = kept_draft_base(number) else @latest.number
+  var began_from = if drafts.exists("revision") { stored_base() } else { @latest.number }
 
   // Stet would quietly merge typing from an earlier visit with what has been saved since.
   var is_stale = @began_from < @latest.number
@@ -38,9 +38,22 @@ view ReviseScreen(number: Int) at "/lessons/{number}/revise" in Shell {
     if @has_typing { return }
     @began_from = @latest.number
     @is_stale = false
+  }
 
-    // Drafts are kept in `:unsent`, which outlasts a sign-out, so this has to be too.
-    _ = Storage.set(:unsent, base_key(number), "{@began_from}")
+  live in_form = drafts.all.first_where(it => it.has_form and it.unshown.is_empty())
+
+  // Only the tab in which typing begins knows what it began from, since tabs can show different
+  // revisions. Any other typing that comes into the form is due a refusal of its own.
+  task follow_typing {
+    restart on @in_form?.id
+
+    typing = @in_form else return
+    if typing.status == :editing and typing.has_new_edits {
+      store_base(if @is_stale { @began_from } else { @latest.number })
+    } else if @has_typing {
+      @began_from = stored_base()
+      @is_stale = @began_from < @latest.number
+    }
   }
 
   // Stet only stops typing that's in the form when a revision arrives. But another tab's can be
@@ -103,14 +116,19 @@ view ReviseScreen(number: Int) at "/lessons/{number}/revise" in Shell {
   </form>
 }
 
-// If this device has kept some unsaved typing, returns the revision that it began from. If that
+// Returns the oldest revision that this screen's unsaved typing began from, in any tab. If that
 // isn't known, it may have been the first.
-fn kept_draft_base(lesson: Int) -> Int? {
-  if not drafts.exists("revision") { return none }
-  Storage.get(:unsent, base_key(lesson))?.to_int() else 1
+fn stored_base() -> Int { Storage.get(:unsent, base_key())?.to_int() else 1 }
+
+// Drafts are kept in `:unsent`, which outlasts a sign-out, so this has to be too.
+fn store_base(revision: Int) {
+  has_other_typing = drafts.all.count(it => it.has_form) > 1
+  oldest = if has_other_typing { min(revision, stored_base()) } else { revision }
+  _ = Storage.set(:unsent, base_key(), "{oldest}")
 }
 
-fn base_key(lesson: Int) -> Text { "revising lesson {lesson} from" }
+// A draft belongs to its path, and one lesson's can be spelled in several ways.
+fn base_key() -> Text { "typing at {router.shown_url().cut('#').0.cut('?').0} began from" }
 
 view Overtaken(lesson: Lesson, began_from: Int) {
   <div class="overtaken stack" role="alert">

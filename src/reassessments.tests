@@ -8,7 +8,7 @@ import ./marks { teach }
 import ./reset
 import ./revisions { rewrite, working_copy }
 import ./sample
-import ./lessons
+import ./lessons { bars_in }
 
 with scenarios
 
@@ -652,6 +652,30 @@ test "a ticked restore can itself be a correction, which reaches the catch-ups t
     tab.click("Restore")
     expect summary(ruth).filter(it => it.starts_with("3.")) == ["3.3: 7A! 7C! 8A!"]
     expect counts() == [5, 1, 1]
+  })
+}
+
+test "a restore that's a correction doesn't begin by calling its own wording wrong" with test_tabs {
+  set_time_limit(120s)
+  play(() => {
+    (_, ruth) = sample.loaded()
+    tab = restoring_tab(signed_in("dev"), 3, 1)
+    tab.click(box)
+    tab.click("Correction")
+    expect tab.is_checked("Wrong since revision 2") and let_off_in(tab) == "7B will be let off."
+    expect tab.has_text(css("dialog"), "So far, that's 7A, 7C, and 8A.")
+    tab.click("Restore")
+    expect summary(ruth).filter(it => it.starts_with("3.")) == ["3.3: 7A! 7C! 8A!"]
+    expect counts() == [5, 1, 1]
+    expect bars_in(tab, 3, since: 1).is_empty() and bars_in(tab, 3, since: 2) == ["3.3 red 3"]
+
+    ruths = restoring_tab(ruth, 2, 2)
+    ruths.click("Correction")
+    expect ruths.is_checked("Wrong since revision 3")
+    expect ruths.has_text(css("dialog"), "So far, that's 7C and 8B.")
+    ruths.visit("/lessons/2/revise")
+    ruths.click("Correction")
+    expect ruths.is_checked("Wrong since revision 1")
   })
 }
 

@@ -6,7 +6,7 @@ import ./corrections { counts, summary, widening_the_waste }
 import ./main { play, play_on }
 import ./marks { teach }
 import ./reset
-import ./revisions { rewrite, working_copy }
+import ./revisions { department, rewrite, working_copy }
 import ./sample
 import ./lessons { bars_in }
 
@@ -676,6 +676,31 @@ test "a restore that's a correction doesn't begin by calling its own wording wro
     ruths.visit("/lessons/2/revise")
     ruths.click("Correction")
     expect ruths.is_checked("Wrong since revision 1")
+  })
+}
+
+test "whichever revision is restored, its classes owe nothing for it unless that's chosen"
+    with test_tabs {
+  set_time_limit(120s)
+  (source, is_widened) = (each(1, 2, 3), each(false, true))
+  play(() => {
+    (ann, bo) = department()
+    for number in 1..=4 {
+      if number > 1 { rewrite(bo, ["Way {number}."]) }
+      teach(ann, ann.send(Server.classes.add("Had {number}")), number)
+    }
+
+    // Another revision's form leaves nothing behind.
+    tab = restoring_tab(ann, 1, source % 3 + 1)
+    tab.click("Cancel")
+    tab.click("Restore revision {source}")
+    tab.type("What changed, and why", jig_note)
+    tab.click("Correction")
+    if is_widened { tab.click("Wrong since revision {source}") }
+    tab.click("Restore")
+
+    owing = [1, 2, 3, 4].filter(it => it > source or (is_widened and it == source))
+    expect summary(ann) == ["1.5:{owing.map(it => " Had {it}!").join("")}"]
   })
 }
 

@@ -45,7 +45,7 @@ The sample:
 - There's a head of department, who may also teach. They may hand a class to themselves, since that's logged.
 - A new lesson takes the next number and keeps it. Lessons aren't deleted or renumbered.
 - Every edit needs a note that says why, and has to change some wording. Spaces at either end of a passage don't count, but those inside it do, and so do blank lines.
-- The author of an edit or a restore has to say whether it's a correction, and if so since which revision the plan was wrong. Revision 1 is chosen to begin with, and corrections from before this was asked are wrong since revision 1.
+- The author of an edit or a restore has to say whether it's a correction, and if so since which revision the plan was wrong. The restore form begins at the revision after the restored one, and the Revise form at revision 1. Corrections from before this was asked are wrong since revision 1.
 - Any revision but the first can be reassessed, any number of times. That needs a reason, with a note's limits, and has to change the flag or "wrong since". It makes no revision, and no open edit outdated.
 - The form disables the choices that only the author or the head may make, and says who that is. Someone else who flagged it can't withdraw their own flag.
 - A reassessment is refused once if that revision has been reassessed since the form was opened, even if it's now back as it was. The reason and the choices are kept, and the colleague's entries are shown.

@@ -11,9 +11,9 @@ pub view NoteField(...textarea) {
 }
 
 // Neither kind is chosen to begin with, so that the author has to think about it.
-pub view KindField(lesson: Lesson) {
+pub view KindField(lesson: Lesson, suggested_since: Int = 1) {
   var kind: EditKind? = none
-  var wrong_since = 1
+  var wrong_since = suggested_since
   live number = lesson.latest().number + 1
   live owing = Server.corrections.would_owe(lesson.number, @number, @wrong_since)
 

@@ -68,7 +68,7 @@ pub view RestoreDialog(lesson: Lesson, source: Revision, all: [Correction], on.c
         }
       }
       <NoteField name="note"/>
-      <KindField lesson={lesson}/>
+      <KindField lesson={lesson} suggested_since={source.number + 1}/>
       if @is_withdrawing { <Overtaken opened={@opened} lesson={lesson}/> }
       <footer>
         <button type="button" on.click={on.close()}>"Cancel"</button>

@@ -855,3 +855,23 @@ test "typing in a tab that had fallen behind is refused, though another tab had 
     issue_over_devs_change(tab, ruth)
   })
 }
+
+test "Discard takes the refusal away with the notice" with test_tabs {
+  set_time_limit(120s)
+  play(() => {
+    (_, ruth) = sample.loaded()
+    tab = resumed_tab(ruth, () => dev_corrects_step_3())
+    tab.click("Issue revision")
+    expect tab.has_text(css(".form-error"), "Read the change at the top of the page")
+    tab.click("Discard")
+    expect tab.count(css(".overtaken, .form-error")) == 0
+    for i, step in working_copy(ruth, 2).plan.steps {
+      expect tab.value("Step {i + 1}") == step.text
+    }
+
+    type_edit(tab, "Pick a face.")
+    tab.click("Issue revision")
+    saved = working_copy(ruth, 2)
+    expect saved.revision == 5 and saved.plan.steps[0].text == "Pick a face."
+  })
+}

@@ -583,6 +583,45 @@ test "however outdated typing comes back, discarding it leaves nothing to refuse
   })
 }
 
+type Refusal =
+  | revised_while_away
+  | revised_while_open
+  | revised_while_sending
+  | unchanged
+  | long_note
+
+test "no refusal outlasts the typing that it was about" with test_tabs {
+  set_time_limit(5m)
+  (refusal, has_other_typing) = (Refusal.all[each(0..5)], each(false, true))
+  play(() => {
+    (ann, bo) = department()
+    tab = editing_tab(ann)
+    if has_other_typing {
+      other = ann.open_tab("/lessons/1/revise")
+      other.type("Aim", "Keep this.")
+      other.close()
+    }
+
+    if refusal == :unchanged { tab.type("Step 1", "Measure.") }
+    if refusal == :long_note { tab.type("What changed, and why", "x".repeat(501)) }
+    if refusal == :revised_while_away { rewrite(bo, ["Measure.", "Saw gently."]) }
+    tab.reload()
+    tab.click("Improvement")
+    if refusal == :revised_while_open { rewrite(bo, ["Measure.", "Saw gently."]) }
+    wait(5s)
+    if refusal == :revised_while_sending { tab.set_network(:late_request(2s)) }
+    tab.click("Issue revision")
+    if refusal == :revised_while_sending { rewrite(bo, ["Measure.", "Saw gently."]) }
+    wait(10s)
+
+    messages = css(".form-error, .field-error")
+    expect tab.count(messages) > 0
+    tab.click(css("button:first-of-type", text: "Discard"))
+    expect tab.count(messages) == 0 and tab.value("Step 1") == "Measure."
+    expect tab.value("Aim") == if has_other_typing { "Keep this." } else { "" }
+  })
+}
+
 type Interruption = before_typing | after_typing | while_away
 
 test "after Discard, an edit is refused once if there's a newer revision, and only then"

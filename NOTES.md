@@ -75,7 +75,7 @@ The sample:
 - When a revision takes a passage back to any earlier wording, the corrections since it last read that way no longer give it a red bar. Other rewording doesn't hide a correction. A move only counts while the step is still on its new side of one that it passed.
 - After an outdated edit is refused, the form has both people's changes, and asks which to keep where they overlap. It can then be issued.
 - Typing that's taken up again later is refused once if the plan has been revised since the revision that its tab showed when it began, even after a sign-out. If that isn't known, it counts as the first, and if the device has several tabs' typing for the lesson, all of it counts as being as old as the oldest. The note is kept and discarded with the plan's typing, and is shown to nobody else. The choice of correction or improvement, and "wrong since", aren't kept through a sign-out.
-- Discard starts the editor afresh from the newest revision, and any later one gets the next edit refused once. Starting afresh waits until the device has no other unsaved typing for the lesson, such as another tab's, which takes the place of what was discarded.
+- Discard takes away any refusal, and starts the editor afresh from the newest revision. Any later one gets the next edit refused once. Starting afresh waits until the device has no other unsaved typing for the lesson, such as another tab's, which takes the place of what was discarded.
 - An archived class leaves the register and the counts. Its corrections still show on its own page and under each correction, and one that only archived classes owe is under "Left with archived classes".
 - A class can be archived while it owes corrections, and the question beforehand says how many. Archiving or returning it adds no logbook line if nothing changes, and archivings from before they were logged have none.
 - Two classes may have the same name.

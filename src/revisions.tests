@@ -583,6 +583,9 @@ test "however outdated typing comes back, discarding it leaves nothing to refuse
   })
 }
 
+// Typing that's waiting has a Discard too, which follows its "Continue here".
+pub fn own_discard() -> Text { css("button:not(button + button)", text: "Discard") }
+
 type Refusal =
   | revised_while_away
   | revised_while_open
@@ -595,17 +598,16 @@ test "no refusal outlasts the typing that it was about" with test_tabs {
   (refusal, has_other_typing) = (Refusal.all[each(0..5)], each(false, true))
   play(() => {
     (ann, bo) = department()
-    tab = editing_tab(ann)
-    if has_other_typing {
-      other = ann.open_tab("/lessons/1/revise")
-      other.type("Aim", "Keep this.")
-      other.close()
-    }
+    other = ann.open_tab("/lessons/1/revise")
+    if has_other_typing { other.type("Aim", "Keep this.") }
+    tab = editing_tab(ann)  // A reload brings back the newest typing, so this comes second.
+    other.close()
 
     if refusal == :unchanged { tab.type("Step 1", "Measure.") }
     if refusal == :long_note { tab.type("What changed, and why", "x".repeat(501)) }
     if refusal == :revised_while_away { rewrite(bo, ["Measure.", "Saw gently."]) }
     tab.reload()
+    expect tab.value("Aim") == ""
     tab.click("Improvement")
     if refusal == :revised_while_open { rewrite(bo, ["Measure.", "Saw gently."]) }
     wait(5s)
@@ -616,7 +618,7 @@ test "no refusal outlasts the typing that it was about" with test_tabs {
 
     messages = css(".form-error, .field-error")
     expect tab.count(messages) > 0
-    tab.click(css("button:first-of-type", text: "Discard"))
+    tab.click(own_discard())
     expect tab.count(messages) == 0 and tab.value("Step 1") == "Measure."
     expect tab.value("Aim") == if has_other_typing { "Keep this." } else { "" }
   })

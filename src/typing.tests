@@ -3,7 +3,7 @@
 import test_tabs { BrowserTab, css }
 import server/scenarios { TestClient, wait }
 import ./main { play }
-import ./revisions { department, rewrite, type_edit, working_copy }
+import ./revisions { department, own_discard, rewrite, type_edit, working_copy }
 
 with scenarios
 
@@ -39,7 +39,6 @@ fn Sitting.perform(edit self, slot: Int, act: Act) {
   @tabs[slot] = tab
   if act == :write { tab.set_network(:offline) }
   tab.show()
-  own_discard = css("button:first-of-type", text: "Discard")
   match act {
     :write => if tab.value("Step 1") == "Measure." {
       typing = "Typing {@began_from.size}"
@@ -47,7 +46,7 @@ fn Sitting.perform(edit self, slot: Int, act: Act) {
       type_edit(tab, typing)
     }
     :take_up => if tab.count("Continue here") == 1 { tab.click("Continue here") }
-    :discard => if tab.count(own_discard) == 1 { tab.click(own_discard) }
+    :discard => if tab.count(own_discard()) == 1 { tab.click(own_discard()) }
     :issue => if tab.value("Step 1") != "Measure." { @issue(tab) }
     else => {}
   }

@@ -68,6 +68,18 @@ view ReviseScreen(number: Int) at "/lessons/{number}/revise" in Shell {
     }
   }
 
+  // Stet leaves a form's messages up through a Discard, so it's drawn afresh once the typing that
+  // was last submitted has gone.
+  var submitted_id: Text? = none
+  var redraws = 0
+
+  task clear_refusal {
+    run while @submitted_id is some(id) and not drafts.all.any(it => it.id == id)
+
+    @submitted_id = none
+    @redraws += 1
+  }
+
   fn refuse_stale_draft_once() {
     if not @is_stale { return }
     await Server.revisions.check_began_from(number, Seen.of(@began_from)) catch e {
@@ -81,39 +93,42 @@ view ReviseScreen(number: Int) at "/lessons/{number}/revise" in Shell {
     <hgroup><p class="eyebrow">"Revising lesson {number}"</p><h1>{@latest.plan.title}</h1></hgroup>
   </header>
   if @latest.number > @began_from { <Overtaken lesson={@lesson} began_from={@began_from}/> }
-  <form
-    class="with-aside"
-    edits={edit @draft}
-    key={number}
-    on.submit={
-      await refuse_stale_draft_once()
-      await Server.revisions.revise(number, form)
-      @began_from = @latest.number
-      toasts.show("Your revision has been issued.", kind: :success)
-      router.replace("/lessons/{number}")
-    }
-  >
-    <div class="card stack"><PlanFields plan={edit @draft.plan}/></div>
-    <aside class="card stack">
-      <h2>"Revision {@latest.number + 1}"</h2>
-      if @draft.plan.value() is some(typed) { <Changes before={@latest.plan} after={typed}/> }
-      <NoteField value={edit @draft.note}/>
-      <KindField key={@discards} lesson={@lesson}/>
-      <drafts.Autosave name="revision"/>
-      <div class="row">
-        <button class="primary">"Issue revision"</button>
-        <button
-          type="button"
-          on.click={
-            form.reset()
-            router.replace("/lessons/{number}")
-          }
-        >
-          "Cancel"
-        </button>
-      </div>
-    </aside>
-  </form>
+  <div key={@redraws}>
+    <form
+      class="with-aside"
+      edits={edit @draft}
+      key={number}
+      on.submit={
+        @submitted_id = @in_form?.id
+        await refuse_stale_draft_once()
+        await Server.revisions.revise(number, form)
+        @began_from = @latest.number
+        toasts.show("Your revision has been issued.", kind: :success)
+        router.replace("/lessons/{number}")
+      }
+    >
+      <div class="card stack"><PlanFields plan={edit @draft.plan}/></div>
+      <aside class="card stack">
+        <h2>"Revision {@latest.number + 1}"</h2>
+        if @draft.plan.value() is some(typed) { <Changes before={@latest.plan} after={typed}/> }
+        <NoteField value={edit @draft.note}/>
+        <KindField key={@discards} lesson={@lesson}/>
+        <drafts.Autosave name="revision"/>
+        <div class="row">
+          <button class="primary">"Issue revision"</button>
+          <button
+            type="button"
+            on.click={
+              form.reset()
+              router.replace("/lessons/{number}")
+            }
+          >
+            "Cancel"
+          </button>
+        </div>
+      </aside>
+    </form>
+  </div>
 }
 
 // Returns the oldest revision that this screen's unsaved typing began from, in any tab. If that

@@ -70,7 +70,7 @@ test "a visitor can read nothing, even of what teachers share" with scenarios {
 // Makes the calls whose arguments the tests above can't find by themselves.
 fn use_every_mutation(teacher: TestClient, name: Str) {
   lesson = teacher.send(Server.lessons.add(plan_of(["Saw."])))
-  teacher.send(Server.revisions.check_began_from(lesson, Seen.of(1)))
+  teacher.send(Server.revisions.check_began_from(lesson, 1))
   rewrite(teacher, ["Plane."], :correction, lesson)
   class_id = teacher.send(Server.classes.add("New"))
   _ = teacher.send(Server.classes.rename(class_id, Edit.of("New", name)))

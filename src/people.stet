@@ -120,6 +120,10 @@ fn may_have_invited(member: Member) -> Bool {
 // Withdraws each unused invitation that this head was the last to send, or may have been.
 fn withdraw_all_from(staff: Staff, edit db: State, edit tx: Tx, head_id: Str) {
   for invitee in tx.members.list().items.filter(it => it.invited) {
+    invariant every id: Text {
+      db.names.row(id) is none or identical(db.names.row(id), (old db).names.row(id))
+    }
+
     if db.inviters.get(invitee.id) is not some(sender) or sender == head_id {
       withdraw(staff, edit db, edit tx, invitee.id)
     }

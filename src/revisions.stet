@@ -76,16 +76,16 @@ const outdated_typing = "Nothing was saved, because this lesson has been revised
 
 // Refuses typing from an earlier visit, which `revise` can't tell is outdated. It saves nothing,
 // but is a mutation so that the page drops the rest of a double press.
-export mutation check_began_from(_user: User, edit db: State, lesson: Int, revision: Seen<Int>) {
+export mutation check_began_from(_user: User, edit db: State, lesson: Int, revision: Int) {
   claim if db.is_valid() and db.revisions.row((lesson, 1)) is not none {
-    succeeds == is_newest(db, lesson, revision.value)
+    succeeds == is_newest(db, lesson, revision)
   }
 
   claim identical(db, old db)
 
   latest = db.latest_number(lesson)
   prove if db.is_valid() and latest >= 1 { db.revisions.row((lesson, latest)) is not none }
-  revision.check_unchanged(latest, message: outdated_typing)
+  if revision != latest { fail calls.invalid(outdated_typing).with_code("outdated") }
 }
 
 // `seen` is the number of the newest revision that the teacher was shown.

@@ -1,5 +1,4 @@
 // Revising a lesson's plan.
-import calls { Seen }
 import drafts
 import editing { Draft }
 import router
@@ -82,8 +81,8 @@ view ReviseScreen(number: Int) at "/lessons/{number}/revise" in Shell {
 
   fn refuse_stale_draft_once() {
     if not @is_stale { return }
-    await Server.revisions.check_began_from(number, Seen.of(@began_from)) catch e {
-      if e.code == "changed_elsewhere" { @is_stale = false }
+    await Server.revisions.check_began_from(number, @began_from) catch e {
+      if e.code == "outdated" { @is_stale = false }
       fail e
     }
   }
@@ -143,7 +142,9 @@ fn store_base(revision: Int) {
 }
 
 // A draft belongs to its path, and one lesson's can be spelled in several ways.
-fn base_key() -> Text { "typing at {router.shown_url().cut('#').0.cut('?').0} began from" }
+fn base_key() -> Text {
+  "typing at {router.shown_url().cut('#').0.cut('?').0} began from"
+}
 
 view Overtaken(lesson: Lesson, began_from: Int) {
   <div class="overtaken stack" role="alert">

@@ -20,13 +20,21 @@ pub view Sheet(lesson: Lesson, revision: Revision, since: Int) {
     <Passage name="aim" text={@plan.aim} bar={bars.for_passage(@history, since, it => it.aim)}>
       <p class="aim">{@plan.aim}</p>
     </Passage>
-    <Passage name="list of tools" text={@plan.tools} bar={bars.for_passage(@history, since, it => it.tools)}>
+    <Passage
+      name="list of tools"
+      text={@plan.tools}
+      bar={bars.for_passage(@history, since, it => it.tools)}
+    >
       <h2>"Tools and materials"</h2>
       <ul class="tools">
         for i, tool in @plan.tools.lines() if not tool.is_blank() key i { <li>{tool}</li> }
       </ul>
     </Passage>
-    <Passage name="caution" text={@plan.safety} bar={bars.for_passage(@history, since, it => it.safety)}>
+    <Passage
+      name="caution"
+      text={@plan.safety}
+      bar={bars.for_passage(@history, since, it => it.safety)}
+    >
       <div class="caution">
         <strong><Icon name={icons.triangle_alert}/>"Caution"</strong>
         <p>{@plan.safety}</p>
@@ -34,7 +42,9 @@ pub view Sheet(lesson: Lesson, revision: Revision, since: Int) {
     </Passage>
     <h2>"Method"</h2>
     <ol class="steps">
-      for i, line in bars.method(@history, since) key i { <StepLine lesson={lesson.number} line={line}/> }
+      for i, line in bars.method(@history, since) key i {
+        <StepLine lesson={lesson.number} line={line}/>
+      }
     </ol>
     <footer>
       <p>"Revision {revision.number} · {parts.signed(revision.saved)} · {revision.note}"</p>

@@ -1,7 +1,7 @@
 # Notes
 
 ## Open questions
-- What should "Withdraw these corrections too" do when a warning is of a colleague's correction? The ticket has it withdraw each one, but only a correction's author or the head may withdraw it, and that rule was kept. For now it's all or nothing: the box is disabled unless the teacher may withdraw every one. It could instead withdraw just their own.
+- Should a correction get its red bar back if its own wording is restored after it was undone? Say that revision 3 restores revision 1 over the correction in revision 2, and revision 4 restores revision 2 as an improvement. The ticket says that the corrections in between no longer give a red bar, so for now it's a plain one for revision 4. The classes that owe revision 2 are still told so.
 
 ## Rules that must always hold
 Who may see and do what:

@@ -8,18 +8,37 @@ A lesson register for woodwork teachers who share one set of plans. It reads lik
 
 Open http://127.0.0.1:8081, and sign in with those as the head of department. Then do one of these:
 - **Try it.** Choose a password and press "Load the sample". Sign in with it as ruth@example.com, dev@example.com or moira@example.com. Revisions are never deleted, so use a fresh `DATA` folder for your real register.
-- **Use it.** Invite your teachers from People, in the account menu. Until mail is set up, their links are printed in the server's log.
+- **Use it.** Invite your teachers from People, in the account menu. Under `stet run`, their links are printed in the server's log until mail is set up. Inviting people online needs a mail relay (see Putting it online).
 
 `stet test` runs the tests. It needs Node 22.15 or later and Chromium. After changing a saved type, run `stet accept`.
 
 ## Limits
-- The register doesn't try to tell which passage was wrong. Going over a revision counts as learning all of its wording, so a class may be listed under a correction for a catch-up on another step.
+### Corrections and restores
+- "Withdraw these corrections too" is all or nothing, and is disabled if one of them is a colleague's. Restore with it unticked and withdraw your own with Reassess, or ask the head, who may withdraw them all.
+- That box only withdraws the corrections that cover the restored revision. One that's wrong since a later revision is still owed, though its wording has left the plan. Its author or the head can withdraw it with Reassess.
+- A correction doesn't cover a later revision that brings its wrong wording back. A class that's taught that revision owes nothing, its page doesn't say that it has been corrected, and restoring it gives no warning. When you put the wording right again, issue that as a correction that's wrong since that revision.
+- A restore that's a correction covers the restored revision after all if a later one reads the same. The form names the classes that would owe it, so choose a later "wrong since" if it names one wrongly.
+- A class is still told to go over a correction that has itself been corrected, and is "Caught up" in whichever order it does them. Go over the oldest first, or teach the newest wording and then record both.
+- The register doesn't try to tell which passage was wrong. Going over a revision counts as learning all of its wording, so a class may be listed under a correction for a catch-up on another step. If there's nothing to teach it, just record it as gone over.
 - A catch-up has no Undo once it shows only in the logbook, as when its correction has been withdrawn, though it can still make the class owe a later one. If it was a mistake, the class's teacher can take back the lesson's mark on the class's page, and mark it again with the same revision and day. That removes all of the class's catch-ups for the lesson, so they then record the real ones again. Any others that showed only in the logbook can't be recorded again.
-- The history has no size limit, and the register, Corrections, each lesson's history and each class's page all fetch every correction. Those screens were seen to fail for everyone at about 1,300 corrections of the longest plan, and still worked at 800. That would be for good, since revisions are never removed. Forty lessons with 200 corrections and 60 classes come to 3 MB.
+
+### Typing
+- Typing that adds, moves or removes a step is refused twice if you come back to it after a colleague has added one. Nothing is lost: the second refusal brings their step into the form, and the third press issues both.
+- If a colleague removes a step that you had changed while you're away from the editor, all of your typing is only listed, though the notice says that it's kept below. Copy it into the form, and discard the list.
+- A click outside a dialog closes it without asking, and its note or reason is lost. After a refusal, press the dialog's button again without clicking beside it, and copy a long note first.
+- Over plain HTTP, as on a local network, a second tab of an editor takes over the first one's typing, and Cancel there erases it from both. Edit a lesson in one tab, or serve the register over HTTPS.
+- An edit that only adds a blank line is saved, but its comparison says "No wording differs", so say what you did in the note. A space at the end of a title, an aim or a caution shows in a comparison, though it gets no bar, and can be ignored.
+
+### People
+- Inviting people online needs a mail relay, and so does resetting a password. Without one, the released server refuses with "This site can't send email yet". Set SMTP, MAIL_FROM and SITE_URL (see Putting it online).
+- An invitation from before senders were recorded still works if its sender had already been demoted by then, or disabled and enabled again. After upgrading, look at who is "Invited" in People, and delete any that you don't expect.
+- Letters of different alphabets count as different, even if they look the same. So "Ruth Okafor" with a Cyrillic "а" is accepted beside the Latin one. The head can tell the two apart by their addresses in People, and ask for the name to be changed or disable the account.
+
+### Size
+- The history has no size limit, and the register, Corrections, each lesson's history and each class's page all fetch every correction. Those screens were seen to fail for everyone at about 1,300 corrections of the longest plan, and still worked at 800. That would be for good, since revisions are never removed. Forty lessons with 200 corrections and 60 classes come to 3 MB. Keep backups, and start a new register in a fresh `DATA` folder long before you near that.
 - A correction that's wrong since after a class's revision makes the server compare that class's plan with every later one. With 800 revisions of the longest plan and 60 classes, that took 0.9 s, and such a reassessment took 2.5 s. If each class had also gone over 400 of them, those took 1.5 s and 2.8 s.
 - Nothing limits how many corrections one restore withdraws, but a request gets 10 s of processor time. With the longest plan and 60 classes, 10 took 0.01 s and 600 took 7 s, and 800 were refused with nothing saved. If they were all wrong since after the classes' revision, 100 took 4 s and 200 were refused. Some then have to be withdrawn with Reassess first.
 - Nothing limits how often a revision is reassessed. Its entries are saved together, and are all sent with it. After 1,000 with the longest reasons, the next took 30 ms, and they came to 2 MB.
-- Letters of different alphabets count as different, even if they look the same. So "Ruth Okafor" with a Cyrillic "а" is accepted beside the Latin one.
 - Nothing limits how many names someone goes through, and each new name is compared with all of their colleagues'. With 9,000 of the longest, a rename took 0.6 s.
 
 ## What's proved and what's tested
@@ -36,6 +55,7 @@ These rules (src/rules.stet) are proved of every change except loading the sampl
 - Each mark, catch-up, undoing, letting off, hand-over, archiving and return to the register adds an entry to that class's logbook that says so. No entry records something that didn't happen, and none is changed or removed.
 - A class only stops owing a correction in a way that its logbook records: it goes over it, it's let off it, or its teacher takes back the mark or the catch-up that made it owe it.
 - Every revision, reassessment, mark, catch-up and logbook entry has the caller's account and the present time.
+- An invitation's sender is never recorded as anyone but the caller. That each invitation is given one is only tested.
 - Only the head of department can set someone else's name.
 - Nobody is given a name that reads like another account's, or that has characters which can't be seen. Which names those are is only tested, and a name from before these rules stays until it's changed.
 - When someone who has joined changes their name, the old one is remembered for good, and nobody else is given one that reads like it. Names that were given up before this rule aren't known.
@@ -48,7 +68,7 @@ These are proofs about the server. What the page sends to it, and how the page d
 A correction *covers* the revision that it's now wrong since, each later one before its own, and any earlier one that reads the same as one of those. It never covers a revision after its own, even one that restores the wrong wording. It covers a class that was taught a covered revision or has gone over one, and that class *owes* it until it has gone over the correction too.
 - **Revising, and restoring with the box unticked,** are accepted exactly when they have a note, say that they were made from the newest revision, and change its wording. Spaces at either end of a passage don't count, and a correction has to be wrong since an earlier revision. They add one revision, with the wording, note, flag and "wrong since" that the teacher chose, and change no mark.
   - The new revision clears no correction, and such a restore changes nothing else. That revising withdraws no flag is only tested.
-  - The page merges typing that's taken up again later with the newest revision, so only the page can refuse it as outdated. That isn't proved, and REVIEWS.md has two ways in which it fails.
+  - The page merges typing that's taken up again later with the newest revision, so it first asks the server whether the revision that the typing began from is the newest. That's refused exactly when it isn't, and saves nothing. That the page asks, and knows which revision to name, is only tested.
 - **Restoring with the box ticked** adds the same revision, and withdraws just the corrections that the page names, with the note as their reason. Each class that owed one is let off it with a logbook line. No class is let off any other, and no pin or catch-up changes.
   - It's accepted exactly when an unticked restore would be, the form has seen as many reassessments as the lesson has, and each correction is named once, covers the restored revision and is one that this teacher may withdraw.
   - Counting the reassessments is only tested, and so is that the page names the corrections that it warned of. That a refused call saves nothing rests on the store, and is tested with crashes and disk faults.
@@ -72,11 +92,14 @@ The one proof on the page is of which tab a correction belongs under. It's under
 
 ### Only checked on every change
 - Once someone has joined, only they can change their name.
+- An unused invitation's recorded sender is a head who isn't disabled.
 
 ### Only tested
-All the rest: signing in, who may read what, who may invite and disable people, that only the head sees email addresses, the order of lists, the wording that's shown with a correction, who is shown as having flagged it, how the history says it was issued, the warnings about corrected wording, the reason for refusing a catch-up, the contents and the logbook as they're shown, the count in the question before archiving, a taught day's year, the bars and the comparisons, keeping and discarding what was typed, and everything else on the page.
+All the rest: signing in, who may read what, who may invite and disable people, which invitations are withdrawn or refused, that only the head sees email addresses, the order of lists, the wording that's shown with a correction, who is shown as having flagged it, how the history says it was issued, the warnings about corrected wording, the reason for refusing a catch-up, the contents and the logbook as they're shown, the count in the question before archiving, a taught day's year, the bars and the comparisons, keeping and discarding what was typed, and everything else on the page.
 - src/model.tests compares generated steps with a plain model of the rules.
 - src/races.tests has people act at once on the real store, in over a hundred runs for each race. Three more races go through the whole server, and get only about ten orders each.
+- site/src/bars.tests checks the bars of generated histories, in which steps are reworded, moved, restored and added again.
+- src/people.tests compares generated invitations and changes of role with a model, and src/typing.tests has a teacher use the editor in two tabs. Both run whole scenes, so they get few draws.
 - src/access.tests finds each export by itself, and fails if a visitor or a disabled teacher can use one that isn't for signing in or choosing a password.
 - src/corrections.tests checks that no reply about lessons or classes grows faster than the history.
 - src/reassessments.tests opens src/old_register/, which is the sample as it was saved before corrections had a "wrong since", and src/corrected_register/, which is from before catch-ups counted.
@@ -93,4 +116,4 @@ For a hosting service, run `stet release --verify --target x86_64-linux-gnu` and
 - STET_BEHIND_PROXY=https says that a proxy in front of it handles TLS. With no proxy, as on a local network, set it to `none`. Passwords and cookies then travel unencrypted.
 - DATA is the folder that it saves in, which has to be on a disk that lasts. After the first start, set DATA_THERE=1, so that it won't start empty if that disk is missing. Back it up with `out/backup --from FOLDER --to NEW_FOLDER`, and never with cp.
 - ADMIN_EMAIL and ADMIN_PASSWORD add a head of department. Use an address that's yours, since its mail can reset the password. If no head can sign in, a new address adds another. Heads can demote or disable each other.
-- SMTP is the mail relay's HOST:PORT, and SMTP_LOGIN is user:password@HOST if it needs a login. MAIL_FROM is the sender's address, and SITE_URL is where a mail's links lead.
+- Nobody can be invited without a mail relay. SMTP is its HOST:PORT, and SMTP_LOGIN is user:password@HOST if it needs a login. MAIL_FROM is the sender's address, and SITE_URL is where a mail's links lead.

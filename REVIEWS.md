@@ -1,4 +1,5 @@
 # Reviews
+These are as they were written. The questions have since been settled, and README.md's Limits has whatever still applies.
 
 ## 2027-01-08, of 4fb536d
 Four bugs, all on the page. None loses saved data, and none was found in what the server saves or in who may do what.

@@ -120,6 +120,7 @@ fn may_have_invited(member: Member) -> Bool {
 // Withdraws each unused invitation that this head was the last to send, or may have been.
 fn withdraw_all_from(staff: Staff, edit db: State, edit tx: Tx, head_id: Str) {
   for invitee in tx.members.list().items.filter(it => it.invited) {
+    // It only removes names, so there are no former ones to remember.
     invariant every id: Text {
       db.names.row(id) is none or identical(db.names.row(id), (old db).names.row(id))
     }

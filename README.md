@@ -97,9 +97,9 @@ The one proof on the page is of which tab a correction belongs under. It's under
 ### Only tested
 All the rest: signing in, who may read what, who may invite and disable people, which invitations are withdrawn or refused, that only the head sees email addresses, the order of lists, the wording that's shown with a correction, who is shown as having flagged it, how the history says it was issued, the warnings about corrected wording, the reason for refusing a catch-up, the contents and the logbook as they're shown, the count in the question before archiving, a taught day's year, the bars and the comparisons, keeping and discarding what was typed, and everything else on the page.
 - src/model.tests compares generated steps with a plain model of the rules.
-- src/races.tests has people act at once on the real store, in over a hundred runs for each race. Three more races go through the whole server, and get only about ten orders each.
+- src/races.tests has people act at once on the real store, in over a hundred runs for each race. Four more races go through the whole server, and get only ten or twenty orders each.
 - site/src/bars.tests checks the bars of generated histories, in which steps are reworded, moved, restored and added again.
-- src/people.tests compares generated invitations and changes of role with a model, and src/typing.tests has a teacher use the editor in two tabs. Both run whole scenes, so they get few draws.
+- src/people.tests compares generated invitations and changes of role with a model, and src/typing.tests has a teacher use the editor in two tabs.
 - src/access.tests finds each export by itself, and fails if a visitor or a disabled teacher can use one that isn't for signing in or choosing a password.
 - src/corrections.tests checks that no reply about lessons or classes grows faster than the history.
 - src/reassessments.tests opens src/old_register/, which is the sample as it was saved before corrections had a "wrong since", and src/corrected_register/, which is from before catch-ups counted.

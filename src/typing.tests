@@ -94,7 +94,7 @@ test "whatever is done in two tabs, outdated typing is refused before it's saved
   sit_through(acts.map(((is_first, act)) => (if is_first { 0 } else { 1 }, act)))
 }
 
-// The test above has time for only a few draws, so these orders are always tried.
+// Random draws seldom reach these orders, so they are always tried.
 test "outdated typing is refused whichever tab opens, types or discards first" with test_tabs {
   set_time_limit(5m)
   revises: (Int, Act) = (0, :colleague_revises)

@@ -17,6 +17,7 @@ Open http://127.0.0.1:8081, and sign in with those as the head of department. Th
 - "Withdraw these corrections too" is all or nothing, and is disabled if one of them is a colleague's. Restore with it unticked and withdraw your own with Reassess, or ask the head, who may withdraw them all.
 - That box only withdraws the corrections that cover the restored revision. One that's wrong since a later revision is still owed, though its wording has left the plan. Its author or the head can withdraw it with Reassess.
 - A correction doesn't cover a later revision that brings its wrong wording back. A class that's taught that revision owes nothing, its page doesn't say that it has been corrected, and restoring it gives no warning. When you put the wording right again, issue that as a correction that's wrong since that revision.
+- A correction that's undone, and then restored as an improvement, gets a plain bar for the restore and not its red one. The classes that owe it are still told so, and the correction's own revision still shows the red bar.
 - A restore that's a correction covers the restored revision after all if a later one reads the same. The form names the classes that would owe it, so choose a later "wrong since" if it names one wrongly.
 - A class is still told to go over a correction that has itself been corrected, and is "Caught up" in whichever order it does them. Go over the oldest first, or teach the newest wording and then record both.
 - The register doesn't try to tell which passage was wrong. Going over a revision counts as learning all of its wording, so a class may be listed under a correction for a catch-up on another step. If there's nothing to teach it, just record it as gone over.

@@ -139,6 +139,16 @@ test "a teacher renames and archives a class, and the head hands it over" with t
   })
 }
 
+// The number of lines in each of the sample's logbooks, from 7A to 8C.
+pub fn logbook_sizes(teacher: TestClient) -> List<Int> {
+  ["7A", "7B", "7C", "8A", "8B", "8C"].map(id => Int(teacher.send(Server.classes.logbook(id)).size))
+}
+
+pub fn newest_line(tab: BrowserTab, class_id: Str) -> Text {
+  tab.visit("/classes/{class_id}")
+  tab.texts(css(".logbook li"))[0]
+}
+
 pub fn tabs_of(open: Int, left: Int, settled: Int) -> List<Text> {
   ["Still to go over ({open})", "Left with archived classes ({left})", "Settled ({settled})"]
 }

@@ -22,6 +22,11 @@ pub fn summary(teacher: TestClient) -> List<Text> {
   })
 }
 
+// Lists the corrections as the page does, as in "1.3".
+pub fn order(teacher: TestClient) -> List<Text> {
+  summary(teacher).map(line => Text(line.cut(':').0))
+}
+
 test "a correction appears against just the classes that had that lesson before it" {
   play(() => {
     (ann, bo) = department()

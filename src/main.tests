@@ -17,3 +17,8 @@ pub fn play_on(files: [(Str, [u8])], scene: fn()) {
 
   scenarios.run(main, settings: settings, files: files, scene)
 }
+
+pub fn restart() {
+  scenarios.kill()
+  scenarios.start([])
+}

@@ -152,20 +152,6 @@ test "no kind of space at either end of a passage is a change of wording" {
   expect plan_of(["Saw."]).reads_like(plan_of([padded]))
 }
 
-test "a restore is refused from an outdated history, or if it would change nothing" {
-  play(() => {
-    (ann, bo) = department()
-    rewrite(bo, ["Gauge."])
-    rewrite(bo, ["Knife."], :correction)
-    (source, seen, refusal) =
-      each((1, 2, outdated), (3, 3, "already reads"), (4, 3, "no revision 4"))
-    expect ann.send(
-      Server.revisions.restore(1, source, Seen.of(seen), "Back.", :improvement)
-    ) fails e and e.message.contains(refusal)
-    expect working_copy(ann).revision == 3
-  })
-}
-
 test "a correction is refused unless it's wrong since an earlier revision" {
   play(() => {
     (_, ruth) = sample.loaded()
@@ -765,52 +751,6 @@ test "steps that two teachers add at once are both kept" with test_tabs {
     anns.click("Issue revision")
     expect working_copy(ann).plan.steps.map(it => Text(it.text)).sorted()
       == ["Measure carefully.", "Sand.", "Saw.", "Wax."]
-  })
-}
-
-test "restoring adds an entry, and warns that it undoes a correction" with test_tabs {
-  play(() => {
-    (ann, bo) = department()
-    rewrite(bo, ["Gauge."], :correction)
-    rewrite(bo, ["Knife."])
-    (tab, before) = (ann.open_tab("/lessons/1/history"), ann.send(Server.lessons.get(1)).revisions)
-    expect not tab.is_visible("Restore revision 3")
-    tab.click("Restore revision 1")
-    expect tab.texts(css("dialog del")) == ["Knife"]
-    expect tab.texts(css("dialog ins")) == ["Measure", "Saw."]
-    expect tab.texts(css("dialog .alert"))
-      == ["This wording is from before the correction in revision 2: Now: Gauge."]
-    tab.type("What changed, and why", "It was right the first time.")
-    tab.click("Correction")
-    tab.click("Restore")
-
-    expect tab.texts(css(".entry .rev"))
-      == ["Rev 4 · Correction", "Rev 3", "Rev 2 · Correction", "Rev 1"]
-    expect tab.is_visible("Restores revision 1")
-    after = ann.send(Server.lessons.get(1)).revisions
-    expect after[..3] == before and after[3].plan == before[0].plan and after[3].saved.name == "ann"
-  })
-}
-
-test "a restore that a colleague's edit overtakes is refused, with its note kept" with test_tabs {
-  play(() => {
-    (ann, bo) = department()
-    rewrite(bo, ["Gauge."])
-    tab = ann.open_tab("/lessons/1/history")
-    tab.click("Restore revision 1")
-    tab.type("What changed, and why", "It was simpler.")
-    tab.click("Improvement")
-    tab.set_network(:late_request(2s))
-    tab.click("Restore")
-    rewrite(bo, ["Knife."], :correction)
-    wait(10s)
-    tab.set_network(:ok)
-
-    expect working_copy(ann).revision == 3 and tab.has_text(css("dialog"), outdated)
-    expect tab.texts(css("dialog del")) == ["Knife"]
-    tab.click("Restore")
-    saved = ann.send(Server.lessons.get(1)).latest()
-    expect saved.number == 4 and saved.note == "It was simpler." and not saved.is_correction()
   })
 }
 

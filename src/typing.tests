@@ -1,113 +1,397 @@
-// A teacher uses the editor in two tabs while a colleague revises the lesson. Whatever she does,
-// typing that began from an outdated revision has to be refused before it's saved.
+// The editor keeps what's typed, and refuses it once if it's outdated. discarding.tests has what
+// happens when it's thrown away, and two_tabs.tests mixes the two at random.
+import calls { Edit }
 import test_tabs { BrowserTab, css }
 import server/scenarios { TestClient, wait }
+import ../share/plans { Plan, Step, Steps }
+import ./account { sign_in_by_form, signed_in }
+import ./lessons { plan_of }
 import ./main { play }
-import ./revisions { department, own_discard, rewrite, type_edit, working_copy }
+import ./revisions { WorkingCopy, department, editing_tab, rewrite, type_edit, working_copy }
+import ./sample
 
 with scenarios
 
-type Act = open | open_with_slash | close | write | take_up | discard | issue | colleague_revises
+fn sign_out(tab: BrowserTab) {
+  tab.click("Account")
+  tab.click("Sign out")
+}
 
-// What Ann has done in lesson 1's editor. Each piece of typing has its own wording for step 1, and
-// step 2 has the number of its revision.
-data Sitting {
+pub type Absence =
+  | another_screen
+  | closed_tab
+  | signed_out
+  | colleague_at_the_computer
+  | tab_that_was_already_open
+
+// Has Ann leave the typing in `tab`, and returns the tab in which she takes it up again.
+pub fn come_back(
   ann: TestClient,
-  bo: TestClient,
-  tabs: [BrowserTab?; 2] = [none, none],
-  newest: Int = 1,
-  began_from: Map<Text, Int> = Map(),
-  refused_at: Map<Text, Int> = Map(),
-}
-
-// Tabs are in the background between acts, so they don't hear of a revision until they're used.
-fn Sitting.perform(edit self, slot: Int, act: Act) {
-  if act == :colleague_revises {
-    wait(10m)
-    @newest += 1
-    rewrite(@bo, ["Measure.", "{@newest}"])
-    return
-  }
-
-  if act is :open | :open_with_slash | :close {
-    if @tabs[slot].take() is some(old_tab) { old_tab.close() }
-    if act == :close { return }
-  }
-
-  address = if act == :open_with_slash { "/lessons/1/revise/" } else { "/lessons/1/revise" }
-  tab = @tabs[slot] else @ann.open_tab(address)
-  @tabs[slot] = tab
-  if act == :write { tab.set_network(:offline) }
-  tab.show()
-  match act {
-    :write => if tab.value("Step 1") == "Measure." {
-      typing = "Typing {@began_from.size}"
-      @began_from[typing] = tab.value("Step 2").to_int() else 1
-      type_edit(tab, typing)
+  tab: BrowserTab,
+  absence: Absence,
+  meanwhile: fn(),
+) -> BrowserTab {
+  editor = "/lessons/1/revise"
+  match absence {
+    :another_screen => {
+      tab.click("Manual")
+      meanwhile()
+      tab.back()
     }
-    :take_up => if tab.count("Continue here") == 1 { tab.click("Continue here") }
-    :discard => if tab.count(own_discard()) == 1 { tab.click(own_discard()) }
-    :issue => if tab.value("Step 1") != "Measure." { @issue(tab) }
-    else => {}
+    :closed_tab => {
+      tab.close()
+      meanwhile()
+      return ann.open_tab(editor)
+    }
+    :signed_out | :colleague_at_the_computer => {
+      sign_out(tab)
+      meanwhile()
+      if absence == :colleague_at_the_computer {
+        sign_in_by_form(tab, "bo", "a-password")
+        tab.visit(editor)
+        expect not tab.screen().contains("carefully") and not tab.screen().contains("They rush.")
+        sign_out(tab)
+      }
+
+      sign_in_by_form(tab, "ann", "a-password")
+      tab.visit(editor)
+    }
+    :tab_that_was_already_open => {
+      other = ann.open_tab(editor)
+      tab.close()
+      meanwhile()
+      wait(5s)
+      other.click("Continue here")
+      return other
+    }
   }
 
-  tab.hide()
-  tab.set_network(:ok)
+  tab
 }
 
-fn Sitting.issue(edit self, tab: BrowserTab) {
-  wait(3s)
-  typing = tab.value("Step 1")
-  began = @began_from[typing]
-  tab.click("Improvement")
+// Expects one refusal, which shows that these words were added, and then the edit to be issued.
+pub fn issue_after_refusal(tab: BrowserTab, teacher: TestClient, added: [Str]) {
+  before = working_copy(teacher).revision
   tab.click("Issue revision")
-  if @is_over() {
-    expect began == @newest or @refused_at.get(typing) == @newest
-    return
-  }
-
-  // One piece of typing may be taken to be as old as another, but that's the only excuse.
-  expect @began_from.any((_, revision) => revision < @newest)
-  expect tab.count(css(".form-error")) == 1
-    and tab.count(css(".overtaken .entry")) >= @newest - began
-  @refused_at[typing] = @newest
+  expect working_copy(teacher).revision == before
+  expect tab.texts(css(".overtaken ins")) == added.map(word => Text(word))
+  tab.click("Issue revision")
+  expect working_copy(teacher).revision == before + 1
 }
 
-fn Sitting.is_over(self) -> Bool { working_copy(@bo).revision > @newest }
+const lesson_2_editor = "/lessons/2/revise"
+const devs_step = "Mark all four lengths, leaving 5 mm of waste between pieces for the saw cut."
 
-// Ends by issuing whatever typing is left.
-fn sit_through(acts: [(Int, Act)]) {
+pub fn dev_corrects_step_3() {
+  dev = signed_in("dev")
+  from = working_copy(dev, 2)
+  var steps: List<Step> = copy from.plan.steps
+  steps[2].text = devs_step
+  plan = Plan { ..from.plan, steps: Steps.of(steps) else panic("bad steps") }
+  typed = WorkingCopy { ..from, plan, note: "The new saws cut wider." }
+  _ = dev.send(Server.revisions.revise(2, Edit.of(from, typed), :correction))
+}
+
+// Ruth types, leaves for the manual, and comes back ready to issue it.
+pub fn resumed_tab(ruth: TestClient, meanwhile: fn()) -> BrowserTab {
+  tab = ruth.open_tab(lesson_2_editor)
+  type_edit(tab, "Choose a face.")
+  tab.click("Manual")
+  meanwhile()
+  tab.back()
+  tab.click("Improvement")
+  tab
+}
+
+// Expects Ruth's typing to have been refused and kept, and one more press to issue both changes.
+fn issue_over_devs_change(tab: BrowserTab, ruth: TestClient) {
+  wait(3s)
+  expect working_copy(ruth, 2).revision == 4
+    and tab.has_text(css(".form-error"), "Nothing was saved")
+  expect tab.value("Step 1") == "Choose a face."
+  expect tab.value("What changed, and why") == "It's more exact."
+  expect tab.texts(css(".overtaken :is(.author, ins)")) == ["Dev Patel", "5"]
+  tab.click("Issue revision")
+  saved = working_copy(ruth, 2)
+  expect saved.revision == 5
+  expect saved.plan.steps[0].text == "Choose a face." and saved.plan.steps[2].text == devs_step
+}
+
+// ## Keeping typing
+
+test "the note is kept through a sign-out, for its author alone, until the edit is over"
+    with test_tabs {
+  set_time_limit(120s)
   play(() => {
-    (ann, bo) = department()
-    var sitting = Sitting { ann, bo }
-    ending: List<Act> = [:issue, :take_up, :issue, :open, :issue, :issue]
-    for (slot, act) in acts + ending.map(it => (1, it)) {
-      if not sitting.is_over() { sitting.perform(slot, act) }
+    (_, ruth) = sample.loaded()
+    (editor, note) = ("/lessons/2/revise", "What changed, and why")
+    tab = ruth.open_tab(editor)
+    first_step = tab.value("Step 1")
+    tab.type("Step 1", "Choose a face.")
+    tab.type(note, "They rush.")
+    sign_out(tab)
+
+    sign_in_by_form(tab, "dev", "a-password")
+    tab.visit(editor)
+    expect tab.value("Step 1") == first_step and not tab.screen().contains("They rush.")
+    expect tab.value(note) == ""
+    sign_out(tab)
+
+    sign_in_by_form(tab, "ruth", "a-password")
+    tab.visit(editor)
+    expect tab.value("Step 1") == "Choose a face." and tab.value(note) == "They rush."
+    if each(true, false) {
+      tab.click("Improvement")
+      tab.click("Issue revision")
+      expect tab.has_text(css(".sheet footer"), "They rush.")
+      tab.click("Revise")
+    } else {
+      tab.click("Discard")
+    }
+
+    expect tab.value(note) == ""
+    tab.reload()
+    expect tab.value(note) == ""
+  })
+}
+
+// The boxes are counted, so one that's added later has to be listed here.
+test "each box of the editor is kept through a sign-out, even if it's the only one typed in"
+    with test_tabs {
+  set_time_limit(5m)
+  play(() => {
+    (ann, _) = department()
+    (tab, boxes) =
+      (ann.open_tab("/lessons/1/revise"), "form :is(textarea, input:not([type=radio]))")
+    labels = [
+      "Title",
+      "Aim",
+      "Tools and materials",
+      "Caution",
+      "Step 1",
+      "Step 2",
+      "What changed, and why",
+    ]
+    expect tab.count(css(boxes)) == labels.size
+    for label in labels {
+      was = tab.value(label)
+      tab.type(label, "Typed.")
+      sign_out(tab)
+      sign_in_by_form(tab, "ann", "a-password")
+      tab.visit("/lessons/1/revise")
+      expect tab.value(label) == "Typed."
+      tab.click("Discard")
+      expect tab.value(label) == was
     }
   })
 }
 
-test "whatever is done in two tabs, outdated typing is refused before it's saved" (
-  acts: [(Bool, Act); 8],
-) with test_tabs {
-  set_time_limit(5m)
-  sit_through(acts.map(((is_first, act)) => (if is_first { 0 } else { 1 }, act)))
+// ## Refusing outdated typing
+
+type Overtaking = while_typing | while_sending | before_a_reload
+
+test "an outdated edit is refused, with the typing kept and the colleague's change shown"
+    with test_tabs {
+  play(() => {
+    (ann, bo) = department()
+    (tab, when) =
+      (editing_tab(ann), each(Overtaking.while_typing, :while_sending, :before_a_reload))
+    if when == :while_sending {
+      tab.set_network(:late_request(2s))
+      tab.click("Issue revision")
+    }
+
+    rewrite(bo, ["Measure twice.", "Saw gently."], :correction)
+    wait(10s)
+    tab.set_network(:ok)
+    if when == :before_a_reload { tab.reload() }
+    if when != :while_sending { tab.click("Issue revision") }
+
+    expect working_copy(ann).revision == 2 and tab.count(css(".form-error")) == 1
+    expect tab.value("Step 1") == "Measure carefully."
+    expect tab.value("What changed, and why") == "They rush."
+    expect tab.texts(css(".overtaken .author")) == ["bo"]
+    expect tab.texts(css(".overtaken ins")) == ["twice", "gently"]
+
+    // Keeping her own step doesn't undo Bo's change to the other.
+    if when == :before_a_reload { tab.click("Issue revision") }
+    tab.click("Keep mine")
+    tab.click("Issue revision")
+    expect working_copy(ann).plan == plan_of(["Measure carefully.", "Saw gently."])
+  })
 }
 
-// Random draws seldom reach these orders, so they are always tried.
-test "outdated typing is refused whichever tab opens, types or discards first" with test_tabs {
-  set_time_limit(5m)
-  revises: (Int, Act) = (0, :colleague_revises)
-  leaves: (Int, Act) = (0, :close)
-  orders: List<List<(Int, Act)>> = [
-    [(0, :open), revises, (1, :open), (0, :write), leaves],
-    [(0, :open), revises, (1, :write), (0, :write), leaves, (1, :take_up), (1, :issue)],
-    [(0, :write), leaves, revises, (0, :open_with_slash), (0, :write), (1, :open)],
-    [(0, :write), (1, :write), leaves, revises, (1, :open), (1, :issue), (1, :discard)],
-    [(0, :write), (1, :write), leaves, revises, (1, :issue), (1, :take_up)],
-    [(0, :open), revises, (1, :write), (0, :open), (1, :close)],
-    [(0, :open), revises, (0, :discard), (0, :write), leaves],
-  ]
+test "typing that's taken up again later can't overwrite a colleague's edit unseen" with test_tabs {
+  play(() => {
+    (ann, bo) = department()
+    tab = editing_tab(ann)
+    tab.click("Manual")
+    rewrite(bo, ["Measure.", "Saw gently."], :correction)
+    tab.visit("/lessons/1")
+    tab.click("Revise")
+    expect tab.value("Step 1") == "Measure carefully."
+    expect tab.texts(css(".overtaken ins")) == ["gently"]
+    tab.type("What changed, and why", "They rush.")
+    tab.click("Improvement")
+    tab.click("Issue revision")
+    expect working_copy(ann).revision == 2
+    tab.click("Issue revision")
+    expect working_copy(ann).plan == plan_of(["Measure carefully.", "Saw gently."])
+  })
+}
 
-  sit_through(orders[each(0..7)])
+test "typing that's kept through a sign-out is still refused once it's outdated" with test_tabs {
+  set_time_limit(120s)
+  play(() => {
+    (ann, bo) = department()
+    tab = editing_tab(ann)
+    sign_out(tab)
+    rewrite(bo, ["Measure.", "Saw gently."], :correction)
+    sign_in_by_form(tab, "ann", "a-password")
+    tab.visit("/lessons/1/revise")
+    expect tab.value("Step 1") == "Measure carefully."
+    tab.type("What changed, and why", "They rush.")
+    tab.click("Improvement")
+    tab.click("Issue revision")
+    expect working_copy(bo).revision == 2 and tab.texts(css(".overtaken ins")) == ["gently"]
+  })
+}
+
+test "however typing is taken up again, it's refused once if it's outdated, and only then"
+    with test_tabs {
+  set_time_limit(5m)
+  (absence, is_outdated) = (Absence.all[each(0..5)], each(true, false))
+  play(() => {
+    (ann, bo) = department()
+    rewrite(bo, ["Measure.", "Saw well."])
+    tab = come_back(ann, editing_tab(ann), absence, () => {
+      if is_outdated { rewrite(bo, ["Measure.", "Saw gently."], :correction) }
+    })
+
+    expect tab.value("What changed, and why") == "They rush."
+    tab.click("Improvement")
+    if is_outdated {
+      tab.click("Issue revision")
+      expect working_copy(bo).revision == 3 and tab.texts(css(".overtaken ins")) == ["gently"]
+    }
+
+    tab.click("Issue revision")
+    sawing = if is_outdated { "Saw gently." } else { "Saw well." }
+    expect working_copy(bo).plan == plan_of(["Measure carefully.", sawing])
+    expect bo.send(Server.lessons.get(1)).latest().note == "They rush."
+  })
+}
+
+type DoublePress = mouse | enter | finger
+
+test "however typing became outdated, no double press gets past its refusal" with test_tabs {
+  set_time_limit(5m)
+  (absence, press) = (Absence.all.get(each(0..6)), DoublePress.all[each(0..3)])
+  play(() => {
+    (ann, bo) = department()
+    var tab = editing_tab(ann)
+    if absence is some(away) {
+      tab = come_back(ann, tab, away, () => rewrite(bo, ["Measure.", "Saw gently."]))
+    } else {
+      rewrite(bo, ["Measure.", "Saw gently."])
+    }
+
+    wait(5s)
+    tab.click("Improvement")
+    match press {
+      :mouse => tab.double_click("Issue revision")
+      :enter => {
+        tab.focus("Title")
+        for _ in 0..2 { tab.press("enter") }
+      }
+      :finger => {
+        tab.resize(1280, 2000)  // So that nothing scrolls, and both taps land in one place.
+        for _ in 0..2 { tab.tap("Issue revision") }
+      }
+    }
+
+    wait(3s)
+    expect working_copy(bo).revision == 2 and tab.count(css(".form-error")) == 1
+    tab.click("Issue revision")
+
+    // A refusal can put the focus in the step that changed, where a second Enter adds a new line.
+    expect working_copy(bo).plan.reads_like(plan_of(["Measure carefully.", "Saw gently."]))
+  })
+}
+
+test "a press that doesn't reach the server doesn't count as the refusal" with test_tabs {
+  play(() => {
+    (ann, bo) = department()
+    tab = come_back(ann, editing_tab(ann), :another_screen, () => {
+      rewrite(bo, ["Measure.", "Saw gently."])
+    })
+
+    tab.click("Improvement")
+    tab.set_network(:offline)
+    tab.click("Issue revision")
+    wait(1m)
+    tab.set_network(:ok)
+    wait(1m)
+    issue_after_refusal(tab, bo, ["gently"])
+  })
+}
+
+test "typing whose revision the device has forgotten is taken to be outdated" with test_tabs {
+  play(() => {
+    (ann, bo) = department()
+    tab = editing_tab(ann)
+    tab.click("Manual")
+    expect tab.stored(:unsent, "typing at /lessons/1/revise began from") == "1"
+    tab.store(:unsent, "typing at /lessons/1/revise began from", none)
+    rewrite(bo, ["Measure.", "Saw gently."], :correction)
+
+    // An earlier build kept this, which any tab could have overwritten.
+    tab.store(:unsent, "revising lesson 1 from", each(none, some("2")))
+    tab.back()
+    tab.click("Issue revision")
+    expect working_copy(bo).revision == 2 and tab.texts(css(".overtaken ins")) == ["gently"]
+  })
+}
+
+test "a double click on resumed typing counts as one press" with test_tabs {
+  set_time_limit(120s)
+  is_outdated = each(true, false)
+  play(() => {
+    (_, ruth) = sample.loaded()
+    tab = resumed_tab(ruth, () => if is_outdated { dev_corrects_step_3() })
+    tab.double_click("Issue revision")
+    if is_outdated {
+      issue_over_devs_change(tab, ruth)
+    } else {
+      wait(3s)
+      expect working_copy(ruth, 2).revision == 4 and tab.address() == "/lessons/2"
+    }
+  })
+}
+
+test "typing in a tab that had fallen behind is refused, though another tab had caught up"
+    with test_tabs {
+  set_time_limit(120s)
+  play(() => {
+    (_, ruth) = sample.loaded()
+    first = ruth.open_tab(lesson_2_editor)
+    first.hide()
+    wait(10m)
+    dev_corrects_step_3()
+    tab = ruth.open_tab(lesson_2_editor)
+    tab.click("Manual")
+
+    first.set_network(:offline)
+    first.show()
+    expect first.value("Step 3") != devs_step
+    type_edit(first, "Choose a face.")
+    first.close()
+    tab.set_network(:ok)
+    tab.visit(lesson_2_editor)
+
+    expect tab.texts(css(".overtaken .rev")) == ["Rev 4 · Correction"]
+    tab.click("Improvement")
+    tab.click("Issue revision")
+    issue_over_devs_change(tab, ruth)
+  })
 }

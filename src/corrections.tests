@@ -1,13 +1,14 @@
 import calls { Seen }
 import tasks
 import test_tabs { BrowserTab, css }
-import server/scenarios { TestClient, kill, start, wait }
+import server/scenarios { TestClient, wait }
 import ./account { signed_in }
 import ./classes
 import ./lessons { plan_of }
-import ./main { play }
+import ./main { play, restart }
 import ./marks { march, marks_of, taught_class, teach }
 import ./progress
+import ./restoring { restore_revision }
 import ./revisions { department, rewrite }
 import ./sample
 
@@ -51,7 +52,7 @@ test "a correction covers the revisions since it was wrong, and earlier ones tha
 
     ids = [1, 2, 3, 4, 5].map(revision => taught_class(ann, "Had{revision}", revision))
     rewrite(bo, ["Six."], :correction, wrong_since: 3)
-    bo.send(Server.revisions.restore(1, 2, Seen.of(6), "Back.", :correction, 5))
+    restore_revision(bo, 1, 2, wrong_since: 5)
     _ = taught_class(ann, "Had7", 7)
     expect summary(ann) == ["1.7: Had5!", "1.6: Had1! Had3! Had4! Had5!"]
     expect ann.send(Server.corrections.go_over(ids[1], 1, 6)) fails e
@@ -84,8 +85,7 @@ test "going over a correction clears just that one, for just that class, and las
     rewrite(bo, ["Two."], :correction)
     rewrite(bo, ["Three."], :correction)
     ann.send(Server.corrections.go_over(id, 1, 3))
-    kill()
-    start([])
+    restart()
     expect summary(bo) == ["1.3: 7A 7B!", "1.2: 7A! 7B!"]
     ann.send(Server.corrections.go_over(id, 1, 2))
     ann.send(Server.corrections.take_back(id, 1, 3))
@@ -126,7 +126,7 @@ test "a restore doesn't clear a correction, and a mark that's made again starts 
     (ann, bo) = department()
     id = taught_class(ann, "7A", 1)
     rewrite(bo, ["Two."], :correction)
-    bo.send(Server.revisions.restore(1, 1, Seen.of(2), "Back.", :correction))
+    restore_revision(bo, 1, 1, wrong_since: 1)
     expect summary(ann) == ["1.3: 7A!", "1.2: 7A!"]
     ann.send(Server.corrections.go_over(id, 1, 3))
     ann.send(Server.marks.take_back(id, Seen.of(marks_of(ann, id)[0])))
@@ -327,7 +327,7 @@ test "a correction reaches a class whose wording was restored, and warns only th
   set_time_limit(120s)
   play(() => {
     (_, ruth) = sample.loaded()
-    signed_in("dev").send(Server.revisions.restore(4, 1, Seen.of(2), "No wax.", :improvement))
+    restore_revision(signed_in("dev"), 4, 1)
     tab = ruth.open_tab("/lessons/4/revise")
     tab.type("Step 1", "Gauge 66 mm.")
     tab.type("What changed, and why", "Too narrow.")
@@ -459,7 +459,7 @@ test "of several catch-ups, the earliest revision is named, and none is if the p
       (3, 5, some(3)),
       (1, 2, none),
     )
-    bo.send(Server.revisions.restore(1, source, Seen.of(4), "Back.", :improvement))
+    restore_revision(bo, 1, source)
     rewrite(bo, ["Six."], :correction, wrong_since: since)
     expect ann.send(Server.corrections.list())[0].classes[0].went_over == named
   })

@@ -4,24 +4,14 @@ import server/scenarios { TestClient, wait }
 import ./account { sign_in_by_form, signed_in }
 import ./lessons { plan_of }
 import ./main { play }
-import ./revisions { WorkingCopy, department, editing_tab, rewrite, type_edit, working_copy }
+import ./revisions { department, editing_tab, revise_plan, rewrite, type_edit, working_copy }
 import ./sample
-import ./typing { Absence, come_back, dev_corrects_step_3, issue_after_refusal, resumed_tab }
+import ./typing { Absence, come_back, issue_after_refusal, resumed_tab, widen_the_waste }
 
 with scenarios
 
 // Typing that's waiting has a Discard too, which follows its "Continue here".
 pub fn own_discard() -> Text { css("button:not(button + button)", text: "Discard") }
-
-// Has a colleague reword one step of the sample's lesson 2, in a browser of their own.
-fn reword_step(name: Str, step: Int, text: Str) {
-  tab = signed_in(name).open_tab("/lessons/2/revise")
-  tab.type("Step {step}", text)
-  tab.type("What changed, and why", "It's clearer.")
-  tab.click("Improvement")
-  tab.click("Issue revision")
-  wait(5s)
-}
 
 test "Discard removes the notice, and starts the teacher from the newest revision" with test_tabs {
   set_time_limit(120s)
@@ -31,7 +21,8 @@ test "Discard removes the notice, and starts the teacher from the newest revisio
       (ruth.open_tab("/lessons/2/revise"), working_copy(ruth, 2).plan.steps[0].text)
     tab.type("Step 1", "Choose a face.")
     tab.click("Manual")
-    reword_step("dev", 2, "Square a line.")
+    revise_plan(signed_in("dev"), 2, plan => { plan.steps[1].text = "Square a line." })
+    wait(5s)
     tab.visit("/lessons/2/revise")
     tab.click("Discard")
     expect tab.count(css(".overtaken")) == 0
@@ -41,7 +32,11 @@ test "Discard removes the notice, and starts the teacher from the newest revisio
     tab.type("What changed, and why", "It's shorter.")
     tab.click("Improvement")
     is_overtaken = each(false, true)
-    if is_overtaken { reword_step("moira", 5, "Set the gauge.") }
+    if is_overtaken {
+      revise_plan(signed_in("moira"), 2, plan => { plan.steps[4].text = "Set the gauge." })
+      wait(5s)
+    }
+
     tab.click("Issue revision")
     newest = ruth.send(Server.lessons.get(2)).latest()
     expect newest.number == 5
@@ -59,7 +54,7 @@ test "Discard takes the refusal away with the notice" with test_tabs {
   set_time_limit(120s)
   play(() => {
     (_, ruth) = sample.loaded()
-    tab = resumed_tab(ruth, () => dev_corrects_step_3())
+    tab = resumed_tab(ruth, () => revise_plan(signed_in("dev"), 2, :correction, widen_the_waste))
     tab.click("Issue revision")
     expect tab.has_text(css(".form-error"), "Read the change at the top of the page")
     tab.click("Discard")

@@ -1,11 +1,12 @@
 import calls { Edit, Seen }
 import test_tabs { BrowserTab, css }
-import server/scenarios { TestClient, anonymous, becomes_true, kill, start, wait }
+import server/scenarios { TestClient, anonymous, becomes_true, wait }
 import ../share/plans { Passage, Step, StepText, Steps, Title }
 import ./account { joined, signed_in }
 import ./corrections { summary }
-import ./main { play }
-import ./revisions { WorkingCopy, department, rewrite, working_copy }
+import ./main { play, restart }
+import ./restoring { restore_revision }
+import ./revisions { department, revise_plan, rewrite }
 import ./sample
 
 // The steps' ids are their positions.
@@ -22,8 +23,7 @@ test "a lesson is added once, even if it's sent again after the server is killed
     ann = joined("ann")
     same_call = ann.with_header("idempotency-key", "k1")
     expect same_call.send(Server.lessons.add(plan_of(["Saw."]))) == 1
-    kill()
-    start([])
+    restart()
     expect same_call.send(Server.lessons.add(plan_of(["Saw."]))) == 1
     expect ann.send(Server.lessons.contents()).size == 1
     expect anonymous().send(Server.lessons.contents()) fails e and e.kind is :signed_out
@@ -113,9 +113,7 @@ test "the margin has a bar for each change since the chosen revision" with scena
   play(() => {
     (ann, bo) = department()
     rewrite(bo, ["Gauge.", "Saw."], :correction)
-    from = working_copy(ann)
-    cautious = WorkingCopy { ..from, plan: Plan { ..from.plan, safety: "Sharp." }, note: "Care." }
-    _ = ann.send(Server.revisions.revise(1, Edit.of(from, cautious), :improvement))
+    revise_plan(ann, 1, plan => { plan.safety = "Sharp." })
     tab = ann.open_tab("/lessons/1")
     expect tab.texts(css(".bar")) == ["3"] and tab.texts(css(".bar + .caution p")) == ["Sharp."]
     tab.type("Compare with", "1")
@@ -129,17 +127,16 @@ test "the margin has a bar for each change since the chosen revision" with scena
 test "an edit of every part shows beside the page, and in the contents" with scenarios, test_tabs {
   play(() => {
     (ann, bo) = department()
-    from = working_copy(bo)
-    plan = Plan {
-      ..from.plan,
-      title: "Marking out well",
-      aim: "Square",
-      tools: "Rule",
-      safety: "Sharp",
-    }
+    revise_plan(bo, 1, plan => {
+      plan = Plan {
+        ..plan,
+        title: "Marking out well",
+        aim: "Square",
+        tools: "Rule",
+        safety: "Sharp",
+      }
+    })
 
-    typed = WorkingCopy { ..from, plan, note: "More." }
-    _ = bo.send(Server.revisions.revise(1, Edit.of(from, typed), :improvement))
     tab = ann.open_tab("/lessons")
     expect tab.texts(css(".contents :is(.rev, p, small)")) == ["Rev 2", "Square", "bo, Mar 1, 2027"]
     tab.click("Marking out well")
@@ -158,16 +155,8 @@ pub fn bars_in(tab: BrowserTab, lesson: Int, since: Int) -> List<Text> {
   })
 }
 
-fn restore(teacher: TestClient, lesson: Int, source: Int) {
-  seen = Seen.of(working_copy(teacher, lesson).revision)
-  teacher.send(Server.revisions.restore(lesson, source, seen, "Back.", :improvement))
-}
-
-fn add_to_caution(teacher: TestClient, lesson: Int, words: Str) {
-  from = working_copy(teacher, lesson)
-  safety = Passage.of("{from.plan.safety} {words}") else panic("too long")
-  typed = WorkingCopy { ..from, plan: Plan { ..from.plan, safety }, note: "More." }
-  _ = teacher.send(Server.revisions.revise(lesson, Edit.of(from, typed), :improvement))
+fn add_take_care(edit plan: Plan) {
+  plan.safety = Passage.of("{plan.safety} Take care.") else panic("too long")
 }
 
 test "an unsafe caution that's restored isn't flagged as its own correction"
@@ -175,11 +164,11 @@ test "an unsafe caution that's restored isn't flagged as its own correction"
   play(() => {
     (_, ruth) = sample.loaded()
     tab = ruth.open_tab("/lessons/5")
-    restore(signed_in("moira"), 5, 1)
+    restore_revision(signed_in("moira"), 5, 1)
     expect bars_in(tab, 5, since: 1).is_empty()
     expect bars_in(tab, 5, since: 2) == ["Caution plain 3"]
     expect summary(ruth).has("5.2: 7A!")
-    add_to_caution(signed_in("dev"), 5, "Take care.")
+    revise_plan(signed_in("dev"), 5, add_take_care)
     expect bars_in(tab, 5, since: 1) == ["Caution plain 4"]
   })
 }
@@ -187,7 +176,7 @@ test "an unsafe caution that's restored isn't flagged as its own correction"
 test "a corrected caution that's added to keeps its red bar" with scenarios, test_tabs {
   play(() => {
     (_, ruth) = sample.loaded()
-    add_to_caution(signed_in("dev"), 5, "Take care.")
+    revise_plan(signed_in("dev"), 5, add_take_care)
     expect bars_in(ruth.open_tab("/"), 5, since: 1) == ["Caution red 2"]
   })
 }
@@ -197,7 +186,7 @@ test "a restore takes the red bars off just the corrections that it undoes"
   play(() => {
     (_, ruth) = sample.loaded()
     (tab, source) = (ruth.open_tab("/"), each(2, 1))
-    restore(ruth, 2, source)
+    restore_revision(ruth, 2, source)
     if source == 2 {
       expect bars_in(tab, 2, since: 1) == ["2.3 red 2"]
     } else {

@@ -14,7 +14,7 @@ import ./lessons { plan_of }
 import ./marks
 import ./progress
 import ./reassessments
-import ./revisions { EditKind, WorkingCopy }
+import ./revisions { WorkingCopy, as_sent }
 import ./state { Class, ClassName, State, UserName, database }
 
 // There are only a few of each thing, so that generated steps often meet.
@@ -334,7 +334,7 @@ fn perform(edit db: State, edit tx: Tx, step: Step) {
   saved_state.act_as(edit tx, user.id)
   match action {
     :revise(lesson, based_on, wording, verdict) => {
-      (kind, since) = as_sent(verdict)
+      (kind, since) = as_sent(as_assessment(verdict))
       revision = based_on else db.latest_number(lesson)
       typed = WorkingCopy { revision, plan: plan_of([wording.name]), note: "Why." }
       was = WorkingCopy {
@@ -345,12 +345,12 @@ fn perform(edit db: State, edit tx: Tx, step: Step) {
       _ = revisions.revise(user, edit db, edit tx, lesson, Edit.of(was, typed), kind, since)
     }
     :restore(lesson, based_on, source, verdict) => {
-      (kind, since) = as_sent(verdict)
+      (kind, since) = as_sent(as_assessment(verdict))
       seen: Int = based_on else db.latest_number(lesson)
       revisions.restore(user, edit db, edit tx, lesson, source, Seen.of(seen), "Why.", kind, since)
     }
     :restore_and_withdraw(number, based_on, source, seen, verdict) => {
-      (kind, since) = as_sent(verdict)
+      (kind, since) = as_sent(as_assessment(verdict))
       lesson = lessons.get(user, db, number)
       warnings = lesson.find(source).map(it => lesson.corrections_of(it)) else []
       reassessments.restore_and_withdraw(
@@ -368,7 +368,7 @@ fn perform(edit db: State, edit tx: Tx, step: Step) {
       )
     }
     :reassess(lesson, number, seen, verdict) => {
-      (kind, since) = as_sent(verdict)
+      (kind, since) = as_sent(as_assessment(verdict))
       shown: Int = seen else db.reassessments_of(lesson, number).size
       reassessments.reassess(
         user,
@@ -403,8 +403,8 @@ fn perform(edit db: State, edit tx: Tx, step: Step) {
   }
 }
 
-fn as_sent(verdict: Verdict) -> (EditKind, Int) {
-  if verdict is :wrong_since(since) { (:correction, since) } else { (:improvement, 1) }
+fn as_assessment(verdict: Verdict) -> Int? {
+  if verdict is :wrong_since(since) { since } else { none }
 }
 
 fn user_name(name: Str) -> UserName { UserName.of(name) else panic("a blank name") }

@@ -1,7 +1,7 @@
 import calls { Edit }
 import server/scenarios { TestClient, kill, start }
 import ./account { joined, signed_in }
-import ./main { play }
+import ./main { play, restart }
 import ./people { id_of }
 import ./sample
 import ./lessons
@@ -112,11 +112,7 @@ test "a name that's given up stays its owner's, who may go back to it" with scen
     ((head, ruth), dev) = (sample.loaded(), signed_in("dev"))
     refusal = "A colleague has had that name, so it stays theirs."
     rename(ruth, "Ruth Smith")
-    if each(false, true) {
-      kill()
-      start([])
-    }
-
+    if each(false, true) { restart() }
     expect rename(dev, "Ruth Okafor") fails e and e.message == refusal
     expect rename(dev, "ruth  okafor") fails e and e.message == refusal
     expect head.send(Server.people.invite("Ruth Okafor", "new@example.com", :teacher)) fails e

@@ -4,19 +4,30 @@ import server/rules
 import server/saved_state
 import server/scenarios { TestClient, anonymous, checkpoint, kill, start }
 import ./account { mailed_code, signed_in }
-import ./main { play }
+import ./main { play, restart }
 import ./people
 import ./reset
 import ./roles { Role }
 import ./sample
 import ./state
 
-// Returns someone whom the head has invited, and their account's id.
+// Returns the code in the invitation's link.
+fn send_invitation(head: TestClient, name: Str, role: Role = :teacher) -> Text {
+  since = checkpoint()
+  head.send(Server.people.invite(name, "{name}@example.com", role))
+  mailed_code(name, since)
+}
+
+// Uses a link, and returns whether it worked.
+fn accept(code: Str) -> Bool {
+  anonymous().post_call(Server.reset.set_password(code, "a-password")).status() == 200
+}
+
+// Returns someone who has accepted the head's invitation, and their account's id.
 pub fn invited(name: Str, role: Role = :teacher) -> (TestClient, Text) {
-  (admin, since) = (signed_in("admin"), checkpoint())
-  admin.send(Server.people.invite(name, "{name}@example.com", role))
-  anonymous().send(Server.reset.set_password(mailed_code(name, since), "a-password"))
-  (signed_in(name), id_of(admin, name))
+  head = signed_in("admin")
+  expect accept(send_invitation(head, name, role))
+  (signed_in(name), id_of(head, name))
 }
 
 pub fn id_of(staff: TestClient, name: Str) -> Text {
@@ -33,7 +44,7 @@ test "a head invites another, demotes them, and disables them" with scenarios, t
     office.type("Their email", "ann@example.com")
     office.type("Their role", "head")
     office.click("Invite")
-    anonymous().send(Server.reset.set_password(mailed_code("ann", since), "a-password"))
+    expect accept(mailed_code("ann", since))
 
     ann = signed_in("ann")
     expect ann.send(Server.people.list()).size == 2
@@ -63,18 +74,6 @@ test "a head can disable another, even the first, but not themselves" with scena
   })
 }
 
-// Returns the code in the invitation's link.
-fn send_invitation(head: TestClient, name: Str, role: Role = :teacher) -> Text {
-  since = checkpoint()
-  head.send(Server.people.invite(name, "{name}@example.com", role))
-  mailed_code(name, since)
-}
-
-// Uses a link, and returns whether it worked.
-fn accept(code: Str) -> Bool {
-  anonymous().post_call(Server.reset.set_password(code, "a-password")).status() == 200
-}
-
 pub fn invitees(head: TestClient) -> List<Text> {
   head.send(Server.people.list()).filter(it => it.is_invited).map(it => it.name).sorted()
 }
@@ -94,8 +93,7 @@ test "disabling or demoting a head withdraws their invitations, and reinstating 
     _ = send_invitation(dev, "sam")
     expect accept(send_invitation(dev, "lee"))
     sams = send_invitation(head, "sam")
-    kill()
-    start([])
+    restart()
 
     office = head.open_tab("/people")
     for button in [removing, reinstating] {

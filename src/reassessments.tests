@@ -5,26 +5,24 @@ import ./classes { logbook_sizes, newest_line, tabs_in, tabs_of }
 import ./corrections { counts, order, summary, widening_the_waste }
 import ./main { play, restart }
 import ./marks { teach }
-import ./restoring { restoring_over }
-import ./revisions { department, rewrite, working_copy }
+import ./restoring { restore_revision, restoring_over }
+import ./revisions { as_sent, department, rewrite, working_copy }
 import ./sample
 
 with scenarios
 
-// Makes a revision wrong since `since`, or withdraws its flag, from a form that showed `seen`
+// Flags a revision, or withdraws its flag if `wrong_since` is none, from a form that showed `seen`
 // reassessments.
 pub fn reassess_revision(
   teacher: TestClient,
   lesson: Int,
   number: Int,
-  since: Int?,
+  wrong_since: Int?,
   seen: Int = 0,
   reason: Note = "Second thoughts.",
 ) {
-  kind: EditKind = if since is none { :improvement } else { :correction }
-  teacher.send(
-    Server.reassessments.reassess(lesson, number, Seen.of(seen), reason, kind, since else 1)
-  )
+  (kind, since) = as_sent(wrong_since)
+  teacher.send(Server.reassessments.reassess(lesson, number, Seen.of(seen), reason, kind, since))
 }
 
 // Leaves 7A and 7B knowing only revision 1 of lesson 2, so that narrowing revision 3 lets them off.
@@ -394,7 +392,7 @@ test "a catch-up still counts once its own correction has been withdrawn" with t
   is_restarted = each(false, true)
   play(() => {
     (_, ruth) = sample.loaded()
-    ruth.send(Server.revisions.restore(3, 1, Seen.of(2), "It was right before.", :correction, 2))
+    restore_revision(ruth, 3, 1, wrong_since: 2)
     expect summary(ruth)[0] == "3.3: 7A! 7C! 8A!" and counts() == [5, 2, 1]
 
     tab = reassessing_tab(signed_in("dev"), 3, 2, "It was no better.")

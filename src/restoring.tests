@@ -9,12 +9,19 @@ import ./lessons { bars_in }
 import ./main { play, restart }
 import ./marks { teach }
 import ./reassessments { assessments_in, reassess_revision, undo_kerf_catch_ups }
-import ./revisions { EditKind, department, rewrite, working_copy }
+import ./revisions { as_sent, department, rewrite, working_copy }
 import ./sample
 
 with scenarios
 
 const outdated = "Nothing was saved, because this lesson has been revised since you opened it."
+
+// Restores a revision over the newest, with the box unticked.
+pub fn restore_revision(teacher: TestClient, lesson: Int, source: Int, wrong_since: Int? = none) {
+  (kind, since) = as_sent(wrong_since)
+  seen = Seen.of(working_copy(teacher, lesson).revision)
+  teacher.send(Server.revisions.restore(lesson, source, seen, "Back.", kind, since))
+}
 
 test "a restore is refused from an outdated history, or if it would change nothing" {
   play(() => {
@@ -38,7 +45,7 @@ pub fn restoring_over(
   seen_reassessments: Int = 0,
   wrong_since: Int? = none,
 ) -> calls.ExportCall<()> {
-  kind: EditKind = if wrong_since is none { :improvement } else { :correction }
+  (kind, since) = as_sent(wrong_since)
   Server.reassessments.restore_and_withdraw(
     2,
     source,
@@ -47,7 +54,7 @@ pub fn restoring_over(
     warned_of,
     "Back.",
     kind,
-    wrong_since else 1,
+    since,
   )
 }
 

@@ -1,10 +1,10 @@
 import tasks
 import test_tabs { BrowserTab, css }
-import server/scenarios { TestClient, kill, start, wait }
+import server/scenarios { TestClient, wait }
 import ../share/plans { Passage, Step, Steps, max_steps }
 import ./account { joined, sign_in_by_form, signed_in }
 import ./lessons { plan_of }
-import ./main { play }
+import ./main { play, restart }
 import ./sample
 
 with scenarios
@@ -12,6 +12,11 @@ with scenarios
 pub fn working_copy(teacher: TestClient, lesson: Int = 1) -> WorkingCopy {
   latest = copy (teacher.send(Server.lessons.get(lesson)).revisions.last() else panic("none"))
   WorkingCopy { revision: latest.number, plan: latest.plan }
+}
+
+// The two arguments by which a call says whether a revision is a correction, and since when.
+pub fn as_sent(wrong_since: Int?) -> (EditKind, Int) {
+  if wrong_since is some(since) { (:correction, since) } else { (:improvement, 1) }
 }
 
 // The call that gives a copy these steps. Its note is the first step.
@@ -41,6 +46,19 @@ pub fn rewrite(
   _ = teacher.send(revising(working_copy(teacher, lesson), steps, kind, lesson, wrong_since))
 }
 
+// Changes part of the newest plan, where `rewrite` replaces all of it.
+pub fn revise_plan(
+  teacher: TestClient,
+  lesson: Int,
+  kind: EditKind = :improvement,
+  change: fn(edit Plan),
+) {
+  from = working_copy(teacher, lesson)
+  var typed = WorkingCopy { ..from, note: "Why." }
+  change(edit typed.plan)
+  _ = teacher.send(Server.revisions.revise(lesson, Edit.of(from, typed), kind))
+}
+
 // Returns Ann and Bo, once Ann has written lesson 1.
 pub fn department() -> (TestClient, TestClient) {
   ann = joined("ann")
@@ -55,8 +73,7 @@ test "each edit records its author, its time and its flag, and all survive a res
     wait(2h)
     rewrite(bo, ["Measure twice.", "Saw."], :correction)
     rewrite(ann, ["Measure twice.", "Saw once."])
-    kill()
-    start([])
+    restart()
 
     history = ann.send(Server.lessons.get(1)).revisions
     expect history.map(it => "{it.number} {it.saved.name} {it.is_correction()}")
@@ -117,7 +134,7 @@ test "the largest plan that's allowed can be revised" {
   play(() => {
     (ann, _) = department()
     for letter in ["🪚", "🔨"] {
-      (from, step) = (working_copy(ann), letter.repeat(1_000))
+      step = letter.repeat(1_000)
       passage = Passage.of(letter.repeat(2_000)) else panic("too long")
       plan = Plan {
         ..plan_of(List.filled(max_steps, step[..])),
@@ -126,8 +143,7 @@ test "the largest plan that's allowed can be revised" {
         safety: passage,
       }
 
-      typed = WorkingCopy { ..from, plan, note: "Longer." }
-      _ = ann.send(Server.revisions.revise(1, Edit.of(from, typed), :improvement))
+      revise_plan(ann, 1, typed => { typed = plan })
       expect working_copy(ann).plan == plan
     }
   })
@@ -294,11 +310,11 @@ test "a step that's rewritten in place shows once, with its old and new wording"
 test "a step that's removed and another that's added show as just that" with test_tabs {
   play(() => {
     (_, ruth) = sample.loaded()
-    from = working_copy(ruth, 2)
-    steps = Steps.of([Step { id: 99, text: "Sharpen your pencil." }] + from.plan.steps[..5])
-      else panic("bad steps")
-    typed = WorkingCopy { ..from, plan: Plan { ..from.plan, steps }, note: "Why." }
-    _ = ruth.send(Server.revisions.revise(2, Edit.of(from, typed), :improvement))
+    revise_plan(ruth, 2, plan => {
+      plan.steps = Steps.of([Step { id: 99, text: "Sharpen your pencil." }] + plan.steps[..5])
+        else panic("bad steps")
+    })
+
     tab = ruth.open_tab("/lessons/2/history")
     expect tab.texts(css(".entry:first-child .changes")) == [
       "Step added Step 1 Sharpen your pencil. Step removed Step 6 Hatch the waste, and have a partner check before you cut.",

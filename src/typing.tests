@@ -3,11 +3,11 @@
 import calls { Edit }
 import test_tabs { BrowserTab, css }
 import server/scenarios { TestClient, wait }
-import ../share/plans { Plan, Step, Steps }
+import ../share/plans { Plan, StepText }
 import ./account { sign_in_by_form, signed_in }
 import ./lessons { plan_of }
 import ./main { play }
-import ./revisions { WorkingCopy, department, editing_tab, rewrite, type_edit, working_copy }
+import ./revisions { department, editing_tab, revise_plan, rewrite, type_edit, working_copy }
 import ./sample
 
 with scenarios
@@ -80,17 +80,11 @@ pub fn issue_after_refusal(tab: BrowserTab, teacher: TestClient, added: [Str]) {
 }
 
 const lesson_2_editor = "/lessons/2/revise"
-const devs_step = "Mark all four lengths, leaving 5 mm of waste between pieces for the saw cut."
 
-pub fn dev_corrects_step_3() {
-  dev = signed_in("dev")
-  from = working_copy(dev, 2)
-  var steps: List<Step> = copy from.plan.steps
-  steps[2].text = devs_step
-  plan = Plan { ..from.plan, steps: Steps.of(steps) else panic("bad steps") }
-  typed = WorkingCopy { ..from, plan, note: "The new saws cut wider." }
-  _ = dev.send(Server.revisions.revise(2, Edit.of(from, typed), :correction))
-}
+const devs_step: StepText =
+  "Mark all four lengths, leaving 5 mm of waste between pieces for the saw cut."
+
+pub fn widen_the_waste(edit plan: Plan) { plan.steps[2].text = devs_step }
 
 // Ruth types, leaves for the manual, and comes back ready to issue it.
 pub fn resumed_tab(ruth: TestClient, meanwhile: fn()) -> BrowserTab {
@@ -358,7 +352,10 @@ test "a double click on resumed typing counts as one press" with test_tabs {
   is_outdated = each(true, false)
   play(() => {
     (_, ruth) = sample.loaded()
-    tab = resumed_tab(ruth, () => if is_outdated { dev_corrects_step_3() })
+    tab = resumed_tab(ruth, () => if is_outdated {
+      revise_plan(signed_in("dev"), 2, :correction, widen_the_waste)
+    })
+
     tab.double_click("Issue revision")
     if is_outdated {
       issue_over_devs_change(tab, ruth)
@@ -377,7 +374,7 @@ test "typing in a tab that had fallen behind is refused, though another tab had 
     first = ruth.open_tab(lesson_2_editor)
     first.hide()
     wait(10m)
-    dev_corrects_step_3()
+    revise_plan(signed_in("dev"), 2, :correction, widen_the_waste)
     tab = ruth.open_tab(lesson_2_editor)
     tab.click("Manual")
 

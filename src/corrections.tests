@@ -9,7 +9,7 @@ import ./main { play, restart }
 import ./marks { march, marks_of, taught_class, teach }
 import ./progress
 import ./restoring { restore_revision }
-import ./revisions { department, rewrite }
+import ./revisions { department, rewrite, type_edit }
 import ./sample
 
 with scenarios
@@ -329,9 +329,7 @@ test "a correction reaches a class whose wording was restored, and warns only th
     (_, ruth) = sample.loaded()
     restore_revision(signed_in("dev"), 4, 1)
     tab = ruth.open_tab("/lessons/4/revise")
-    tab.type("Step 1", "Gauge 66 mm.")
-    tab.type("What changed, and why", "Too narrow.")
-    tab.click("Correction")
+    type_edit(tab, "Gauge 66 mm.", "Too narrow.", "Correction")
     tab.click("Wrong since revision 3")
     expect tab.has_text(css("aside"), "So far, that's 7A.")
     tab.click("Issue revision")
@@ -375,9 +373,7 @@ test "after a reload, the editor still has its \"wrong since\", and names the sa
     rewrite(bo, ["Two."])
     _ = (taught_class(ann, "7A", 1), taught_class(ann, "7B", 2))
     tab = ann.open_tab("/lessons/1/revise")
-    tab.type("Step 1", "Three.")
-    tab.type("What changed, and why", "Two was wrong.")
-    tab.click("Correction")
+    type_edit(tab, "Three.", "Two was wrong.", "Correction")
     tab.click("Wrong since revision 2")
     tab.reload()
     expect tab.is_checked("Wrong since revision 2") and tab.has_text(css("aside"), "that's 7B.")

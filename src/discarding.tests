@@ -6,7 +6,7 @@ import ./lessons { plan_of }
 import ./main { play }
 import ./revisions { department, editing_tab, revise_plan, rewrite, type_edit, working_copy }
 import ./sample
-import ./typing { Absence, come_back, issue_after_refusal, resumed_tab, widen_the_waste }
+import ./typing { Absence, come_back, issue_after_refusal, widen_the_waste }
 
 with scenarios
 
@@ -54,7 +54,11 @@ test "Discard takes the refusal away with the notice" with test_tabs {
   set_time_limit(120s)
   play(() => {
     (_, ruth) = sample.loaded()
-    tab = resumed_tab(ruth, () => revise_plan(signed_in("dev"), 2, :correction, widen_the_waste))
+    tab = come_back(ruth, editing_tab(ruth, 2), :another_screen, () => {
+      revise_plan(signed_in("dev"), 2, :correction, widen_the_waste)
+    })
+
+    tab.click("Improvement")
     tab.click("Issue revision")
     expect tab.has_text(css(".form-error"), "Read the change at the top of the page")
     tab.click("Discard")
@@ -143,7 +147,14 @@ test "after Discard, an edit is refused once if there's a newer revision, and on
     if when == :while_away { tab.visit("/lessons/1/revise") }
     if when != :after_typing { type_edit(tab, "Gauge.") }
 
-    if is_outdated { issue_after_refusal(tab, bo, ["gently"]) } else { tab.click("Issue revision") }
+    if is_outdated {
+      // Stet has its own words for typing that's in the form when a revision arrives.
+      refusal = if when == :after_typing { "That wasn't saved" } else { "Nothing was saved" }
+      issue_after_refusal(tab, bo, ["bo", "gently"], typed: "Gauge.", refusal: refusal)
+    } else {
+      tab.click("Issue revision")
+    }
+
     expect working_copy(bo).plan.steps[0].text == "Gauge."
   })
 }
@@ -162,7 +173,7 @@ test "discarding one tab's typing doesn't pass off another's as up to date" with
     if each(false, true) { second.reload() }
     expect second.value("Step 1") == "Measure carefully."
     type_edit(second, "Measure carefully.")
-    issue_after_refusal(second, bo, ["gently"])
+    issue_after_refusal(second, bo, ["bo", "gently"])
   })
 }
 
@@ -177,6 +188,6 @@ test "outdated typing isn't taken to be discarded when the session ends" with te
     wait(1m)
     sign_in_by_form(tab, "ann", "a-password")
     type_edit(tab, "Measure carefully.")
-    issue_after_refusal(tab, bo, ["gently"])
+    issue_after_refusal(tab, bo, ["bo", "gently"])
   })
 }

@@ -6,7 +6,7 @@ import ./corrections { counts, order, summary, widening_the_waste }
 import ./main { play, restart }
 import ./marks { teach }
 import ./restoring { restore_revision, restoring_over }
-import ./revisions { as_sent, department, rewrite, working_copy }
+import ./revisions { as_sent, department, rewrite, type_edit, working_copy }
 import ./sample
 
 with scenarios
@@ -176,9 +176,7 @@ test "a colleague flags an improvement, which makes no revision and outdates no 
   play(() => {
     (_, ruth) = sample.loaded()
     devs = signed_in("dev").open_tab("/lessons/4/revise")
-    devs.type("Step 1", "Gauge 66 mm.")
-    devs.type("What changed, and why", "It's safer.")
-    devs.click("Improvement")
+    type_edit(devs, "Gauge 66 mm.")
 
     tab = reassessing_tab(signed_in("moira"), 4, 2, wax_reason)
     expect not tab.is_visible("Reassess revision 1")

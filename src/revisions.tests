@@ -185,19 +185,23 @@ test "a correction is refused unless it's wrong since an earlier revision" {
 
 // ## The editor
 
-pub fn type_edit(tab: BrowserTab, step: Str) {
+// Fills in the editor, so that a new wording of step 1 is ready to be issued.
+pub fn type_edit(
+  tab: BrowserTab,
+  step: Str,
+  note: Str = "It's more exact.",
+  kind: Str = "Improvement",
+) {
   tab.type("Step 1", step)
-  tab.type("What changed, and why", "It's more exact.")
-  tab.click("Improvement")
+  tab.type("What changed, and why", note)
+  tab.click(kind)
 }
 
-// Returns a tab in which step 1 has been reworded, and is ready to be issued.
-pub fn editing_tab(teacher: TestClient) -> BrowserTab {
-  tab = teacher.open_tab("/lessons/1")
+// Opens a lesson's editor in a new tab, and fills it in.
+pub fn editing_tab(teacher: TestClient, lesson: Int = 1) -> BrowserTab {
+  tab = teacher.open_tab("/lessons/{lesson}")
   tab.click("Revise")
-  tab.type("Step 1", "Measure carefully.")
-  tab.type("What changed, and why", "They rush.")
-  tab.click("Correction")
+  type_edit(tab, "Measure carefully.", "They rush.", "Correction")
   tab
 }
 

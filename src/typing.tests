@@ -7,7 +7,9 @@ import ../share/plans { Plan, StepText }
 import ./account { sign_in_by_form, signed_in }
 import ./lessons { plan_of }
 import ./main { play }
-import ./revisions { department, editing_tab, revise_plan, rewrite, type_edit, working_copy }
+import ./revisions {
+  WorkingCopy, department, editing_tab, revise_plan, rewrite, type_edit, working_copy,
+}
 import ./sample
 
 with scenarios
@@ -24,14 +26,15 @@ pub type Absence =
   | colleague_at_the_computer
   | tab_that_was_already_open
 
-// Has Ann leave the typing in `tab`, and returns the tab in which she takes it up again.
+// Has a teacher leave the typing in `tab`, and returns the tab in which she takes it up again. Only
+// Ann can be away by signing out.
 pub fn come_back(
-  ann: TestClient,
+  teacher: TestClient,
   tab: BrowserTab,
   absence: Absence,
   meanwhile: fn(),
 ) -> BrowserTab {
-  editor = "/lessons/1/revise"
+  editor = tab.address()
   match absence {
     :another_screen => {
       tab.click("Manual")
@@ -41,7 +44,7 @@ pub fn come_back(
     :closed_tab => {
       tab.close()
       meanwhile()
-      return ann.open_tab(editor)
+      return teacher.open_tab(editor)
     }
     :signed_out | :colleague_at_the_computer => {
       sign_out(tab)
@@ -57,7 +60,7 @@ pub fn come_back(
       tab.visit(editor)
     }
     :tab_that_was_already_open => {
-      other = ann.open_tab(editor)
+      other = teacher.open_tab(editor)
       tab.close()
       meanwhile()
       wait(5s)
@@ -69,47 +72,41 @@ pub fn come_back(
   tab
 }
 
-// Expects one refusal, which shows that these words were added, and then the edit to be issued.
-pub fn issue_after_refusal(tab: BrowserTab, teacher: TestClient, added: [Str]) {
-  before = working_copy(teacher).revision
-  tab.click("Issue revision")
-  expect working_copy(teacher).revision == before
-  expect tab.texts(css(".overtaken ins")) == added.map(word => Text(word))
-  tab.click("Issue revision")
-  expect working_copy(teacher).revision == before + 1
-}
+// Expects one press to be refused with the typing kept, and the next to issue it over the newest
+// revision. `shown` is the author and the added words that the notice has, and `typed` is step 1.
+pub fn issue_after_refusal(
+  tab: BrowserTab,
+  teacher: TestClient,
+  shown: [Str],
+  lesson: Int = 1,
+  typed: StepText = "Measure carefully.",
+  refusal: Str = "Nothing was saved",
+  is_double_click: Bool = false,
+) {
+  (newest, note) = (working_copy(teacher, lesson), tab.value("What changed, and why"))
+  if is_double_click {
+    tab.double_click("Issue revision")
+    wait(3s)
+  } else {
+    tab.click("Issue revision")
+  }
 
-const lesson_2_editor = "/lessons/2/revise"
+  expect working_copy(teacher, lesson) == newest
+  expect tab.has_text(css(".form-error"), refusal)
+  expect tab.value("Step 1") == typed and tab.value("What changed, and why") == note
+  expect tab.texts(css(".overtaken :is(.author, ins)")) == shown.map(it => Text(it))
+
+  tab.click("Issue revision")
+  var both = WorkingCopy { ..newest, revision: newest.revision + 1 }
+  both.plan.steps[0].text = typed
+  expect working_copy(teacher, lesson) == both
+}
 
 const devs_step: StepText =
   "Mark all four lengths, leaving 5 mm of waste between pieces for the saw cut."
 
+// For the sample's lesson 2, whose step 3 says 3 mm.
 pub fn widen_the_waste(edit plan: Plan) { plan.steps[2].text = devs_step }
-
-// Ruth types, leaves for the manual, and comes back ready to issue it.
-pub fn resumed_tab(ruth: TestClient, meanwhile: fn()) -> BrowserTab {
-  tab = ruth.open_tab(lesson_2_editor)
-  type_edit(tab, "Choose a face.")
-  tab.click("Manual")
-  meanwhile()
-  tab.back()
-  tab.click("Improvement")
-  tab
-}
-
-// Expects Ruth's typing to have been refused and kept, and one more press to issue both changes.
-fn issue_over_devs_change(tab: BrowserTab, ruth: TestClient) {
-  wait(3s)
-  expect working_copy(ruth, 2).revision == 4
-    and tab.has_text(css(".form-error"), "Nothing was saved")
-  expect tab.value("Step 1") == "Choose a face."
-  expect tab.value("What changed, and why") == "It's more exact."
-  expect tab.texts(css(".overtaken :is(.author, ins)")) == ["Dev Patel", "5"]
-  tab.click("Issue revision")
-  saved = working_copy(ruth, 2)
-  expect saved.revision == 5
-  expect saved.plan.steps[0].text == "Choose a face." and saved.plan.steps[2].text == devs_step
-}
 
 // ## Keeping typing
 
@@ -326,7 +323,7 @@ test "a press that doesn't reach the server doesn't count as the refusal" with t
     wait(1m)
     tab.set_network(:ok)
     wait(1m)
-    issue_after_refusal(tab, bo, ["gently"])
+    issue_after_refusal(tab, bo, ["bo", "gently"])
   })
 }
 
@@ -352,14 +349,17 @@ test "a double click on resumed typing counts as one press" with test_tabs {
   is_outdated = each(true, false)
   play(() => {
     (_, ruth) = sample.loaded()
-    tab = resumed_tab(ruth, () => if is_outdated {
-      revise_plan(signed_in("dev"), 2, :correction, widen_the_waste)
+    tab = come_back(ruth, editing_tab(ruth, 2), :another_screen, () => {
+      if is_outdated {
+        revise_plan(signed_in("dev"), 2, :correction, widen_the_waste)
+      }
     })
 
-    tab.double_click("Issue revision")
+    tab.click("Improvement")
     if is_outdated {
-      issue_over_devs_change(tab, ruth)
+      issue_after_refusal(tab, ruth, ["Dev Patel", "5"], lesson: 2, is_double_click: true)
     } else {
+      tab.double_click("Issue revision")
       wait(3s)
       expect working_copy(ruth, 2).revision == 4 and tab.address() == "/lessons/2"
     }
@@ -371,11 +371,12 @@ test "typing in a tab that had fallen behind is refused, though another tab had 
   set_time_limit(120s)
   play(() => {
     (_, ruth) = sample.loaded()
-    first = ruth.open_tab(lesson_2_editor)
+    editor = "/lessons/2/revise"
+    first = ruth.open_tab(editor)
     first.hide()
     wait(10m)
     revise_plan(signed_in("dev"), 2, :correction, widen_the_waste)
-    tab = ruth.open_tab(lesson_2_editor)
+    tab = ruth.open_tab(editor)
     tab.click("Manual")
 
     first.set_network(:offline)
@@ -384,11 +385,10 @@ test "typing in a tab that had fallen behind is refused, though another tab had 
     type_edit(first, "Choose a face.")
     first.close()
     tab.set_network(:ok)
-    tab.visit(lesson_2_editor)
+    tab.visit(editor)
 
     expect tab.texts(css(".overtaken .rev")) == ["Rev 4 · Correction"]
     tab.click("Improvement")
-    tab.click("Issue revision")
-    issue_over_devs_change(tab, ruth)
+    issue_after_refusal(tab, ruth, ["Dev Patel", "5"], lesson: 2, typed: "Choose a face.")
   })
 }

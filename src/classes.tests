@@ -149,6 +149,11 @@ pub fn newest_line(tab: BrowserTab, class_id: Str) -> Text {
   tab.texts(css(".logbook li"))[0]
 }
 
+pub fn mark_shown(tab: BrowserTab, class_id: Str, lesson: Int) -> Text {
+  tab.visit("/classes/{class_id}")
+  tab.texts(css(".class-lessons .mark"))[lesson - 1]
+}
+
 pub fn tabs_of(open: Int, left: Int, settled: Int) -> List<Text> {
   ["Still to go over ({open})", "Left with archived classes ({left})", "Settled ({settled})"]
 }

@@ -3,13 +3,13 @@ import tasks
 import test_tabs { BrowserTab, css }
 import server/scenarios { TestClient, wait }
 import ./account { signed_in }
-import ./classes
+import ./classes { mark_shown }
 import ./lessons { plan_of }
 import ./main { play, restart }
 import ./marks { march, marks_of, taught_class, teach }
 import ./progress
 import ./restoring { restore_revision }
-import ./revisions { department, rewrite, type_edit }
+import ./revisions { department, revise_plan, rewrite, type_edit }
 import ./sample
 
 with scenarios
@@ -472,5 +472,26 @@ test "a catch-up counts before a correction or after it, but owing that revision
     expect summary(ruth)[0] == "2.4: 7C! 8B!" and counts() == [3, 3, 1]
     ruth.send(Server.corrections.go_over("8A", 2, 3))
     expect summary(ruth)[0] == "2.4: 7C! 8A! 8B!" and counts() == [3, 3, 1]
+  })
+}
+
+test "a class is caught up in whichever order it goes over two corrections of one step"
+    with test_tabs {
+  set_time_limit(120s)
+  play(() => {
+    _ = sample.loaded()
+    dev = signed_in("dev")
+    revise_plan(dev, 3, :correction, plan => { plan.steps[2].text = "Start in a knife wall." })
+    tab = dev.open_tab("/classes/7B")
+    tab.click("Go over lesson 3 revision 3 with 7B")
+    expect tab.count(css("dialog .alert")) == 0
+    tab.click("We've gone over it")
+    expect mark_shown(tab, "7B", 3) == "Rev 1 Feb 1 1 to go over"
+
+    tab.click("Go over lesson 3 revision 2 with 7B")
+    expect tab.has_text(css("dialog .alert"), "The plan has been revised again since.")
+    expect tab.attribute(css("dialog .alert a"), "href") == "/lessons/3?since=1"
+    tab.click("We've gone over it")
+    expect mark_shown(tab, "7B", 3) == "Rev 1 Feb 1 Caught up"
   })
 }

@@ -6,7 +6,7 @@ import ./lessons { plan_of }
 import ./main { play }
 import ./revisions { department, editing_tab, revise_plan, rewrite, type_edit, working_copy }
 import ./sample
-import ./typing { Absence, come_back, issue_after_refusal, widen_the_waste }
+import ./typing { Absence, come_back, issue_after_refusal, steps_in, widen_the_waste }
 
 with scenarios
 
@@ -63,10 +63,34 @@ test "Discard takes the refusal away with the notice" with test_tabs {
     expect tab.has_text(css(".form-error"), "Read the change at the top of the page")
     tab.click("Discard")
     expect tab.count(css(".overtaken, .form-error")) == 0
-    for i, step in working_copy(ruth, 2).plan.steps {
-      expect tab.value("Step {i + 1}") == step.text
-    }
+    expect steps_in(tab) == working_copy(ruth, 2).plan.steps.map(it => Text(it.text))
 
+    type_edit(tab, "Pick a face.")
+    tab.click("Issue revision")
+    saved = working_copy(ruth, 2)
+    expect saved.revision == 5 and saved.plan.steps[0].text == "Pick a face."
+  })
+}
+
+test "Cancel after a refusal leaves nothing behind for the next edit" with test_tabs {
+  set_time_limit(120s)
+  play(() => {
+    (_, ruth) = sample.loaded()
+    tab = come_back(ruth, editing_tab(ruth, 2), :another_screen, () => {
+      revise_plan(signed_in("dev"), 2, :correction, widen_the_waste)
+    })
+
+    tab.click("Improvement")
+    tab.click("Issue revision")
+    expect tab.count(css(".form-error")) == 1
+    tab.click("Cancel")
+    expect tab.address() == "/lessons/2"
+
+    tab.click("Revise")
+    newest = working_copy(ruth, 2)
+    expect newest.revision == 4 and steps_in(tab) == newest.plan.steps.map(it => Text(it.text))
+    expect tab.value("What changed, and why") == ""
+      and tab.count(css(".overtaken, .form-error")) == 0
     type_edit(tab, "Pick a face.")
     tab.click("Issue revision")
     saved = working_copy(ruth, 2)

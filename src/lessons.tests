@@ -173,6 +173,31 @@ test "an unsafe caution that's restored isn't flagged as its own correction"
   })
 }
 
+test "a correction that's undone and then restored as an improvement gets a plain bar"
+    with scenarios, test_tabs {
+  play(() => {
+    (_, ruth) = sample.loaded()
+    for source in [1, 2] { restore_revision(signed_in("moira"), 5, source) }
+    tab = ruth.open_tab("/")
+    expect bars_in(tab, 5, since: 1) == ["Caution plain 4"] and bars_in(tab, 5, since: 2).is_empty()
+    tab.visit("/lessons/5?revision=2&since=1")
+    expect tab.texts(css(".bar")) == ["2"] and tab.count(css(".bar.red + .caution")) == 1
+    expect summary(ruth).has("5.2: 7A!")
+  })
+}
+
+test "a caution that's emptied leaves a line in its place, with a bar" with scenarios, test_tabs {
+  play(() => {
+    (_, ruth) = sample.loaded()
+    revise_plan(signed_in("dev"), 5, plan => { plan.safety = "" })
+    tab = ruth.open_tab("/lessons/5")
+    expect tab.texts(css(".bar + .removed")) == ["The caution has been removed."]
+    expect tab.count(css(".caution")) == 0
+    expect bars_in(tab, 5, since: 2) == ["The plain 3"]
+      and bars_in(tab, 5, since: 1) == ["The red 2"]
+  })
+}
+
 test "a corrected caution that's added to keeps its red bar" with scenarios, test_tabs {
   play(() => {
     (_, ruth) = sample.loaded()

@@ -1,7 +1,7 @@
 import test_tabs { BrowserTab, css }
 import server/scenarios { TestClient, anonymous, checkpoint, kill, start, wait }
 import ./account { mailed_code, signed_in }
-import ./classes { logbook_sizes, newest_line, tabs_in, tabs_of }
+import ./classes { logbook_sizes, mark_shown, newest_line, tabs_in, tabs_of }
 import ./corrections { counts, order, summary, widening_the_waste }
 import ./main { play, restart }
 import ./marks { teach }
@@ -93,11 +93,6 @@ test "corrections are ordered by when each last became one" {
 pub fn assessments_in(tab: BrowserTab, lesson: Int) -> List<Text> {
   tab.visit("/lessons/{lesson}/history")
   tab.texts(css(".assessments :is(li:first-child, span, p)"))
-}
-
-fn mark_shown(tab: BrowserTab, class_id: Str, lesson: Int) -> Text {
-  tab.visit("/classes/{class_id}")
-  tab.texts(css(".class-lessons .mark"))[lesson - 1]
 }
 
 test "a withdrawn flag lets off an archived class and hides a catch-up, until it's flagged again"

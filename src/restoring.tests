@@ -211,6 +211,25 @@ test "whichever revision is restored, its classes owe nothing for it unless that
   })
 }
 
+test "a class that was taught restored wording owes only the correction that follows it"
+    with test_tabs {
+  set_time_limit(120s)
+  play(() => {
+    (_, ruth) = sample.loaded()
+    dev = signed_in("dev")
+    restore_revision(dev, 5, 1)
+    teach(dev, "8B", 3, lesson: 5)
+    expect summary(ruth)[0] == "5.2: 7A!" and counts() == [3, 2, 0]
+
+    tab = restoring_tab(dev, 5, 2)
+    tab.click("Correction")
+    expect warnings_in(tab).is_empty() and tab.is_checked("Wrong since revision 3")
+    expect tab.has_text(css("dialog"), "So far, that's 7A and 8B.")
+    tab.click("Restore")
+    expect summary(ruth)[..2] == ["5.4: 7A! 8B!", "5.2: 7A!"] and counts() == [4, 3, 0]
+  })
+}
+
 // ## The box that withdraws corrections
 
 fn let_off_in(tab: BrowserTab) -> Text { tab.texts(css(".let-off")).join(" ") }
@@ -312,6 +331,22 @@ test "a ticked restore lets off an archived class, and leaves a correction that 
     tab.click("Restore")
     expect order(ruth) == ["5.2", "3.2", "2.2"] and reassessment_counts(ruth, 2) == [0, 0, 1, 0]
     expect logbook_sizes(ruth)[3] == 5 and counts() == [1, 1, 0]
+  })
+}
+
+test "a ticked restore leaves a correction that's wrong since a later revision" with test_tabs {
+  set_time_limit(120s)
+  play(() => {
+    (head, ruth) = sample.loaded()
+    reassess_revision(ruth, 2, 3, 2)
+    tab = restoring_tab(head, 2, 1)
+    tab.click(box)
+    expect warnings_in(tab) == [2] and let_off_in(tab) == "No class will be let off."
+    tab.click("Restore")
+    expect tab.texts(css(".entry .rev")) == ["Rev 4", "Rev 3 · Correction", "Rev 2", "Rev 1"]
+    expect summary(ruth).has("2.3: 7A! 7B! 7C 8A!") and counts() == [3, 2, 0]
+    expect tab.texts(css(".affected small")).map(it => it.ends_with("went over rev 2"))
+      == [true, true, false, false]
   })
 }
 

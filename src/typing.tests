@@ -3,7 +3,7 @@
 import calls { Edit }
 import test_tabs { BrowserTab, css }
 import server/scenarios { TestClient, wait }
-import ../share/plans { Plan, StepText }
+import ../share/plans { Plan, Step, StepText, Steps }
 import ./account { sign_in_by_form, signed_in }
 import ./lessons { plan_of }
 import ./main { play }
@@ -17,6 +17,11 @@ with scenarios
 fn sign_out(tab: BrowserTab) {
   tab.click("Account")
   tab.click("Sign out")
+}
+
+// Reads the wording of each step in the form.
+pub fn steps_in(tab: BrowserTab) -> List<Text> {
+  List.filled_by(tab.count(css(".step-field")), i => tab.value("Step {i + 1}"))
 }
 
 pub type Absence =
@@ -390,5 +395,54 @@ test "typing in a tab that had fallen behind is refused, though another tab had 
     expect tab.texts(css(".overtaken .rev")) == ["Rev 4 · Correction"]
     tab.click("Improvement")
     issue_after_refusal(tab, ruth, ["Dev Patel", "5"], lesson: 2, typed: "Choose a face.")
+  })
+}
+
+// ## Limits that README.md gives
+
+test "typing that adds a step is refused twice if a colleague has added one, and both are kept"
+    with test_tabs {
+  set_time_limit(120s)
+  play(() => {
+    (_, ruth) = sample.loaded()
+    tab = ruth.open_tab("/lessons/2/revise")
+    tab.click("Add a step")
+    tab.type("Step 7", "Sign your board.")
+    tab.type("What changed, and why", "They get mixed up.")
+    _ = come_back(ruth, tab, :another_screen, () => revise_plan(signed_in("dev"), 2, plan => {
+      plan.steps =
+        Steps.of(plan.steps + [Step { id: 99, text: "Rack the knives." }]) else panic("bad steps")
+    }))
+
+    tab.click("Improvement")
+    for _ in 0..2 {
+      tab.click("Issue revision")
+      expect working_copy(ruth, 2).revision == 4
+    }
+
+    tab.click("Issue revision")
+    saved = ruth.send(Server.lessons.get(2)).latest()
+    expect saved.number == 5 and saved.note == "They get mixed up."
+    expect tab.texts(css(".step"))[6..] == ["2.7 Rack the knives.", "2.8 Sign your board."]
+  })
+}
+
+test "typing is only listed if a colleague has removed a step that it changed" with test_tabs {
+  set_time_limit(120s)
+  play(() => {
+    (_, ruth) = sample.loaded()
+    tab = editing_tab(ruth, 2)
+    tab.type("Step 3", "Mark the lengths.")
+    _ = come_back(ruth, tab, :another_screen, () => revise_plan(signed_in("dev"), 2, plan => {
+      plan.steps = Steps.of(plan.steps[..2] + plan.steps[3..]) else panic("bad steps")
+    }))
+
+    expect tab.texts(css(".overtaken :is(.rev, .author)")) == ["Rev 4", "Dev Patel"]
+    devs_steps = working_copy(ruth, 2).plan.steps.map(it => Text(it.text))
+    expect devs_steps.size == 5 and steps_in(tab) == devs_steps
+    expect tab.value("What changed, and why") == ""
+    screen = tab.screen()
+    listed = screen.cut_text("These couldn't be put back:").1 else ""
+    expect ["Measure carefully.", "Mark the lengths.", "They rush."].all(it => listed.contains(it))
   })
 }

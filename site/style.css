@@ -147,7 +147,7 @@ dialog.roomy { width: 36rem; max-width: calc(100vw - 2rem); text-align: start; w
 .class-settings form > button { width: 100% }
 .class-settings .form-error { grid-column: 1 / -1 }
 .sample { margin-inline: auto }
-.overtaken { --gap: .7rem; padding: 1.25rem; border: 2px solid var(--brass); background: color-mix(in srgb, var(--brass) 18%, var(--card)) }
+.outdated { --gap: .7rem; padding: 1.25rem; border: 2px solid var(--brass); background: color-mix(in srgb, var(--brass) 18%, var(--card)) }
 .choices { display: grid; gap: .4rem; padding: 0; border: 0 }
 .choices label { display: flex; gap: .7rem; align-items: center; width: 100%; padding: .55rem .75rem; border: 1px solid var(--border); border-radius: var(--radius); font-weight: 500 }
 .choices label:has(:checked) { border-color: var(--primary); background: var(--muted) }

@@ -25,14 +25,14 @@ test "Discard removes the notice, and starts the teacher from the newest revisio
     wait(5s)
     tab.visit("/lessons/2/revise")
     tab.click("Discard")
-    expect tab.count(css(".overtaken")) == 0
+    expect tab.count(css(".outdated")) == 0
     expect tab.value("Step 1") == first_step and tab.value("Step 2") == "Square a line."
 
     tab.type("Step 3", "Mark the lengths.")
     tab.type("What changed, and why", "It's shorter.")
     tab.click("Improvement")
-    is_overtaken = each(false, true)
-    if is_overtaken {
+    is_outdated = each(false, true)
+    if is_outdated {
       revise_plan(signed_in("moira"), 2, plan => { plan.steps[4].text = "Set the gauge." })
       wait(5s)
     }
@@ -40,9 +40,9 @@ test "Discard removes the notice, and starts the teacher from the newest revisio
     tab.click("Issue revision")
     newest = ruth.send(Server.lessons.get(2)).latest()
     expect newest.number == 5
-    if is_overtaken {
+    if is_outdated {
       expect newest.saved.name == "Moira Lindsay" and tab.value("Step 3") == "Mark the lengths."
-      expect tab.texts(css(".overtaken .author")) == ["Moira Lindsay"]
+      expect tab.texts(css(".outdated .author")) == ["Moira Lindsay"]
     } else {
       expect newest.plan.steps[..3].map(it => Text(it.text))
         == [first_step, "Square a line.", "Mark the lengths."]
@@ -62,7 +62,7 @@ test "Discard takes the refusal away with the notice" with test_tabs {
     tab.click("Issue revision")
     expect tab.has_text(css(".form-error"), "Read the change at the top of the page")
     tab.click("Discard")
-    expect tab.count(css(".overtaken, .form-error")) == 0
+    expect tab.count(css(".outdated, .form-error")) == 0
     expect steps_in(tab) == working_copy(ruth, 2).plan.steps.map(it => Text(it.text))
 
     type_edit(tab, "Pick a face.")
@@ -90,7 +90,7 @@ test "Cancel after a refusal leaves nothing behind for the next edit" with test_
     newest = working_copy(ruth, 2)
     expect newest.revision == 4 and steps_in(tab) == newest.plan.steps.map(it => Text(it.text))
     expect tab.value("What changed, and why") == ""
-      and tab.count(css(".overtaken, .form-error")) == 0
+      and tab.count(css(".outdated, .form-error")) == 0
     type_edit(tab, "Pick a face.")
     tab.click("Issue revision")
     saved = working_copy(ruth, 2)
@@ -105,7 +105,7 @@ test "however outdated typing comes back, discarding it leaves nothing to refuse
     (ann, bo) = department()
     tab = come_back(ann, editing_tab(ann), absence, () => rewrite(bo, ["Measure up.", "Plane."]))
     tab.click("Discard")
-    expect tab.count(css(".overtaken")) == 0 and tab.value("Step 1") == "Measure up."
+    expect tab.count(css(".outdated")) == 0 and tab.value("Step 1") == "Measure up."
     expect not tab.is_checked("Correction") and not tab.screen().contains("They rush.")
     type_edit(tab, "Gauge.")
     tab.click("Issue revision")

@@ -264,7 +264,7 @@ test "its author narrows a correction, having been told who's let off, and a col
   })
 }
 
-test "a form that colleagues overtake is refused once, with its reason kept and their entries shown"
+test "a form that colleagues outdate is refused once, with its reason kept and their entries shown"
     with test_tabs {
   set_time_limit(120s)
   play(() => {
@@ -285,14 +285,14 @@ test "a form that colleagues overtake is refused once, with its reason kept and 
 
     expect counts() == [3, 2, 0] and tab.count(css(".form-error")) == 1
     expect tab.value("Reason") == "It does stick."
-    expect tab.texts(css(".overtaken strong")) == ["Moira Lindsay", "Head of department"]
-    expect tab.texts(css(".overtaken .reason")) == ["It jumps.", "It doesn't."]
+    expect tab.texts(css(".outdated strong")) == ["Moira Lindsay", "Head of department"]
+    expect tab.texts(css(".outdated .reason")) == ["It jumps.", "It doesn't."]
     tab.click("Reassess")
     expect counts() == [4, 2, 0] and assessments_in(tab, 4).last() == "It does stick."
   })
 }
 
-test "a new revision, or a reassessment of another, doesn't overtake the form" with test_tabs {
+test "a new revision, or a reassessment of another, doesn't outdate the form" with test_tabs {
   play(() => {
     (head, ruth) = sample.loaded()
     tab = reassessing_tab(ruth, 4, 2, "It does stick.")

@@ -388,7 +388,7 @@ test "the box is disabled unless the teacher may withdraw every correction, and 
 
 // ## Outdated forms
 
-test "a restore that a colleague's edit overtakes is refused, with its note kept" with test_tabs {
+test "a restore that a colleague's edit outdates is refused, with its note kept" with test_tabs {
   play(() => {
     (ann, bo) = department()
     rewrite(bo, ["Gauge."])
@@ -432,7 +432,7 @@ fn is_refused_with_note_kept(tab: BrowserTab) -> Bool {
     and tab.is_checked("Improvement")
 }
 
-test "a ticked restore that an edit overtakes is refused once, and withdraws nothing until then"
+test "a ticked restore that an edit outdates is refused once, and withdraws nothing until then"
     with test_tabs {
   set_time_limit(120s)
   is_on_its_way = each(false, true)
@@ -440,10 +440,10 @@ test "a ticked restore that an edit overtakes is refused once, and withdraws not
     (_, ruth) = sample.loaded()
     (dev, tab) = (signed_in("dev"), restoring_tab(signed_in("moira"), 5, 1))
     tab.click(box)
-    expect tab.count(css(".overtaken")) == 0
+    expect tab.count(css(".outdated")) == 0
     press_after(tab, is_on_its_way, () => rewrite(dev, ["Pare."], lesson: 5))
     expect is_refused_with_note_kept(tab) and tab.is_checked(box) and summary(ruth)[0] == "5.2: 7A!"
-    expect tab.texts(css(".overtaken :is(.author, .note)")) == ["Dev Patel", "Now: Pare."]
+    expect tab.texts(css(".outdated :is(.author, .note)")) == ["Dev Patel", "Now: Pare."]
     tab.click("Restore")
     expect reassessment_counts(ruth, 5) == [0, 1, 0, 0] and counts() == [2, 2, 0]
     expect logbook_sizes(ruth)[0] == 8
@@ -472,7 +472,7 @@ test "a correction that's flagged while the form is open stops a restore once, b
     }
 
     expect is_refused_with_note_kept(tab) and tab.is_checked(box) and warnings_in(tab) == [2, 3]
-    expect tab.texts(css(".overtaken p")) == ["Revision 2 was reassessed", "They were short."]
+    expect tab.texts(css(".outdated p")) == ["Revision 2 was reassessed", "They were short."]
     expect reassessment_counts(ruth, 2) == [0, 2, 0] and counts() == [3, 2, 0]
     tab.click("Restore")
     expect reassessment_counts(ruth, 2) == [0, 3, 1, 0] and order(ruth) == ["5.2", "3.2"]
@@ -495,8 +495,7 @@ test "a ticked restore is refused just once, whichever of the lesson's revisions
       if is_revised_too { rewrite(head, ["Gauge."], lesson: 2) }
     })
 
-    expect is_refused_with_note_kept(tab)
-      and tab.texts(css(".overtaken .reason")) == ["No.", "Yes."]
+    expect is_refused_with_note_kept(tab) and tab.texts(css(".outdated .reason")) == ["No.", "Yes."]
     expect reassessment_counts(ruth, 2)[2] == 0
     tab.click("Restore")
     expect tab.count(css("dialog")) == 0 and reassessment_counts(ruth, 2)[..4] == [0, 2, 1, 0]
@@ -511,7 +510,7 @@ test "a reassessment from before the tick stops the restore too, but another les
     tab = restoring_tab(ruth, 2, 2)
     reassess_revision(head, if is_same_lesson { 2 } else { 3 }, 2, none)
     wait(5s)
-    expect tab.count(css(".overtaken")) == 0
+    expect tab.count(css(".outdated")) == 0
     tab.click(box)
     tab.click("Restore")
     expect reassessment_counts(ruth, 2) == if is_same_lesson { [0, 1, 0] } else { [0, 0, 1, 0] }
@@ -532,7 +531,7 @@ test "if a colleague withdraws it first, the box goes, and the restore is refuse
       () => reassess_revision(head, 3, 2, none, reason: "It was fine."),
     )
     expect is_refused_with_note_kept(tab) and not tab.is_visible(box)
-    expect tab.texts(css(".overtaken .reason")) == ["It was fine."]
+    expect tab.texts(css(".outdated .reason")) == ["It was fine."]
     tab.click("Restore")
     expect reassessment_counts(ruth, 3) == [0, 1, 0] and logbook_sizes(ruth)[1] == 6
   })

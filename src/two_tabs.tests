@@ -70,7 +70,7 @@ fn Sitting.issue(edit self, tab: BrowserTab) {
   // One piece of typing may be taken to be as old as another, but that's the only excuse.
   expect @began_from.any((_, revision) => revision < @newest)
   expect tab.count(css(".form-error")) == 1
-    and tab.count(css(".overtaken .entry")) >= @newest - began
+    and tab.count(css(".outdated .entry")) >= @newest - began
   @refused_at[typing] = @newest
 }
 

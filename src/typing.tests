@@ -99,7 +99,7 @@ pub fn issue_after_refusal(
   expect working_copy(teacher, lesson) == newest
   expect tab.has_text(css(".form-error"), refusal)
   expect tab.value("Step 1") == typed and tab.value("What changed, and why") == note
-  expect tab.texts(css(".overtaken :is(.author, ins)")) == shown.map(it => Text(it))
+  expect tab.texts(css(".outdated :is(.author, ins)")) == shown.map(it => Text(it))
 
   tab.click("Issue revision")
   var both = WorkingCopy { ..newest, revision: newest.revision + 1 }
@@ -184,14 +184,13 @@ test "each box of the editor is kept through a sign-out, even if it's the only o
 
 // ## Refusing outdated typing
 
-type Overtaking = while_typing | while_sending | before_a_reload
+type Timing = while_typing | while_sending | before_a_reload
 
 test "an outdated edit is refused, with the typing kept and the colleague's change shown"
     with test_tabs {
   play(() => {
     (ann, bo) = department()
-    (tab, when) =
-      (editing_tab(ann), each(Overtaking.while_typing, :while_sending, :before_a_reload))
+    (tab, when) = (editing_tab(ann), each(Timing.while_typing, :while_sending, :before_a_reload))
     if when == :while_sending {
       tab.set_network(:late_request(2s))
       tab.click("Issue revision")
@@ -206,8 +205,8 @@ test "an outdated edit is refused, with the typing kept and the colleague's chan
     expect working_copy(ann).revision == 2 and tab.count(css(".form-error")) == 1
     expect tab.value("Step 1") == "Measure carefully."
     expect tab.value("What changed, and why") == "They rush."
-    expect tab.texts(css(".overtaken .author")) == ["bo"]
-    expect tab.texts(css(".overtaken ins")) == ["twice", "gently"]
+    expect tab.texts(css(".outdated .author")) == ["bo"]
+    expect tab.texts(css(".outdated ins")) == ["twice", "gently"]
 
     // Keeping her own step doesn't undo Bo's change to the other.
     if when == :before_a_reload { tab.click("Issue revision") }
@@ -226,7 +225,7 @@ test "typing that's taken up again later can't overwrite a colleague's edit unse
     tab.visit("/lessons/1")
     tab.click("Revise")
     expect tab.value("Step 1") == "Measure carefully."
-    expect tab.texts(css(".overtaken ins")) == ["gently"]
+    expect tab.texts(css(".outdated ins")) == ["gently"]
     tab.type("What changed, and why", "They rush.")
     tab.click("Improvement")
     tab.click("Issue revision")
@@ -249,7 +248,7 @@ test "typing that's kept through a sign-out is still refused once it's outdated"
     tab.type("What changed, and why", "They rush.")
     tab.click("Improvement")
     tab.click("Issue revision")
-    expect working_copy(bo).revision == 2 and tab.texts(css(".overtaken ins")) == ["gently"]
+    expect working_copy(bo).revision == 2 and tab.texts(css(".outdated ins")) == ["gently"]
   })
 }
 
@@ -268,7 +267,7 @@ test "however typing is taken up again, it's refused once if it's outdated, and 
     tab.click("Improvement")
     if is_outdated {
       tab.click("Issue revision")
-      expect working_copy(bo).revision == 3 and tab.texts(css(".overtaken ins")) == ["gently"]
+      expect working_copy(bo).revision == 3 and tab.texts(css(".outdated ins")) == ["gently"]
     }
 
     tab.click("Issue revision")
@@ -345,7 +344,7 @@ test "typing whose revision the device has forgotten is taken to be outdated" wi
     tab.store(:unsent, "revising lesson 1 from", each(none, some("2")))
     tab.back()
     tab.click("Issue revision")
-    expect working_copy(bo).revision == 2 and tab.texts(css(".overtaken ins")) == ["gently"]
+    expect working_copy(bo).revision == 2 and tab.texts(css(".outdated ins")) == ["gently"]
   })
 }
 
@@ -392,7 +391,7 @@ test "typing in a tab that had fallen behind is refused, though another tab had 
     tab.set_network(:ok)
     tab.visit(editor)
 
-    expect tab.texts(css(".overtaken .rev")) == ["Rev 4 · Correction"]
+    expect tab.texts(css(".outdated .rev")) == ["Rev 4 · Correction"]
     tab.click("Improvement")
     issue_after_refusal(tab, ruth, ["Dev Patel", "5"], lesson: 2, typed: "Choose a face.")
   })
@@ -437,7 +436,7 @@ test "typing is only listed if a colleague has removed a step that it changed" w
       plan.steps = Steps.of(plan.steps[..2] + plan.steps[3..]) else panic("bad steps")
     }))
 
-    expect tab.texts(css(".overtaken :is(.rev, .author)")) == ["Rev 4", "Dev Patel"]
+    expect tab.texts(css(".outdated :is(.rev, .author)")) == ["Rev 4", "Dev Patel"]
     devs_steps = working_copy(ruth, 2).plan.steps.map(it => Text(it.text))
     expect devs_steps.size == 5 and steps_in(tab) == devs_steps
     expect tab.value("What changed, and why") == ""

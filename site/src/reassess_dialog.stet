@@ -7,7 +7,8 @@ import ../../src/classes { Class }
 import ../../src/corrections
 import ../../src/reassessments
 import ../../src/revisions { EditKind }
-import ./assessments { ReassessmentLine }
+import ./assessments
+import ./outdated_notice { NewReassessments, OutdatedNotice }
 import ./reason_fields { KindChoice, WrongSinceField, names_of }
 
 pub view ReassessDialog(lesson: Lesson, revision: Revision, on.close) {
@@ -54,14 +55,10 @@ pub view ReassessDialog(lesson: Lesson, revision: Revision, on.close) {
       />
       <div><label>"Reason" <textarea name="reason" required></textarea></label></div>
       if revision.reassessments.size > @known {
-        <div class="overtaken stack" role="alert">
+        <OutdatedNotice>
           <h3>"This revision was reassessed while you had the form open"</h3>
-          <ol class="list">
-            for i, entry in revision.reassessments if i >= @known key i {
-              <ReassessmentLine entry={entry}/>
-            }
-          </ol>
-        </div>
+          <NewReassessments revision={revision} known={@known}/>
+        </OutdatedNotice>
       }
       <footer>
         <button type="button" on.click={on.close()}>"Cancel"</button>

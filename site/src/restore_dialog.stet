@@ -9,9 +9,8 @@ import ../../src/corrections { Correction }
 import ../../src/lessons
 import ../../src/reassessments
 import ../../src/revisions
-import ./assessments { ReassessmentLine }
 import ./changes { Changes }
-import ./history_screen { RevisionEntry }
+import ./outdated_notice { NewReassessments, NewRevision, OutdatedNotice }
 import ./reason_fields { KindField, NoteField, names_of }
 
 pub view RestoreDialog(lesson: Lesson, source: Revision, all: [Correction], on.close) {
@@ -21,6 +20,8 @@ pub view RestoreDialog(lesson: Lesson, source: Revision, all: [Correction], on.c
   live warned_of = @warnings.map(it => it.number)
   var is_withdrawing = false
   var opened = lesson
+  live is_outdated = lesson.revisions.size != @opened.revisions.size
+    or lesson.count_reassessments() != @opened.count_reassessments()
 
   // This catches up after an outdated refusal. It isn't a second `deciding_on`, since the first
   // would cancel any of its changes that were ten minutes old.
@@ -69,7 +70,20 @@ pub view RestoreDialog(lesson: Lesson, source: Revision, all: [Correction], on.c
       }
       <NoteField name="note"/>
       <KindField lesson={lesson} suggested_since={source.number + 1}/>
-      if @is_withdrawing { <Overtaken opened={@opened} lesson={lesson}/> }
+      if @is_withdrawing and @is_outdated {
+        <OutdatedNotice>
+          <h3>"This lesson changed while you had the form open"</h3>
+          for i, revision in lesson.revisions {
+            as_opened = @opened.revisions.get(i)
+            if as_opened is none { <NewRevision lesson={lesson} revision={revision}/> }
+            known = as_opened?.reassessments.size else 0
+            if revision.reassessments.size > known {
+              <p class="eyebrow">"Revision {revision.number} was reassessed"</p>
+              <NewReassessments revision={revision} known={known}/>
+            }
+          }
+        </OutdatedNotice>
+      }
       <footer>
         <button type="button" on.click={on.close()}>"Cancel"</button>
         <button class="primary">"Restore"</button>
@@ -98,34 +112,6 @@ view WithdrawField(warnings: [Revision], edit is_ticked: Bool) {
       <small>
         "Only {correction.saved.name} or the head of department can withdraw revision {correction.number}'s flag."
       </small>
-    }
-  </div>
-}
-
-// Draws nothing unless the lesson has been revised or reassessed since it was `opened`.
-view Overtaken(opened: Lesson, lesson: Lesson) {
-  if lesson.revisions.size == opened.revisions.size
-      and lesson.count_reassessments() == opened.count_reassessments() {
-    return
-  }
-
-  <div class="overtaken stack" role="alert">
-    <h3>"This lesson changed while you had the form open"</h3>
-    for i, revision in lesson.revisions {
-      if i >= opened.revisions.size {
-        <div class="entry paper" class.is-correction={revision.is_correction()}>
-          <RevisionEntry lesson={lesson} revision={revision}/>
-        </div>
-      }
-      known = opened.revisions.get(i)?.reassessments.size else 0
-      if revision.reassessments.size > known {
-        <p class="eyebrow">"Revision {revision.number} was reassessed"</p>
-        <ol class="list">
-          for at, entry in revision.reassessments if at >= known key at {
-            <ReassessmentLine entry={entry}/>
-          }
-        </ol>
-      }
     }
   </div>
 }

@@ -3,12 +3,11 @@ import drafts
 import editing { Draft }
 import router
 import widgets/toasts
-import ../../share/history { Lesson }
 import ../../src/lessons
 import ../../src/revisions { WorkingCopy }
 import ./changes { Changes }
-import ./history_screen { RevisionEntry }
 import ./layout { Shell }
+import ./outdated_notice { NewRevision, OutdatedNotice }
 import ./plan_fields { PlanFields }
 import ./reason_fields { KindField, NoteField }
 
@@ -91,7 +90,17 @@ view ReviseScreen(number: Int) at "/lessons/{number}/revise" in Shell {
   <header>
     <hgroup><p class="eyebrow">"Revising lesson {number}"</p><h1>{@latest.plan.title}</h1></hgroup>
   </header>
-  if @latest.number > @began_from { <Overtaken lesson={@lesson} began_from={@began_from}/> }
+  if @latest.number > @began_from {
+    <OutdatedNotice>
+      <h2>"This lesson was revised while you were editing"</h2>
+      <p>
+        "Your typing is kept below, and hasn't been saved. Read what changed, check that your edit still fits, and then issue it."
+      </p>
+      for revision in @lesson.revisions if revision.number > @began_from {
+        <NewRevision lesson={@lesson} revision={revision}/>
+      }
+    </OutdatedNotice>
+  }
   <div key={@redraws}>
     <form
       class="with-aside"
@@ -144,18 +153,4 @@ fn store_base(revision: Int) {
 // A draft belongs to its path, and one lesson's can be spelled in several ways.
 fn base_key() -> Text {
   "typing at {router.shown_url().cut('#').0.cut('?').0} began from"
-}
-
-view Overtaken(lesson: Lesson, began_from: Int) {
-  <div class="overtaken stack" role="alert">
-    <h2>"This lesson was revised while you were editing"</h2>
-    <p>
-      "Your typing is kept below, and hasn't been saved. Read what changed, check that your edit still fits, and then issue it."
-    </p>
-    for revision in lesson.revisions if revision.number > began_from {
-      <div class="entry paper" class.is-correction={revision.is_correction()}>
-        <RevisionEntry lesson={lesson} revision={revision}/>
-      </div>
-    }
-  </div>
 }

@@ -74,7 +74,7 @@ pub view RestoreDialog(lesson: Lesson, source: Revision, all: [Correction], on.c
         <OutdatedNotice>
           <h3>"This lesson changed while you had the form open"</h3>
           for i, revision in lesson.revisions {
-            as_opened = @opened.revisions.get(i)
+            as_opened: read Revision? = @opened.revisions.get(i)
             if as_opened is none { <NewRevision lesson={lesson} revision={revision}/> }
             known = as_opened?.reassessments.size else 0
             if revision.reassessments.size > known {

@@ -1,6 +1,8 @@
 // What the server saves. Rows are held in memory, and each change is synced to a log on disk before
 // the reply is sent. rules.stet has the rules that every change must pass.
 part rules
+part rules/names, rules/invitations, rules/revisions, rules/reassessments
+part rules/classes, rules/marks, rules/logbook
 part valid
 
 import time

@@ -1,4 +1,4 @@
-// These tests break each rule in rules.stet on purpose. The mutations never do, so nothing else
+// These tests break each rule in rules/ on purpose. The mutations never do, so nothing else
 // would notice if a rule were weakened or removed.
 import server/password_reset
 import server/scenarios

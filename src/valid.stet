@@ -1,7 +1,7 @@
 // What proofs know about the saved rows. None of this is compiled.
 part of state
 
-// What the invariants in rules.stet add up to. It's true of every State that the server runs on, so
+// What the invariants in rules/ add up to. It's true of every State that the server runs on, so
 // claims about queries and mutations may rest on it.
 pub spec fn State.is_valid(self) -> Bool {
   @has_no_gaps()

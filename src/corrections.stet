@@ -138,7 +138,7 @@ fn affected(record: ClassRecord, lesson: Int, correction: Int) -> Affected? {
   }
 
   mark = try record.marks.first_where(it => it.lesson == lesson)
-  (_, source) = try mark.sources.first_where(it => it.0 == correction)
+  (_, source) = try mark.sources.first_where(((number, _)) => number == correction)
   Affected {
     class: record.class,
     revision: mark.revision,
@@ -203,7 +203,7 @@ export mutation go_over(
 
   var teaching = own_teaching(db, user, class_id, lesson)
   if teaching.catch_ups.has(correction) { return }
-  if not db.is_outstanding(lesson, teaching, correction) {
+  if not db.would_owe(class_id, lesson, correction, db.wrong_since(lesson, correction)) {
     fail calls.invalid(why_not_owed(db, class_id, lesson, correction, teaching.learned()))
   }
 

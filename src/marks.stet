@@ -33,7 +33,7 @@ pub spec fn is_faithful(db: State, class_id: Str, lesson: Int, shown: Mark?) -> 
         and mark.caught_up.has(number)
           == (db.covers_class(class_id, lesson, number) and saved.catch_ups.has(number))
         and (mark.outstanding.has(number) or mark.caught_up.has(number))
-          == any it in mark.sources { it.0 == number }
+          == any (correction, _) in mark.sources { correction == number }
     }
     and every (number, source) in mark.sources { db.is_source(lesson, number, saved, source) }
 }
@@ -44,16 +44,16 @@ pub fn find(db: State, user: User, class_id: Str, lesson: Int) -> Mark? {
   claim if succeeds { is_faithful(db, class_id, lesson, result) }
 
   teaching = try access.teaching(db, user, class_id, lesson, :read)
-  sources = db.covering(lesson, teaching)
-  covering = sources.map(it => it.0)
+  covers = db.covering(lesson, teaching)
+  corrections = covers.map(it => it.correction)
   Mark {
     lesson,
     revision: teaching.revision,
     taught_on: teaching.taught_on,
     marked: account.signature(db, teaching.marked),
-    outstanding: covering.filter(number => not teaching.catch_ups.has(number)),
-    caught_up: covering.filter(number => teaching.catch_ups.has(number)),
-    sources,
+    outstanding: corrections.filter(number => not teaching.catch_ups.has(number)),
+    caught_up: corrections.filter(number => teaching.catch_ups.has(number)),
+    sources: covers.map(it => (it.correction, it.source)),
   }
 }
 

@@ -87,7 +87,8 @@ fn perform(edit db: State, entry_id: Str, act: Act, made: Stamp) {
     }
     :goes_over(class, lesson, correction) => {
       var teaching = db.teachings.get((class, lesson)) else panic("it hasn't been taught")
-      if not db.is_outstanding(lesson, teaching, correction) { panic("it isn't outstanding") }
+      since = db.wrong_since(lesson, correction)
+      if not db.would_owe(class, lesson, correction, since) { panic("it isn't owed") }
       teaching.catch_ups[correction] = made
       db.teachings.put((class, lesson), teaching)
       db.logbook.insert((class, entry_id), LogEntry { event: :went_over(lesson, correction), made })

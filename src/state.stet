@@ -1,5 +1,7 @@
 // What the server saves. Rows are held in memory, and each change is synced to a log on disk before
-// the reply is sent. rules.stet has the rules that every change must pass.
+// the reply is sent. rules.stet has the rules that every change must pass, and coverage.stet works
+// out what the classes owe.
+part coverage
 part rules
 part rules/names, rules/invitations, rules/revisions, rules/reassessments
 part rules/classes, rules/marks, rules/logbook
@@ -66,16 +68,6 @@ pub data Teaching {
   taught_on: time.Date,
   marked: Stamp,
   catch_ups: Map<Int, Stamp> = Map(),
-}
-
-// Returns the pin, and then each revision that the class has gone over, from the earliest.
-pub fn Teaching.learned(self) -> List<Int> {
-  claim every number: Int { result.has(number) == @has_learned(number) }
-  claim result.first() == @revision and every i in 1..result.size {
-    every j in 1..=i { result[j] <= result[i] }
-  }
-
-  [@revision] + @catch_ups.keys().sorted()
 }
 
 pub type Event =
@@ -175,167 +167,6 @@ pub fn State.wrong_since(self, lesson: Int, number: Int) -> Int? {
   @reassessments.read((lesson, number), entries => {
     if entries.last() is some(latest) { latest.now } else { issued }
   }) else issued
-}
-
-// Returns the corrections that cover a class with this mark, each with its source. That's the pin
-// if the correction covers that, or else the earliest catch-up that it covers. They're worked out
-// each time and never saved, so no mutation can forget to add one.
-pub fn State.covering(self, lesson: Int, teaching: Teaching) -> List<(Int, Int)> {
-  claim every (number, source) in result { @is_source(lesson, number, teaching, source) }
-  claim every number: Int {
-    if @reaches(lesson, number, @assessment(lesson, number), teaching) {
-      any it in result { it.0 == number }
-    }
-  }
-
-  learned = teaching.learned()
-  earliest = learned.min() else panic("it has the pin")
-  later = @numbers_after(lesson, earliest)
-
-  // Comparing plans is slow, and only matters if a correction is wrong since a later revision.
-  may_miss_it =
-    later.any(number => @wrong_since(lesson, number) is some(since) and since > earliest)
-  known = learned.map(it => (it, it))
-    + if may_miss_it { @repeats_of(lesson, learned, later) } else { [] }
-
-  // Whenever a correction covers something learned, `known` has that source or a better one for it.
-  prove every number: Int, source: Int {
-    if teaching.has_learned(source) and @covers(lesson, number, source) {
-      later.has(number) and @assessment(lesson, number) is some(since) and any it in known {
-        since <= it.0 < number
-          and (it.1 == teaching.revision or (source != teaching.revision and it.1 <= source))
-      }
-    }
-  }
-
-  var found = List<(Int, Int)>()
-  for done, number in later {
-    invariant every earlier in later[..done] {
-      if @reaches(lesson, earlier, @assessment(lesson, earlier), teaching) {
-        any it in found { it.0 == earlier }
-      }
-    }
-
-    since = @wrong_since(lesson, number) else continue
-    if source_of(known, teaching.revision, since, number) is some(source) {
-      found.push((number, source))
-    }
-  }
-
-  found
-}
-
-// `known` has each revision whose wording the class knows, with the one that it learned that from.
-// Returns none if the correction covers none of them.
-fn source_of(known: [(Int, Int)], pin: Int, since: Int, correction: Int) -> Int? {
-  proved require known.has((pin, pin))
-  claim if result is some(source) {
-    any it in known { since <= it.0 < correction and it.1 == source }
-  }
-
-  claim every it in known {
-    if since <= it.0 < correction {
-      result is some(source) and (source == pin or (it.1 != pin and source <= it.1))
-    }
-  }
-
-  if since <= pin < correction { return pin }
-  sources = known.filter(it => since <= it.0 < correction).map(it => it.1)
-  if sources.has(pin) { pin } else { sources.min() }
-}
-
-// Whether the revision `number` would cover any of `learned`, if it were wrong since `since`.
-pub fn State.would_cover(self, lesson: Int, number: Int, since: Int?, learned: [Int]) -> Bool {
-  claim result == any it in learned { @is_within(lesson, number, since, it) }
-
-  first = since else return false
-  if is_any_wrong(learned, first, number) { return true }
-  earlier = learned.filter(it => it < first)
-  if earlier.is_empty() { return false }
-  wrong = @numbers_after(lesson, first - 1).filter(it => it < number)
-  repeats = @repeats_of(lesson, earlier, wrong)
-  prove repeats.first() is not some((_, source))
-    or (learned.has(source) and @is_within(lesson, number, since, source))
-  not repeats.is_empty()
-}
-
-// Returns each of `numbers` that reads the same as an earlier revision in `learned`, with the first
-// in `learned` that does.
-fn State.repeats_of(self, lesson: Int, learned: [Int], numbers: [Int]) -> List<(Int, Int)> {
-  claim every (number, source) in result {
-    numbers.has(number)
-      and learned.has(source)
-      and source < number
-      and @read_the_same(lesson, source, number)
-  }
-
-  claim every number in numbers {
-    every i, source in learned {
-      if source < number and @read_the_same(lesson, source, number) {
-        any it in result {
-          it.0 == number and any j in 0..=i { it.1 == learned[j] }
-        }
-      }
-    }
-  }
-
-  // Fingerprints save comparing every pair, but take longer than comparing with just one plan.
-  has_several = learned.size > 1
-  sources = learned.map(it => (it, if has_several { @fingerprint(lesson, it) } else { none }))
-  numbers.filter_map(number => {
-    wanted = if has_several { @fingerprint(lesson, number) } else { none }
-    (source, _) = try sources.first_where(((it, fingerprint)) => {
-      it < number and fingerprint == wanted and @have_same_wording(lesson, it, number)
-    })
-
-    (number, source)
-  })
-}
-
-fn State.fingerprint(self, lesson: Int, number: Int) -> u64? {
-  @revisions.read((lesson, number), it => it.plan.fingerprint())
-}
-
-fn State.have_same_wording(self, lesson: Int, one: Int, other: Int) -> Bool {
-  claim result == @read_the_same(lesson, one, other)
-
-  @revisions.read((lesson, one), a => {
-    @revisions.read((lesson, other), b => a.plan.reads_like(b.plan)) == true
-  }) == true
-}
-
-fn State.numbers_after(self, lesson: Int, pin: Int) -> List<Int> {
-  claim every number: Int {
-    result.has(number) == (number > pin and @revisions.row((lesson, number)) is not none)
-  }
-
-  keys = @revisions.keys_in(:under(lesson))
-  prove every number: Int {
-    if @revisions.row((lesson, number)) is not none { keys.has((lesson, number)) }
-  }
-
-  keys.map(key => key.1).filter(number => number > pin)
-}
-
-// Whether a class that has this mark for `lesson` has still to go over that revision.
-pub fn State.is_outstanding(self, lesson: Int, teaching: Teaching, number: Int) -> Bool {
-  claim result
-    == (@reaches(lesson, number, @assessment(lesson, number), teaching)
-      and not teaching.catch_ups.has(number))
-
-  not teaching.catch_ups.has(number)
-    and @would_cover(lesson, number, @wrong_since(lesson, number), teaching.learned())
-}
-
-// Whether the class would owe the revision `number`, if that were wrong since `since`.
-pub fn State.would_owe(self, class_id: Str, lesson: Int, number: Int, since: Int?) -> Bool {
-  claim result
-    == (@teachings.row((class_id, lesson)) is some(mark)
-      and @reaches(lesson, number, since, mark)
-      and not mark.catch_ups.has(number))
-
-  teaching = @teachings.get((class_id, lesson)) else return false
-  not teaching.catch_ups.has(number) and @would_cover(lesson, number, since, teaching.learned())
 }
 
 pub fn State.log(edit self, edit tx: saved_state.Tx, class_id: Str, take event: Event) {

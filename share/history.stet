@@ -4,16 +4,28 @@ import ./plans { Plan }
 // Who did something, and when.
 pub data Signature { name: Text, at: Moment }
 
-// `was` and `now` are the revision that it's wrong since, and are none for an improvement.
-pub data Reassessment { was: Int?, now: Int?, reason: Text, made: Signature }
+// What a revision is judged to be. For a correction it's the revision since which the plan was
+// wrong, and for an improvement it's none.
+pub type Assessment = Int?
 
-// `wrong_since` is how it stands now, and is none unless it's a correction. The oldest reassessment
-// comes first.
+pub type EditKind = improvement | correction
+
+// A form has an assessment in two fields, and so does the call that it makes. `wrong_since` is
+// ignored unless it's a correction.
+pub fn chosen_assessment(kind: EditKind?, wrong_since: Int) -> Assessment {
+  claim if kind == :correction { result == wrong_since } else { result is none }
+
+  if kind == :correction { wrong_since } else { none }
+}
+
+pub data Reassessment { was: Assessment, now: Assessment, reason: Text, made: Signature }
+
+// `wrong_since` is how it stands now. The oldest reassessment comes first.
 pub data Revision {
   key number: Int,
   plan: Plan,
   note: Text,
-  wrong_since: Int?,
+  wrong_since: Assessment,
   restored_from: Int?,
   saved: Signature,
   reassessments: List<Reassessment> = [],
@@ -22,7 +34,7 @@ pub data Revision {
 
 pub fn Revision.is_correction(self) -> Bool { @wrong_since is not none }
 
-pub fn Revision.issued_wrong_since(self) -> Int? {
+pub fn Revision.issued_wrong_since(self) -> Assessment {
   if @reassessments.first() is some(first) { first.was } else { @wrong_since }
 }
 
@@ -49,11 +61,11 @@ pub fn Lesson.corrections_of(self, revision: Revision) -> List<Revision> {
 }
 
 // Whether any of these revisions is from `since` up to the correction.
-pub fn is_any_wrong(revisions: [Int], since: Int?, correction: Int) -> Bool {
+pub fn is_any_wrong(revisions: [Int], since: Assessment, correction: Int) -> Bool {
   since is some(first) and revisions.any(number => first <= number < correction)
 }
 
 // Whether going from one "wrong since" to another moves it later, or withdraws the flag.
-pub fn narrows(was: Int?, now: Int?) -> Bool {
+pub fn narrows(was: Assessment, now: Assessment) -> Bool {
   was is some(earlier) and (now is not some(later) or later > earlier)
 }

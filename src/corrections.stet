@@ -2,7 +2,7 @@
 import calls
 import time
 import server/backend { Tx, User }
-import ../share/history { Revision }
+import ../share/history { Assessment, Revision }
 import ../share/plans { Plan }
 import ./access
 import ./account
@@ -155,7 +155,7 @@ export query would_owe(
   db: State,
   lesson: Int,
   number: Int,
-  wrong_since: Int?,
+  wrong_since: Assessment,
 ) -> List<Class> {
   claim succeeds and every class in result {
     classes.is_faithful(db, user, class) and db.would_owe(class.id, lesson, number, wrong_since)

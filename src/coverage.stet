@@ -22,7 +22,7 @@ pub fn Teaching.learned(self) -> List<Int> {
 
 // Whether the class would owe the revision `number`, if that were wrong since `since`. To ask
 // whether it owes it now, pass the revision's `wrong_since`.
-pub fn State.would_owe(self, class_id: Str, lesson: Int, number: Int, since: Int?) -> Bool {
+pub fn State.would_owe(self, class_id: Str, lesson: Int, number: Int, since: Assessment) -> Bool {
   claim result
     == (@teachings.row((class_id, lesson)) is some(mark)
       and @reaches(lesson, number, since, mark)
@@ -34,7 +34,13 @@ pub fn State.would_owe(self, class_id: Str, lesson: Int, number: Int, since: Int
 }
 
 // Whether the revision `number` would cover any of `learned`, if it were wrong since `since`.
-pub fn State.would_cover(self, lesson: Int, number: Int, since: Int?, learned: [Int]) -> Bool {
+pub fn State.would_cover(
+  self,
+  lesson: Int,
+  number: Int,
+  since: Assessment,
+  learned: [Int],
+) -> Bool {
   claim result == any it in learned { @is_within(lesson, number, since, it) }
 
   first = since else return false

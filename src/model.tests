@@ -6,7 +6,7 @@ import time
 import server/backend { Tx, fake_user }
 import server/saved_state
 import server/scenarios
-import ../share/history { Signature }
+import ../share/history { Assessment, Signature }
 import ./account
 import ./classes
 import ./corrections
@@ -403,7 +403,7 @@ fn perform(edit db: State, edit tx: Tx, step: Step) {
   }
 }
 
-fn as_assessment(verdict: Verdict) -> Int? {
+fn as_assessment(verdict: Verdict) -> Assessment {
   if verdict is :wrong_since(since) { since } else { none }
 }
 

@@ -1,9 +1,9 @@
 // Second thoughts about whether a revision was a correction, and since when the plan was wrong.
 import calls { Seen }
 import server/backend { Tx, User }
-import ../share/history { narrows }
+import ../share/history { EditKind, chosen_assessment, narrows }
 import ./access
-import ./revisions { EditKind, Note }
+import ./revisions { Note }
 import ./state { Reassessment, Stamp, State }
 
 const outdated =
@@ -40,7 +40,7 @@ export mutation reassess(
 
   // It records what the teacher chose, and that's then how the revision stands.
   claim if succeeds {
-    now: Int? = if kind is :correction { wrong_since } else { none }
+    now = chosen_assessment(kind, wrong_since)
     db.reassessments.differs_only_at((old db).reassessments, (lesson, number))
       and db.assessment(lesson, number) == now
       and db.reassessments_of(lesson, number).last()
@@ -76,7 +76,7 @@ export mutation reassess(
   seen.check_unchanged(entries.size, message: outdated)
 
   was = db.wrong_since(lesson, number)
-  now: Int? = if kind == :correction { wrong_since } else { none }
+  now = chosen_assessment(kind, wrong_since)
   revisions.check_wrong_since(now, number)
   if now == was {
     fail calls.invalid("That's how it's already assessed, so there's nothing to save.")

@@ -1,5 +1,6 @@
 import test_tabs { BrowserTab, css }
 import server/scenarios { TestClient, anonymous, checkpoint, kill, start, wait }
+import ../share/history { Assessment }
 import ./account { mailed_code, signed_in }
 import ./classes { logbook_sizes, mark_shown, newest_line, tabs_in, tabs_of }
 import ./corrections { counts, order, summary, widening_the_waste }
@@ -17,7 +18,7 @@ pub fn reassess_revision(
   teacher: TestClient,
   lesson: Int,
   number: Int,
-  wrong_since: Int?,
+  wrong_since: Assessment,
   seen: Int = 0,
   reason: Note = "Second thoughts.",
 ) {

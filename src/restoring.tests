@@ -11,13 +11,19 @@ import ./marks { teach }
 import ./reassessments { assessments_in, reassess_revision, undo_kerf_catch_ups }
 import ./revisions { as_sent, department, rewrite, working_copy }
 import ./sample
+import ../share/history { Assessment }
 
 with scenarios
 
 const outdated = "Nothing was saved, because this lesson has been revised since you opened it."
 
 // Restores a revision over the newest, with the box unticked.
-pub fn restore_revision(teacher: TestClient, lesson: Int, source: Int, wrong_since: Int? = none) {
+pub fn restore_revision(
+  teacher: TestClient,
+  lesson: Int,
+  source: Int,
+  wrong_since: Assessment = none,
+) {
   (kind, since) = as_sent(wrong_since)
   seen = Seen.of(working_copy(teacher, lesson).revision)
   teacher.send(Server.revisions.restore(lesson, source, seen, "Back.", kind, since))
@@ -43,7 +49,7 @@ pub fn restoring_over(
   source: Int = 1,
   seen: Int = 3,
   seen_reassessments: Int = 0,
-  wrong_since: Int? = none,
+  wrong_since: Assessment = none,
 ) -> calls.ExportCall<()> {
   (kind, since) = as_sent(wrong_since)
   Server.reassessments.restore_and_withdraw(

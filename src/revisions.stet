@@ -1,12 +1,12 @@
 // Revising a lesson's plan.
 import calls { Edit, Seen }
 import server/backend { Tx, User }
+import ../share/history { Assessment, EditKind, chosen_assessment }
 import ../share/plans { Plan }
 import ./access
 import ./state { Revision, Stamp, State }
 
 pub type Note = state.Note
-pub type EditKind = improvement | correction
 
 // What the editor works on. With the revision's number in it, a copy is out of date even if the
 // wording has been changed and then changed back. The note starts as none, and is here so that the
@@ -15,7 +15,6 @@ pub data WorkingCopy { revision: Int, plan: Plan, note: Note? = none }
 
 const outdated = "Nothing was saved, because this lesson has been revised since you opened it."
 
-// `wrong_since` is ignored for an improvement.
 export mutation revise(
   user: User,
   edit db: State,
@@ -68,7 +67,8 @@ export mutation revise(
   WorkingCopy { revision: based_on, plan, note: typed_note } =
     change.over(current, message: outdated)
   note = typed_note else fail calls.invalid("Say what changed and why.", field: "note")
-  append(edit db, lesson, based_on, issued(plan, note, kind, wrong_since, Stamp(tx)))
+  assessment = chosen_assessment(kind, wrong_since)
+  append(edit db, lesson, based_on, Revision(plan, note, assessment, Stamp(tx)))
   WorkingCopy { revision: based_on + 1, plan }
 }
 
@@ -128,7 +128,8 @@ export mutation restore(
   prove if db.is_valid() and is_newest(db, lesson, seen.value) { seen.value == latest }
 
   plan = access.revision(db, user, lesson, source).plan
-  revision = Revision { ..issued(plan, note, kind, wrong_since, Stamp(tx)), restored_from: source }
+  assessment = chosen_assessment(kind, wrong_since)
+  revision = Revision { ..Revision(plan, note, assessment, Stamp(tx)), restored_from: source }
   seen.check_unchanged(latest, message: outdated)
   append(edit db, lesson, seen.value, revision)
   prove every other_lesson: Int, correction: Int, pin: Int {
@@ -151,22 +152,9 @@ pub spec fn can_restore(
     and (kind is :improvement or 1 <= wrong_since <= seen)
 }
 
-fn issued(
-  take plan: Plan,
-  take note: Note,
-  kind: EditKind,
-  wrong_since: Int,
-  take saved: Stamp,
-) -> Revision {
-  match kind {
-    :improvement => Revision { plan, note, is_correction: false, saved }
-    :correction => Revision { plan, note, is_correction: true, wrong_since, saved }
-  }
-}
-
 // Refuses to have the revision `number` be wrong since anything but an earlier one.
-pub fn check_wrong_since(wrong_since: Int?, number: Int) {
-  if wrong_since is some(since) and not (1 <= since < number) {
+pub fn check_wrong_since(assessment: Assessment, number: Int) {
+  if assessment is some(since) and not (1 <= since < number) {
     fail calls.invalid(
       "Choose an earlier revision that the plan was wrong since.",
       field: "wrong_since",

@@ -14,8 +14,8 @@ pub fn working_copy(teacher: TestClient, lesson: Int = 1) -> WorkingCopy {
   WorkingCopy { revision: latest.number, plan: latest.plan }
 }
 
-// The two arguments by which a call says whether a revision is a correction, and since when.
-pub fn as_sent(wrong_since: Int?) -> (EditKind, Int) {
+// The two arguments in which a call takes an assessment.
+pub fn as_sent(wrong_since: Assessment) -> (EditKind, Int) {
   if wrong_since is some(since) { (:correction, since) } else { (:improvement, 1) }
 }
 

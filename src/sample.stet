@@ -3,6 +3,7 @@ import calls
 import time
 import server/backend { After, Staff, Tx }
 import server/members { PasswordHash }
+import ../share/history { Assessment }
 import ../share/plans { Plan, Step, Steps }
 import ./names
 import ./revisions
@@ -68,12 +69,8 @@ fn perform(edit db: State, entry_id: Str, act: Act, made: Stamp) {
       latest = db.latest_number(lesson)
       previous = db.revisions.get((lesson, latest)) else panic("it hasn't been written")
       plan = reworded(previous.plan, rewording)
-      revisions.append(edit db, lesson, latest, Revision {
-        plan,
-        note,
-        is_correction: act is :corrects(_, _, _),
-        saved: made,
-      })
+      assessment: Assessment = if act is :corrects(_, _, _) { 1 } else { none }
+      revisions.append(edit db, lesson, latest, Revision(plan, note, assessment, made))
     }
     :takes_on(name) => db.classes.insert(name, Class { name, teacher_id: made.user_id })
     :teaches(class, lesson) => {

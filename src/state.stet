@@ -11,7 +11,7 @@ import time
 import server/members
 import server/saved_state
 import server/store
-import ../share/history { is_any_wrong, narrows }
+import ../share/history { Assessment, is_any_wrong, narrows }
 import ../share/plans { Plan }
 import ./names { is_legible, read_alike }
 import ./roles { Role }
@@ -33,9 +33,9 @@ pub data Stamp { user_id: Text, at: Moment }
 pub fn Stamp.new(tx: saved_state.Tx) -> Stamp { Stamp { user_id: tx.user_id, at: tx.now } }
 
 // A revision holds the whole plan, so the wording before an edit is that of the revision before.
-// `is_correction` and `wrong_since` are as it was issued, so ask State.wrong_since how it stands
-// now. `wrong_since` only means something for a correction, and is 1 for those from before it was
-// asked.
+// `is_correction` and `wrong_since` are how its Assessment was saved when it was issued, so ask
+// State.wrong_since how it stands now. `wrong_since` is 1 for an improvement, and for a correction
+// from before it was asked.
 pub data Revision {
   plan: Plan,
   note: Note,
@@ -45,17 +45,27 @@ pub data Revision {
   saved: Stamp,
 }
 
-pub fn Revision.first(plan: Plan, saved: Stamp) -> Revision {
-  Revision { plan, note: "First issue.", is_correction: false, saved }
+pub fn Revision.new(
+  take plan: Plan,
+  take note: Note,
+  assessment: Assessment,
+  take saved: Stamp,
+) -> Revision {
+  match assessment {
+    none => Revision { plan, note, is_correction: false, saved }
+    some(wrong_since) => Revision { plan, note, is_correction: true, wrong_since, saved }
+  }
 }
 
-// Returns none if it was issued as an improvement.
-pub fn Revision.issued_wrong_since(self) -> Int? {
+pub fn Revision.first(plan: Plan, saved: Stamp) -> Revision {
+  Revision(plan, "First issue.", none, saved)
+}
+
+pub fn Revision.issued_wrong_since(self) -> Assessment {
   if @is_correction { @wrong_since } else { none }
 }
 
-// Second thoughts about a revision. `was` and `now` are the revision that it's wrong since, before
-// and after, and are none for an improvement.
+// Second thoughts about a revision. `was` and `now` are its Assessment before and after.
 pub data Reassessment { was: Int?, now: Int?, reason: Note, made: Stamp }
 
 pub data Class { name: ClassName, teacher_id: Text, is_archived: Bool = false }
@@ -159,8 +169,8 @@ pub fn State.reassessments_of(self, lesson: Int, number: Int) -> List<Reassessme
   @reassessments.get((lesson, number)) else []
 }
 
-// Returns the revision since which the plan was wrong, or none if this one isn't now a correction.
-pub fn State.wrong_since(self, lesson: Int, number: Int) -> Int? {
+// Returns how the revision stands now, after any reassessments.
+pub fn State.wrong_since(self, lesson: Int, number: Int) -> Assessment {
   claim result == @assessment(lesson, number)
 
   issued = try @revisions.read((lesson, number), it => it.issued_wrong_since())

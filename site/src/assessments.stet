@@ -1,6 +1,6 @@
 // How a revision was issued, and the second thoughts about it since.
 import locale
-import ../../share/history { Reassessment, Revision }
+import ../../share/history { Assessment, Reassessment, Revision }
 
 // Draws nothing for a revision that has never been reassessed.
 pub view Assessments(revision: Revision) {
@@ -25,8 +25,8 @@ pub view ReassessmentLine(entry: Reassessment) {
   </li>
 }
 
-pub fn describe(wrong_since: Int?) -> Text {
-  if wrong_since is some(since) {
+pub fn describe(assessment: Assessment) -> Text {
+  if assessment is some(since) {
     "a correction (wrong since rev {since})"
   } else {
     "an improvement"

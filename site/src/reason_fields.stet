@@ -1,9 +1,8 @@
 // The fields that say why a revision is being issued, and whether it's a correction.
 import locale
-import ../../share/history { Lesson }
+import ../../share/history { EditKind, Lesson }
 import ../../src/classes { Class }
 import ../../src/corrections
-import ../../src/revisions { EditKind }
 import ./parts { RevisionStamp }
 
 pub view NoteField(...textarea) {

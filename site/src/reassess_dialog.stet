@@ -2,11 +2,10 @@
 import calls
 import widgets/dialog
 import widgets/toasts
-import ../../share/history { Lesson, Revision }
+import ../../share/history { Assessment, EditKind, Lesson, Revision, chosen_assessment }
 import ../../src/classes { Class }
 import ../../src/corrections
 import ../../src/reassessments
-import ../../src/revisions { EditKind }
 import ./assessments
 import ./outdated_notice { NewReassessments, OutdatedNotice }
 import ./reason_fields { KindChoice, WrongSinceField, names_of }
@@ -51,7 +50,7 @@ pub view ReassessDialog(lesson: Lesson, revision: Revision, on.close) {
       <Forecast
         lesson={lesson.number}
         revision={revision}
-        wrong_since={if @kind == :correction { @wrong_since } else { none }}
+        assessment={chosen_assessment(@kind, @wrong_since)}
       />
       <div><label>"Reason" <textarea name="reason" required></textarea></label></div>
       if revision.reassessments.size > @known {
@@ -69,9 +68,9 @@ pub view ReassessDialog(lesson: Lesson, revision: Revision, on.close) {
 }
 
 // Names the classes for which that assessment would change something.
-view Forecast(lesson: Int, revision: Revision, wrong_since: Int?) {
+view Forecast(lesson: Int, revision: Revision, assessment: Assessment) {
   live owing = Server.corrections.would_owe(lesson, revision.number, revision.wrong_since)
-  live would_owe = Server.corrections.would_owe(lesson, revision.number, wrong_since)
+  live would_owe = Server.corrections.would_owe(lesson, revision.number, assessment)
 
   <div class="forecast" role="status">
     if (@owing, @would_owe) is (some(before), some(after)) {

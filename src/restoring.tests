@@ -1,5 +1,4 @@
 // Restoring a revision, with and without withdrawing the corrections that cover it.
-import calls { Seen }
 import test_tabs { BrowserTab, css }
 import server/scenarios { TestClient, wait }
 import ./account { signed_in }
@@ -9,13 +8,10 @@ import ./lessons { bars_in }
 import ./main { play, restart }
 import ./marks { teach }
 import ./reassessments { assessments_in, reassess_revision, undo_kerf_catch_ups }
-import ./revisions { as_sent, department, rewrite, working_copy }
+import ./revisions { as_sent, department, outdated, rewrite, working_copy }
 import ./sample
-import ../share/history { Assessment }
 
 with scenarios
-
-const outdated = "Nothing was saved, because this lesson has been revised since you opened it."
 
 // Restores a revision over the newest, with the box unticked.
 pub fn restore_revision(

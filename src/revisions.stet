@@ -4,6 +4,7 @@ import server/backend { Tx, User }
 import ../share/history { Assessment, EditKind, chosen_assessment }
 import ../share/plans { Plan }
 import ./access
+import ./restoring
 import ./state { Revision, Stamp, State }
 
 pub type Note = state.Note
@@ -13,7 +14,7 @@ pub type Note = state.Note
 // page keeps and discards it with the rest of the typing.
 pub data WorkingCopy { revision: Int, plan: Plan, note: Note? = none }
 
-const outdated = "Nothing was saved, because this lesson has been revised since you opened it."
+pub const outdated = "Nothing was saved, because this lesson has been revised since you opened it."
 
 export mutation revise(
   user: User,
@@ -88,70 +89,6 @@ export mutation check_began_from(_user: User, edit db: State, lesson: Int, revis
   if revision != latest { fail calls.invalid(outdated_typing).with_code("outdated") }
 }
 
-// `seen` is the number of the newest revision that the teacher was shown.
-export mutation restore(
-  user: User,
-  edit db: State,
-  edit tx: Tx,
-  lesson: Int,
-  source: Int,
-  seen: Seen<Int>,
-  note: Note,
-  kind: EditKind,
-  wrong_since: Int = 1,
-) {
-  claim if (old db).is_valid() {
-    succeeds == can_restore(old db, lesson, source, seen.value, kind, wrong_since)
-  }
-
-  claim if succeeds {
-    db.revisions.differs_only_at((old db).revisions, (lesson, seen.value + 1))
-      and (old db).revisions.row((lesson, source)) is some(wanted)
-      and db.revisions.row((lesson, seen.value + 1)) == Revision {
-        plan: wanted.plan,
-        note,
-        is_correction: kind is :correction,
-        wrong_since: if kind is :correction { wrong_since } else { 1 },
-        restored_from: source,
-        saved: Stamp(tx),
-      }
-  }
-
-  // It withdraws no correction, and leaves every mark and logbook alone.
-  claim identical(db, State { ..old db, revisions: db.revisions })
-  claim every id: Text, other_lesson: Int, number: Int {
-    if (old db).owes(id, other_lesson, number) { db.owes(id, other_lesson, number) }
-  }
-
-  latest = db.latest_number(lesson)
-  prove if db.is_valid() and latest >= 1 { db.revisions.row((lesson, latest)) is not none }
-  prove if db.is_valid() and is_newest(db, lesson, seen.value) { seen.value == latest }
-
-  plan = access.revision(db, user, lesson, source).plan
-  assessment = chosen_assessment(kind, wrong_since)
-  revision = Revision { ..Revision(plan, note, assessment, Stamp(tx)), restored_from: source }
-  seen.check_unchanged(latest, message: outdated)
-  append(edit db, lesson, seen.value, revision)
-  prove every other_lesson: Int, correction: Int, pin: Int {
-    if (old db).covers(other_lesson, correction, pin) { db.covers(other_lesson, correction, pin) }
-  }
-}
-
-pub spec fn can_restore(
-  db: State,
-  lesson: Int,
-  source: Int,
-  seen: Int,
-  kind: EditKind,
-  wrong_since: Int,
-) -> Bool {
-  is_newest(db, lesson, seen)
-    and db.revisions.row((lesson, seen)) is some(newest)
-    and db.revisions.row((lesson, source)) is some(wanted)
-    and not newest.plan.reads_like(wanted.plan)
-    and (kind is :improvement or 1 <= wrong_since <= seen)
-}
-
 // Refuses to have the revision `number` be wrong since anything but an earlier one.
 pub fn check_wrong_since(assessment: Assessment, number: Int) {
   if assessment is some(since) and not (1 <= since < number) {
@@ -162,7 +99,7 @@ pub fn check_wrong_since(assessment: Assessment, number: Int) {
   }
 }
 
-spec fn is_newest(db: State, lesson: Int, number: Int) -> Bool {
+pub spec fn is_newest(db: State, lesson: Int, number: Int) -> Bool {
   db.revisions.row((lesson, number)) is not none
     and every later: Int { later <= number or db.revisions.row((lesson, later)) is none }
 }
@@ -197,4 +134,21 @@ pub fn append(edit db: State, lesson: Int, based_on: Int, revision: Revision) {
 
   check_wrong_since(revision.issued_wrong_since(), number)
   db.revisions.insert((lesson, number), revision)
+}
+
+// This is only here to keep the call's address, which open pages use. See restoring.stet.
+export mutation restore(
+  user: User,
+  edit db: State,
+  edit tx: Tx,
+  lesson: Int,
+  source: Int,
+  seen: Seen<Int>,
+  note: Note,
+  kind: EditKind,
+  wrong_since: Int = 1,
+) {
+  claim same as restoring.restore
+
+  restoring.restore(user, edit db, edit tx, lesson, source, seen, note, kind, wrong_since)
 }

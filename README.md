@@ -1,16 +1,52 @@
 # Which Version Was Taught
 
-A lesson register for woodwork teachers who share one set of plans. It reads like a workshop manual, with numbered lessons and revision bars in the margin. Marking a lesson taught pins the class to the revision that it received, and each correction that covers that revision, or one that the class has since gone over, appears against the class until its teacher has gone over it. A correction says since when the plan was wrong, and a revision can be reassessed later from the lesson's history. Restoring wording from before a correction can withdraw that correction too. NOTES.md has the rules.
+This is a lesson register for woodwork teachers who share one set of lesson plans, and who reach each lesson in different weeks. When one of them finds a mistake in a plan, it tells them which classes have already learned it that way, and keeps reminding each teacher until they have put it right.
 
-## Starting it
+The teachers sign in to it in a browser. One account is the head of department's, who invites the others and may also teach.
 
-    ADMIN_EMAIL=you@example.com ADMIN_PASSWORD='a long password' stet run --watch
+## The words it uses
+### Plans
+- The **manual** has the numbered lessons, and each lesson has a plan that any teacher can edit.
+- Each edit is saved as a new, numbered **revision**, with its author and a note that says why. The old ones stay in the lesson's history.
+- A revision is a **correction** if its author flags the old wording as wrong. Otherwise it's an **improvement**, which nobody has to act on.
+- A mistake may not have been there from the start, so a correction says which revision the plan was **wrong since**.
+- A correction **covers** the revisions that had the mistake. If revision 5 is wrong since revision 3, it covers revisions 3 and 4. It also covers any earlier one that reads the same as either of those.
+- A **bar** in a plan's margin shows a passage that has changed, and has the number of the revision that changed it. A correction's bar is red.
 
-Open http://127.0.0.1:8081, and sign in with those as the head of department. Then do one of these:
-- **Try it.** Choose a password and press "Load the sample". Sign in with it as ruth@example.com, dev@example.com or moira@example.com. Revisions are never deleted, so use a fresh `DATA` folder for your real register.
-- **Use it.** Invite your teachers from People, in the account menu. Under `stet run`, their links are printed in the server's log until mail is set up. Inviting people online needs a mail relay (see Putting it online).
+### Classes
+- The **register** is a grid of lessons and classes. When a class has had a lesson, its teacher **marks** it taught there.
+- The mark **pins** the class to the revision that it received, and later edits never move that pin.
+- A correction covers a class that learned a revision which it covers. The class then **owes** the correction.
+- Its teacher **goes over** the correction with the class and records that, which is called a **catch-up**. The class has then learned the correction's wording too, so it will owe any later correction of that.
+- Each class has a **logbook**, which lists its marks and catch-ups, and who made them or took them back.
+- A class that has finished can be **archived**, which takes it out of the register and keeps its record.
 
-`stet test` runs the tests. It needs Node 22.15 or later and Chromium. After changing a saved type, run `stet accept`.
+### Second thoughts
+- To **reassess** a revision is to change whether it's a correction, or which revision it's wrong since. That makes no new revision, and doesn't get in the way of anyone's edit.
+- Turning a correction into an improvement **withdraws** it. A class that no longer owes a correction because it was reassessed is **let off**.
+- To **restore** a revision is to issue its wording again, as a new revision. If a correction covers that wording, the form warns you, and has a box that you can tick to withdraw the correction too.
+- An edit is **outdated** if someone has revised the lesson since you began it. It's refused once, so that you can read their change, and what you typed is kept.
+
+NOTES.md has the exact rules.
+
+## Trying it
+This example takes one class through the main job. It uses a sample department, and keeps its data in a folder of its own, since revisions can never be deleted.
+
+1. **Start the app.** Run this in the project's folder, and wait until it prints "Open http://127.0.0.1:8081". The first build can take a minute or two.
+
+       DATA=tmp/trial ADMIN_EMAIL=you@example.com ADMIN_PASSWORD='a long password' stet run --watch
+
+   Open that page, and sign in with the email address and password in the command. You are the head of department, and the register is empty.
+2. **Load the sample.** Type `a long password` as the password for the sample teachers, and press "Load the sample". The register now has eight lessons and six classes.
+3. **Become a teacher.** Sign out from the menu at the top right, and sign in as ruth@example.com with that password. The count beside Corrections is 3, because Ruth's classes already have three to go over. Her colleagues are dev@example.com and moira@example.com.
+4. **Mark a class taught.** In the row for lesson 6, Lap joints, press "Mark taught" under 7A. The form suggests today and revision 1, so press "Pin to this revision". The cell now shows "Rev 1" and today's date.
+5. **Issue a correction.** Open Manual, then Lap joints, and press "Revise". Change step 3 to `Saw the shoulder on the waste side of the line, and stop at the gauge mark.` Under "What changed, and why", type `Sawing too deep weakens the lap.` Choose "Yes, this is a correction", and the form says "So far, that's 7A." Press "Issue revision". The lesson is now at revision 2, and step 6.3 has a red bar.
+6. **See who owes it.** The count beside Corrections has gone up to 4. Open Corrections, and the first entry is yours, with the words that you added. It lists only 7A, as "To go over", because no other class has had the lesson.
+7. **Go over it.** Press "Go over…" beside 7A to see what to tell the class, and then press "We've gone over it". The count is 3 again, and the correction has moved to the Settled tab. In the register, 7A's cell for lesson 6 says "Caught up", and is still pinned to "Rev 1".
+
+To run the example again, stop the app and delete tmp/trial.
+
+For a real register, start the app with a fresh `DATA` folder and your own address and password, and don't load the sample. Invite your teachers from People, in the menu at the top right. Under `stet run`, their links are printed in the server's log until mail is set up. Inviting people online needs a mail relay (see Putting it online).
 
 ## Limits
 ### Corrections and restores
@@ -43,8 +79,16 @@ Open http://127.0.0.1:8081, and sign in with those as the head of department. Th
 - Nothing limits how many names someone goes through, and each new name is compared with all of their colleagues'. With 9,000 of the longest, a rename took 0.6 s.
 
 ## What's proved and what's tested
+A proof shows that something holds in every case, while a test only tries examples.
+
+**It's proved that the server keeps an honest record.** A past revision never changes, and a class's pin doesn't move while its mark stands. Only a class's own teacher can mark it taught or caught up. The server lists exactly the classes that owe each correction, and a class never stops owing one without a line in its logbook. The server also refuses an edit that says it was made from an outdated revision.
+
+**Almost everything that you see in the browser is only tested.** That includes the bars, the comparisons, keeping what you typed, and knowing which revision your typing began from. Signing in, invitations and loading the sample are tested too, and not proved.
+
+The rest of this part is the exact account.
+
 ### Proved of every change
-These rules (src/rules.stet) are proved of every change except loading the sample. That calls `skip_proof`, so it's only checked as it runs, and tested. package.stet lets no other file do so.
+These rules, which src/rules.stet runs from the files in src/rules/, are proved of every change except loading the sample. That calls `skip_proof`, so it's only checked as it runs, and tested. package.stet lets no other file do so.
 - A past revision is never changed or removed, and a new one leaves no gap in the numbers. A first revision is never a correction, and any other correction is wrong since an earlier revision.
 - A reassessment is never changed or removed. It's of a revision after the first, changes its flag or its "wrong since", and records what they were before.
 - Only a revision's author or the head of department can move its "wrong since" later, or withdraw its flag.
@@ -66,8 +110,8 @@ The rules about whose class it is, whose account and time are recorded, and one 
 ### Proved of the calls that the page makes
 These are proofs about the server. What the page sends to it, and how the page draws the answers, are only tested.
 
-A correction *covers* the revision that it's now wrong since, each later one before its own, and any earlier one that reads the same as one of those. It never covers a revision after its own, even one that restores the wrong wording. It covers a class that was taught a covered revision or has gone over one, and that class *owes* it until it has gone over the correction too.
-- **Revising, and restoring with the box unticked,** are accepted exactly when they have a note, say that they were made from the newest revision, and change its wording. Spaces at either end of a passage don't count, and a correction has to be wrong since an earlier revision. They add one revision, with the wording, note, flag and "wrong since" that the teacher chose, and change no mark.
+Here a correction covers revisions as it now stands, after any reassessments. It never covers one after its own, even one that restores the wrong wording. A class has learned the revision that it was taught, and each one that it has gone over.
+- **Revising, and restoring with the box unticked,** are accepted exactly when they have a note, say that they were made from the newest revision, and change its wording. Spaces at either end of a passage don't count, though spaces and blank lines inside it do, and a correction has to be wrong since an earlier revision. They add one revision, with the wording, note, flag and "wrong since" that the teacher chose, and change no mark.
   - The new revision clears no correction, and such a restore changes nothing else. That revising withdraws no flag is only tested.
   - The page merges typing that's taken up again later with the newest revision, so it first asks the server whether the revision that the typing began from is the newest. That's refused exactly when it isn't, and saves nothing. That the page asks, and knows which revision to name, is only tested.
 - **Restoring with the box ticked** adds the same revision, and withdraws just the corrections that the page names, with the note as their reason. Each class that owed one is let off it with a logbook line. No class is let off any other, and no pin or catch-up changes.
@@ -87,7 +131,7 @@ A correction *covers* the revision that it's now wrong since, each later one bef
 
 Several of these assume that the saved rows are valid (src/valid.stet). A new build checks the rows before it starts, and it's proved that passing those checks is enough.
 
-These proofs cover each export's own function, for calls that don't panic or run out of time or memory (see Limits). They trust Stet's store, and stop short of signing in and HTTP.
+These proofs cover the function that answers each call, for calls that don't panic or run out of time or memory (see Limits). The two calls that restore are proved to do the same as the functions in src/restoring.stet, which have the claims. The proofs trust Stet's store, and stop short of signing in and HTTP.
 
 The one proof on the page is of which tab a correction belongs under. It's under Settled exactly when no class that's listed with it owes it, and under Still to go over exactly when a class that isn't archived does.
 
@@ -100,14 +144,32 @@ All the rest: signing in, who may read what, who may invite and disable people, 
 - src/model.tests compares generated steps with a plain model of the rules.
 - src/races.tests has people act at once on the real store, in over a hundred runs for each race. Four more races go through the whole server, and get only ten or twenty orders each.
 - site/src/bars.tests checks the bars of generated histories, in which steps are reworded, moved, restored and added again.
-- src/people.tests compares generated invitations and changes of role with a model, and src/typing.tests has a teacher use the editor in two tabs.
+- src/people.tests compares generated invitations and changes of role with a model, and src/two_tabs.tests has a teacher use the editor in two tabs.
 - src/access.tests finds each export by itself, and fails if a visitor or a disabled teacher can use one that isn't for signing in or choosing a password.
 - src/corrections.tests checks that no reply about lessons or classes grows faster than the history.
-- src/reassessments.tests opens src/old_register/, which is the sample as it was saved before corrections had a "wrong since", and src/corrected_register/, which is from before catch-ups counted.
+- src/old_registers.tests opens src/old_register/, which is the sample as it was saved before corrections had a "wrong since", and src/corrected_register/, which is from before catch-ups counted.
+- src/sample.tests follows the example in Trying it.
 - Others try outdated screens, typing that's taken up again later, lost replies, restarts and disk faults.
 
 ## The code
-Start at src/state.stet for the data, src/rules.stet for its rules, and src/access.stet for who may do what. src/valid.stet has the terms that the claims use, and src/names.stet keeps people's names apart, past and present. Most other files in src/ export what the screens in site/src/ call, and share/ has the types that both use. No table is private, since every teacher may read them all.
+The server is in src/, the page is in site/src/, and share/ has the types and functions that both use. No table is private, since every teacher may read them all.
+
+| To find | Read |
+|-|-|
+| What's saved | src/state.stet |
+| The rules that every change must pass | src/rules.stet, and the file for each subject in src/rules/ |
+| Who may do what | src/access.stet |
+| Which corrections cover a class, and which it owes | src/coverage.stet |
+| The terms that the claims use | src/valid.stet |
+| Revising, reassessing and restoring | src/revisions.stet, src/reassessments.stet and src/restoring.stet |
+| Marks and catch-ups | src/marks.stet and src/corrections.stet |
+| How people's names are kept apart | src/names.stet |
+| When the editor refuses outdated typing | site/src/outdated_typing.stet |
+| Where the bars go | site/src/bars.stet, which follows each passage with tracing.stet and finds moved steps with moves.stet |
+
+Most other files in src/ export the calls that the screens make. A file's tests are in the .tests file of the same name, and the tests of a screen are with the calls that it makes. The editor's typing has src/typing.tests, src/discarding.tests and src/two_tabs.tests, and the store's rules have src/state.tests.
+
+`stet test` runs the tests, and needs Node 22.15 or later and Chromium. `stet prove` checks the proofs. After changing a saved type, run `stet accept`.
 
 The page uses Stet's look, data_table, diff_view, sortable, dialogs, menus, tabs, toasts and tooltips. It leaves out combobox, since its few choices are short enough for a plain select. Revisions are chosen with radio buttons, so that their notes can be read without searching. Lists of lessons, classes and people use the look's `list`, as they have no columns to sort.
 

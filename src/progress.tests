@@ -11,7 +11,7 @@ import ./sample
 with scenarios, test_tabs
 
 // Reads the register's cells for the lesson that has this number.
-fn row(tab: BrowserTab, lesson: Int) -> List<Text> {
+pub fn row(tab: BrowserTab, lesson: Int) -> List<Text> {
   tab.texts(css("tr:has(a[href='/lessons/{lesson}']) .mark"))
 }
 

@@ -201,6 +201,11 @@ export mutation go_over(
     }
   }
 
+  // The proof of the store's rule on catch-ups needs this.
+  claim if succeeds and (old db).owes(class_id, lesson, correction) {
+    db.covers_class(class_id, lesson, correction)
+  }
+
   var teaching = own_teaching(db, user, class_id, lesson)
   if teaching.catch_ups.has(correction) { return }
   if not db.would_owe(class_id, lesson, correction, db.wrong_since(lesson, correction)) {
@@ -210,7 +215,6 @@ export mutation go_over(
   teaching.catch_ups[correction] = Stamp(tx)
   db.teachings.put((class_id, lesson), teaching)
   db.log(edit tx, class_id, :went_over(lesson, correction))
-  prove db.covers_class(class_id, lesson, correction)
 }
 
 const not_needed = "Nothing was recorded, because this class doesn't need to go over it."

@@ -1,6 +1,6 @@
 // Throwing away the editor's typing, and starting afresh.
-import test_tabs { BrowserTab, css }
-import server/scenarios { TestClient, wait }
+import test_tabs { css }
+import server/scenarios { wait }
 import ./account { sign_in_by_form, signed_in }
 import ./lessons { plan_of }
 import ./main { play }

@@ -1,6 +1,5 @@
-import calls { Edit, Seen }
 import test_tabs { BrowserTab, css }
-import server/scenarios { TestClient, anonymous, becomes_true, wait }
+import server/scenarios { anonymous, becomes_true, wait }
 import ../share/plans { Passage, Step, StepText, Steps, Title }
 import ./account { joined, signed_in }
 import ./corrections { summary }

@@ -1,7 +1,7 @@
 import test_tabs { BrowserTab, css }
-import server/scenarios { TestClient, anonymous, checkpoint, kill, start, wait }
+import server/scenarios { TestClient, wait }
 import ../share/history { Assessment }
-import ./account { mailed_code, signed_in }
+import ./account { signed_in }
 import ./classes { logbook_sizes, mark_shown, newest_line, tabs_in, tabs_of }
 import ./corrections { counts, order, summary, widening_the_waste }
 import ./main { play, restart }

@@ -2,7 +2,7 @@ import tasks
 import test_tabs { BrowserTab, css }
 import server/scenarios { TestClient, wait }
 import ../share/plans { Passage, Step, Steps, max_steps }
-import ./account { joined, sign_in_by_form, signed_in }
+import ./account { joined }
 import ./lessons { plan_of }
 import ./main { play, restart }
 import ./sample

@@ -1,6 +1,5 @@
 // The editor keeps what's typed, and refuses it once if it's outdated. discarding.tests has what
 // happens when it's thrown away, and two_tabs.tests mixes the two at random.
-import calls { Edit }
 import test_tabs { BrowserTab, css }
 import server/scenarios { TestClient, wait }
 import ../share/plans { Plan, Step, StepText, Steps }
